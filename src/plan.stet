@@ -1,0 +1,51 @@
+// What there is to test: the game's settings, their options, and the forbidden pairings.
+
+// Positions in a plan's `settings` and `options`.
+pub type SettingId = Size
+pub type OptionId = Size
+
+// One option for each setting, in the order of the settings.
+pub type Setup = List<OptionId>
+
+pub data GameSetting { name: Text, is_slow: Bool, options: List<OptionId> }
+pub data Option { name: Text, setting: SettingId }
+
+// Two options of different settings.
+pub data Pair { first: OptionId, second: OptionId }
+
+// Options are numbered through the whole plan, setting by setting.
+pub type Plan {
+  pub readonly settings: List<GameSetting> = [],
+  pub readonly options: List<Option> = [],
+  pub readonly forbidden: List<Pair> = [],
+}
+
+pub fn Plan.new() -> Plan { Plan {} }
+
+pub fn Plan.add_setting(edit self, name: Str, is_slow: Bool, option_names: [Text]) {
+  require not option_names.is_empty()
+
+  var options = List<OptionId>()
+  for option_name in option_names {
+    options.push(@options.size)
+    @options.push(Option { name: option_name, setting: @settings.size })
+  }
+
+  @settings.push(GameSetting { name, is_slow, options })
+}
+
+pub fn Plan.forbid(edit self, first: OptionId, second: OptionId) {
+  require first < @options.size and second < @options.size
+  require @options[first].setting != @options[second].setting
+
+  @forbidden.push(Pair { first, second })
+}
+
+pub fn Plan.setting_of(self, option: OptionId) -> read GameSetting {
+  @settings[@options[option].setting]
+}
+
+// Names an option with its setting, since "On" or "Low" says little by itself.
+pub fn Plan.label(self, option: OptionId) -> Text {
+  "{@setting_of(option).name} = {@options[option].name}"
+}
