@@ -8,7 +8,9 @@ pub type OptionId = Size
 pub type Setup = List<OptionId>
 
 pub data GameSetting { name: Text, is_slow: Bool, options: List<OptionId> }
-pub data Option { name: Text, setting: SettingId }
+
+// `conflicts` has the options that this one is forbidden with.
+pub data Option { name: Text, setting: SettingId, conflicts: List<OptionId> = [] }
 
 // Two options of different settings.
 pub data Pair { first: OptionId, second: OptionId }
@@ -39,6 +41,8 @@ pub fn Plan.forbid(edit self, first: OptionId, second: OptionId) {
   require @options[first].setting != @options[second].setting
 
   @forbidden.push(Pair { first, second })
+  @options[first].conflicts.push(second)
+  @options[second].conflicts.push(first)
 }
 
 pub fn Plan.setting_of(self, option: OptionId) -> read GameSetting {
@@ -48,4 +52,20 @@ pub fn Plan.setting_of(self, option: OptionId) -> read GameSetting {
 // Names an option with its setting, since "On" or "Low" says little by itself.
 pub fn Plan.label(self, option: OptionId) -> Text {
   "{@setting_of(option).name} = {@options[option].name}"
+}
+
+// Visits every pair once, forbidden or not, in the order of the plan.
+pub fn Plan.each_pair(self, visit: fn(Pair)) {
+  for first, one in @options {
+    for second in first + 1..@options.size {
+      if @options[second].setting != one.setting { visit(Pair { first, second }) }
+    }
+  }
+}
+
+// Visits every pair among the options of one setup.
+pub fn each_pair_in(options: [OptionId], visit: fn(Pair)) {
+  for at, first in options {
+    for second in options[at + 1..] { visit(Pair { first, second }) }
+  }
 }

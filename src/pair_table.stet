@@ -1,0 +1,15 @@
+// A value for every two options, which is the same whichever is named first.
+import ./plan { OptionId, Pair }
+
+pub type PairTable<T> { rows: List<List<T>> }
+
+pub fn PairTable.new<T: Plain + Copy>(option_count: Size, initial: T) -> PairTable<T> {
+  PairTable { rows: List.filled(option_count, List.filled(option_count, initial)) }
+}
+
+pub fn PairTable.get(self, pair: Pair) -> read T { @rows[pair.first][pair.second] }
+
+pub fn PairTable.set<T: Plain + Copy>(edit self, pair: Pair, value: T) {
+  @rows[pair.first][pair.second] = value
+  @rows[pair.second][pair.first] = value
+}

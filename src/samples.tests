@@ -1,0 +1,56 @@
+// Plans for the tests, and a slow, plain account of which setups they allow.
+import random
+import ./plan { OptionId, Pair, Plan, Setup }
+
+// Up to five settings of up to four options, with anything from no forbidden pairings to so many
+// that no setup is left.
+pub fn random_plan(edit rng: random.Rng) -> Plan {
+  var game = Plan.new()
+  for setting in 0..2 + rng.below(4) {
+    names = List.filled_by(1 + rng.below(4), option => "o{option}")
+    game.add_setting("s{setting}", rng.below(2) == 0, names)
+  }
+
+  percent = rng.below(5) * 10
+  for pair in all_pairs(game) {
+    if rng.below(100) < percent { game.forbid(pair.second, pair.first) }
+  }
+
+  game
+}
+
+pub fn all_pairs(game: Plan) -> List<Pair> {
+  var pairs = List<Pair>()
+  for first, one in game.options {
+    for second, other in game.options {
+      if one.setting < other.setting { pairs.push(Pair { first, second }) }
+    }
+  }
+
+  pairs
+}
+
+pub fn has_pair(options: [OptionId], pair: Pair) -> Bool {
+  options.has(pair.first) and options.has(pair.second)
+}
+
+// Tries every combination.
+pub fn allowed_setups(game: Plan, unavailable: Set<OptionId>) -> List<Setup> {
+  var setups: List<Setup> = [[]]
+  for setting in game.settings {
+    setups = setups.flat_map(start => setting.options.map(option => start + [option]))
+  }
+
+  setups.filter(setup => {
+    not setup.any(option => unavailable.has(option))
+      and not game.forbidden.any(pair => has_pair(setup, pair))
+  })
+}
+
+pub fn option_named(game: Plan, name: Str) -> OptionId {
+  game.options.find_where(option => option.name == name) else panic("no option is called {name}")
+}
+
+pub fn pair_named(game: Plan, first: Str, second: Str) -> Pair {
+  Pair { first: option_named(game, first), second: option_named(game, second) }
+}
