@@ -1,0 +1,72 @@
+// The runs so far, and what they say about each pair.
+import ./plan { OptionId, Pair }
+
+pub table Outcome {
+  passed
+  failed
+}
+
+pub data Run { options: List<OptionId>, outcome: Outcome, is_repeat: Bool = false }
+
+// `cleared` and `failures` only save looking through the runs. They have a pair in both orders.
+pub type History {
+  pub readonly runs: List<Run> = [],
+  cleared: Set<Pair> = Set(),
+  failures: Map<Pair, Int> = Map(),
+}
+  claim every pair: Pair { @cleared.has(pair) == appears_in(@runs, :passed, pair) }
+  claim every pair: Pair { @failures.has(pair) == appears_in(@runs, :failed, pair) }
+  claim every _, count in @failures { count > 0 }
+
+pub spec fn appears_in(runs: [Run], outcome: Outcome, pair: Pair) -> Bool {
+  pair.first != pair.second and any run in runs {
+    run.outcome == outcome and run.options.has(pair.first) and run.options.has(pair.second)
+  }
+}
+
+pub fn History.new() -> History {
+  claim result.runs.is_empty()
+
+  History {}
+}
+
+pub fn History.add(edit self, take run: Run) {
+  claim @runs == old @runs + [old run]
+
+  pairs = ordered_pairs(run.options)
+  match run.outcome {
+    :passed => @cleared.extend(pairs)
+    :failed => for pair in pairs { @failures.increment(pair) }
+  }
+
+  @runs.push(run)
+}
+
+// **Rule 3.** A pair is cleared exactly when a passing run has had it.
+pub fn History.is_cleared(self, pair: Pair) -> Bool {
+  claim result == appears_in(@runs, :passed, pair)
+
+  @cleared.has(pair)
+}
+
+pub fn History.failure_count(self, pair: Pair) -> Size {
+  claim (result > 0) == appears_in(@runs, :failed, pair)
+
+  @failures.get(pair) else 0
+}
+
+fn ordered_pairs(options: [OptionId]) -> List<Pair> {
+  claim every pair: Pair {
+    result.has(pair)
+      == (pair.first != pair.second and options.has(pair.first) and options.has(pair.second))
+  }
+
+  var pairs = List<Pair>()
+  for first in options {
+    for second in options {
+      if first != second { pairs.push(Pair { first, second }) }
+    }
+  }
+
+  pairs
+}
