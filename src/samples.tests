@@ -1,6 +1,11 @@
 // Plans for the tests, and a slow, plain account of which setups they allow.
 import random
 import ./plan { OptionId, Pair, Plan, Setup }
+import ./plan_file
+
+pub const racer_text: Str = embed "../examples/racer/plan.txt"
+
+pub fn racer() -> Plan { plan_file.parse(racer_text) }
 
 // Up to five settings of up to four options, with anything from no forbidden pairings to so many
 // that no setup is left.
