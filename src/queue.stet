@@ -1,0 +1,127 @@
+// The testing queue: the setup that's proposed now, and what the tester can do about it.
+//
+// The planner is free to be clever, because nothing becomes a proposal without passing the checks
+// in this module.
+import ./history { History, Outcome, Run, appears_in }
+import ./pair_table { PairTable }
+import ./plan { OptionId, Pair, Plan, Setup }
+import ./planner
+import ./search
+
+pub data Proposal { setup: Setup, is_repeat: Bool = false }
+
+pub type Queue {
+  pub readonly game: Plan,
+  pub readonly past: History,
+  pub readonly unavailable: Set<OptionId>,
+  // This is none when no setup that can be run has an uncleared pair.
+  pub readonly proposal: Proposal?,
+  // The pairs that some setup has without any of the unavailable options.
+  reachable: PairTable<Bool>,
+}
+  // **Rules 1 and 2.** A proposal has no forbidden pairing and nothing that's unavailable.
+  claim if @proposal is some(shown) { is_allowed(@game, @unavailable, shown.setup) }
+
+  // **Rule 4.** Unless it's a repeat, a proposal has a pair that no passing run has had.
+  claim if @proposal is some(shown) { shown.is_repeat or is_useful(@past.runs, shown.setup) }
+
+spec fn is_allowed(game: Plan, unavailable: Set<OptionId>, setup: [OptionId]) -> Bool {
+  setup.size == game.settings.size
+    and (every at in 0..setup.size { game.settings[at].options.has(setup[at]) })
+    and (every pair in game.forbidden { not (setup.has(pair.first) and setup.has(pair.second)) })
+    and (every option in setup { not unavailable.has(option) })
+}
+
+spec fn is_useful(runs: [Run], setup: [OptionId]) -> Bool {
+  any first in setup {
+    any second in setup {
+      first != second and not appears_in(runs, :passed, Pair { first, second })
+    }
+  }
+}
+
+pub fn Queue.new(take game: Plan) -> Queue {
+  claim result.past.runs.is_empty() and result.unavailable.is_empty()
+
+  past = History.new()
+  unavailable = Set<OptionId>()
+  reachable = search.reachable_pairs(game, unavailable)
+  proposal = plan_next(game, past, unavailable, reachable)
+  Queue { game, past, unavailable, proposal, reachable }
+}
+
+// Records how the proposed setup did, and plans the next.
+pub fn Queue.record(edit self, outcome: Outcome) {
+  require @proposal is not none
+
+  claim (old @proposal) is some(shown)
+    and @past.runs
+      == old @past.runs + [Run { options: shown.setup, outcome, is_repeat: shown.is_repeat }]
+  claim identical(@unavailable, old @unavailable)
+  claim not @is_repeating()
+
+  shown = @proposal else panic("there's a proposal")
+  @past.add(Run { options: shown.setup, outcome, is_repeat: shown.is_repeat })
+  @proposal = plan_next(@game, @past, @unavailable, @reachable)
+}
+
+// The tester may be partway through the proposed setup, so it stays if it can still be run.
+pub fn Queue.set_available(edit self, option: OptionId, is_available: Bool) {
+  require option < @game.options.size
+
+  claim every other: OptionId {
+    @unavailable.has(other)
+      == if other == option { not is_available } else { (old @unavailable).has(other) }
+  }
+
+  claim @past.runs == old @past.runs
+  claim if (old @proposal) is some(shown) and not shown.setup.has(option) {
+    @proposal == old @proposal
+  }
+
+  claim if @is_repeating() { @proposal == old @proposal }
+
+  if is_available { _ = @unavailable.swap_remove(option) } else { _ = @unavailable.add(option) }
+  @reachable = search.reachable_pairs(@game, @unavailable)
+  if @proposal is some(shown) and can_run(@game, @unavailable, shown.setup) { return }
+  @proposal = plan_next(@game, @past, @unavailable, @reachable)
+}
+
+pub fn Queue.is_repeating(self) -> Bool { @proposal is some(shown) and shown.is_repeat }
+
+fn plan_next(
+  game: Plan,
+  past: History,
+  unavailable: Set<OptionId>,
+  reachable: PairTable<Bool>,
+) -> Proposal? {
+  claim if result is some(next) {
+    not next.is_repeat
+      and is_allowed(game, unavailable, next.setup)
+      and is_useful(past.runs, next.setup)
+  }
+
+  setup = try planner.propose(game, past, unavailable, reachable)
+  if not can_run(game, unavailable, setup) { panic("the planner chose a setup that can't be run") }
+  if not has_uncleared_pair(past, setup) { panic("the planner chose a setup with nothing to test") }
+  Proposal { setup }
+}
+
+fn can_run(game: Plan, unavailable: Set<OptionId>, setup: [OptionId]) -> Bool {
+  claim result == is_allowed(game, unavailable, setup)
+
+  if setup.size != game.settings.size { return false }
+  for at, option in setup {
+    if not game.settings[at].options.has(option) or unavailable.has(option) { return false }
+  }
+
+  not game.forbidden.any(pair => setup.has(pair.first) and setup.has(pair.second))
+}
+
+fn has_uncleared_pair(past: History, setup: [OptionId]) -> Bool {
+  claim result == is_useful(past.runs, setup)
+
+  setup.any(
+    first => setup.any(second => first != second and not past.is_cleared(Pair { first, second }))
+  )
+}

@@ -1,0 +1,95 @@
+import random
+import ./plan_file
+import ./samples { all_pairs, allowed_setups, has_pair, option_named, racer, random_plan }
+
+fn Queue.setup(self) -> Setup { (@proposal else panic("nothing is proposed")).setup }
+
+test "unavailable equipment is planned around, and its pairs are offered once it's back" {
+  var queue = Queue.new(racer())
+  wheel = option_named(queue.game, "Wheel")
+  queue.set_available(wheel, false)
+  while queue.proposal is not none { queue.record(:passed) }
+  expect not queue.past.runs.any(run => run.options.has(wheel))
+
+  queue.set_available(wheel, true)
+  expect queue.setup().has(wheel)
+}
+
+test "nothing is proposed while all of a setting's options are unavailable" {
+  var queue = Queue.new(racer())
+  for name in ["On", "Off"] { queue.set_available(option_named(queue.game, name), false) }
+  expect queue.proposal is none
+}
+
+test "a plan whose pairings rule out everything has nothing to propose" {
+  expect Queue.new(plan_file.parse("A: a\nB: b\nnever: a, b")).proposal is none
+}
+
+// What the spec's words say about a queue, kept without any of its code.
+type Model {
+  passed: List<Setup> = [],
+  failed: List<Setup> = [],
+  unavailable: Set<OptionId> = Set(),
+}
+
+fn Model.is_cleared(self, pair: Pair) -> Bool { @passed.any(setup => has_pair(setup, pair)) }
+
+fn Model.has_failed(self, pair: Pair) -> Bool { @failed.any(setup => has_pair(setup, pair)) }
+
+fn Model.check(self, queue: Queue) {
+  pairs = all_pairs(queue.game)
+  for pair in pairs { expect queue.past.is_cleared(pair) == @is_cleared(pair) }
+
+  allowed = allowed_setups(queue.game, @unavailable)
+  open = pairs.filter(pair => not @is_cleared(pair) and allowed.any(setup => has_pair(setup, pair)))
+  shown = queue.proposal else {
+    expect open.is_empty()
+    return
+  }
+
+  expect allowed.has(shown.setup)
+  expect open.any(pair => has_pair(shown.setup, pair))
+}
+
+type Step = pass | fail_run | toggle(u8)
+
+test "any session on any plan keeps the rules" (seed: u32, steps: List<Step>) {
+  var rng = random.new(Int(seed))
+  var queue = Queue.new(random_plan(edit rng)), model = Model {}
+  model.check(queue)
+  for step in steps.first_items(30) {
+    match step {
+      :pass => if queue.proposal is not none {
+        model.passed.push(queue.setup())
+        queue.record(:passed)
+      }
+      :fail_run => if queue.proposal is not none {
+        model.failed.push(queue.setup())
+        queue.record(:failed)
+      }
+      :toggle(choice) => {
+        option = Int(choice) % queue.game.options.size
+        was_unavailable = model.unavailable.swap_remove(option)
+        if not was_unavailable { _ = model.unavailable.add(option) }
+        queue.set_available(option, was_unavailable)
+      }
+    }
+
+    model.check(queue)
+  }
+}
+
+test "even if every run fails, each tries a new pair until none is left" (seed: u32) {
+  var rng = random.new(Int(seed))
+  var queue = Queue.new(random_plan(edit rng)), model = Model {}
+  allowed = allowed_setups(queue.game, Set())
+  var untested = all_pairs(queue.game).filter(pair => allowed.any(setup => has_pair(setup, pair)))
+  while not untested.is_empty() {
+    expect untested.any(pair => has_pair(queue.setup(), pair))
+    model.failed.push(queue.setup())
+    queue.record(:failed)
+    untested.retain(pair => not model.has_failed(pair))
+  }
+
+  model.check(queue)
+}
