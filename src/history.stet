@@ -30,6 +30,14 @@ pub fn History.new() -> History {
   History {}
 }
 
+pub fn History.of(runs: [Run]) -> History {
+  claim result.runs == runs
+
+  var past = History.new()
+  for run in runs { past.add(run) }
+  past
+}
+
 pub fn History.add(edit self, take run: Run) {
   claim @runs == old @runs + [old run]
 

@@ -83,11 +83,66 @@ pub fn Queue.set_available(edit self, option: OptionId, is_available: Bool) {
 
   if is_available { _ = @unavailable.swap_remove(option) } else { _ = @unavailable.add(option) }
   @reachable = search.reachable_pairs(@game, @unavailable)
-  if @proposal is some(shown) and can_run(@game, @unavailable, shown.setup) { return }
-  @proposal = plan_next(@game, @past, @unavailable, @reachable)
+  @proposal = keep_or_replan(@game, @past, @unavailable, @reachable, @proposal)
+}
+
+// Proposes an earlier run's setup again. Returns false if that can't be run now.
+pub fn Queue.repeat(edit self, run: Size) -> Bool {
+  require run < @past.runs.size
+
+  claim @past.runs == old @past.runs and identical(@unavailable, old @unavailable)
+  claim result == is_allowed(@game, @unavailable, @past.runs[run].options)
+  claim if result {
+    @proposal is some(shown) and shown.is_repeat and shown.setup == @past.runs[run].options
+  } else {
+    @proposal == old @proposal
+  }
+
+  if not can_run(@game, @unavailable, @past.runs[run].options) { return false }
+  @proposal = Proposal { setup: @past.runs[run].options, is_repeat: true }
+  true
+}
+
+pub fn Queue.cancel_repeat(edit self) {
+  claim @past.runs == old @past.runs and identical(@unavailable, old @unavailable)
+  claim not @is_repeating()
+
+  if @is_repeating() {
+    @proposal = plan_next(@game, @past, @unavailable, @reachable)
+  }
+}
+
+// Takes back the last result, and proposes its setup again if that can still be run.
+pub fn Queue.undo(edit self) {
+  require not @past.runs.is_empty()
+
+  claim @past.runs == (old @past.runs)[..(old @past.runs).size - 1]
+  claim identical(@unavailable, old @unavailable)
+  claim if @is_repeating() { (old @past.runs).last() is some(undone) and undone.is_repeat }
+
+  last = @past.runs.size - 1
+  earlier = Proposal { setup: @past.runs[last].options, is_repeat: @past.runs[last].is_repeat }
+  @past = History.of(@past.runs[..last])
+  @proposal = keep_or_replan(@game, @past, @unavailable, @reachable, earlier)
 }
 
 pub fn Queue.is_repeating(self) -> Bool { @proposal is some(shown) and shown.is_repeat }
+
+fn keep_or_replan(
+  game: Plan,
+  past: History,
+  unavailable: Set<OptionId>,
+  reachable: PairTable<Bool>,
+  earlier: Proposal?,
+) -> Proposal? {
+  if earlier is some(kept)
+      and can_run(game, unavailable, kept.setup)
+      and (kept.is_repeat or has_uncleared_pair(past, kept.setup)) {
+    return kept
+  }
+
+  plan_next(game, past, unavailable, reachable)
+}
 
 fn plan_next(
   game: Plan,

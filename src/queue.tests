@@ -25,16 +25,37 @@ test "a plan whose pairings rule out everything has nothing to propose" {
   expect Queue.new(plan_file.parse("A: a\nB: b\nnever: a, b")).proposal is none
 }
 
-// What the spec's words say about a queue, kept without any of its code.
-type Model {
-  passed: List<Setup> = [],
-  failed: List<Setup> = [],
-  unavailable: Set<OptionId> = Set(),
+test "a repeat is allowed when all is cleared, but not with unavailable equipment" {
+  var queue = Queue.new(racer())
+  first = queue.setup()
+  while queue.proposal is not none { queue.record(:passed) }
+  expect queue.repeat(0) and queue.setup() == first
+
+  queue.set_available(first[1], false)
+  expect queue.proposal is none
+  expect not queue.repeat(0)
 }
 
-fn Model.is_cleared(self, pair: Pair) -> Bool { @passed.any(setup => has_pair(setup, pair)) }
+test "undoing a pass takes back its clearances, and shows its setup again" {
+  var queue = Queue.new(racer())
+  first = queue.setup()
+  queue.record(:passed)
+  queue.undo()
+  expect queue.setup() == first and not queue.is_repeating()
+  expect not all_pairs(queue.game).any(pair => queue.past.is_cleared(pair))
+}
 
-fn Model.has_failed(self, pair: Pair) -> Bool { @failed.any(setup => has_pair(setup, pair)) }
+// What the spec's words say about a queue, kept without any of its code.
+type Model {
+  runs: List<(Setup, Outcome)> = [],
+  unavailable: Set<OptionId> = Set(),
+  // The setups that the tester has asked to repeat.
+  asked_for: Set<Setup> = Set(),
+}
+
+fn Model.is_cleared(self, pair: Pair) -> Bool {
+  @runs.any(((setup, outcome)) => outcome is :passed and has_pair(setup, pair))
+}
 
 fn Model.check(self, queue: Queue) {
   pairs = all_pairs(queue.game)
@@ -48,10 +69,14 @@ fn Model.check(self, queue: Queue) {
   }
 
   expect allowed.has(shown.setup)
-  expect open.any(pair => has_pair(shown.setup, pair))
+  if shown.is_repeat {
+    expect @asked_for.has(shown.setup)
+  } else {
+    expect open.any(pair => has_pair(shown.setup, pair))
+  }
 }
 
-type Step = pass | fail_run | toggle(u8)
+type Step = record(Outcome) | toggle(u8) | repeat(u8) | cancel_repeat | undo
 
 test "any session on any plan keeps the rules" (seed: u32, steps: List<Step>) {
   var rng = random.new(Int(seed))
@@ -59,14 +84,17 @@ test "any session on any plan keeps the rules" (seed: u32, steps: List<Step>) {
   model.check(queue)
   for step in steps.first_items(30) {
     match step {
-      :pass => if queue.proposal is not none {
-        model.passed.push(queue.setup())
-        queue.record(:passed)
+      :record(outcome) => if queue.proposal is not none {
+        model.runs.push((queue.setup(), outcome))
+        queue.record(outcome)
       }
-      :fail_run => if queue.proposal is not none {
-        model.failed.push(queue.setup())
-        queue.record(:failed)
+      :repeat(choice) => if not model.runs.is_empty() {
+        run = Int(choice) % model.runs.size
+        _ = model.asked_for.add(model.runs[run].0)
+        _ = queue.repeat(run)
       }
+      :cancel_repeat => queue.cancel_repeat()
+      :undo => if model.runs.pop() is not none { queue.undo() }
       :toggle(choice) => {
         option = Int(choice) % queue.game.options.size
         was_unavailable = model.unavailable.swap_remove(option)
@@ -85,10 +113,11 @@ test "even if every run fails, each tries a new pair until none is left" (seed: 
   allowed = allowed_setups(queue.game, Set())
   var untested = all_pairs(queue.game).filter(pair => allowed.any(setup => has_pair(setup, pair)))
   while not untested.is_empty() {
-    expect untested.any(pair => has_pair(queue.setup(), pair))
-    model.failed.push(queue.setup())
+    setup = queue.setup()
+    expect untested.any(pair => has_pair(setup, pair))
+    model.runs.push((setup, :failed))
     queue.record(:failed)
-    untested.retain(pair => not model.has_failed(pair))
+    untested.retain(pair => not has_pair(setup, pair))
   }
 
   model.check(queue)
