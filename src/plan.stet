@@ -54,6 +54,10 @@ pub fn Plan.label(self, option: OptionId) -> Text {
   "{@setting_of(option).name} = {@options[option].name}"
 }
 
+pub fn Plan.labels(self, options: [OptionId]) -> Text {
+  options.map(option => @label(option)).join(", ")
+}
+
 // Visits every pair once, forbidden or not, in the order of the plan.
 pub fn Plan.each_pair(self, visit: fn(Pair)) {
   for first, one in @options {

@@ -10,13 +10,22 @@ import ./search
 
 pub data Proposal { setup: Setup, is_repeat: Bool = false }
 
+// What's known about a pair. The last three have never been in a run.
+pub type Standing =
+  | cleared
+  | only_failed
+  | untested
+  | blocked    // every setup that has it needs something that's unavailable
+  | ruled_out  // every setup that has it has a forbidden pairing
+
 pub type Queue {
   pub readonly game: Plan,
   pub readonly past: History,
   pub readonly unavailable: Set<OptionId>,
   // This is none when no setup that can be run has an uncleared pair.
   pub readonly proposal: Proposal?,
-  // The pairs that some setup has without any of the unavailable options.
+  // The pairs that some setup has, and those that one has without any unavailable option.
+  possible: PairTable<Bool>,
   reachable: PairTable<Bool>,
 }
   // **Rules 1 and 2.** A proposal has no forbidden pairing and nothing that's unavailable.
@@ -47,7 +56,7 @@ pub fn Queue.new(take game: Plan) -> Queue {
   unavailable = Set<OptionId>()
   reachable = search.reachable_pairs(game, unavailable)
   proposal = plan_next(game, past, unavailable, reachable)
-  Queue { game, past, unavailable, proposal, reachable }
+  Queue { game, past, unavailable, proposal, possible: reachable, reachable }
 }
 
 // Records how the proposed setup did, and plans the next.
@@ -127,6 +136,18 @@ pub fn Queue.undo(edit self) {
 }
 
 pub fn Queue.is_repeating(self) -> Bool { @proposal is some(shown) and shown.is_repeat }
+
+// **Rule 3.** A pair is shown as cleared exactly when a passing run has had it.
+pub fn Queue.standing(self, pair: Pair) -> Standing {
+  claim (result is :cleared) == appears_in(@past.runs, :passed, pair)
+  claim (result is :only_failed)
+    == (appears_in(@past.runs, :failed, pair) and not appears_in(@past.runs, :passed, pair))
+
+  if @past.is_cleared(pair) { return :cleared }
+  if @past.failure_count(pair) > 0 { return :only_failed }
+  if @reachable.get(pair) { return :untested }
+  if @possible.get(pair) { :blocked } else { :ruled_out }
+}
 
 fn keep_or_replan(
   game: Plan,

@@ -57,11 +57,21 @@ fn Model.is_cleared(self, pair: Pair) -> Bool {
   @runs.any(((setup, outcome)) => outcome is :passed and has_pair(setup, pair))
 }
 
+fn Model.standing(self, pair: Pair, possible: [Setup], allowed: [Setup]) -> Standing {
+  if @is_cleared(pair) { return :cleared }
+  if @runs.any(((setup, _)) => has_pair(setup, pair)) { return :only_failed }
+  if not possible.any(setup => has_pair(setup, pair)) { return :ruled_out }
+  if allowed.any(setup => has_pair(setup, pair)) { :untested } else { :blocked }
+}
+
 fn Model.check(self, queue: Queue) {
   pairs = all_pairs(queue.game)
-  for pair in pairs { expect queue.past.is_cleared(pair) == @is_cleared(pair) }
-
+  possible = allowed_setups(queue.game, Set())
   allowed = allowed_setups(queue.game, @unavailable)
+  for pair in pairs {
+    expect queue.standing(pair) == @standing(pair, possible, allowed)
+  }
+
   open = pairs.filter(pair => not @is_cleared(pair) and allowed.any(setup => has_pair(setup, pair)))
   shown = queue.proposal else {
     expect open.is_empty()
