@@ -7,8 +7,10 @@ import screen_io { ScreenIo }
 import system
 import terminal
 import extra/term_ui as ui
+import ./app { App }
 import ./plan { Plan }
 import ./plan_file
+import ./queue { Queue }
 import ./view
 
 // Proposes game setups to test, so that every pair of options gets tried.
@@ -35,10 +37,10 @@ fn load_plan(folder: Path) -> Plan {
 }
 
 // Takes over the terminal, runs the view until it ends, and then puts the terminal back.
-fn run_on_screen(edit shown: Plan) -> ui.Ending {
+fn run_on_screen(edit state: App) -> ui.Ending {
   (ending, received) = terminal.full_screen(time_to_stop, screen => with ScreenIo = screen.io() {
-    ui.run(edit shown, (edit draft, edit provider) => with ui.View = edit provider {
-      view.show(draft)
+    ui.run(edit state, (edit draft, edit provider) => with ui.View = edit provider {
+      view.show(edit draft)
     })
   }) catch e {
     fail Failure { message: "can't use the terminal: {e}" }
@@ -50,8 +52,8 @@ fn run_on_screen(edit shown: Plan) -> ui.Ending {
 }
 
 fn run(folder: Path) -> u8 {
-  var shown = load_plan(folder)
-  match run_on_screen(edit shown) {
+  var state = App.new(Queue.new(load_plan(folder)))
+  match run_on_screen(edit state) {
     :quit => 0
     :interrupted => 130  // as a shell reports Ctrl-C
   }

@@ -1,12 +1,39 @@
 // What the screen shows, and what each key does.
 import extra/term_ui as ui
-import ./plan { Plan }
+import extra/tui { Style }
+import ./app { App }
+import ./setup_page
 
-pub fn show(shown: Plan) {
-  ui.panel("Plan", height: :fill, () => {
-    for id in 0..shown.options.size { ui.label(shown.label(id)) }
+// This runs again after every key or timer, so change the state only inside a handler, such as
+// `if ui.is_pressed(…)` or `if ui.every(…)`.
+pub fn show(edit state: App) {
+  ui.column(padding: (1, 0), () => {
+    setup_page.show(edit state)
+    status(state)
+    if ui.is_pressed(:char('q'), help: "quit") { ui.quit() }
+    ui.key_help()
+  })
+}
+
+fn status(state: App) {
+  summary = state.summary
+  ui.row(gap: 2, () => {
+    ui.label(summary.coverage(), style: Style { bold: true })
+    ui.progress_bar(summary.count(:cleared), summary.total(), style: Style { color: :green })
   })
 
-  if ui.is_pressed(:char('q'), help: "quit") { ui.quit() }
-  ui.key_help()
+  ui.row(gap: 3, () => {
+    tally(summary.count(:untested), "untested", :usual)
+    tally(summary.count(:only_failed), "only in failures", :red)
+    tally(summary.count(:blocked), "blocked", :yellow)
+  })
+
+  ui.text(state.notice, style: Style { color: :cyan })
+}
+
+fn tally(count: Size, meaning: Str, color: tui.Color) {
+  ui.label(
+    "{count} {meaning}",
+    style: if count == 0 { Style { dim: true } } else { Style { color } },
+  )
 }

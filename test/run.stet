@@ -31,7 +31,9 @@ fn main() {
   :started(child) = exec.start("{program} game", options) else panic("it didn't start")
   terminal = Exec.stream(child, :input) else panic("it has no terminal")
   var screen = tui.Pane.new(80, 24, 0)
-  wait_for(terminal, edit screen, "Language")
+  wait_for(terminal, edit screen, "0 of 4 pairs cleared")
+  terminal.add("p".bytes)
+  wait_for(terminal, edit screen, "1 of 4 pairs cleared")
   terminal.add("q".bytes)
 
   // Read to the end, since it can't end while the terminal's buffer is full.

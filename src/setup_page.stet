@@ -1,0 +1,97 @@
+// The page that shows the setup to test next, and takes its result.
+import unicode
+import extra/term_ui as ui
+import extra/tui { Run, Style }
+import ./app { App }
+import ./plan { OptionId, Pair }
+import ./queue { Proposal, Queue }
+import ./report { Report }
+
+pub fn show(edit state: App) {
+  shown = copy state.work.proposal
+    else return ui.panel("Nothing to test", height: :fill, padding: (1, 1), () => {
+      ui.text(why_finished(state.summary))
+    })
+
+  number = state.work.past.runs.size + 1
+  ui.panel("Run {number}", height: :fill, gap: 1, padding: (1, 0), () => {
+    ui.text(purpose(state, shown))
+    option_list(state.work, shown)
+  })
+
+  if ui.is_pressed(:char('p'), help: "pass") { state.record(:passed) }
+  if ui.is_pressed(:char('f'), help: "fail") { state.record(:failed) }
+}
+
+fn why_finished(summary: Report) -> Text {
+  left = summary.total() - summary.count(:cleared)
+  if summary.total() == 0 { return "The forbidden pairings rule out every setup." }
+  if left == 0 { return "Every pair has been cleared." }
+  "No setup that you can run now has an uncleared pair. The report lists the {left} left."
+}
+
+fn purpose(state: App, shown: Proposal) -> Text {
+  var untested = 0, retested = List<Pair>()
+  plan.each_pair_in(shown.setup, pair => match state.work.standing(pair) {
+    :untested => untested += 1
+    :only_failed => retested.push(pair)
+    else => {}
+  })
+
+  var sentences = List<Text>()
+  if state.summary.count(:untested) == 0 { sentences.push("Only retests are left.") }
+  if untested > 0 {
+    sentences.push("Tries {untested.with_noun("new pair", "new pairs")}.")
+  }
+
+  match retested {
+    [] => {}
+    [pair] => {
+      failures = state.work.past.failure_count(pair).with_noun("failure", "failures")
+      sentences.push(
+        "Retests {state.work.game.labels([pair.first, pair.second])}, after {failures}."
+      )
+    }
+    else => sentences.push("Retests {retested.size} pairs seen only in failures.")
+  }
+
+  sentences.join(" ")
+}
+
+fn option_list(work: Queue, shown: Proposal) {
+  game = work.game
+  setting_width = widest(game.settings.map(setting => setting.name))
+  option_width = widest(shown.setup.map(option => game.options[option].name))
+
+  // The name changes with each run, so that a long list starts at its top.
+  ui.scroll_list("setup {work.past.runs.size}", shown.setup.size, row => {
+    option = shown.setup[row]
+    change = change_note(work, option)
+    ui.styled_text([
+      Run { text: unicode.pad_end(game.settings[row].name, setting_width + 2) },
+      Run {
+        text: unicode.pad_end(game.options[option].name, option_width + 2),
+        style: Style { bold: true, color: change.style.color },
+      },
+      change,
+    ])
+  })
+}
+
+fn widest(names: [Text]) -> Int { names.map(name => unicode.display_width(name)).max() else 0 }
+
+// Says what the tester has to change since the last run.
+fn change_note(work: Queue, option: OptionId) -> Run {
+  game = work.game
+  last = work.past.runs.last() else return Run { text: "" }
+  if last.options.has(option) { return Run { text: "" } }
+
+  before =
+    last.options.first_where(other => game.options[other].setting == game.options[option].setting)
+  from = if before is some(other) { " from {game.options[other].name}" } else { "" }
+  if game.setting_of(option).is_slow {
+    Run { text: "← slow change{from}", style: Style { color: :yellow } }
+  } else {
+    Run { text: "← change{from}", style: Style { color: :cyan } }
+  }
+}

@@ -1,0 +1,61 @@
+// A Session runs the view with no terminal.
+import ./plan_file
+import ./queue { Queue }
+import ./samples { racer }
+
+fn render(edit session: ui.Session, edit state: App) -> Text {
+  session.render((edit provider) => with ui.View = edit provider { show(edit state) }).text()
+}
+
+// Types the keys on the racer's plan, and returns the state and the screen.
+fn after_typing(keys: Str) -> (App, Text) {
+  var state = App.new(Queue.new(racer())), session = ui.Session.new((80, 24))
+  session.send_keys(keys)
+  screen = render(edit session, edit state)
+  (state, screen)
+}
+
+// The screen's words, whatever the spaces between them.
+fn screen_after(keys: Str) -> Text { after_typing(keys).1.words().list().join(" ") }
+
+test "the screen shows the proposed setup, and what it's for" {
+  (state, _) = after_typing("")
+  screen = screen_after("")
+  shown = state.work.proposal else panic("there's a first setup")
+  for option in shown.setup {
+    expect screen.contains(state.work.game.label(option).replace(" = ", " "))
+  }
+
+  expect screen.contains("Run 1") and screen.contains("Tries 10 new pairs.")
+  expect not screen.contains("change")
+}
+
+test "p clears the setup's pairs, and the next one is shown with its changes" {
+  screen = screen_after("p")
+  expect screen.contains("Run 1 passed. It cleared 10 pairs.") and screen.contains("Run 2")
+  expect screen.contains("10 of 86 pairs cleared (11%)") and screen.contains("← change from")
+}
+
+test "f clears nothing" {
+  screen = screen_after("f")
+  expect screen.contains("Run 1 failed.") and screen.contains("0 of 86 pairs cleared")
+  expect screen.contains("76 untested 10 only in failures")
+}
+
+test "when all is cleared it says so, and p and f do nothing" {
+  (state, screen) = after_typing("p".repeat(30) + "f")
+  expect screen.contains("Every pair has been cleared.") and screen.contains("(100%)")
+  expect state.work.past.runs.size < 30 and state.work.past.runs.all(run => run.outcome is :passed)
+}
+
+test "it says when only retests are left" {
+  var state = App.new(Queue.new(plan_file.parse("A: a\nB: b"))), session = ui.Session.new((80, 24))
+  session.send_keys("ff")
+  expect render(edit session, edit state)
+    .contains("Only retests are left. Retests A = a, B = b, after 2 failures.")
+}
+
+test "a screen of any size can be drawn" (columns: u8, rows: u8) {
+  var state = after_typing("pf").0, session = ui.Session.new((Int(columns), Int(rows)))
+  _ = render(edit session, edit state)
+}
