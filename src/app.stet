@@ -4,12 +4,18 @@ import ./history { Outcome }
 import ./queue { Queue }
 import ./report { Report }
 
+pub table Page | key: Char | title: Str {
+  setup        | '1'       | "Setup"
+  report       | '2'       | "Report"
+}
+
 pub type App {
   pub readonly work: Queue,
   // The report on `work`, which is kept so that it isn't worked out for every frame.
   pub readonly summary: Report,
   // What the last action did.
   pub readonly notice: Text = "",
+  pub page: Page = :setup,
 }
 
 pub fn App.new(take work: Queue) -> App { App { summary: Report.of(work), work } }

@@ -1,17 +1,33 @@
 // What the screen shows, and what each key does.
 import extra/term_ui as ui
 import extra/tui { Style }
-import ./app { App }
+import ./app { App, Page }
+import ./report_page
 import ./setup_page
 
 // This runs again after every key or timer, so change the state only inside a handler, such as
 // `if ui.is_pressed(…)` or `if ui.every(…)`.
 pub fn show(edit state: App) {
   ui.column(padding: (1, 0), () => {
-    setup_page.show(edit state)
+    page_bar(edit state)
+    match state.page {
+      :setup => setup_page.show(edit state)
+      :report => report_page.show(state)
+    }
+
     status(state)
     if ui.is_pressed(:char('q'), help: "quit") { ui.quit() }
     ui.key_help()
+  })
+}
+
+fn page_bar(edit state: App) {
+  ui.row(gap: 1, () => {
+    for page in Page.all {
+      is_current = page == state.page
+      ui.label(" {page.key} {page.title} ", style: Style { reverse: is_current, bold: is_current })
+      if ui.is_pressed(:char(page.key)) { state.page = page }
+    }
   })
 }
 

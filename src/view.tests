@@ -3,6 +3,8 @@ import ./plan_file
 import ./queue { Queue }
 import ./samples { racer }
 
+const end = "\x1b[F"
+
 fn render(edit session: ui.Session, edit state: App) -> Text {
   session.render((edit provider) => with ui.View = edit provider { show(edit state) }).text()
 }
@@ -55,7 +57,17 @@ test "it says when only retests are left" {
     .contains("Only retests are left. Retests A = a, B = b, after 2 failures.")
 }
 
-test "a screen of any size can be drawn" (columns: u8, rows: u8) {
-  var state = after_typing("pf").0, session = ui.Session.new((Int(columns), Int(rows)))
+test "2 shows the report, which scrolls, and 1 goes back" {
+  expect screen_after("f2").contains("Seen only in failures: 10")
+  expect screen_after("f2{end}").contains("Failed runs: 1")
+  expect screen_after("f21").contains("Run 2")
+}
+
+test "a result can't be keyed while the setup is out of sight" {
+  expect after_typing("2pf").0.work.past.runs.is_empty()
+}
+
+test "a screen of any size can be drawn" (columns: u8, rows: u8, page: Page) {
+  var state = after_typing("pf{page.key}").0, session = ui.Session.new((Int(columns), Int(rows)))
   _ = render(edit session, edit state)
 }
