@@ -1,12 +1,14 @@
 // The state of the interface, and what the tester can do to it. This module knows nothing about
 // the screen.
 import ./history { Outcome }
+import ./plan { OptionId }
 import ./queue { Queue }
 import ./report { Report }
 
 pub table Page | key: Char | title: Str {
   setup        | '1'       | "Setup"
   report       | '2'       | "Report"
+  equipment    | '3'       | "Equipment"
 }
 
 pub type App {
@@ -16,6 +18,9 @@ pub type App {
   // What the last action did.
   pub readonly notice: Text = "",
   pub page: Page = :setup,
+  pub selected_option: OptionId = 0,
+  // The selected row, while the tester is being asked what's unavailable.
+  pub blocker_row: Size? = none,
 }
 
 pub fn App.new(take work: Queue) -> App { App { summary: Report.of(work), work } }
@@ -27,6 +32,17 @@ pub fn App.record(edit self, outcome: Outcome) {
   if outcome is :passed {
     newly_cleared = @summary.count(:cleared) - cleared_before
     @notice.add(" It cleared {newly_cleared.with_noun("pair", "pairs")}.")
+  }
+}
+
+pub fn App.set_available(edit self, option: OptionId, is_available: Bool) {
+  before = copy @work.proposal
+  @work.set_available(option, is_available)
+  @after_change(
+    "{@work.game.label(option)} is {if is_available { "available" } else { "unavailable" }}."
+  )
+  if @work.proposal is not none and @work.proposal != before {
+    @notice.add(" There's a new setup.")
   }
 }
 

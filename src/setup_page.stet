@@ -7,6 +7,8 @@ import ./plan { OptionId, Pair }
 import ./queue { Proposal, Queue }
 import ./report { Report }
 
+const digit_keys = "123456789"
+
 pub fn show(edit state: App) {
   shown = copy state.work.proposal
     else return ui.panel("Nothing to test", height: :fill, padding: (1, 1), () => {
@@ -21,13 +23,37 @@ pub fn show(edit state: App) {
 
   if ui.is_pressed(:char('p'), help: "pass") { state.record(:passed) }
   if ui.is_pressed(:char('f'), help: "fail") { state.record(:failed) }
+  if ui.is_pressed(:char('u'), help: "unavailable") { state.blocker_row = 0 }
+  if state.blocker_row is some(row) { ask_for_blocker(edit state, shown, row) }
+}
+
+// The first nine options have a key each, and the arrows reach them all.
+fn ask_for_blocker(edit state: App, shown: Proposal, selected: Size) {
+  count = shown.setup.size
+  ui.dialog("blocker", "What's unavailable?", width: :at_most(64), gap: 1, () => {
+    row = ui.list("blockers", count, selected, height: :fixed(min(count, 12)), at => {
+      key = if at < digit_keys.size { digit_keys[at..at + 1] } else { " " }
+      ui.label("{key}  {state.work.game.label(shown.setup[at])}")
+    })
+
+    state.blocker_row = row
+
+    var chosen: Size? = if ui.is_pressed(:enter, help: "mark it") { row } else { none }
+    for at, digit in digit_keys.first_bytes(count).char_list() {
+      if ui.is_pressed(:char(digit)) { chosen = at }
+    }
+
+    if ui.is_pressed(:escape, help: "cancel") or chosen is not none { state.blocker_row = none }
+    if chosen is some(at) { state.set_available(shown.setup[at], false) }
+    ui.key_help()
+  })
 }
 
 fn why_finished(summary: Report) -> Text {
   left = summary.total() - summary.count(:cleared)
   if summary.total() == 0 { return "The forbidden pairings rule out every setup." }
   if left == 0 { return "Every pair has been cleared." }
-  "No setup that you can run now has an uncleared pair. The report lists the {left} left."
+  "No setup that you can run now has an uncleared pair. The report lists the {left} left, and page 3 brings equipment back."
 }
 
 fn purpose(state: App, shown: Proposal) -> Text {

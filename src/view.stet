@@ -2,6 +2,7 @@
 import extra/term_ui as ui
 import extra/tui { Style }
 import ./app { App, Page }
+import ./equipment_page
 import ./report_page
 import ./setup_page
 
@@ -13,6 +14,7 @@ pub fn show(edit state: App) {
     match state.page {
       :setup => setup_page.show(edit state)
       :report => report_page.show(state)
+      :equipment => equipment_page.show(edit state)
     }
 
     status(state)
@@ -43,6 +45,11 @@ fn status(state: App) {
     tally(summary.count(:only_failed), "only in failures", :red)
     tally(summary.count(:blocked), "blocked", :yellow)
   })
+
+  if not state.work.unavailable.is_empty() {
+    missing = state.work.game.labels(state.work.unavailable.keys())
+    ui.label("Unavailable: {missing}", style: Style { color: :yellow })
+  }
 
   ui.text(state.notice, style: Style { color: :cyan })
 }

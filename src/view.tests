@@ -3,6 +3,8 @@ import ./plan_file
 import ./queue { Queue }
 import ./samples { racer }
 
+const down = "\x1b[B"
+const escape = "\x1b"
 const end = "\x1b[F"
 
 fn render(edit session: ui.Session, edit state: App) -> Text {
@@ -17,8 +19,10 @@ fn after_typing(keys: Str) -> (App, Text) {
   (state, screen)
 }
 
-// The screen's words, whatever the spaces between them.
-fn screen_after(keys: Str) -> Text { after_typing(keys).1.words().list().join(" ") }
+// The screen's words, whatever the spaces and borders between them.
+fn screen_after(keys: Str) -> Text {
+  after_typing(keys).1.replace("│", "").words().list().join(" ")
+}
 
 test "the screen shows the proposed setup, and what it's for" {
   (state, _) = after_typing("")
@@ -65,6 +69,33 @@ test "2 shows the report, which scrolls, and 1 goes back" {
 
 test "a result can't be keyed while the setup is out of sight" {
   expect after_typing("2pf").0.work.past.runs.is_empty()
+}
+
+test "u asks what's unavailable, and plans around it without recording a run" {
+  first = after_typing("").0.work.proposal else panic("there's a first setup")
+  controller = first.setup[1]
+  (state, screen) = after_typing(each("u2", "u{down}\r"))
+  expect state.work.unavailable.keys() == [controller] and state.work.past.runs.is_empty()
+  expect state.work.proposal is some(next) and not next.setup.has(controller)
+  expect screen.contains("Unavailable: Controller = ") and screen.contains("There's a new setup.")
+  expect not screen.contains("What's unavailable?")
+}
+
+test "other keys do nothing while it asks, and Escape marks nothing" {
+  expect screen_after("upf6").contains("What's unavailable?")
+  (state, screen) = after_typing("upf6{escape}")
+  expect state.work.unavailable.is_empty() and state.work.past.runs.is_empty()
+  expect not screen.contains("What's unavailable?")
+}
+
+test "the equipment page marks any option, and brings it back" {
+  expect screen_after("3{down} ").contains("unavailable Language = French")
+  expect screen_after("3{down} ").contains("11 blocked")
+  expect after_typing("3{down}  ").0.work.unavailable.is_empty()
+}
+
+test "when the rest is blocked, it doesn't say that all is cleared" {
+  expect screen_after("3 1" + "p".repeat(30)).contains("The report lists the 11 left")
 }
 
 test "a screen of any size can be drawn" (columns: u8, rows: u8, page: Page) {
