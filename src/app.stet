@@ -9,6 +9,7 @@ pub table Page | key: Char | title: Str {
   setup        | '1'       | "Setup"
   report       | '2'       | "Report"
   equipment    | '3'       | "Equipment"
+  runs         | '4'       | "Runs"
 }
 
 pub type App {
@@ -19,6 +20,8 @@ pub type App {
   pub readonly notice: Text = "",
   pub page: Page = :setup,
   pub selected_option: OptionId = 0,
+  pub selected_run_row: Size = 0,
+  pub is_confirming_undo: Bool = false,
   // The selected row, while the tester is being asked what's unavailable.
   pub blocker_row: Size? = none,
 }
@@ -44,6 +47,31 @@ pub fn App.set_available(edit self, option: OptionId, is_available: Bool) {
   if @work.proposal is not none and @work.proposal != before {
     @notice.add(" There's a new setup.")
   }
+}
+
+pub fn App.repeat(edit self, run: Size) {
+  if @work.repeat(run) {
+    @page = :setup
+    @after_change("Repeating run {run + 1}.")
+  } else if @work.past.runs[run].options.first_where(option => @work.unavailable.has(option))
+      is some(missing) {
+    @notice = "Run {run + 1} can't be repeated while {@work.game.label(missing)} is unavailable."
+  } else {
+    @notice = "Run {run + 1} can't be repeated, because the plan has changed since."
+  }
+}
+
+pub fn App.cancel_repeat(edit self) {
+  @work.cancel_repeat()
+  @after_change("The repeat is canceled.")
+}
+
+pub fn App.undo(edit self) {
+  number = @work.past.runs.size
+  undone = copy @work.past.runs[number - 1].options
+  @work.undo()
+  @after_change("Run {number} is taken back.")
+  if @work.proposal?.setup != undone { @notice.add(" Its setup can't be run now.") }
 }
 
 fn App.after_change(edit self, take notice: Text) {

@@ -10,13 +10,28 @@ import ./report { Report }
 const digit_keys = "123456789"
 
 pub fn show(edit state: App) {
-  shown = copy state.work.proposal
-    else return ui.panel("Nothing to test", height: :fill, padding: (1, 1), () => {
+  if copy state.work.proposal is some(shown) {
+    show_proposal(edit state, shown)
+  } else {
+    ui.panel("Nothing to test", height: :fill, padding: (1, 0), () => {
       ui.text(why_finished(state.summary))
     })
+  }
 
-  number = state.work.past.runs.size + 1
-  ui.panel("Run {number}", height: :fill, gap: 1, padding: (1, 0), () => {
+  if state.work.past.runs.is_empty() { return }
+  if state.work.is_repeating() {
+    if ui.is_pressed(:escape, help: "cancel repeat") { state.cancel_repeat() }
+  } else if ui.is_pressed(:char('r'), help: "repeat last") {
+    state.repeat(state.work.past.runs.size - 1)
+  }
+
+  if ui.is_pressed(:char('z'), help: "undo") { state.is_confirming_undo = true }
+  if state.is_confirming_undo { confirm_undo(edit state) }
+}
+
+fn show_proposal(edit state: App, shown: Proposal) {
+  title = "Run {state.work.past.runs.size + 1}{if shown.is_repeat { ", a repeat" } else { "" }}"
+  ui.panel(title, height: :fill, gap: 1, padding: (1, 0), () => {
     ui.text(purpose(state, shown))
     option_list(state.work, shown)
   })
@@ -49,6 +64,24 @@ fn ask_for_blocker(edit state: App, shown: Proposal, selected: Size) {
   })
 }
 
+// It asks first, since a key that's held down would otherwise erase every result.
+fn confirm_undo(edit state: App) {
+  runs = state.work.past.runs
+  question = "Take back run {runs.size}, which {runs[runs.size - 1].outcome.name}?"
+  ui.dialog("undo", question, () => {
+    if ui.is_pressed(:char('y'), help: "take it back") {
+      state.is_confirming_undo = false
+      state.undo()
+    }
+
+    if ui.is_pressed(:char('n'), help: "keep it") or ui.is_pressed(:escape) {
+      state.is_confirming_undo = false
+    }
+
+    ui.key_help()
+  })
+}
+
 fn why_finished(summary: Report) -> Text {
   left = summary.total() - summary.count(:cleared)
   if summary.total() == 0 { return "The forbidden pairings rule out every setup." }
@@ -63,6 +96,8 @@ fn purpose(state: App, shown: Proposal) -> Text {
     :only_failed => retested.push(pair)
     else => {}
   })
+
+  if untested == 0 and retested.is_empty() { return "Every pair in this setup is cleared already." }
 
   var sentences = List<Text>()
   if state.summary.count(:untested) == 0 { sentences.push("Only retests are left.") }

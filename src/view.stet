@@ -4,6 +4,7 @@ import extra/tui { Style }
 import ./app { App, Page }
 import ./equipment_page
 import ./report_page
+import ./runs_page
 import ./setup_page
 
 // This runs again after every key or timer, so change the state only inside a handler, such as
@@ -15,6 +16,7 @@ pub fn show(edit state: App) {
       :setup => setup_page.show(edit state)
       :report => report_page.show(state)
       :equipment => equipment_page.show(edit state)
+      :runs => runs_page.show(edit state)
     }
 
     status(state)

@@ -1,6 +1,7 @@
 // A Session runs the view with no terminal.
 import ./plan_file
 import ./queue { Queue }
+import ./report { Report }
 import ./samples { racer }
 
 const down = "\x1b[B"
@@ -96,6 +97,48 @@ test "the equipment page marks any option, and brings it back" {
 
 test "when the rest is blocked, it doesn't say that all is cleared" {
   expect screen_after("3 1" + "p".repeat(30)).contains("The report lists the 11 left")
+}
+
+test "r repeats the last run, until it has a result or is canceled" {
+  screen = screen_after("pr")
+  expect screen.contains("Run 2, a repeat") and screen.contains("is cleared already")
+  runs = after_typing("prf").0.work.past.runs
+  expect runs[1].options == runs[0].options and runs[1].outcome is :failed
+  expect not after_typing(each("prf", "pr{escape}", "r")).0.work.is_repeating()
+}
+
+test "the runs page repeats any run" {
+  expect screen_after("fp4").contains("1 failed Language = ")
+  (state, screen) = after_typing("fp4{down}r")
+  expect screen.contains("Repeating run 1.") and screen.contains("Run 3, a repeat")
+  expect state.work.proposal?.setup == state.work.past.runs[0].options
+  expect screen_after("4r").contains("There are no runs yet.")
+}
+
+test "a repeat that needs unavailable equipment is refused, with the reason" {
+  expect screen_after("pru2r").contains("Run 1 can't be repeated while Controller = ")
+}
+
+test "z takes back one result, after a y" {
+  expect screen_after("fpz").contains("Take back run 2, which passed?")
+  expect after_typing(each("fpzzzn", "fpzzzyypzn")).0.work.past.runs.size == 2
+  (state, screen) = after_typing("fpzy")
+  expect state.work.proposal == after_typing("f").0.work.proposal
+  expect screen.contains("Run 2 is taken back.") and screen.contains("0 of 86 pairs cleared")
+  expect not screen.contains("can't be run now")
+  expect screen_after("pru2zy").contains("Run 1 is taken back. Its setup can't be run now.")
+}
+
+test "no keys or clicks crash it, or leave the report out of date" (choices: List<u8>) {
+  game = plan_file.parse("A (slow): a1, a2\nB: b1, b2\nC: c1, c2\nnever: a1, b1")
+  var state = App.new(Queue.new(game)), session = ui.Session.new((60, 20))
+  _ = render(edit session, edit state)
+  for choice in choices.first_items(60) {
+    events = session.active_events()
+    session.send_event(events[choice % events.size])
+    _ = render(edit session, edit state)
+    expect state.summary == Report.of(state.work)
+  }
 }
 
 test "a screen of any size can be drawn" (columns: u8, rows: u8, page: Page) {

@@ -1,0 +1,28 @@
+// The page that lists the runs so far, latest first, to choose one to repeat.
+import extra/term_ui as ui
+import extra/tui { Style }
+import ./app { App }
+
+pub fn show(edit state: App) {
+  count = state.work.past.runs.size
+  ui.panel("Runs", height: :fill, padding: (1, 0), () => {
+    if count == 0 { return ui.text("There are no runs yet.") }
+    state.selected_run_row = ui.list("runs", count, state.selected_run_row, row => {
+      run = state.work.past.runs[count - 1 - row]
+      color: tui.Color = match run.outcome {
+        :passed => :green
+        :failed => :red
+      }
+
+      ui.row(gap: 2, () => {
+        ui.label("{count - row}".pad_start("{count}".size))
+        ui.label(run.outcome.name, style: Style { color })
+        ui.text(state.work.game.labels(run.options), width: :fill)
+      })
+    })
+  })
+
+  if count > 0 and ui.is_pressed(:char('r'), help: "repeat this run") {
+    state.repeat(count - 1 - state.selected_run_row)
+  }
+}
