@@ -1,12 +1,19 @@
 // The runs so far, and what they say about each pair.
-import ./plan { OptionId, Pair }
+import ./plan { OptionId, OptionName, Pair }
 
 pub table Outcome {
   passed
   failed
 }
 
-pub data Run { options: List<OptionId>, outcome: Outcome, is_repeat: Bool = false }
+pub data Run {
+  // A whole setup, unless the plan has been edited since the run.
+  options: List<OptionId>,
+  outcome: Outcome,
+  is_repeat: Bool = false,
+  // The run's other options, which have left the plan.
+  retired: List<OptionName> = [],
+}
 
 // `cleared` and `failures` only save looking through the runs. They have a pair in both orders.
 pub type History {

@@ -12,6 +12,12 @@ pub data GameSetting { name: Text, is_slow: Bool, options: List<OptionId> }
 // `conflicts` has the options that this one is forbidden with.
 pub data Option { name: Text, setting: SettingId, conflicts: List<OptionId> = [] }
 
+// Identifies an option even after the plan has been edited.
+pub data OptionName { setting: Text, option: Text }
+
+// An option is shown with its setting, since "On" or "Low" says little by itself.
+pub fn OptionName.label(self) -> Text { "{@setting} = {@option}" }
+
 // Two options of different settings.
 pub data Pair { first: OptionId, second: OptionId }
 
@@ -49,10 +55,11 @@ pub fn Plan.setting_of(self, option: OptionId) -> read GameSetting {
   @settings[@options[option].setting]
 }
 
-// Names an option with its setting, since "On" or "Low" says little by itself.
-pub fn Plan.label(self, option: OptionId) -> Text {
-  "{@setting_of(option).name} = {@options[option].name}"
+pub fn Plan.name_of(self, option: OptionId) -> OptionName {
+  OptionName { setting: @setting_of(option).name, option: @options[option].name }
 }
+
+pub fn Plan.label(self, option: OptionId) -> Text { @name_of(option).label() }
 
 pub fn Plan.labels(self, options: [OptionId]) -> Text {
   options.map(option => @label(option)).join(", ")

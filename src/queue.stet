@@ -52,11 +52,24 @@ spec fn is_useful(runs: [Run], setup: [OptionId]) -> Bool {
 pub fn Queue.new(take game: Plan) -> Queue {
   claim result.past.runs.is_empty() and result.unavailable.is_empty()
 
-  past = History.new()
-  unavailable = Set<OptionId>()
+  Queue.resume(game, [], Set(), none)
+}
+
+// Carries on from an earlier session, with the proposal that it left if that's still a fair one.
+pub fn Queue.resume(
+  take game: Plan,
+  runs: [Run],
+  take unavailable: Set<OptionId>,
+  earlier: Proposal?,
+) -> Queue {
+  claim result.past.runs == runs and identical(result.unavailable, old unavailable)
+  claim if result.is_repeating() { result.proposal == earlier }
+
+  past = History.of(runs)
+  possible = search.reachable_pairs(game, Set())
   reachable = search.reachable_pairs(game, unavailable)
-  proposal = plan_next(game, past, unavailable, reachable)
-  Queue { game, past, unavailable, proposal, possible: reachable, reachable }
+  proposal = keep_or_replan(game, past, unavailable, reachable, earlier)
+  Queue { game, past, unavailable, proposal, possible, reachable }
 }
 
 // Records how the proposed setup did, and plans the next.

@@ -1,0 +1,88 @@
+// The tester's progress as it's saved. Options are saved by name, so the plan can be edited between
+// sessions, and a name that has left the plan is kept in case it comes back.
+import json { Json }
+import ./history { Outcome, Run }
+import ./plan { OptionId, OptionName, Plan }
+import ./queue { Proposal, Queue }
+
+// From each setting's name to its option's.
+type NamedSetup = Map<Text, Text>
+
+data SavedRun { setup: NamedSetup, outcome: Outcome, is_repeat: Bool }
+data SavedProposal { setup: NamedSetup, is_repeat: Bool }
+data Saved { runs: List<SavedRun>, unavailable: List<OptionName>, proposal: SavedProposal? }
+
+Saved is Json { is_saved = true }
+
+// `retired_marks` has the unavailable options that aren't in the plan any more. `notice` says what
+// an edit to the plan has affected.
+pub data Resumed { work: Queue, retired_marks: List<OptionName> = [], notice: Text = "" }
+
+pub fn encode(work: Queue, retired_marks: [OptionName]) -> Text {
+  game = work.game
+  saved = Saved {
+    runs: work.past.runs.map(run => SavedRun {
+      setup: named_setup(names_of(game, run.options) + run.retired),
+      outcome: run.outcome,
+      is_repeat: run.is_repeat,
+    }),
+    unavailable: names_of(game, work.unavailable.keys()) + retired_marks,
+    proposal: work.proposal.map(shown => SavedProposal {
+      setup: named_setup(names_of(game, shown.setup)),
+      is_repeat: shown.is_repeat,
+    }),
+  }
+
+  "{json.pretty(json.encode(saved))}\n"
+}
+
+// Fails on a field that it doesn't know, because the next save would drop that.
+pub fn decode(take game: Plan, bytes: [u8]) -> Resumed {
+  saved = json.decode_saved<Saved>(bytes)
+  var ids = Map<OptionName, OptionId>()
+  for id in 0..game.options.size { ids[game.name_of(id)] = id }
+
+  runs = saved.runs.map(run => {
+    (options, retired) = look_up(ids, names_in(run.setup))
+    Run { options, outcome: run.outcome, is_repeat: run.is_repeat, retired }
+  })
+
+  (unavailable, retired_marks) = look_up(ids, saved.unavailable)
+  earlier = saved.proposal.map(shown => {
+    Proposal { setup: look_up(ids, names_in(shown.setup)).0, is_repeat: shown.is_repeat }
+  })
+
+  work = Queue.resume(game, runs, Set.of(unavailable), earlier)
+
+  var notes = List<Text>()
+  retired = Set.of(runs.flat_map(run => run.retired) + retired_marks)
+  if not retired.is_empty() {
+    notes.push("No longer in the plan: {retired.map(name => name.label()).join(", ")}.")
+  }
+
+  if earlier is not none and work.proposal != earlier {
+    notes.push("The setup that you left can't be used now.")
+  }
+
+  Resumed { work, retired_marks, notice: notes.join(" ") }
+}
+
+fn names_of(game: Plan, options: [OptionId]) -> List<OptionName> {
+  options.map(option => game.name_of(option))
+}
+
+fn named_setup(names: [OptionName]) -> NamedSetup {
+  Map.of(names, name => (name.setting, name.option))
+}
+
+fn names_in(setup: NamedSetup) -> List<OptionName> {
+  setup.map((setting, option) => OptionName { setting, option })
+}
+
+// Returns the options that are in the plan, in its order, and the names that aren't.
+fn look_up(
+  ids: Map<OptionName, OptionId>,
+  names: [OptionName],
+) -> (List<OptionId>, List<OptionName>) {
+  (names.filter_map(name => ids.get(name)).sorted(), names.filter(name => not ids.has(name)))
+}

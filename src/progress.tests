@@ -1,0 +1,76 @@
+import random
+import ./plan_file
+import ./report { Report }
+import ./samples { option_named, pair_named, random_plan }
+
+const wheel_run = `{"setup":{"Pad":"Wheel","Screen":"TV"},"outcome":"passed","is_repeat":false}`
+const wheel_mark = `{"setting":"Pad","option":"Wheel"}`
+const stick_proposal = `{"setup":{"Pad":"Stick","Screen":"TV"},"is_repeat":false}`
+
+const session =
+  "\{\"runs\":[{wheel_run}],\"unavailable\":[{wheel_mark}],\"proposal\":{stick_proposal}}"
+
+const original_plan = "Pad: Stick, Wheel\nScreen: TV, Handheld"
+
+fn resume(plan_text: Str, saved: Str) -> Resumed { decode(plan_file.parse(plan_text), saved) }
+
+test "a session reads back as it was saved" (seed: u32, outcomes: List<Outcome>) {
+  var rng = random.new(Int(seed))
+  var work = Queue.new(random_plan(edit rng))
+  for outcome in outcomes.first_items(10) {
+    if work.proposal is not none { work.record(outcome) }
+    if rng.below(3) == 0 {
+      work.set_available(rng.below(work.game.options.size), rng.below(2) == 0)
+    }
+
+    if rng.below(3) == 0 and not work.past.runs.is_empty() { _ = work.repeat(0) }
+  }
+
+  resumed = decode(work.game, encode(work, []))
+  expect resumed.work.past.runs == work.past.runs and resumed.work.proposal == work.proposal
+  expect resumed.work.unavailable == work.unavailable and resumed.notice == ""
+}
+
+test "results and marks follow their names when the plan is reordered" {
+  work = resume("Screen: Handheld, TV\nPad: Wheel, Keys, Stick", session).work
+  expect work.standing(pair_named(work.game, "TV", "Wheel")) is :cleared
+  expect Report.of(work).count(:cleared) == 1
+  expect work.unavailable.keys() == [option_named(work.game, "Wheel")]
+  expect work.proposal is some(shown)
+    and work.game.labels(shown.setup) == "Screen = TV, Pad = Stick"
+}
+
+test "a new setting's pairs start untested, and a run without it can't be repeated" {
+  var resumed = resume(original_plan + "\nHDR: On, Off", session)
+  expect Report.of(resumed.work).count(:cleared) == 1
+  expect resumed.notice == "The setup that you left can't be used now."
+  resumed.work.set_available(option_named(resumed.work.game, "Wheel"), true)
+  expect not resumed.work.repeat(0)
+}
+
+test "a saved proposal is dropped if it has become forbidden" {
+  work = resume(original_plan + "\nnever: Stick, TV", session).work
+  expect work.proposal is some(shown)
+    and work.game.labels(shown.setup) == "Pad = Stick, Screen = Handheld"
+}
+
+test "an option that leaves the plan and comes back has its results and its mark" {
+  without = resume("Pad: Stick\nScreen: TV, Handheld", session)
+  expect without.notice == "No longer in the plan: Pad = Wheel."
+  expect Report.of(without.work).count(:cleared) == 0
+
+  work = resume(original_plan, encode(without.work, without.retired_marks)).work
+  expect work.standing(pair_named(work.game, "Wheel", "TV")) is :cleared
+  expect work.unavailable.keys() == [option_named(work.game, "Wheel")]
+}
+
+test "a file that isn't understood is refused" {
+  damaged = each(
+    "",
+    "\{}",
+    session.replace("passed", "skipped"),
+    session.replace(`"outcome"`, `"note":"x","outcome"`),
+    session.replace(`"Screen":"TV"`, `"Pad":"Stick"`),
+  )
+  expect resume(original_plan, damaged) fails json.Error { .. }
+}
