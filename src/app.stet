@@ -18,6 +18,9 @@ pub type App {
   pub readonly summary: Report,
   // What the last action did.
   pub readonly notice: Text = "",
+  // Counts the changes to `work`.
+  pub readonly revision: Int = 0,
+  pub save_problem: Text? = none,
   pub page: Page = :setup,
   pub selected_option: OptionId = 0,
   pub selected_run_row: Size = 0,
@@ -26,7 +29,9 @@ pub type App {
   pub blocker_row: Size? = none,
 }
 
-pub fn App.new(take work: Queue) -> App { App { summary: Report.of(work), work } }
+pub fn App.new(take work: Queue, notice: Str = "") -> App {
+  App { summary: Report.of(work), work, notice }
+}
 
 pub fn App.record(edit self, outcome: Outcome) {
   cleared_before = @summary.count(:cleared)
@@ -77,4 +82,5 @@ pub fn App.undo(edit self) {
 fn App.after_change(edit self, take notice: Text) {
   @summary = Report.of(@work)
   @notice = notice
+  @revision += 1
 }

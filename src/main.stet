@@ -1,16 +1,16 @@
 // next-setup FOLDER
 //
-// Proposes the next setup to test, from the plan in FOLDER/plan.txt.
+// Proposes the next setup to test, from the plan in FOLDER/plan.txt, and saves each result in
+// FOLDER/progress.json.
 import cli
 import io
 import screen_io { ScreenIo }
-import system
 import terminal
 import extra/term_ui as ui
 import ./app { App }
-import ./plan { Plan }
-import ./plan_file
-import ./queue { Queue }
+import ./folder { Failure }
+import ./plan { OptionName }
+import ./progress
 import ./view
 
 // Proposes game setups to test, so that every pair of options gets tried.
@@ -22,25 +22,32 @@ Options is cli.Cli { folder as "FOLDER" }
 
 // How long the program has to finish after a signal such as SIGTERM.
 const time_to_stop = 5s
+const save_retry_interval = 2s
 
-type Failure { message: LogLine }
+// `saved_revision` is the app's revision when a save was last tried.
+type State { app: App, retired_marks: List<OptionName>, saved_revision: Int? = none }
 
-fn load_plan(folder: Path) -> Plan {
-  text = io.read_text("{folder}/plan.txt") catch e {
-    fail Failure { message: "can't read the plan: {e}" }
-  }
+fn State.is_saved(self) -> Bool {
+  @saved_revision == @app.revision and @app.save_problem is none
+}
 
-  plan_file.parse(text) catch mistake {
-    place: LogLine = if mistake.line is some(line) { "plan.txt, line {line}" } else { "plan.txt" }
-    fail Failure { message: "{place}: {system.unquoted_line(mistake.message)}" }
-  }
+// This runs before a change is drawn, so a result that's on the screen is either on the disk or has
+// a warning beside it. After a failure the tester can carry on, and the save is tried again.
+fn autosave(path: Path, edit state: State) {
+  is_retry_due = state.app.save_problem is not none and ui.every("save", save_retry_interval)
+  if state.saved_revision == state.app.revision and not is_retry_due { return }
+
+  state.saved_revision = state.app.revision
+  state.app.save_problem = none
+  folder.save(path, state.app.work, state.retired_marks) catch e { state.app.save_problem = "{e}" }
 }
 
 // Takes over the terminal, runs the view until it ends, and then puts the terminal back.
-fn run_on_screen(edit state: App) -> ui.Ending {
+fn run_on_screen(path: Path, edit state: State) -> ui.Ending {
   (ending, received) = terminal.full_screen(time_to_stop, screen => with ScreenIo = screen.io() {
     ui.run(edit state, (edit draft, edit provider) => with ui.View = edit provider {
-      view.show(edit draft)
+      view.show(edit draft.app)
+      autosave(path, edit draft)
     })
   }) catch e {
     fail Failure { message: "can't use the terminal: {e}" }
@@ -51,9 +58,19 @@ fn run_on_screen(edit state: App) -> ui.Ending {
   ending
 }
 
-fn run(folder: Path) -> u8 {
-  var state = App.new(Queue.new(load_plan(folder)))
-  match run_on_screen(edit state) {
+fn run(path: Path) -> u8 {
+  _lock = folder.lock(path)
+  progress.Resumed { work, retired_marks, notice } = folder.load(path)
+  var state = State { app: App.new(work, notice), retired_marks }
+  ending = run_on_screen(path, edit state)
+  if not state.is_saved() {
+    folder.save(path, state.app.work, state.retired_marks) catch e {
+      Console.print(progress.encode(state.app.work, state.retired_marks))
+      fail Failure { message: "can't save, so progress.json is printed above: {e}" }
+    }
+  }
+
+  match ending {
     :quit => 0
     :interrupted => 130  // as a shell reports Ctrl-C
   }

@@ -1,7 +1,8 @@
 // These tests run the real main on a simulated machine.
 import extra/tui
 import server/scenarios {
-  CommandResult, HostProcess, becomes_true, run_command, start_command, write_file,
+  CommandResult, HostProcess, becomes_true, run_command, start_command, power_loss, read_file,
+  set_disk_fault, write_file,
 }
 
 const small_plan = "Language (slow): English, French\nController: Gamepad, Wheel\n"
@@ -49,5 +50,97 @@ test "it says why it can't start" with scenarios {
 
     write_file("game/plan.txt", small_plan)
     expect run_command("game").stderr.starts_with("next-setup: can't use the terminal")
+  })
+}
+
+fn quit(app: HostProcess) {
+  app.type_text("q")
+  expect app.wait_for_exit(5s) == 0
+}
+
+test "after a quit, a signal or a power cut, it carries on with the same setup" with scenarios {
+  ending = each("quit", "hangup", "power cut")
+  scenarios.run(main, autostart: false, () => {
+    write_file("game/plan.txt", small_plan)
+    app = start("Run 1")
+    press(app, "pfu2", "Unavailable: Controller")
+    before = screen(app)
+    match ending {
+      "quit" => quit(app)
+      "hangup" => {
+        app.signal(:hup)
+        expect app.wait_for_exit(5s) is not none
+      }
+      else => power_loss()
+    }
+
+    again = start("1 of 4 pairs cleared")
+    expect screen(again).contains("1 only in failures")
+    expect screen(again).contains("Unavailable: Controller")
+    expect screen(again).lines().first_items(6) == before.lines().first_items(6)
+    quit(again)
+  })
+}
+
+test "whatever fails, a result that was shown with no warning is still there" with scenarios {
+  scenarios.run(main, autostart: false, () => {
+    write_file("game/plan.txt", small_plan)
+    app = start("Run 1")
+    press(app, "f", "Run 1 failed")
+    simulate(() => {
+      app.type_text("p")
+      _ = becomes_true(1s, () => screen(app).contains("Run 2 passed"))
+    })
+
+    was_confirmed = screen(app).contains("Run 2 passed") and not screen(app).contains("NOT SAVED")
+    power_loss()
+    again = start("1 only in failures")
+    if was_confirmed { expect screen(again).contains("1 of 4 pairs cleared") }
+    quit(again)
+  })
+}
+
+test "a save that fails is shown, and tried again" with scenarios {
+  scenarios.run(main, autostart: false, () => {
+    write_file("game/plan.txt", small_plan)
+    app = start("Run 1")
+    set_disk_fault(:full)
+    press(app, "p", "NOT SAVED")
+    set_disk_fault(:ok)
+    expect becomes_true(5s, () => not screen(app).contains("NOT SAVED"))
+    power_loss()
+    quit(start("1 of 4 pairs cleared"))
+  })
+}
+
+test "progress that can't be saved by the end is printed" with scenarios {
+  scenarios.run(main, autostart: false, () => {
+    write_file("game/plan.txt", small_plan)
+    app = start("Run 1")
+    set_disk_fault(:full)
+    app.type_text("pq")
+    expect app.wait_for_exit(5s) == 1
+    expect app.terminal_output().contains(`"outcome": "passed"`)
+  })
+}
+
+test "a second copy can't use the same folder until the first has quit" with scenarios {
+  scenarios.run(main, autostart: false, () => {
+    write_file("game/plan.txt", small_plan)
+    first = start("Run 1")
+    expect run_command("game") == refusal("another next-setup is using that folder")
+    press(first, "p", "Run 1 passed")
+    quit(first)
+    quit(start("1 of 4 pairs cleared"))
+  })
+}
+
+test "damaged progress is refused and left alone" with scenarios {
+  scenarios.run(main, autostart: false, () => {
+    write_file("game/plan.txt", small_plan)
+    write_file("game/progress.json", "shopping list")
+    result = run_command("game")
+    expect result.exit_code == 1 and result.stderr.contains("progress.json is damaged")
+    expect read_file("game/progress.json") == "shopping list"
   })
 }

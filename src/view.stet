@@ -53,6 +53,10 @@ fn status(state: App) {
     ui.label("Unavailable: {missing}", style: Style { color: :yellow })
   }
 
+  if state.save_problem is some(problem) {
+    ui.text("NOT SAVED: {problem}", style: Style { color: :red, bold: true })
+  }
+
   ui.text(state.notice, style: Style { color: :cyan })
 }
 
