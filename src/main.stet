@@ -1,4 +1,4 @@
-// next-setup FOLDER
+// next-setup [--report] FOLDER
 //
 // Proposes the next setup to test, from the plan in FOLDER/plan.txt, and saves each result in
 // FOLDER/progress.json.
@@ -11,14 +11,16 @@ import ./app { App }
 import ./folder { Failure }
 import ./plan { OptionName }
 import ./progress
+import ./report { Report }
 import ./view
 
 // Proposes game setups to test, so that every pair of options gets tried.
 data Options {
   folder: cli.File,  // has plan.txt, which lists the settings and the forbidden pairings
+  report: Bool,      // print the report, and don't open the screen
 }
 
-Options is cli.Cli { folder as "FOLDER" }
+Options is cli.Cli { folder as "FOLDER", report as "--report" }
 
 // How long the program has to finish after a signal such as SIGTERM.
 const time_to_stop = 5s
@@ -76,7 +78,17 @@ fn run(path: Path) -> u8 {
   }
 }
 
+// This only reads, so it needs no lock, and works while the tester has the folder open.
+fn print_report(path: Path) -> u8 {
+  work = folder.load(path).work
+  Console.print(Report.of(work).text(work).trim_end())
+  0
+}
+
 fn main() -> u8 {
   options = cli.read<Options>("next-setup") catch e { return cli.report(e) }
-  run(options.folder.path()) catch failure { io.report(1, "next-setup: {failure.message}") }
+  path = options.folder.path()
+  (if options.report { print_report(path) } else { run(path) }) catch failure {
+    io.report(1, "next-setup: {failure.message}")
+  }
 }

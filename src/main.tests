@@ -144,3 +144,20 @@ test "damaged progress is refused and left alone" with scenarios {
     expect read_file("game/progress.json") == "shopping list"
   })
 }
+
+test "--report prints the report, and writes nothing, even while the screen is open"
+    with scenarios {
+  scenarios.run(main, autostart: false, () => {
+    write_file("game/plan.txt", "A: a\nB: b")
+    expect run_command("--report game") == CommandResult {
+      stdout: "0 of 1 pair cleared (0%) in 0 runs\n\nSeen only in failures: 0\n\nUntested: 1\n  A = a, B = b\n",
+    }
+
+    expect read_file("game/progress.json") is none
+
+    app = start("Run 1")
+    press(app, "p", "Run 1 passed")
+    expect run_command("--report game").stdout.starts_with("1 of 1 pair cleared (100%) in 1 run\n")
+    quit(app)
+  })
+}
