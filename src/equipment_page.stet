@@ -11,7 +11,7 @@ pub fn show(edit state: App) {
       if state.work.unavailable.has(option) {
         ui.label("unavailable  {label}", style: Style { color: :yellow })
       } else {
-        ui.label("             {label}")
+        ui.label("available    {label}")
       }
     })
   })

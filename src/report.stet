@@ -26,7 +26,8 @@ pub fn Report.of(work: Queue) -> Report {
   for standing in [Standing.only_failed, :untested, :blocked, :ruled_out] {
     // The first two are what the reader came for, so they're worth a heading even when empty.
     if pairs[standing].is_empty() and standing is :blocked | :ruled_out { continue }
-    lines.extend([Line.blank, :heading(standing)])
+    if not lines.is_empty() { lines.push(:blank) }
+    lines.push(:heading(standing))
     for pair in pairs[standing] { lines.push(:pair(pair)) }
   }
 
@@ -49,13 +50,13 @@ pub fn Report.total(self) -> Size { @counts.values().sum() - @count(:ruled_out) 
 pub fn Report.coverage(self) -> Text {
   if @total() == 0 { return "No pairs to test" }
   percent = 100 * @count(:cleared) / @total()
-  "{@count(:cleared)} of {@total().with_noun("pair", "pairs")} cleared ({percent}%)"
+  "{@count(:cleared).with_commas()} of {@total().with_noun("pair", "pairs")} cleared ({percent}%)"
 }
 
 pub fn Report.line_text(self, work: Queue, line: Line) -> Text {
   match line {
     :blank => ""
-    :heading(standing) => "{title(standing)}: {@count(standing)}"
+    :heading(standing) => "{title(standing)}: {@count(standing).with_commas()}"
     :pair(pair) => "  {work.game.labels([pair.first, pair.second])}{failures_of(work, pair)}"
     :failed_runs_heading => "Failed runs: {work.past.runs.count(run => run.outcome is :failed)}"
     :run(index) => "  {index + 1}. {failed_run_text(work, index)}"
@@ -68,6 +69,7 @@ pub fn Report.text(self, work: Queue) -> Text {
     text.add("Unavailable: {work.game.labels(work.unavailable.keys())}\n")
   }
 
+  text.add("\n")
   for line in @lines { text.add("{@line_text(work, line)}\n") }
   text
 }

@@ -33,7 +33,7 @@ fn show_proposal(edit state: App, shown: Proposal) {
   title = "Run {state.work.past.runs.size + 1}{if shown.is_repeat { ", a repeat" } else { "" }}"
   ui.panel(title, height: :fill, gap: 1, padding: (1, 0), () => {
     ui.text(purpose(state, shown))
-    option_list(state.work, shown)
+    option_list(state, shown)
   })
 
   if ui.is_pressed(:char('p'), help: "pass") { state.record(:passed) }
@@ -119,15 +119,15 @@ fn purpose(state: App, shown: Proposal) -> Text {
   sentences.join(" ")
 }
 
-fn option_list(work: Queue, shown: Proposal) {
-  game = work.game
+fn option_list(state: App, shown: Proposal) {
+  game = state.work.game
   setting_width = widest(game.settings.map(setting => setting.name))
   option_width = widest(shown.setup.map(option => game.options[option].name))
 
-  // The name changes with each run, so that a long list starts at its top.
-  ui.scroll_list("setup {work.past.runs.size}", shown.setup.size, row => {
+  // The name changes with the setup, so that a long list starts at its top.
+  ui.scroll_list("setup {shown.setup}", shown.setup.size, row => {
     option = shown.setup[row]
-    change = change_note(work, option)
+    change = change_note(state.work, option)
     ui.styled_text([
       Run { text: unicode.pad_end(game.settings[row].name, setting_width + 2) },
       Run {

@@ -62,7 +62,7 @@ fn status(state: App) {
 
 fn tally(count: Size, meaning: Str, color: tui.Color) {
   ui.label(
-    "{count} {meaning}",
+    "{count.with_commas()} {meaning}",
     style: if count == 0 { Style { dim: true } } else { Style { color } },
   )
 }
