@@ -1,5 +1,5 @@
 // The runs so far, and what they say about each pair.
-import ./plan { OptionId, OptionName, Pair }
+import ./plan { OptionId, OptionName, Pair, Plan }
 
 pub table Outcome {
   passed
@@ -14,6 +14,13 @@ pub data Run {
   // The run's other options, which have left the plan.
   retired: List<OptionName> = [],
 }
+
+// Everything that the run had, whether or not it's still in the plan.
+pub fn Run.names(self, game: Plan) -> List<OptionName> {
+  @options.map(option => game.name_of(option)) + @retired
+}
+
+pub fn Run.text(self, game: Plan) -> Text { @names(game).map(name => name.label()).join(", ") }
 
 // `cleared` and `failures` only save looking through the runs. They have a pair in both orders.
 pub type History {

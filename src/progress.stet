@@ -22,7 +22,7 @@ pub fn encode(work: Queue, retired_marks: [OptionName]) -> Text {
   game = work.game
   saved = Saved {
     runs: work.past.runs.map(run => SavedRun {
-      setup: named_setup(names_of(game, run.options) + run.retired),
+      setup: named_setup(run.names(game)),
       outcome: run.outcome,
       is_repeat: run.is_repeat,
     }),

@@ -64,6 +64,11 @@ test "an option that leaves the plan and comes back has its results and its mark
   expect work.unavailable.keys() == [option_named(work.game, "Wheel")]
 }
 
+test "a failed run is reported whole after one of its options has left the plan" {
+  work = resume("Pad: Stick\nScreen: TV", session.replace("passed", "failed")).work
+  expect Report.of(work).text(work).ends_with("Failed runs: 1\n  1. Screen = TV, Pad = Wheel\n")
+}
+
 test "a file that isn't understood is refused" {
   damaged = each(
     "",

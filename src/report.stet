@@ -87,8 +87,9 @@ fn failures_of(work: Queue, pair: Pair) -> Text {
 // A failure that no pair explains comes from three or more options together, or doesn't always
 // happen.
 fn failed_run_text(work: Queue, index: Size) -> Text {
-  options = work.past.runs[index].options
-  var has_suspect = false
-  plan.each_pair_in(options, pair => if not work.past.is_cleared(pair) { has_suspect = true })
-  "{work.game.labels(options)}{if has_suspect { "" } else { "  (each pair passed in another run)" }}"
+  run = work.past.runs[index]
+  var has_suspect = not run.retired.is_empty()
+  plan.each_pair_in(run.options, pair => if not work.past.is_cleared(pair) { has_suspect = true })
+  note = if has_suspect { "" } else { "  (each pair passed in another run)" }
+  "{run.text(work.game)}{note}"
 }

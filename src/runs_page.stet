@@ -17,7 +17,7 @@ pub fn show(edit state: App) {
       ui.row(gap: 2, () => {
         ui.label("{count - row}".pad_start("{count}".size))
         ui.label(run.outcome.name, style: Style { color })
-        ui.text(state.work.game.labels(run.options), width: :fill)
+        ui.text(run.text(state.work.game), width: :fill)
       })
     })
   })
