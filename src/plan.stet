@@ -46,6 +46,8 @@ pub fn Plan.forbid(edit self, first: OptionId, second: OptionId) {
   require first < @options.size and second < @options.size
   require @options[first].setting != @options[second].setting
 
+  claim @forbidden == old @forbidden + [Pair { first, second }]
+
   @forbidden.push(Pair { first, second })
   @options[first].conflicts.push(second)
   @options[second].conflicts.push(first)

@@ -34,6 +34,9 @@ pub type Queue {
   // **Rule 4.** Unless it's a repeat, a proposal has a pair that no passing run has had.
   claim if @proposal is some(shown) { shown.is_repeat or is_useful(@past.runs, shown.setup) }
 
+  // The rules would mean little if a method could drop a pairing from the plan.
+  claim every method { identical(@game, old @game) }
+
 spec fn is_allowed(game: Plan, unavailable: Set<OptionId>, setup: [OptionId]) -> Bool {
   setup.size == game.settings.size
     and (every at in 0..setup.size { game.settings[at].options.has(setup[at]) })
@@ -51,6 +54,7 @@ spec fn is_useful(runs: [Run], setup: [OptionId]) -> Bool {
 
 pub fn Queue.new(take game: Plan) -> Queue {
   claim result.past.runs.is_empty() and result.unavailable.is_empty()
+  claim identical(result.game, old game) and not result.is_repeating()
 
   Queue.resume(game, [], Set(), none)
 }
@@ -63,6 +67,7 @@ pub fn Queue.resume(
   earlier: Proposal?,
 ) -> Queue {
   claim result.past.runs == runs and identical(result.unavailable, old unavailable)
+  claim identical(result.game, old game)
   claim if result.is_repeating() { result.proposal == earlier }
 
   past = History.of(runs)
