@@ -55,3 +55,19 @@ test "sixty unrelated switches don't delay giving up on four players with three 
   var rng = random.new(0)
   expect find_setup(game, Set(), [], random_setup(game, edit rng)) is none
 }
+
+// With about this many pairings, plans change from easy to impossible, so the search backtracks
+// most.
+test "backjumping skips no setup in a tangled plan" (seed: u32) {
+  var rng = random.new(Int(seed)), game = Plan.new()
+  for setting in 0..7 { game.add_setting("s{setting}", false, ["a", "b", "c"]) }
+  for pair in all_pairs(game) {
+    if rng.below(100) < 25 { game.forbid(pair.first, pair.second) }
+  }
+
+  allowed = allowed_setups(game, Set())
+  reachable = reachable_pairs(game, Set())
+  for pair in all_pairs(game) {
+    expect reachable.get(pair) == allowed.any(setup => has_pair(setup, pair))
+  }
+}
