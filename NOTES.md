@@ -12,3 +12,16 @@
 4. Every setup I'm given has an uncleared pair in it, unless I asked for a repeat.
 5. I'm never told that there's nothing to test while some setup I could run has an uncleared pair.
 6. A result that I've keyed is never lost without my being told.
+
+## Other rules
+- While any pair that can be run is untested, each proposal other than a repeat has one. After that, each has one of the uncleared pairs that have failed least.
+- The planner counts a slow change as half a run's effort, and a quick one as a twentieth. Changes are counted from the last run that passed or failed, and not from a setup that was abandoned.
+- The planner prefers not to put many pairs from one failed run together again, and prefers a setup that hasn't failed before.
+- "Unavailable" marks one option, records no run, and lasts until the tester takes it off, even across sessions.
+- The proposed setup stays when other equipment is marked or comes back, and across a restart, as long as it still keeps the rules.
+- A pair that no allowed setup has is ruled out, even if no `never:` line names it, and isn't counted in the coverage. A pair that has been in a run is always counted.
+- A plan needs two settings. Any mistake in it stops the program with exit code 1. A name can't have a comma, and a setting's name can't have a colon or be `never`.
+- Within the plan, names match whatever their case. Saved results and marks match by exact name, so a renamed option is a new one. The old name's records are kept, and the screen names it at the start.
+- A run can't be repeated if it's forbidden now, or lacks an option for one of the plan's settings.
+- Only one copy of the program can have a folder open. `--report` works at any time, and writes nothing.
+- If a save fails, the screen says NOT SAVED and it's tried again every two seconds. If it still fails at the end, the progress is printed and the exit code is 1. A progress.json that can't be read is never overwritten.
