@@ -62,4 +62,4 @@ A proposal has one option of each setting, no forbidden pairing and nothing mark
 - Saving and resuming, including after a simulated crash, power cut or full disk.
 
 ## Speed
-With 20 settings of 6 options, the next setup takes about 10 ms. With 50 of 10 it takes 0.15 s, and with 100 of 20 about a second and 300 MB. Forbidden pairings can make a plan into a hard puzzle, and the program doesn't respond while it solves one. Twelve players who can't share eleven controllers, or 10,000 random pairings among 500 options, take minutes or more.
+With 20 settings of 6 options, the next setup takes about 10 ms. With 50 of 10 it takes 0.15 s, and with 100 of 20 about a second and 300 MB for the first runs, and more as pairs are cleared. Forbidden pairings can make a plan into a hard puzzle, and the program doesn't respond while it solves one. Twelve players who can't share eleven controllers, or 10,000 random pairings among 500 options, take minutes or more.
