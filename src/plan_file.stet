@@ -10,6 +10,7 @@ import ./plan { OptionId, Plan }
 // `line` is none for a mistake in the plan as a whole.
 pub data Mistake { line: Int?, message: Text }
 
+const pairing_keyword = "never"
 const slow_marker = "(slow)"
 const byte_order_mark = "\u{feff}"
 
@@ -18,7 +19,7 @@ data Entry { line: Int, head: Text, items: List<Text> }
 
 fn Entry.mistake(self, message: Str) -> Mistake { Mistake { line: @line, message } }
 
-fn Entry.is_pairing(self) -> Bool { is_same_name(@head, "never") }
+fn Entry.is_pairing(self) -> Bool { is_same_name(@head, pairing_keyword) }
 
 pub fn parse(text: Str) -> Plan {
   entries = read_entries(text)
@@ -69,6 +70,12 @@ fn add_setting(edit parsed: Plan, entry: Entry) {
   is_slow = entry.head.lower_ascii().ends_with(slow_marker)
   name_size = entry.head.size - if is_slow { slow_marker.size } else { 0 }
   name = read_name(entry.head[..name_size], entry.line)
+
+  // Otherwise `never (slow): Wheel, Handheld` would be a setting, and would forbid nothing.
+  if is_same_name(name, pairing_keyword) {
+    fail entry.mistake("a setting can't be called `{name}`")
+  }
+
   if parsed.settings.any(setting => is_same_name(setting.name, name)) {
     fail entry.mistake("the setting `{name}` is listed twice")
   }

@@ -40,4 +40,9 @@ test "a mistake in a setting is reported with its line" {
   expect mistake_in(each("", "A: x, y")) == "0: a plan needs at least two settings"
 }
 
+test "a setting can't be called never, even if it's slow" {
+  (head, name) = each(("never (slow)", "never"), ("NEVER(Slow)", "NEVER"))
+  expect mistake_in("A: a\nB: b\n{head}: a, b") == "3: a setting can't be called `{name}`"
+}
+
 test "any text is read or refused" (text: Text) { _ = mistake_in("A: x\nB: y\n{text}") }
