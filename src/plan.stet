@@ -27,6 +27,39 @@ pub type Plan {
   pub readonly options: List<Option> = [],
   pub readonly forbidden: List<Pair> = [],
 }
+  // Each option is listed by its own setting, and by no other.
+  claim every id, setting in @settings {
+    every option in setting.options { option < @options.size and @options[option].setting == id }
+  }
+
+  claim every id, option in @options {
+    option.setting < @settings.size and @settings[option.setting].options.has(id)
+  }
+
+  claim every pair in @forbidden {
+    pair.first < @options.size
+      and pair.second < @options.size
+      and @options[pair.first].setting != @options[pair.second].setting
+  }
+
+  // **Rule 1** is claimed of `forbidden`, and the search reads `conflicts`. They always agree.
+  claim every pair in @forbidden {
+    @options[pair.first].conflicts.has(pair.second)
+      and @options[pair.second].conflicts.has(pair.first)
+  }
+
+  claim every id, option in @options {
+    every other in option.conflicts { has_pairing(@forbidden, id, other) }
+  }
+
+  // A pairing that has been forbidden stays forbidden.
+  claim every method { (old @forbidden).is_prefix_of(@forbidden) }
+
+pub spec fn has_pairing(pairs: [Pair], one: Int, other: Int) -> Bool {
+  any pair in pairs {
+    (pair.first == one and pair.second == other) or (pair.first == other and pair.second == one)
+  }
+}
 
 pub fn Plan.new() -> Plan { Plan {} }
 
@@ -47,6 +80,7 @@ pub fn Plan.forbid(edit self, first: OptionId, second: OptionId) {
   require @options[first].setting != @options[second].setting
 
   claim @forbidden == old @forbidden + [Pair { first, second }]
+  claim @settings == old @settings
 
   @forbidden.push(Pair { first, second })
   @options[first].conflicts.push(second)
