@@ -61,6 +61,15 @@ pub spec fn has_pairing(pairs: [Pair], one: Int, other: Int) -> Bool {
   }
 }
 
+// A setup that can be run has one option of each setting, no forbidden pairing and nothing that's
+// unavailable.
+pub spec fn is_allowed(game: Plan, unavailable: Set<OptionId>, setup: [OptionId]) -> Bool {
+  setup.size == game.settings.size
+    and (every at in 0..setup.size { game.settings[at].options.has(setup[at]) })
+    and (every pair in game.forbidden { not (setup.has(pair.first) and setup.has(pair.second)) })
+    and (every option in setup { not unavailable.has(option) })
+}
+
 pub fn Plan.new() -> Plan { Plan {} }
 
 pub fn Plan.add_setting(edit self, name: Str, is_slow: Bool, option_names: [Text]) {

@@ -4,7 +4,7 @@
 // in this module.
 import ./history { History, Outcome, Run, appears_in }
 import ./pair_table { PairTable }
-import ./plan { OptionId, Pair, Plan, Setup }
+import ./plan { OptionId, Pair, Plan, Setup, is_allowed }
 import ./planner
 import ./search
 
@@ -36,13 +36,6 @@ pub type Queue {
 
   // The rules would mean little if a method could drop a pairing from the plan.
   claim every method { identical(@game, old @game) }
-
-spec fn is_allowed(game: Plan, unavailable: Set<OptionId>, setup: [OptionId]) -> Bool {
-  setup.size == game.settings.size
-    and (every at in 0..setup.size { game.settings[at].options.has(setup[at]) })
-    and (every pair in game.forbidden { not (setup.has(pair.first) and setup.has(pair.second)) })
-    and (every option in setup { not unavailable.has(option) })
-}
 
 spec fn is_useful(runs: [Run], setup: [OptionId]) -> Bool {
   any first in setup {

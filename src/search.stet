@@ -4,13 +4,53 @@
 // search: it only answers "none" when there really is no such setup.
 import random
 import ./pair_table { PairTable }
-import ./plan { OptionId, Pair, Plan, SettingId, Setup }
+import ./plan { OptionId, Pair, Plan, SettingId, Setup, is_allowed }
 
 // Why an option can't be chosen at this point of a search.
 type Ban = unavailable | conflicts_with(SettingId)
 
 // A setup that's partly chosen. `open_counts` has each setting's number of options with no ban.
-type Search { chosen: List<OptionId?>, bans: List<Ban?>, open_counts: List<Int> }
+// `unavailable` is only there for the proofs.
+type Search {
+  chosen: List<OptionId?>,
+  bans: List<Ban?>,
+  open_counts: List<Int>,
+  unavailable: ProofOnly<Set<OptionId>>,
+}
+
+// The choices keep the rules, and an option is banned exactly when there's a reason.
+spec fn is_sound(search: Search, game: Plan) -> Bool {
+  search.chosen.size == game.settings.size
+    and search.open_counts.size == game.settings.size
+    and search.bans.size == game.options.size
+    and (every option, ban in search.bans {
+      match ban {
+        none => not search.unavailable.has(option)
+        :unavailable => search.unavailable.has(option)
+        :conflicts_with(setting) => setting < search.chosen.size
+          and search.chosen[setting] is some(culprit)
+          and culprit < game.options.size
+          and game.options[culprit].conflicts.has(option)
+      }
+    })
+    and (every setting, choice in search.chosen {
+      if choice is some(option) {
+        option < game.options.size
+          and game.options[option].setting == setting
+          and search.bans[option] is none
+          and every other in game.options[option].conflicts {
+            other < search.bans.size and search.bans[other] is not none
+          }
+      }
+    })
+}
+
+// The setup has what was chosen for each of these settings.
+spec fn agrees(setup: [OptionId], chosen: [OptionId?], settings: Set<SettingId>) -> Bool {
+  every setting in settings {
+    setting < chosen.size and setting < setup.size and chosen[setting] == setup[setting]
+  }
+}
 
 // A dead end lists the settings whose choices led to it.
 type Ending = complete | dead_end(Set<SettingId>)
@@ -23,8 +63,32 @@ pub fn find_setup(
   pinned: [OptionId],
   hint: Setup,
 ) -> Setup? {
+  require every option in pinned { option < game.options.size }
+  require every j in 0..pinned.size {
+    every i in 0..j {
+      game.options[pinned[i]].setting != game.options[pinned[j]].setting
+    }
+  }
+
+  claim if result is some(setup) {
+    is_allowed(game, unavailable, setup) and every option in pinned { setup.has(option) }
+  }
+
+  claim if result is none {
+    every setup: Setup {
+      not (is_allowed(game, unavailable, setup) and every option in pinned { setup.has(option) })
+    }
+  }
+
   var search = Search.new(game, unavailable)
-  for option in pinned {
+  for at, option in pinned {
+    invariant is_sound(search, game) and identical(search.unavailable, unavailable)
+    invariant every choice in search.chosen {
+      if choice is some(made) { pinned[..at].has(made) }
+    }
+
+    invariant every done in pinned[..at] { search.chosen[game.options[done].setting] == done }
+
     if search.bans[option] is not none { return none }
     _ = search.choose(game, option)
   }
@@ -61,13 +125,28 @@ pub fn random_setup(game: Plan, edit rng: random.Rng) -> Setup {
 }
 
 fn Search.new(game: Plan, unavailable: Set<OptionId>) -> Search {
+  claim is_sound(result, game) and identical(result.unavailable, unavailable)
+  claim every choice in result.chosen { choice is none }
+
   var search = Search {
     chosen: List.filled(game.settings.size, none),
     bans: List.filled(game.options.size, none),
     open_counts: game.settings.map(setting => Int(setting.options.size)),
+    unavailable: proof_only(unavailable),
   }
 
-  for option in unavailable { search.ban(game, option, :unavailable) }
+  for option in unavailable {
+    invariant every other, ban in search.bans {
+      if unavailable.has(other) and not _rest.has(other) {
+        ban is :unavailable
+      } else {
+        ban is none
+      }
+    }
+
+    search.ban(game, option, :unavailable)
+  }
+
   search
 }
 
@@ -78,10 +157,28 @@ fn Search.ban(edit self, game: Plan, option: OptionId, reason: Ban) {
 
 // Returns the options that this choice bans, for `take_back`.
 fn Search.choose(edit self, game: Plan, option: OptionId) -> List<OptionId> {
+  proved require is_sound(self, game) and option < game.options.size
+  proved require @bans[option] is none and @chosen[game.options[option].setting] is none
+
+  claim is_sound(self, game) and identical(@unavailable, old @unavailable)
+  claim @chosen == (old @chosen).with_item_at(game.options[option].setting, option)
+  claim every other, ban in old @bans {
+    if result.has(other) { ban is none } else { @bans[other] == ban }
+  }
+
   setting = game.options[option].setting
   @chosen[setting] = option
   var banned = List<OptionId>()
-  for other in game.options[option].conflicts {
+  conflicts = game.options[option].conflicts
+  for at, other in conflicts {
+    invariant every id, ban in old @bans {
+      if ban is none and conflicts[..at].has(id) {
+        banned.has(id) and @bans[id] == :conflicts_with(setting)
+      } else {
+        not banned.has(id) and @bans[id] == ban
+      }
+    }
+
     if @bans[other] is none {
       @ban(game, other, :conflicts_with(setting))
       banned.push(other)
@@ -92,6 +189,14 @@ fn Search.choose(edit self, game: Plan, option: OptionId) -> List<OptionId> {
 }
 
 fn Search.take_back(edit self, game: Plan, setting: SettingId, banned: [OptionId]) {
+  claim @chosen == (old @chosen).with_item_at(setting, none)
+  claim @bans.size == old @bans.size and @open_counts.size == old @open_counts.size
+  claim every option, ban in @bans {
+    ban == if banned.has(option) { none } else { (old @bans)[option] }
+  }
+
+  claim identical(@unavailable, old @unavailable)
+
   @chosen[setting] = none
   for option in banned {
     @bans[option] = none
@@ -101,6 +206,14 @@ fn Search.take_back(edit self, game: Plan, setting: SettingId, banned: [OptionId
 
 // The unchosen setting with the fewest options left, which meets a dead end soonest.
 fn Search.tightest_setting(self) -> SettingId? {
+  proved require @chosen.size == @open_counts.size
+
+  claim if result is some(setting) {
+    setting < @chosen.size and @chosen[setting] is none
+  } else {
+    every choice in @chosen { choice is not none }
+  }
+
   var tightest: SettingId? = none
   for setting, count in @open_counts {
     if @chosen[setting] is not none { continue }
@@ -113,12 +226,47 @@ fn Search.tightest_setting(self) -> SettingId? {
 
 // Chooses the remaining settings, by backtracking with conflict-directed backjumping.
 fn Search.extend(edit self, game: Plan, hint: Setup) -> Ending {
+  proved require is_sound(self, game)
+
+  claim is_sound(self, game) and identical(@unavailable, old @unavailable)
+  claim every setting, choice in old @chosen { choice is none or @chosen[setting] == choice }
+  claim if result is :complete {
+    every choice in @chosen { choice is not none }
+  }
+
+  claim if result is :dead_end(culprits) {
+    @chosen == old @chosen
+      and @bans == old @bans
+      and (every culprit in culprits { culprit < @chosen.size and @chosen[culprit] is not none })
+      and every setup: Setup {
+        not (is_allowed(game, @unavailable, setup) and agrees(setup, @chosen, culprits))
+      }
+  }
+
   setting = @tightest_setting() else return :complete
   options = game.settings[setting].options
   start = options.find(hint[setting]) else panic("a hint has one option of each setting")
 
   var culprits = Set<SettingId>()
   for offset in 0..options.size {
+    invariant is_sound(self, game) and identical(@unavailable, old @unavailable)
+    invariant @chosen == old @chosen and @bans == old @bans
+    invariant every culprit in culprits {
+      culprit < @chosen.size and (culprit == setting or @chosen[culprit] is not none)
+    }
+
+    invariant every setup: Setup {
+      if is_allowed(game, @unavailable, setup) and every culprit in culprits {
+        culprit == setting or @chosen[culprit] == setup[culprit]
+      } {
+        every at, tried in options {
+          if start <= at < start + offset or at < start + offset - options.size {
+            setup[setting] != tried
+          }
+        }
+      }
+    }
+
     option = options[(start + offset) % options.size]
     if @bans[option] is some(ban) {
       if ban is :conflicts_with(culprit) { _ = culprits.add(culprit) }
