@@ -2,6 +2,14 @@
 import ./plan { OptionId, Pair }
 
 pub type PairTable<T> { rows: List<List<T>> }
+  claim every row in @rows { row.size == @rows.size }
+  claim every first in 0..@rows.size {
+    every second in 0..@rows.size { identical(@rows[first][second], @rows[second][first]) }
+  }
+
+pub spec fn PairTable.covers(self, pair: Pair) -> Bool {
+  pair.first < @rows.size and pair.second < @rows.size
+}
 
 pub fn PairTable.new<T: Plain + Copy>(option_count: Size, initial: T) -> PairTable<T> {
   PairTable { rows: List.filled(option_count, List.filled(option_count, initial)) }

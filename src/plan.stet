@@ -70,6 +70,17 @@ pub spec fn is_allowed(game: Plan, unavailable: Set<OptionId>, setup: [OptionId]
     and (every option in setup { not unavailable.has(option) })
 }
 
+pub spec fn is_among(pair: Pair, options: [OptionId]) -> Bool {
+  pair.first != pair.second and options.has(pair.first) and options.has(pair.second)
+}
+
+// Some setup that can be run has the pair.
+pub spec fn is_reachable(game: Plan, unavailable: Set<OptionId>, pair: Pair) -> Bool {
+  any setup: Setup {
+    is_allowed(game, unavailable, setup) and is_among(pair, setup)
+  }
+}
+
 pub fn Plan.new() -> Plan { Plan {} }
 
 pub fn Plan.add_setting(edit self, name: Str, is_slow: Bool, option_names: [Text]) {
@@ -110,13 +121,42 @@ pub fn Plan.labels(self, options: [OptionId]) -> Text {
   options.map(option => @label(option)).join(", ")
 }
 
-// Visits every pair once, forbidden or not, in the order of the plan.
-pub fn Plan.each_pair(self, visit: fn(Pair)) {
+// Two options of different settings, with the earlier one first.
+pub spec fn is_pair(game: Plan, pair: Pair) -> Bool {
+  pair.first < pair.second < game.options.size
+    and game.options[pair.first].setting != game.options[pair.second].setting
+}
+
+// Lists every pair once, forbidden or not, in the order of the plan.
+pub fn Plan.pairs(self) -> List<Pair> {
+  claim every pair: Pair {
+    result.count_of(pair) == if is_pair(self, pair) { 1 } else { 0 }
+  }
+
+  claim every pair: Pair { result.has(pair) == is_pair(self, pair) }
+
+  var pairs = List<Pair>()
   for first, one in @options {
+    invariant every pair: Pair {
+      pairs.count_of(pair) == if is_pair(self, pair) and pair.first < first { 1 } else { 0 }
+    }
+
     for second in first + 1..@options.size {
-      if @options[second].setting != one.setting { visit(Pair { first, second }) }
+      invariant every pair: Pair {
+        pairs.count_of(pair)
+          == if is_pair(self, pair)
+              and (pair.first < first or (pair.first == first and pair.second < second)) {
+                1
+              } else {
+                0
+              }
+      }
+
+      if @options[second].setting != one.setting { pairs.push(Pair { first, second }) }
     }
   }
+
+  pairs
 }
 
 // Visits every pair among the options of one setup.

@@ -88,22 +88,22 @@ pub fn propose(
 
 fn least_failed_pairs(game: Plan, past: History, reachable: PairTable<Bool>) -> List<Pair> {
   var pairs = List<Pair>(), fewest = Int.max_value()
-  game.each_pair(pair => {
-    if not reachable.get(pair) or past.is_cleared(pair) { return }
+  for pair in game.pairs() {
+    if not reachable.get(pair) or past.is_cleared(pair) { continue }
     failures = past.failure_count(pair)
     if failures < fewest { (pairs, fewest) = ([], failures) }
     if failures == fewest { pairs.push(pair) }
-  })
+  }
 
   pairs
 }
 
 fn pair_prospects(game: Plan, past: History) -> PairTable<Prospect> {
   var pairs = PairTable.new(game.options.size, Prospect {})
-  game.each_pair(pair => {
-    if past.is_cleared(pair) { return }
+  for pair in game.pairs() {
+    if past.is_cleared(pair) { continue }
     pairs.set(pair, Prospect { worth: one.ceil_div(1 + past.failure_count(pair)) })
-  })
+  }
 
   for run in past.runs {
     if run.outcome is not :failed { continue }

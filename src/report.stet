@@ -19,7 +19,7 @@ table title(standing: Standing) -> Str {
 pub fn Report.of(work: Queue) -> Report {
   var pairs = Map<Standing, List<Pair>>()
   for standing in Standing.all { pairs[standing] = [] }
-  work.game.each_pair(pair => pairs[work.standing(pair)].push(pair))
+  for pair in work.game.pairs() { pairs[work.standing(pair)].push(pair) }
   pairs[:only_failed].sort_by_int(pair => -work.past.failure_count(pair))
 
   var lines = List<Line>()

@@ -4,7 +4,7 @@
 // search: it only answers "none" when there really is no such setup.
 import random
 import ./pair_table { PairTable }
-import ./plan { OptionId, Pair, Plan, SettingId, Setup, is_allowed }
+import ./plan { OptionId, Pair, Plan, SettingId, Setup, is_allowed, is_among, is_reachable }
 
 // Why an option can't be chosen at this point of a search.
 type Ban = unavailable | conflicts_with(SettingId)
@@ -97,26 +97,109 @@ pub fn find_setup(
   search.chosen.map(option => option else panic("a complete search has chosen every setting"))
 }
 
+pub spec fn shows_reachable(
+  table: PairTable<Bool>,
+  game: Plan,
+  unavailable: Set<OptionId>,
+) -> Bool {
+  every pair: Pair {
+    if pair.first < game.options.size and pair.second < game.options.size {
+      table.covers(pair) and table.get(pair) == is_reachable(game, unavailable, pair)
+    }
+  }
+}
+
 // Says for each pair whether any allowed setup has it.
 pub fn reachable_pairs(game: Plan, unavailable: Set<OptionId>) -> PairTable<Bool> {
+  claim shows_reachable(result, game, unavailable)
+
   var reachable = PairTable.new(game.options.size, false), rng = random.new(0)
   if find_setup(game, unavailable, [], random_setup(game, edit rng)) is none { return reachable }
 
   // Settling each option first saves a failed search for every pair that it's in.
-  is_usable = List.filled_by(game.options.size, option => {
-    find_setup(game, unavailable, [option], random_setup(game, edit rng)) is not none
-  })
+  var is_usable = List<Bool>()
+  for option in 0..game.options.size {
+    invariant is_usable.size == option
+    invariant every setup: Setup {
+      if is_allowed(game, unavailable, setup) {
+        every done, answer in is_usable {
+          if setup.has(done) { answer }
+        }
+      }
+    }
+
+    is_usable.push(
+      find_setup(game, unavailable, [option], random_setup(game, edit rng)) is not none
+    )
+  }
 
   // One setup vouches for all of its pairs, and random hints make each vouch for many new ones.
-  game.each_pair(pair => {
-    if reachable.get(pair) or not is_usable[pair.first] or not is_usable[pair.second] { return }
+  pairs = game.pairs()
+  for at, pair in pairs {
+    invariant every other: Pair {
+      if other.first < game.options.size and other.second < game.options.size {
+        reachable.covers(other)
+          and if reachable.get(other) { is_reachable(game, unavailable, other) }
+      }
+    }
+
+    invariant every done in pairs[..at] {
+      if is_reachable(game, unavailable, done) { reachable.get(done) }
+    }
+
+    if reachable.get(pair) or not is_usable[pair.first] or not is_usable[pair.second] { continue }
     hint = random_setup(game, edit rng)
     if find_setup(game, unavailable, [pair.first, pair.second], hint) is some(setup) {
-      plan.each_pair_in(setup, found => reachable.set(found, true))
+      mark_pairs(edit reachable, setup)
     }
-  })
+  }
+
+  prove every pair: Pair {
+    if is_reachable(game, unavailable, pair) { reachable.get(pair) }
+  } by {
+    spec swapped = Pair { first: pair.second, second: pair.first }
+    prove is_reachable(game, unavailable, swapped)
+    prove pairs.has(pair) or pairs.has(swapped)
+    prove reachable.get(swapped) == reachable.get(pair)
+  }
 
   reachable
+}
+
+fn mark_pairs(edit table: PairTable<Bool>, setup: [OptionId]) {
+  proved require every j in 0..setup.size {
+    every i in 0..j { setup[i] != setup[j] }
+  }
+
+  claim every pair: Pair {
+    if (old table).covers(pair) {
+      table.covers(pair) and table.get(pair) == ((old table).get(pair) or is_among(pair, setup))
+    }
+  }
+
+  for at, first in setup {
+    invariant every pair: Pair {
+      if (old table).covers(pair) {
+        table.covers(pair)
+          and table.get(pair) == ((old table).get(pair) or (is_among(pair, setup[..at])))
+      }
+    }
+
+    for done, second in setup[..at] {
+      invariant every pair: Pair {
+        if (old table).covers(pair) {
+          table.covers(pair)
+            and table.get(pair)
+              == ((old table).get(pair)
+                or is_among(pair, setup[..at])
+                or (pair.first == first and setup[..done].has(pair.second))
+                or (pair.second == first and setup[..done].has(pair.first)))
+        }
+      }
+
+      table.set(Pair { first, second }, true)
+    }
+  }
 }
 
 // Returns any option for each setting, to use as a hint. It may not be allowed.
