@@ -3,9 +3,11 @@
 // It starts from each of several target pairs, finds an allowed setup around it, and then changes
 // one option at a time while that helps. The result is a good setup, and may not be the best.
 import random
-import ./history { History }
+import ./history { History, Run, appears_in }
 import ./pair_table { PairTable }
-import ./plan { OptionId, Pair, Plan, SettingId, Setup }
+import ./plan {
+  OptionId, Pair, Plan, SettingId, Setup, is_allowed, is_among, is_pair, is_reachable,
+}
 import ./search
 
 // How many of the targets nearest to the last setup are tried, and how many others.
@@ -53,6 +55,11 @@ type Planner {
 // A setup that hasn't failed before beats any that has.
 type Rating = (Bool, F64)
 
+// The pair is uncleared, and some setup that can be run has it.
+pub spec fn is_open(game: Plan, runs: [Run], unavailable: Set<OptionId>, pair: Pair) -> Bool {
+  is_reachable(game, unavailable, pair) and not appears_in(runs, :passed, pair)
+}
+
 // Returns an allowed setup that has one of the least failed of the uncleared pairs that can be
 // reached, or none if there are no such pairs. So while any is untested, each run tries a new one.
 pub fn propose(
@@ -61,6 +68,16 @@ pub fn propose(
   unavailable: Set<OptionId>,
   reachable: PairTable<Bool>,
 ) -> Setup? {
+  proved require search.shows_reachable(reachable, game, unavailable)
+
+  claim if result is some(setup) {
+    is_allowed(game, unavailable, setup) and any pair: Pair {
+      is_among(pair, setup) and not appears_in(past.runs, :passed, pair)
+    }
+  } else {
+    every pair: Pair { not is_open(game, past.runs, unavailable, pair) }
+  }
+
   last: List<OptionId> = if past.runs.last() is some(run) { run.options } else { [] }
   planner = Planner {
     game,
@@ -71,7 +88,7 @@ pub fn propose(
   }
 
   var rng = random.new(past.runs.size)
-  targets = planner.pick_targets(least_failed_pairs(game, past, reachable), edit rng)
+  targets = planner.pick_targets(least_failed_pairs(game, past, unavailable, reachable), edit rng)
   candidates = targets.map(target => {
     start = search.find_setup(
       game,
@@ -86,13 +103,42 @@ pub fn propose(
   copy best
 }
 
-fn least_failed_pairs(game: Plan, past: History, reachable: PairTable<Bool>) -> List<Pair> {
+fn least_failed_pairs(
+  game: Plan,
+  past: History,
+  unavailable: Set<OptionId>,
+  reachable: PairTable<Bool>,
+) -> List<Pair> {
+  proved require search.shows_reachable(reachable, game, unavailable)
+
+  claim every pair in result {
+    is_pair(game, pair) and is_open(game, past.runs, unavailable, pair)
+  }
+
+  claim every pair: Pair {
+    if is_open(game, past.runs, unavailable, pair) { not result.is_empty() }
+  }
+
   var pairs = List<Pair>(), fewest = Int.max_value()
-  for pair in game.pairs() {
+  all_pairs = game.pairs()
+  for at, pair in all_pairs {
+    invariant if pairs.is_empty() { fewest == Int.max_value() }
+    invariant every done in all_pairs[..at] {
+      if reachable.get(done) and not past.is_cleared(done) { not pairs.is_empty() }
+    }
+
     if not reachable.get(pair) or past.is_cleared(pair) { continue }
     failures = past.failure_count(pair)
     if failures < fewest { (pairs, fewest) = ([], failures) }
     if failures == fewest { pairs.push(pair) }
+  }
+
+  prove every pair: Pair {
+    if is_open(game, past.runs, unavailable, pair) { not pairs.is_empty() }
+  } by {
+    spec swapped = Pair { first: pair.second, second: pair.first }
+    prove is_open(game, past.runs, unavailable, swapped)
+    prove all_pairs.has(pair) or all_pairs.has(swapped)
   }
 
   pairs
@@ -136,6 +182,9 @@ fn hint(game: Plan, last: [OptionId], edit rng: random.Rng) -> Setup {
 }
 
 fn Planner.pick_targets(self, take pairs: List<Pair>, edit rng: random.Rng) -> List<Pair> {
+  claim result.is_empty() == (old pairs).is_empty()
+  claim every pair in result { (old pairs).has(pair) }
+
   if pairs.size <= 2 * targets_of_each_kind { return pairs }
   rng.shuffle(edit pairs)
   var rest = pairs.split_off(targets_of_each_kind)
@@ -146,15 +195,28 @@ fn Planner.pick_targets(self, take pairs: List<Pair>, edit rng: random.Rng) -> L
 
 // Changes options outside the target until no single change gives a better rating.
 fn Planner.improve(self, take setup: Setup, target: Pair) -> Setup {
+  proved require is_allowed(@game, @unavailable, setup) and is_among(target, setup)
+
+  claim is_allowed(@game, @unavailable, result) and is_among(target, result)
+
   var total = @prospect_of(setup), rating = @rate(setup, total), has_improved = true
   while has_improved {
+    invariant is_allowed(@game, @unavailable, setup) and is_among(target, setup)
+
     has_improved = false
     for setting, listed in @game.settings {
+      invariant is_allowed(@game, @unavailable, setup) and is_among(target, setup)
+
       var kept = setup[setting]
       if kept == target.first or kept == target.second { continue }
 
       rest = total.minus(@share_of(setup, setting))
+      spec before = setup
       for option in listed.options {
+        invariant is_allowed(@game, @unavailable, setup)
+        invariant is_allowed(@game, @unavailable, setup.with_item_at(setting, kept))
+        invariant every at, other in before { at == setting or setup[at] == other }
+
         if not @fits(setup, option) { continue }
         setup[setting] = option
         changed = rest.plus(@share_of(setup, setting))
@@ -172,6 +234,12 @@ fn Planner.improve(self, take setup: Setup, target: Pair) -> Setup {
 }
 
 fn Planner.fits(self, setup: Setup, option: OptionId) -> Bool {
+  proved require is_allowed(@game, @unavailable, setup) and option < @game.options.size
+
+  claim if result {
+    is_allowed(@game, @unavailable, setup.with_item_at(@game.options[option].setting, option))
+  }
+
   not @unavailable.has(option)
     and not @game.options[option].conflicts.any(
       other => setup[@game.options[other].setting] == other

@@ -1,12 +1,12 @@
 // The testing queue: the setup that's proposed now, and what the tester can do about it.
 //
-// The planner is free to be clever, because nothing becomes a proposal without passing the checks
-// in this module.
+// The planner is proved to keep the rules. Its answers are checked here too, so that rules 1, 2 and
+// 4 don't depend on that proof.
 import ./history { History, Outcome, Run, appears_in }
 import ./pair_table { PairTable }
-import ./plan { OptionId, Pair, Plan, Setup, is_allowed }
+import ./plan { OptionId, Pair, Plan, Setup, is_allowed, is_reachable }
 import ./planner
-import ./search
+import ./search { shows_reachable }
 
 pub data Proposal { setup: Setup, is_repeat: Bool = false }
 
@@ -22,7 +22,6 @@ pub type Queue {
   pub readonly game: Plan,
   pub readonly past: History,
   pub readonly unavailable: Set<OptionId>,
-  // This is none when no setup that can be run has an uncleared pair.
   pub readonly proposal: Proposal?,
   // The pairs that some setup has, and those that one has without any unavailable option.
   possible: PairTable<Bool>,
@@ -34,6 +33,12 @@ pub type Queue {
   // **Rule 4.** Unless it's a repeat, a proposal has a pair that no passing run has had.
   claim if @proposal is some(shown) { shown.is_repeat or is_useful(@past.runs, shown.setup) }
 
+  // **Rule 5.** There's a proposal whenever some setup that can be run has an uncleared pair.
+  claim if @proposal is none { is_finished(@game, @past.runs, @unavailable) }
+
+  claim shows_reachable(@possible, @game, Set())
+    and shows_reachable(@reachable, @game, @unavailable)
+
   // The rules would mean little if a method could drop a pairing from the plan.
   claim every method { identical(@game, old @game) }
 
@@ -42,6 +47,12 @@ spec fn is_useful(runs: [Run], setup: [OptionId]) -> Bool {
     any second in setup {
       first != second and not appears_in(runs, :passed, Pair { first, second })
     }
+  }
+}
+
+spec fn is_finished(game: Plan, runs: [Run], unavailable: Set<OptionId>) -> Bool {
+  every setup: Setup {
+    not (is_allowed(game, unavailable, setup) and is_useful(runs, setup))
   }
 }
 
@@ -148,11 +159,20 @@ pub fn Queue.undo(edit self) {
 
 pub fn Queue.is_repeating(self) -> Bool { @proposal is some(shown) and shown.is_repeat }
 
-// **Rule 3.** A pair is shown as cleared exactly when a passing run has had it.
+// **Rule 3.** A pair is shown as cleared exactly when a passing run has had it. The claims settle
+// every other standing too.
 pub fn Queue.standing(self, pair: Pair) -> Standing {
+  require pair.first < @game.options.size and pair.second < @game.options.size
+
+  spec is_new =
+    not appears_in(@past.runs, :passed, pair) and not appears_in(@past.runs, :failed, pair)
   claim (result is :cleared) == appears_in(@past.runs, :passed, pair)
   claim (result is :only_failed)
     == (appears_in(@past.runs, :failed, pair) and not appears_in(@past.runs, :passed, pair))
+  claim (result is :untested) == (is_new and is_reachable(@game, @unavailable, pair))
+  claim (result is :blocked)
+    == (is_new and is_reachable(@game, Set(), pair) and not is_reachable(@game, @unavailable, pair))
+  claim (result is :ruled_out) == (is_new and not is_reachable(@game, Set(), pair))
 
   if @past.is_cleared(pair) { return :cleared }
   if @past.failure_count(pair) > 0 { return :only_failed }
@@ -167,6 +187,8 @@ fn keep_or_replan(
   reachable: PairTable<Bool>,
   earlier: Proposal?,
 ) -> Proposal? {
+  proved require shows_reachable(reachable, game, unavailable)
+
   if earlier is some(kept)
       and can_run(game, unavailable, kept.setup)
       and (kept.is_repeat or has_uncleared_pair(past, kept.setup)) {
@@ -182,6 +204,9 @@ fn plan_next(
   unavailable: Set<OptionId>,
   reachable: PairTable<Bool>,
 ) -> Proposal? {
+  proved require shows_reachable(reachable, game, unavailable)
+
+  claim if result is none { is_finished(game, past.runs, unavailable) }
   claim if result is some(next) {
     not next.is_repeat
       and is_allowed(game, unavailable, next.setup)
