@@ -1,5 +1,5 @@
 // The runs so far, and what they say about each pair.
-import ./plan { OptionId, OptionName, Pair, Plan }
+import ./plan { OptionId, OptionName, Pair, Plan, is_among }
 
 pub table Outcome {
   passed
@@ -29,13 +29,18 @@ pub type History {
   failures: Map<Pair, Int> = Map(),
 }
   claim every pair: Pair { @cleared.has(pair) == appears_in(@runs, :passed, pair) }
-  claim every pair: Pair { @failures.has(pair) == appears_in(@runs, :failed, pair) }
-  claim every _, count in @failures { count > 0 }
+  claim every pair: Pair { (@failures.get(pair) else 0) == failures_in(@runs, pair) }
 
 pub spec fn appears_in(runs: [Run], outcome: Outcome, pair: Pair) -> Bool {
   pair.first != pair.second and any run in runs {
     run.outcome == outcome and run.options.has(pair.first) and run.options.has(pair.second)
   }
+}
+
+pub spec fn failures_in(runs: [Run], pair: Pair) -> Int {
+  claim (result > 0) == appears_in(runs, :failed, pair)
+
+  runs.count(run => run.outcome is :failed and is_among(pair, run.options))
 }
 
 pub fn History.new() -> History {
@@ -58,7 +63,7 @@ pub fn History.add(edit self, take run: Run) {
   pairs = ordered_pairs(run.options)
   match run.outcome {
     :passed => @cleared.extend(pairs)
-    :failed => for pair in pairs { @failures.increment(pair) }
+    :failed => count_failure(edit @failures, Set.of(pairs))
   }
 
   @runs.push(run)
@@ -72,9 +77,26 @@ pub fn History.is_cleared(self, pair: Pair) -> Bool {
 }
 
 pub fn History.failure_count(self, pair: Pair) -> Size {
-  claim (result > 0) == appears_in(@runs, :failed, pair)
+  claim result == failures_in(@runs, pair)
 
   @failures.get(pair) else 0
+}
+
+fn count_failure(edit failures: Map<Pair, Int>, pairs: Set<Pair>) {
+  claim every pair: Pair {
+    (failures.get(pair) else 0)
+      == ((old failures).get(pair) else 0) + if pairs.has(pair) { 1 } else { 0 }
+  }
+
+  for pair in pairs {
+    invariant every other: Pair {
+      (failures.get(other) else 0)
+        == ((old failures).get(other) else 0)
+          + if pairs.has(other) and not _rest.has(other) { 1 } else { 0 }
+    }
+
+    failures.get_or_insert(pair, 0) += 1
+  }
 }
 
 fn ordered_pairs(options: [OptionId]) -> List<Pair> {

@@ -3,7 +3,7 @@
 // It starts from each of several target pairs, finds an allowed setup around it, and then changes
 // one option at a time while that helps. The result is a good setup, and may not be the best.
 import random
-import ./history { History, Run, appears_in }
+import ./history { History, Run, appears_in, failures_in }
 import ./pair_table { PairTable }
 import ./plan {
   OptionId, Pair, Plan, SettingId, Setup, is_allowed, is_among, is_pair, is_reachable,
@@ -60,6 +60,20 @@ pub spec fn is_open(game: Plan, runs: [Run], unavailable: Set<OptionId>, pair: P
   is_reachable(game, unavailable, pair) and not appears_in(runs, :passed, pair)
 }
 
+// No open pair has failed less often than this one. An untested pair has never failed.
+pub spec fn is_least_failed(
+  game: Plan,
+  runs: [Run],
+  unavailable: Set<OptionId>,
+  pair: Pair,
+) -> Bool {
+  is_open(game, runs, unavailable, pair) and every other: Pair {
+    if is_open(game, runs, unavailable, other) {
+      failures_in(runs, pair) <= failures_in(runs, other)
+    }
+  }
+}
+
 // Returns an allowed setup that has one of the least failed of the uncleared pairs that can be
 // reached, or none if there are no such pairs. So while any is untested, each run tries a new one.
 pub fn propose(
@@ -72,7 +86,7 @@ pub fn propose(
 
   claim if result is some(setup) {
     is_allowed(game, unavailable, setup) and any pair: Pair {
-      is_among(pair, setup) and not appears_in(past.runs, :passed, pair)
+      is_among(pair, setup) and is_least_failed(game, past.runs, unavailable, pair)
     }
   } else {
     every pair: Pair { not is_open(game, past.runs, unavailable, pair) }
@@ -112,7 +126,7 @@ fn least_failed_pairs(
   proved require search.shows_reachable(reachable, game, unavailable)
 
   claim every pair in result {
-    is_pair(game, pair) and is_open(game, past.runs, unavailable, pair)
+    is_pair(game, pair) and is_least_failed(game, past.runs, unavailable, pair)
   }
 
   claim every pair: Pair {
@@ -124,7 +138,15 @@ fn least_failed_pairs(
   for at, pair in all_pairs {
     invariant if pairs.is_empty() { fewest == Int.max_value() }
     invariant every done in all_pairs[..at] {
-      if reachable.get(done) and not past.is_cleared(done) { not pairs.is_empty() }
+      if is_open(game, past.runs, unavailable, done) {
+        not pairs.is_empty() and fewest <= failures_in(past.runs, done)
+      }
+    }
+
+    invariant every kept in pairs {
+      is_pair(game, kept)
+        and is_open(game, past.runs, unavailable, kept)
+        and failures_in(past.runs, kept) == fewest
     }
 
     if not reachable.get(pair) or past.is_cleared(pair) { continue }
@@ -134,11 +156,14 @@ fn least_failed_pairs(
   }
 
   prove every pair: Pair {
-    if is_open(game, past.runs, unavailable, pair) { not pairs.is_empty() }
+    if is_open(game, past.runs, unavailable, pair) {
+      not pairs.is_empty() and fewest <= failures_in(past.runs, pair)
+    }
   } by {
     spec swapped = Pair { first: pair.second, second: pair.first }
     prove is_open(game, past.runs, unavailable, swapped)
     prove all_pairs.has(pair) or all_pairs.has(swapped)
+    prove failures_in(past.runs, swapped) == failures_in(past.runs, pair)
   }
 
   pairs

@@ -4,8 +4,8 @@
 // 4 don't depend on that proof.
 import ./history { History, Outcome, Run, appears_in }
 import ./pair_table { PairTable }
-import ./plan { OptionId, Pair, Plan, Setup, is_allowed, is_reachable }
-import ./planner
+import ./plan { OptionId, Pair, Plan, Setup, is_allowed, is_among, is_reachable }
+import ./planner { is_least_failed }
 import ./search { shows_reachable }
 
 pub data Proposal { setup: Setup, is_repeat: Bool = false }
@@ -56,9 +56,44 @@ spec fn is_finished(game: Plan, runs: [Run], unavailable: Set<OptionId>) -> Bool
   }
 }
 
+// An earlier proposal can stay as long as it keeps rules 1, 2 and 4.
+spec fn can_stay(game: Plan, runs: [Run], unavailable: Set<OptionId>, earlier: Proposal?) -> Bool {
+  earlier is some(kept)
+    and is_allowed(game, unavailable, kept.setup)
+    and (kept.is_repeat or is_useful(runs, kept.setup))
+}
+
+// A newly planned setup has one of the least failed open pairs, so an untested one while there is
+// any. One that stays needn't, since the tester may be partway through it.
+spec fn is_newly_planned(
+  game: Plan,
+  runs: [Run],
+  unavailable: Set<OptionId>,
+  proposal: Proposal?,
+) -> Bool {
+  if proposal is some(shown) {
+    not shown.is_repeat and any pair: Pair {
+      is_among(pair, shown.setup) and is_least_failed(game, runs, unavailable, pair)
+    }
+  }
+}
+
+spec fn Queue.has_planned_anew(self) -> Bool {
+  is_newly_planned(@game, @past.runs, @unavailable, @proposal)
+}
+
+spec fn Queue.has_kept_or_replanned(self, earlier: Proposal?) -> Bool {
+  if can_stay(@game, @past.runs, @unavailable, earlier) {
+    @proposal == earlier
+  } else {
+    @has_planned_anew()
+  }
+}
+
 pub fn Queue.new(take game: Plan) -> Queue {
   claim result.past.runs.is_empty() and result.unavailable.is_empty()
   claim identical(result.game, old game) and not result.is_repeating()
+  claim result.has_planned_anew()
 
   Queue.resume(game, [], Set(), none)
 }
@@ -73,6 +108,7 @@ pub fn Queue.resume(
   claim result.past.runs == runs and identical(result.unavailable, old unavailable)
   claim identical(result.game, old game)
   claim if result.is_repeating() { result.proposal == earlier }
+  claim result.has_kept_or_replanned(earlier)
 
   past = History.of(runs)
   possible = search.reachable_pairs(game, Set())
@@ -89,7 +125,7 @@ pub fn Queue.record(edit self, outcome: Outcome) {
     and @past.runs
       == old @past.runs + [Run { options: shown.setup, outcome, is_repeat: shown.is_repeat }]
   claim identical(@unavailable, old @unavailable)
-  claim not @is_repeating()
+  claim not @is_repeating() and @has_planned_anew()
 
   shown = @proposal else panic("there's a proposal")
   @past.add(Run { options: shown.setup, outcome, is_repeat: shown.is_repeat })
@@ -111,6 +147,7 @@ pub fn Queue.set_available(edit self, option: OptionId, is_available: Bool) {
   }
 
   claim if @is_repeating() { @proposal == old @proposal }
+  claim @has_kept_or_replanned(old @proposal)
 
   if is_available { _ = @unavailable.swap_remove(option) } else { _ = @unavailable.add(option) }
   @reachable = search.reachable_pairs(@game, @unavailable)
@@ -137,6 +174,7 @@ pub fn Queue.repeat(edit self, run: Size) -> Bool {
 pub fn Queue.cancel_repeat(edit self) {
   claim @past.runs == old @past.runs and identical(@unavailable, old @unavailable)
   claim not @is_repeating()
+  claim if (old self).is_repeating() { @has_planned_anew() } else { @proposal == old @proposal }
 
   if @is_repeating() {
     @proposal = plan_next(@game, @past, @unavailable, @reachable)
@@ -150,6 +188,8 @@ pub fn Queue.undo(edit self) {
   claim @past.runs == (old @past.runs)[..(old @past.runs).size - 1]
   claim identical(@unavailable, old @unavailable)
   claim if @is_repeating() { (old @past.runs).last() is some(undone) and undone.is_repeat }
+  claim (old @past.runs).last() is some(undone)
+    and @has_kept_or_replanned(Proposal { setup: undone.options, is_repeat: undone.is_repeat })
 
   last = @past.runs.size - 1
   earlier = Proposal { setup: @past.runs[last].options, is_repeat: @past.runs[last].is_repeat }
@@ -207,6 +247,7 @@ fn plan_next(
   proved require shows_reachable(reachable, game, unavailable)
 
   claim if result is none { is_finished(game, past.runs, unavailable) }
+  claim is_newly_planned(game, past.runs, unavailable, result)
   claim if result is some(next) {
     not next.is_repeat
       and is_allowed(game, unavailable, next.setup)

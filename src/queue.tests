@@ -45,6 +45,18 @@ test "undoing a pass takes back its clearances, and shows its setup again" {
   expect not all_pairs(queue.game).any(pair => queue.past.is_cleared(pair))
 }
 
+test "a retest stays when an untested pair comes back, and the next setup has that pair" {
+  var queue = Queue.new(plan_file.parse("A: a\nB: b1, b2"))
+  b2 = option_named(queue.game, "b2")
+  queue.set_available(b2, false)
+  queue.record(:failed)
+  queue.set_available(b2, true)
+  expect queue.game.labels(queue.setup()) == "A = a, B = b1"
+
+  queue.record(:failed)
+  expect queue.game.labels(queue.setup()) == "A = a, B = b2"
+}
+
 // What the spec's words say about a queue, kept without any of its code.
 type Model {
   runs: List<(Setup, Outcome)> = [],
@@ -57,6 +69,10 @@ fn Model.is_cleared(self, pair: Pair) -> Bool {
   @runs.any(((setup, outcome)) => outcome is :passed and has_pair(setup, pair))
 }
 
+fn Model.failure_count(self, pair: Pair) -> Int {
+  @runs.count(((setup, outcome)) => outcome is :failed and has_pair(setup, pair))
+}
+
 fn Model.standing(self, pair: Pair, possible: [Setup], allowed: [Setup]) -> Standing {
   if @is_cleared(pair) { return :cleared }
   if @runs.any(((setup, _)) => has_pair(setup, pair)) { return :only_failed }
@@ -64,7 +80,8 @@ fn Model.standing(self, pair: Pair, possible: [Setup], allowed: [Setup]) -> Stan
   if allowed.any(setup => has_pair(setup, pair)) { :untested } else { :blocked }
 }
 
-fn Model.check(self, queue: Queue) {
+// `earlier` is the proposal that the last step left in place or brought back, if any.
+fn Model.check(self, queue: Queue, earlier: Proposal? = none) {
   pairs = all_pairs(queue.game)
   possible = allowed_setups(queue.game, Set())
   allowed = allowed_setups(queue.game, @unavailable)
@@ -75,6 +92,7 @@ fn Model.check(self, queue: Queue) {
   open = pairs.filter(pair => not @is_cleared(pair) and allowed.any(setup => has_pair(setup, pair)))
   shown = queue.proposal else {
     expect open.is_empty()
+    expect not (earlier is some(kept) and kept.is_repeat and allowed.has(kept.setup))
     return
   }
 
@@ -83,6 +101,16 @@ fn Model.check(self, queue: Queue) {
     expect @asked_for.has(shown.setup)
   } else {
     expect open.any(pair => has_pair(shown.setup, pair))
+  }
+
+  if earlier is some(kept)
+      and allowed.has(kept.setup)
+      and (kept.is_repeat or open.any(pair => has_pair(kept.setup, pair))) {
+    expect shown == kept
+  } else {
+    fewest = open.map(pair => @failure_count(pair)).min()
+    expect not shown.is_repeat
+    expect open.any(pair => has_pair(shown.setup, pair) and @failure_count(pair) == fewest)
   }
 }
 
@@ -93,18 +121,28 @@ test "any session on any plan keeps the rules" (seed: u32, steps: List<Step>) {
   var queue = Queue.new(random_plan(edit rng)), model = Model {}
   model.check(queue)
   for step in steps.first_items(30) {
+    var earlier = copy queue.proposal
     match step {
-      :record(outcome) => if queue.proposal is not none {
-        model.runs.push((queue.setup(), outcome))
+      :record(outcome) => if earlier.take() is some(shown) {
+        model.runs.push((shown.setup, outcome))
         queue.record(outcome)
       }
       :repeat(choice) => if not model.runs.is_empty() {
         run = Int(choice) % model.runs.size
-        _ = model.asked_for.add(model.runs[run].0)
-        _ = queue.repeat(run)
+        setup = model.runs[run].0
+        _ = model.asked_for.add(setup)
+        can_repeat = allowed_setups(queue.game, model.unavailable).has(setup)
+        expect queue.repeat(run) == can_repeat
+        if can_repeat { earlier = Proposal { setup, is_repeat: true } }
       }
-      :cancel_repeat => queue.cancel_repeat()
-      :undo => if model.runs.pop() is not none { queue.undo() }
+      :cancel_repeat => {
+        if queue.is_repeating() { earlier = none }
+        queue.cancel_repeat()
+      }
+      :undo => if model.runs.pop() is some((setup, _)) {
+        earlier = Proposal { setup, is_repeat: queue.past.runs[model.runs.size].is_repeat }
+        queue.undo()
+      }
       :toggle(choice) => {
         option = Int(choice) % queue.game.options.size
         was_unavailable = model.unavailable.swap_remove(option)
@@ -113,7 +151,7 @@ test "any session on any plan keeps the rules" (seed: u32, steps: List<Step>) {
       }
     }
 
-    model.check(queue)
+    model.check(queue, earlier)
   }
 }
 
