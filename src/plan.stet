@@ -100,7 +100,10 @@ pub fn Plan.forbid(edit self, first: OptionId, second: OptionId) {
   require @options[first].setting != @options[second].setting
 
   claim @forbidden == old @forbidden + [Pair { first, second }]
-  claim @settings == old @settings
+  claim @settings == old @settings and @options.size == old @options.size
+  claim every id, option in old @options {
+    @options[id].name == option.name and @options[id].setting == option.setting
+  }
 
   @forbidden.push(Pair { first, second })
   @options[first].conflicts.push(second)

@@ -5,7 +5,7 @@
 //     Controller: Gamepad, Wheel
 //     never: Japanese, Controller = Wheel
 import unicode
-import ./plan { OptionId, Plan }
+import ./plan { OptionId, OptionName, Pair, Plan }
 
 // `line` is none for a mistake in the plan as a whole.
 pub data Mistake { line: Int?, message: Text }
@@ -21,15 +21,57 @@ fn Entry.mistake(self, message: Str) -> Mistake { Mistake { line: @line, message
 
 fn Entry.is_pairing(self) -> Bool { is_same_name(@head, pairing_keyword) }
 
-pub fn parse(text: Str) -> Plan {
-  entries = read_entries(text)
+// The option is the only one that has this name.
+spec fn is_named(game: Plan, id: Int, name: Str) -> Bool {
+  0 <= id < game.options.size and every other in 0..game.options.size {
+    is_called(game.name_of(other), reference_key(name)) == (other == id)
+  }
+}
+
+spec fn is_pairing_of(game: Plan, pair: Pair, entry: Entry) -> Bool {
+  entry.items.size == 2
+    and is_named(game, pair.first, entry.items[0])
+    and is_named(game, pair.second, entry.items[1])
+}
+
+pub fn parse(text: Str) -> Plan { plan_of(read_entries(text)) }
+
+fn plan_of(entries: [Entry]) -> Plan {
+  // **Rule 1.** Each `never:` line forbids the two options that it names, and nothing else is
+  // forbidden.
+  claim if succeeds {
+    every entry in entries {
+      if entry.is_pairing() {
+        any pair in result.forbidden { is_pairing_of(result, pair, entry) }
+      }
+    }
+  }
+
+  claim if succeeds {
+    every pair in result.forbidden {
+      any entry in entries { entry.is_pairing() and is_pairing_of(result, pair, entry) }
+    }
+  }
+
   var parsed = Plan.new()
   for entry in entries {
+    invariant parsed.forbidden.is_empty()
+
     if not entry.is_pairing() { add_setting(edit parsed, entry) }
   }
 
   // The pairings come second, so that one may name a setting further down.
-  for entry in entries {
+  for at, entry in entries {
+    invariant every done in entries[..at] {
+      if done.is_pairing() {
+        any pair in parsed.forbidden { is_pairing_of(parsed, pair, done) }
+      }
+    }
+
+    invariant every pair in parsed.forbidden {
+      any done in entries { done.is_pairing() and is_pairing_of(parsed, pair, done) }
+    }
+
     if entry.is_pairing() { add_pairing(edit parsed, entry) }
   }
 
@@ -41,19 +83,33 @@ pub fn parse(text: Str) -> Plan {
 }
 
 fn read_entries(text: Str) -> List<Entry> {
+  // No line is passed over, unless it's blank or a comment.
+  claim if succeeds {
+    every index, raw in text.trim_prefix(byte_order_mark).lines() {
+      if read_entry(raw, index + 1) is some(entry) { result.has(entry) }
+    }
+  }
+
   var entries = List<Entry>()
   for index, raw in text.trim_prefix(byte_order_mark).lines() {
-    content = unicode.trim(raw)
-    if content.is_empty() or content.starts_with("#") { continue }
-
-    line = index + 1
-    (head, some(rest)) = content.cut(':')
-      else fail Mistake { line, message: "expected a line like `Language: English, French`" }
-    items = rest.split(',').map(item => read_name(item, line))
-    entries.push(Entry { line, head: read_name(head, line), items })
+    if read_entry(raw, index + 1) is some(entry) { entries.push(entry) }
   }
 
   entries
+}
+
+fn read_entry(raw: Str, line: Int) -> Entry? {
+  claim if succeeds and result is none {
+    unicode.trim(raw).is_empty() or unicode.trim(raw).starts_with("#")
+  }
+
+  content = unicode.trim(raw)
+  if content.is_empty() or content.starts_with("#") { return none }
+
+  (head, some(rest)) = content.cut(':')
+    else fail Mistake { line, message: "expected a line like `Language: English, French`" }
+  items = rest.split(',').map(item => read_name(item, line))
+  Entry { line, head: read_name(head, line), items }
 }
 
 fn read_name(text: Str, line: Int) -> Text {
@@ -89,6 +145,18 @@ fn add_setting(edit parsed: Plan, entry: Entry) {
 }
 
 fn add_pairing(edit parsed: Plan, entry: Entry) {
+  claim if succeeds {
+    parsed.forbidden.last() is some(pair)
+      and parsed.forbidden == old parsed.forbidden + [pair]
+      and is_pairing_of(parsed, pair, entry)
+  }
+
+  claim every id: OptionId {
+    every name: Text {
+      if is_named(old parsed, id, name) { is_named(parsed, id, name) }
+    }
+  }
+
   [first_name, second_name] =
     entry.items else fail entry.mistake("`never:` takes two options, with a comma between them")
   first = find_option(parsed, first_name, entry)
@@ -102,12 +170,18 @@ fn add_pairing(edit parsed: Plan, entry: Entry) {
 
 // Finds the one option that's called `Option` or `Setting = Option`.
 fn find_option(parsed: Plan, name: Str, entry: Entry) -> OptionId {
+  claim if succeeds { is_named(parsed, result, name) }
+
   wanted = reference_key(name)
   var matches = List<OptionId>()
-  for id, option in parsed.options {
-    if wanted == reference_key(option.name) or wanted == reference_key(parsed.label(id)) {
-      matches.push(id)
+  for id in 0..parsed.options.size {
+    invariant every other in 0..parsed.options.size {
+      matches.has(other) == (other < id and is_called(parsed.name_of(other), wanted))
     }
+
+    invariant every found in matches { found < id }
+
+    if is_called(parsed.name_of(id), wanted) { matches.push(id) }
   }
 
   match matches {
@@ -117,6 +191,10 @@ fn find_option(parsed: Plan, name: Str, entry: Entry) -> OptionId {
       fail entry.mistake("`{name}` could be `{parsed.label(one)}` or `{parsed.label(another)}`")
     }
   }
+}
+
+fn is_called(name: OptionName, key: Str) -> Bool {
+  key == reference_key(name.option) or key == reference_key(name.label())
 }
 
 // Spaces around an equals sign don't count.

@@ -1,3 +1,5 @@
+import random
+
 fn mistake_in(text: Str) -> Text {
   _ = parse(text) catch e { return "{e.line else 0}: {e.message}" }
   "none"
@@ -46,3 +48,67 @@ test "a setting can't be called never, even if it's slow" {
 }
 
 test "any text is read or refused" (text: Text) { _ = mistake_in("A: x\nB: y\n{text}") }
+
+// Settings share these names, so that a pairing often has to give the setting too.
+const setting_names: List<Text> = ["Pad", "Saved game", "Éclairage", "Never mind", "HDR"]
+const option_names: List<Text> = ["On", "Off", "16:9", "New Game+", "never", "Écran #2", "Pad"]
+
+fn one_of(choices: [Str], edit rng: random.Rng) -> Text { choices[rng.below(choices.size)] }
+
+// Another way to write the same words.
+fn respelled(words: Str, edit rng: random.Rng) -> Text {
+  cased = one_of([words, unicode.upper(words), unicode.lower(words)], edit rng)
+  cased
+    .replace(" = ", one_of([" = ", "="], edit rng))
+    .replace(" ", one_of([" ", " \t", "\u{a0}"], edit rng))
+}
+
+fn reference_to(name: OptionName, names: [OptionName], edit rng: random.Rng) -> Text {
+  is_shared = names.count(other => other.option == name.option) > 1
+  words = if is_shared or rng.below(2) == 0 {
+    "{name.setting} = {name.option}"
+  } else {
+    name.option
+  }
+
+  respelled(words, edit rng)
+}
+
+test "a plan is read as it was meant, however it's written" (seed: u32) {
+  var rng = random.new(Int(seed))
+  var lines = List<Text>()
+  var names = List<OptionName>()
+  var slow = List<Bool>()
+  for setting in setting_names.first_items(2 + rng.below(4)) {
+    var options = copy option_names
+    rng.shuffle(edit options)
+    options.truncate(1 + rng.below(3))
+    is_slow = rng.below(2) == 0
+    marker = if is_slow { respelled(" (slow)", edit rng) } else { "" }
+    lines.push("{setting}{marker}: {options.join(", ")}")
+    slow.push(is_slow)
+    for option in options { names.push(OptionName { setting, option }) }
+  }
+
+  var forbidden = List<Pair>()
+  for _ in 0..rng.below(8) {
+    pair = Pair { first: rng.below(names.size), second: rng.below(names.size) }
+    if names[pair.first].setting == names[pair.second].setting { continue }
+    first = reference_to(names[pair.first], names, edit rng)
+    second = reference_to(names[pair.second], names, edit rng)
+    line = "{respelled("never", edit rng)}{one_of([":", " : "], edit rng)}{first},{second}"
+    lines.insert(rng.below(lines.size + 1), line)
+    forbidden.push(pair)
+  }
+
+  var text = ""
+  for line in lines {
+    text.add(one_of(["", "  ", "\n", "# never: On, Off\n"], edit rng))
+    text.add(line + one_of(["\n", " \n", "\r\n"], edit rng))
+  }
+
+  parsed = parse(if rng.below(2) == 0 { text } else { text.trim_end() })
+  expect List.filled_by(parsed.options.size, id => parsed.name_of(id)) == names
+  expect parsed.settings.map(setting => setting.is_slow) == slow
+  expect Set.of(parsed.forbidden) == Set.of(forbidden)
+}
