@@ -34,7 +34,7 @@ spec fn is_pairing_of(game: Plan, pair: Pair, entry: Entry) -> Bool {
     and is_named(game, pair.second, entry.items[1])
 }
 
-pub fn parse(text: Str) -> Plan { plan_of(read_entries(text)) }
+pub fn parse(text: Str) -> Plan { plan_of(read_entries(split_lines(text))) }
 
 fn plan_of(entries: [Entry]) -> Plan {
   // **Rule 1.** Each `never:` line forbids the two options that it names, and nothing else is
@@ -82,16 +82,22 @@ fn plan_of(entries: [Entry]) -> Plan {
   parsed
 }
 
-fn read_entries(text: Str) -> List<Entry> {
+// An editor shows a lone carriage return as a line break, so a `never:` after one has to count.
+fn split_lines(text: Str) -> List<Text> {
+  unified = text.trim_prefix(byte_order_mark).replace("\r\n", "\n").replace("\r", "\n")
+  unified.lines().map(line => copy line)
+}
+
+fn read_entries(lines: [Text]) -> List<Entry> {
   // No line is passed over, unless it's blank or a comment.
   claim if succeeds {
-    every index, raw in text.trim_prefix(byte_order_mark).lines() {
+    every index, raw in lines {
       if read_entry(raw, index + 1) is some(entry) { result.has(entry) }
     }
   }
 
   var entries = List<Entry>()
-  for index, raw in text.trim_prefix(byte_order_mark).lines() {
+  for index, raw in lines {
     if read_entry(raw, index + 1) is some(entry) { entries.push(entry) }
   }
 

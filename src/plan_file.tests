@@ -34,6 +34,13 @@ test "a pairing that can't be understood is refused, and never skipped" {
     == "4: expected a line like `Language: English, French`"
 }
 
+test "a pairing after a lone carriage return isn't taken as part of the line above" {
+  above = each("# The wheel needs a TV", "HDR: On, Off")
+  expect pairings("Pad: Wheel, Stick\nScreen: TV, Handheld\n{above}\rnever: Wheel, Handheld")
+    == ["Pad = Wheel / Screen = Handheld"]
+  expect mistake_in("A: a\r\nB: b\rC") == "3: expected a line like `Language: English, French`"
+}
+
 test "a mistake in a setting is reported with its line" {
   expect mistake_in("A: x\na (slow): y") == "2: the setting `a` is listed twice"
   expect mistake_in("A: x, X") == "1: `X` is listed twice"
@@ -104,7 +111,7 @@ test "a plan is read as it was meant, however it's written" (seed: u32) {
   var text = ""
   for line in lines {
     text.add(one_of(["", "  ", "\n", "# never: On, Off\n"], edit rng))
-    text.add(line + one_of(["\n", " \n", "\r\n"], edit rng))
+    text.add(line + one_of(["\n", " \n", "\r\n", "\r"], edit rng))
   }
 
   parsed = parse(if rng.below(2) == 0 { text } else { text.trim_end() })
