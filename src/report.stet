@@ -1,5 +1,5 @@
 // The report: the coverage, the pairs seen only in failures, and what remains untested.
-import ./plan { Pair }
+import ./plan { Pair, is_pair }
 import ./queue { Queue, Standing }
 
 // A large plan has a line for each of very many pairs, so a line's text is made only when it's
@@ -16,29 +16,165 @@ table title(standing: Standing) -> Str {
   :ruled_out   => "Ruled out by the forbidden pairings, and not counted"
 }
 
+// The report says what the queue does.
+pub spec fn Report.describes(self, work: Queue) -> Bool {
+  // Each count is the number of pairs with that standing.
+  (every standing: Standing {
+    @counts.has(standing)
+      and @counts[standing] == work.game.pairs().count(pair => work.standing(pair) == standing)
+  })
+    // Each uncleared pair is listed once, and no other.
+    and (every pair: Pair {
+      @lines.count_of(:pair(pair))
+        == if is_pair(work.game, pair) and work.standing(pair) is not :cleared { 1 } else { 0 }
+    })
+    and are_under_headings(@lines, work)
+    // The runs that are listed are those that failed.
+    and (every index: Size {
+      @lines.has(:run(index))
+        == (index < work.past.runs.size and work.past.runs[index].outcome is :failed)
+    })
+}
+
+// A pair comes just after the heading for its standing, or after another pair with that standing.
+spec fn are_under_headings(lines: [Line], work: Queue) -> Bool {
+  every at, line in lines {
+    if line is :pair(pair) {
+      is_pair(work.game, pair)
+        and at > 0
+        and is_in_section(lines[at - 1], work, work.standing(pair))
+    }
+  }
+}
+
+spec fn is_in_section(line: Line, work: Queue, standing: Standing) -> Bool {
+  line == :heading(standing)
+    or (line is :pair(pair) and is_pair(work.game, pair) and work.standing(pair) == standing)
+}
+
 pub fn Report.of(work: Queue) -> Report {
-  var pairs = Map<Standing, List<Pair>>()
-  for standing in Standing.all { pairs[standing] = [] }
-  for pair in work.game.pairs() { pairs[work.standing(pair)].push(pair) }
+  claim result.describes(work)
+
+  var pairs = pairs_by_standing(work)
   pairs[:only_failed].sort_by_int(pair => -work.past.failure_count(pair))
 
+  // The first two are what the reader came for, so they're worth a heading even when empty.
   var lines = List<Line>()
-  for standing in [Standing.only_failed, :untested, :blocked, :ruled_out] {
-    // The first two are what the reader came for, so they're worth a heading even when empty.
-    if pairs[standing].is_empty() and standing is :blocked | :ruled_out { continue }
-    if not lines.is_empty() { lines.push(:blank) }
-    lines.push(:heading(standing))
-    for pair in pairs[standing] { lines.push(:pair(pair)) }
+  add_section(edit lines, work, :only_failed, pairs[:only_failed])
+  add_section(edit lines, work, :untested, pairs[:untested])
+  if not pairs[:blocked].is_empty() { add_section(edit lines, work, :blocked, pairs[:blocked]) }
+  if not pairs[:ruled_out].is_empty() {
+    add_section(edit lines, work, :ruled_out, pairs[:ruled_out])
   }
 
-  if work.past.runs.any(run => run.outcome is :failed) {
-    lines.extend([Line.blank, :failed_runs_heading])
-    for index, run in work.past.runs {
-      if run.outcome is :failed { lines.push(:run(index)) }
+  add_failed_runs(edit lines, work)
+
+  Report { counts: Map.of(Standing.all, standing => (standing, Int(pairs[standing].size))), lines }
+}
+
+fn pairs_by_standing(work: Queue) -> Map<Standing, List<Pair>> {
+  claim every standing: Standing {
+    result.has(standing)
+      and result[standing].size == work.game.pairs().count(pair => work.standing(pair) == standing)
+  }
+
+  claim every standing: Standing {
+    every pair: Pair {
+      result[standing].count_of(pair)
+        == if is_pair(work.game, pair) and work.standing(pair) == standing { 1 } else { 0 }
     }
   }
 
-  Report { counts: Map.of(Standing.all, standing => (standing, Int(pairs[standing].size))), lines }
+  var groups = Map<Standing, List<Pair>>()
+  for standing in Standing.all { groups[standing] = [] }
+  prove every standing: Standing { groups.has(standing) and groups[standing].is_empty() } by {
+    cases standing
+  }
+
+  pairs = work.game.pairs()
+  for at, pair in pairs {
+    invariant every standing: Standing {
+      groups.has(standing)
+        and groups[standing].size == pairs[..at].count(done => work.standing(done) == standing)
+    }
+
+    invariant every standing: Standing {
+      every other: Pair {
+        groups[standing].count_of(other)
+          == if is_pair(work.game, other) and work.standing(other) == standing {
+            pairs[..at].count_of(other)
+          } else {
+            0
+          }
+      }
+    }
+
+    groups[work.standing(pair)].push(pair)
+  }
+
+  groups
+}
+
+fn add_section(edit lines: List<Line>, work: Queue, standing: Standing, pairs: [Pair]) {
+  proved require are_under_headings(lines, work)
+  proved require every pair in pairs {
+    is_pair(work.game, pair) and work.standing(pair) == standing
+  }
+
+  claim are_under_headings(lines, work)
+  claim every pair: Pair {
+    lines.count_of(:pair(pair)) == (old lines).count_of(:pair(pair)) + pairs.count_of(pair)
+  }
+
+  claim every index: Size { lines.has(:run(index)) == (old lines).has(:run(index)) }
+
+  if not lines.is_empty() { lines.push(:blank) }
+  lines.push(:heading(standing))
+  for at, pair in pairs {
+    invariant are_under_headings(lines, work)
+      and lines.size > 0
+      and is_in_section(lines[lines.size - 1], work, standing)
+    invariant every other: Pair {
+      lines.count_of(:pair(other))
+        == (old lines).count_of(:pair(other)) + pairs[..at].count_of(other)
+    }
+
+    invariant every index: Size { lines.has(:run(index)) == (old lines).has(:run(index)) }
+
+    lines.push(:pair(pair))
+  }
+}
+
+fn add_failed_runs(edit lines: List<Line>, work: Queue) {
+  proved require are_under_headings(lines, work)
+
+  claim are_under_headings(lines, work)
+  claim every pair: Pair {
+    lines.count_of(:pair(pair)) == (old lines).count_of(:pair(pair))
+  }
+
+  claim every index: Size {
+    lines.has(:run(index))
+      == ((old lines).has(:run(index))
+        or (index < work.past.runs.size and work.past.runs[index].outcome is :failed))
+  }
+
+  if not work.past.runs.any(run => run.outcome is :failed) { return }
+  lines.extend([Line.blank, :failed_runs_heading])
+  for index, run in work.past.runs {
+    invariant are_under_headings(lines, work)
+    invariant every pair: Pair {
+      lines.count_of(:pair(pair)) == (old lines).count_of(:pair(pair))
+    }
+
+    invariant every done: Size {
+      lines.has(:run(done))
+        == ((old lines).has(:run(done))
+          or (done < index and work.past.runs[done].outcome is :failed))
+    }
+
+    if run.outcome is :failed { lines.push(:run(index)) }
+  }
 }
 
 pub fn Report.count(self, standing: Standing) -> Size { @counts[standing] }
