@@ -1,6 +1,6 @@
 // The state of the interface, and what the tester can do to it. This module knows nothing about
 // the screen.
-import ./history { Outcome }
+import ./history { Outcome, Run }
 import ./plan { OptionId }
 import ./queue { Queue }
 import ./report { Report }
@@ -28,14 +28,27 @@ pub type App {
   // The selected row, while the tester is being asked what's unavailable.
   pub blocker_row: Size? = none,
 }
+  // The counts and the lists on the screen are never out of date.
+  claim @summary.describes(@work)
+
+  // **Rule 6.** A save is due whenever the revision has changed, so every change has to count.
+  claim every method {
+    @revision > old @revision or (@revision == old @revision and identical(@work, old @work))
+  }
 
 pub fn App.new(take work: Queue, notice: Str = "") -> App {
   App { summary: Report.of(work), work, notice }
 }
 
 pub fn App.record(edit self, outcome: Outcome) {
+  // A result is for the setup that was proposed when it was keyed.
+  claim (old @work.proposal) is some(shown)
+    and @work.past.runs
+      == old @work.past.runs + [Run { options: shown.setup, outcome, is_repeat: shown.is_repeat }]
+
   cleared_before = @summary.count(:cleared)
   @work.record(outcome)
+  @summary = Report.of(@work)
   @after_change("Run {@work.past.runs.size} {outcome.name}.")
   if outcome is :passed {
     newly_cleared = @summary.count(:cleared) - cleared_before
@@ -44,8 +57,11 @@ pub fn App.record(edit self, outcome: Outcome) {
 }
 
 pub fn App.set_available(edit self, option: OptionId, is_available: Bool) {
+  claim @work.unavailable.has(option) == not is_available and @work.past.runs == old @work.past.runs
+
   before = copy @work.proposal
   @work.set_available(option, is_available)
+  @summary = Report.of(@work)
   @after_change(
     "{@work.game.label(option)} is {if is_available { "available" } else { "unavailable" }}."
   )
@@ -55,7 +71,10 @@ pub fn App.set_available(edit self, option: OptionId, is_available: Bool) {
 }
 
 pub fn App.repeat(edit self, run: Size) {
+  claim @work.past.runs == old @work.past.runs
+
   if @work.repeat(run) {
+    @summary = Report.of(@work)
     @page = :setup
     @after_change("Repeating run {run + 1}.")
   } else if @work.past.runs[run].options.first_where(option => @work.unavailable.has(option))
@@ -67,20 +86,25 @@ pub fn App.repeat(edit self, run: Size) {
 }
 
 pub fn App.cancel_repeat(edit self) {
+  claim @work.past.runs == old @work.past.runs
+
   @work.cancel_repeat()
+  @summary = Report.of(@work)
   @after_change("The repeat is canceled.")
 }
 
 pub fn App.undo(edit self) {
+  claim @work.past.runs == (old @work.past.runs)[..(old @work.past.runs).size - 1]
+
   number = @work.past.runs.size
   undone = copy @work.past.runs[number - 1].options
   @work.undo()
+  @summary = Report.of(@work)
   @after_change("Run {number} is taken back.")
   if @work.proposal?.setup != undone { @notice.add(" Its setup can't be run now.") }
 }
 
 fn App.after_change(edit self, take notice: Text) {
-  @summary = Report.of(@work)
   @notice = notice
   @revision += 1
 }
