@@ -20,6 +20,11 @@ pub fn lock(folder: Path) -> io.Lock {
 }
 
 pub fn load(folder: Path) -> Resumed {
+  // It only starts afresh if there's no progress.json.
+  claim if succeeds {
+    progress.decode returned _ or io.read failed io.Error { reason: :missing, .. }
+  }
+
   game = load_plan(folder)
   bytes = io.read("{folder}/progress.json") catch e {
     if e.reason is :missing { return Resumed { work: Queue.new(game) } }
@@ -32,6 +37,10 @@ pub fn load(folder: Path) -> Resumed {
 }
 
 pub fn save(folder: Path, work: Queue, retired_marks: [OptionName]) {
+  claim if succeeds {
+    any io.save(_, bytes, _) returned _ { bytes == progress.encode(work, retired_marks).bytes }
+  }
+
   io.save("{folder}/progress.json", progress.encode(work, retired_marks))
 }
 

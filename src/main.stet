@@ -26,6 +26,11 @@ Options is cli.Cli { folder as "FOLDER", report as "--report" }
 const time_to_stop = 5s
 const save_retry_interval = 2s
 
+// Only `folder.save` writes, and only once the folder is locked and its progress has been read. So
+// a progress.json that can't be read is never overwritten.
+claim never uses files except [files.read, folder.lock, folder.save]
+claim before folder.save(_, _, _) { folder.lock returned _ and folder.load returned _ }
+
 // `saved_revision` is the app's revision when a save was last tried.
 type State { app: App, retired_marks: List<OptionName>, saved_revision: Int? = none }
 
@@ -33,9 +38,22 @@ fn State.is_saved(self) -> Bool {
   @saved_revision == @app.revision and @app.save_problem is none
 }
 
+spec fn has_saved(path: Path, state: State) -> Bool {
+  last folder.save(to, work, marks) returned _
+    and to == path
+    and identical(work, state.app.work)
+    and marks == state.retired_marks
+}
+
 // This runs before a change is drawn, so a result that's on the screen is either on the disk or has
 // a warning beside it. After a failure the tester can carry on, and the save is tried again.
 fn autosave(path: Path, edit state: State) {
+  // **Rule 6.** The progress is saved or there's a warning, and it only counts as saved if it was.
+  claim state.is_saved() or state.app.save_problem is not none
+  claim if state.is_saved() { (old state).is_saved() or has_saved(path, state) }
+  claim identical(state.app.work, old state.app.work)
+    and state.app.revision == old state.app.revision
+
   is_retry_due = state.app.save_problem is not none and ui.every("save", save_retry_interval)
   if state.saved_revision == state.app.revision and not is_retry_due { return }
 
@@ -62,18 +80,25 @@ fn run_on_screen(path: Path, edit state: State) -> ui.Ending {
   ending
 }
 
+fn save_or_print(path: Path, state: State) {
+  // **Rule 6.** Progress that isn't saved by the end is printed, and the program fails.
+  claim if succeeds { state.is_saved() or has_saved(path, state) } else { Console.print called }
+
+  if state.is_saved() { return }
+  folder.save(path, state.app.work, state.retired_marks) catch e {
+    Console.print(progress.encode(state.app.work, state.retired_marks))
+    fail Failure { message: "can't save, so progress.json is printed above: {e}" }
+  }
+}
+
 fn run(path: Path) -> u8 {
+  claim if succeeds { save_or_print returned _ }
+
   _lock = folder.lock(path)
   progress.Resumed { work, retired_marks, notice } = folder.load(path)
   var state = State { app: App.new(work, notice), retired_marks }
   ending = run_on_screen(path, edit state)
-  if not state.is_saved() {
-    folder.save(path, state.app.work, state.retired_marks) catch e {
-      Console.print(progress.encode(state.app.work, state.retired_marks))
-      fail Failure { message: "can't save, so progress.json is printed above: {e}" }
-    }
-  }
-
+  save_or_print(path, state)
   match ending {
     :quit => 0
     :interrupted => 130  // as a shell reports Ctrl-C
@@ -82,6 +107,8 @@ fn run(path: Path) -> u8 {
 
 // This only reads, so it needs no lock, and works while the tester has the folder open.
 fn print_report(path: Path) -> u8 {
+  claim never uses files except [files.read]
+
   work = folder.load(path).work
   Console.print(Report.of(work).text(work).trim_end())
   0
