@@ -38,18 +38,52 @@ pub fn encode(work: Queue, retired_marks: [OptionName]) -> Text {
 
 // Fails on a field that it doesn't know, because the next save would drop that.
 pub fn decode(take game: Plan, bytes: [u8]) -> Resumed {
-  saved = json.decode_saved<Saved>(bytes)
-  var ids = Map<OptionName, OptionId>()
-  for id in 0..game.options.size { ids[game.name_of(id)] = id }
+  restore(game, json.decode_saved<Saved>(bytes))
+}
 
+// `options` has the plan's option for each of the names, and `retired` has the names that aren't in
+// the plan. Neither has anything else.
+spec fn follows_names(
+  game: Plan,
+  names: [OptionName],
+  options: [OptionId],
+  retired: [OptionName],
+) -> Bool {
+  (every id in options { id < game.options.size and names.has(game.name_of(id)) })
+    and (every name in names {
+      retired.has(name) or any id in options { game.name_of(id) == name }
+    })
+    and every name in retired {
+      names.has(name) and every id in 0..game.options.size { game.name_of(id) != name }
+    }
+}
+
+spec fn is_restored(game: Plan, saved: SavedRun, run: Run) -> Bool {
+  run.outcome == saved.outcome
+    and run.is_repeat == saved.is_repeat
+    and follows_names(game, names_in(saved.setup), run.options, run.retired)
+}
+
+fn restore(take game: Plan, saved: Saved) -> Resumed {
+  // However the plan has been edited, no result or mark is dropped, or moves to another name.
+  claim identical(result.work.game, old game) and result.work.past.runs.size == saved.runs.size
+  claim every at, run in result.work.past.runs { is_restored(old game, saved.runs[at], run) }
+  claim follows_names(
+    old game,
+    saved.unavailable,
+    result.work.unavailable.keys(),
+    result.retired_marks,
+  )
+
+  ids = ids_by_name(game)
   runs = saved.runs.map(run => {
-    (options, retired) = look_up(ids, names_in(run.setup))
+    (options, retired) = look_up(game, ids, names_in(run.setup))
     Run { options, outcome: run.outcome, is_repeat: run.is_repeat, retired }
   })
 
-  (unavailable, retired_marks) = look_up(ids, saved.unavailable)
+  (unavailable, retired_marks) = look_up(game, ids, saved.unavailable)
   earlier = saved.proposal.map(shown => {
-    Proposal { setup: look_up(ids, names_in(shown.setup)).0, is_repeat: shown.is_repeat }
+    Proposal { setup: look_up(game, ids, names_in(shown.setup)).0, is_repeat: shown.is_repeat }
   })
 
   work = Queue.resume(game, runs, Set.of(unavailable), earlier)
@@ -79,10 +113,28 @@ fn names_in(setup: NamedSetup) -> List<OptionName> {
   setup.map((setting, option) => OptionName { setting, option })
 }
 
+spec fn is_index_of(ids: Map<OptionName, OptionId>, game: Plan) -> Bool {
+  (every name, id in ids { id < game.options.size and game.name_of(id) == name })
+    and every id in 0..game.options.size { ids.has(game.name_of(id)) }
+}
+
+fn ids_by_name(game: Plan) -> Map<OptionName, OptionId> {
+  claim is_index_of(result, game)
+
+  var ids = Map<OptionName, OptionId>()
+  for id in 0..game.options.size { ids[game.name_of(id)] = id }
+  ids
+}
+
 // Returns the options that are in the plan, in its order, and the names that aren't.
 fn look_up(
+  game: Plan,
   ids: Map<OptionName, OptionId>,
   names: [OptionName],
 ) -> (List<OptionId>, List<OptionName>) {
+  proved require is_index_of(ids, game)
+
+  claim follows_names(game, names, result.0, result.1)
+
   (names.filter_map(name => ids.get(name)).sorted(), names.filter(name => not ids.has(name)))
 }
