@@ -1,4 +1,6 @@
 // A Session runs the view with no terminal.
+import random
+import ./notebook { Label, Notebook, NotedRun, labels_in }
 import ./plan_file
 import ./queue { Queue }
 import ./report { Report }
@@ -6,6 +8,7 @@ import ./samples { racer }
 
 const down = "\x1b[B"
 const escape = "\x1b"
+const home = "\x1b[H"
 const end = "\x1b[F"
 
 fn render(edit session: ui.Session, edit state: App) -> Text {
@@ -144,4 +147,119 @@ test "no keys or clicks crash it, or leave the report out of date" (choices: Lis
 test "a screen of any size can be drawn" (columns: u8, rows: u8, page: Page) {
   var state = after_typing("pf{page.key}").0, session = ui.Session.new((Int(columns), Int(rows)))
   _ = render(edit session, edit state)
+}
+
+// A tester who knows only what's on the screen, and what she has written down.
+type Tester { notes: Notebook, state: App, session: ui.Session }
+
+// Types the keys, and returns the screen's rows without their borders.
+fn Tester.press(edit self, keys: Str) -> List<Text> {
+  @session.send_keys(keys)
+  render(edit @session, edit @state).replace("│", "").lines().map(row => copy row.trim())
+}
+
+// The rows inside the page's panel.
+fn panel_rows(screen: [Text]) -> List<Text> {
+  bottom = screen.find_where(row => row.starts_with("╰")) else panic("every page has a panel")
+  screen[2..bottom].filter(row => not row.is_empty())
+}
+
+fn shown_setup(screen: [Text]) -> List<Label>? {
+  if screen[1].contains("Nothing to test") { return none }
+  panel_rows(screen)[1..].map(row => row.words().list().first_items(2).join(" = "))
+}
+
+fn Tester.check_setup_page(edit self) {
+  screen = @press("1")
+  tally = @notes.tally()
+  counts = "{tally.untested.size} untested   {tally.only_failed.size} only in failures   {tally.blocked.size} blocked"
+  expect screen.any(row => row.starts_with(tally.coverage())) and screen.has(counts)
+  @notes.expect_unavailable(screen)
+
+  allowed = @notes.allowed_setups()
+  setup = shown_setup(screen) else {
+    expect not allowed.any(other => @notes.has_uncleared_pair(other))
+    is_all_cleared = not tally.cleared.is_empty()
+      and (tally.only_failed + tally.untested + tally.blocked).is_empty()
+    expect screen.has("Every pair has been cleared.") == is_all_cleared
+    return
+  }
+
+  expect allowed.has(setup) and screen[1].contains("Run {@notes.runs.size + 1}")
+  expect screen[1].contains("a repeat") or @notes.has_uncleared_pair(setup)
+}
+
+fn Tester.check_other_pages(edit self) {
+  report_rows = panel_rows(@press("2"))
+  @notes.expect_lists(report_rows)
+
+  equipment_rows = panel_rows(@press("3"))
+  expect equipment_rows == @notes.options().map(option => {
+    if @notes.unavailable.has(option) { "unavailable  {option}" } else { "available    {option}" }
+  })
+
+  run_rows = panel_rows(@press("4")).reversed()
+  if @notes.runs.is_empty() { return }
+  expect run_rows.size == @notes.runs.size
+  for index, run in @notes.runs {
+    start = "{index + 1}  {if run.has_passed { "passed" } else { "failed" }}"
+    expect labels_in(run_rows[index].trim_prefix(start)) == Set.of(run.setup)
+  }
+}
+
+type Action = pass | failure | lack(u8) | toggle(u8) | repeat(u8) | cancel_repeat | undo
+
+// Each action starts on the setup page.
+fn Tester.act(edit self, action: Action) {
+  shown = shown_setup(@press("1"))
+  match action {
+    :pass | :failure => {
+      _ = @press(if action is :pass { "p" } else { "f" })
+      if shown is some(setup) {
+        @notes.runs.push(NotedRun { setup, has_passed: action is :pass })
+      }
+    }
+    :lack(choice) => if shown is some(setup) {
+      row = Int(choice) % setup.size
+      expect @press("u").any(line => line.contains("{row + 1}  {setup[row]}"))
+      _ = @press("{row + 1}")
+      _ = @notes.unavailable.add(setup[row])
+    }
+    :toggle(choice) => {
+      options = @notes.options()
+      row = Int(choice) % options.size
+      _ = @press("3{home}{down.repeat(row)} ")
+      if not @notes.unavailable.swap_remove(options[row]) {
+        _ = @notes.unavailable.add(options[row])
+      }
+    }
+    :repeat(choice) => if not @notes.runs.is_empty() {
+      row = Int(choice) % @notes.runs.size
+      setup = @notes.runs[@notes.runs.size - 1 - row].setup
+      after = shown_setup(@press("4{home}{down.repeat(row)}r1"))
+      expect after == if @notes.allowed_setups().has(setup) { setup } else { shown }
+    }
+    :cancel_repeat => expect not @press(escape)[1].contains("a repeat")
+    :undo => {
+      _ = @press("zy")
+      _ = @notes.runs.pop()
+    }
+  }
+}
+
+test "every page agrees with notes that were taken from the screen" (
+  seed: u32,
+  actions: List<Action>,
+) {
+  var rng = random.new(Int(seed)), notes = Notebook {}
+  notes.rewrite_plan(edit rng)
+  state = App.new(Queue.new(plan_file.parse(notes.plan_text)))
+  var tester = Tester { notes, state, session: ui.Session.new((120, 100)) }
+  tester.check_setup_page()
+  for action in actions.first_items(16) {
+    tester.act(action)
+    tester.check_setup_page()
+  }
+
+  tester.check_other_pages()
 }

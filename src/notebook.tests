@@ -1,0 +1,171 @@
+// What a tester would have if she kept her own notes, by name. It uses none of the program's code.
+import random
+
+// An option as the program shows it, such as "Pad = x".
+pub type Label = Text
+
+// Settings share their options' names, and there are few, so that a name often comes back.
+const setting_names: List<Text> = ["Pad", "Screen", "Chat", "HDR"]
+const option_names: List<Text> = ["x", "y", "z"]
+
+pub data NotedRun { setup: List<Label>, has_passed: Bool }
+
+pub data Notebook {
+  plan_text: Text = "",
+  // Each setting's options.
+  settings: List<List<Label>> = [],
+  forbidden: List<List<Label>> = [],
+  runs: List<NotedRun> = [],
+  unavailable: Set<Label> = Set(),
+}
+
+fn some_of(names: [Text], at_least: Int, edit rng: random.Rng) -> List<Text> {
+  var chosen = copy names
+  rng.shuffle(edit chosen)
+  chosen.truncate(at_least + rng.below(names.size - at_least + 1))
+  chosen
+}
+
+// Adds, removes and reorders settings, options and pairings.
+pub fn Notebook.rewrite_plan(edit self, edit rng: random.Rng) {
+  (@plan_text, @settings, @forbidden) = ("", [], [])
+  for setting in some_of(setting_names, 2, edit rng) {
+    options = some_of(option_names, 1, edit rng)
+    marker = if rng.below(2) == 0 { " (slow)" } else { "" }
+    @plan_text.add("{setting}{marker}: {options.join(", ")}\n")
+    @settings.push(options.map(option => "{setting} = {option}"))
+  }
+
+  percent = rng.below(3) * 15
+  for pair in @pairs() {
+    if rng.below(100) >= percent { continue }
+    @plan_text.add("never: {pair.join(", ")}\n")
+    @forbidden.push(pair)
+  }
+}
+
+pub fn Notebook.options(self) -> List<Label> { @settings.flat_map(options => options) }
+
+fn Notebook.pairs(self) -> List<List<Label>> {
+  var pairs = List<List<Label>>()
+  for at, options in @settings {
+    for first in options {
+      for later in @settings[at + 1..] {
+        for second in later { pairs.push([first, second]) }
+      }
+    }
+  }
+
+  pairs
+}
+
+fn has_all(setup: [Label], labels: [Label]) -> Bool { labels.all(label => setup.has(label)) }
+
+fn Notebook.possible_setups(self) -> List<List<Label>> {
+  var setups: List<List<Label>> = [[]]
+  for options in @settings {
+    setups = setups.flat_map(start => options.map(option => start + [option]))
+  }
+
+  setups.filter(setup => not @forbidden.any(pair => has_all(setup, pair)))
+}
+
+pub fn Notebook.allowed_setups(self) -> List<List<Label>> {
+  @possible_setups().filter(setup => not setup.any(option => @unavailable.has(option)))
+}
+
+fn Notebook.is_cleared(self, pair: [Label]) -> Bool {
+  @runs.any(run => run.has_passed and has_all(run.setup, pair))
+}
+
+pub fn Notebook.has_uncleared_pair(self, setup: [Label]) -> Bool {
+  setup.any(first => setup.any(second => first != second and not @is_cleared([first, second])))
+}
+
+// The report's line for each pair, by its standing.
+pub data Tally {
+  cleared: List<Text> = [],
+  only_failed: List<Text> = [],
+  untested: List<Text> = [],
+  blocked: List<Text> = [],
+  ruled_out: List<Text> = [],
+}
+
+pub fn Notebook.tally(self) -> Tally {
+  (possible, allowed) = (@possible_setups(), @allowed_setups())
+  var tally = Tally {}
+  for pair in @pairs() {
+    line = pair.join(", ")
+    var numbers = List<Text>()
+    for index, run in @runs {
+      if has_all(run.setup, pair) { numbers.push("{index + 1}") }
+    }
+
+    if @is_cleared(pair) {
+      tally.cleared.push(line)
+    } else if not numbers.is_empty() {
+      noun = if numbers.size == 1 { "run" } else { "runs" }
+      tally.only_failed.push("{line}  ({noun} {numbers.join(", ")})")
+    } else if allowed.any(setup => has_all(setup, pair)) {
+      tally.untested.push(line)
+    } else if possible.any(setup => has_all(setup, pair)) {
+      tally.blocked.push(line)
+    } else {
+      tally.ruled_out.push(line)
+    }
+  }
+
+  // A line has one more comma for each failure.
+  tally.only_failed.sort_by_int(line => -line.count(","))
+  tally
+}
+
+pub fn Tally.coverage(self) -> Text {
+  total = @cleared.size + @only_failed.size + @untested.size + @blocked.size
+  if total == 0 { return "No pairs to test" }
+  "{@cleared.size} of {total.with_noun("pair", "pairs")} cleared ({100 * @cleared.size / total}%)"
+}
+
+// The options of a run or of the unavailable list, which can be in any order.
+pub fn labels_in(list: Str) -> Set<Label> {
+  Set.of(list.split(',').map(label => copy label.trim()))
+}
+
+fn section(title: Str, lines: [Text]) -> List<Text> {
+  heading: List<Text> = ["{title}: {lines.size}"]
+  heading + lines
+}
+
+// Checks the report from its first heading on.
+pub fn Notebook.expect_lists(self, shown: [Text]) {
+  tally = @tally()
+  var expected =
+    section("Seen only in failures", tally.only_failed) + section("Untested", tally.untested)
+  if not tally.blocked.is_empty() {
+    expected += section("Untested, and blocked by unavailable equipment", tally.blocked)
+  }
+
+  if not tally.ruled_out.is_empty() {
+    expected += section("Ruled out by the forbidden pairings, and not counted", tally.ruled_out)
+  }
+
+  failed = List.filled_by(@runs.size, index => index).filter(index => not @runs[index].has_passed)
+  if not failed.is_empty() { expected.push("Failed runs: {failed.size}") }
+
+  lines = shown.filter(line => not line.is_blank()).map(line => copy line.trim())
+  expect lines.first_items(expected.size) == expected and lines.size == expected.size + failed.size
+  for at, index in failed {
+    setup = @runs[index].setup
+    (list, note) = lines[expected.size + at].trim_prefix("{index + 1}. ").cut_text("  ")
+    expect labels_in(list) == Set.of(setup)
+    is_unexplained = has_all(@options(), setup) and not @has_uncleared_pair(setup)
+    expect (note == "(each pair passed in another run)") == is_unexplained
+  }
+}
+
+// Checks a line such as "Unavailable: Pad = x", which only has the options that are in the plan.
+pub fn Notebook.expect_unavailable(self, shown: [Text]) {
+  list = shown.filter_map(line => line.trim().strip_prefix("Unavailable: ")).first()
+  marked = Set.of(@options().filter(option => @unavailable.has(option)))
+  expect (list.map(labels => labels_in(labels)) else Set()) == marked
+}
