@@ -1,9 +1,13 @@
 // These tests run the real main on a simulated machine.
+import random
+import tasks
 import extra/tui
 import server/scenarios {
   CommandResult, HostProcess, becomes_true, run_command, start_command, power_loss, read_file,
   set_disk_fault, write_file,
 }
+
+import ./notebook { Notebook, NotedRun, rows_of, shown_setup }
 
 const small_plan = "Language (slow): English, French\nController: Gamepad, Wheel\n"
 
@@ -159,5 +163,47 @@ test "--report prints the report, and writes nothing, even while the screen is o
     press(app, "p", "Run 1 passed")
     expect run_command("--report game").stdout.starts_with("1 of 1 pair cleared (100%) in 1 run\n")
     quit(app)
+  })
+}
+
+// Types the keys, and returns the screen's rows once the program has had time to answer.
+fn rows_after(app: HostProcess, keys: Str) -> List<Text> {
+  app.type_text(keys)
+  _ = tasks.sleep(1s)
+  rows_of(screen(app))
+}
+
+// Keys a few results and marks, and writes them down.
+fn play(app: HostProcess, edit notes: Notebook, edit rng: random.Rng) {
+  var rows = rows_after(app, "")
+  notes.expect_setup_page(rows)
+  for _ in 0..rng.below(5) {
+    setup = shown_setup(rows) else break
+    key = "ppfu".char_list()[rng.below(4)]
+    if key == 'u' {
+      row = rng.below(setup.size)
+      rows = rows_after(app, "u{row + 1}")
+      _ = notes.unavailable.add(setup[row])
+    } else {
+      rows = rows_after(app, "{key}")
+      notes.runs.push(NotedRun { setup, has_passed: key == 'p' })
+    }
+
+    notes.expect_setup_page(rows)
+  }
+}
+
+test "results and marks follow their names through any edits to the plan" (seed: u32)
+    with scenarios {
+  scenarios.run(main, autostart: false, () => {
+    var rng = random.new(Int(seed)), notes = Notebook {}
+    for _ in 0..4 {
+      notes.rewrite_plan(edit rng)
+      write_file("game/plan.txt", notes.plan_text)
+      app = start("Setup")
+      play(app, edit notes, edit rng)
+      if rng.below(2) == 0 { quit(app) } else { power_loss() }
+      notes.expect_report(run_command("--report game").stdout)
+    }
   })
 }

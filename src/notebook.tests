@@ -169,3 +169,49 @@ pub fn Notebook.expect_unavailable(self, shown: [Text]) {
   marked = Set.of(@options().filter(option => @unavailable.has(option)))
   expect (list.map(labels => labels_in(labels)) else Set()) == marked
 }
+
+// A screen's rows, without their borders.
+pub fn rows_of(screen: Str) -> List<Text> {
+  screen.replace("│", "").lines().map(row => copy row.trim())
+}
+
+// The rows inside the page's panel.
+pub fn panel_rows(screen: [Text]) -> List<Text> {
+  bottom = screen.find_where(row => row.starts_with("╰")) else panic("every page has a panel")
+  screen[2..bottom].filter(row => not row.is_empty())
+}
+
+pub fn shown_setup(screen: [Text]) -> List<Label>? {
+  if screen[1].contains("Nothing to test") { return none }
+  panel_rows(screen).filter_map(row => {
+    [setting, option, ..] = row.words().list() else return none
+    if setting_names.has(setting) { "{setting} = {option}" } else { none }
+  })
+}
+
+pub fn Notebook.expect_setup_page(self, screen: [Text]) {
+  tally = @tally()
+  counts = "{tally.untested.size} untested   {tally.only_failed.size} only in failures   {tally.blocked.size} blocked"
+  expect screen.any(row => row.starts_with(tally.coverage())) and screen.has(counts)
+  @expect_unavailable(screen)
+
+  allowed = @allowed_setups()
+  setup = shown_setup(screen) else {
+    expect not allowed.any(other => @has_uncleared_pair(other))
+    is_all_cleared = not tally.cleared.is_empty()
+      and (tally.only_failed + tally.untested + tally.blocked).is_empty()
+    expect screen.has("Every pair has been cleared.") == is_all_cleared
+    return
+  }
+
+  expect allowed.has(setup) and screen[1].contains("Run {@runs.size + 1}")
+  expect screen[1].contains("a repeat") or @has_uncleared_pair(setup)
+}
+
+// Checks what `--report` prints.
+pub fn Notebook.expect_report(self, text: Str) {
+  rows = rows_of(text)
+  expect rows[0] == "{@tally().coverage()} in {@runs.size.with_noun("run", "runs")}"
+  @expect_unavailable(rows)
+  @expect_lists(rows[rows.find("") else panic("a blank line comes before the lists")..])
+}

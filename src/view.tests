@@ -1,6 +1,6 @@
 // A Session runs the view with no terminal.
 import random
-import ./notebook { Label, Notebook, NotedRun, labels_in }
+import ./notebook { Notebook, NotedRun, labels_in, panel_rows, rows_of, shown_setup }
 import ./plan_file
 import ./queue { Queue }
 import ./report { Report }
@@ -152,41 +152,15 @@ test "a screen of any size can be drawn" (columns: u8, rows: u8, page: Page) {
 // A tester who knows only what's on the screen, and what she has written down.
 type Tester { notes: Notebook, state: App, session: ui.Session }
 
-// Types the keys, and returns the screen's rows without their borders.
+// Types the keys, and returns the screen's rows.
 fn Tester.press(edit self, keys: Str) -> List<Text> {
   @session.send_keys(keys)
-  render(edit @session, edit @state).replace("│", "").lines().map(row => copy row.trim())
-}
-
-// The rows inside the page's panel.
-fn panel_rows(screen: [Text]) -> List<Text> {
-  bottom = screen.find_where(row => row.starts_with("╰")) else panic("every page has a panel")
-  screen[2..bottom].filter(row => not row.is_empty())
-}
-
-fn shown_setup(screen: [Text]) -> List<Label>? {
-  if screen[1].contains("Nothing to test") { return none }
-  panel_rows(screen)[1..].map(row => row.words().list().first_items(2).join(" = "))
+  rows_of(render(edit @session, edit @state))
 }
 
 fn Tester.check_setup_page(edit self) {
   screen = @press("1")
-  tally = @notes.tally()
-  counts = "{tally.untested.size} untested   {tally.only_failed.size} only in failures   {tally.blocked.size} blocked"
-  expect screen.any(row => row.starts_with(tally.coverage())) and screen.has(counts)
-  @notes.expect_unavailable(screen)
-
-  allowed = @notes.allowed_setups()
-  setup = shown_setup(screen) else {
-    expect not allowed.any(other => @notes.has_uncleared_pair(other))
-    is_all_cleared = not tally.cleared.is_empty()
-      and (tally.only_failed + tally.untested + tally.blocked).is_empty()
-    expect screen.has("Every pair has been cleared.") == is_all_cleared
-    return
-  }
-
-  expect allowed.has(setup) and screen[1].contains("Run {@notes.runs.size + 1}")
-  expect screen[1].contains("a repeat") or @notes.has_uncleared_pair(setup)
+  @notes.expect_setup_page(screen)
 }
 
 fn Tester.check_other_pages(edit self) {
