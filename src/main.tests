@@ -149,6 +149,29 @@ test "damaged progress is refused and left alone" with scenarios {
   })
 }
 
+test "progress that can't be opened isn't taken for a fresh start" with scenarios {
+  scenarios.run(main, autostart: false, () => {
+    write_file("game/plan.txt", small_plan)
+    write_file("game/progress.json/inside", "")
+    result = run_command(each("game", "--report game"))
+    expect result.exit_code == 1 and result.stderr.contains("can't read the progress")
+  })
+}
+
+test "it says what has left the plan, and won't repeat a run that had it" with scenarios {
+  scenarios.run(main, autostart: false, () => {
+    write_file("game/plan.txt", "A: a\nB: b")
+    first = start("Run 1")
+    press(first, "p", "Run 1 passed")
+    quit(first)
+
+    write_file("game/plan.txt", "A: a\nB: renamed")
+    again = start("No longer in the plan: B = b.")
+    press(again, "r", "Run 1 can't be repeated, because the plan has changed since.")
+    quit(again)
+  })
+}
+
 test "--report prints the report, and writes nothing, even while the screen is open"
     with scenarios {
   scenarios.run(main, autostart: false, () => {

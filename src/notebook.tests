@@ -206,6 +206,26 @@ pub fn Notebook.expect_setup_page(self, screen: [Text]) {
 
   expect allowed.has(setup) and screen[1].contains("Run {@runs.size + 1}")
   expect screen[1].contains("a repeat") or @has_uncleared_pair(setup)
+  @expect_purpose(screen, setup, tally)
+  @expect_changes(screen, setup)
+}
+
+fn Notebook.expect_purpose(self, screen: [Text], setup: [Label], tally: Tally) {
+  purpose = screen[2]
+  new_pairs = tally.untested.count(line => has_all(setup, labels_in(line).keys()))
+  expect purpose.contains("Tries ") == (new_pairs > 0)
+  if new_pairs > 0 { expect purpose.starts_with("Tries {new_pairs} new pair") }
+  expect purpose.contains("Only retests are left")
+    == (tally.untested.is_empty() and @has_uncleared_pair(setup))
+}
+
+// The tester changes only what has an arrow, so a missing one would have her test another setup.
+fn Notebook.expect_changes(self, screen: [Text], setup: [Label]) {
+  rows = panel_rows(screen).last_items(setup.size)
+  for at, option in setup {
+    is_changed = @runs.last() is some(last) and not last.setup.has(option)
+    expect rows[at].contains("←") == is_changed
+  }
 }
 
 // Checks what `--report` prints.

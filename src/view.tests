@@ -92,6 +92,15 @@ test "other keys do nothing while it asks, and Escape marks nothing" {
   expect not screen.contains("What's unavailable?")
 }
 
+test "the arrows reach an option that has no key" {
+  game = plan_file.parse(List.filled_by(14, setting => "s{setting}: a, b").join("\n"))
+  var state = App.new(Queue.new(game)), session = ui.Session.new((80, 24))
+  first = copy state.work.proposal else panic("there's a first setup")
+  session.send_keys("u{down.repeat(13)}\r")
+  _ = render(edit session, edit state)
+  expect state.work.unavailable.keys() == [first.setup[13]]
+}
+
 test "the equipment page marks any option, and brings it back" {
   expect screen_after("3{down} ").contains("unavailable Language = French")
   expect screen_after("3{down} ").contains("11 blocked")
@@ -181,17 +190,29 @@ fn Tester.check_other_pages(edit self) {
   }
 }
 
-type Action = pass | failure | lack(u8) | toggle(u8) | repeat(u8) | cancel_repeat | undo
+type Action =
+  | pass
+  | failure
+  | lack(u8)
+  | toggle(u8)
+  | repeat(u8)
+  | repeat_last
+  | cancel_repeat
+  | undo
 
 // Each action starts on the setup page.
 fn Tester.act(edit self, action: Action) {
-  shown = shown_setup(@press("1"))
+  before = @press("1")
+  shown = shown_setup(before)
   match action {
     :pass | :failure => {
-      _ = @press(if action is :pass { "p" } else { "f" })
-      if shown is some(setup) {
-        @notes.runs.push(NotedRun { setup, has_passed: action is :pass })
-      }
+      screen = @press(if action is :pass { "p" } else { "f" })
+      setup = shown else return
+      cleared_before = @notes.tally().cleared.size
+      @notes.runs.push(NotedRun { setup, has_passed: action is :pass })
+      newly_cleared = (@notes.tally().cleared.size - cleared_before).with_noun("pair", "pairs")
+      outcome = if action is :pass { "passed. It cleared {newly_cleared}" } else { "failed" }
+      expect screen.has("Run {@notes.runs.size} {outcome}.")
     }
     :lack(choice) => if shown is some(setup) {
       row = Int(choice) % setup.size
@@ -212,6 +233,11 @@ fn Tester.act(edit self, action: Action) {
       setup = @notes.runs[@notes.runs.size - 1 - row].setup
       after = shown_setup(@press("4{home}{down.repeat(row)}r1"))
       expect after == if @notes.allowed_setups().has(setup) { setup } else { shown }
+    }
+    :repeat_last => if not before[1].contains("a repeat")
+        and (copy @notes.runs.last()) is some(last) {
+      after = shown_setup(@press("r"))
+      expect after == if @notes.allowed_setups().has(last.setup) { last.setup } else { shown }
     }
     :cancel_repeat => expect not @press(escape)[1].contains("a repeat")
     :undo => {
