@@ -65,6 +65,15 @@ test "it says when only retests are left" {
     .contains("Only retests are left. Retests A = a, B = b, after 2 failures.")
 }
 
+test "a retest that stays isn't said to be all that's left" {
+  game = plan_file.parse("A: a\nB: b1, b2")
+  var state = App.new(Queue.new(game)), session = ui.Session.new((80, 24))
+  session.send_keys("3{end} 1f3{end} 1")
+  screen = rows_of(render(edit session, edit state))
+  expect screen[2] == "Retests A = a, B = b1, after 1 failure."
+  expect screen.has("1 untested   1 only in failures   0 blocked")
+}
+
 test "2 shows the report, which scrolls, and 1 goes back" {
   expect screen_after("f2").contains("Seen only in failures: 10")
   expect screen_after("f2{end}").contains("Failed runs: 1")
