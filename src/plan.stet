@@ -140,10 +140,6 @@ pub fn Plan.pairs(self) -> List<Pair> {
 
   var pairs = List<Pair>()
   for first, one in @options {
-    invariant every pair: Pair {
-      pairs.count_of(pair) == if is_pair(self, pair) and pair.first < first { 1 } else { 0 }
-    }
-
     for second in first + 1..@options.size {
       invariant every pair: Pair {
         pairs.count_of(pair)

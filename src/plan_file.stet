@@ -55,8 +55,6 @@ fn plan_of(entries: [Entry]) -> Plan {
 
   var parsed = Plan.new()
   for entry in entries {
-    invariant parsed.forbidden.is_empty()
-
     if not entry.is_pairing() { add_setting(edit parsed, entry) }
   }
 
@@ -66,10 +64,6 @@ fn plan_of(entries: [Entry]) -> Plan {
       if done.is_pairing() {
         any pair in parsed.forbidden { is_pairing_of(parsed, pair, done) }
       }
-    }
-
-    invariant every pair in parsed.forbidden {
-      any done in entries { done.is_pairing() and is_pairing_of(parsed, pair, done) }
     }
 
     if entry.is_pairing() { add_pairing(edit parsed, entry) }

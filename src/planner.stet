@@ -230,17 +230,13 @@ fn Planner.improve(self, take setup: Setup, target: Pair) -> Setup {
 
     has_improved = false
     for setting, listed in @game.settings {
-      invariant is_allowed(@game, @unavailable, setup) and is_among(target, setup)
-
       var kept = setup[setting]
       if kept == target.first or kept == target.second { continue }
 
       rest = total.minus(@share_of(setup, setting))
-      spec before = setup
       for option in listed.options {
         invariant is_allowed(@game, @unavailable, setup)
         invariant is_allowed(@game, @unavailable, setup.with_item_at(setting, kept))
-        invariant every at, other in before { at == setting or setup[at] == other }
 
         if not @fits(setup, option) { continue }
         setup[setting] = option

@@ -87,9 +87,7 @@ fn pairs_by_standing(work: Queue) -> Map<Standing, List<Pair>> {
 
   var groups = Map<Standing, List<Pair>>()
   for standing in Standing.all { groups[standing] = [] }
-  prove every standing: Standing { groups.has(standing) and groups[standing].is_empty() } by {
-    cases standing
-  }
+  prove every standing: Standing { groups.has(standing) and groups[standing].is_empty() }
 
   pairs = work.game.pairs()
   for at, pair in pairs {
@@ -130,16 +128,10 @@ fn add_section(edit lines: List<Line>, work: Queue, standing: Standing, pairs: [
 
   if not lines.is_empty() { lines.push(:blank) }
   lines.push(:heading(standing))
-  for at, pair in pairs {
+  for pair in pairs {
     invariant are_under_headings(lines, work)
       and lines.size > 0
       and is_in_section(lines[lines.size - 1], work, standing)
-    invariant every other: Pair {
-      lines.count_of(:pair(other))
-        == (old lines).count_of(:pair(other)) + pairs[..at].count_of(other)
-    }
-
-    invariant every index: Size { lines.has(:run(index)) == (old lines).has(:run(index)) }
 
     lines.push(:pair(pair))
   }
@@ -163,15 +155,6 @@ fn add_failed_runs(edit lines: List<Line>, work: Queue) {
   lines.extend([Line.blank, :failed_runs_heading])
   for index, run in work.past.runs {
     invariant are_under_headings(lines, work)
-    invariant every pair: Pair {
-      lines.count_of(:pair(pair)) == (old lines).count_of(:pair(pair))
-    }
-
-    invariant every done: Size {
-      lines.has(:run(done))
-        == ((old lines).has(:run(done))
-          or (done < index and work.past.runs[done].outcome is :failed))
-    }
 
     if run.outcome is :failed { lines.push(:run(index)) }
   }

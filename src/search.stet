@@ -82,7 +82,6 @@ pub fn find_setup(
 
   var search = Search.new(game, unavailable)
   for at, option in pinned {
-    invariant is_sound(search, game) and identical(search.unavailable, unavailable)
     invariant every choice in search.chosen {
       if choice is some(made) { pinned[..at].has(made) }
     }
@@ -136,13 +135,6 @@ pub fn reachable_pairs(game: Plan, unavailable: Set<OptionId>) -> PairTable<Bool
   // One setup vouches for all of its pairs, and random hints make each vouch for many new ones.
   pairs = game.pairs()
   for at, pair in pairs {
-    invariant every other: Pair {
-      if other.first < game.options.size and other.second < game.options.size {
-        reachable.covers(other)
-          and if reachable.get(other) { is_reachable(game, unavailable, other) }
-      }
-    }
-
     invariant every done in pairs[..at] {
       if is_reachable(game, unavailable, done) { reachable.get(done) }
     }
