@@ -1,7 +1,7 @@
 // The state of the interface, and what the tester can do to it. This module knows nothing about
 // the screen.
 import ./history { Outcome, Run }
-import ./plan { OptionId }
+import ./plan { OptionId, is_allowed }
 import ./queue { Queue }
 import ./report { Report }
 
@@ -72,6 +72,11 @@ pub fn App.set_available(edit self, option: OptionId, is_available: Bool) {
 
 pub fn App.repeat(edit self, run: Size) {
   claim @work.past.runs == old @work.past.runs
+  claim if is_allowed(@work.game, @work.unavailable, @work.past.runs[run].options) {
+    @work.is_repeating() and @work.proposal?.setup == @work.past.runs[run].options
+  } else {
+    @work.proposal == old @work.proposal
+  }
 
   if @work.repeat(run) {
     @summary = Report.of(@work)
@@ -86,7 +91,7 @@ pub fn App.repeat(edit self, run: Size) {
 }
 
 pub fn App.cancel_repeat(edit self) {
-  claim @work.past.runs == old @work.past.runs
+  claim @work.past.runs == old @work.past.runs and not @work.is_repeating()
 
   @work.cancel_repeat()
   @summary = Report.of(@work)
