@@ -38,6 +38,7 @@ fn State.is_saved(self) -> Bool {
   @saved_revision == @app.revision and @app.save_problem is none
 }
 
+// The latest save was of this state, and it succeeded.
 spec fn has_saved(path: Path, state: State) -> Bool {
   last folder.save(to, work, marks) returned _
     and to == path

@@ -55,6 +55,7 @@ pub type Plan {
   // A pairing that has been forbidden stays forbidden.
   claim every method { (old @forbidden).is_prefix_of(@forbidden) }
 
+// One of the pairs has these two options, in either order.
 pub spec fn has_pairing(pairs: [Pair], one: Int, other: Int) -> Bool {
   any pair in pairs {
     (pair.first == one and pair.second == other) or (pair.first == other and pair.second == one)

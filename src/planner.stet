@@ -155,6 +155,7 @@ fn least_failed_pairs(
     if failures == fewest { pairs.push(pair) }
   }
 
+  // The list has each pair in only one order, and the claims are about both.
   prove every pair: Pair {
     if is_open(game, past.runs, unavailable, pair) {
       not pairs.is_empty() and fewest <= failures_in(past.runs, pair)

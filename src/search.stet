@@ -96,6 +96,7 @@ pub fn find_setup(
   search.chosen.map(option => option else panic("a complete search has chosen every setting"))
 }
 
+// The table is true for exactly the pairs that some allowed setup has.
 pub spec fn shows_reachable(
   table: PairTable<Bool>,
   game: Plan,
@@ -146,6 +147,7 @@ pub fn reachable_pairs(game: Plan, unavailable: Set<OptionId>) -> PairTable<Bool
     }
   }
 
+  // The list has each pair in only one order, and the table has both.
   prove every pair: Pair {
     if is_reachable(game, unavailable, pair) { reachable.get(pair) }
   } by {
@@ -173,7 +175,7 @@ fn mark_pairs(edit table: PairTable<Bool>, setup: [OptionId]) {
     invariant every pair: Pair {
       if (old table).covers(pair) {
         table.covers(pair)
-          and table.get(pair) == ((old table).get(pair) or (is_among(pair, setup[..at])))
+          and table.get(pair) == ((old table).get(pair) or is_among(pair, setup[..at]))
       }
     }
 
@@ -309,6 +311,7 @@ fn Search.extend(edit self, game: Plan, hint: Setup) -> Ending {
     every choice in @chosen { choice is not none }
   }
 
+  // A dead end changes nothing, and no allowed setup has all of its culprits' choices.
   claim if result is :dead_end(culprits) {
     @chosen == old @chosen
       and @bans == old @bans
@@ -330,6 +333,7 @@ fn Search.extend(edit self, game: Plan, hint: Setup) -> Ending {
       culprit < @chosen.size and (culprit == setting or @chosen[culprit] is not none)
     }
 
+    // An allowed setup that agrees with the culprits has none of the options tried so far.
     invariant every setup: Setup {
       if is_allowed(game, @unavailable, setup) and every culprit in culprits {
         culprit == setting or @chosen[culprit] == setup[culprit]
