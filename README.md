@@ -48,18 +48,34 @@ Every result is saved at once in progress.json, in the same folder. You can edit
 | `q` | Quit |
 
 ## What's proved
-- A pair's standing is "cleared" exactly when a recorded passing run has it, and "only in failures" exactly when a failed run has it and no passing run does.
-- Recording a result adds the proposed setup to the runs, and changes no earlier run. Undo removes only the last. Marking an option changes no other mark.
-- The queue only holds a repeat that was asked for, or that an undo or a saved session brought back.
+The proofs hold for every plan and every sequence of actions. They cover the steps that finish: it isn't proved that the program never panics, or that a search ends in good time.
 
-## What's checked on every proposal
-A proposal has one option of each setting, no forbidden pairing and nothing marked unavailable. Unless it's a repeat, it has an uncleared pair. It's proved that the queue never holds one that breaks these rules, but that's because it checks the planner's answer, and panics at a bad one. The planner itself isn't proved.
+**The queue**
+- A proposal has one option of each setting, no forbidden pairing and nothing marked unavailable. Unless it's a repeat, it has an uncleared pair. The planner is proved to keep these rules, and its answers are also checked at run time.
+- There's a proposal whenever some setup that can be run has an uncleared pair.
+- A newly planned setup has an untested pair while any can be run, and otherwise one of the uncleared pairs that have failed least.
+- When equipment is marked or comes back, the proposal stays if it can still be run and is a repeat or has an uncleared pair. So does one that an undo or a saved session brings back.
+- The queue only holds a repeat that was asked for, or that an undo or a saved session brought back.
+- Recording a result adds the proposed setup to the runs, and changes no earlier run. Undo removes only the last. Marking an option changes no other mark.
+
+**The report**
+- A pair is "cleared" exactly when a recorded passing run has it, and "only in failures" exactly when a failed run has it and no passing run does. Any other pair is "untested" if a setup that can be run has it, "blocked" if that would take unavailable equipment, and "ruled out" if no setup could have it.
+- The report's count for each of those is right. It lists every uncleared pair once, under the right heading, and the runs that it lists are those that failed. The report that the screen draws from is never out of date. Turning it into text, with the total and the percentage, is only tested.
+
+**The plan**
+- Every line that isn't blank or a comment is read, or the plan is refused. Each `never:` line forbids the two options that it names, each name fits only one option, and nothing else is forbidden. The search works from those same pairings. Splitting the file into lines and names, telling that a line is a `never:` line, comparing two spellings of a name, and reading the settings are only tested.
+
+**Saving**
+- When progress is loaded, however the plan has been edited, every saved run keeps its outcome. Each of its options, and each unavailable mark, goes to an option with exactly that name, or is set aside if the plan has none. Writing the names, and the JSON itself, are only tested.
+- Every change to the queue makes a save due. The step that saves either succeeds or sets the NOT SAVED warning. When the screen closes normally, progress that isn't saved is saved or printed. That this step runs before each frame, and that the warning is drawn, are only tested.
+- Progress is only written after the folder has been locked and loaded. Loading only starts afresh if progress.json is missing, and `--report` writes nothing.
 
 ## What's only tested
-- That there's a proposal whenever some setup that can be run has an uncleared pair, and which pairs are blocked or ruled out. Both are compared with trying every combination, on small random plans.
+- The screen and the keys, including that `p`, `f` and `u` act on the setup that's shown. On small random plans and random keys, every page is compared with notes that are taken from the screen alone.
+- That results and marks come through a whole save, edit and restart. The real program is run through random edits to the plan, and its screen and `--report` are compared with those notes.
+- That a plan is read as it was meant, on random plans with varied case, spacing, comments and line endings.
+- Saving and resuming after a simulated crash, power cut or full disk, and that only one copy can have a folder open.
 - How good the proposals are. The planner doesn't promise the fewest runs or changes.
-- Reading the plan, the keys, the screen, and the report's counts and text.
-- Saving and resuming, including after a simulated crash, power cut or full disk.
 
 ## Speed
 With 20 settings of 6 options, the next setup takes about 10 ms. With 50 of 10 it takes 0.15 s, and with 100 of 20 about a second and 300 MB for the first runs, and more as pairs are cleared. Forbidden pairings can make a plan into a hard puzzle, and the program doesn't respond while it solves one. Twelve players who can't share eleven controllers, or 10,000 random pairings among 500 options, take minutes or more.
