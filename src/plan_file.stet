@@ -34,7 +34,18 @@ spec fn is_pairing_of(game: Plan, pair: Pair, entry: Entry) -> Bool {
     and is_named(game, pair.second, entry.items[1])
 }
 
-pub fn parse(text: Str) -> Plan { plan_of(read_entries(split_lines(text))) }
+pub fn parse(text: Str) -> Plan {
+  // **Rule 1.** Each `never:` line of the text is in the plan's forbidden list.
+  claim if succeeds {
+    every index, raw in split_lines(text) {
+      if read_entry(raw, index + 1) returns some(entry) and entry.is_pairing() {
+        any pair in result.forbidden { is_pairing_of(result, pair, entry) }
+      }
+    }
+  }
+
+  plan_of(read_entries(split_lines(text)))
+}
 
 fn plan_of(entries: [Entry]) -> Plan {
   // **Rule 1.** Each `never:` line forbids the two options that it names, and nothing else is
