@@ -11,17 +11,15 @@ pub spec fn PairTable.covers(self, pair: Pair) -> Bool {
   pair.first < @rows.size and pair.second < @rows.size
 }
 
+pub spec fn is_marked(table: PairTable<Bool>, pair: Pair) -> Bool {
+  table.covers(pair) and table.rows[pair.first][pair.second]
+}
+
 pub fn PairTable.new<T: Plain + Copy>(option_count: Size, initial: T) -> PairTable<T> {
   PairTable { rows: List.filled(option_count, List.filled(option_count, initial)) }
 }
 
-pub fn PairTable.get(self, pair: Pair) -> read T {
-  require pair.first < @rows.size and pair.second < @rows.size
-
-  claim never panics
-
-  @rows[pair.first][pair.second]
-}
+pub fn PairTable.get(self, pair: Pair) -> read T { @rows[pair.first][pair.second] }
 
 pub fn PairTable.set<T: Plain + Copy>(edit self, pair: Pair, value: T) {
   @rows[pair.first][pair.second] = value

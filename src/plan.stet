@@ -140,6 +140,7 @@ pub fn Plan.pairs(self) -> List<Pair> {
   claim every pair: Pair { result.has(pair) == is_pair(self, pair) }
 
   var pairs = List<Pair>()
+  pairs.reserve(@options.size * @options.size / 2)
   for first, one in @options {
     for second in first + 1..@options.size {
       invariant every pair: Pair {

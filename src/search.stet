@@ -3,7 +3,7 @@
 // Forbidden pairings can combine to rule out a pair that none of them names, so this is a complete
 // search: it only answers "none" when there really is no such setup.
 import random
-import ./pair_table { PairTable }
+import ./pair_table { PairTable, is_marked }
 import ./plan { OptionId, Pair, Plan, SettingId, Setup, is_allowed, is_among, is_reachable }
 
 // Why an option can't be chosen at this point of a search.
@@ -104,7 +104,7 @@ pub spec fn shows_reachable(
 ) -> Bool {
   every pair: Pair {
     if pair.first < game.options.size and pair.second < game.options.size {
-      table.covers(pair) and table.get(pair) == is_reachable(game, unavailable, pair)
+      table.covers(pair) and is_marked(table, pair) == is_reachable(game, unavailable, pair)
     }
   }
 }
