@@ -41,6 +41,11 @@ test "a pairing after a lone carriage return isn't taken as part of the line abo
   expect mistake_in("A: a\r\nB: b\rC") == "3: expected a line like `Language: English, French`"
 }
 
+test "a pairing after a line separator isn't taken as part of the comment above" {
+  expect pairings("Pad: Wheel\nScreen: TV, Handheld\n# It needs a TV\u{2028}never: Wheel, Handheld")
+    == ["Pad = Wheel / Screen = Handheld"]
+}
+
 test "a mistake in a setting is reported with its line" {
   expect mistake_in("A: x\na (slow): y") == "2: the setting `a` is listed twice"
   expect mistake_in("A: x, X") == "1: `X` is listed twice"
