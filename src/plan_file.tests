@@ -46,6 +46,15 @@ test "a pairing after a line separator isn't taken as part of the comment above"
     == ["Pad = Wheel / Screen = Handheld"]
 }
 
+test "a comment ends at any white space that isn't a gap between words" {
+  for code in u32(0)..=0xffff {
+    char = Char.of(code) else continue
+    if not char.is_space() { continue }
+    is_gap = char == '\t' or unicode.category(char).label == "Zs"
+    expect pairings("A: a\nB: b\n# A note{char}never: a, b").is_empty() == is_gap
+  }
+}
+
 test "a mistake in a setting is reported with its line" {
   expect mistake_in("A: x\na (slow): y") == "2: the setting `a` is listed twice"
   expect mistake_in("A: x, X") == "1: `X` is listed twice"
@@ -116,7 +125,7 @@ test "a plan is read as it was meant, however it's written" (seed: u32) {
   var text = ""
   for line in lines {
     text.add(one_of(["", "  ", "\n", "# never: On, Off\n"], edit rng))
-    text.add(line + one_of(["\n", " \n", "\r\n", "\r"], edit rng))
+    text.add(line + one_of(["\n", " \n", "\r\n", "\r", "\u{85}", "\u{2029}"], edit rng))
   }
 
   parsed = parse(if rng.below(2) == 0 { text } else { text.trim_end() })
