@@ -13,6 +13,7 @@ pub data Mistake { line: Int?, message: Text }
 const pairing_keyword = "never"
 const slow_marker = "(slow)"
 const byte_order_mark = "\u{feff}"
+const other_line_endings: List<Text> = ["\r", "\u{b}", "\u{c}", "\u{85}", "\u{2028}", "\u{2029}"]
 
 // A line of the form `head: item, item`.
 data Entry { line: Int, head: Text, items: List<Text> }
@@ -87,9 +88,11 @@ fn plan_of(entries: [Entry]) -> Plan {
   parsed
 }
 
-// An editor shows a lone carriage return as a line break, so a `never:` after one has to count.
+// An editor may show any of Unicode's line endings as a break, so a `never:` after one has to
+// count.
 fn split_lines(text: Str) -> List<Text> {
-  unified = text.trim_prefix(byte_order_mark).replace("\r\n", "\n").replace("\r", "\n")
+  var unified = text.trim_prefix(byte_order_mark).replace("\r\n", "\n")
+  for ending in other_line_endings { unified = unified.replace(ending, "\n") }
   unified.lines().map(line => copy line)
 }
 
