@@ -68,6 +68,11 @@ test "a setting can't be called never, even if it's slow" {
   expect mistake_in("A: a\nB: b\n{head}: a, b") == "3: a setting can't be called `{name}`"
 }
 
+test "a pairing whose keyword is misspelled isn't taken for a setting" {
+  expect mistake_in("Pad: Stick, Wheel\nScreen: TV, Handheld\nnevr: Wheel, Handheld")
+    == "3: this looks like a pairing, so it should begin with `never:`"
+}
+
 test "any text is read or refused" (text: Text) { _ = mistake_in("A: x\nB: y\n{text}") }
 
 // Settings share these names, so that a pairing often has to give the setting too.
