@@ -73,6 +73,37 @@ test "a pairing whose keyword is misspelled isn't taken for a setting" {
     == "3: this looks like a pairing, so it should begin with `never:`"
 }
 
+// The word with a character dropped, added or changed, or two swapped, or with a list's marks.
+fn slips_of(word: Str) -> List<Text> {
+  var slips: List<Text> = ["- {word}", "1. {word}", "{word} 12", "**{word}**"]
+  for at in 0..=word.size {
+    for stray in "abcdefghijklmnopqrstuvwxyzé3; \u{200b}\u{feff}".char_list() {
+      slips.push("{word[..at]}{stray}{word[at..]}")
+      if at < word.size { slips.push("{word[..at]}{stray}{word[at + 1..]}") }
+    }
+
+    if at < word.size { slips.push(word[..at] + word[at + 1..]) }
+    if at + 2 <= word.size {
+      slips.push("{word[..at]}{word[at + 1..at + 2]}{word[at..at + 1]}{word[at + 2..]}")
+    }
+  }
+
+  slips
+}
+
+test "after any slip in its keyword, a pairing is still forbidden or the plan is refused" {
+  above = "Pad: Stick, Wheel\nScreen: TV, Handheld\n{each("", "nver: Stick, Handheld")}"
+  for slip in slips_of(each("never", "NEVER")) {
+    text = "{above}\n{slip}: Wheel, Handheld"
+    expect mistake_in(text) != "none" or pairings(text).has("Pad = Wheel / Screen = Handheld")
+  }
+}
+
+test "a setting that only has the name or the options of a misspelled pairing is read" {
+  line = each("Lever: Up, Down", "Fever: On, Auto", "Fever: On, Off, Auto", "Level: On, Off")
+  expect parse("HDR: On, Auto\nSmoothing: Off, MSAA\n{line}").settings.size == 3
+}
+
 test "any text is read or refused" (text: Text) { _ = mistake_in("A: x\nB: y\n{text}") }
 
 // Settings share these names, so that a pairing often has to give the setting too.
