@@ -22,6 +22,7 @@
 - The proposed setup stays when other equipment is marked or comes back, and across a restart, as long as it still keeps rules 1, 2 and 4. So does the setup that an undo brings back. Neither is newly planned, so a retest stays even if an untested pair can now be run: the tester may be partway through it.
 - A pair that no allowed setup has is ruled out, even if no `never:` line names it, and isn't counted in the coverage. A pair that has been in a run is always counted.
 - A plan needs two settings. Any mistake in it stops the program with exit code 1. A name can't have a comma, and a setting's name can't have a colon or be `never`. A line ends with CR LF or any one of Unicode's line endings: LF, CR, VT, FF, NEL, U+2028 or U+2029.
+- A line is refused if what's before its colon is one slip away from `never`, as in `nevr:` or `- never:`, and it would work as a pairing.
 - Within the plan, names match whatever their case. Saved results and marks match by exact name, so a renamed option is a new one. The old name's records are kept, and the screen names it at the start.
 - A run can't be repeated if it's forbidden now, or lacks an option for one of the plan's settings.
 - Only one copy of the program can have a folder open. `--report` works at any time, and writes nothing.

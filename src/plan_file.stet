@@ -70,6 +70,8 @@ fn plan_of(entries: [Entry]) -> Plan {
     if not entry.is_pairing() { add_setting(edit parsed, entry) }
   }
 
+  refuse_misspelled_pairings(entries)
+
   // The pairings come second, so that one may name a setting further down.
   for at, entry in entries {
     invariant every done in entries[..at] {
@@ -86,6 +88,33 @@ fn plan_of(entries: [Entry]) -> Plan {
   }
 
   parsed
+}
+
+// `nevr: Wheel, Handheld` would be a setting, and would forbid nothing. But `Lever: Up, Down` is a
+// fair one, so a line is only refused if it would work as a pairing among the other settings.
+fn refuse_misspelled_pairings(entries: [Entry]) {
+  var others = Plan.new()
+  for entry in entries {
+    if not resembles_keyword(entry.head) { add_setting(edit others, entry) }
+  }
+
+  for entry in entries {
+    if entry.is_pairing() or not resembles_keyword(entry.head) { continue }
+    add_pairing(edit others, entry) catch _ { continue }
+    fail entry.mistake("this looks like a pairing, so it should begin with `never:`")
+  }
+}
+
+// Its letters are the keyword's, but for at most one that's dropped, added or changed, or one swap.
+fn resembles_keyword(head: Str) -> Bool {
+  var typed = unicode.name_key(head).char_list().filter(char => unicode.is_letter(char))
+  var meant = pairing_keyword.char_list()
+  while not meant.is_empty() and typed.first() == meant.first() {
+    _ = (typed.remove(0), meant.remove(0))
+  }
+
+  while not meant.is_empty() and typed.last() == meant.last() { _ = (typed.pop(), meant.pop()) }
+  (typed.size <= 1 and meant.size <= 1) or (typed.size == 2 and typed == meant.reversed())
 }
 
 // An editor may show any of Unicode's line endings as a break, so a `never:` after one has to
