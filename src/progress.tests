@@ -40,6 +40,12 @@ test "results and marks follow their names when the plan is reordered" {
     and work.game.labels(shown.setup) == "Screen = TV, Pad = Stick"
 }
 
+test "equipment is still unavailable after the case of its name is corrected" {
+  work = resume("Pad: Stick, WHEEL\nScreen: TV, Handheld", session).work
+  expect work.unavailable.keys() == [option_named(work.game, "WHEEL")]
+  expect work.standing(pair_named(work.game, "TV", "WHEEL")) is :cleared
+}
+
 test "a new setting's pairs start untested, and a run without it can't be repeated" {
   var resumed = resume(original_plan + "\nHDR: On, Off", session)
   expect Report.of(resumed.work).count(:cleared) == 1
