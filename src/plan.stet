@@ -1,4 +1,5 @@
 // What there is to test: the game's settings, their options, and the forbidden pairings.
+import unicode
 
 // Positions in a plan's `settings` and `options`.
 pub type SettingId = Size
@@ -17,6 +18,11 @@ pub data OptionName { setting: Text, option: Text }
 
 // An option is shown with its setting, since "On" or "Low" says little by itself.
 pub fn OptionName.label(self) -> Text { "{@setting} = {@option}" }
+
+// The same for every way to write one name, whatever its case or how its accents were typed.
+pub fn OptionName.key(self) -> OptionName {
+  OptionName { setting: unicode.name_key(@setting), option: unicode.name_key(@option) }
+}
 
 // Two options of different settings.
 pub data Pair { first: OptionId, second: OptionId }

@@ -42,19 +42,21 @@ pub fn decode(take game: Plan, bytes: [u8]) -> Resumed {
 }
 
 // `options` has the plan's option for each of the names, and `retired` has the names that aren't in
-// the plan. Neither has anything else.
+// the plan, however they're written. Neither has anything else.
 spec fn follows_names(
   game: Plan,
   names: [OptionName],
   options: [OptionId],
   retired: [OptionName],
 ) -> Bool {
-  (every id in options { id < game.options.size and names.has(game.name_of(id)) })
+  (every id in options {
+    id < game.options.size and any name in names { game.name_of(id).key() == name.key() }
+  })
     and (every name in names {
-      retired.has(name) or any id in options { game.name_of(id) == name }
+      retired.has(name) or any id in options { game.name_of(id).key() == name.key() }
     })
     and every name in retired {
-      names.has(name) and every id in 0..game.options.size { game.name_of(id) != name }
+      names.has(name) and every id in 0..game.options.size { game.name_of(id).key() != name.key() }
     }
 }
 

@@ -1,4 +1,5 @@
 import random
+import unicode
 import ./plan_file
 import ./report { Report }
 import ./samples { option_named, pair_named, random_plan }
@@ -44,6 +45,28 @@ test "equipment is still unavailable after the case of its name is corrected" {
   work = resume("Pad: Stick, WHEEL\nScreen: TV, Handheld", session).work
   expect work.unavailable.keys() == [option_named(work.game, "WHEEL")]
   expect work.standing(pair_named(work.game, "TV", "WHEEL")) is :cleared
+}
+
+// The same words, in any case and with their accents typed either way.
+fn respelled(words: Str, edit rng: random.Rng) -> Text {
+  cased = if rng.below(2) == 0 { unicode.upper(words) } else { unicode.lower(words) }
+  if rng.below(2) == 0 { unicode.nfc(cased) } else { unicode.nfd(cased) }
+}
+
+fn respelled_plan(edit rng: random.Rng) -> Plan {
+  words = "Écran : Télé , Fenêtré \n Pad : Stick , Wheel , Keys \n HDR : On , Off".split(' ').list()
+  plan_file.parse(words.map(word => respelled(word, edit rng)).join(" "))
+}
+
+test "writing the plan's names another way changes no result, mark or proposal" (seed: u32) {
+  var rng = random.new(Int(seed))
+  var work = Queue.new(respelled_plan(edit rng))
+  for outcome in Outcome.all { work.record(outcome) }
+  work.set_available(rng.below(work.game.options.size), false)
+
+  resumed = decode(respelled_plan(edit rng), encode(work, []))
+  expect resumed.work.past.runs == work.past.runs and resumed.work.proposal == work.proposal
+  expect resumed.work.unavailable == work.unavailable and resumed.notice == ""
 }
 
 test "a new setting's pairs start untested, and a run without it can't be repeated" {
