@@ -66,7 +66,7 @@ The proofs hold for every plan and every sequence of actions. They cover the ste
 - Every line that isn't blank or a comment is read, or the plan is refused. Each `never:` line forbids the two options that it names, each name fits only one option, and nothing else is forbidden. The search works from those same pairings. Splitting the file into lines and names, telling that a line is a `never:` line, comparing two spellings of a name, and reading the settings are only tested.
 
 **Saving**
-- When progress is loaded, however the plan has been edited, every saved run keeps its outcome. Each of its options, and each unavailable mark, goes to an option with exactly that name, or is set aside if the plan has none. Writing the names, and the JSON itself, are only tested.
+- When progress is loaded, however the plan has been edited, every saved run keeps its outcome. Each of its options, and each unavailable mark, goes to an option with that name, whatever its case, or is set aside if the plan has none. Comparing two spellings, writing the names, and the JSON itself, are only tested.
 - Every change to the queue makes a save due. The step that saves either succeeds or sets the NOT SAVED warning. When the screen closes normally, progress that isn't saved is saved or printed. That this step runs before each frame, and that the warning is drawn, are only tested.
 - Progress is only written after the folder has been locked and loaded. Loading only starts afresh if progress.json is missing, and `--report` writes nothing.
 

@@ -49,6 +49,8 @@ spec fn follows_names(
   options: [OptionId],
   retired: [OptionName],
 ) -> Bool {
+  opaque
+
   (every id in options {
     id < game.options.size and any name in names { game.name_of(id).key() == name.key() }
   })
@@ -77,12 +79,9 @@ fn restore(take game: Plan, saved: Saved) -> Resumed {
     result.retired_marks,
   )
 
-  ids = ids_by_name(game)
-  runs = saved.runs.map(run => {
-    (options, retired) = look_up(game, ids, names_in(run.setup))
-    Run { options, outcome: run.outcome, is_repeat: run.is_repeat, retired }
-  })
-
+  ids = ids_by_key(game)
+  runs = saved.runs.map(run => restore_run(game, ids, run))
+  prove every at, run in runs { is_restored(game, saved.runs[at], run) }
   (unavailable, retired_marks) = look_up(game, ids, saved.unavailable)
   earlier = saved.proposal.map(shown => {
     Proposal { setup: look_up(game, ids, names_in(shown.setup)).0, is_repeat: shown.is_repeat }
@@ -103,6 +102,15 @@ fn restore(take game: Plan, saved: Saved) -> Resumed {
   Resumed { work, retired_marks, notice: notes.join(" ") }
 }
 
+fn restore_run(game: Plan, ids: Map<OptionName, OptionId>, saved: SavedRun) -> Run {
+  proved require is_index_of(ids, game)
+
+  claim is_restored(game, saved, result)
+
+  (options, retired) = look_up(game, ids, names_in(saved.setup))
+  Run { options, outcome: saved.outcome, is_repeat: saved.is_repeat, retired }
+}
+
 fn names_of(game: Plan, options: [OptionId]) -> List<OptionName> {
   options.map(option => game.name_of(option))
 }
@@ -116,15 +124,15 @@ fn names_in(setup: NamedSetup) -> List<OptionName> {
 }
 
 spec fn is_index_of(ids: Map<OptionName, OptionId>, game: Plan) -> Bool {
-  (every name, id in ids { id < game.options.size and game.name_of(id) == name })
-    and every id in 0..game.options.size { ids.has(game.name_of(id)) }
+  (every key, id in ids { id < game.options.size and game.name_of(id).key() == key })
+    and every id in 0..game.options.size { ids.has(game.name_of(id).key()) }
 }
 
-fn ids_by_name(game: Plan) -> Map<OptionName, OptionId> {
+fn ids_by_key(game: Plan) -> Map<OptionName, OptionId> {
   claim is_index_of(result, game)
 
   var ids = Map<OptionName, OptionId>()
-  for id in 0..game.options.size { ids[game.name_of(id)] = id }
+  for id in 0..game.options.size { ids[game.name_of(id).key()] = id }
   ids
 }
 
@@ -138,5 +146,8 @@ fn look_up(
 
   claim follows_names(game, names, result.0, result.1)
 
-  (names.filter_map(name => ids.get(name)).sorted(), names.filter(name => not ids.has(name)))
+  (
+    names.filter_map(name => ids.get(name.key())).sorted(),
+    names.filter(name => not ids.has(name.key())),
+  )
 }
