@@ -2,6 +2,7 @@
 import random
 import ./notebook { Notebook, NotedRun, labels_in, panel_rows, rows_of, shown_setup }
 import ./plan_file
+import ./progress
 import ./queue { Queue }
 import ./report { Report }
 import ./samples { racer }
@@ -165,6 +166,27 @@ test "no keys or clicks crash it, or leave the report out of date" (choices: Lis
 test "a screen of any size can be drawn" (columns: u8, rows: u8, page: Page) {
   var state = after_typing("pf{page.key}").0, session = ui.Session.new((Int(columns), Int(rows)))
   _ = render(edit session, edit state)
+}
+
+// The screen at the start, once a campaign on a plan of 120 options has had them all renamed.
+fn screen_after_renaming() -> Text {
+  options = List.filled_by(12, option => "Option {option}").join(", ")
+  text = List.filled_by(10, setting => "Setting {setting}: {options}").join("\n")
+  var work = Queue.new(plan_file.parse(text))
+  for _ in 0..12 { work.record(:passed) }
+  work.set_available(119, false)
+
+  renamed = plan_file.parse(text.replace("Option", "Choice"))
+  resumed = progress.decode(renamed, progress.encode(work, []))
+  var state = App.new(resumed.work, resumed.notice), session = ui.Session.new((80, 24))
+  render(edit session, edit state)
+}
+
+test "a long list of names that have left the plan doesn't hide the setup, or what matters most" {
+  screen = screen_after_renaming()
+  expect screen.count("Choice") == 10
+  expect screen.contains("The setup that you left can't be used now.")
+  expect screen.replace("\n", " ").words().list().join(" ").contains("Setting 9 = Option 11")
 }
 
 // A tester who knows only what's on the screen, and what she has written down.
