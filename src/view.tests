@@ -189,6 +189,14 @@ test "a long list of names that have left the plan doesn't hide the setup, or wh
   expect screen.replace("\n", " ").words().list().join(" ").contains("Setting 9 = Option 11")
 }
 
+test "no notice takes the setup or a warning off the screen" (words: u16, is_saved: Bool) {
+  var state = App.new(Queue.new(racer()), "word ".repeat(words)), session = ui.Session.new((80, 24))
+  if not is_saved { state.save_problem = "the disk is full" }
+  screen = render(edit session, edit state)
+  expect state.work.game.settings.all(setting => screen.contains(setting.name))
+  expect screen.contains("NOT SAVED") == not is_saved and screen.contains("q quit")
+}
+
 // A tester who knows only what's on the screen, and what she has written down.
 type Tester { notes: Notebook, state: App, session: ui.Session }
 
