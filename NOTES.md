@@ -23,7 +23,7 @@
 - A pair that no allowed setup has is ruled out, even if no `never:` line names it, and isn't counted in the coverage. A pair that has been in a run is always counted.
 - A plan needs two settings. Any mistake in it stops the program with exit code 1. A name can't have a comma, and a setting's name can't have a colon or be `never`. A line ends with CR LF or any one of Unicode's line endings: LF, CR, VT, FF, NEL, U+2028 or U+2029.
 - A line is refused if what's before its colon is one slip away from `never`, as in `nevr:` or `- never:`, and it would work as a pairing.
-- Names match whatever their case, both within the plan and with saved results and marks. An option that's renamed in any other way is a new one. The old name's records are kept, and the screen names it at the start.
+- Names match whatever their case, both within the plan and with saved results and marks. An option that's renamed in any other way is a new one. The old name's records are kept, and the screen lists such names at the start, as far as three rows allow, with the unavailable ones first.
 - A run can't be repeated if it's forbidden now, or lacks an option for one of the plan's settings.
 - Only one copy of the program can have a folder open. `--report` works at any time, and writes nothing.
 - If a save fails, the screen says NOT SAVED and it's tried again every two seconds. If it still fails at the end, the progress is printed and the exit code is 1. A progress.json that can't be read is never overwritten.

@@ -89,14 +89,15 @@ fn restore(take game: Plan, saved: Saved) -> Resumed {
 
   work = Queue.resume(game, runs, Set.of(unavailable), earlier)
 
+  // The screen may cut this short, so what affects the next run comes first.
   var notes = List<Text>()
-  retired = Set.of(runs.flat_map(run => run.retired) + retired_marks)
-  if not retired.is_empty() {
-    notes.push("No longer in the plan: {retired.map(name => name.label()).join(", ")}.")
-  }
-
   if earlier is not none and work.proposal != earlier {
     notes.push("The setup that you left can't be used now.")
+  }
+
+  retired = Set.of(retired_marks + runs.flat_map(run => run.retired))
+  if not retired.is_empty() {
+    notes.push("No longer in the plan: {retired.map(name => name.label()).join(", ")}.")
   }
 
   Resumed { work, retired_marks, notice: notes.join(" ") }

@@ -7,6 +7,9 @@ import ./report_page
 import ./runs_page
 import ./setup_page
 
+// A longer notice is cut short, to leave room for the setup.
+const max_notice_rows = 3
+
 // This runs again after every key or timer, so change the state only inside a handler, such as
 // `if ui.is_pressed(…)` or `if ui.every(…)`.
 pub fn show(edit state: App) {
@@ -57,7 +60,9 @@ fn status(state: App) {
     ui.text("NOT SAVED: {problem}", style: Style { color: :red, bold: true })
   }
 
-  ui.text(state.notice, style: Style { color: :cyan })
+  ui.column(height: :at_most(max_notice_rows), () => {
+    ui.text(state.notice, style: Style { color: :cyan })
+  })
 }
 
 fn tally(count: Size, meaning: Str, color: tui.Color) {
