@@ -117,6 +117,16 @@ test "the equipment page marks any option, and brings it back" {
   expect after_typing("3{down}  ").0.work.unavailable.is_empty()
 }
 
+test "long names are shown to their ends where the tester picks what's unavailable" {
+  start = "Graphics card and driver version on the test bench by the window"
+  game = plan_file.parse("{start} (left): RTX 4090 Studio\n{start} (right): RTX 4090 Beta")
+  var state = App.new(Queue.new(game)), session = ui.Session.new((80, 24))
+  (key, title) = each(("3", "Equipment ─"), ("u", "What's unavailable?"))
+  session.send_keys(key)
+  choices = copy render(edit session, edit state).cut_text(title).1 else panic("it has a title")
+  expect choices.contains("Studio") and choices.contains("Beta") and not choices.contains("…")
+}
+
 test "when the rest is blocked, it doesn't say that all is cleared" {
   expect screen_after("3 1" + "p".repeat(30)).contains("The report lists the 11 left")
 }
