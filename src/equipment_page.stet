@@ -9,9 +9,9 @@ pub fn show(edit state: App) {
     state.selected_option = ui.list("equipment", count, state.selected_option, option => {
       label = state.work.game.label(option)
       if state.work.unavailable.has(option) {
-        ui.label("unavailable  {label}", style: Style { color: :yellow })
+        ui.text("unavailable  {label}", style: Style { color: :yellow })
       } else {
-        ui.label("available    {label}")
+        ui.text("available    {label}")
       }
     })
   })

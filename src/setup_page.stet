@@ -46,9 +46,9 @@ fn show_proposal(edit state: App, shown: Proposal) {
 fn ask_for_blocker(edit state: App, shown: Proposal, selected: Size) {
   count = shown.setup.size
   ui.dialog("blocker", "What's unavailable?", width: :at_most(64), gap: 1, () => {
-    row = ui.list("blockers", count, selected, height: :fixed(min(count, 12)), at => {
+    row = ui.list("blockers", count, selected, height: :at_most(12), at => {
       key = if at < digit_keys.size { digit_keys[at..at + 1] } else { " " }
-      ui.label("{key}  {state.work.game.label(shown.setup[at])}")
+      ui.text("{key}  {state.work.game.label(shown.setup[at])}")
     })
 
     state.blocker_row = row
