@@ -98,6 +98,12 @@ test "a failed run is reported whole after one of its options has left the plan"
   expect Report.of(work).text(work).ends_with("Failed runs: 1\n  1. Screen = TV, Pad = Wheel\n")
 }
 
+test "a saved name can't send control characters to the terminal through the report" {
+  work =
+    resume(original_plan, session.replace("passed", "failed").replace("TV", `\u001b[2J\n`)).work
+  expect Report.of(work).text(work).ends_with("  1. Pad = Wheel, Screen = \u{fffd}[2J\u{fffd}\n")
+}
+
 test "a file that isn't understood is refused" {
   damaged = each(
     "",
