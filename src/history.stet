@@ -1,4 +1,5 @@
 // The runs so far, and what they say about each pair.
+import printf
 import ./plan { OptionId, OptionName, Pair, Plan, is_among }
 
 pub table Outcome {
@@ -20,7 +21,10 @@ pub fn Run.names(self, game: Plan) -> List<OptionName> {
   @options.map(option => game.name_of(option)) + @retired
 }
 
-pub fn Run.text(self, game: Plan) -> Text { @names(game).map(name => name.label()).join(", ") }
+// A retired name comes straight from progress.json, so it may have any characters.
+pub fn Run.text(self, game: Plan) -> Text {
+  printf.replace_control_chars(@names(game).map(name => name.label()).join(", "))
+}
 
 // `cleared` and `failures` only save looking through the runs. They have a pair in both orders.
 pub type History {
