@@ -8,6 +8,7 @@ import server/scenarios {
 }
 
 import ./notebook { Notebook, NotedRun, rows_of, shown_setup }
+import ./samples { bursts }
 
 const small_plan = "Language (slow): English, French\nController: Gamepad, Wheel\n"
 
@@ -17,9 +18,13 @@ fn screen(app: HostProcess) -> Text {
   pane.frame(0).text()
 }
 
-// Types the keys, and waits for the screen to show the text.
+// Types the keys with a pause before each result, and waits for the screen to show the text.
 fn press(app: HostProcess, keys: Str, expected: Str) {
-  app.type_text(keys)
+  for burst in bursts(keys) {
+    _ = tasks.sleep(1s)
+    app.type_text(burst)
+  }
+
   expect becomes_true(5s, () => screen(app).contains(expected))
 }
 
@@ -91,6 +96,7 @@ test "whatever fails, a result that was shown with no warning is still there" wi
     write_file("game/plan.txt", small_plan)
     app = start("Run 1")
     press(app, "f", "Run 1 failed")
+    _ = tasks.sleep(1s)
     simulate(() => {
       app.type_text("p")
       _ = becomes_true(1s, () => screen(app).contains("Run 2 passed"))
@@ -122,6 +128,7 @@ test "progress that can't be saved by the end is printed" with scenarios {
     write_file("game/plan.txt", small_plan)
     app = start("Run 1")
     set_disk_fault(:full)
+    _ = tasks.sleep(1s)
     app.type_text("pq")
     expect app.wait_for_exit(5s) == 1
     expect app.terminal_output().contains(`"outcome": "passed"`)

@@ -52,6 +52,11 @@ pub fn allowed_setups(game: Plan, unavailable: Set<OptionId>) -> List<Setup> {
   })
 }
 
+// Cuts the keys before each p or f, where a tester would stop to run the setup.
+pub fn bursts(keys: Str) -> List<Text> {
+  keys.replace("p", "\0p").replace("f", "\0f").split('\0').map(burst => copy burst)
+}
+
 pub fn option_named(game: Plan, name: Str) -> OptionId {
   game.options.find_where(option => option.name == name) else panic("no option is called {name}")
 }

@@ -1,11 +1,12 @@
 // A Session runs the view with no terminal.
 import random
+import tasks
 import ./notebook { Notebook, NotedRun, labels_in, panel_rows, rows_of, shown_setup }
 import ./plan_file
 import ./progress
 import ./queue { Queue }
 import ./report { Report }
-import ./samples { racer }
+import ./samples { bursts, racer }
 
 const down = "\x1b[B"
 const escape = "\x1b"
@@ -16,11 +17,22 @@ fn render(edit session: ui.Session, edit state: App) -> Text {
   session.render((edit provider) => with ui.View = edit provider { show(edit state) }).text()
 }
 
+// Types the keys with a pause before each result, and returns the screen.
+fn type_slowly(edit session: ui.Session, edit state: App, keys: Str) -> Text {
+  var screen = ""
+  for burst in bursts(keys) {
+    _ = tasks.sleep(1s)
+    session.send_keys(burst)
+    screen = render(edit session, edit state)
+  }
+
+  screen
+}
+
 // Types the keys on the racer's plan, and returns the state and the screen.
 fn after_typing(keys: Str) -> (App, Text) {
   var state = App.new(Queue.new(racer())), session = ui.Session.new((80, 24))
-  session.send_keys(keys)
-  screen = render(edit session, edit state)
+  screen = type_slowly(edit session, edit state, keys)
   (state, screen)
 }
 
@@ -61,16 +73,14 @@ test "when all is cleared it says so, and p and f do nothing" {
 
 test "it says when only retests are left" {
   var state = App.new(Queue.new(plan_file.parse("A: a\nB: b"))), session = ui.Session.new((80, 24))
-  session.send_keys("ff")
-  expect render(edit session, edit state)
+  expect type_slowly(edit session, edit state, "ff")
     .contains("Only retests are left. Retests A = a, B = b, after 2 failures.")
 }
 
 test "a retest that stays isn't said to be all that's left" {
   game = plan_file.parse("A: a\nB: b1, b2")
   var state = App.new(Queue.new(game)), session = ui.Session.new((80, 24))
-  session.send_keys("3{end} 1f3{end} 1")
-  screen = rows_of(render(edit session, edit state))
+  screen = rows_of(type_slowly(edit session, edit state, "3{end} 1f3{end} 1"))
   expect screen[2] == "Retests A = a, B = b1, after 1 failure."
   expect screen.has("1 untested   1 only in failures   0 blocked")
 }
@@ -166,6 +176,7 @@ test "no keys or clicks crash it, or leave the report out of date" (choices: Lis
   var state = App.new(Queue.new(game)), session = ui.Session.new((60, 20))
   _ = render(edit session, edit state)
   for choice in choices.first_items(60) {
+    _ = tasks.sleep(1s)
     events = session.active_events()
     session.send_event(events[choice % events.size])
     _ = render(edit session, edit state)
@@ -212,8 +223,7 @@ type Tester { notes: Notebook, state: App, session: ui.Session }
 
 // Types the keys, and returns the screen's rows.
 fn Tester.press(edit self, keys: Str) -> List<Text> {
-  @session.send_keys(keys)
-  rows_of(render(edit @session, edit @state))
+  rows_of(type_slowly(edit @session, edit @state, keys))
 }
 
 fn Tester.check_setup_page(edit self) {

@@ -1,7 +1,8 @@
 #!/usr/bin/env python3
-"""Plays a whole campaign on a large plan in the built program, $PROGRAM, and checks every proposal.
+"""Plays a campaign on a large plan in the built program, $PROGRAM, and checks every proposal.
 
-The game has one broken pair, and some equipment is away for the middle of the campaign.
+The game has one broken pair, and some equipment is away for part of the campaign. Each run has a
+pause, as a tester's would, so this stops early unless it's given --whole (see slow/campaign.sh).
 """
 import fcntl
 import itertools
@@ -12,12 +13,16 @@ import random
 import select
 import struct
 import subprocess
+import sys
 import termios
 import time
 
 SETTINGS, OPTIONS, PAIRINGS, MAX_RUNS = 30, 8, 150, 400
 BROKEN = ((3, 1), (17, 2))
 AWAY = (0, 0)
+IS_WHOLE = "--whole" in sys.argv
+SHORT_RUNS = 20
+AWAY_FROM, AWAY_UNTIL = (20, 60) if IS_WHOLE else (5, 15)
 
 rng = random.Random(1)
 forbidden = set()
@@ -55,14 +60,24 @@ def press(keys, is_done):
     raise TimeoutError(keys)
 
 
+def pause_on(run):
+    """Has the screen redrawn, and pauses once it shows the run."""
+    os.write(keyboard, b"\x0c")
+    output = b""
+    while b"Run %d " % run not in output:
+        assert select.select([keyboard], [], [], 30)[0], output
+        output += os.read(keyboard, 65536)
+    time.sleep(0.75)
+
+
 try:
     saved = press(b"", lambda _: True)
     cleared, is_away = set(), False
     pair_count = SETTINGS * (SETTINGS - 1) // 2 * OPTIONS**2 - PAIRINGS
-    while len(cleared) < pair_count - 1:
+    while len(cleared) < pair_count - 1 and (IS_WHOLE or len(saved["runs"]) < SHORT_RUNS):
         runs = len(saved["runs"])
         assert runs < MAX_RUNS
-        if runs in (20, 60):
+        if runs in (AWAY_FROM, AWAY_UNTIL):
             is_away = not is_away
             saved = press(b"3 1", lambda now: bool(now["unavailable"]) == is_away)
 
@@ -72,13 +87,16 @@ try:
         assert not (is_away and AWAY in setup)
         if BROKEN not in pairs:
             cleared |= pairs
+        pause_on(runs + 1)
         saved = press(b"f" if BROKEN in pairs else b"p", lambda now: len(now["runs"]) > runs)
 finally:
     program.kill()
     program.wait()
 
 report = subprocess.check_output([os.environ["PROGRAM"], "--report", "game"], text=True)
-assert report.startswith(f"{len(cleared):,} of {pair_count:,} pairs cleared (99%)"), report
-assert "Seen only in failures: 1\n  3 = 1, 17 = 2  (run" in report, report
-assert "Untested: 0\n" in report, report
+percent = 100 * len(cleared) // pair_count
+assert report.startswith(f"{len(cleared):,} of {pair_count:,} pairs cleared ({percent}%)"), report
+if IS_WHOLE:
+    assert "Seen only in failures: 1\n  3 = 1, 17 = 2  (run" in report, report
+    assert "Untested: 0\n" in report, report
 print(report.splitlines()[0])

@@ -32,6 +32,7 @@ fn main() {
   terminal = Exec.stream(child, :input) else panic("it has no terminal")
   var screen = tui.Pane.new(80, 24, 0)
   wait_for(terminal, edit screen, "0 of 4 pairs cleared")
+  _ = tasks.sleep(1s)  // as a tester would, to run the setup
   terminal.add("p".bytes)
   wait_for(terminal, edit screen, "1 of 4 pairs cleared")
   terminal.add("q".bytes)
