@@ -135,6 +135,25 @@ test "progress that can't be saved by the end is printed" with scenarios {
   })
 }
 
+test "a key that's held down gives only one result" with scenarios {
+  scenarios.run(main, autostart: false, () => {
+    write_file("game/plan.txt", small_plan)
+    app = start("Run 1")
+    _ = tasks.sleep(1m)
+    app.type_text("p")
+
+    // A keyboard waits before it starts to repeat.
+    _ = tasks.sleep(660ms)
+    for _ in 0..100 {
+      app.type_text("p")
+      _ = tasks.sleep(40ms)
+    }
+
+    quit(app)
+    expect run_command("--report game").stdout.starts_with("1 of 4 pairs cleared (25%) in 1 run\n")
+  })
+}
+
 test "a second copy can't use the same folder until the first has quit" with scenarios {
   scenarios.run(main, autostart: false, () => {
     write_file("game/plan.txt", small_plan)
