@@ -154,6 +154,21 @@ test "a key that's held down gives only one result" with scenarios {
   })
 }
 
+test "a result that's typed while the program starts or saves isn't recorded" with scenarios {
+  scenarios.run(main, autostart: false, () => {
+    write_file("game/plan.txt", small_plan)
+    set_disk_fault(:slow(3s))
+    app = start_command("game", has_terminal: true)
+    for keys in ["p", "f", "p"] {
+      app.type_text(keys)
+      _ = tasks.sleep(if keys == "f" { 2s } else { 1m })
+    }
+
+    quit(app)
+    expect run_command("--report game").stdout.starts_with("0 of 4 pairs cleared (0%) in 1 run\n")
+  })
+}
+
 test "a second copy can't use the same folder until the first has quit" with scenarios {
   scenarios.run(main, autostart: false, () => {
     write_file("game/plan.txt", small_plan)

@@ -218,6 +218,36 @@ test "no notice takes the setup or a warning off the screen" (words: u16, is_sav
   expect screen.contains("NOT SAVED") == not is_saved and screen.contains("q quit")
 }
 
+// Each of these ends on the setup page, with no dialog open.
+const moves: List<Text> = ["p", "f", "p", "f", "u2", "r", "zy", "4r1", "3{down} 1", "21"]
+
+test "a result counts only if the tester has had time to read the setup" (steps: List<(u8, u8)>) {
+  var state = App.new(Queue.new(racer())), session = ui.Session.new((100, 24))
+  _ = render(edit session, edit state)
+
+  // How long it's been since the setup changed or a result was keyed.
+  var time_to_read = 0ms
+  for (choice, wait) in steps.first_items(12) {
+    pause = 250ms * (Int(wait) % 5)
+    _ = tasks.sleep(pause)
+    time_to_read += pause
+
+    keys = moves[Int(choice) % moves.size]
+    is_result = (keys == "p" or keys == "f") and state.work.proposal is not none
+    (before, run_count) = (copy state.work.proposal, state.work.past.runs.size)
+    session.send_keys(keys)
+    screen = rows_of(render(edit session, edit state))
+    if is_result {
+      is_recorded = state.work.past.runs.size > run_count
+      if time_to_read < 700ms { expect not is_recorded }
+      if pause >= 700ms { expect is_recorded }
+      expect screen.any(row => row.contains("came too soon")) == not is_recorded
+    }
+
+    if is_result or state.work.proposal != before { time_to_read = 0ms }
+  }
+}
+
 // A tester who knows only what's on the screen, and what she has written down.
 type Tester { notes: Notebook, state: App, session: ui.Session }
 
