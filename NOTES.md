@@ -17,7 +17,7 @@
 - Each newly planned setup has an untested pair, while any can be run. After that, each has one of the uncleared pairs that have failed least.
 - The planner counts a slow change as half a run's effort, and a quick one as a twentieth. Changes are counted from the last run that passed or failed, and not from a setup that was abandoned.
 - The planner prefers not to put many pairs from one failed run together again, and prefers a setup that hasn't failed before.
-- A key that's typed ahead, or held down, acts on the next setup, even if the tester hasn't read it yet.
+- `p` and `f` only count once the setup has been on the screen for 0.7 s with neither of them pressed, so a key that's held down or typed ahead gives no extra result. The screen says when one came too soon. Other keys act at once.
 - "Unavailable" marks one option, records no run, and lasts until the tester takes it off, even across sessions.
 - The proposed setup stays when other equipment is marked or comes back, and across a restart, as long as it still keeps rules 1, 2 and 4. So does the setup that an undo brings back. Neither is newly planned, so a retest stays even if an untested pair can now be run: the tester may be partway through it.
 - A pair that no allowed setup has is ruled out, even if no `never:` line names it, and isn't counted in the coverage. A pair that has been in a run is always counted.

@@ -36,7 +36,7 @@ Every result is saved at once in progress.json, in the same folder. You can edit
 ## Keys
 | Key | What it does |
 |-|-|
-| `p`, `f` | The setup passed, or failed |
+| `p`, `f` | The setup passed, or failed. It has to have been shown for 0.7 s, so a double tap or a held key counts once |
 | `u` | Something is unavailable. Pick it by its number, or with the arrows and Enter |
 | `r` | Repeat the last run. Escape cancels the repeat |
 | `z`, then `y` | Take back the last result |

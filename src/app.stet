@@ -5,6 +5,10 @@ import ./plan { OptionId, is_allowed }
 import ./queue { Queue }
 import ./report { Report }
 
+// A result that comes sooner than this was typed ahead, or is from a key that's held down.
+// Keyboards usually wait up to 660 ms before they start to repeat.
+const time_to_read = 700ms
+
 pub table Page | key: Char | title: Str {
   setup        | '1'       | "Setup"
   report       | '2'       | "Report"
@@ -20,6 +24,8 @@ pub type App {
   pub readonly notice: Text = "",
   // Counts the changes to `work`.
   pub readonly revision: Int = 0,
+  // When the setup was first drawn, or when a result last came too soon for it.
+  pub readonly reading_since: MonotonicTime? = none,
   pub save_problem: Text? = none,
   pub page: Page = :setup,
   pub selected_option: OptionId = 0,
@@ -36,15 +42,33 @@ pub type App {
     @revision > old @revision or (@revision == old @revision and identical(@work, old @work))
   }
 
+  // After any change, the setup has to be drawn and read again.
+  claim every method { @revision == old @revision or @reading_since is none }
+
 pub fn App.new(take work: Queue, notice: Str = "") -> App {
   App { summary: Report.of(work), work, notice }
 }
 
-pub fn App.record(edit self, outcome: Outcome) {
-  // A result is for the setup that was proposed when it was keyed.
-  claim (old @work.proposal) is some(shown)
-    and @work.past.runs
-      == old @work.past.runs + [Run { options: shown.setup, outcome, is_repeat: shown.is_repeat }]
+pub fn App.note_setup_drawn(edit self, now: MonotonicTime) {
+  if @reading_since is none { @reading_since = now }
+}
+
+pub fn App.record(edit self, outcome: Outcome, now: MonotonicTime) {
+  // A result is for the setup that was proposed when it was keyed, and only counts if the tester
+  // has had time to read that.
+  claim if (old @reading_since) is some(since) and now - since >= time_to_read {
+    (old @work.proposal) is some(shown)
+      and @work.past.runs
+        == old @work.past.runs + [Run { options: shown.setup, outcome, is_repeat: shown.is_repeat }]
+  } else {
+    identical(@work, old @work)
+  }
+
+  if now - (@reading_since else now) < time_to_read {
+    @reading_since = now
+    @notice = "Run {@work.past.runs.size + 1} has no result yet. That key came too soon to count."
+    return
+  }
 
   cleared_before = @summary.count(:cleared)
   @work.record(outcome)
@@ -112,4 +136,5 @@ pub fn App.undo(edit self) {
 fn App.after_change(edit self, take notice: Text) {
   @notice = notice
   @revision += 1
+  @reading_since = none
 }

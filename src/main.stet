@@ -69,8 +69,9 @@ fn run_on_screen(path: Path, edit state: State) -> ui.Ending {
   screen_options = ui.Options { uses_mouse: false }
   (ending, received) = terminal.full_screen(time_to_stop, screen => with ScreenIo = screen.io() {
     ui.run(edit state, screen_options, (edit draft, edit provider) => with ui.View = edit provider {
-      view.show(edit draft.app)
+      // The save comes first, so that a slow disk doesn't count as time to read the setup.
       autosave(path, edit draft)
+      view.show(edit draft.app)
     })
   }) catch e {
     fail Failure { message: "can't use the terminal: {e}" }

@@ -30,14 +30,17 @@ pub fn show(edit state: App) {
 }
 
 fn show_proposal(edit state: App, shown: Proposal) {
+  now = Clock.monotonic()
+  state.note_setup_drawn(now)
+
   title = "Run {state.work.past.runs.size + 1}{if shown.is_repeat { ", a repeat" } else { "" }}"
   ui.panel(title, height: :fill, gap: 1, padding: (1, 0), () => {
     ui.text(purpose(state, shown))
     option_list(state, shown)
   })
 
-  if ui.is_pressed(:char('p'), help: "pass") { state.record(:passed) }
-  if ui.is_pressed(:char('f'), help: "fail") { state.record(:failed) }
+  if ui.is_pressed(:char('p'), help: "pass") { state.record(:passed, now) }
+  if ui.is_pressed(:char('f'), help: "fail") { state.record(:failed, now) }
   if ui.is_pressed(:char('u'), help: "unavailable") { state.blocker_row = 0 }
   if state.blocker_row is some(row) { ask_for_blocker(edit state, shown, row) }
 }
