@@ -64,6 +64,8 @@ pub fn App.record(edit self, outcome: Outcome, now: MonotonicTime) {
     identical(@work, old @work)
   }
 
+  claim identical(@work.unavailable, old @work.unavailable)
+
   if now - (@reading_since else now) < time_to_read {
     @reading_since = now
     @notice = "Run {@work.past.runs.size + 1} has no result yet. That key came too soon to count."
@@ -82,6 +84,9 @@ pub fn App.record(edit self, outcome: Outcome, now: MonotonicTime) {
 
 pub fn App.set_available(edit self, option: OptionId, is_available: Bool) {
   claim @work.unavailable.has(option) == not is_available and @work.past.runs == old @work.past.runs
+  claim every other: OptionId {
+    other == option or @work.unavailable.has(other) == (old @work.unavailable).has(other)
+  }
 
   before = copy @work.proposal
   @work.set_available(option, is_available)
@@ -96,6 +101,7 @@ pub fn App.set_available(edit self, option: OptionId, is_available: Bool) {
 
 pub fn App.repeat(edit self, run: Size) {
   claim @work.past.runs == old @work.past.runs
+  claim identical(@work.unavailable, old @work.unavailable)
   claim if is_allowed(@work.game, @work.unavailable, @work.past.runs[run].options) {
     @work.is_repeating() and @work.proposal?.setup == @work.past.runs[run].options
   } else {
@@ -116,6 +122,7 @@ pub fn App.repeat(edit self, run: Size) {
 
 pub fn App.cancel_repeat(edit self) {
   claim @work.past.runs == old @work.past.runs and not @work.is_repeating()
+  claim identical(@work.unavailable, old @work.unavailable)
 
   @work.cancel_repeat()
   @summary = Report.of(@work)
@@ -124,6 +131,7 @@ pub fn App.cancel_repeat(edit self) {
 
 pub fn App.undo(edit self) {
   claim @work.past.runs == (old @work.past.runs)[..(old @work.past.runs).size - 1]
+  claim identical(@work.unavailable, old @work.unavailable)
 
   number = @work.past.runs.size
   undone = copy @work.past.runs[number - 1].options

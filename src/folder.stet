@@ -22,7 +22,8 @@ pub fn lock(folder: Path) -> io.Lock {
 pub fn load(folder: Path) -> Resumed {
   // It only starts afresh if there's no progress.json.
   claim if succeeds {
-    progress.decode returned _ or io.read failed io.Error { reason: :missing, .. }
+    (any progress.decode returned decoded { identical(result, decoded) })
+      or io.read failed io.Error { reason: :missing, .. }
   }
 
   game = load_plan(folder)

@@ -35,6 +35,12 @@ spec fn is_pairing_of(game: Plan, pair: Pair, entry: Entry) -> Bool {
     and is_named(game, pair.second, entry.items[1])
 }
 
+spec fn is_read_from(lines: [Text], entry: Entry) -> Bool {
+  any index, raw in lines {
+    read_entry(raw, index + 1) returns some(found) and found == entry
+  }
+}
+
 pub fn parse(text: Str) -> Plan {
   // **Rule 1.** Each `never:` line of the text is in the plan's forbidden list.
   claim if succeeds {
@@ -45,7 +51,27 @@ pub fn parse(text: Str) -> Plan {
     }
   }
 
-  plan_of(read_entries(split_lines(text)))
+  // Nothing is forbidden without such a line.
+  claim if succeeds {
+    every pair in result.forbidden {
+      any entry: Entry {
+        is_read_from(split_lines(text), entry)
+          and entry.is_pairing()
+          and is_pairing_of(result, pair, entry)
+      }
+    }
+  }
+
+  lines = split_lines(text)
+  entries = read_entries(lines)
+  parsed = plan_of(entries)
+  prove every pair in parsed.forbidden {
+    any entry in entries {
+      entry.is_pairing() and is_pairing_of(parsed, pair, entry) and is_read_from(lines, entry)
+    }
+  }
+
+  parsed
 }
 
 fn plan_of(entries: [Entry]) -> Plan {
@@ -131,6 +157,10 @@ fn read_entries(lines: [Text]) -> List<Entry> {
     every index, raw in lines {
       if read_entry(raw, index + 1) is some(entry) { result.has(entry) }
     }
+  }
+
+  claim if succeeds {
+    every entry in result { is_read_from(lines, entry) }
   }
 
   var entries = List<Entry>()
