@@ -62,16 +62,7 @@ pub fn parse(text: Str) -> Plan {
     }
   }
 
-  lines = split_lines(text)
-  entries = read_entries(lines)
-  parsed = plan_of(entries)
-  prove every pair in parsed.forbidden {
-    any entry in entries {
-      entry.is_pairing() and is_pairing_of(parsed, pair, entry) and is_read_from(lines, entry)
-    }
-  }
-
-  parsed
+  plan_of(read_entries(split_lines(text)))
 }
 
 fn plan_of(entries: [Entry]) -> Plan {

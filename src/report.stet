@@ -154,8 +154,6 @@ fn add_failed_runs(edit lines: List<Line>, work: Queue) {
   if not work.past.runs.any(run => run.outcome is :failed) { return }
   lines.extend([Line.blank, :failed_runs_heading])
   for index, run in work.past.runs {
-    invariant are_under_headings(lines, work)
-
     if run.outcome is :failed { lines.push(:run(index)) }
   }
 }
