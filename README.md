@@ -56,14 +56,15 @@ The proofs hold for every plan and every sequence of actions. They cover the ste
 - A newly planned setup has an untested pair while any can be run, and otherwise one of the uncleared pairs that have failed least.
 - When equipment is marked or comes back, the proposal stays if it can still be run and is a repeat or has an uncleared pair. So does one that an undo or a saved session brings back.
 - The queue only holds a repeat that was asked for, or that an undo or a saved session brought back.
-- Recording a result adds the proposed setup to the runs, and changes no earlier run. Undo removes only the last. Marking an option changes no other mark.
+- Recording a result adds the proposed setup to the runs, and changes no earlier run. Undo removes only the last. Marking an option changes no other mark, and no other action changes any.
+- A result is recorded exactly when the wait to read the setup is over, and every change to the queue calls for a new wait. That the wait is 0.7 s, and starts when the setup is drawn and again at a key that came too soon, is only tested.
 
 **The report**
 - A pair is "cleared" exactly when a recorded passing run has it, and "only in failures" exactly when a failed run has it and no passing run does. Any other pair is "untested" if a setup that can be run has it, "blocked" if that would take unavailable equipment, and "ruled out" if no setup could have it.
 - The report's count for each of those is right. It lists every uncleared pair once, under the right heading, and the runs that it lists are those that failed. The report that the screen draws from is never out of date. Turning it into text, with the total and the percentage, is only tested.
 
 **The plan**
-- Every line that isn't blank or a comment is read, or the plan is refused. Each `never:` line forbids the two options that it names, each name fits only one option, and nothing else is forbidden. The search works from those same pairings. Splitting the file into lines and names, telling that a line is a `never:` line, comparing two spellings of a name, and reading the settings are only tested.
+- Every line that isn't blank or a comment is read, or the plan is refused. Each `never:` line forbids the two options that it names, each name fits only one option, and nothing else is forbidden. The search works from those same pairings. Splitting the file into lines and names, telling that a line is a `never:` line or a misspelled one, comparing two spellings of a name, and reading the settings are only tested.
 
 **Saving**
 - When progress is loaded, however the plan has been edited, every saved run keeps its outcome. Each of its options, and each unavailable mark, goes to an option with that name, whatever its case, or is set aside if the plan has none. Comparing two spellings, writing the names, and the JSON itself, are only tested.
@@ -75,6 +76,7 @@ The proofs hold for every plan and every sequence of actions. They cover the ste
 - That results and marks come through a whole save, edit and restart. The real program is run through random edits to the plan, and its screen and `--report` are compared with those notes.
 - That a plan is read as it was meant, on random plans with varied case, spacing, comments and line endings.
 - Saving and resuming after a simulated crash, power cut or full disk, and that only one copy can have a folder open.
+- A large plan in the built program. `stet test --scripts` plays its first 20 runs, and slow/campaign.sh plays them all.
 - How good the proposals are. The planner doesn't promise the fewest runs or changes.
 
 ## Speed
