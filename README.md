@@ -31,6 +31,10 @@ Make a folder, and write plan.txt in it:
     never: Wheel, Handheld
     never: Japanese, Subtitles = Off
 
+Only `never:` forbids a pairing. A line such as `forbid: Wheel, Handheld` is read as a setting called "forbid", and forbids nothing.
+
+Equipment that two settings share has to be marked unavailable in each. Marking `Player 1 = Wheel` leaves `Player 2 = Wheel` available.
+
 Every result is saved at once in progress.json, in the same folder. You can edit the plan between sessions and keep your results. To start over for a new build, remove progress.json.
 
 ## Keys
