@@ -171,6 +171,22 @@ test "z takes back one result, after a y" {
   expect screen_after("pru2zy").contains("Run 1 is taken back. Its setup can't be run now.")
 }
 
+// The rows of the racer's setup, with single spaces.
+fn setup_after(keys: Str) -> List<Text> {
+  panel_rows(rows_of(after_typing(keys).1)).last_items(5).map(row => row.words().list().join(" "))
+}
+
+test "a setting that changes back after a replan is marked" {
+  expect setup_after("p")[1] == "Controller Wheel ← change from Gamepad"
+  expect setup_after("pu3") == [
+    "Language English",
+    "Controller Gamepad ← check: may have changed",
+    "Display mode Handheld ← change from Windowed",
+    "Saved game New game",
+    "Subtitles On ← change from Off",
+  ]
+}
+
 test "no keys or clicks crash it, or leave the report out of date" (choices: List<u8>) {
   game = plan_file.parse("A (slow): a1, a2\nB: b1, b2\nC: c1, c2\nnever: a1, b1")
   var state = App.new(Queue.new(game)), session = ui.Session.new((60, 20))
