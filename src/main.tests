@@ -7,7 +7,7 @@ import server/scenarios {
   set_disk_fault, write_file,
 }
 
-import ./notebook { Notebook, NotedRun, rows_of, shown_setup }
+import ./notebook { Notebook, rows_of, shown_setup }
 import ./samples { bursts }
 
 const small_plan = "Language (slow): English, French\nController: Gamepad, Wheel\n"
@@ -237,27 +237,35 @@ fn rows_after(app: HostProcess, keys: Str) -> List<Text> {
   rows_of(screen(app))
 }
 
-// Keys a few results and marks, and writes them down.
+// Keys a few results, marks, repeats and undos, and writes them down.
 fn play(app: HostProcess, edit notes: Notebook, edit rng: random.Rng) {
   var rows = rows_after(app, "")
-  notes.expect_setup_page(rows)
-  for _ in 0..rng.below(5) {
+  notes.read_setup_page(rows)
+  for _ in 0..rng.below(7) {
     setup = shown_setup(rows) else break
-    key = "ppfu".char_list()[rng.below(4)]
-    if key == 'u' {
-      row = rng.below(setup.size)
-      rows = rows_after(app, "u{row + 1}")
-      _ = notes.unavailable.add(setup[row])
-    } else {
-      rows = rows_after(app, "{key}")
-      notes.runs.push(NotedRun { setup, has_passed: key == 'p' })
+    key = "ppfurz".char_list()[rng.below(6)]
+    match key {
+      'u' => {
+        row = rng.below(setup.size)
+        rows = rows_after(app, "u{row + 1}")
+        _ = notes.unavailable.add(setup[row])
+      }
+      'r' => rows = rows_after(app, "r")
+      'z' => {
+        rows = rows_after(app, "zy")
+        notes.note_undo()
+      }
+      else => {
+        rows = rows_after(app, "{key}")
+        notes.note_result(setup, has_passed: key == 'p')
+      }
     }
 
-    notes.expect_setup_page(rows)
+    notes.read_setup_page(rows)
   }
 }
 
-test "results and marks follow their names through any edits to the plan" (seed: u32)
+test "results, marks and arrows follow their names through any edits to the plan" (seed: u32)
     with scenarios {
   scenarios.run(main, autostart: false, () => {
     var rng = random.new(Int(seed)), notes = Notebook {}

@@ -17,6 +17,25 @@ pub data Notebook {
   forbidden: List<List<Label>> = [],
   runs: List<NotedRun> = [],
   unavailable: Set<Label> = Set(),
+  // The setup that's waiting for a result, and those that were dropped since the last result.
+  proposed: List<Label>? = none,
+  dropped: List<List<Label>> = [],
+  // What the game could be set to now, however far she got with each setup.
+  maybe_set: Set<Label> = Set(),
+}
+
+fn setting_of(option: Label) -> Text { copy option.cut(' ').0 }
+
+pub fn Notebook.note_result(edit self, setup: [Label], has_passed: Bool) {
+  @runs.push(NotedRun { setup, has_passed })
+  (@proposed, @dropped) = (none, [])
+  @maybe_set.retain(
+    option => setup.has(option) or not setup.map(setting_of).has(setting_of(option))
+  )
+}
+
+pub fn Notebook.note_undo(edit self) {
+  if @runs.pop() is some(undone) { @dropped.push(undone.setup) }
 }
 
 fn some_of(names: [Text], at_least: Int, edit rng: random.Rng) -> List<Text> {
@@ -189,7 +208,30 @@ pub fn shown_setup(screen: [Text]) -> List<Label>? {
   })
 }
 
-pub fn Notebook.expect_setup_page(self, screen: [Text]) {
+// Checks the setup page, and notes the setup that it shows.
+pub fn Notebook.read_setup_page(edit self, screen: [Text]) {
+  shown = shown_setup(screen)
+  if @proposed != shown and @proposed is some(left) { @dropped.push(left) }
+  @proposed = shown
+  if shown is some(setup) { @follow_arrows(screen, setup) }
+  @expect_setup_page(screen)
+}
+
+// She sets up the first setup in full. After that she only touches the rows that have an arrow, and
+// may stop at any of them. Every other row has to be right already, or she'd test another setup.
+fn Notebook.follow_arrows(edit self, screen: [Text], setup: [Label]) {
+  if @maybe_set.is_empty() { @maybe_set.extend(setup) }
+  for at, row in panel_rows(screen).last_items(setup.size) {
+    if row.contains("←") {
+      _ = @maybe_set.add(setup[at])
+    } else {
+      could_be = @maybe_set.keys().filter(option => setting_of(option) == setting_of(setup[at]))
+      expect could_be == [setup[at]]
+    }
+  }
+}
+
+fn Notebook.expect_setup_page(self, screen: [Text]) {
   tally = @tally()
   counts = "{tally.untested.size} untested   {tally.only_failed.size} only in failures   {tally.blocked.size} blocked"
   expect screen.any(row => row.starts_with(tally.coverage())) and screen.has(counts)
@@ -207,7 +249,7 @@ pub fn Notebook.expect_setup_page(self, screen: [Text]) {
   expect allowed.has(setup) and screen[1].contains("Run {@runs.size + 1}")
   expect screen[1].contains("a repeat") or @has_uncleared_pair(setup)
   @expect_purpose(screen, setup, tally)
-  @expect_changes(screen, setup)
+  @expect_arrows(screen, setup)
 }
 
 fn Notebook.expect_purpose(self, screen: [Text], setup: [Label], tally: Tally) {
@@ -219,12 +261,14 @@ fn Notebook.expect_purpose(self, screen: [Text], setup: [Label], tally: Tally) {
     == (tally.untested.is_empty() and @has_uncleared_pair(setup))
 }
 
-// The tester changes only what has an arrow, so a missing one would have her test another setup.
-fn Notebook.expect_changes(self, screen: [Text], setup: [Label]) {
+fn Notebook.expect_arrows(self, screen: [Text], setup: [Label]) {
   rows = panel_rows(screen).last_items(setup.size)
   for at, option in setup {
     is_changed = @runs.last() is some(last) and not last.setup.has(option)
-    expect rows[at].contains("←") == is_changed
+    needs_check = not is_changed and @dropped.any(other => not other.has(option))
+    expect (rows[at].contains("← change") or rows[at].contains("← slow change")) == is_changed
+    expect rows[at].ends_with("← check: may have changed") == needs_check
+    expect rows[at].contains("←") == (is_changed or needs_check)
   }
 }
 

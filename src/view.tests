@@ -1,7 +1,7 @@
 // A Session runs the view with no terminal.
 import random
 import tasks
-import ./notebook { Notebook, NotedRun, labels_in, panel_rows, rows_of, shown_setup }
+import ./notebook { Notebook, labels_in, panel_rows, rows_of, shown_setup }
 import ./plan_file
 import ./progress
 import ./queue { Queue }
@@ -274,7 +274,7 @@ fn Tester.press(edit self, keys: Str) -> List<Text> {
 
 fn Tester.check_setup_page(edit self) {
   screen = @press("1")
-  @notes.expect_setup_page(screen)
+  @notes.read_setup_page(screen)
 }
 
 fn Tester.check_other_pages(edit self) {
@@ -314,7 +314,7 @@ fn Tester.act(edit self, action: Action) {
       screen = @press(if action is :pass { "p" } else { "f" })
       setup = shown else return
       cleared_before = @notes.tally().cleared.size
-      @notes.runs.push(NotedRun { setup, has_passed: action is :pass })
+      @notes.note_result(setup, has_passed: action is :pass)
       newly_cleared = (@notes.tally().cleared.size - cleared_before).with_noun("pair", "pairs")
       outcome = if action is :pass { "passed. It cleared {newly_cleared}" } else { "failed" }
       expect screen.has("Run {@notes.runs.size} {outcome}.")
@@ -347,7 +347,7 @@ fn Tester.act(edit self, action: Action) {
     :cancel_repeat => expect not @press(escape)[1].contains("a repeat")
     :undo => {
       _ = @press("zy")
-      _ = @notes.runs.pop()
+      @notes.note_undo()
     }
   }
 }
