@@ -7,8 +7,8 @@ import server/scenarios {
   set_disk_fault, write_file,
 }
 
-import ./notebook { Notebook, rows_of, shown_setup }
-import ./samples { bursts }
+import ./notebook { Notebook, panel_rows, rows_of, shown_setup }
+import ./samples { bursts, racer_text }
 
 const small_plan = "Language (slow): English, French\nController: Gamepad, Wheel\n"
 
@@ -87,6 +87,30 @@ test "after a quit, a signal or a power cut, it carries on with the same setup" 
     expect screen(again).contains("1 only in failures")
     expect screen(again).contains("Unavailable: Controller")
     expect screen(again).lines().first_items(6) == before.lines().first_items(6)
+    quit(again)
+  })
+}
+
+test "the arrows survive a restart, until there's a result" with scenarios {
+  is_power_cut = each(false, true)
+  scenarios.run(main, autostart: false, () => {
+    write_file("game/plan.txt", racer_text)
+    app = start("Run 1")
+    press(app, "pu3", "← check")
+    before = panel_rows(rows_of(screen(app)))
+    if is_power_cut { power_loss() } else { quit(app) }
+
+    again = start("Run 2")
+    expect panel_rows(rows_of(screen(again))) == before
+    press(again, "p", "Run 3")
+    expect panel_rows(rows_of(screen(again)))[1..] == [
+      "Language      English",
+      "Controller    Keyboard   ← change from Gamepad",
+      "Display mode  Windowed   ← change from Handheld",
+      "Saved game    Completed  ← slow change from New game",
+      "Subtitles     On",
+    ]
+
     quit(again)
   })
 }

@@ -3,14 +3,20 @@
 import json { Json }
 import ./history { Outcome, Run }
 import ./plan { OptionId, OptionName, Plan }
-import ./queue { Proposal, Queue }
+import ./queue { Dropped, Proposal, Queue }
 
 // From each setting's name to its option's.
 type NamedSetup = Map<Text, Text>
 
 data SavedRun { setup: NamedSetup, outcome: Outcome, is_repeat: Bool }
 data SavedProposal { setup: NamedSetup, is_repeat: Bool }
-data Saved { runs: List<SavedRun>, unavailable: List<OptionName>, proposal: SavedProposal? }
+
+data Saved {
+  runs: List<SavedRun>,
+  unavailable: List<OptionName>,
+  proposal: SavedProposal?,
+  dropped: List<NamedSetup> = [],
+}
 
 Saved is Json { is_saved = true }
 
@@ -31,6 +37,7 @@ pub fn encode(work: Queue, retired_marks: [OptionName]) -> Text {
       setup: named_setup(names_of(game, shown.setup)),
       is_repeat: shown.is_repeat,
     }),
+    dropped: work.dropped.map(setup => named_setup(names_of(game, setup.options) + setup.retired)),
   }
 
   "{json.pretty(json.encode(saved))}\n"
@@ -83,11 +90,14 @@ fn restore(take game: Plan, saved: Saved) -> Resumed {
   runs = saved.runs.map(run => restore_run(game, ids, run))
   prove every at, run in runs { is_restored(game, saved.runs[at], run) }
   (unavailable, retired_marks) = look_up(game, ids, saved.unavailable)
-  earlier = saved.proposal.map(shown => {
-    Proposal { setup: look_up(game, ids, names_in(shown.setup)).0, is_repeat: shown.is_repeat }
-  })
+  dropped = saved.dropped.map(setup => restore_dropped(game, ids, setup))
+  var earlier: Proposal? = none, earlier_retired = List<OptionName>()
+  if saved.proposal is some(shown) {
+    (setup, gone) = look_up(game, ids, names_in(shown.setup))
+    (earlier, earlier_retired) = (Proposal { setup, is_repeat: shown.is_repeat }, gone)
+  }
 
-  work = Queue.resume(game, runs, Set.of(unavailable), earlier)
+  work = Queue.resume(game, runs, Set.of(unavailable), dropped, earlier, earlier_retired)
 
   // The screen may cut this short, so what affects the next run comes first.
   var notes = List<Text>()
@@ -110,6 +120,13 @@ fn restore_run(game: Plan, ids: Map<OptionName, OptionId>, saved: SavedRun) -> R
 
   (options, retired) = look_up(game, ids, names_in(saved.setup))
   Run { options, outcome: saved.outcome, is_repeat: saved.is_repeat, retired }
+}
+
+fn restore_dropped(game: Plan, ids: Map<OptionName, OptionId>, saved: NamedSetup) -> Dropped {
+  proved require is_index_of(ids, game)
+
+  (options, retired) = look_up(game, ids, names_in(saved))
+  Dropped { options, retired }
 }
 
 fn names_of(game: Plan, options: [OptionId]) -> List<OptionName> {

@@ -1,6 +1,7 @@
 import random
 import unicode
 import ./plan_file
+import ./queue { Arrow }
 import ./report { Report }
 import ./samples { option_named, pair_named, random_plan }
 
@@ -30,6 +31,34 @@ test "a session reads back as it was saved" (seed: u32, outcomes: List<Outcome>)
   resumed = decode(work.game, encode(work, []))
   expect resumed.work.past.runs == work.past.runs and resumed.work.proposal == work.proposal
   expect resumed.work.unavailable == work.unavailable and resumed.notice == ""
+  expect resumed.work.dropped == work.dropped
+}
+
+test "progress from before dropped setups were saved has none" {
+  expect resume(original_plan, session).work.dropped.is_empty()
+}
+
+// Run 1 hasn't been played, and the tester may have set up its Stick and its TV.
+const first_setup_left = "\{\"runs\":[],\"unavailable\":[],\"proposal\":{stick_proposal}}"
+
+fn arrows(work: Queue) -> List<Arrow?> {
+  (work.proposal else panic("there's a proposal")).setup.map(option => work.arrow(option))
+}
+
+test "an edit to the plan drops the setup that was left, if it can't stay" {
+  expect arrows(resume("Pad: Keys, Stick\nScreen: TV", first_setup_left).work) == [none, none]
+  edited = each("Pad: Keys\nScreen: TV", "Pad: Keys, Stick\nScreen: TV\nnever: Stick, TV")
+  expect arrows(resume(edited, first_setup_left).work) == [:check, none]
+}
+
+test "a setting that a dropped setup didn't have needs a check" {
+  expect arrows(resume("Pad: Stick\nScreen: TV\nHDR: On", first_setup_left).work)
+    == [none, none, :check]
+}
+
+test "a dropped setup keeps an option that leaves the plan and comes back" {
+  without = resume("Pad: Keys\nScreen: TV\nnever: Keys, TV", first_setup_left).work
+  expect arrows(resume("Screen: tv\nPad: stick", encode(without, [])).work) == [none, none]
 }
 
 test "results and marks follow their names when the plan is reordered" {

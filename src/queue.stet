@@ -4,11 +4,20 @@
 // 4 don't depend on that proof.
 import ./history { History, Outcome, Run, appears_in }
 import ./pair_table { PairTable }
-import ./plan { OptionId, Pair, Plan, Setup, is_allowed, is_among, is_reachable }
+import ./plan { OptionId, OptionName, Pair, Plan, Setup, is_allowed, is_among, is_reachable }
 import ./planner { is_least_failed }
 import ./search { shows_reachable }
 
 pub data Proposal { setup: Setup, is_repeat: Bool = false }
+
+// A setup that stopped being the proposal with no result, or a run that was taken back. The tester
+// may have set up any part of it. `retired` has its options that have left the plan.
+pub data Dropped { options: List<OptionId>, retired: List<OptionName> = [] }
+
+// Why the tester can't leave a row of the setup alone.
+pub type Arrow =
+  | change  // it differs from the last run
+  | check   // it may have been changed for a setup that was dropped
 
 // What's known about a pair. The last three have never been in a run.
 pub type Standing =
@@ -23,6 +32,8 @@ pub type Queue {
   pub readonly past: History,
   pub readonly unavailable: Set<OptionId>,
   pub readonly proposal: Proposal?,
+  // What has been dropped since the tester last keyed a result.
+  pub readonly dropped: List<Dropped>,
   // The pairs that some setup has, and those that one has without any unavailable option.
   possible: PairTable<Bool>,
   reachable: PairTable<Bool>,
@@ -95,15 +106,18 @@ pub fn Queue.new(take game: Plan) -> Queue {
   claim identical(result.game, old game) and not result.is_repeating()
   claim result.has_planned_anew()
 
-  Queue.resume(game, [], Set(), none)
+  Queue.resume(game, [], Set(), [], none, [])
 }
 
 // Carries on from an earlier session, with the proposal that it left if that's still a fair one.
+// `earlier_retired` has that proposal's options that have left the plan.
 pub fn Queue.resume(
   take game: Plan,
   runs: [Run],
   take unavailable: Set<OptionId>,
+  take dropped: List<Dropped>,
   earlier: Proposal?,
+  earlier_retired: [OptionName],
 ) -> Queue {
   claim result.past.runs == runs and identical(result.unavailable, old unavailable)
   claim identical(result.game, old game)
@@ -114,7 +128,8 @@ pub fn Queue.resume(
   possible = search.reachable_pairs(game, Set())
   reachable = search.reachable_pairs(game, unavailable)
   proposal = keep_or_replan(game, past, unavailable, reachable, earlier)
-  Queue { game, past, unavailable, proposal, possible, reachable }
+  drop_if_replaced(edit dropped, earlier, proposal, earlier_retired)
+  Queue { game, past, unavailable, proposal, dropped, possible, reachable }
 }
 
 // Records how the proposed setup did, and plans the next.
@@ -129,6 +144,7 @@ pub fn Queue.record(edit self, outcome: Outcome) {
 
   shown = @proposal else panic("there's a proposal")
   @past.add(Run { options: shown.setup, outcome, is_repeat: shown.is_repeat })
+  @dropped.clear()
   @proposal = plan_next(@game, @past, @unavailable, @reachable)
 }
 
@@ -151,7 +167,9 @@ pub fn Queue.set_available(edit self, option: OptionId, is_available: Bool) {
 
   if is_available { _ = @unavailable.swap_remove(option) } else { _ = @unavailable.add(option) }
   @reachable = search.reachable_pairs(@game, @unavailable)
-  @proposal = keep_or_replan(@game, @past, @unavailable, @reachable, @proposal)
+  next = keep_or_replan(@game, @past, @unavailable, @reachable, @proposal)
+  drop_if_replaced(edit @dropped, @proposal, next)
+  @proposal = next
 }
 
 // Proposes an earlier run's setup again. Returns false if that can't be run now.
@@ -167,7 +185,9 @@ pub fn Queue.repeat(edit self, run: Size) -> Bool {
   }
 
   if not can_run(@game, @unavailable, @past.runs[run].options) { return false }
-  @proposal = Proposal { setup: @past.runs[run].options, is_repeat: true }
+  next = Proposal { setup: @past.runs[run].options, is_repeat: true }
+  drop_if_replaced(edit @dropped, @proposal, next)
+  @proposal = next
   true
 }
 
@@ -177,7 +197,9 @@ pub fn Queue.cancel_repeat(edit self) {
   claim if (old self).is_repeating() { @has_planned_anew() } else { @proposal == old @proposal }
 
   if @is_repeating() {
-    @proposal = plan_next(@game, @past, @unavailable, @reachable)
+    next = plan_next(@game, @past, @unavailable, @reachable)
+    drop_if_replaced(edit @dropped, @proposal, next)
+    @proposal = next
   }
 }
 
@@ -193,11 +215,24 @@ pub fn Queue.undo(edit self) {
 
   last = @past.runs.size - 1
   earlier = Proposal { setup: @past.runs[last].options, is_repeat: @past.runs[last].is_repeat }
+  @dropped.push_unique(Dropped {
+    options: @past.runs[last].options,
+    retired: @past.runs[last].retired,
+  })
+
   @past = History.of(@past.runs[..last])
-  @proposal = keep_or_replan(@game, @past, @unavailable, @reachable, earlier)
+  next = keep_or_replan(@game, @past, @unavailable, @reachable, earlier)
+  drop_if_replaced(edit @dropped, @proposal, next)
+  @proposal = next
 }
 
 pub fn Queue.is_repeating(self) -> Bool { @proposal is some(shown) and shown.is_repeat }
+
+// The arrow beside one of the proposal's options.
+pub fn Queue.arrow(self, option: OptionId) -> Arrow? {
+  if @past.runs.last() is some(last) and not last.options.has(option) { return :change }
+  if @dropped.any(setup => not setup.options.has(option)) { :check } else { none }
+}
 
 // **Rule 3.** A pair is shown as cleared exactly when a passing run has had it. The claims settle
 // every other standing too.
@@ -218,6 +253,17 @@ pub fn Queue.standing(self, pair: Pair) -> Standing {
   if @past.failure_count(pair) > 0 { return :only_failed }
   if @reachable.get(pair) { return :untested }
   if @possible.get(pair) { :blocked } else { :ruled_out }
+}
+
+fn drop_if_replaced(
+  edit dropped: List<Dropped>,
+  earlier: Proposal?,
+  next: Proposal?,
+  retired: [OptionName] = [],
+) {
+  if earlier is some(left) and next?.setup != left.setup {
+    dropped.push_unique(Dropped { options: left.setup, retired })
+  }
 }
 
 fn keep_or_replan(

@@ -130,26 +130,32 @@ fn option_list(state: App, shown: Proposal) {
   // The name changes with the setup, so that a long list starts at its top.
   ui.scroll_list("setup {shown.setup}", shown.setup.size, row => {
     option = shown.setup[row]
-    change = change_note(state.work, option)
+    note = arrow_note(state.work, option)
     ui.styled_text([
       Run { text: unicode.pad_end(game.settings[row].name, setting_width + 2) },
       Run {
         text: unicode.pad_end(game.options[option].name, option_width + 2),
-        style: Style { bold: true, color: change.style.color },
+        style: Style { bold: true, color: note.style.color },
       },
-      change,
+      note,
     ])
   })
 }
 
 fn widest(names: [Text]) -> Int { names.map(name => unicode.display_width(name)).max() else 0 }
 
+fn arrow_note(work: Queue, option: OptionId) -> Run {
+  match work.arrow(option) {
+    none => Run { text: "" }
+    some(:change) => change_note(work, option)
+    some(:check) => Run { text: "← check: may have changed", style: Style { color: :magenta } }
+  }
+}
+
 // Says what the tester has to change since the last run.
 fn change_note(work: Queue, option: OptionId) -> Run {
   game = work.game
-  last = work.past.runs.last() else return Run { text: "" }
-  if last.options.has(option) { return Run { text: "" } }
-
+  last = work.past.runs.last() else panic("a change is from the last run")
   before =
     last.options.first_where(other => game.options[other].setting == game.options[option].setting)
   from = if before is some(other) { " from {game.options[other].name}" } else { "" }

@@ -187,6 +187,86 @@ test "a setting that changes back after a replan is marked" {
   ]
 }
 
+test "a row keeps its change arrow if it differs from a dropped setup too" {
+  expect setup_after("pu3u3") == [
+    "Language English",
+    "Controller Wheel ← change from Gamepad",
+    "Display mode Windowed ← check: may have changed",
+    "Saved game New game",
+    "Subtitles On ← change from Off",
+  ]
+}
+
+test "every setup that was dropped since the last result counts, even one that wasn't shown" {
+  // The second way marks Subtitles = On and the Wheel without leaving the equipment page.
+  keys = each("pu5u2", "p3{down.repeat(13)} {home}{down.repeat(6)} 1")
+  expect setup_after(keys) == [
+    "Language English",
+    "Controller Keyboard ← change from Gamepad",
+    "Display mode Fullscreen ← change from Windowed",
+    "Saved game New game",
+    "Subtitles Off ← check: may have changed",
+  ]
+}
+
+test "a setup that was only planned behind another page is dropped too" {
+  // The Gamepad goes, and then the Wheel of the setup that replaced it.
+  expect setup_after("3{down.repeat(5)} {down} 1") == setup_after("u2u2")
+}
+
+test "a repeat drops the proposal, and canceling it brings back only the change arrows" {
+  expect setup_after("pr") == [
+    "Language English",
+    "Controller Gamepad ← check: may have changed",
+    "Display mode Windowed ← check: may have changed",
+    "Saved game New game",
+    "Subtitles Off ← check: may have changed",
+  ]
+
+  expect setup_after("pr{escape}") == [
+    "Language English",
+    "Controller Wheel ← change from Gamepad",
+    "Display mode Fullscreen ← change from Windowed",
+    "Saved game New game",
+    "Subtitles On ← change from Off",
+  ]
+}
+
+test "an undo drops the proposal" {
+  expect setup_after("ppzy") == [
+    "Language English",
+    "Controller Wheel ← change from Gamepad",
+    "Display mode Fullscreen ← change from Windowed",
+    "Saved game New game ← check: may have changed",
+    "Subtitles On ← change from Off",
+  ]
+}
+
+test "rows are marked before the first run too" {
+  expect setup_after("u2") == [
+    "Language Japanese ← check: may have changed",
+    "Controller Wheel ← check: may have changed",
+    "Display mode Windowed",
+    "Saved game Mid-career ← check: may have changed",
+    "Subtitles On ← check: may have changed",
+  ]
+}
+
+test "a result forgets the dropped setups, and an undo doesn't bring them back" {
+  expect not screen_after(each("u2p", "u2f")).contains("← check")
+
+  // Only the setup that was dropped before run 1 is in English.
+  expect setup_after("u2pzy")[0] == "Language Japanese"
+}
+
+test "a result that comes too soon forgets nothing" {
+  var state = App.new(Queue.new(racer())), session = ui.Session.new((80, 24))
+  _ = type_slowly(edit session, edit state, "pu3")
+  session.send_keys("p")
+  screen = render(edit session, edit state)
+  expect screen.contains("came too soon") and screen.contains("← check")
+}
+
 test "no keys or clicks crash it, or leave the report out of date" (choices: List<u8>) {
   game = plan_file.parse("A (slow): a1, a2\nB: b1, b2\nC: c1, c2\nnever: a1, b1")
   var state = App.new(Queue.new(game)), session = ui.Session.new((60, 20))
