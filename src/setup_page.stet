@@ -33,16 +33,53 @@ fn show_proposal(edit state: App, shown: Proposal) {
   now = Clock.monotonic()
   state.note_setup_drawn(now)
 
-  title = "Run {state.work.past.runs.size + 1}{if shown.is_repeat { ", a repeat" } else { "" }}"
-  ui.panel(title, height: :fill, gap: 1, padding: (1, 0), () => {
-    ui.text(purpose(state, shown))
-    option_list(state, shown)
-  })
+  setup_panel(state, shown)
 
   if ui.is_pressed(:char('p'), help: "pass") { state.record(:passed, now) }
   if ui.is_pressed(:char('f'), help: "fail") { state.record(:failed, now) }
   if ui.is_pressed(:char('u'), help: "unavailable") { state.blocker_row = 0 }
   if state.blocker_row is some(row) { ask_for_blocker(edit state, shown, row) }
+}
+
+// **Rule 8.** The setup is either shown whole, or scrolls and says so. Its rows are measured, since
+// they can wrap, and `ui.visible_items` counts one that's only partly in view.
+fn setup_panel(state: App, shown: Proposal) {
+  title = "Run {state.work.past.runs.size + 1}{if shown.is_repeat { ", a repeat" } else { "" }}"
+  heading = Run { text: purpose(state, shown) }
+  rows = option_rows(state.work, shown.setup)
+  ui.with_size((width, height) => {
+    if whole_panel_height(heading, rows, width) <= height {
+      // Not a list, which can keep its scroll bar after a resize and so push a row out of view.
+      return ui.panel(title, height: :fill, gap: 1, padding: (1, 0), () => {
+        ui.styled_text([heading])
+        ui.control("setup", _ => for row in rows { ui.styled_text(row) })
+      })
+    }
+
+    // On a small screen, the reminder gets its room before the panel does.
+    reminder = Run { text: scroll_reminder(state.work, shown.setup), style: Style { bold: true } }
+    room = max(height - tui.wrap([reminder], width).size, 0)
+    ui.panel(title, height: :fixed(room), padding: (1, 0), () => {
+      ui.styled_text([heading])
+
+      // The name changes with the setup, so that a long list starts at its top.
+      ui.scroll_list("setup {shown.setup}", rows.size, at => ui.styled_text(rows[at]))
+    })
+
+    ui.styled_text([reminder])
+  })
+}
+
+// This includes the border, and the blank line below the heading.
+fn whole_panel_height(heading: Run, rows: [List<Run>], width: Size) -> Int {
+  inside = max(width - 4, 1)  // Each side has a border and a column of padding.
+  3 + tui.wrap([heading], inside).size + rows.sum(row => tui.wrap(row, inside).size)
+}
+
+fn scroll_reminder(work: Queue, setup: [OptionId]) -> Text {
+  arrows = setup.count(option => work.arrow(option) is not none)
+  marked = if arrows == 0 { "" } else { ", {arrows} with an arrow" }
+  "{setup.size} settings{marked}. Scroll to see them all."
 }
 
 // The first nine options have a key each, and the arrows reach them all.
@@ -122,23 +159,20 @@ fn purpose(state: App, shown: Proposal) -> Text {
   sentences.join(" ")
 }
 
-fn option_list(state: App, shown: Proposal) {
-  game = state.work.game
+fn option_rows(work: Queue, setup: [OptionId]) -> List<List<Run>> {
+  game = work.game
   setting_width = widest(game.settings.map(setting => setting.name))
-  option_width = widest(shown.setup.map(option => game.options[option].name))
-
-  // The name changes with the setup, so that a long list starts at its top.
-  ui.scroll_list("setup {shown.setup}", shown.setup.size, row => {
-    option = shown.setup[row]
-    note = arrow_note(state.work, option)
-    ui.styled_text([
-      Run { text: unicode.pad_end(game.settings[row].name, setting_width + 2) },
+  option_width = widest(setup.map(option => game.options[option].name))
+  setup.map(option => {
+    note = arrow_note(work, option)
+    [
+      Run { text: unicode.pad_end(game.setting_of(option).name, setting_width + 2) },
       Run {
         text: unicode.pad_end(game.options[option].name, option_width + 2),
         style: Style { bold: true, color: note.style.color },
       },
       note,
-    ])
+    ]
   })
 }
 
