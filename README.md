@@ -18,6 +18,10 @@ The example has 147 allowed setups, and 15 passing runs clear all of its 86 pair
     │ Subtitles     Off                                 │
     ╰───────────────────────────────────────────────────╯
 
+A row with no arrow is safe to leave alone. `← change` means that it differs from the last run. `← check: may have changed` means that you may have changed it for a setup that was then *dropped*: one that was replaced before it had a result, or a run that you took back. The next result forgets those setups.
+
+If the rows don't all fit, a line below them says how many there are, and how many have an arrow.
+
 ## The plan
 Make a folder, and write plan.txt in it:
 
@@ -63,6 +67,10 @@ The proofs hold for every plan and every sequence of actions. They cover the ste
 - Recording a result adds the proposed setup to the runs, and changes no earlier run. Undo removes only the last. Marking an option changes no other mark, and no other action changes any.
 - A result is recorded exactly when the wait to read the setup is over, and every change to the queue calls for a new wait. That the wait is 0.7 s, and starts when the setup is drawn and again at a key that came too soon, is only tested.
 
+**The arrows**
+- The queue gives an option no arrow exactly when the last run, if there is one, and every dropped setup have it. The arrow is a change exactly when the last run doesn't have it, and otherwise a check. Drawing each arrow beside its row is only tested.
+- A result forgets the dropped setups. Every other action keeps them, and adds just the proposal that it replaced and the run that it took back.
+
 **The report**
 - A pair is "cleared" exactly when a recorded passing run has it, and "only in failures" exactly when a failed run has it and no passing run does. Any other pair is "untested" if a setup that can be run has it, "blocked" if that would take unavailable equipment, and "ruled out" if no setup could have it.
 - The report's count for each of those is right. It lists every uncleared pair once, under the right heading, and the runs that it lists are those that failed. The report that the screen draws from is never out of date. Turning it into text, with the total and the percentage, is only tested.
@@ -72,12 +80,14 @@ The proofs hold for every plan and every sequence of actions. They cover the ste
 
 **Saving**
 - When progress is loaded, however the plan has been edited, every saved run keeps its outcome. Each of its options, and each unavailable mark, goes to an option with that name, whatever its case, or is set aside if the plan has none. Comparing two spellings, writing the names, and the JSON itself, are only tested.
+- Loading keeps every saved dropped setup, by its names in the same way. The setup that was left is either proposed again or dropped. That loading adds no others, and that they're written out, are only tested.
 - Every change to the queue makes a save due. The step that saves either succeeds or sets the NOT SAVED warning. When the screen closes normally, progress that isn't saved is saved or printed. That this step runs before each frame, and that the warning is drawn, are only tested.
 - Progress is only written after the folder has been locked and loaded. Loading only starts afresh if progress.json is missing, and `--report` writes nothing.
 
 ## What's only tested
-- The screen and the keys, including that `p`, `f` and `u` act on the setup that's shown. On small random plans and random keys, every page is compared with notes that are taken from the screen alone.
-- That results and marks come through a whole save, edit and restart. The real program is run through random edits to the plan, and its screen and `--report` are compared with those notes.
+- The screen and the keys, including that `p`, `f` and `u` act on the setup that's shown. On small random plans and random keys, every page is compared with notes that are taken from the screen alone. Those follow a tester who only touches rows with an arrow, and may stop at any of them.
+- That the screen says to scroll exactly when some of the setup is out of view, on random screens of 40 to 99 columns and with names that wrap. A screen that's only as tall as the page bar and the status lines has no room to say it.
+- That results, marks and arrows come through a whole save, edit and restart. The real program is run through random edits to the plan, and its screen and `--report` are compared with those notes.
 - That a plan is read as it was meant, on random plans with varied case, spacing, comments and line endings.
 - Saving and resuming after a simulated crash, power cut or full disk, and that only one copy can have a folder open.
 - A large plan in the built program. `stet test --scripts` plays its first 20 runs, and slow/campaign.sh plays them all.

@@ -75,6 +75,18 @@ spec fn is_restored(game: Plan, saved: SavedRun, run: Run) -> Bool {
     and follows_names(game, names_in(saved.setup), run.options, run.retired)
 }
 
+spec fn has_dropped(work: Queue, saved: NamedSetup) -> Bool {
+  any setup in work.dropped {
+    follows_names(work.game, names_in(saved), setup.options, setup.retired)
+  }
+}
+
+spec fn is_proposed(work: Queue, saved: NamedSetup) -> Bool {
+  work.proposal is some(shown) and any retired: List<OptionName> {
+    follows_names(work.game, names_in(saved), shown.setup, retired)
+  }
+}
+
 fn restore(take game: Plan, saved: Saved) -> Resumed {
   // However the plan has been edited, no result or mark is dropped, or moves to another name.
   claim identical(result.work.game, old game) and result.work.past.runs.size == saved.runs.size
@@ -85,6 +97,12 @@ fn restore(take game: Plan, saved: Saved) -> Resumed {
     result.work.unavailable.keys(),
     result.retired_marks,
   )
+
+  // **Rule 7.** What was dropped still is, and so is the setup that was left, unless it stays.
+  claim every named in saved.dropped { has_dropped(result.work, named) }
+  claim if saved.proposal is some(left) {
+    has_dropped(result.work, left.setup) or is_proposed(result.work, left.setup)
+  }
 
   ids = ids_by_key(game)
   runs = saved.runs.map(run => restore_run(game, ids, run))
@@ -124,6 +142,8 @@ fn restore_run(game: Plan, ids: Map<OptionName, OptionId>, saved: SavedRun) -> R
 
 fn restore_dropped(game: Plan, ids: Map<OptionName, OptionId>, saved: NamedSetup) -> Dropped {
   proved require is_index_of(ids, game)
+
+  claim follows_names(game, names_in(saved), result.options, result.retired)
 
   (options, retired) = look_up(game, ids, names_in(saved))
   Dropped { options, retired }

@@ -53,6 +53,39 @@ pub type Queue {
   // The rules would mean little if a method could drop a pairing from the plan.
   claim every method { identical(@game, old @game) }
 
+  // **Rule 7.** A result forgets the dropped setups. Any other step keeps them, and adds just the
+  // proposal that it replaced and the run that it took back.
+  claim every method {
+    if @past.runs.size > (old @past.runs).size {
+      @dropped.is_empty()
+    } else {
+      every setup: Dropped {
+        @dropped.has(setup)
+          == ((old @dropped).has(setup)
+            or is_replaced(setup, old @proposal, [], @proposal)
+            or is_taken_back(setup, old @past.runs, @past.runs))
+      }
+    }
+  }
+
+spec fn is_replaced(
+  setup: Dropped,
+  earlier: Proposal?,
+  retired: [OptionName],
+  next: Proposal?,
+) -> Bool {
+  earlier is some(left)
+    and setup.options == left.setup
+    and setup.retired == retired
+    and not (next is some(shown) and shown.setup == left.setup)
+}
+
+spec fn is_taken_back(setup: Dropped, before: [Run], after: [Run]) -> Bool {
+  any run in before[after.size..] {
+    setup.options == run.options and setup.retired == run.retired
+  }
+}
+
 spec fn is_useful(runs: [Run], setup: [OptionId]) -> Bool {
   any first in setup {
     any second in setup {
@@ -104,7 +137,7 @@ spec fn Queue.has_kept_or_replanned(self, earlier: Proposal?) -> Bool {
 pub fn Queue.new(take game: Plan) -> Queue {
   claim result.past.runs.is_empty() and result.unavailable.is_empty()
   claim identical(result.game, old game) and not result.is_repeating()
-  claim result.has_planned_anew()
+  claim result.has_planned_anew() and result.dropped.is_empty()
 
   Queue.resume(game, [], Set(), [], none, [])
 }
@@ -123,6 +156,10 @@ pub fn Queue.resume(
   claim identical(result.game, old game)
   claim if result.is_repeating() { result.proposal == earlier }
   claim result.has_kept_or_replanned(earlier)
+  claim every setup: Dropped {
+    result.dropped.has(setup)
+      == ((old dropped).has(setup) or is_replaced(setup, earlier, earlier_retired, result.proposal))
+  }
 
   past = History.of(runs)
   possible = search.reachable_pairs(game, Set())
@@ -230,6 +267,13 @@ pub fn Queue.is_repeating(self) -> Bool { @proposal is some(shown) and shown.is_
 
 // The arrow beside one of the proposal's options.
 pub fn Queue.arrow(self, option: OptionId) -> Arrow? {
+  // **Rule 7.** A row has no arrow exactly when the last run and every dropped setup have its
+  // option.
+  spec is_in_last_run = if @past.runs.last() is some(last) { last.options.has(option) }
+  claim (result is none)
+    == (is_in_last_run and every setup in @dropped { setup.options.has(option) })
+  claim (result is some(:change)) == not is_in_last_run
+
   if @past.runs.last() is some(last) and not last.options.has(option) { return :change }
   if @dropped.any(setup => not setup.options.has(option)) { :check } else { none }
 }
