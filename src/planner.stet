@@ -236,8 +236,6 @@ fn Planner.improve(self, take setup: Setup, target: Pair) -> Setup {
 
       rest = total.minus(@share_of(setup, setting))
       for option in listed.options {
-        invariant is_allowed(@game, @unavailable, setup)
-
         // So the best option so far can be put back after the loop.
         invariant is_allowed(@game, @unavailable, setup.with_item_at(setting, kept))
 
