@@ -23,7 +23,7 @@
 - A setup is *dropped* when it stops being the proposal without getting a result: because of equipment, a repeat, a canceled repeat, an undo or an edit to the plan, and even if it was never shown. A run that's taken back is dropped too.
 - A row that differs from the last run has a change arrow. Any other row has `← check: may have changed` if a dropped setup didn't have its option, even before the first run. No other row is marked.
 - A result that counts forgets the dropped setups, and an undo doesn't bring those back. They survive a restart, and a progress.json that lists none has none.
-- Whenever the setup's rows don't all fit, and only then, a line that doesn't scroll says `20 settings, 14 with an arrow. Scroll to see them all.` Both kinds of arrow count, and with none it's `20 settings. Scroll to see them all.` A result doesn't wait for the tester to scroll.
+- Whenever the setup's rows don't all fit, and only then, a line that doesn't scroll says `20 settings, 14 with an arrow. Scroll to see them all.` Both kinds of arrow count, and with none it's `20 settings. Scroll to see them all.` A result doesn't wait for the tester to scroll. A dialog can cover the line, but no result can be keyed while one is open.
 - `p` and `f` only count once the setup has been on the screen for 0.7 s with neither of them pressed, so a key that's held down or typed ahead gives no extra result. The screen says when one came too soon. Other keys act at once.
 - "Unavailable" marks one option, records no run, and lasts until the tester takes it off, even across sessions.
 - The proposed setup stays when other equipment is marked or comes back, and across a restart, as long as it still keeps rules 1, 2 and 4. So does the setup that an undo brings back. Neither is newly planned, so a retest stays even if an untested pair can now be run: the tester may be partway through it.
