@@ -1,6 +1,7 @@
 // The tester's progress as it's saved. Options are saved by name, so the plan can be edited between
 // sessions, and a name that has left the plan is kept in case it comes back.
 import json { Json }
+import ./bugs { KnownBugs }
 import ./history { Outcome, Run }
 import ./plan { OptionId, OptionName, Plan }
 import ./queue { Dropped, Proposal, Queue }
@@ -115,7 +116,15 @@ fn restore(take game: Plan, saved: Saved) -> Resumed {
     (earlier, earlier_retired) = (Proposal { setup, is_repeat: shown.is_repeat }, gone)
   }
 
-  work = Queue.resume(game, runs, Set.of(unavailable), dropped, earlier, earlier_retired)
+  work = Queue.resume(
+    game,
+    runs,
+    Set.of(unavailable),
+    KnownBugs.new(),
+    dropped,
+    earlier,
+    earlier_retired,
+  )
 
   // The screen may cut this short, so what affects the next run comes first.
   var notes = List<Text>()

@@ -1,11 +1,12 @@
 // The testing queue: the setup that's proposed now, and what the tester can do about it.
 //
-// The planner is proved to keep the rules. Its answers are checked here too, so that rules 1, 2 and
-// 4 don't depend on that proof.
-import ./history { History, Outcome, Run, appears_in }
-import ./pair_table { PairTable }
+// The planner is proved to keep the rules. Its answers are checked here too, so that rules 1, 2, 4
+// and 9 don't depend on that proof.
+import ./bugs { Bug, KnownBugs, has_open_bug, is_deleted, is_filed, is_runnable, is_testable }
+import ./history { History, Outcome, Run, appears_in, failures_in }
+import ./pair_table { PairTable, is_marked }
 import ./plan { OptionId, OptionName, Pair, Plan, Setup, is_allowed, is_among, is_reachable }
-import ./planner { is_least_failed }
+import ./planner
 import ./search { shows_reachable }
 
 pub data Proposal { setup: Setup, is_repeat: Bool = false }
@@ -31,10 +32,12 @@ pub type Queue {
   pub readonly game: Plan,
   pub readonly past: History,
   pub readonly unavailable: Set<OptionId>,
+  pub readonly known: KnownBugs,
   pub readonly proposal: Proposal?,
   // What has been dropped since the tester last keyed a result.
   pub readonly dropped: List<Dropped>,
-  // The pairs that some setup has, and those that one has without any unavailable option.
+  // The pairs that some setup has, and those that one has with no open bug and no
+  // unavailable option.
   possible: PairTable<Bool>,
   reachable: PairTable<Bool>,
 }
@@ -44,11 +47,16 @@ pub type Queue {
   // **Rule 4.** Unless it's a repeat, a proposal has a pair that no passing run has had.
   claim if @proposal is some(shown) { shown.is_repeat or is_useful(@past.runs, shown.setup) }
 
+  // **Rule 9.** Unless it's a repeat, a proposal has no open bug.
+  claim if @proposal is some(shown) {
+    shown.is_repeat or not has_open_bug(shown.setup, @known.list)
+  }
+
   // **Rule 5.** There's a proposal whenever some setup that can be run has an uncleared pair.
-  claim if @proposal is none { is_finished(@game, @past.runs, @unavailable) }
+  claim if @proposal is none { is_finished(@game, @past.runs, @unavailable, @known.list) }
 
   claim shows_reachable(@possible, @game, Set())
-    and shows_reachable(@reachable, @game, @unavailable)
+    and shows_testable(@reachable, @game, @unavailable, @known.list)
 
   // The rules would mean little if a method could drop a pairing from the plan.
   claim every method { identical(@game, old @game) }
@@ -94,17 +102,54 @@ spec fn is_useful(runs: [Run], setup: [OptionId]) -> Bool {
   }
 }
 
-spec fn is_finished(game: Plan, runs: [Run], unavailable: Set<OptionId>) -> Bool {
+spec fn is_finished(game: Plan, runs: [Run], unavailable: Set<OptionId>, bugs: [Bug]) -> Bool {
   every setup: Setup {
-    not (is_allowed(game, unavailable, setup) and is_useful(runs, setup))
+    not (is_runnable(game, unavailable, bugs, setup) and is_useful(runs, setup))
   }
 }
 
-// An earlier proposal can stay as long as it keeps rules 1, 2 and 4.
-spec fn can_stay(game: Plan, runs: [Run], unavailable: Set<OptionId>, earlier: Proposal?) -> Bool {
+// The table is true for exactly the pairs that some setup that can be run has.
+spec fn shows_testable(
+  table: PairTable<Bool>,
+  game: Plan,
+  unavailable: Set<OptionId>,
+  bugs: [Bug],
+) -> Bool {
+  every pair: Pair {
+    if pair.first < game.options.size and pair.second < game.options.size {
+      table.covers(pair) and is_marked(table, pair) == is_testable(game, unavailable, bugs, pair)
+    }
+  }
+}
+
+// An earlier proposal can stay as long as it keeps rules 1, 2, 4 and 9.
+spec fn can_stay(
+  game: Plan,
+  runs: [Run],
+  unavailable: Set<OptionId>,
+  bugs: [Bug],
+  earlier: Proposal?,
+) -> Bool {
   earlier is some(kept)
     and is_allowed(game, unavailable, kept.setup)
-    and (kept.is_repeat or is_useful(runs, kept.setup))
+    and (kept.is_repeat or (is_useful(runs, kept.setup) and not has_open_bug(kept.setup, bugs)))
+}
+
+// The pair is uncleared and can be tested, and no other such pair has failed less often.
+spec fn is_most_wanted(
+  game: Plan,
+  runs: [Run],
+  unavailable: Set<OptionId>,
+  bugs: [Bug],
+  pair: Pair,
+) -> Bool {
+  is_testable(game, unavailable, bugs, pair)
+    and not appears_in(runs, :passed, pair)
+    and every other: Pair {
+      if is_testable(game, unavailable, bugs, other) and not appears_in(runs, :passed, other) {
+        failures_in(runs, pair) <= failures_in(runs, other)
+      }
+    }
 }
 
 // A newly planned setup has one of the least failed open pairs, so an untested one while there is
@@ -113,21 +158,22 @@ spec fn is_newly_planned(
   game: Plan,
   runs: [Run],
   unavailable: Set<OptionId>,
+  bugs: [Bug],
   proposal: Proposal?,
 ) -> Bool {
   if proposal is some(shown) {
     not shown.is_repeat and any pair: Pair {
-      is_among(pair, shown.setup) and is_least_failed(game, runs, unavailable, pair)
+      is_among(pair, shown.setup) and is_most_wanted(game, runs, unavailable, bugs, pair)
     }
   }
 }
 
 spec fn Queue.has_planned_anew(self) -> Bool {
-  is_newly_planned(@game, @past.runs, @unavailable, @proposal)
+  is_newly_planned(@game, @past.runs, @unavailable, @known.list, @proposal)
 }
 
 spec fn Queue.has_kept_or_replanned(self, earlier: Proposal?) -> Bool {
-  if can_stay(@game, @past.runs, @unavailable, earlier) {
+  if can_stay(@game, @past.runs, @unavailable, @known.list, earlier) {
     @proposal == earlier
   } else {
     @has_planned_anew()
@@ -138,8 +184,9 @@ pub fn Queue.new(take game: Plan) -> Queue {
   claim result.past.runs.is_empty() and result.unavailable.is_empty()
   claim identical(result.game, old game) and not result.is_repeating()
   claim result.has_planned_anew() and result.dropped.is_empty()
+  claim result.known.list.is_empty() and result.known.last_number == 0
 
-  Queue.resume(game, [], Set(), [], none, [])
+  Queue.resume(game, [], Set(), KnownBugs.new(), [], none, [])
 }
 
 // Carries on from an earlier session, with the proposal that it left if that's still a fair one.
@@ -148,12 +195,13 @@ pub fn Queue.resume(
   take game: Plan,
   runs: [Run],
   take unavailable: Set<OptionId>,
+  take known: KnownBugs,
   take dropped: List<Dropped>,
   earlier: Proposal?,
   earlier_retired: [OptionName],
 ) -> Queue {
   claim result.past.runs == runs and identical(result.unavailable, old unavailable)
-  claim identical(result.game, old game)
+  claim identical(result.game, old game) and result.known == old known
   claim if result.is_repeating() { result.proposal == earlier }
   claim result.has_kept_or_replanned(earlier)
   claim every setup: Dropped {
@@ -163,10 +211,10 @@ pub fn Queue.resume(
 
   past = History.of(runs)
   possible = search.reachable_pairs(game, Set())
-  reachable = search.reachable_pairs(game, unavailable)
-  proposal = keep_or_replan(game, past, unavailable, reachable, earlier)
+  reachable = testable_pairs(game, unavailable, known)
+  proposal = keep_or_replan(game, past, unavailable, known, reachable, earlier)
   drop_if_replaced(edit dropped, earlier, proposal, earlier_retired)
-  Queue { game, past, unavailable, proposal, dropped, possible, reachable }
+  Queue { game, past, unavailable, known, proposal, dropped, possible, reachable }
 }
 
 // Records how the proposed setup did, and plans the next.
@@ -177,12 +225,13 @@ pub fn Queue.record(edit self, outcome: Outcome) {
     and @past.runs
       == old @past.runs + [Run { options: shown.setup, outcome, is_repeat: shown.is_repeat }]
   claim identical(@unavailable, old @unavailable)
+  claim @known == old @known
   claim not @is_repeating() and @has_planned_anew()
 
   shown = @proposal else panic("there's a proposal")
   @past.add(Run { options: shown.setup, outcome, is_repeat: shown.is_repeat })
   @dropped.clear()
-  @proposal = plan_next(@game, @past, @unavailable, @reachable)
+  @proposal = plan_next(@game, @past, @unavailable, @known, @reachable)
 }
 
 // The tester may be partway through the proposed setup, so it stays if it can still be run.
@@ -194,7 +243,7 @@ pub fn Queue.set_available(edit self, option: OptionId, is_available: Bool) {
       == if other == option { not is_available } else { (old @unavailable).has(other) }
   }
 
-  claim @past.runs == old @past.runs
+  claim @past.runs == old @past.runs and @known == old @known
   claim if (old @proposal) is some(shown) and not shown.setup.has(option) {
     @proposal == old @proposal
   }
@@ -203,8 +252,8 @@ pub fn Queue.set_available(edit self, option: OptionId, is_available: Bool) {
   claim @has_kept_or_replanned(old @proposal)
 
   if is_available { _ = @unavailable.swap_remove(option) } else { _ = @unavailable.add(option) }
-  @reachable = search.reachable_pairs(@game, @unavailable)
-  next = keep_or_replan(@game, @past, @unavailable, @reachable, @proposal)
+  @reachable = testable_pairs(@game, @unavailable, @known)
+  next = keep_or_replan(@game, @past, @unavailable, @known, @reachable, @proposal)
   drop_if_replaced(edit @dropped, @proposal, next)
   @proposal = next
 }
@@ -214,6 +263,7 @@ pub fn Queue.repeat(edit self, run: Size) -> Bool {
   require run < @past.runs.size
 
   claim @past.runs == old @past.runs and identical(@unavailable, old @unavailable)
+  claim @known == old @known
   claim result == is_allowed(@game, @unavailable, @past.runs[run].options)
   claim if result {
     @proposal is some(shown) and shown.is_repeat and shown.setup == @past.runs[run].options
@@ -230,11 +280,12 @@ pub fn Queue.repeat(edit self, run: Size) -> Bool {
 
 pub fn Queue.cancel_repeat(edit self) {
   claim @past.runs == old @past.runs and identical(@unavailable, old @unavailable)
+  claim @known == old @known
   claim not @is_repeating()
   claim if (old self).is_repeating() { @has_planned_anew() } else { @proposal == old @proposal }
 
   if @is_repeating() {
-    next = plan_next(@game, @past, @unavailable, @reachable)
+    next = plan_next(@game, @past, @unavailable, @known, @reachable)
     drop_if_replaced(edit @dropped, @proposal, next)
     @proposal = next
   }
@@ -246,6 +297,7 @@ pub fn Queue.undo(edit self) {
 
   claim @past.runs == (old @past.runs)[..(old @past.runs).size - 1]
   claim identical(@unavailable, old @unavailable)
+  claim @known == old @known
   claim if @is_repeating() { (old @past.runs).last() is some(undone) and undone.is_repeat }
   claim (old @past.runs).last() is some(undone)
     and @has_kept_or_replanned(Proposal { setup: undone.options, is_repeat: undone.is_repeat })
@@ -258,9 +310,37 @@ pub fn Queue.undo(edit self) {
   })
 
   @past = History.of(@past.runs[..last])
-  next = keep_or_replan(@game, @past, @unavailable, @reachable, earlier)
+  next = keep_or_replan(@game, @past, @unavailable, @known, @reachable, earlier)
   drop_if_replaced(edit @dropped, @proposal, next)
   @proposal = next
+}
+
+// Files a bug on one or two options. The proposal stays unless it has the bug and isn't a repeat.
+pub fn Queue.file_bug(edit self, options: [OptionId], note: Str) {
+  require every option in options { option < @game.options.size }
+
+  claim is_filed(old @known, @known, options, note)
+  claim @past.runs == old @past.runs and identical(@unavailable, old @unavailable)
+  claim @has_kept_or_replanned(old @proposal)
+
+  @known.file(options, note)
+  @reachable = testable_pairs(@game, @unavailable, @known)
+  next = keep_or_replan(@game, @past, @unavailable, @known, @reachable, @proposal)
+  drop_if_replaced(edit @dropped, @proposal, next)
+  @proposal = next
+}
+
+// Deletes the bug at this position in the list. If there's a proposal, it stays.
+pub fn Queue.delete_bug(edit self, at: Size) {
+  claim is_deleted(old @known, @known, at)
+  claim @past.runs == old @past.runs and identical(@unavailable, old @unavailable)
+  claim if (old @proposal) is none { @has_planned_anew() } else { @proposal == old @proposal }
+
+  @known.delete(at)
+  @reachable = testable_pairs(@game, @unavailable, @known)
+  if @proposal is none {
+    @proposal = plan_next(@game, @past, @unavailable, @known, @reachable)
+  }
 }
 
 pub fn Queue.is_repeating(self) -> Bool { @proposal is some(shown) and shown.is_repeat }
@@ -288,9 +368,11 @@ pub fn Queue.standing(self, pair: Pair) -> Standing {
   claim (result is :cleared) == appears_in(@past.runs, :passed, pair)
   claim (result is :only_failed)
     == (appears_in(@past.runs, :failed, pair) and not appears_in(@past.runs, :passed, pair))
-  claim (result is :untested) == (is_new and is_reachable(@game, @unavailable, pair))
+  claim (result is :untested) == (is_new and is_testable(@game, @unavailable, @known.list, pair))
   claim (result is :blocked)
-    == (is_new and is_reachable(@game, Set(), pair) and not is_reachable(@game, @unavailable, pair))
+    == (is_new
+      and is_reachable(@game, Set(), pair)
+      and not is_testable(@game, @unavailable, @known.list, pair))
   claim (result is :ruled_out) == (is_new and not is_reachable(@game, Set(), pair))
 
   if @past.is_cleared(pair) { return :cleared }
@@ -310,43 +392,55 @@ fn drop_if_replaced(
   }
 }
 
+fn testable_pairs(game: Plan, unavailable: Set<OptionId>, known: KnownBugs) -> PairTable<Bool> {
+  claim shows_testable(result, game, unavailable, known.list)
+
+  detour = known.detour(game, unavailable)
+  search.reachable_pairs(detour.game, detour.unavailable)
+}
+
 fn keep_or_replan(
   game: Plan,
   past: History,
   unavailable: Set<OptionId>,
+  known: KnownBugs,
   reachable: PairTable<Bool>,
   earlier: Proposal?,
 ) -> Proposal? {
-  proved require shows_reachable(reachable, game, unavailable)
+  proved require shows_testable(reachable, game, unavailable, known.list)
 
   if earlier is some(kept)
       and can_run(game, unavailable, kept.setup)
-      and (kept.is_repeat or has_uncleared_pair(past, kept.setup)) {
+      and (kept.is_repeat
+        or (has_uncleared_pair(past, kept.setup) and known.open_in(kept.setup).is_empty())) {
     return kept
   }
 
-  plan_next(game, past, unavailable, reachable)
+  plan_next(game, past, unavailable, known, reachable)
 }
 
 fn plan_next(
   game: Plan,
   past: History,
   unavailable: Set<OptionId>,
+  known: KnownBugs,
   reachable: PairTable<Bool>,
 ) -> Proposal? {
-  proved require shows_reachable(reachable, game, unavailable)
+  proved require shows_testable(reachable, game, unavailable, known.list)
 
-  claim if result is none { is_finished(game, past.runs, unavailable) }
-  claim is_newly_planned(game, past.runs, unavailable, result)
+  claim if result is none { is_finished(game, past.runs, unavailable, known.list) }
+  claim is_newly_planned(game, past.runs, unavailable, known.list, result)
   claim if result is some(next) {
     not next.is_repeat
-      and is_allowed(game, unavailable, next.setup)
+      and is_runnable(game, unavailable, known.list, next.setup)
       and is_useful(past.runs, next.setup)
   }
 
-  setup = try planner.propose(game, past, unavailable, reachable)
+  detour = known.detour(game, unavailable)
+  setup = try planner.propose(detour.game, past, detour.unavailable, reachable)
   if not can_run(game, unavailable, setup) { panic("the planner chose a setup that can't be run") }
   if not has_uncleared_pair(past, setup) { panic("the planner chose a setup with nothing to test") }
+  if not known.open_in(setup).is_empty() { panic("the planner chose a setup with an open bug") }
   Proposal { setup }
 }
 

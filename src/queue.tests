@@ -1,6 +1,8 @@
 import random
 import ./plan_file
-import ./samples { all_pairs, allowed_setups, has_pair, option_named, racer, random_plan }
+import ./samples {
+  all_pairs, allowed_setups, has_pair, option_named, pair_named, racer, random_plan,
+}
 
 fn Queue.setup(self) -> Setup { (@proposal else panic("nothing is proposed")).setup }
 
@@ -57,12 +59,40 @@ test "a retest stays when an untested pair comes back, and the next setup has th
   expect queue.game.labels(queue.setup()) == "A = a, B = b2"
 }
 
+fn Queue.file_on(edit self, names: [Str]) {
+  @file_bug(names.map(name => option_named(@game, name)), "")
+}
+
+test "a bug is planned around, and its pair is offered once it's deleted" {
+  var queue = Queue.new(racer())
+  broken = pair_named(queue.game, "Gamepad", "Windowed")
+  queue.record(:failed)
+  queue.file_on(["Gamepad", "Windowed"])
+  while queue.proposal is not none {
+    expect not has_pair(queue.setup(), broken)
+    queue.record(:passed)
+  }
+
+  queue.delete_bug(0)
+  expect has_pair(queue.setup(), broken)
+}
+
+data ModelBug { number: Int, options: Set<OptionId> }
+
 // What the spec's words say about a queue, kept without any of its code.
 type Model {
   runs: List<(Setup, Outcome)> = [],
   unavailable: Set<OptionId> = Set(),
   // The setups that the tester has asked to repeat.
   asked_for: Set<Setup> = Set(),
+  bugs: List<ModelBug> = [],
+  filed_count: Int = 0,
+}
+
+fn ModelBug.is_in(self, setup: Setup) -> Bool { @options.all(option => setup.has(option)) }
+
+fn Model.without_bugs(self, setups: [Setup]) -> List<Setup> {
+  setups.filter(setup => not @bugs.any(bug => bug.is_in(setup)))
 }
 
 fn Model.is_cleared(self, pair: Pair) -> Bool {
@@ -85,11 +115,16 @@ fn Model.check(self, queue: Queue, earlier: Proposal? = none) {
   pairs = all_pairs(queue.game)
   possible = allowed_setups(queue.game, Set())
   allowed = allowed_setups(queue.game, @unavailable)
+  runnable = @without_bugs(allowed)
   for pair in pairs {
-    expect queue.standing(pair) == @standing(pair, possible, allowed)
+    expect queue.standing(pair) == @standing(pair, possible, runnable)
   }
 
-  open = pairs.filter(pair => not @is_cleared(pair) and allowed.any(setup => has_pair(setup, pair)))
+  expect @bugs
+    == queue.known.list.map(bug => ModelBug { number: bug.number, options: Set.of(bug.options) })
+
+  open =
+    pairs.filter(pair => not @is_cleared(pair) and runnable.any(setup => has_pair(setup, pair)))
   shown = queue.proposal else {
     expect open.is_empty()
     expect not (earlier is some(kept) and kept.is_repeat and allowed.has(kept.setup))
@@ -100,12 +135,13 @@ fn Model.check(self, queue: Queue, earlier: Proposal? = none) {
   if shown.is_repeat {
     expect @asked_for.has(shown.setup)
   } else {
-    expect open.any(pair => has_pair(shown.setup, pair))
+    expect runnable.has(shown.setup) and open.any(pair => has_pair(shown.setup, pair))
   }
 
   if earlier is some(kept)
       and allowed.has(kept.setup)
-      and (kept.is_repeat or open.any(pair => has_pair(kept.setup, pair))) {
+      and (kept.is_repeat
+        or (runnable.has(kept.setup) and open.any(pair => has_pair(kept.setup, pair)))) {
     expect shown == kept
   } else {
     fewest = open.map(pair => @failure_count(pair)).min()
@@ -114,7 +150,7 @@ fn Model.check(self, queue: Queue, earlier: Proposal? = none) {
   }
 }
 
-type Step = record(Outcome) | toggle(u8) | repeat(u8) | cancel_repeat | undo
+type Step = record(Outcome) | toggle(u8) | repeat(u8) | cancel_repeat | undo | file_bug | delete_bug
 
 test "any session on any plan keeps the rules" (seed: u32, steps: List<Step>) {
   var rng = random.new(Int(seed))
@@ -148,6 +184,23 @@ test "any session on any plan keeps the rules" (seed: u32, steps: List<Step>) {
         was_unavailable = model.unavailable.swap_remove(option)
         if not was_unavailable { _ = model.unavailable.add(option) }
         queue.set_available(option, was_unavailable)
+      }
+      :file_bug => if not model.runs.is_empty() {
+        var options = copy model.runs[rng.below(model.runs.size)].0
+        rng.shuffle(edit options)
+        options.truncate([0, 1, 1, 2, 2, 2, 3][rng.below(7)])
+        is_refused = options.size is 0 | 3 or model.bugs.any(bug => bug.options == Set.of(options))
+        expect (queue.known.refusal(options) is not none) == is_refused
+        if not is_refused {
+          model.filed_count += 1
+          model.bugs.push(ModelBug { number: model.filed_count, options: Set.of(options) })
+          queue.file_bug(options, "")
+        }
+      }
+      :delete_bug => if not model.bugs.is_empty() {
+        at = rng.below(model.bugs.size)
+        _ = model.bugs.remove(at)
+        queue.delete_bug(at)
       }
     }
 
