@@ -114,6 +114,8 @@ pub fn KnownBugs.delete(edit self, at: Size) {
   _ = @list.remove(at)
 }
 
+pub fn KnownBugs.open_count(self) -> Size { @list.count(bug => bug.is_open()) }
+
 // The numbers of the open bugs that the setup has.
 pub fn KnownBugs.open_in(self, setup: [OptionId]) -> List<Size> {
   claim result.is_empty() == not has_open_bug(setup, @list)

@@ -23,9 +23,10 @@ pub type Arrow =
 // What's known about a pair. The last three have never been in a run.
 pub type Standing =
   | cleared
+  | held  // it's uncleared, and every setup that has it has an open bug
   | only_failed
   | untested
-  | blocked    // every setup that has it needs something that's unavailable
+  | blocked    // every setup that has it needs something that's unavailable, or has an open bug
   | ruled_out  // every setup that has it has a forbidden pairing
 
 pub type Queue {
@@ -36,9 +37,10 @@ pub type Queue {
   pub readonly proposal: Proposal?,
   // What has been dropped since the tester last keyed a result.
   pub readonly dropped: List<Dropped>,
-  // The pairs that some setup has, and those that one has with no open bug and no
-  // unavailable option.
+  // The pairs that some setup has, those that one has with no open bug, and those that one has with
+  // no unavailable option either.
   possible: PairTable<Bool>,
+  bug_free: PairTable<Bool>,
   reachable: PairTable<Bool>,
 }
   // **Rules 1 and 2.** A proposal has no forbidden pairing and nothing that's unavailable.
@@ -56,6 +58,7 @@ pub type Queue {
   claim if @proposal is none { is_finished(@game, @past.runs, @unavailable, @known.list) }
 
   claim shows_reachable(@possible, @game, Set())
+    and shows_testable(@bug_free, @game, Set(), @known.list)
     and shows_testable(@reachable, @game, @unavailable, @known.list)
 
   // The rules would mean little if a method could drop a pairing from the plan.
@@ -180,6 +183,16 @@ spec fn Queue.has_kept_or_replanned(self, earlier: Proposal?) -> Bool {
   }
 }
 
+// **Rule 10.** The same pairs are cleared, and the same pairs are left out of the total.
+spec fn Queue.has_coverage_of(self, other: Queue) -> Bool {
+  @game.options.size == other.game.options.size and every pair: Pair {
+    if pair.first < @game.options.size and pair.second < @game.options.size {
+      (@standing(pair) is :cleared) == (other.standing(pair) is :cleared)
+        and (@standing(pair) is :ruled_out) == (other.standing(pair) is :ruled_out)
+    }
+  }
+}
+
 pub fn Queue.new(take game: Plan) -> Queue {
   claim result.past.runs.is_empty() and result.unavailable.is_empty()
   claim identical(result.game, old game) and not result.is_repeating()
@@ -211,10 +224,10 @@ pub fn Queue.resume(
 
   past = History.of(runs)
   possible = search.reachable_pairs(game, Set())
-  reachable = testable_pairs(game, unavailable, known)
+  (bug_free, reachable) = pairs_around_bugs(game, unavailable, known, possible)
   proposal = keep_or_replan(game, past, unavailable, known, reachable, earlier)
   drop_if_replaced(edit dropped, earlier, proposal, earlier_retired)
-  Queue { game, past, unavailable, known, proposal, dropped, possible, reachable }
+  Queue { game, past, unavailable, known, proposal, dropped, possible, bug_free, reachable }
 }
 
 // Records how the proposed setup did, and plans the next.
@@ -321,10 +334,10 @@ pub fn Queue.file_bug(edit self, options: [OptionId], note: Str) {
 
   claim is_filed(old @known, @known, options, note)
   claim @past.runs == old @past.runs and identical(@unavailable, old @unavailable)
-  claim @has_kept_or_replanned(old @proposal)
+  claim @has_kept_or_replanned(old @proposal) and @has_coverage_of(old self)
 
   @known.file(options, note)
-  @reachable = testable_pairs(@game, @unavailable, @known)
+  (@bug_free, @reachable) = pairs_around_bugs(@game, @unavailable, @known, @possible)
   next = keep_or_replan(@game, @past, @unavailable, @known, @reachable, @proposal)
   drop_if_replaced(edit @dropped, @proposal, next)
   @proposal = next
@@ -335,9 +348,10 @@ pub fn Queue.delete_bug(edit self, at: Size) {
   claim is_deleted(old @known, @known, at)
   claim @past.runs == old @past.runs and identical(@unavailable, old @unavailable)
   claim if (old @proposal) is none { @has_planned_anew() } else { @proposal == old @proposal }
+  claim @has_coverage_of(old self)
 
   @known.delete(at)
-  @reachable = testable_pairs(@game, @unavailable, @known)
+  (@bug_free, @reachable) = pairs_around_bugs(@game, @unavailable, @known, @possible)
   if @proposal is none {
     @proposal = plan_next(@game, @past, @unavailable, @known, @reachable)
   }
@@ -365,17 +379,22 @@ pub fn Queue.standing(self, pair: Pair) -> Standing {
 
   spec is_new =
     not appears_in(@past.runs, :passed, pair) and not appears_in(@past.runs, :failed, pair)
+  spec is_held =
+    is_reachable(@game, Set(), pair) and not is_testable(@game, Set(), @known.list, pair)
+  spec can_be_tested = is_testable(@game, @unavailable, @known.list, pair)
   claim (result is :cleared) == appears_in(@past.runs, :passed, pair)
+  claim (result is :held) == (is_held and not appears_in(@past.runs, :passed, pair))
   claim (result is :only_failed)
-    == (appears_in(@past.runs, :failed, pair) and not appears_in(@past.runs, :passed, pair))
-  claim (result is :untested) == (is_new and is_testable(@game, @unavailable, @known.list, pair))
+    == (appears_in(@past.runs, :failed, pair)
+      and not appears_in(@past.runs, :passed, pair)
+      and not is_held)
+  claim (result is :untested) == (is_new and can_be_tested)
   claim (result is :blocked)
-    == (is_new
-      and is_reachable(@game, Set(), pair)
-      and not is_testable(@game, @unavailable, @known.list, pair))
+    == (is_new and is_reachable(@game, Set(), pair) and not is_held and not can_be_tested)
   claim (result is :ruled_out) == (is_new and not is_reachable(@game, Set(), pair))
 
   if @past.is_cleared(pair) { return :cleared }
+  if @possible.get(pair) and not @bug_free.get(pair) { return :held }
   if @past.failure_count(pair) > 0 { return :only_failed }
   if @reachable.get(pair) { return :untested }
   if @possible.get(pair) { :blocked } else { :ruled_out }
@@ -390,6 +409,29 @@ fn drop_if_replaced(
   if earlier is some(left) and next?.setup != left.setup {
     dropped.push_unique(Dropped { options: left.setup, retired })
   }
+}
+
+// Returns the pairs that can be tested with all of the equipment, and with what's available.
+fn pairs_around_bugs(
+  game: Plan,
+  unavailable: Set<OptionId>,
+  known: KnownBugs,
+  possible: PairTable<Bool>,
+) -> (PairTable<Bool>, PairTable<Bool>) {
+  proved require shows_reachable(possible, game, Set())
+
+  claim shows_testable(result.0, game, Set(), known.list)
+  claim shows_testable(result.1, game, unavailable, known.list)
+
+  // Each search takes a while on a large plan, so one is skipped if its answer is known.
+  bug_free = if known.open_count() == 0 {
+    copy possible
+  } else {
+    testable_pairs(game, Set(), known)
+  }
+
+  if unavailable.is_empty() { return (bug_free, bug_free) }
+  (bug_free, testable_pairs(game, unavailable, known))
 }
 
 fn testable_pairs(game: Plan, unavailable: Set<OptionId>, known: KnownBugs) -> PairTable<Bool> {

@@ -105,6 +105,8 @@ fn Model.failure_count(self, pair: Pair) -> Int {
 
 fn Model.standing(self, pair: Pair, possible: [Setup], allowed: [Setup]) -> Standing {
   if @is_cleared(pair) { return :cleared }
+  with_pair = possible.filter(setup => has_pair(setup, pair))
+  if not with_pair.is_empty() and @without_bugs(with_pair).is_empty() { return :held }
   if @runs.any(((setup, _)) => has_pair(setup, pair)) { return :only_failed }
   if not possible.any(setup => has_pair(setup, pair)) { return :ruled_out }
   if allowed.any(setup => has_pair(setup, pair)) { :untested } else { :blocked }

@@ -10,6 +10,7 @@ pub type Report { counts: Map<Standing, Int>, pub readonly lines: List<Line> }
 
 table title(standing: Standing) -> Str {
   :cleared     => "Cleared"
+  :held        => "Held by known bugs"
   :only_failed => "Seen only in failures"
   :untested    => "Untested"
   :blocked     => "Untested, and blocked by unavailable equipment"
@@ -58,8 +59,10 @@ pub fn Report.of(work: Queue) -> Report {
   var pairs = pairs_by_standing(work)
   pairs[:only_failed].sort_by_int(pair => -work.past.failure_count(pair))
 
-  // The first two are what the reader came for, so they're worth a heading even when empty.
   var lines = List<Line>()
+  if not pairs[:held].is_empty() { add_section(edit lines, work, :held, pairs[:held]) }
+
+  // These two are what the reader came for, so they're worth a heading even when empty.
   add_section(edit lines, work, :only_failed, pairs[:only_failed])
   add_section(edit lines, work, :untested, pairs[:untested])
   if not pairs[:blocked].is_empty() { add_section(edit lines, work, :blocked, pairs[:blocked]) }
@@ -191,8 +194,9 @@ pub fn Report.text(self, work: Queue) -> Text {
   text
 }
 
+// The pair is uncleared, so each run that had it failed.
 fn failures_of(work: Queue, pair: Pair) -> Text {
-  if work.standing(pair) is not :only_failed { return "" }
+  if work.past.failure_count(pair) == 0 { return "" }
   var numbers = List<Text>()
   for index, run in work.past.runs {
     if run.options.has(pair.first) and run.options.has(pair.second) { numbers.push("{index + 1}") }

@@ -66,3 +66,30 @@ test "a plan that allows no setup isn't called covered" {
   expect Report.of(Queue.new(plan_file.parse("A: a\nB: b\nnever: a, b"))).coverage()
     == "No pairs to test"
 }
+
+test "held pairs have a list of their own, with their failed runs, and stay in the total" {
+  var work = Queue.new(plan_file.parse(small_plan))
+  run_only(edit work, "Stick", "TV", :failed)
+  work.file_bug([option_named(work.game, "Stick")], "")
+  work.set_available(option_named(work.game, "Handheld"), false)
+  expect Report.of(work).text(work) == """
+    0 of 3 pairs cleared (0%) in 1 run
+    Unavailable: Screen = Handheld
+
+    Held by known bugs: 2
+      Pad = Stick, Screen = TV  (run 1)
+      Pad = Stick, Screen = Handheld
+
+    Seen only in failures: 0
+
+    Untested: 1
+      Pad = Wheel, Screen = TV
+
+    Ruled out by the forbidden pairings, and not counted: 1
+      Pad = Wheel, Screen = Handheld
+
+    Failed runs: 1
+      1. Pad = Stick, Screen = TV
+
+    """
+}

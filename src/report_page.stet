@@ -17,6 +17,7 @@ fn style_of(line: Line) -> Style {
   match line {
     :heading(:only_failed) | :failed_runs_heading => Style { bold: true, color: :red }
     :heading(:blocked) => Style { bold: true, color: :yellow }
+    :heading(:held) => Style { bold: true, color: :magenta }
     :heading(_) => Style { bold: true }
     :blank | :pair(_) | :run(_) => Style {}
   }

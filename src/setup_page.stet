@@ -15,6 +15,10 @@ pub fn show(edit state: App) {
   } else {
     ui.panel("Nothing to test", height: :fill, padding: (1, 0), () => {
       ui.text(why_finished(state.summary))
+      open_bugs = state.work.known.open_count()
+      if open_bugs > 0 {
+        ui.text(what_bugs_hold(open_bugs, state.summary.count(:held)))
+      }
     })
   }
 
@@ -126,14 +130,21 @@ fn why_finished(summary: Report) -> Text {
   left = summary.total() - summary.count(:cleared)
   if summary.total() == 0 { return "The forbidden pairings rule out every setup." }
   if left == 0 { return "Every pair has been cleared." }
-  "No setup that you can run now has an uncleared pair. The report lists the {left} left, and page 3 brings equipment back."
+  advice = if left == summary.count(:held) { "" } else { ", and page 3 brings equipment back" }
+  "No setup that you can run now has an uncleared pair. The report lists the {left} left{advice}."
+}
+
+fn what_bugs_hold(open_bugs: Size, held: Size) -> Text {
+  subject = if open_bugs == 1 { "A known bug holds" } else { "Known bugs hold" }
+  "{subject} {held.with_noun("pair", "pairs")}."
 }
 
 fn purpose(state: App, shown: Proposal) -> Text {
   var untested = 0, retested = List<Pair>()
   plan.each_pair_in(shown.setup, pair => match state.work.standing(pair) {
     :untested => untested += 1
-    :only_failed => retested.push(pair)
+    // Only a repeat can have a held pair, and the run that it repeats had that pair too.
+    :only_failed | :held => retested.push(pair)
     else => {}
   })
 

@@ -49,6 +49,7 @@ fn status(state: App) {
     tally(summary.count(:untested), "untested", :usual)
     tally(summary.count(:only_failed), "only in failures", :red)
     tally(summary.count(:blocked), "blocked", :yellow)
+    if state.work.known.open_count() > 0 { tally(summary.count(:held), "held", :magenta) }
   })
 
   if not state.work.unavailable.is_empty() {

@@ -85,6 +85,17 @@ test "a retest that stays isn't said to be all that's left" {
   expect screen.has("1 untested   1 only in failures   0 blocked")
 }
 
+test "a finished queue says what the bugs hold, and only mentions equipment if that would help" {
+  var work = Queue.new(plan_file.parse("A: a\nB: b1, b2, b3"))
+  for option in [1, 2] { work.file_bug([option], "") }
+  is_blocked = each(false, true)
+  if is_blocked { work.set_available(3, false) } else { work.record(:passed) }
+  var state = App.new(work), session = ui.Session.new((140, 24))
+  screen = render(edit session, edit state)
+  expect rows_of(screen).has("Known bugs hold 2 pairs.") and screen.contains("blocked   2 held")
+  expect screen.contains("page 3 brings equipment back") == is_blocked
+}
+
 test "2 shows the report, which scrolls, and 1 goes back" {
   expect screen_after("f2").contains("Seen only in failures: 10")
   expect screen_after("f2{end}").contains("Failed runs: 1")
