@@ -1,5 +1,6 @@
 // The state of the interface, and what the tester can do to it. This module knows nothing about
 // the screen.
+import ./bugs
 import ./history { Outcome, Run }
 import ./plan { OptionId, is_allowed }
 import ./queue { Queue }
@@ -79,6 +80,8 @@ pub fn App.record(edit self, outcome: Outcome, now: MonotonicTime) {
   if outcome is :passed {
     newly_cleared = @summary.count(:cleared) - cleared_before
     @notice.add(" It cleared {newly_cleared.with_noun("pair", "pairs")}.")
+    fixed = @work.known.fixed_by(@work.past.runs.size - 1)
+    if not fixed.is_empty() { @notice.add(" It fixed {bugs.by_number(fixed)}.") }
   }
 }
 
@@ -135,9 +138,11 @@ pub fn App.undo(edit self) {
 
   number = @work.past.runs.size
   undone = copy @work.past.runs[number - 1].options
+  reopened = @work.known.fixed_by(number - 1)
   @work.undo()
   @summary = Report.of(@work)
   @after_change("Run {number} is taken back.")
+  if not reopened.is_empty() { @notice.add(" That reopens {bugs.by_number(reopened)}.") }
   if @work.proposal?.setup != undone { @notice.add(" Its setup can't be run now.") }
 }
 

@@ -114,6 +114,60 @@ pub fn KnownBugs.delete(edit self, at: Size) {
   _ = @list.remove(at)
 }
 
+// Only the bugs' `fixed_in` differ.
+spec fn has_same_bugs(before: KnownBugs, after: KnownBugs) -> Bool {
+  after.last_number == before.last_number
+    and after.list.size == before.list.size
+    and every at, bug in before.list {
+      after.list[at] == Bug { ..bug, fixed_in: after.list[at].fixed_in }
+    }
+}
+
+// The run has fixed each open bug that its setup has, and no other.
+pub spec fn are_fixed(before: KnownBugs, after: KnownBugs, setup: [OptionId], run: Size) -> Bool {
+  has_same_bugs(before, after) and every at, bug in before.list {
+    if bug.fixed_in is none and has_bug(setup, bug) {
+      after.list[at].fixed_in == run
+    } else {
+      after.list[at].fixed_in == bug.fixed_in
+    }
+  }
+}
+
+pub fn KnownBugs.fix(edit self, setup: [OptionId], run: Size) {
+  claim are_fixed(old self, self, setup, run)
+
+  for edit bug in @list {
+    if bug.is_open() and bug.is_in(setup) { bug.fixed_in = run }
+  }
+}
+
+// Each bug that the run fixed is open again, and no other has changed.
+pub spec fn are_reopened(before: KnownBugs, after: KnownBugs, run: Size) -> Bool {
+  has_same_bugs(before, after) and every at, bug in before.list {
+    if bug.fixed_in == run {
+      after.list[at].fixed_in is none
+    } else {
+      after.list[at].fixed_in == bug.fixed_in
+    }
+  }
+}
+
+pub fn KnownBugs.reopen(edit self, run: Size) {
+  claim are_reopened(old self, self, run)
+
+  for edit bug in @list {
+    if bug.fixed_in == run { bug.fixed_in = none }
+  }
+}
+
+// The numbers of the bugs that the run fixed.
+pub fn KnownBugs.fixed_by(self, run: Size) -> List<Size> {
+  claim result.is_empty() == every bug in @list { bug.fixed_in != run }
+
+  @list.filter(bug => bug.fixed_in == run).map(bug => bug.number)
+}
+
 pub fn KnownBugs.open_count(self) -> Size { @list.count(bug => bug.is_open()) }
 
 // The numbers of the open bugs that the setup has.
@@ -121,6 +175,15 @@ pub fn KnownBugs.open_in(self, setup: [OptionId]) -> List<Size> {
   claim result.is_empty() == not has_open_bug(setup, @list)
 
   @list.filter(bug => bug.is_open() and bug.is_in(setup)).map(bug => bug.number)
+}
+
+// "bug 1", or "bugs 1, 2 and 5".
+pub fn by_number(numbers: [Size]) -> Text {
+  require not numbers.is_empty()
+
+  last = numbers[numbers.size - 1]
+  others = numbers[..numbers.size - 1].map(number => "{number}")
+  if others.is_empty() { "bug {last}" } else { "bugs {others.join(", ")} and {last}" }
 }
 
 // What to give the search and the planner, which know nothing of bugs. An open bug on two options

@@ -2,7 +2,10 @@
 //
 // The planner is proved to keep the rules. Its answers are checked here too, so that rules 1, 2, 4
 // and 9 don't depend on that proof.
-import ./bugs { Bug, KnownBugs, has_open_bug, is_deleted, is_filed, is_runnable, is_testable }
+import ./bugs {
+  Bug, KnownBugs, are_fixed, are_reopened, has_open_bug, is_deleted, is_filed, is_runnable,
+  is_testable,
+}
 import ./history { History, Outcome, Run, appears_in, failures_in }
 import ./pair_table { PairTable, is_marked }
 import ./plan { OptionId, OptionName, Pair, Plan, Setup, is_allowed, is_among, is_reachable }
@@ -238,10 +241,21 @@ pub fn Queue.record(edit self, outcome: Outcome) {
     and @past.runs
       == old @past.runs + [Run { options: shown.setup, outcome, is_repeat: shown.is_repeat }]
   claim identical(@unavailable, old @unavailable)
-  claim @known == old @known
   claim not @is_repeating() and @has_planned_anew()
 
+  // Only passing a repeat fixes a bug.
+  claim if (old @proposal) is some(shown) and shown.is_repeat and outcome is :passed {
+    are_fixed(old @known, @known, shown.setup, (old @past.runs).size)
+  } else {
+    @known == old @known
+  }
+
   shown = @proposal else panic("there's a proposal")
+  if outcome is :passed and not @known.open_in(shown.setup).is_empty() {
+    @known.fix(shown.setup, @past.runs.size)
+    (@bug_free, @reachable) = pairs_around_bugs(@game, @unavailable, @known, @possible)
+  }
+
   @past.add(Run { options: shown.setup, outcome, is_repeat: shown.is_repeat })
   @dropped.clear()
   @proposal = plan_next(@game, @past, @unavailable, @known, @reachable)
@@ -310,7 +324,7 @@ pub fn Queue.undo(edit self) {
 
   claim @past.runs == (old @past.runs)[..(old @past.runs).size - 1]
   claim identical(@unavailable, old @unavailable)
-  claim @known == old @known
+  claim are_reopened(old @known, @known, @past.runs.size)
   claim if @is_repeating() { (old @past.runs).last() is some(undone) and undone.is_repeat }
   claim (old @past.runs).last() is some(undone)
     and @has_kept_or_replanned(Proposal { setup: undone.options, is_repeat: undone.is_repeat })
@@ -321,6 +335,11 @@ pub fn Queue.undo(edit self) {
     options: @past.runs[last].options,
     retired: @past.runs[last].retired,
   })
+
+  if not @known.fixed_by(last).is_empty() {
+    @known.reopen(last)
+    (@bug_free, @reachable) = pairs_around_bugs(@game, @unavailable, @known, @possible)
+  }
 
   @past = History.of(@past.runs[..last])
   next = keep_or_replan(@game, @past, @unavailable, @known, @reachable, earlier)

@@ -77,7 +77,21 @@ test "a bug is planned around, and its pair is offered once it's deleted" {
   expect has_pair(queue.setup(), broken)
 }
 
-data ModelBug { number: Int, options: Set<OptionId> }
+test "an undo reopens a bug that has been filed again, and the next pass fixes both" {
+  var queue = Queue.new(racer())
+  queue.record(:failed)
+  queue.file_on(["Gamepad"])
+  expect queue.repeat(0)
+  queue.record(:passed)
+  queue.file_on(["Gamepad"])
+  queue.undo()
+  expect queue.is_repeating() and queue.known.open_in(queue.setup()) == [1, 2]
+
+  queue.record(:passed)
+  expect queue.known.fixed_by(1) == [1, 2]
+}
+
+data ModelBug { number: Int, options: Set<OptionId>, fixed_in: Int? = none }
 
 // What the spec's words say about a queue, kept without any of its code.
 type Model {
@@ -89,10 +103,12 @@ type Model {
   filed_count: Int = 0,
 }
 
-fn ModelBug.is_in(self, setup: Setup) -> Bool { @options.all(option => setup.has(option)) }
+fn ModelBug.is_open_in(self, setup: Setup) -> Bool {
+  @fixed_in is none and @options.all(option => setup.has(option))
+}
 
 fn Model.without_bugs(self, setups: [Setup]) -> List<Setup> {
-  setups.filter(setup => not @bugs.any(bug => bug.is_in(setup)))
+  setups.filter(setup => not @bugs.any(bug => bug.is_open_in(setup)))
 }
 
 fn Model.is_cleared(self, pair: Pair) -> Bool {
@@ -122,8 +138,11 @@ fn Model.check(self, queue: Queue, earlier: Proposal? = none) {
     expect queue.standing(pair) == @standing(pair, possible, runnable)
   }
 
-  expect @bugs
-    == queue.known.list.map(bug => ModelBug { number: bug.number, options: Set.of(bug.options) })
+  expect @bugs == queue.known.list.map(bug => ModelBug {
+    number: bug.number,
+    options: Set.of(bug.options),
+    fixed_in: bug.fixed_in,
+  })
 
   open =
     pairs.filter(pair => not @is_cleared(pair) and runnable.any(setup => has_pair(setup, pair)))
@@ -162,6 +181,12 @@ test "any session on any plan keeps the rules" (seed: u32, steps: List<Step>) {
     var earlier = copy queue.proposal
     match step {
       :record(outcome) => if earlier.take() is some(shown) {
+        for edit bug in model.bugs {
+          if shown.is_repeat and outcome is :passed and bug.is_open_in(shown.setup) {
+            bug.fixed_in = model.runs.size
+          }
+        }
+
         model.runs.push((shown.setup, outcome))
         queue.record(outcome)
       }
@@ -179,6 +204,10 @@ test "any session on any plan keeps the rules" (seed: u32, steps: List<Step>) {
       }
       :undo => if model.runs.pop() is some((setup, _)) {
         earlier = Proposal { setup, is_repeat: queue.past.runs[model.runs.size].is_repeat }
+        for edit bug in model.bugs {
+          if bug.fixed_in == model.runs.size { bug.fixed_in = none }
+        }
+
         queue.undo()
       }
       :toggle(choice) => {
@@ -191,7 +220,8 @@ test "any session on any plan keeps the rules" (seed: u32, steps: List<Step>) {
         var options = copy model.runs[rng.below(model.runs.size)].0
         rng.shuffle(edit options)
         options.truncate([0, 1, 1, 2, 2, 2, 3][rng.below(7)])
-        is_refused = options.size is 0 | 3 or model.bugs.any(bug => bug.options == Set.of(options))
+        is_refused = options.size is 0 | 3
+          or model.bugs.any(bug => bug.fixed_in is none and bug.options == Set.of(options))
         expect (queue.known.refusal(options) is not none) == is_refused
         if not is_refused {
           model.filed_count += 1

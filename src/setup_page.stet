@@ -3,6 +3,7 @@ import unicode
 import extra/term_ui as ui
 import extra/tui { Run, Style }
 import ./app { App }
+import ./bugs
 import ./plan { OptionId, Pair }
 import ./queue { Proposal, Queue }
 import ./report { Report }
@@ -49,13 +50,13 @@ fn show_proposal(edit state: App, shown: Proposal) {
 // they can wrap, and `ui.visible_items` counts one that's only partly in view.
 fn setup_panel(state: App, shown: Proposal) {
   title = "Run {state.work.past.runs.size + 1}{if shown.is_repeat { ", a repeat" } else { "" }}"
-  heading = Run { text: purpose(state, shown) }
+  heading = [Run { text: purpose(state, shown) }, bug_warning(state.work, shown.setup)]
   rows = option_rows(state.work, shown.setup)
   ui.with_size((width, height) => {
     if whole_panel_height(heading, rows, width) <= height {
       // Not a list, which can keep its scroll bar after a resize and so push a row out of view.
       return ui.panel(title, height: :fill, gap: 1, padding: (1, 0), () => {
-        ui.styled_text([heading])
+        ui.styled_text(heading)
         ui.control("setup", _ => for row in rows { ui.styled_text(row) })
       })
     }
@@ -64,7 +65,7 @@ fn setup_panel(state: App, shown: Proposal) {
     reminder = Run { text: scroll_reminder(state.work, shown.setup), style: Style { bold: true } }
     room = max(height - tui.wrap([reminder], width).size, 0)
     ui.panel(title, height: :fixed(room), padding: (1, 0), () => {
-      ui.styled_text([heading])
+      ui.styled_text(heading)
 
       // The name changes with the setup, so that a long list starts at its top.
       ui.scroll_list("setup {shown.setup}", rows.size, at => ui.styled_text(rows[at]))
@@ -75,9 +76,9 @@ fn setup_panel(state: App, shown: Proposal) {
 }
 
 // This includes the border, and the blank line below the heading.
-fn whole_panel_height(heading: Run, rows: [List<Run>], width: Size) -> Int {
+fn whole_panel_height(heading: [Run], rows: [List<Run>], width: Size) -> Int {
   inside = max(width - 4, 1)  // Each side has a border and a column of padding.
-  3 + tui.wrap([heading], inside).size + rows.sum(row => tui.wrap(row, inside).size)
+  3 + tui.wrap(heading, inside).size + rows.sum(row => tui.wrap(row, inside).size)
 }
 
 fn scroll_reminder(work: Queue, setup: [OptionId]) -> Text {
@@ -168,6 +169,17 @@ fn purpose(state: App, shown: Proposal) -> Text {
   }
 
   sentences.join(" ")
+}
+
+// A line of its own below the purpose, or nothing if the setup has no open bug.
+fn bug_warning(work: Queue, setup: [OptionId]) -> Run {
+  numbers = work.known.open_in(setup)
+  if numbers.is_empty() { return Run { text: "" } }
+  pronoun = if numbers.size == 1 { "it" } else { "them" }
+  Run {
+    text: "\nHas {bugs.by_number(numbers)}. A pass marks {pronoun} fixed.",
+    style: Style { color: :red },
+  }
 }
 
 fn option_rows(work: Queue, setup: [OptionId]) -> List<List<Run>> {

@@ -168,6 +168,25 @@ test "the runs page repeats any run" {
   expect screen_after("4r").contains("There are no runs yet.")
 }
 
+test "a repeat names its open bugs, and it says when they're fixed or reopened" {
+  var work = Queue.new(plan_file.parse("A: a\nB: b"))
+  work.record(:failed)
+  work.file_bug([0], "")
+  work.file_bug([1], "")
+  work.file_bug([0, 1], "")
+  var state = App.new(work), session = ui.Session.new((80, 24))
+  expect panel_rows(rows_of(type_slowly(edit session, edit state, each("r", "4r"))))[..2] == [
+    "Only retests are left. Retests A = a, B = b, after 1 failure.",
+    "Has bugs 1, 2 and 3. A pass marks them fixed.",
+  ]
+
+  expect rows_of(type_slowly(edit session, edit state, "p"))
+    .has("Run 2 passed. It cleared 1 pair. It fixed bugs 1, 2 and 3.")
+  expect not type_slowly(edit session, edit state, "r").contains("Has bug")
+  expect rows_of(type_slowly(edit session, edit state, "zy"))
+    .has("Run 2 is taken back. That reopens bugs 1, 2 and 3.")
+}
+
 test "a repeat that needs unavailable equipment is refused, with the reason" {
   expect screen_after("pru2r").contains("Run 1 can't be repeated while Controller = ")
 }
