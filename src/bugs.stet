@@ -39,6 +39,11 @@ pub spec fn is_testable(game: Plan, unavailable: Set<OptionId>, bugs: [Bug], pai
 
 pub fn Bug.is_open(self) -> Bool { @fixed_in is none }
 
+// Everything that the bug is on, whether or not it's still in the plan.
+pub fn Bug.names(self, game: Plan) -> List<OptionName> {
+  @options.map(option => game.name_of(option)) + @retired
+}
+
 pub fn Bug.is_in(self, setup: [OptionId]) -> Bool {
   claim result == has_bug(setup, self)
 
@@ -60,6 +65,15 @@ pub fn KnownBugs.new() -> KnownBugs {
   claim result.list.is_empty() and result.last_number == 0
 
   KnownBugs {}
+}
+
+pub fn KnownBugs.of(take list: List<Bug>, last_number: Size) -> KnownBugs {
+  require every bug in list { 1 <= bug.number <= last_number }
+  require every at in 1..list.size { list[at - 1].number < list[at].number }
+
+  claim result.list == old list and result.last_number == last_number
+
+  KnownBugs { list, last_number }
 }
 
 pub fn KnownBugs.refusal(self, options: [OptionId]) -> Refusal? {

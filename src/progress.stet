@@ -1,7 +1,7 @@
 // The tester's progress as it's saved. Options are saved by name, so the plan can be edited between
 // sessions, and a name that has left the plan is kept in case it comes back.
 import json { Json }
-import ./bugs { KnownBugs }
+import ./bugs { Bug, KnownBugs }
 import ./history { Outcome, Run }
 import ./plan { OptionId, OptionName, Plan }
 import ./queue { Dropped, Proposal, Queue }
@@ -12,12 +12,22 @@ type NamedSetup = Map<Text, Text>
 data SavedRun { setup: NamedSetup, outcome: Outcome, is_repeat: Bool }
 data SavedProposal { setup: NamedSetup, is_repeat: Bool }
 
+data SavedBug { number: Size, options: List<OptionName>, note: Text, fixed_in: Size? }
+  where 1 <= options.size <= 2, "a bug has one option or two"
+
 data Saved {
   runs: List<SavedRun>,
   unavailable: List<OptionName>,
   proposal: SavedProposal?,
   dropped: List<NamedSetup> = [],
+  bugs: List<SavedBug> = [],
+  last_bug_number: Size = 0,
 }
+  where every bug in bugs { 1 <= bug.number <= last_bug_number }, "a bug's number is out of range",
+    every at in 1..bugs.size { bugs[at - 1].number < bugs[at].number }, "the bugs are out of order",
+    every bug in bugs {
+      if bug.fixed_in is some(run) { run < runs.size }
+    }, "a bug was fixed in a run that isn't there"
 
 Saved is Json { is_saved = true }
 
@@ -39,6 +49,13 @@ pub fn encode(work: Queue, retired_marks: [OptionName]) -> Text {
       is_repeat: shown.is_repeat,
     }),
     dropped: work.dropped.map(setup => named_setup(names_of(game, setup.options) + setup.retired)),
+    bugs: work.known.list.map(bug => SavedBug {
+      number: bug.number,
+      options: bug.names(game),
+      note: bug.note,
+      fixed_in: bug.fixed_in,
+    }),
+    last_bug_number: work.known.last_number,
   }
 
   "{json.pretty(json.encode(saved))}\n"
@@ -76,6 +93,13 @@ spec fn is_restored(game: Plan, saved: SavedRun, run: Run) -> Bool {
     and follows_names(game, names_in(saved.setup), run.options, run.retired)
 }
 
+spec fn is_same_bug(game: Plan, saved: SavedBug, bug: Bug) -> Bool {
+  bug.number == saved.number
+    and bug.note == saved.note
+    and bug.fixed_in == saved.fixed_in
+    and follows_names(game, saved.options, bug.options, bug.retired)
+}
+
 spec fn has_dropped(work: Queue, saved: NamedSetup) -> Bool {
   any setup in work.dropped {
     follows_names(work.game, names_in(saved), setup.options, setup.retired)
@@ -99,6 +123,11 @@ fn restore(take game: Plan, saved: Saved) -> Resumed {
     result.retired_marks,
   )
 
+  // **Rule 11.** Nor is any bug, and no number is free to be used again.
+  claim result.work.known.list.size == saved.bugs.size
+  claim every at, bug in result.work.known.list { is_same_bug(old game, saved.bugs[at], bug) }
+  claim result.work.known.last_number == saved.last_bug_number
+
   // **Rule 7.** What was dropped still is, and so is the setup that was left, unless it stays.
   claim every named in saved.dropped { has_dropped(result.work, named) }
   claim if saved.proposal is some(left) {
@@ -110,21 +139,14 @@ fn restore(take game: Plan, saved: Saved) -> Resumed {
   prove every at, run in runs { is_restored(game, saved.runs[at], run) }
   (unavailable, retired_marks) = look_up(game, ids, saved.unavailable)
   dropped = saved.dropped.map(setup => restore_dropped(game, ids, setup))
+  known = KnownBugs.of(saved.bugs.map(bug => restore_bug(game, ids, bug)), saved.last_bug_number)
   var earlier: Proposal? = none, earlier_retired = List<OptionName>()
   if saved.proposal is some(shown) {
     (setup, gone) = look_up(game, ids, names_in(shown.setup))
     (earlier, earlier_retired) = (Proposal { setup, is_repeat: shown.is_repeat }, gone)
   }
 
-  work = Queue.resume(
-    game,
-    runs,
-    Set.of(unavailable),
-    KnownBugs.new(),
-    dropped,
-    earlier,
-    earlier_retired,
-  )
+  work = Queue.resume(game, runs, Set.of(unavailable), known, dropped, earlier, earlier_retired)
 
   // The screen may cut this short, so what affects the next run comes first.
   var notes = List<Text>()
@@ -132,7 +154,9 @@ fn restore(take game: Plan, saved: Saved) -> Resumed {
     notes.push("The setup that you left can't be used now.")
   }
 
-  retired = Set.of(retired_marks + runs.flat_map(run => run.retired))
+  retired = Set.of(
+    retired_marks + work.known.list.flat_map(bug => bug.retired) + runs.flat_map(run => run.retired)
+  )
   if not retired.is_empty() {
     notes.push("No longer in the plan: {retired.map(name => name.label()).join(", ")}.")
   }
@@ -156,6 +180,15 @@ fn restore_dropped(game: Plan, ids: Map<OptionName, OptionId>, saved: NamedSetup
 
   (options, retired) = look_up(game, ids, names_in(saved))
   Dropped { options, retired }
+}
+
+fn restore_bug(game: Plan, ids: Map<OptionName, OptionId>, saved: SavedBug) -> Bug {
+  proved require is_index_of(ids, game)
+
+  claim is_same_bug(game, saved, result)
+
+  (options, retired) = look_up(game, ids, saved.options)
+  Bug { number: saved.number, options, retired, note: saved.note, fixed_in: saved.fixed_in }
 }
 
 fn names_of(game: Plan, options: [OptionId]) -> List<OptionName> {

@@ -16,7 +16,7 @@ const original_plan = "Pad: Stick, Wheel\nScreen: TV, Handheld"
 
 fn resume(plan_text: Str, saved: Str) -> Resumed { decode(plan_file.parse(plan_text), saved) }
 
-test "a session reads back as it was saved" (seed: u32, outcomes: List<Outcome>) {
+test "a session reads back as it was saved" (seed: u32, outcomes: List<Outcome>, note: Text) {
   var rng = random.new(Int(seed))
   var work = Queue.new(random_plan(edit rng))
   for outcome in outcomes.first_items(10) {
@@ -26,12 +26,58 @@ test "a session reads back as it was saved" (seed: u32, outcomes: List<Outcome>)
     }
 
     if rng.below(3) == 0 and not work.past.runs.is_empty() { _ = work.repeat(0) }
+    if rng.below(3) == 0 and (copy work.past.runs.first()) is some(run) {
+      at = rng.below(run.options.size - 1)
+      options = run.options[at..at + 1 + rng.below(2)]
+      if work.known.refusal(options) is none { work.file_bug(options, note) }
+    }
+
+    if rng.below(6) == 0 and not work.known.list.is_empty() {
+      work.delete_bug(rng.below(work.known.list.size))
+    }
   }
 
   resumed = decode(work.game, encode(work, []))
   expect resumed.work.past.runs == work.past.runs and resumed.work.proposal == work.proposal
   expect resumed.work.unavailable == work.unavailable and resumed.notice == ""
-  expect resumed.work.dropped == work.dropped
+  expect resumed.work.dropped == work.dropped and resumed.work.known == work.known
+}
+
+test "progress from before bugs were saved has none" {
+  expect resume(original_plan, session).work.known == KnownBugs.new()
+}
+
+const stick_bug = `{"number":2,"options":[{"setting":"Pad","option":"Stick"},{"setting":"Screen","option":"TV"}],"note":"","fixed_in":null}`
+
+fn with_bugs(list: Str) -> Text {
+  session.replace(`"proposal"`, "\"bugs\":[{list}],\"last_bug_number\":2,\"proposal\"")
+}
+
+test "a saved proposal is dropped if it has an open bug, unless it's a repeat" {
+  is_repeat = each(false, true)
+  saved = with_bugs(stick_bug).replace(`"is_repeat":false`, "\"is_repeat\":{is_repeat}")
+  work = resume(original_plan, saved).work
+  screen = if is_repeat { "TV" } else { "Handheld" }
+  expect work.proposal is some(shown)
+    and work.game.labels(shown.setup) == "Pad = Stick, Screen = {screen}"
+}
+
+test "a bug that has lost an option isn't taken for a bug on the other" {
+  var without = resume("Pad: Keys\nScreen: TV", with_bugs(stick_bug))
+  expect without.notice.contains("Pad = Stick") and Report.of(without.work).count(:held) == 0
+  expect without.work.known.refusal([option_named(without.work.game, "TV")]) is none
+  without.work.record(:passed)
+  expect without.work.repeat(1)
+  without.work.record(:passed)
+
+  work = resume("Screen: tv\nPad: STICK", encode(without.work, [])).work
+  expect work.standing(pair_named(work.game, "tv", "STICK")) is :held
+}
+
+test "a hand-written bug that names one setting twice doesn't stop the queue" {
+  (option, held) = each(("stick", 2), ("Wheel", 0))
+  bug = stick_bug.replace("Screen", "Pad").replace("TV", option)
+  expect Report.of(resume(original_plan, with_bugs(bug)).work).count(:held) == held
 }
 
 test "progress from before dropped setups were saved has none" {
@@ -140,6 +186,12 @@ test "a file that isn't understood is refused" {
     session.replace("passed", "skipped"),
     session.replace(`"outcome"`, `"note":"x","outcome"`),
     session.replace(`"Screen":"TV"`, `"Pad":"Stick"`),
+    with_bugs("{stick_bug},{stick_bug}"),
+    with_bugs(stick_bug.replace("2", "3")),
+    with_bugs(stick_bug.replace("2", "0")),
+    with_bugs(stick_bug.replace("null", "1")),
+    with_bugs(stick_bug.replace("[", "[{wheel_mark},")),
+    with_bugs(`{"number":1,"options":[],"note":"","fixed_in":null}`),
   )
   expect resume(original_plan, damaged) fails json.Error { .. }
 }
