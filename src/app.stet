@@ -1,9 +1,9 @@
 // The state of the interface, and what the tester can do to it. This module knows nothing about
 // the screen.
-import ./bugs
+import ./bugs { Refusal, are_fixed, are_reopened, is_filed }
 import ./history { Outcome, Run }
 import ./plan { OptionId, is_allowed }
-import ./queue { Queue }
+import ./queue { Proposal, Queue }
 import ./report { Report }
 
 // A result that comes sooner than this was typed ahead, or is from a key that's held down.
@@ -15,6 +15,17 @@ pub table Page | key: Char | title: Str {
   report       | '2'       | "Report"
   equipment    | '3'       | "Equipment"
   runs         | '4'       | "Runs"
+}
+
+// A bug that the tester is partway through filing.
+pub data BugDraft {
+  run: Size,
+  row: Size = 0,
+  picked: List<OptionId> = [],
+  // Why the options that are picked weren't accepted.
+  refusal: Refusal? = none,
+  is_writing_note: Bool = false,
+  note: Text = "",
 }
 
 pub type App {
@@ -34,11 +45,13 @@ pub type App {
   pub is_confirming_undo: Bool = false,
   // The selected row, while the tester is being asked what's unavailable.
   pub blocker_row: Size? = none,
+  pub bug_draft: BugDraft? = none,
 }
   // The counts and the lists on the screen are never out of date.
   claim @summary.describes(@work)
 
-  // **Rule 6.** A save is due whenever the revision has changed, so every change has to count.
+  // **Rules 6 and 11.** A save is due whenever the revision has changed, so every change has to
+  // count.
   claim every method {
     @revision > old @revision or (@revision == old @revision and identical(@work, old @work))
   }
@@ -66,6 +79,11 @@ pub fn App.record(edit self, outcome: Outcome, now: MonotonicTime) {
   }
 
   claim identical(@work.unavailable, old @work.unavailable)
+  claim @work.known == old @work.known
+    or (outcome is :passed
+      and (old @work.proposal) is some(shown)
+      and shown.is_repeat
+      and are_fixed(old @work.known, @work.known, shown.setup, (old @work.past.runs).size))
 
   if now - (@reading_since else now) < time_to_read {
     @reading_since = now
@@ -91,19 +109,19 @@ pub fn App.set_available(edit self, option: OptionId, is_available: Bool) {
     other == option or @work.unavailable.has(other) == (old @work.unavailable).has(other)
   }
 
+  claim @work.known == old @work.known
+
   before = copy @work.proposal
   @work.set_available(option, is_available)
   @summary = Report.of(@work)
   @after_change(
     "{@work.game.label(option)} is {if is_available { "available" } else { "unavailable" }}."
   )
-  if @work.proposal is not none and @work.proposal != before {
-    @notice.add(" There's a new setup.")
-  }
+  @announce_new_setup(before)
 }
 
 pub fn App.repeat(edit self, run: Size) {
-  claim @work.past.runs == old @work.past.runs
+  claim @work.past.runs == old @work.past.runs and @work.known == old @work.known
   claim identical(@work.unavailable, old @work.unavailable)
   claim if is_allowed(@work.game, @work.unavailable, @work.past.runs[run].options) {
     @work.is_repeating() and @work.proposal?.setup == @work.past.runs[run].options
@@ -125,7 +143,7 @@ pub fn App.repeat(edit self, run: Size) {
 
 pub fn App.cancel_repeat(edit self) {
   claim @work.past.runs == old @work.past.runs and not @work.is_repeating()
-  claim identical(@work.unavailable, old @work.unavailable)
+  claim identical(@work.unavailable, old @work.unavailable) and @work.known == old @work.known
 
   @work.cancel_repeat()
   @summary = Report.of(@work)
@@ -135,6 +153,7 @@ pub fn App.cancel_repeat(edit self) {
 pub fn App.undo(edit self) {
   claim @work.past.runs == (old @work.past.runs)[..(old @work.past.runs).size - 1]
   claim identical(@work.unavailable, old @work.unavailable)
+  claim are_reopened(old @work.known, @work.known, @work.past.runs.size)
 
   number = @work.past.runs.size
   undone = copy @work.past.runs[number - 1].options
@@ -144,6 +163,42 @@ pub fn App.undo(edit self) {
   @after_change("Run {number} is taken back.")
   if not reopened.is_empty() { @notice.add(" That reopens {bugs.by_number(reopened)}.") }
   if @work.proposal?.setup != undone { @notice.add(" Its setup can't be run now.") }
+}
+
+// Opens the dialog that files a bug from the run, or says why it can't.
+pub fn App.start_bug(edit self, run: Size?) {
+  claim identical(@work, old @work)
+
+  at = run else {
+    @notice = "There's no failed run to file a bug from."
+    return
+  }
+
+  if @work.past.runs[at].outcome is :passed {
+    @notice = "Run {at + 1} passed. A bug can only be filed from a failed run."
+  } else if @work.past.runs[at].options.is_empty() {
+    @notice = "A bug can't be filed from run {at + 1}, because its options have all left the plan."
+  } else {
+    @bug_draft = BugDraft { run: at }
+  }
+}
+
+pub fn App.file_bug(edit self, options: [OptionId], note: Str) {
+  claim is_filed(old @work.known, @work.known, options, note)
+  claim @work.past.runs == old @work.past.runs
+  claim identical(@work.unavailable, old @work.unavailable)
+
+  before = copy @work.proposal
+  @work.file_bug(options, note)
+  @summary = Report.of(@work)
+  @after_change("Bug {@work.known.last_number} is filed.")
+  @announce_new_setup(before)
+}
+
+fn App.announce_new_setup(edit self, before: Proposal?) {
+  if @work.proposal is not none and @work.proposal != before {
+    @notice.add(" There's a new setup.")
+  }
 }
 
 fn App.after_change(edit self, take notice: Text) {

@@ -1,4 +1,4 @@
-// The page that lists the runs so far, latest first, to choose one to repeat.
+// The page that lists the runs so far, latest first, to choose one to repeat or to file a bug from.
 import extra/term_ui as ui
 import extra/tui { Style }
 import ./app { App }
@@ -24,5 +24,9 @@ pub fn show(edit state: App) {
 
   if count > 0 and ui.is_pressed(:char('r'), help: "repeat this run") {
     state.repeat(count - 1 - state.selected_run_row)
+  }
+
+  if ui.is_pressed(:char('b'), help: "file a bug") {
+    state.start_bug(if count > 0 { count - 1 - state.selected_run_row } else { none })
   }
 }

@@ -8,7 +8,7 @@ import ./plan { OptionId, Pair }
 import ./queue { Proposal, Queue }
 import ./report { Report }
 
-const digit_keys = "123456789"
+pub const digit_keys = "123456789"
 
 pub fn show(edit state: App) {
   if copy state.work.proposal is some(shown) {
@@ -21,6 +21,10 @@ pub fn show(edit state: App) {
         ui.text(what_bugs_hold(open_bugs, state.summary.count(:held)))
       }
     })
+  }
+
+  if ui.is_pressed(:char('b'), help: "bug") {
+    state.start_bug(state.work.past.runs.find_last_where(run => run.outcome is :failed))
   }
 
   if state.work.past.runs.is_empty() { return }

@@ -2,6 +2,7 @@
 import extra/term_ui as ui
 import extra/tui { Style }
 import ./app { App, Page }
+import ./bug_dialog
 import ./equipment_page
 import ./report_page
 import ./runs_page
@@ -22,6 +23,7 @@ pub fn show(edit state: App) {
       :runs => runs_page.show(edit state)
     }
 
+    bug_dialog.show(edit state)
     status(state)
     if ui.is_pressed(:char('q'), help: "quit") { ui.quit() }
     ui.key_help()

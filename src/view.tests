@@ -1,6 +1,7 @@
 // A Session runs the view with no terminal.
 import random
 import tasks
+import ./bugs { Bug }
 import ./notebook { Notebook, labels_in, panel_rows, rows_of, shown_setup }
 import ./plan_file
 import ./progress
@@ -295,6 +296,97 @@ test "a result that comes too soon forgets nothing" {
   session.send_keys("p")
   screen = render(edit session, edit state)
   expect screen.contains("came too soon") and screen.contains("← check")
+}
+
+// Fails run 1, and files a bug on its Gamepad and Windowed.
+const pad_bug = "fb23\r\r"
+
+fn bugs_after(keys: Str) -> List<Bug> { copy after_typing(keys).0.work.known.list }
+
+// Passes every setup until none is left, and checks that none has both options.
+fn finish_without(keys: Str, first: Str, second: Str) -> (App, Text) {
+  (state, screen) = after_typing(keys + "p".repeat(30))
+  pair = samples.pair_named(state.work.game, first, second)
+  filed_after = after_typing(keys).0.work.past.runs.size
+  expect not state.work.past.runs[filed_after..].any(run => samples.has_pair(run.options, pair))
+  expect screen.contains("Nothing to test")
+  (state, screen)
+}
+
+test "b files a bug with a note in which no key is a command, and the queue finishes around it" {
+  expect screen_after("fb").count("failed 1, passed 0") == 5
+
+  note = "GAME-12 pad quits, fix by 3pm"
+  keys = "fb{each("23", "32", "{down} {down} ", "1231")}\r{note}\r"
+  (state, screen) = after_typing(keys)
+  expect state.work.known.list == [Bug { number: 1, options: [5, 8], note }]
+  expect state.work.past.runs.size == 1 and state.page is :setup
+  expect state.work.proposal == after_typing("f").0.work.proposal
+  expect rows_of(screen).has("76 untested   9 only in failures   0 blocked   1 held")
+
+  (finished, last_screen) = finish_without(keys, "Gamepad", "Windowed")
+  expect last_screen.contains("85 of 86 pairs cleared (98%)")
+  expect last_screen.contains("A known bug holds 1 pair.")
+  expect finished.summary.text(finished.work)
+    .contains("Held by known bugs: 1\n  Controller = Gamepad, Display mode = Windowed  (run 1)\n")
+}
+
+test "a cleared pair stays cleared when a bug is filed on it" {
+  dialog = screen_after("pfb")
+  expect dialog.contains("English failed 1, passed 1")
+    and dialog.contains("New game failed 1, passed 1")
+  expect dialog.contains("Wheel failed 1, passed 0")
+
+  screen = screen_after("pfb14\r\r")
+  expect screen.contains("10 of 86 pairs cleared")
+  expect screen.contains("67 untested 9 only in failures 0 blocked 0 held")
+
+  (state, last_screen) = finish_without("pfb14\r\r", "English", "New game")
+  expect last_screen.contains("86 of 86 pairs cleared") and state.work.known.open_count() == 1
+}
+
+test "b takes the latest failed run on the setup page, and the selected run on the runs page" {
+  expect screen_after("ffpb").contains("File a bug from run 2")
+  expect screen_after("ffp4{end}b").contains("File a bug from run 1")
+  expect bugs_after("ffp4{end}b23\r\r") == bugs_after(pad_bug)
+}
+
+test "b says why it files nothing" {
+  (keys, reason) = each(
+    ("b", "There's no failed run"),
+    ("pb", "There's no failed run"),
+    ("4b", "There's no failed run"),
+    ("fp4b", "Run 2 passed. A bug can only be filed from a failed run."),
+    ("fb\r\r", "Nothing is picked."),
+    ("fb123\r\r", "That's too many."),
+  )
+  expect screen_after(keys).contains(reason) and bugs_after(keys).is_empty()
+}
+
+test "Escape files nothing and cancels no repeat, and the next dialog starts afresh" {
+  keys = "frb23{each("", "\rhalf a no")}{escape}"
+  (state, screen) = after_typing(keys)
+  expect state.work.known.list.is_empty() and state.work.is_repeating()
+  expect not screen.contains("File a bug")
+
+  var again = state, session = ui.Session.new((80, 24))
+  _ = type_slowly(edit session, edit again, "b1\r\r")
+  expect again.work.known.list == [Bug { number: 1, options: [0], note: "" }]
+}
+
+test "an open bug's options are refused, but one of them isn't, and a pass fixes both bugs" {
+  expect bugs_after(pad_bug) == [Bug { number: 1, options: [5, 8], note: "" }]
+  refused = pad_bug + "b32\r\r"
+  expect screen_after(refused).contains("Bug 1 is already open") and bugs_after(refused).size == 1
+
+  both = refused + "3\r\r"
+  expect screen_after(both).contains("Bug 2 is filed.")
+  expect screen_after(both + "r").contains("Has bugs 1 and 2. A pass marks them fixed.")
+  expect bugs_after(both + "rp").map(bug => bug.fixed_in) == [1, 1]
+}
+
+test "a repeat that's waiting stays when a bug is filed on it, and then names the bug" {
+  expect screen_after("frb23\r\r").contains("Has bug 1. A pass marks it fixed.")
 }
 
 test "no keys or clicks crash it, or leave the report out of date" (choices: List<u8>) {

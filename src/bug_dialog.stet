@@ -1,0 +1,84 @@
+// The dialog that files a bug from a failed run. It asks for the options, and then for a note.
+import extra/term_ui as ui
+import extra/tui { Style }
+import ./app { App, BugDraft }
+import ./bugs { Refusal }
+import ./history { History, Outcome }
+import ./plan { OptionId }
+import ./queue { Queue }
+import ./setup_page { digit_keys }
+
+pub fn show(edit state: App) {
+  var draft = (copy state.bug_draft) else return
+  var is_closed = false
+  ui.dialog("bug", "File a bug from run {draft.run + 1}", width: :at_most(76), gap: 1, () => {
+    if not draft.is_writing_note {
+      pick_options(state.work, edit draft)
+    } else {
+      ui.text(state.work.game.labels(draft.picked))
+
+      // The input has the focus, so it takes every letter and digit.
+      if ui.text_input("note", edit draft.note, "A note, if you like", width: :at_most(72)) {
+        state.file_bug(draft.picked, draft.note)
+        is_closed = true
+      }
+
+      ui.label("Enter files the bug.")
+    }
+
+    if ui.is_pressed(:escape, help: "cancel") { is_closed = true }
+    ui.key_help()
+  })
+
+  state.bug_draft = if is_closed { none } else { draft }
+}
+
+// The first nine options have a key each, and the arrows reach them all.
+fn pick_options(work: Queue, edit draft: BugDraft) {
+  options = work.past.runs[draft.run].options
+  if draft.refusal is some(reason) {
+    ui.text(explain(reason), style: Style { color: :red, bold: true })
+  } else {
+    ui.text("Pick the option that's broken, or the two that fail together.")
+  }
+
+  draft.row = ui.list("suspects", options.size, draft.row, height: :at_most(12), at => {
+    key = if at < digit_keys.size { digit_keys[at..at + 1] } else { " " }
+    ui.row(gap: 2, () => {
+      ui.label("{key} [{if draft.picked.has(options[at]) { "x" } else { " " }}]")
+      ui.text(work.game.label(options[at]), width: :fill)
+      ui.label(record_of(work.past, options[at]))
+    })
+  })
+
+  var chosen: Size? = if ui.is_pressed(:char(' '), help: "pick") { draft.row } else { none }
+  for at, digit in digit_keys.first_bytes(options.size).char_list() {
+    if ui.is_pressed(:char(digit)) { chosen = at }
+  }
+
+  if chosen is some(at) {
+    draft.picked = options.filter(option => draft.picked.has(option) != (option == options[at]))
+    draft.refusal = none
+  }
+
+  if ui.is_pressed(:enter, help: "go on to the note") {
+    draft.refusal = work.known.refusal(draft.picked)
+    draft.is_writing_note = draft.refusal is none
+  }
+}
+
+fn record_of(past: History, option: OptionId) -> Text {
+  "failed {runs_with(past, option, :failed)}, passed {runs_with(past, option, :passed)}"
+}
+
+fn runs_with(past: History, option: OptionId, outcome: Outcome) -> Size {
+  past.runs.count(run => run.outcome == outcome and run.options.has(option))
+}
+
+fn explain(reason: Refusal) -> Text {
+  match reason {
+    :no_options => "Nothing is picked. Pick one option or two, by number or with Space."
+    :too_many_options => "That's too many. Pick one option or two."
+    :already_open(number) => "Bug {number} is already open for exactly that."
+  }
+}
