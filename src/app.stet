@@ -1,6 +1,6 @@
 // The state of the interface, and what the tester can do to it. This module knows nothing about
 // the screen.
-import ./bugs { Refusal, are_fixed, are_reopened, is_filed }
+import ./bugs { Refusal, are_fixed, are_reopened, is_deleted, is_filed }
 import ./history { Outcome, Run }
 import ./plan { OptionId, is_allowed }
 import ./queue { Proposal, Queue }
@@ -15,6 +15,7 @@ pub table Page | key: Char | title: Str {
   report       | '2'       | "Report"
   equipment    | '3'       | "Equipment"
   runs         | '4'       | "Runs"
+  bugs         | '5'       | "Bugs"
 }
 
 // A bug that the tester is partway through filing.
@@ -42,7 +43,9 @@ pub type App {
   pub page: Page = :setup,
   pub selected_option: OptionId = 0,
   pub selected_run_row: Size = 0,
+  pub selected_bug: Size = 0,
   pub is_confirming_undo: Bool = false,
+  pub is_confirming_deletion: Bool = false,
   // The selected row, while the tester is being asked what's unavailable.
   pub blocker_row: Size? = none,
   pub bug_draft: BugDraft? = none,
@@ -133,11 +136,17 @@ pub fn App.repeat(edit self, run: Size) {
     @summary = Report.of(@work)
     @page = :setup
     @after_change("Repeating run {run + 1}.")
-  } else if @work.past.runs[run].options.first_where(option => @work.unavailable.has(option))
-      is some(missing) {
-    @notice = "Run {run + 1} can't be repeated while {@work.game.label(missing)} is unavailable."
   } else {
-    @notice = "Run {run + 1} can't be repeated, because the plan has changed since."
+    @notice = @why_not_repeatable(run)
+  }
+}
+
+fn App.why_not_repeatable(self, run: Size) -> Text {
+  if @work.past.runs[run].options.first_where(option => @work.unavailable.has(option))
+      is some(missing) {
+    "Run {run + 1} can't be repeated while {@work.game.label(missing)} is unavailable."
+  } else {
+    "Run {run + 1} can't be repeated, because the plan has changed since."
   }
 }
 
@@ -193,6 +202,44 @@ pub fn App.file_bug(edit self, options: [OptionId], note: Str) {
   @summary = Report.of(@work)
   @after_change("Bug {@work.known.last_number} is filed.")
   @announce_new_setup(before)
+}
+
+pub fn App.delete_bug(edit self, at: Size) {
+  claim is_deleted(old @work.known, @work.known, at)
+  claim @work.past.runs == old @work.past.runs
+  claim identical(@work.unavailable, old @work.unavailable)
+
+  number = @work.known.list[at].number
+  before = copy @work.proposal
+  @work.delete_bug(at)
+  @summary = Report.of(@work)
+  @after_change("Bug {number} is deleted.")
+  @announce_new_setup(before)
+}
+
+// Repeats the latest failed run that has the bug and can be repeated now, or says why there's none.
+pub fn App.repeat_bug(edit self, at: Size) {
+  require at < @work.known.list.size
+
+  claim @work.past.runs == old @work.past.runs and @work.known == old @work.known
+  claim identical(@work.unavailable, old @work.unavailable)
+  claim if (old @work).run_to_check(@work.known.list[at]) is some(run) {
+    @work.is_repeating() and @work.proposal?.setup == @work.past.runs[run].options
+  } else {
+    @work.proposal == old @work.proposal
+  }
+
+  bug = copy @work.known.list[at]
+  if @work.run_to_check(bug) is some(run) { return @repeat(run) }
+
+  latest = @work.past.runs.find_last_where(run => run.outcome is :failed and bug.is_in(run.options))
+  @notice = if bug.retired.first() is some(name) {
+    "Bug {bug.number} can't be checked, because {name.label()} has left the plan."
+  } else if latest is some(run) {
+    "No failed run that has bug {bug.number} can be repeated now. {@why_not_repeatable(run)}"
+  } else {
+    "No failed run has bug {bug.number}."
+  }
 }
 
 fn App.announce_new_setup(edit self, before: Proposal?) {

@@ -1,4 +1,5 @@
 // The bugs that the tester has filed, and how to plan around those that are open.
+import printf
 import ./plan { OptionId, OptionName, Pair, Plan, Setup, is_allowed, is_among }
 
 pub data Bug {
@@ -42,6 +43,21 @@ pub fn Bug.is_open(self) -> Bool { @fixed_in is none }
 // Everything that the bug is on, whether or not it's still in the plan.
 pub fn Bug.names(self, game: Plan) -> List<OptionName> {
   @options.map(option => game.name_of(option)) + @retired
+}
+
+// The first line about a bug in a list. A retired name and the note come straight from
+// progress.json, so they may have any characters.
+pub fn Bug.headline(self, game: Plan) -> Text {
+  status = if @fixed_in is some(run) { "fixed in run {run + 1}" } else { "open" }
+  labels = @names(game).map(name => name.label()).join(", ")
+  printf.replace_control_chars("Bug {@number}, {status}: {labels}")
+}
+
+// The lines below the headline.
+pub fn Bug.details(self) -> List<Text> {
+  var lines = @retired.map(name => "{name.label()} has left the plan.")
+  if not @note.is_empty() { lines.push(@note) }
+  lines.map(line => printf.replace_control_chars(line))
 }
 
 pub fn Bug.is_in(self, setup: [OptionId]) -> Bool {

@@ -254,6 +254,104 @@ test "--report prints the report, and writes nothing, even while the screen is o
   })
 }
 
+test "a fix is checked by a repeat, and can be taken back after a restart" with scenarios {
+  scenarios.run(main, autostart: false, () => {
+    write_file("game/plan.txt", racer_text)
+    app = start("Run 1")
+    press(app, "fb23\rGAME-12 pad quits, fix by 3pm\r", "Bug 1 is filed.")
+    var runs = 1
+    while not screen(app).contains("A known bug holds 1 pair.") {
+      runs += 1
+      press(app, "p", "Run {runs} passed.")
+    }
+
+    warning = "Has bug 1. A pass marks it fixed."
+    press(app, "5r", warning)
+    expect screen(app).contains("Repeating run 1.")
+    press(app, "f5", "Bug 1, open")
+    press(app, "r", warning)
+    press(app, "p5", "Bug 1, fixed in run {runs + 2}")
+    expect screen(app).contains("86 of 86 pairs cleared") and not screen(app).contains("held")
+    quit(app)
+    expect run_command("--report game").stdout.contains(
+      "Bug 1, fixed in run {runs + 2}: Controller = Gamepad, Display mode = Windowed\n    GAME-12 pad quits, fix by 3pm\n"
+    )
+
+    again = start("Every pair has been cleared.")
+    press(again, "zy", warning)
+    expect screen(again).contains("85 of 86 pairs cleared")
+      and screen(again).contains("blocked   1 held")
+    press(again, "5", "Bug 1, open")
+    quit(again)
+  })
+}
+
+test "a deleted bug holds nothing, and its number isn't used again" with scenarios {
+  scenarios.run(main, autostart: false, () => {
+    write_file("game/plan.txt", racer_text)
+    app = start("Run 1")
+    press(app, "fb2\r\r", "59 untested   6 only in failures   0 blocked   21 held")
+    held = rows_of(run_command("--report game").stdout.cut_text("Seen only").0)
+      .filter(row => not row.starts_with("Bug"))
+    expect held.count(row => row.contains("Gamepad")) == 12
+    expect held.count(row => row.contains("Handheld") and not row.contains("Gamepad")) == 9
+
+    press(app, "5xy", "Bug 1 is deleted.")
+    expect rows_of(screen(app)).has("76 untested   10 only in failures   0 blocked")
+    quit(app)
+
+    again = start("Run 2")
+    press(again, "b2\r\r", "Bug 2 is filed.")
+    quit(again)
+  })
+}
+
+test "a bug holds nothing while one of its options is out of the plan" with scenarios {
+  scenarios.run(main, autostart: false, () => {
+    write_file("game/plan.txt", racer_text)
+    first = start("Run 1")
+    press(first, "fb23\r\r", "Bug 1 is filed.")
+    quit(first)
+
+    write_file("game/plan.txt", racer_text.replace("Windowed, ", ""))
+    second = start("blocked   0 held")
+    press(second, "5", "Display mode = Windowed has left the plan.")
+    press(second, "r", "Bug 1 can't be checked, because Display mode = Windowed has left the plan.")
+    press(second, "1p", "Run 2 passed.")
+    quit(second)
+
+    write_file("game/plan.txt", racer_text.replace("Windowed", "windowed"))
+    third = start("blocked   1 held")
+    var runs = 2
+    while not screen(third).contains("A known bug holds 1 pair.") {
+      options = panel_rows(rows_of(screen(third))).map(row => copy row.cut_text("←").0).join(" ")
+      expect not (options.contains("Gamepad") and options.contains("windowed"))
+      runs += 1
+      press(third, "p", "Run {runs} passed.")
+    }
+
+    quit(third)
+  })
+}
+
+test "whatever fails, a bug that was shown with no warning is still there" with scenarios {
+  scenarios.run(main, autostart: false, () => {
+    write_file("game/plan.txt", small_plan)
+    app = start("Run 1")
+    press(app, "fb1\rno sound", "no sound")
+    simulate(() => {
+      app.type_text("\r")
+      _ = becomes_true(1s, () => screen(app).contains("Bug 1 is filed"))
+    })
+
+    was_confirmed = screen(app).contains("Bug 1 is filed") and not screen(app).contains("NOT SAVED")
+    power_loss()
+    again = start("Run 2")
+    if was_confirmed { press(again, "5", "no sound") }
+    quit(again)
+  })
+}
+
 // Types the keys, and returns the screen's rows once the program has had time to answer.
 fn rows_after(app: HostProcess, keys: Str) -> List<Text> {
   app.type_text(keys)

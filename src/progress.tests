@@ -179,6 +179,16 @@ test "a saved name can't send control characters to the terminal through the rep
   expect Report.of(work).text(work).ends_with("  1. Pad = Wheel, Screen = \u{fffd}[2J\u{fffd}\n")
 }
 
+test "nor can a bug's names or its note" {
+  bug = stick_bug.replace("TV", `\u001b[2J`).replace(`""`, `"a\nb"`)
+  work = resume(original_plan, with_bugs(bug)).work
+  expect Report.of(work).text(work).lines()[4..7] == [
+    "  Bug 2, open: Pad = Stick, Screen = \u{fffd}[2J",
+    "    Screen = \u{fffd}[2J has left the plan.",
+    "    a\u{fffd}b",
+  ]
+}
+
 test "a file that isn't understood is refused" {
   damaged = each(
     "",

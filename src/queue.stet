@@ -3,7 +3,7 @@
 // The planner is proved to keep the rules. Its answers are checked here too, so that rules 1, 2, 4
 // and 9 don't depend on that proof.
 import ./bugs {
-  Bug, KnownBugs, are_fixed, are_reopened, has_open_bug, is_deleted, is_filed, is_runnable,
+  Bug, KnownBugs, are_fixed, are_reopened, has_bug, has_open_bug, is_deleted, is_filed, is_runnable,
   is_testable,
 }
 import ./history { History, Outcome, Run, appears_in, failures_in }
@@ -374,6 +374,27 @@ pub fn Queue.delete_bug(edit self, at: Size) {
   if @proposal is none {
     @proposal = plan_next(@game, @past, @unavailable, @known, @reachable)
   }
+}
+
+pub spec fn Queue.can_check_with(self, bug: Bug, run: Run) -> Bool {
+  run.outcome is :failed
+    and has_bug(run.options, bug)
+    and is_allowed(@game, @unavailable, run.options)
+}
+
+// The latest failed run that has the bug and can be repeated now.
+pub fn Queue.run_to_check(self, bug: Bug) -> Size? {
+  claim if result is some(at) {
+    at < @past.runs.size and @can_check_with(bug, @past.runs[at])
+  }
+
+  claim every at, run in @past.runs {
+    if @can_check_with(bug, run) { result is some(latest) and at <= latest }
+  }
+
+  @past.runs.find_last_where(run => {
+    run.outcome is :failed and bug.is_in(run.options) and can_run(@game, @unavailable, run.options)
+  })
 }
 
 pub fn Queue.is_repeating(self) -> Bool { @proposal is some(shown) and shown.is_repeat }

@@ -1,10 +1,17 @@
-// The report: the coverage, the pairs seen only in failures, and what remains untested.
+// The report: the coverage, the bugs, the pairs seen only in failures, and what remains untested.
 import ./plan { Pair, is_pair }
 import ./queue { Queue, Standing }
 
 // A large plan has a line for each of very many pairs, so a line's text is made only when it's
 // shown.
-pub type Line = blank | heading(Standing) | pair(Pair) | failed_runs_heading | run(Size)
+pub type Line =
+  | blank
+  | bugs_heading
+  | bug(Size)
+  | heading(Standing)
+  | pair(Pair)
+  | failed_runs_heading
+  | run(Size)
 
 pub type Report { counts: Map<Standing, Int>, pub readonly lines: List<Line> }
 
@@ -35,6 +42,12 @@ pub spec fn Report.describes(self, work: Queue) -> Bool {
       @lines.has(:run(index))
         == (index < work.past.runs.size and work.past.runs[index].outcome is :failed)
     })
+    and lists_bugs(@lines, work)
+}
+
+// Every bug is listed, whether it's open or fixed.
+spec fn lists_bugs(lines: [Line], work: Queue) -> Bool {
+  every index: Size { lines.has(:bug(index)) == (index < work.known.list.size) }
 }
 
 // A pair comes just after the heading for its standing, or after another pair with that standing.
@@ -59,7 +72,7 @@ pub fn Report.of(work: Queue) -> Report {
   var pairs = pairs_by_standing(work)
   pairs[:only_failed].sort_by_int(pair => -work.past.failure_count(pair))
 
-  var lines = List<Line>()
+  var lines = bug_lines(work)
   if not pairs[:held].is_empty() { add_section(edit lines, work, :held, pairs[:held]) }
 
   // These two are what the reader came for, so they're worth a heading even when empty.
@@ -116,6 +129,15 @@ fn pairs_by_standing(work: Queue) -> Map<Standing, List<Pair>> {
   groups
 }
 
+fn bug_lines(work: Queue) -> List<Line> {
+  claim lists_bugs(result, work) and every line in result { line is :bugs_heading | :bug(_) }
+
+  var lines = List<Line>()
+  if not work.known.list.is_empty() { lines.push(:bugs_heading) }
+  for index in 0..work.known.list.size { lines.push(:bug(index)) }
+  lines
+}
+
 fn add_section(edit lines: List<Line>, work: Queue, standing: Standing, pairs: [Pair]) {
   proved require are_under_headings(lines, work)
   proved require every pair in pairs {
@@ -128,6 +150,7 @@ fn add_section(edit lines: List<Line>, work: Queue, standing: Standing, pairs: [
   }
 
   claim every index: Size { lines.has(:run(index)) == (old lines).has(:run(index)) }
+  claim every index: Size { lines.has(:bug(index)) == (old lines).has(:bug(index)) }
 
   if not lines.is_empty() { lines.push(:blank) }
   lines.push(:heading(standing))
@@ -154,6 +177,8 @@ fn add_failed_runs(edit lines: List<Line>, work: Queue) {
         or (index < work.past.runs.size and work.past.runs[index].outcome is :failed))
   }
 
+  claim every index: Size { lines.has(:bug(index)) == (old lines).has(:bug(index)) }
+
   if not work.past.runs.any(run => run.outcome is :failed) { return }
   lines.extend([Line.blank, :failed_runs_heading])
   for index, run in work.past.runs {
@@ -176,6 +201,8 @@ pub fn Report.coverage(self) -> Text {
 pub fn Report.line_text(self, work: Queue, line: Line) -> Text {
   match line {
     :blank => ""
+    :bugs_heading => "Bugs: {work.known.list.size}"
+    :bug(index) => bug_text(work, index)
     :heading(standing) => "{title(standing)}: {@count(standing).with_commas()}"
     :pair(pair) => "  {work.game.labels([pair.first, pair.second])}{failures_of(work, pair)}"
     :failed_runs_heading => "Failed runs: {work.past.runs.count(run => run.outcome is :failed)}"
@@ -191,6 +218,13 @@ pub fn Report.text(self, work: Queue) -> Text {
 
   text.add("\n")
   for line in @lines { text.add("{@line_text(work, line)}\n") }
+  text
+}
+
+fn bug_text(work: Queue, index: Size) -> Text {
+  bug = work.known.list[index]
+  var text = "  {bug.headline(work.game)}"
+  for detail in bug.details() { text.add("\n    {detail}") }
   text
 }
 

@@ -70,11 +70,15 @@ test "a plan that allows no setup isn't called covered" {
 test "held pairs have a list of their own, with their failed runs, and stay in the total" {
   var work = Queue.new(plan_file.parse(small_plan))
   run_only(edit work, "Stick", "TV", :failed)
-  work.file_bug([option_named(work.game, "Stick")], "")
+  work.file_bug([option_named(work.game, "Stick")], "It drifts")
   work.set_available(option_named(work.game, "Handheld"), false)
   expect Report.of(work).text(work) == """
     0 of 3 pairs cleared (0%) in 1 run
     Unavailable: Screen = Handheld
+
+    Bugs: 1
+      Bug 1, open: Pad = Stick
+        It drifts
 
     Held by known bugs: 2
       Pad = Stick, Screen = TV  (run 1)

@@ -18,7 +18,7 @@ fn style_of(line: Line) -> Style {
     :heading(:only_failed) | :failed_runs_heading => Style { bold: true, color: :red }
     :heading(:blocked) => Style { bold: true, color: :yellow }
     :heading(:held) => Style { bold: true, color: :magenta }
-    :heading(_) => Style { bold: true }
-    :blank | :pair(_) | :run(_) => Style {}
+    :heading(_) | :bugs_heading => Style { bold: true }
+    :blank | :bug(_) | :pair(_) | :run(_) => Style {}
   }
 }

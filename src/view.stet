@@ -3,6 +3,7 @@ import extra/term_ui as ui
 import extra/tui { Style }
 import ./app { App, Page }
 import ./bug_dialog
+import ./bugs_page
 import ./equipment_page
 import ./report_page
 import ./runs_page
@@ -21,6 +22,7 @@ pub fn show(edit state: App) {
       :report => report_page.show(state)
       :equipment => equipment_page.show(edit state)
       :runs => runs_page.show(edit state)
+      :bugs => bugs_page.show(edit state)
     }
 
     bug_dialog.show(edit state)

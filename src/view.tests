@@ -389,6 +389,69 @@ test "a repeat that's waiting stays when a bug is filed on it, and then names th
   expect screen_after("frb23\r\r").contains("Has bug 1. A pass marks it fixed.")
 }
 
+test "the bugs page and the report show each bug's number, options, note and state" {
+  screen = after_typing("fb23\rpad quits\rrpb5\r\r{each("5", "2")}").1
+  rows = panel_rows(rows_of(screen.replace("┃", "")))  // The report has a scroll bar.
+  expect rows.filter(row => row != "Bugs: 2")[..3] == [
+    "Bug 1, fixed in run 2: Controller = Gamepad, Display mode = Windowed",
+    "pad quits",
+    "Bug 2, open: Subtitles = Off",
+  ]
+
+  expect screen_after("5rxy").contains("There are no bugs.")
+}
+
+test "x deletes the selected bug, after a y" {
+  two_bugs = pad_bug + "b5\r\r5"
+  expect screen_after(two_bugs + "{down}x").contains("Delete bug 2?")
+  expect bugs_after(two_bugs + each("y", "xxn", "x{escape}")).size == 2
+  expect bugs_after(two_bugs + "xyy").map(bug => bug.number) == [2]
+  expect screen_after(two_bugs + "{down}xy").contains("Bug 2 is deleted.")
+  expect screen_after(two_bugs + "{down}xyx").contains("Delete bug 1?")
+}
+
+test "r on a bug takes the latest failed run that has it and can be repeated" {
+  // Runs 1 and 2 are both in English, and only run 2 has the Wheel.
+  english_bug = "ffb1\r\rp"
+  expect screen_after(english_bug + "5r").contains("Repeating run 2.")
+  expect screen_after(english_bug + "3{down.repeat(6)} 5r").contains("Repeating run 1.")
+
+  // Run 4 has the bug too, but it passed.
+  expect screen_after(english_bug + "5rp5r").contains("Repeating run 2.")
+}
+
+test "equipment and a bug together block a pair, and equipment doesn't change what's held" {
+  keys = pad_bug + "3{down.repeat(4)} {down.repeat(2)} 1"
+  expect screen_after(keys).contains("48 untested 9 only in failures 28 blocked 1 held")
+  work = after_typing(keys).0.work
+  expect work.standing(samples.pair_named(work.game, "French", "Windowed")) is :blocked
+  runs = finish_without(keys, "Gamepad", "Windowed").0.work.past.runs
+  expect not runs[1..].any(run => run.options.has(samples.option_named(work.game, "Windowed")))
+
+  without_pads = keys + "3{home}{down.repeat(5)} 5r"
+  expect after_typing(without_pads).0.work.proposal is none
+  screen = screen_after(without_pads)
+  expect screen.contains("blocked 1 held")
+  expect screen.contains("Run 1 can't be repeated while Controller = Gamepad is unavailable.")
+}
+
+test "filing drops a setup that has the bug, and the bug outlasts the run that it came from" {
+  expect screen_after("fb4\r\r").contains("Bug 1 is filed. There's a new setup.")
+  rows = setup_after("fb4\r\r")
+  expect rows[3].ends_with("← slow change from New game")
+  for row in rows {
+    if ["Gamepad", "Windowed", "Subtitles Off"].any(name => row.cut_text(" ←").0.ends_with(name)) {
+      expect row.ends_with("← check: may have changed")
+    }
+  }
+
+  (state, screen) = after_typing("fb4\r\rzy5r")
+  expect state.work.past.runs.is_empty() and screen.contains("Bug 1, open")
+  expect state.work.proposal is some(shown)
+    and not shown.setup.has(samples.option_named(state.work.game, "New game"))
+  expect screen.contains("No failed run has bug 1.")
+}
+
 test "no keys or clicks crash it, or leave the report out of date" (choices: List<u8>) {
   game = plan_file.parse("A (slow): a1, a2\nB: b1, b2\nC: c1, c2\nnever: a1, b1")
   var state = App.new(Queue.new(game)), session = ui.Session.new((60, 20))
