@@ -359,13 +359,26 @@ fn rows_after(app: HostProcess, keys: Str) -> List<Text> {
   rows_of(screen(app))
 }
 
-// Keys a few results, marks, repeats and undos, and writes them down.
+// Files a bug on one or two options of the latest failed run, and returns the screen's rows.
+fn file_bug(app: HostProcess, edit notes: Notebook, edit rng: random.Rng) -> List<Text> {
+  run = notes.runs.last_where(noted => not noted.has_passed) else return rows_after(app, "b")
+  suspects = notes.suspects(run)
+  if suspects.is_empty() { return rows_after(app, "b") }
+
+  picks = Set.of([rng.below(suspects.size), rng.below(suspects.size)]).keys()
+  _ = rows_after(app, "b{picks.map(at => "{at + 1}").join("")}\r")
+  note = ["", "q 1 zy"][rng.below(2)]
+  is_accepted = notes.note_bug(picks.map(at => copy suspects[at]), note)
+  rows_after(app, if is_accepted { "{note}\r" } else { "\x1b" })
+}
+
+// Keys a few results, marks, repeats, undos and bugs, and writes them down.
 fn play(app: HostProcess, edit notes: Notebook, edit rng: random.Rng) {
   var rows = rows_after(app, "")
   notes.read_setup_page(rows)
-  for _ in 0..rng.below(7) {
+  for _ in 0..rng.below(12) {
     setup = shown_setup(rows) else break
-    key = "ppfurz".char_list()[rng.below(6)]
+    key = "ppffurzbb5x".char_list()[rng.below(11)]
     match key {
       'u' => {
         row = rng.below(setup.size)
@@ -373,6 +386,18 @@ fn play(app: HostProcess, edit notes: Notebook, edit rng: random.Rng) {
         _ = notes.unavailable.add(setup[row])
       }
       'r' => rows = rows_after(app, "r")
+      'b' => rows = file_bug(app, edit notes, edit rng)
+      '5' => {
+        rows = rows_after(app, "5\x1b[Hr1")
+        if notes.bugs.first() is some(bug) {
+          expect shown_setup(rows)
+            == if notes.run_for(bug) is some(run) { notes.suspects(notes.runs[run]) } else { setup }
+        }
+      }
+      'x' => {
+        rows = rows_after(app, "5\x1b[Hxy1")
+        if not notes.bugs.is_empty() { _ = notes.bugs.remove(0) }
+      }
       'z' => {
         rows = rows_after(app, "zy")
         notes.note_undo()
@@ -387,7 +412,7 @@ fn play(app: HostProcess, edit notes: Notebook, edit rng: random.Rng) {
   }
 }
 
-test "results, marks and arrows follow their names through any edits to the plan" (seed: u32)
+test "results, marks, bugs and arrows follow their names through any edits to the plan" (seed: u32)
     with scenarios {
   scenarios.run(main, autostart: false, () => {
     var rng = random.new(Int(seed)), notes = Notebook {}

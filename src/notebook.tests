@@ -10,6 +10,9 @@ const option_names: List<Text> = ["x", "y", "z"]
 
 pub data NotedRun { setup: List<Label>, has_passed: Bool }
 
+// `fixed_in` is a run's number.
+pub data NotedBug { number: Int, options: List<Label>, note: Text, fixed_in: Int? = none }
+
 pub data Notebook {
   plan_text: Text = "",
   // Each setting's options.
@@ -17,6 +20,8 @@ pub data Notebook {
   forbidden: List<List<Label>> = [],
   runs: List<NotedRun> = [],
   unavailable: Set<Label> = Set(),
+  bugs: List<NotedBug> = [],
+  filed_count: Int = 0,
   // The setup that's waiting for a result, and those that were dropped since the last result.
   proposed: List<Label>? = none,
   dropped: List<List<Label>> = [],
@@ -28,6 +33,10 @@ fn setting_of(option: Label) -> Text { copy option.cut(' ').0 }
 
 pub fn Notebook.note_result(edit self, setup: [Label], has_passed: Bool) {
   @runs.push(NotedRun { setup, has_passed })
+  for edit bug in @bugs {
+    if has_passed and bug.is_open_in(setup) { bug.fixed_in = @runs.size }
+  }
+
   (@proposed, @dropped) = (none, [])
   @maybe_set.retain(
     option => setup.has(option) or not setup.map(setting_of).has(setting_of(option))
@@ -35,7 +44,46 @@ pub fn Notebook.note_result(edit self, setup: [Label], has_passed: Bool) {
 }
 
 pub fn Notebook.note_undo(edit self) {
+  for edit bug in @bugs {
+    if bug.fixed_in == @runs.size { bug.fixed_in = none }
+  }
+
   if @runs.pop() is some(undone) { @dropped.push(undone.setup) }
+}
+
+fn NotedBug.is_open_in(self, setup: [Label]) -> Bool {
+  @fixed_in is none and has_all(setup, @options)
+}
+
+// What the dialog should offer for a run.
+pub fn Notebook.suspects(self, run: NotedRun) -> List<Label> {
+  @options().filter(option => run.setup.has(option))
+}
+
+pub fn Notebook.record_of(self, option: Label) -> Text {
+  with_option = @runs.filter(run => run.setup.has(option))
+  passes = with_option.count(run => run.has_passed)
+  "failed {with_option.size - passes}, passed {passes}"
+}
+
+// Returns false if the bug should be refused.
+pub fn Notebook.note_bug(edit self, options: [Label], note: Str) -> Bool {
+  if options.size is not 1 | 2 { return false }
+  if @bugs.any(bug => bug.fixed_in is none and Set.of(bug.options) == Set.of(options)) {
+    return false
+  }
+
+  @filed_count += 1
+  @bugs.push(NotedBug { number: @filed_count, options, note })
+  true
+}
+
+// The position of the run that `r` should repeat for a bug.
+pub fn Notebook.run_for(self, bug: NotedBug) -> Size? {
+  allowed = @allowed_setups()
+  @runs.find_last_where(run => {
+    not run.has_passed and has_all(@suspects(run), bug.options) and allowed.has(@suspects(run))
+  })
 }
 
 fn some_of(names: [Text], at_least: Int, edit rng: random.Rng) -> List<Text> {
@@ -93,6 +141,10 @@ pub fn Notebook.allowed_setups(self) -> List<List<Label>> {
   @possible_setups().filter(setup => not setup.any(option => @unavailable.has(option)))
 }
 
+fn Notebook.without_bugs(self, setups: [List<Label>]) -> List<List<Label>> {
+  setups.filter(setup => not @bugs.any(bug => bug.is_open_in(setup)))
+}
+
 fn Notebook.is_cleared(self, pair: [Label]) -> Bool {
   @runs.any(run => run.has_passed and has_all(run.setup, pair))
 }
@@ -104,6 +156,7 @@ pub fn Notebook.has_uncleared_pair(self, setup: [Label]) -> Bool {
 // The report's line for each pair, by its standing.
 pub data Tally {
   cleared: List<Text> = [],
+  held: List<Text> = [],
   only_failed: List<Text> = [],
   untested: List<Text> = [],
   blocked: List<Text> = [],
@@ -111,7 +164,7 @@ pub data Tally {
 }
 
 pub fn Notebook.tally(self) -> Tally {
-  (possible, allowed) = (@possible_setups(), @allowed_setups())
+  (possible, allowed) = (@possible_setups(), @without_bugs(@allowed_setups()))
   var tally = Tally {}
   for pair in @pairs() {
     line = pair.join(", ")
@@ -120,11 +173,15 @@ pub fn Notebook.tally(self) -> Tally {
       if has_all(run.setup, pair) { numbers.push("{index + 1}") }
     }
 
+    noun = if numbers.size == 1 { "run" } else { "runs" }
+    failures = if numbers.is_empty() { "" } else { "  ({noun} {numbers.join(", ")})" }
+    with_pair = possible.filter(setup => has_all(setup, pair))
     if @is_cleared(pair) {
       tally.cleared.push(line)
+    } else if not with_pair.is_empty() and @without_bugs(with_pair).is_empty() {
+      tally.held.push("{line}{failures}")
     } else if not numbers.is_empty() {
-      noun = if numbers.size == 1 { "run" } else { "runs" }
-      tally.only_failed.push("{line}  ({noun} {numbers.join(", ")})")
+      tally.only_failed.push("{line}{failures}")
     } else if allowed.any(setup => has_all(setup, pair)) {
       tally.untested.push(line)
     } else if possible.any(setup => has_all(setup, pair)) {
@@ -140,7 +197,7 @@ pub fn Notebook.tally(self) -> Tally {
 }
 
 pub fn Tally.coverage(self) -> Text {
-  total = @cleared.size + @only_failed.size + @untested.size + @blocked.size
+  total = @cleared.size + @held.size + @only_failed.size + @untested.size + @blocked.size
   if total == 0 { return "No pairs to test" }
   "{@cleared.size} of {total.with_noun("pair", "pairs")} cleared ({100 * @cleared.size / total}%)"
 }
@@ -155,11 +212,38 @@ fn section(title: Str, lines: [Text]) -> List<Text> {
   heading + lines
 }
 
+// Checks the list of bugs at the top of `rows`, and returns how many rows it takes.
+pub fn Notebook.expect_bugs(self, rows: [Text]) -> Size {
+  var at = 0
+  for bug in @bugs {
+    status = if bug.fixed_in is some(run) { "fixed in run {run}" } else { "open" }
+    expect labels_in(rows[at].trim_prefix("Bug {bug.number}, {status}: ")) == Set.of(bug.options)
+    gone = bug.options.filter(option => not @options().has(option))
+    expect Set.of(rows[at + 1..at + 1 + gone.size])
+      == Set.of(gone.map(option => "{option} has left the plan."))
+    at += 1 + gone.size
+    if not bug.note.is_empty() {
+      expect rows[at] == bug.note
+      at += 1
+    }
+  }
+
+  at
+}
+
 // Checks the report from its first heading on.
 pub fn Notebook.expect_lists(self, shown: [Text]) {
+  var lines = shown.filter(line => not line.is_blank()).map(line => copy line.trim())
+  if not @bugs.is_empty() {
+    expect lines[0] == "Bugs: {@bugs.size}"
+    lines.remove_range(0, 1 + @expect_bugs(lines[1..]))
+  }
+
   tally = @tally()
-  var expected =
-    section("Seen only in failures", tally.only_failed) + section("Untested", tally.untested)
+  var expected = List<Text>()
+  if not tally.held.is_empty() { expected += section("Held by known bugs", tally.held) }
+  expected += section("Seen only in failures", tally.only_failed)
+    + section("Untested", tally.untested)
   if not tally.blocked.is_empty() {
     expected += section("Untested, and blocked by unavailable equipment", tally.blocked)
   }
@@ -171,7 +255,6 @@ pub fn Notebook.expect_lists(self, shown: [Text]) {
   failed = List.filled_by(@runs.size, index => index).filter(index => not @runs[index].has_passed)
   if not failed.is_empty() { expected.push("Failed runs: {failed.size}") }
 
-  lines = shown.filter(line => not line.is_blank()).map(line => copy line.trim())
   expect lines.first_items(expected.size) == expected and lines.size == expected.size + failed.size
   for at, index in failed {
     setup = @runs[index].setup
@@ -233,23 +316,36 @@ fn Notebook.follow_arrows(edit self, screen: [Text], setup: [Label]) {
 
 fn Notebook.expect_setup_page(self, screen: [Text]) {
   tally = @tally()
-  counts = "{tally.untested.size} untested   {tally.only_failed.size} only in failures   {tally.blocked.size} blocked"
+  var counts = "{tally.untested.size} untested   {tally.only_failed.size} only in failures   {tally.blocked.size} blocked"
+  has_open_bug = @bugs.any(bug => bug.fixed_in is none)
+  if has_open_bug { counts.add("   {tally.held.size} held") }
   expect screen.any(row => row.starts_with(tally.coverage())) and screen.has(counts)
   @expect_unavailable(screen)
 
   allowed = @allowed_setups()
   setup = shown_setup(screen) else {
-    expect not allowed.any(other => @has_uncleared_pair(other))
+    expect not @without_bugs(allowed).any(other => @has_uncleared_pair(other))
     is_all_cleared = not tally.cleared.is_empty()
-      and (tally.only_failed + tally.untested + tally.blocked).is_empty()
+      and (tally.held + tally.only_failed + tally.untested + tally.blocked).is_empty()
     expect screen.has("Every pair has been cleared.") == is_all_cleared
+    held = tally.held.size.with_noun("pair", "pairs")
+    expect (screen.has("A known bug holds {held}.") or screen.has("Known bugs hold {held}."))
+      == has_open_bug
     return
   }
 
   expect allowed.has(setup) and screen[1].contains("Run {@runs.size + 1}")
   expect screen[1].contains("a repeat") or @has_uncleared_pair(setup)
+  @expect_bug_warning(screen, setup)
   @expect_purpose(screen, setup, tally)
   @expect_arrows(screen, setup)
+}
+
+fn Notebook.expect_bug_warning(self, screen: [Text], setup: [Label]) {
+  numbers = @bugs.filter(bug => bug.is_open_in(setup)).map(bug => bug.number)
+  expect numbers.is_empty() or screen[1].contains("a repeat")
+  warnings = screen.filter(row => row.starts_with("Has bug")).join(" ")
+  expect warnings.words().filter_map(word => word.trim_chars(ascii_set(",.")).to_int()) == numbers
 }
 
 fn Notebook.expect_purpose(self, screen: [Text], setup: [Label], tally: Tally) {

@@ -465,6 +465,12 @@ test "no keys or clicks crash it, or leave the report out of date" (choices: Lis
   }
 }
 
+test "the bugs and their dialogs can be drawn on a screen of any size" (columns: u8, rows: u8) {
+  keys = pad_bug + each("5", "5x", "b", "b1\ra note", "r")
+  var state = after_typing(keys).0, session = ui.Session.new((Int(columns), Int(rows)))
+  _ = render(edit session, edit state)
+}
+
 test "a screen of any size can be drawn" (columns: u8, rows: u8, page: Page) {
   var state = after_typing("pf{page.key}").0, session = ui.Session.new((Int(columns), Int(rows)))
   _ = render(edit session, edit state)
@@ -517,7 +523,8 @@ test "it says to scroll exactly when some of the setup is out of view" (seed: u3
   var state = App.new(Queue.new(plan_file.parse(plan_with_long_names(edit rng))))
   width = 40 + rng.below(60)
   var session = ui.Session.new((width, 400))
-  roomy = rows_of(type_slowly(edit session, edit state, ["", "p", "pr", "u1"][rng.below(4)]))
+  roomy =
+    rows_of(type_slowly(edit session, edit state, ["", "p", "pr", "u1", "fb1\r\rr"][rng.below(5)]))
   whole = panel_rows(roomy)
 
   // From a screen with no room for the panel, to one with room to spare, and back.
@@ -612,6 +619,9 @@ fn Tester.check_other_pages(edit self) {
     if @notes.unavailable.has(option) { "unavailable  {option}" } else { "available    {option}" }
   })
 
+  bug_rows = panel_rows(@press("5"))
+  if not @notes.bugs.is_empty() { expect @notes.expect_bugs(bug_rows) == bug_rows.size }
+
   run_rows = panel_rows(@press("4")).reversed()
   if @notes.runs.is_empty() { return }
   expect run_rows.size == @notes.runs.size
@@ -630,6 +640,9 @@ type Action =
   | repeat_last
   | cancel_repeat
   | undo
+  | file_bug(u8, u8)
+  | delete_bug(u8)
+  | repeat_bug(u8)
 
 // Each action starts on the setup page.
 fn Tester.act(edit self, action: Action) {
@@ -675,7 +688,57 @@ fn Tester.act(edit self, action: Action) {
       _ = @press("zy")
       @notes.note_undo()
     }
+    :file_bug(run, picks) => {
+      // She fails the setup first if need be, so that many sessions have bugs.
+      if @notes.runs.all(noted => noted.has_passed) {
+        @act(:failure)
+        @check_setup_page()
+      }
+
+      if not @notes.runs.is_empty() { @file_bug(Int(run) % @notes.runs.size, picks) }
+    }
+    :delete_bug(choice) => if not @notes.bugs.is_empty() {
+      row = Int(choice) % @notes.bugs.size
+      screen = @press("5{home}{down.repeat(row)}xy")
+      deleted = @notes.bugs.remove(row)
+      expect screen.any(line => line.starts_with("Bug {deleted.number} is deleted."))
+      expect screen.any(line => line.starts_with(@notes.tally().coverage()))
+      if shown is not none { expect shown_setup(@press("1")) == shown }
+    }
+    :repeat_bug(choice) => if not @notes.bugs.is_empty() {
+      row = Int(choice) % @notes.bugs.size
+      screen = @press("5{home}{down.repeat(row)}r1")
+      if @notes.run_for(@notes.bugs[row]) is some(run) {
+        expect screen.has("Repeating run {run + 1}.")
+          and shown_setup(screen) == @notes.runs[run].setup
+      } else {
+        expect screen.any(line => line.starts_with("No failed run"))
+          and shown_setup(screen) == shown
+      }
+    }
   }
+}
+
+// Each bit of `picks` picks one of the run's options.
+fn Tester.file_bug(edit self, index: Size, picks: u8) {
+  run = copy @notes.runs[index]
+  dialog = @press("4{home}{down.repeat(@notes.runs.size - 1 - index)}b")
+  expect dialog.any(row => row.contains("File a bug from run {index + 1} ")) == not run.has_passed
+  if run.has_passed { return }
+
+  var picked = List<Text>()
+  for at, option in run.setup {
+    expect dialog.any(row => row.contains(option) and row.contains(@notes.record_of(option)))
+    if (picks >> at) % 2 == 1 {
+      picked.push(option)
+      _ = @press("{at + 1}")
+    }
+  }
+
+  coverage = @notes.tally().coverage()
+  is_accepted = @notes.note_bug(picked, "q 1 zy")
+  screen = @press(if is_accepted { "\rq 1 zy\r" } else { "\r\r{escape}" })
+  expect screen.any(row => row.starts_with(coverage))
 }
 
 test "every page agrees with notes that were taken from the screen" (
