@@ -437,19 +437,40 @@ test "equipment and a bug together block a pair, and equipment doesn't change wh
 
 test "filing drops a setup that has the bug, and the bug outlasts the run that it came from" {
   expect screen_after("fb4\r\r").contains("Bug 1 is filed. There's a new setup.")
-  rows = setup_after("fb4\r\r")
-  expect rows[3].ends_with("← slow change from New game")
-  for row in rows {
-    if ["Gamepad", "Windowed", "Subtitles Off"].any(name => row.cut_text(" ←").0.ends_with(name)) {
-      expect row.ends_with("← check: may have changed")
-    }
-  }
+  run_2 = after_typing("f").0.work.proposal else panic("there's a second setup")
+  expect after_typing("fb4\r\r").0.work.dropped.map(setup => setup.options) == [run_2.setup]
+
+  // No row goes back to run 1's Gamepad, Windowed or Off, so none needs a check.
+  expect setup_after("fb4\r\r") == [
+    "Language English",
+    "Controller Wheel ← change from Gamepad",
+    "Display mode Fullscreen ← change from Windowed",
+    "Saved game Mid-career ← slow change from New game",
+    "Subtitles On ← change from Off",
+  ]
 
   (state, screen) = after_typing("fb4\r\rzy5r")
   expect state.work.past.runs.is_empty() and screen.contains("Bug 1, open")
   expect state.work.proposal is some(shown)
     and not shown.setup.has(samples.option_named(state.work.game, "New game"))
   expect screen.contains("No failed run has bug 1.")
+}
+
+test "a row that goes back to the last run's option after a bug is filed needs a check" {
+  game = plan_file.parse("A (slow): a1, a2\nB: b1, b2\nnever: a2, b2")
+  var work = Queue.new(game)
+  work.set_available(1, false)
+  work.set_available(3, false)
+  work.record(:passed)
+  expect work.repeat(0)
+  work.record(:failed)
+  work.set_available(3, true)
+  work.set_available(1, true)
+
+  // The setup that's waiting has a1 and b2, and the bug is on a1.
+  var state = App.new(work), session = ui.Session.new((80, 24))
+  expect panel_rows(rows_of(type_slowly(edit session, edit state, "b1\r\r")))[1..]
+    == ["A  a2  ← slow change from a1", "B  b1  ← check: may have changed"]
 }
 
 test "no keys or clicks crash it, or leave the report out of date" (choices: List<u8>) {
