@@ -230,6 +230,8 @@ pub fn KnownBugs.detour(self, game: Plan, unavailable: Set<OptionId>) -> Detour 
   var detour = Detour { game, unavailable }
   for bug in @list {
     if not bug.is_open() or not bug.retired.is_empty() { continue }
+
+    // Only a progress.json that was edited by hand has a bug on two options of one setting.
     (first, second) = (bug.options[0], bug.options[bug.options.size - 1])
     if first == second {
       _ = detour.unavailable.add(first)

@@ -3,6 +3,7 @@
 
 The game has one broken pair, and some equipment is away for part of the campaign. Each run has a
 pause, as a tester's would, so this stops early unless it's given --whole (see slow/campaign.sh).
+At the end, it files a bug and checks its fix.
 """
 import fcntl
 import itertools
@@ -10,6 +11,7 @@ import json
 import os
 import pty
 import random
+import re
 import select
 import struct
 import subprocess
@@ -64,10 +66,39 @@ def pause_on(run):
     """Has the screen redrawn, and pauses once it shows the run."""
     os.write(keyboard, b"\x0c")
     output = b""
-    while b"Run %d " % run not in output:
+    while not re.search(b"Run %d( |, a repeat)" % run, output):
         assert select.select([keyboard], [], [], 30)[0], output
         output += os.read(keyboard, 65536)
     time.sleep(0.75)
+
+
+def read_report():
+    return subprocess.check_output([os.environ["PROGRAM"], "--report", "game"], text=True)
+
+
+def file_and_fix_bug(saved):
+    """Fails the proposal, files a bug on its options of the two broken settings, and fixes it."""
+    run, setup = len(saved["runs"]) + 1, saved["proposal"]["setup"]
+    (first, _), (second, _) = BROKEN
+    suspects = {str(setting): setup[str(setting)] for setting in (first, second)}
+    pause_on(run)
+    press(b"f", lambda now: len(now["runs"]) == run)
+    coverage = read_report().splitlines()[0]
+
+    down = b"\x1b[B"
+    keys = b"b" + down * first + b" " + down * (second - first) + b" \rquits\r"
+    proposal = press(keys, lambda now: now["bugs"])["proposal"]
+    assert (proposal is None) == IS_WHOLE
+    assert IS_WHOLE or not suspects.items() <= proposal["setup"].items()
+    labels = ", ".join(" = ".join(name) for name in suspects.items())
+    filed = read_report()
+    assert filed.startswith(f"{coverage}\n\nBugs: 1\n  Bug 1, open: {labels}\n    quits\n"), filed
+    assert not IS_WHOLE or f"Held by known bugs: 1\n  {labels}  (run" in filed, filed
+
+    press(b"5r", lambda now: now["proposal"] == {"setup": setup, "is_repeat": True})
+    pause_on(run + 1)
+    press(b"p", lambda now: len(now["runs"]) > run)
+    assert f"Bug 1, fixed in run {run + 1}: " in read_report()
 
 
 try:
@@ -89,11 +120,13 @@ try:
             cleared |= pairs
         pause_on(runs + 1)
         saved = press(b"f" if BROKEN in pairs else b"p", lambda now: len(now["runs"]) > runs)
+
+    report = read_report()
+    file_and_fix_bug(saved)
 finally:
     program.kill()
     program.wait()
 
-report = subprocess.check_output([os.environ["PROGRAM"], "--report", "game"], text=True)
 percent = 100 * len(cleared) // pair_count
 assert report.startswith(f"{len(cleared):,} of {pair_count:,} pairs cleared ({percent}%)"), report
 if IS_WHOLE:
