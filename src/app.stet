@@ -198,7 +198,7 @@ pub fn App.file_bug(edit self, options: [OptionId], note: Str) {
   claim identical(@work.unavailable, old @work.unavailable)
 
   before = copy @work.proposal
-  @work.file_bug(options, note)
+  @work.file_bug(options, note)  // allow(slow-guard): a bug has two options at most
   @summary = Report.of(@work)
   @after_change("Bug {@work.known.last_number} is filed.")
   @announce_new_setup(before)

@@ -355,7 +355,7 @@ pub fn Queue.file_bug(edit self, options: [OptionId], note: Str) {
   claim @past.runs == old @past.runs and identical(@unavailable, old @unavailable)
   claim @has_kept_or_replanned(old @proposal) and @has_coverage_of(old self)
 
-  @known.file(options, note)
+  @known.file(options, note)  // allow(slow-guard): it looks through the bugs once for each filing
   (@bug_free, @reachable) = pairs_around_bugs(@game, @unavailable, @known, @possible)
   next = keep_or_replan(@game, @past, @unavailable, @known, @reachable, @proposal)
   drop_if_replaced(edit @dropped, @proposal, next)
