@@ -39,19 +39,35 @@ Only `never:` forbids a pairing. A line such as `forbid: Wheel, Handheld` is rea
 
 Equipment that two settings share has to be marked unavailable in each. Marking `Player 1 = Wheel` leaves `Player 2 = Wheel` available.
 
-Every result is saved at once in progress.json, in the same folder. You can edit the plan between sessions and keep your results. To start over for a new build, remove progress.json.
+Every result and bug is saved at once in progress.json, in the same folder. You can edit the plan between sessions and keep your results. To start over for a new build, remove progress.json. That removes the bugs too.
+
+## Known bugs
+Once you've found what's broken, press `b` to file a bug from a failed run. Pick the option that's broken, or the two that fail together, and press Enter. Then type a note, if you like, and press Enter again.
+
+    ╭ File a bug from run 1 ────────────────────────────────────────╮
+    │ Pick the option that's broken, or the two that fail together. │
+    │                                                               │
+    │ 1 [ ]  Language = English                 failed 1, passed 0  │
+    │ 2 [x]  Controller = Gamepad               failed 1, passed 0  │
+    │ 3 [x]  Display mode = Windowed            failed 1, passed 0  │
+
+The queue then tests around the bug. An uncleared pair that can't be tried without an open bug is *held*. It stays in the coverage's total, and the queue can finish without it.
+
+To check a fix, press `r` on the bug on page 5. Passing that repeat, or any other that has the bug, marks it fixed. A bug with an option that has left the plan stays in the list, and holds nothing until the option is back.
 
 ## Keys
 | Key | What it does |
 |-|-|
 | `p`, `f` | The setup passed, or failed. It has to have been shown for 0.7 s, so a double tap or a held key counts once |
 | `u` | Something is unavailable. Pick it by its number, or with the arrows and Enter |
+| `b` | File a bug from the latest failed run. Pick options by their numbers, or with the arrows and Space |
 | `r` | Repeat the last run. Escape cancels the repeat |
 | `z`, then `y` | Take back the last result |
 | `1` | The setup. The keys above work on this page |
-| `2` | The report: the pairs seen only in failures, those untested, and the failed runs |
+| `2` | The report: the bugs, the pairs that they hold, those seen only in failures, those untested, and the failed runs |
 | `3` | The equipment. Space marks an option unavailable, or brings it back |
-| `4` | The runs. `r` repeats the selected one |
+| `4` | The runs. `r` repeats the selected one, and `b` files a bug from it |
+| `5` | The bugs. `r` repeats the latest failed run that has the selected one and can be repeated. `x`, then `y`, deletes it |
 | Arrows, Page Up, Page Down | Scroll |
 | `q` | Quit |
 
@@ -59,39 +75,46 @@ Every result is saved at once in progress.json, in the same folder. You can edit
 The proofs hold for every plan and every sequence of actions. They cover the steps that finish: it isn't proved that the program never panics, or that a search ends in good time.
 
 **The queue**
-- A proposal has one option of each setting, no forbidden pairing and nothing marked unavailable. Unless it's a repeat, it has an uncleared pair. The planner is proved to keep these rules, and its answers are also checked at run time.
-- There's a proposal whenever some setup that can be run has an uncleared pair.
+- A proposal has one option of each setting, no forbidden pairing and nothing marked unavailable. Unless it's a repeat, it has an uncleared pair and no open bug. The planner is proved to keep these rules, and its answers are also checked at run time.
+- There's a proposal whenever some setup that can be run has an uncleared pair. Here and below, a setup with an open bug can only be run as a repeat, so it doesn't count.
 - A newly planned setup has an untested pair while any can be run, and otherwise one of the uncleared pairs that have failed least.
-- When equipment is marked or comes back, the proposal stays if it can still be run and is a repeat or has an uncleared pair. So does one that an undo or a saved session brings back.
+- When equipment is marked or comes back, or a bug is filed or deleted, the proposal stays if it can still be run and is a repeat or has an uncleared pair. So does one that an undo or a saved session brings back.
 - The queue only holds a repeat that was asked for, or that an undo or a saved session brought back.
 - Recording a result adds the proposed setup to the runs, and changes no earlier run. Undo removes only the last. Marking an option changes no other mark, and no other action changes any.
 - A result is recorded exactly when the wait to read the setup is over, and every change to the queue calls for a new wait. That the wait is 0.7 s, and starts when the setup is drawn and again at a key that came too soon, is only tested.
+
+**The bugs**
+- Filing adds one open bug, with the options and the note that it was given and a higher number than any before. It's refused exactly when there are no options, three or more, or just those of an open bug. Deleting removes just that bug. No other action adds or removes one.
+- Neither changes which pairs are cleared, or which are in the coverage's total.
+- Passing a repeat fixes exactly the open bugs that it has, and nothing else fixes one. An undo reopens exactly those that its run fixed. Naming them on the screen is only tested.
+- `r` on a bug proposes the latest failed run that has it and can be repeated. If there's none, the proposal stays.
 
 **The arrows**
 - The queue gives an option no arrow exactly when the last run, if there is one, and every dropped setup have it. The arrow is a change exactly when the last run doesn't have it, and otherwise a check. Drawing each arrow beside its row is only tested.
 - A result forgets the dropped setups. Every other action keeps them, and adds just the proposal that it replaced and the run that it took back.
 
 **The report**
-- A pair is "cleared" exactly when a recorded passing run has it, and "only in failures" exactly when a failed run has it and no passing run does. Any other pair is "untested" if a setup that can be run has it, "blocked" if that would take unavailable equipment, and "ruled out" if no setup could have it.
-- The report's count for each of those is right. It lists every uncleared pair once, under the right heading, and the runs that it lists are those that failed. The report that the screen draws from is never out of date. Turning it into text, with the total and the percentage, is only tested.
+- A pair is "cleared" exactly when a recorded passing run has it. An uncleared pair is "held" exactly when the plan allows a setup with it, and every such setup has an open bug. Failing that, it's "only in failures" exactly when a failed run has it. Any other pair is "untested" if a setup that can be run has it, "blocked" if unavailable equipment stops it, alone or together with bugs, and "ruled out" if no setup could have it.
+- The report's count for each of those is right. It lists every uncleared pair once, under the right heading, and every bug. The runs that it lists are those that failed. The report that the screen draws from is never out of date. Turning it into text, with the total and the percentage, is only tested.
 
 **The plan**
 - Every line that isn't blank or a comment is read, or the plan is refused. Each `never:` line forbids the two options that it names, each name fits only one option, and nothing else is forbidden. The search works from those same pairings. Splitting the file into lines and names, telling that a line is a `never:` line or a misspelled one, comparing two spellings of a name, and reading the settings are only tested.
 
 **Saving**
 - When progress is loaded, however the plan has been edited, every saved run keeps its outcome. Each of its options, and each unavailable mark, goes to an option with that name, whatever its case, or is set aside if the plan has none. Comparing two spellings, writing the names, and the JSON itself, are only tested.
+- Loading keeps every saved bug, with its number, its note and the run that fixed it, and the last number that was used. Its options follow their names in the same way. Writing them out is only tested.
 - Loading keeps every saved dropped setup, by its names in the same way. The setup that was left is either proposed again or dropped. That loading adds no others, and that they're written out, are only tested.
 - Every change to the queue makes a save due. The step that saves either succeeds or sets the NOT SAVED warning. When the screen closes normally, progress that isn't saved is saved or printed. That this step runs before each frame, and that the warning is drawn, are only tested.
 - Progress is only written after the folder has been locked and loaded. Loading only starts afresh if progress.json is missing, and `--report` writes nothing.
 
 ## What's only tested
-- The screen and the keys, including that `p`, `f` and `u` act on the setup that's shown. On small random plans and random keys, every page is compared with notes that are taken from the screen alone. Those follow a tester who only touches rows with an arrow, and may stop at any of them.
+- The screen and the keys, including that `p`, `f` and `u` act on the setup that's shown, and that `b` and page 5 act on the run, options and bug that were picked. On small random plans and random keys, every page is compared with notes that are taken from the screen alone. Those follow a tester who only touches rows with an arrow, and may stop at any of them.
 - That the screen says to scroll exactly when some of the setup is out of view, on random screens of 40 to 99 columns and with names that wrap. A screen that's only as tall as the page bar and the status lines has no room to say it.
-- That results, marks and arrows come through a whole save, edit and restart. The real program is run through random edits to the plan, and its screen and `--report` are compared with those notes.
+- That results, marks, bugs and arrows come through a whole save, edit and restart. The real program is run through random edits to the plan, and its screen and `--report` are compared with those notes.
 - That a plan is read as it was meant, on random plans with varied case, spacing, comments and line endings.
 - Saving and resuming after a simulated crash, power cut or full disk, and that only one copy can have a folder open.
-- A large plan in the built program. `stet test --scripts` plays its first 20 runs, and slow/campaign.sh plays them all.
+- A large plan in the built program. `stet test --scripts` plays its first 20 runs, and slow/campaign.sh plays them all. Both then file a bug and check its fix.
 - How good the proposals are. The planner doesn't promise the fewest runs or changes.
 
 ## Speed
-With 20 settings of 6 options, the next setup takes about 10 ms. With 50 of 10 it takes 0.15 s, and with 100 of 20 about a second and 300 MB for the first runs, and more as pairs are cleared. Forbidden pairings can make a plan into a hard puzzle, and the program doesn't respond while it solves one. Twelve players who can't share eleven controllers, or 10,000 random pairings among 500 options, take minutes or more.
+With 20 settings of 6 options, the next setup takes about 10 ms. With 50 of 10 it takes 0.15 s, and with 100 of 20 about a second and 300 MB for the first runs, and more as pairs are cleared. On that plan, filing or fixing a bug takes two or three seconds. Forbidden pairings can make a plan into a hard puzzle, and the program doesn't respond while it solves one. Twelve players who can't share eleven controllers, or 10,000 random pairings among 500 options, take minutes or more.
