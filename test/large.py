@@ -87,7 +87,7 @@ def file_and_fix_bug(saved):
 
     down = b"\x1b[B"
     keys = b"b" + down * first + b" " + down * (second - first) + b" \rquits\r"
-    proposal = press(keys, lambda now: now["bugs"])["proposal"]
+    proposal = press(keys, lambda now: now["bugs"]).get("proposal")
     assert (proposal is None) == IS_WHOLE
     assert IS_WHOLE or not suspects.items() <= proposal["setup"].items()
     labels = ", ".join(" = ".join(name) for name in suspects.items())
@@ -95,7 +95,7 @@ def file_and_fix_bug(saved):
     assert filed.startswith(f"{coverage}\n\nBugs: 1\n  Bug 1, open: {labels}\n    quits\n"), filed
     assert not IS_WHOLE or f"Held by known bugs: 1\n  {labels}  (run" in filed, filed
 
-    press(b"5r", lambda now: now["proposal"] == {"setup": setup, "is_repeat": True})
+    press(b"5r", lambda now: now.get("proposal") == {"setup": setup, "is_repeat": True})
     pause_on(run + 1)
     press(b"p", lambda now: len(now["runs"]) > run)
     assert f"Bug 1, fixed in run {run + 1}: " in read_report()
