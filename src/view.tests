@@ -664,6 +664,7 @@ type Action =
   | file_bug(u8, u8)
   | delete_bug(u8)
   | repeat_bug(u8)
+  | pass_bug(u8)
 
 // Each action starts on the setup page.
 fn Tester.act(edit self, action: Action) {
@@ -677,7 +678,14 @@ fn Tester.act(edit self, action: Action) {
       @notes.note_result(setup, has_passed: action is :pass)
       newly_cleared = (@notes.tally().cleared.size - cleared_before).with_noun("pair", "pairs")
       outcome = if action is :pass { "passed. It cleared {newly_cleared}" } else { "failed" }
-      expect screen.has("Run {@notes.runs.size} {outcome}.")
+      fixed = @notes.bugs.filter(bug => bug.fixed_in == @notes.runs.size).map(bug => "{bug.number}")
+      fixes = match fixed {
+        [] => ""
+        [only] => " It fixed bug {only}."
+        else => " It fixed bugs {fixed[..fixed.size - 1].join(", ")} and {fixed[fixed.size - 1]}."
+      }
+
+      expect screen.has("Run {@notes.runs.size} {outcome}.{fixes}")
     }
     :lack(choice) => if shown is some(setup) {
       row = Int(choice) % setup.size
@@ -725,6 +733,11 @@ fn Tester.act(edit self, action: Action) {
       expect screen.any(line => line.starts_with("Bug {deleted.number} is deleted."))
       expect screen.any(line => line.starts_with(@notes.tally().coverage()))
       if shown is not none { expect shown_setup(@press("1")) == shown }
+    }
+    :pass_bug(choice) => {
+      @act(:repeat_bug(choice))
+      @check_setup_page()
+      @act(:pass)
     }
     :repeat_bug(choice) => if not @notes.bugs.is_empty() {
       row = Int(choice) % @notes.bugs.size
