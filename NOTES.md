@@ -1,8 +1,7 @@
 # Notes
 
 ## Open questions
-- **How should a fix be checked when no run that has the bug can be repeated?** Only a repeat may have an open bug. So if its only run was taken back, or a setting has been added to the plan since, the bug can't be marked fixed. We say why, and the tester can delete the bug to have its pairs offered again. The alternative is for `r` to plan a new setup that has the bug.
-- **Should an undo reopen a bug whose options have been filed again since it was fixed?** Filing refuses the options of an open bug, but taking back a pass reopens what it fixed. We reopen it, so two open bugs can have the same options. One pass fixes both, and neither note is lost.
+None.
 
 ## Rules that must always hold
 1. I'm never asked to test a forbidden pairing.
@@ -16,6 +15,8 @@
 9. Unless I asked for a repeat, I'm never given a setup that has an open bug.
 10. Filing or deleting a bug never changes the coverage.
 11. A bug that I've filed is never lost without my being told.
+12. When I'm given a stand-in, every other row of the setup stays as it was.
+13. Getting a stand-in records no run, and never changes the coverage.
 
 ## Other rules
 - Each newly planned setup has an untested pair, while any can be run. After that, each has one of the uncleared pairs that have failed least.
@@ -30,6 +31,9 @@
 - Whenever the setup's rows don't all fit, and only then, a line that doesn't scroll says `20 settings, 14 with an arrow. Scroll to see them all.` Both kinds of arrow count, and with none it's `20 settings. Scroll to see them all.` A result doesn't wait for the tester to scroll. A dialog can cover the line, but no result can be keyed while one is open.
 - `p` and `f` only count once the setup has been on the screen for 0.7 s with neither of them pressed, so a key that's held down or typed ahead gives no extra result. The screen says when one came too soon. Other keys act at once.
 - "Unavailable" marks one option, records no run, and lasts until the tester takes it off, even across sessions.
+- Marking one of the proposal's options, with `u` or on the Equipment page, puts a *stand-in* in its row: another option of that setting, with which the setup keeps rules 1, 2, 4 and 9. It's the one that gives the setup the most untested pairs, or the first in the plan if they tie. The screen says `Controller = Keyboard is unavailable. Use Gamepad instead.` If no option will do, the setup is replanned. Nothing else gives a stand-in: an undo, a filed bug and an edit to the plan all replan.
+- A setup with a stand-in isn't newly planned. It may be only a retest, or a setup that has failed before, even while a new setup would have untested pairs.
+- A repeat that gets a stand-in is no longer a repeat. So an option won't do if the setup would still have an open bug, or would have only cleared pairs.
 - The proposed setup stays when other equipment is marked or comes back, when a bug is filed or deleted, and across a restart, as long as it still keeps rules 1, 2, 4 and 9. So does the setup that an undo brings back. Neither is newly planned, so a retest stays even if an untested pair can now be run: the tester may be partway through it.
 - A pair that no allowed setup has is ruled out, even if no `never:` line names it, and isn't counted in the coverage. A pair that has been in a run is always counted.
 - A plan needs two settings. Any mistake in it stops the program with exit code 1. A name can't have a comma, and a setting's name can't have a colon or be `never`. A line ends with CR LF or any one of Unicode's line endings: LF, CR, VT, FF, NEL, U+2028 or U+2029.
@@ -39,10 +43,10 @@
 - Names match whatever their case, both within the plan and with saved results, marks and bugs. An option that's renamed in any other way is a new one. The old name's records are kept, and the screen lists such names at the start, as far as three rows allow, with the unavailable ones first.
 - A run can't be repeated if it needs unavailable equipment, is forbidden now, or lacks an option for one of the plan's settings.
 - A bug is filed from a failed run, on one or two of its options that are still in the plan, with a one-line note that may be empty. No options, three or more, and exactly the options of an open bug are refused before the note is typed, and the dialog stays open. Bugs are numbered from 1, and a number is never reused, even after a deletion.
-- A setup *has* a bug if it has all of the bug's options. A repeat names the open bugs that it has, even one that was filed while it was waiting. Passing it fixes each of them, and nothing else does. Taking back that pass reopens them. Taking back the run that a bug was filed from leaves the bug.
+- A setup *has* a bug if it has all of the bug's options. A repeat names the open bugs that it has, even one that was filed while it was waiting. Passing it fixes each of them, and nothing else does. Taking back that pass reopens them, even one whose options have been filed again since, so two open bugs can have the same options. Taking back the run that a bug was filed from leaves the bug.
 - An uncleared pair is *held* if the plan allows some setup with it, and every such setup has an open bug, whatever equipment is unavailable. Held comes before the other uncleared standings. An untested pair that isn't held, and that equipment and bugs stop together, is blocked. Held pairs are counted in the coverage's total.
 - While a bug is open, the tallies end with the held pairs, and a finished queue says how many there are, even if there are none. The report starts with the bugs and the held pairs, and leaves out either list if it's empty.
-- `r` on a bug, open or fixed, repeats the latest failed run that has it and can be repeated now, or says why there's none.
+- `r` on a bug, open or fixed, repeats the latest failed run that has it and can be repeated now, or says why there's none. An open bug with no run that can be repeated stays open until the tester deletes it.
 - A bug with an option that has left the plan stays in the list and says so. Until the option is back, no setup has the bug, so it holds nothing and can't be repeated or fixed.
 - Bugs are saved at once, as results are. A progress.json that lists none has none.
 - Only one copy of the program can have a folder open. `--report` works at any time, and writes nothing.
