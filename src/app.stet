@@ -115,12 +115,16 @@ pub fn App.set_available(edit self, option: OptionId, is_available: Bool) {
   claim @work.known == old @work.known
 
   before = copy @work.proposal
-  @work.set_available(option, is_available)
+  stand_in = @work.set_available(option, is_available)
   @summary = Report.of(@work)
   @after_change(
     "{@work.game.label(option)} is {if is_available { "available" } else { "unavailable" }}."
   )
-  @announce_new_setup(before)
+  if stand_in is some(other) {
+    @notice.add(" Use {@work.game.options[other].name} instead.")
+  } else {
+    @announce_new_setup(before)
+  }
 }
 
 pub fn App.repeat(edit self, run: Size) {

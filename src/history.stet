@@ -86,6 +86,15 @@ pub fn History.failure_count(self, pair: Pair) -> Size {
   @failures.get(pair) else 0
 }
 
+// How many of the setup's pairs have never been in a run.
+pub fn History.untested_count(self, setup: [OptionId]) -> Int {
+  setup.sum(first => setup.count(second => first < second and @is_untested(Pair { first, second })))
+}
+
+fn History.is_untested(self, pair: Pair) -> Bool {
+  not @is_cleared(pair) and @failure_count(pair) == 0
+}
+
 fn count_failure(edit failures: Map<Pair, Int>, pairs: Set<Pair>) {
   claim every pair: Pair {
     (failures.get(pair) else 0)

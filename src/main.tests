@@ -96,7 +96,10 @@ test "the arrows survive a restart, until there's a result" with scenarios {
   scenarios.run(main, autostart: false, () => {
     write_file("game/plan.txt", racer_text)
     app = start("Run 1")
-    press(app, "pu3", "← check")
+
+    // Windowed is away while Fullscreen is marked, so the setup is replanned.
+    press(app, "p3{"\x1b[B".repeat(8)} 1u33 1", "Windowed is available.")
+    press(app, "", "← check")
     before = panel_rows(rows_of(screen(app)))
     if is_power_cut { power_loss() } else { quit(app) }
 

@@ -22,7 +22,7 @@ test "a session reads back as it was saved" (seed: u32, outcomes: List<Outcome>,
   for outcome in outcomes.first_items(10) {
     if work.proposal is not none { work.record(outcome) }
     if rng.below(3) == 0 {
-      work.set_available(rng.below(work.game.options.size), rng.below(2) == 0)
+      _ = work.set_available(rng.below(work.game.options.size), rng.below(2) == 0)
     }
 
     if rng.below(3) == 0 and not work.past.runs.is_empty() { _ = work.repeat(0) }
@@ -137,7 +137,7 @@ test "writing the plan's names another way changes no result, mark or proposal" 
   var rng = random.new(Int(seed))
   var work = Queue.new(respelled_plan(edit rng))
   for outcome in Outcome.all { work.record(outcome) }
-  work.set_available(rng.below(work.game.options.size), false)
+  _ = work.set_available(rng.below(work.game.options.size), false)
 
   resumed = decode(respelled_plan(edit rng), encode(work, []))
   expect resumed.work.past.runs == work.past.runs and resumed.work.proposal == work.proposal
@@ -148,7 +148,7 @@ test "a new setting's pairs start untested, and a run without it can't be repeat
   var resumed = resume(original_plan + "\nHDR: On, Off", session)
   expect Report.of(resumed.work).count(:cleared) == 1
   expect resumed.notice == "The setup that you left can't be used now."
-  resumed.work.set_available(option_named(resumed.work.game, "Wheel"), true)
+  _ = resumed.work.set_available(option_named(resumed.work.game, "Wheel"), true)
   expect not resumed.work.repeat(0)
 }
 

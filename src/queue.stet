@@ -8,7 +8,9 @@ import ./bugs {
 }
 import ./history { History, Outcome, Run, appears_in, failures_in }
 import ./pair_table { PairTable, is_marked }
-import ./plan { OptionId, OptionName, Pair, Plan, Setup, is_allowed, is_among, is_reachable }
+import ./plan {
+  OptionId, OptionName, Pair, Plan, SettingId, Setup, is_allowed, is_among, is_reachable,
+}
 import ./planner
 import ./search { shows_reachable }
 
@@ -261,8 +263,9 @@ pub fn Queue.record(edit self, outcome: Outcome) {
   @proposal = plan_next(@game, @past, @unavailable, @known, @reachable)
 }
 
-// The tester may be partway through the proposed setup, so it stays if it can still be run.
-pub fn Queue.set_available(edit self, option: OptionId, is_available: Bool) {
+// The tester may be partway through the proposed setup, so it stays if it can still be run, and
+// otherwise gets a stand-in if one will do. Returns the stand-in.
+pub fn Queue.set_available(edit self, option: OptionId, is_available: Bool) -> OptionId? {
   require option < @game.options.size
 
   claim every other: OptionId {
@@ -276,13 +279,26 @@ pub fn Queue.set_available(edit self, option: OptionId, is_available: Bool) {
   }
 
   claim if @is_repeating() { @proposal == old @proposal }
-  claim @has_kept_or_replanned(old @proposal)
+  claim if result is none { @has_kept_or_replanned(old @proposal) }
 
   if is_available { _ = @unavailable.swap_remove(option) } else { _ = @unavailable.add(option) }
   @reachable = testable_pairs(@game, @unavailable, @known)
+
+  row = @game.options[option].setting
+  if not is_available
+      and @proposal is some(shown)
+      and shown.setup.has(option)
+      and best_stand_in(@game, @past, @unavailable, @known, shown.setup, row) is some(stand_in) {
+    swapped = Proposal { setup: with_option(shown.setup, row, stand_in) }
+    drop_if_replaced(edit @dropped, @proposal, swapped)
+    @proposal = swapped
+    return stand_in
+  }
+
   next = keep_or_replan(@game, @past, @unavailable, @known, @reachable, @proposal)
   drop_if_replaced(edit @dropped, @proposal, next)
   @proposal = next
+  none
 }
 
 // Proposes an earlier run's setup again. Returns false if that can't be run now.
@@ -491,14 +507,33 @@ fn keep_or_replan(
 ) -> Proposal? {
   proved require shows_testable(reachable, game, unavailable, known.list)
 
-  if earlier is some(kept)
-      and can_run(game, unavailable, kept.setup)
-      and (kept.is_repeat
-        or (has_uncleared_pair(past, kept.setup) and known.open_in(kept.setup).is_empty())) {
-    return kept
+  if earlier is some(kept) and can_propose(game, past, unavailable, known, kept) { return kept }
+  plan_next(game, past, unavailable, known, reachable)
+}
+
+// The option for this row that gives the setup the most untested pairs, or the first if they tie.
+fn best_stand_in(
+  game: Plan,
+  past: History,
+  unavailable: Set<OptionId>,
+  known: KnownBugs,
+  setup: Setup,
+  row: SettingId,
+) -> OptionId? {
+  var best: OptionId? = none, most = 0
+  for option in game.settings[row].options {
+    swapped = with_option(copy setup, row, option)
+    if not can_propose(game, past, unavailable, known, Proposal { setup: swapped }) { continue }
+    untested = past.untested_count(swapped)
+    if best is none or untested > most { (best, most) = (option, untested) }
   }
 
-  plan_next(game, past, unavailable, known, reachable)
+  best
+}
+
+fn with_option(take setup: Setup, row: SettingId, option: OptionId) -> Setup {
+  setup[row] = option
+  setup
 }
 
 fn plan_next(
@@ -524,6 +559,18 @@ fn plan_next(
   if not has_uncleared_pair(past, setup) { panic("the planner chose a setup with nothing to test") }
   if not known.open_in(setup).is_empty() { panic("the planner chose a setup with an open bug") }
   Proposal { setup }
+}
+
+fn can_propose(
+  game: Plan,
+  past: History,
+  unavailable: Set<OptionId>,
+  known: KnownBugs,
+  proposal: Proposal,
+) -> Bool {
+  can_run(game, unavailable, proposal.setup)
+    and (proposal.is_repeat
+      or (has_uncleared_pair(past, proposal.setup) and known.open_in(proposal.setup).is_empty()))
 }
 
 fn can_run(game: Plan, unavailable: Set<OptionId>, setup: [OptionId]) -> Bool {

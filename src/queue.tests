@@ -9,17 +9,20 @@ fn Queue.setup(self) -> Setup { (@proposal else panic("nothing is proposed")).se
 test "unavailable equipment is planned around, and its pairs are offered once it's back" {
   var queue = Queue.new(racer())
   wheel = option_named(queue.game, "Wheel")
-  queue.set_available(wheel, false)
+  _ = queue.set_available(wheel, false)
   while queue.proposal is not none { queue.record(:passed) }
   expect not queue.past.runs.any(run => run.options.has(wheel))
 
-  queue.set_available(wheel, true)
+  _ = queue.set_available(wheel, true)
   expect queue.setup().has(wheel)
 }
 
 test "nothing is proposed while all of a setting's options are unavailable" {
   var queue = Queue.new(racer())
-  for name in ["On", "Off"] { queue.set_available(option_named(queue.game, name), false) }
+  for name in ["On", "Off"] {
+    _ = queue.set_available(option_named(queue.game, name), false)
+  }
+
   expect queue.proposal is none
 }
 
@@ -33,7 +36,7 @@ test "a repeat is allowed when all is cleared, but not with unavailable equipmen
   while queue.proposal is not none { queue.record(:passed) }
   expect queue.repeat(0) and queue.setup() == first
 
-  queue.set_available(first[1], false)
+  _ = queue.set_available(first[1], false)
   expect queue.proposal is none
   expect not queue.repeat(0)
 }
@@ -50,9 +53,9 @@ test "undoing a pass takes back its clearances, and shows its setup again" {
 test "a retest stays when an untested pair comes back, and the next setup has that pair" {
   var queue = Queue.new(plan_file.parse("A: a\nB: b1, b2"))
   b2 = option_named(queue.game, "b2")
-  queue.set_available(b2, false)
+  _ = queue.set_available(b2, false)
   queue.record(:failed)
-  queue.set_available(b2, true)
+  _ = queue.set_available(b2, true)
   expect queue.game.labels(queue.setup()) == "A = a, B = b1"
 
   queue.record(:failed)
@@ -128,7 +131,20 @@ fn Model.standing(self, pair: Pair, possible: [Setup], allowed: [Setup]) -> Stan
   if allowed.any(setup => has_pair(setup, pair)) { :untested } else { :blocked }
 }
 
-// `earlier` is the proposal that the last step left in place or brought back, if any.
+// What the setup becomes if one of its options has been marked, and a stand-in will do.
+fn Model.with_stand_in(self, game: Plan, shown: Setup) -> Setup? {
+  missing = try shown.first_where(option => @unavailable.has(option))
+  uncleared = all_pairs(game).filter(pair => not @is_cleared(pair))
+  untested = uncleared.filter(pair => @failure_count(pair) == 0)
+  choices = @without_bugs(allowed_setups(game, @unavailable)).filter(setup => {
+    shown.all(option => option == missing or setup.has(option))
+      and uncleared.any(pair => has_pair(setup, pair))
+  })
+
+  copy choices.max_by(setup => untested.count(pair => has_pair(setup, pair)))
+}
+
+// `earlier` is the proposal that the last step left in place, brought back or gave a stand-in.
 fn Model.check(self, queue: Queue, earlier: Proposal? = none) {
   pairs = all_pairs(queue.game)
   possible = allowed_setups(queue.game, Set())
@@ -214,7 +230,14 @@ test "any session on any plan keeps the rules" (seed: u32, steps: List<Step>) {
         option = Int(choice) % queue.game.options.size
         was_unavailable = model.unavailable.swap_remove(option)
         if not was_unavailable { _ = model.unavailable.add(option) }
-        queue.set_available(option, was_unavailable)
+        var stand_in: OptionId? = none
+        if copy earlier is some(shown)
+            and model.with_stand_in(queue.game, shown.setup) is some(setup) {
+          stand_in = setup.first_where(other => not shown.setup.has(other))
+          earlier = Proposal { setup }
+        }
+
+        expect queue.set_available(option, was_unavailable) == stand_in
       }
       :file_bug => if not model.runs.is_empty() {
         var options = copy model.runs[rng.below(model.runs.size)].0

@@ -90,7 +90,7 @@ test "a finished queue says what the bugs hold, and only mentions equipment if t
   var work = Queue.new(plan_file.parse("A: a\nB: b1, b2, b3"))
   for option in [1, 2] { work.file_bug([option], "") }
   is_blocked = each(false, true)
-  if is_blocked { work.set_available(3, false) } else { work.record(:passed) }
+  if is_blocked { _ = work.set_available(3, false) } else { work.record(:passed) }
   var state = App.new(work), session = ui.Session.new((140, 24))
   screen = render(edit session, edit state)
   expect rows_of(screen).has("Known bugs hold 2 pairs.") and screen.contains("blocked   2 held")
@@ -113,7 +113,7 @@ test "u asks what's unavailable, and plans around it without recording a run" {
   (state, screen) = after_typing(each("u2", "u{down}\r"))
   expect state.work.unavailable.keys() == [controller] and state.work.past.runs.is_empty()
   expect state.work.proposal is some(next) and not next.setup.has(controller)
-  expect screen.contains("Unavailable: Controller = ") and screen.contains("There's a new setup.")
+  expect screen.contains("Unavailable: Controller = ") and screen.contains("Use Keyboard instead.")
   expect not screen.contains("What's unavailable?")
 }
 
@@ -209,7 +209,9 @@ fn setup_after(keys: Str) -> List<Text> {
 
 test "a setting that changes back after a replan is marked" {
   expect setup_after("p")[1] == "Controller Wheel ← change from Gamepad"
-  expect setup_after("pu3") == [
+
+  // Windowed is marked first, so that nothing can stand in for Fullscreen.
+  expect setup_after("p3{down.repeat(8)} 1u3") == [
     "Language English",
     "Controller Gamepad ← check: may have changed",
     "Display mode Handheld ← change from Windowed",
@@ -219,9 +221,9 @@ test "a setting that changes back after a replan is marked" {
 }
 
 test "a row keeps its change arrow if it differs from a dropped setup too" {
-  expect setup_after("pu3u3") == [
+  expect setup_after("pu3u2") == [
     "Language English",
-    "Controller Wheel ← change from Gamepad",
+    "Controller Keyboard ← change from Gamepad",
     "Display mode Windowed ← check: may have changed",
     "Saved game New game",
     "Subtitles On ← change from Off",
@@ -241,8 +243,13 @@ test "every setup that was dropped since the last result counts, even one that w
 }
 
 test "a setup that was only planned behind another page is dropped too" {
-  // The Gamepad goes, and then the Wheel of the setup that replaced it.
-  expect setup_after("3{down.repeat(5)} {down} 1") == setup_after("u2u2")
+  // The Gamepad goes, and then the Keyboard of the setup that replaced it.
+  (gamepad, keyboard) = ("{home}{down.repeat(5)} ", "{home}{down.repeat(4)} ")
+  expect setup_after("3{gamepad}{keyboard}1") == setup_after("u2u2")
+
+  // If the Gamepad is back by then, only the setup that wasn't shown differs from the proposal.
+  expect setup_after("3{gamepad}{gamepad}{keyboard}1")[1]
+    == "Controller Gamepad ← check: may have changed"
 }
 
 test "a repeat drops the proposal, and canceling it brings back only the change arrows" {
@@ -274,12 +281,12 @@ test "an undo drops the proposal" {
 }
 
 test "rows are marked before the first run too" {
-  expect setup_after("u2") == [
-    "Language Japanese ← check: may have changed",
-    "Controller Wheel ← check: may have changed",
+  expect setup_after("u4") == [
+    "Language English",
+    "Controller Gamepad",
     "Display mode Windowed",
     "Saved game Mid-career ← check: may have changed",
-    "Subtitles On ← check: may have changed",
+    "Subtitles Off",
   ]
 }
 
@@ -287,7 +294,7 @@ test "a result forgets the dropped setups, and an undo doesn't bring them back" 
   expect not screen_after(each("u2p", "u2f")).contains("← check")
 
   // Only the setup that was dropped before run 1 is in English.
-  expect setup_after("u2pzy")[0] == "Language Japanese"
+  expect setup_after("u1pzy")[0] == "Language French"
 }
 
 test "a result that comes too soon forgets nothing" {
@@ -459,13 +466,13 @@ test "filing drops a setup that has the bug, and the bug outlasts the run that i
 test "a row that goes back to the last run's option after a bug is filed needs a check" {
   game = plan_file.parse("A (slow): a1, a2\nB: b1, b2\nnever: a2, b2")
   var work = Queue.new(game)
-  work.set_available(1, false)
-  work.set_available(3, false)
+  _ = work.set_available(1, false)
+  _ = work.set_available(3, false)
   work.record(:passed)
   expect work.repeat(0)
   work.record(:failed)
-  work.set_available(3, true)
-  work.set_available(1, true)
+  _ = work.set_available(3, true)
+  _ = work.set_available(1, true)
 
   // The setup that's waiting has a1 and b2, and the bug is on a1.
   var state = App.new(work), session = ui.Session.new((80, 24))
@@ -565,7 +572,7 @@ fn screen_after_renaming() -> Text {
   text = List.filled_by(10, setting => "Setting {setting}: {options}").join("\n")
   var work = Queue.new(plan_file.parse(text))
   for _ in 0..12 { work.record(:passed) }
-  work.set_available(119, false)
+  _ = work.set_available(119, false)
 
   renamed = plan_file.parse(text.replace("Option", "Choice"))
   resumed = progress.decode(renamed, progress.encode(work, []))
