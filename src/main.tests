@@ -10,6 +10,7 @@ import server/scenarios {
 import ./notebook { Notebook, panel_rows, rows_of, shown_setup }
 import ./samples { bursts, racer_text }
 
+const down = "\x1b[B"
 const small_plan = "Language (slow): English, French\nController: Gamepad, Wheel\n"
 
 fn screen(app: HostProcess) -> Text {
@@ -98,7 +99,7 @@ test "the arrows survive a restart, until there's a result" with scenarios {
     app = start("Run 1")
 
     // Windowed is away while Fullscreen is marked, so the setup is replanned.
-    press(app, "p3{"\x1b[B".repeat(8)} 1u33 1", "Windowed is available.")
+    press(app, "p3{down.repeat(8)} 1u33 1", "Windowed is available.")
     press(app, "", "← check")
     before = panel_rows(rows_of(screen(app)))
     if is_power_cut { power_loss() } else { quit(app) }
@@ -114,6 +115,32 @@ test "the arrows survive a restart, until there's a result" with scenarios {
       "Subtitles     On",
     ]
 
+    quit(again)
+  })
+}
+
+test "a stand-in gets one in its turn, which stays when the first option is back and after a restart"
+    with scenarios {
+  scenarios.run(main, autostart: false, () => {
+    write_file("game/plan.txt", racer_text)
+    app = start("Run 1")
+    press(app, "ppu2u2", "Controller = Gamepad is unavailable. Use Wheel instead.")
+    rows = panel_rows(rows_of(screen(app)))
+    expect rows[1..] == [
+      "Language      English",
+      "Controller    Wheel       ← check: may have changed",
+      "Display mode  Windowed    ← change from Fullscreen",
+      "Saved game    Mid-career  ← slow change from New game",
+      "Subtitles     On",
+    ]
+
+    press(app, "3{down.repeat(4)} ", "Controller = Keyboard is available.")
+    quit(app)
+
+    again = start("Run 3")
+    expect panel_rows(rows_of(screen(again))) == rows
+    press(again, "p", "25 of 86 pairs cleared")
+    press(again, "4", "3  passed  Language = English, Controller = Wheel,")
     quit(again)
   })
 }

@@ -62,6 +62,22 @@ test "a retest stays when an untested pair comes back, and the next setup has th
   expect queue.game.labels(queue.setup()) == "A = a, B = b2"
 }
 
+test "a stand-in may only give a retest, but never a setup that's all cleared" {
+  var queue = Queue.new(plan_file.parse("A: a1, a2\nB: b1, b2"))
+  (a2, b1, b2) = (1, 2, 3)
+  outcome = each(Outcome.all)
+  _ = queue.set_available(a2, false)
+  for _ in 0..2 { queue.record(outcome) }
+  _ = queue.set_available(a2, true)
+  expect queue.repeat(if queue.past.runs[0].options.has(b1) { 0 } else { 1 })
+
+  stand_in = queue.set_available(b1, false)
+  match outcome {
+    :failed => expect stand_in == b2 and queue.game.labels(queue.setup()) == "A = a1, B = b2"
+    :passed => expect stand_in is none and queue.game.labels(queue.setup()) == "A = a2, B = b2"
+  }
+}
+
 fn Queue.file_on(edit self, names: [Str]) {
   @file_bug(names.map(name => option_named(@game, name)), "")
 }

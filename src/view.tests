@@ -480,6 +480,87 @@ test "a row that goes back to the last run's option after a bug is filed needs a
     == ["A  a2  ← slow change from a1", "B  b1  ← check: may have changed"]
 }
 
+test "a stand-in keeps the other rows, and a tie goes to the option that's first in the plan" {
+  keys = each("ppu2", "pp3{down.repeat(4)} 1")
+  expect setup_after(keys) == [
+    "Language English",
+    "Controller Gamepad ← change from Wheel",
+    "Display mode Windowed ← change from Fullscreen",
+    "Saved game Mid-career ← slow change from New game",
+    "Subtitles On",
+  ]
+
+  (state, screen) = after_typing(keys)
+  expect rows_of(screen).has("Controller = Keyboard is unavailable. Use Gamepad instead.")
+  expect rows_of(screen).has("Tries 6 new pairs.")
+  expect state.work.past.runs.size == 2 and screen.contains("19 of 86 pairs cleared")
+}
+
+// The options of the racer's setup, without their settings and arrows.
+fn options_after(keys: Str) -> Text {
+  work = after_typing(keys).0.work
+  shown = work.proposal else panic("there's a setup")
+  shown.setup.map(option => work.game.options[option].name).join(", ")
+}
+
+test "the stand-in is the option that gives the most untested pairs" {
+  keys = "pp3{down.repeat(11)} "
+  expect rows_of(after_typing(keys).1)
+    .has("Saved game = Mid-career is unavailable. Use Completed instead.")
+  expect options_after(keys) == "English, Keyboard, Windowed, Completed, On"
+  expect screen_after(keys + "1").contains("Tries 8 new pairs.")
+  expect options_after(keys + "1u4") == "English, Keyboard, Windowed, New game, On"
+  expect screen_after(keys + "1u4").contains("Tries 5 new pairs.")
+}
+
+test "a repeat that gets a stand-in is no longer a repeat" {
+  expect options_after("fru5") == "English, Gamepad, Windowed, New game, On"
+  screen = screen_after("fru5")
+  expect screen.contains("Run 2 ─") and screen.contains("Tries 4 new pairs.")
+  expect not after_typing("fru5p").0.work.past.runs[1].is_repeat
+}
+
+test "a repeat that has an open bug only gets a stand-in that avoids it, and that fixes nothing" {
+  expect options_after(pad_bug + "ru2") == "English, Keyboard, Windowed, New game, Off"
+  expect bugs_after(pad_bug + "ru2p") == bugs_after(pad_bug)
+
+  (state, screen) = after_typing(pad_bug + "ru5")
+  expect rows_of(screen).has("Subtitles = Off is unavailable. There's a new setup.")
+  expect state.work.proposal is some(shown) and state.work.known.open_in(shown.setup).is_empty()
+}
+
+test "it replans if every other option is forbidden or unavailable" {
+  expect rows_of(after_typing("p3{down.repeat(8)} 1u3").1)
+    .has("Display mode = Fullscreen is unavailable. There's a new setup.")
+}
+
+test "no stand-in is named for an option that isn't in the setup, or if none is left" {
+  keyboard = "3{down.repeat(4)} "
+  expect rows_of(after_typing(keyboard).1).has("Controller = Keyboard is unavailable.")
+  both = keyboard + "{down.repeat(2)} "
+  expect rows_of(after_typing(both).1).has("Controller = Wheel is unavailable.")
+  expect setup_after(both + "1") == setup_after("")
+
+  screen = after_typing(both + "1u2").1
+  expect rows_of(screen).has("Controller = Gamepad is unavailable.")
+  expect screen.contains("Nothing to test") and screen.contains("86 blocked")
+}
+
+test "an undo gives no stand-in" {
+  keys = "p3{down.repeat(5)} 1zy"
+  expect rows_of(after_typing(keys).1).has("Run 1 is taken back. Its setup can't be run now.")
+  expect options_after(keys) == "Japanese, Wheel, Windowed, Mid-career, On"
+}
+
+test "a result has to wait until the stand-in has been read" {
+  var state = App.new(Queue.new(racer())), session = ui.Session.new((80, 24))
+  _ = render(edit session, edit state)
+  _ = tasks.sleep(1m)
+  session.send_keys(each("u2p", "3{down.repeat(5)} 1p"))
+  expect render(edit session, edit state).contains("came too soon")
+  expect type_slowly(edit session, edit state, "p").contains("Run 1 passed.")
+}
+
 test "no keys or clicks crash it, or leave the report out of date" (choices: List<u8>) {
   game = plan_file.parse("A (slow): a1, a2\nB: b1, b2\nC: c1, c2\nnever: a1, b1")
   var state = App.new(Queue.new(game)), session = ui.Session.new((60, 20))
