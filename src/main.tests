@@ -413,7 +413,7 @@ fn play(app: HostProcess, edit notes: Notebook, edit rng: random.Rng) {
       'u' => {
         row = rng.below(setup.size)
         rows = rows_after(app, "u{row + 1}")
-        _ = notes.unavailable.add(setup[row])
+        notes.note_unavailable(setup[row], rows)
       }
       'r' => rows = rows_after(app, "r")
       'b' => rows = file_bug(app, edit notes, edit rng)

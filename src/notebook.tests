@@ -300,6 +300,36 @@ pub fn Notebook.read_setup_page(edit self, screen: [Text]) {
   @expect_setup_page(screen)
 }
 
+// Notes a mark, and checks what the setup page says and shows after it.
+pub fn Notebook.note_unavailable(edit self, missing: Label, screen: [Text]) {
+  _ = @unavailable.add(missing)
+  shown = shown_setup(screen)
+  var notice = "{missing} is unavailable."
+  if not (@proposed is some(setup) and setup.has(missing)) {
+    expect shown == @proposed
+  } else if @stand_in_for(missing) is some((stand_in, swapped)) {
+    expect shown == swapped and not screen[1].contains("a repeat")
+    notice.add(" Use {stand_in.trim_prefix("{setting_of(missing)} = ")} instead.")
+  } else if shown is not none {
+    notice.add(" There's a new setup.")
+  }
+
+  expect screen.has(notice)
+}
+
+// The stand-in that she should be given, and the setup that has it.
+fn Notebook.stand_in_for(self, missing: Label) -> (Label, List<Label>)? {
+  setup = try @proposed
+  runnable = @without_bugs(@allowed_setups())
+  untested = @pairs().filter(pair => not @runs.any(run => has_all(run.setup, pair)))
+  choices = @options().filter_map(other => {
+    swapped = setup.map(option => if option == missing { other } else { option })
+    if runnable.has(swapped) and @has_uncleared_pair(swapped) { (other, swapped) } else { none }
+  })
+
+  copy choices.max_by(((_, swapped)) => untested.count(pair => has_all(swapped, pair)))
+}
+
 // She sets up the first setup in full. After that she only touches the rows that have an arrow, and
 // may stop at any of them. Every other row has to be right already, or she'd test another setup.
 fn Notebook.follow_arrows(edit self, screen: [Text], setup: [Label]) {

@@ -778,15 +778,17 @@ fn Tester.act(edit self, action: Action) {
     :lack(choice) => if shown is some(setup) {
       row = Int(choice) % setup.size
       expect @press("u").any(line => line.contains("{row + 1}  {setup[row]}"))
-      _ = @press("{row + 1}")
-      _ = @notes.unavailable.add(setup[row])
+      screen = @press("{row + 1}")
+      @notes.note_unavailable(setup[row], screen)
     }
     :toggle(choice) => {
       options = @notes.options()
       row = Int(choice) % options.size
-      _ = @press("3{home}{down.repeat(row)} ")
+      screen = @press("3{home}{down.repeat(row)} 1")
       if not @notes.unavailable.swap_remove(options[row]) {
-        _ = @notes.unavailable.add(options[row])
+        @notes.note_unavailable(options[row], screen)
+      } else if shown is not none {
+        expect shown_setup(screen) == shown and screen.has("{options[row]} is available.")
       }
     }
     :repeat(choice) => if not @notes.runs.is_empty() {
