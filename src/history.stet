@@ -47,6 +47,12 @@ pub spec fn failures_in(runs: [Run], pair: Pair) -> Int {
   runs.count(run => run.outcome is :failed and is_among(pair, run.options))
 }
 
+pub spec fn untested_in(runs: [Run], setup: [OptionId]) -> Int {
+  setup.sum(first => setup.count(second => {
+    first < second and not any run in runs { run.options.has(first) and run.options.has(second) }
+  }))
+}
+
 pub fn History.new() -> History {
   claim result.runs.is_empty()
 
@@ -88,6 +94,8 @@ pub fn History.failure_count(self, pair: Pair) -> Size {
 
 // How many of the setup's pairs have never been in a run.
 pub fn History.untested_count(self, setup: [OptionId]) -> Int {
+  claim result == untested_in(@runs, setup)
+
   setup.sum(first => setup.count(second => first < second and @is_untested(Pair { first, second })))
 }
 

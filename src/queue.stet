@@ -6,7 +6,7 @@ import ./bugs {
   Bug, KnownBugs, are_fixed, are_reopened, has_bug, has_open_bug, is_deleted, is_filed, is_runnable,
   is_testable,
 }
-import ./history { History, Outcome, Run, appears_in, failures_in }
+import ./history { History, Outcome, Run, appears_in, failures_in, untested_in }
 import ./pair_table { PairTable, is_marked }
 import ./plan {
   OptionId, OptionName, Pair, Plan, SettingId, Setup, is_allowed, is_among, is_reachable,
@@ -143,6 +143,48 @@ spec fn can_stay(
     and (kept.is_repeat or (is_useful(runs, kept.setup) and not has_open_bug(kept.setup, bugs)))
 }
 
+// A stand-in has to keep those rules too, and not as a repeat. `chosen` is none only if no option
+// does. Otherwise none that does gives more untested pairs, and none before it gives as many.
+spec fn is_best_stand_in(
+  game: Plan,
+  runs: [Run],
+  unavailable: Set<OptionId>,
+  bugs: [Bug],
+  setup: Setup,
+  row: SettingId,
+  chosen: OptionId?,
+) -> Bool {
+  require row < setup.size and row < game.settings.size
+
+  options = game.settings[row].options
+  if chosen is some(stand_in) {
+    best = setup.with_item_at(row, stand_in)
+    will_do(game, runs, unavailable, bugs, best) and any place in 0..options.size {
+      options[place] == stand_in and every at, option in options {
+        other = setup.with_item_at(row, option)
+        if will_do(game, runs, unavailable, bugs, other) {
+          untested_in(runs, other) < untested_in(runs, best)
+            or (untested_in(runs, other) == untested_in(runs, best) and place <= at)
+        }
+      }
+    }
+  } else {
+    every option in options {
+      not will_do(game, runs, unavailable, bugs, setup.with_item_at(row, option))
+    }
+  }
+}
+
+spec fn will_do(
+  game: Plan,
+  runs: [Run],
+  unavailable: Set<OptionId>,
+  bugs: [Bug],
+  setup: [OptionId],
+) -> Bool {
+  is_runnable(game, unavailable, bugs, setup) and is_useful(runs, setup)
+}
+
 // The pair is uncleared and can be tested, and no other such pair has failed less often.
 spec fn is_most_wanted(
   game: Plan,
@@ -273,13 +315,37 @@ pub fn Queue.set_available(edit self, option: OptionId, is_available: Bool) -> O
       == if other == option { not is_available } else { (old @unavailable).has(other) }
   }
 
-  claim @past.runs == old @past.runs and @known == old @known
+  claim @known == old @known
   claim if (old @proposal) is some(shown) and not shown.setup.has(option) {
     @proposal == old @proposal
   }
 
   claim if @is_repeating() { @proposal == old @proposal }
   claim if result is none { @has_kept_or_replanned(old @proposal) }
+  claim if not is_available and (old @proposal) is some(shown) and shown.setup.has(option) {
+    is_best_stand_in(
+      @game,
+      @past.runs,
+      @unavailable,
+      @known.list,
+      shown.setup,
+      @game.options[option].setting,
+      result,
+    )
+  } else {
+    result is none
+  }
+
+  // **Rule 12.** A stand-in takes the option's place, and every other row stays as it was.
+  claim if result is some(stand_in) {
+    (old @proposal) is some(before)
+      and @proposal is some(after)
+      and not after.is_repeat
+      and after.setup == before.setup.map(kept => if kept == option { stand_in } else { kept })
+  }
+
+  // **Rule 13.** No run is recorded, and the coverage stays.
+  claim @past.runs == old @past.runs and @has_coverage_of(old self)
 
   if is_available { _ = @unavailable.swap_remove(option) } else { _ = @unavailable.add(option) }
   @reachable = testable_pairs(@game, @unavailable, @known)
@@ -520,15 +586,17 @@ fn best_stand_in(
   setup: Setup,
   row: SettingId,
 ) -> OptionId? {
-  var best: OptionId? = none, most = 0
-  for option in game.settings[row].options {
-    swapped = with_option(copy setup, row, option)
-    if not can_propose(game, past, unavailable, known, Proposal { setup: swapped }) { continue }
-    untested = past.untested_count(swapped)
-    if best is none or untested > most { (best, most) = (option, untested) }
-  }
+  require row < setup.size and row < game.settings.size
 
-  best
+  claim is_best_stand_in(game, past.runs, unavailable, known.list, setup, row, result)
+
+  choices = game.settings[row].options.filter(option => {
+    can_propose(game, past, unavailable, known, Proposal {
+      setup: with_option(copy setup, row, option),
+    })
+  })
+
+  choices.max_by(option => past.untested_count(with_option(copy setup, row, option)))
 }
 
 fn with_option(take setup: Setup, row: SettingId, option: OptionId) -> Setup {
