@@ -3,7 +3,7 @@
 
 The game has one broken pair, and some equipment is away for part of the campaign. Each run has a
 pause, as a tester's would, so this stops early unless it's given --whole (see slow/campaign.sh).
-At the end, it files a bug and checks its fix.
+Partway through, it gets a stand-in. At the end, it files a bug and checks its fix.
 """
 import fcntl
 import itertools
@@ -24,7 +24,9 @@ BROKEN = ((3, 1), (17, 2))
 AWAY = (0, 0)
 IS_WHOLE = "--whole" in sys.argv
 SHORT_RUNS = 20
+STAND_IN_AFTER = 10
 AWAY_FROM, AWAY_UNTIL = (20, 60) if IS_WHOLE else (5, 15)
+DOWN, HOME = b"\x1b[B", b"\x1b[H"
 
 rng = random.Random(1)
 forbidden = set()
@@ -76,6 +78,30 @@ def read_report():
     return subprocess.check_output([os.environ["PROGRAM"], "--report", "game"], text=True)
 
 
+def pairs_in(named):
+    setup = [(int(name), int(option)) for name, option in named.items()]
+    return set(itertools.combinations(setup, 2))
+
+
+def get_stand_in(saved):
+    """Marks the option in the proposal's first row, checks its stand-in, and brings it back."""
+    setup, marks = saved["proposal"]["setup"], saved["unavailable"]
+    coverage = read_report().splitlines()[0]
+    marked = press(b"u1", lambda now: now["unavailable"] != marks)
+
+    missing = [mark["option"] for mark in marked["unavailable"]]
+    swaps = [{**setup, "0": option} for option in map(str, range(OPTIONS)) if option not in missing]
+    allowed = [swap for swap in swaps if not pairs_in(swap) & forbidden]
+    tested = set().union(*(pairs_in(run["setup"]) for run in saved["runs"]))
+    assert marked["proposal"]["setup"] == max(allowed, key=lambda swap: len(pairs_in(swap) - tested))
+    assert read_report().splitlines()[0] == coverage
+
+    keys = b"3" + DOWN * int(setup["0"]) + b" " + HOME + b"1"
+    back = press(keys, lambda now: now["unavailable"] == marks)
+    assert back["proposal"] == marked["proposal"]
+    return back
+
+
 def file_and_fix_bug(saved):
     """Fails the proposal, files a bug on its options of the two broken settings, and fixes it."""
     run, setup = len(saved["runs"]) + 1, saved["proposal"]["setup"]
@@ -85,8 +111,7 @@ def file_and_fix_bug(saved):
     press(b"f", lambda now: len(now["runs"]) == run)
     coverage = read_report().splitlines()[0]
 
-    down = b"\x1b[B"
-    keys = b"b" + down * first + b" " + down * (second - first) + b" \rquits\r"
+    keys = b"b" + DOWN * first + b" " + DOWN * (second - first) + b" \rquits\r"
     proposal = press(keys, lambda now: now["bugs"]).get("proposal")
     assert (proposal is None) == IS_WHOLE
     assert IS_WHOLE or not suspects.items() <= proposal["setup"].items()
@@ -111,6 +136,8 @@ try:
         if runs in (AWAY_FROM, AWAY_UNTIL):
             is_away = not is_away
             saved = press(b"3 1", lambda now: bool(now["unavailable"]) == is_away)
+        if runs == STAND_IN_AFTER:
+            saved = get_stand_in(saved)
 
         setup = [(int(name), int(option)) for name, option in saved["proposal"]["setup"].items()]
         pairs = set(itertools.combinations(setup, 2))
