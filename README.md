@@ -41,6 +41,13 @@ Equipment that two settings share has to be marked unavailable in each. Marking 
 
 Every result and bug is saved at once in progress.json, in the same folder. You can edit the plan between sessions and keep your results. To start over for a new build, remove progress.json. That removes the bugs too.
 
+## When something is unavailable
+Mark one of the setup's options unavailable, with `u` or on page 3, and the other rows stay as they are. That row gets a *stand-in*: the option that gives the setup the most untested pairs, or the first in the plan if they tie.
+
+    Controller = Keyboard is unavailable. Use Gamepad instead.
+
+A stand-in has to be available, and leave the setup with an uncleared pair, no forbidden pairing and no open bug. That goes for a repeat too, which is no longer a repeat once it has a stand-in. If no option will do, a new setup is planned. Bringing the first option back doesn't undo the swap.
+
 ## Known bugs
 Once you've found what's broken, press `b` to file a bug from a failed run. Pick the option that's broken, or the two that fail together, and press Enter. Then type a note, if you like, and press Enter again.
 
@@ -83,6 +90,11 @@ The proofs hold for every plan and every sequence of actions. They cover the ste
 - Recording a result adds the proposed setup to the runs, and changes no earlier run. Undo removes only the last. Marking an option changes no other mark, and no other action changes any.
 - A result is recorded exactly when the wait to read the setup is over, and every change to the queue calls for a new wait. That the wait is 0.7 s, and starts when the setup is drawn and again at a key that came too soon, is only tested.
 
+**The stand-ins**
+- Marking an option gives a stand-in exactly when the proposal has that option and another will do. None that will do gives more untested pairs, and none that's earlier in the plan gives as many. If none will do, the setup is newly planned. Naming the stand-in on the screen is only tested.
+- The stand-in takes the marked option's place, every other row stays as it was, and the setup isn't a repeat.
+- Marking an option or bringing it back records no run, and doesn't change which pairs are cleared, or which are in the coverage's total.
+
 **The bugs**
 - Filing adds one open bug, with the options and the note that it was given and a higher number than any before. It's refused exactly when there are no options, three or more, or just those of an open bug. Deleting removes just that bug. No other action adds or removes one.
 - Neither changes which pairs are cleared, or which are in the coverage's total.
@@ -113,8 +125,8 @@ The proofs hold for every plan and every sequence of actions. They cover the ste
 - That results, marks, bugs and arrows come through a whole save, edit and restart. The real program is run through random edits to the plan, and its screen and `--report` are compared with those notes.
 - That a plan is read as it was meant, on random plans with varied case, spacing, comments and line endings.
 - Saving and resuming after a simulated crash, power cut or full disk, and that only one copy can have a folder open.
-- A large plan in the built program. `stet test --scripts` plays its first 20 runs, and slow/campaign.sh plays them all. Both then file a bug and check its fix.
+- A large plan in the built program. `stet test --scripts` plays its first 20 runs, and slow/campaign.sh plays them all. Both get a stand-in on the way, and end by filing a bug and checking its fix.
 - How good the proposals are. The planner doesn't promise the fewest runs or changes.
 
 ## Speed
-With 20 settings of 6 options, the next setup takes about 10 ms. With 50 of 10 it takes 0.15 s, and with 100 of 20 about a second and 300 MB for the first runs, and more as pairs are cleared. On that plan, filing or fixing a bug takes two or three seconds. Forbidden pairings can make a plan into a hard puzzle, and the program doesn't respond while it solves one. Twelve players who can't share eleven controllers, or 10,000 random pairings among 500 options, take minutes or more.
+With 20 settings of 6 options, the next setup takes about 10 ms. With 50 of 10 it takes 0.15 s, and with 100 of 20 about a second and 300 MB for the first runs, and more as pairs are cleared. On that plan, a stand-in takes about 0.2 s, and filing or fixing a bug takes two or three seconds. Forbidden pairings can make a plan into a hard puzzle, and the program doesn't respond while it solves one. Twelve players who can't share eleven controllers, or 10,000 random pairings among 500 options, take minutes or more.
