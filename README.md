@@ -79,30 +79,31 @@ To check a fix, press `r` on the bug on page 5. Passing that repeat, or any othe
 | `q` | Quit |
 
 ## What's proved
-The proofs hold for every plan and every sequence of actions. They cover the steps that finish: it isn't proved that the program never panics, or that a search ends in good time.
+The proofs hold for every plan and every sequence of actions. They cover the steps that finish: it isn't proved that the program never panics, or that a search ends in good time. They're about what each action does to the queue. That a key takes the right action, and that the screen shows the answer, are only tested.
 
 **The queue**
 - A proposal has one option of each setting, no forbidden pairing and nothing marked unavailable. Unless it's a repeat, it has an uncleared pair and no open bug. The planner is proved to keep these rules, and its answers are also checked at run time.
 - There's a proposal whenever some setup that can be run has an uncleared pair. Here and below, a setup with an open bug can only be run as a repeat, so it doesn't count.
 - A newly planned setup has an untested pair while any can be run, and otherwise one of the uncleared pairs that have failed least.
-- When equipment is marked or comes back, or a bug is filed or deleted, the proposal stays if it can still be run and is a repeat or has an uncleared pair. So does one that an undo or a saved session brings back.
+- When equipment is marked or comes back, or a bug is filed or deleted, the proposal stays if it still keeps the first rule above. So does one that an undo or a saved session brings back. Part of loading it is only tested, as Saving says below.
 - The queue only holds a repeat that was asked for, or that an undo or a saved session brought back.
 - Recording a result adds the proposed setup to the runs, and changes no earlier run. Undo removes only the last. Marking an option changes no other mark, and no other action changes any.
-- A result is recorded exactly when the wait to read the setup is over, and every change to the queue calls for a new wait. That the wait is 0.7 s, and starts when the setup is drawn and again at a key that came too soon, is only tested.
+- A result is recorded exactly when the wait to read the setup is over, and every change to the queue calls for a new wait. That the wait is 0.7 s, and starts when the setup is drawn and again at a key that came too soon, is only tested. It runs on even while another page hides the setup.
 
 **The stand-ins**
-- Marking an option gives a stand-in exactly when the proposal has that option and another will do. None that will do gives more untested pairs, and none that's earlier in the plan gives as many. If none will do, the setup is newly planned. Naming the stand-in on the screen is only tested.
+- Marking an option gives a stand-in exactly when the proposal has that option, and another in its place gives a setup that can be run and has an uncleared pair. If the proposal has it and there's no such option, the queue replans.
+- Of those options, the stand-in is the one that gives the most untested pairs, or the first in the plan if they tie.
 - The stand-in takes the marked option's place, every other row stays as it was, and the setup isn't a repeat.
 - Marking an option or bringing it back records no run, and doesn't change which pairs are cleared, or which are in the coverage's total.
 
 **The bugs**
 - Filing adds one open bug, with the options and the note that it was given and a higher number than any before. It's refused exactly when there are no options, three or more, or just those of an open bug. Deleting removes just that bug. No other action adds or removes one.
 - Neither changes which pairs are cleared, or which are in the coverage's total.
-- Passing a repeat fixes exactly the open bugs that it has, and nothing else fixes one. An undo reopens exactly those that its run fixed. Naming them on the screen is only tested.
+- Passing a repeat fixes exactly the open bugs that it has, and nothing else fixes one. An undo reopens exactly those that its run fixed.
 - `r` on a bug proposes the latest failed run that has it and can be repeated. If there's none, the proposal stays.
 
 **The arrows**
-- The queue gives an option no arrow exactly when the last run, if there is one, and every dropped setup have it. The arrow is a change exactly when the last run doesn't have it, and otherwise a check. Drawing each arrow beside its row is only tested.
+- The queue gives an option no arrow exactly when the last run, if there is one, and every dropped setup have it. The arrow is a change exactly when the last run doesn't have it, and otherwise a check.
 - A result forgets the dropped setups. Every other action keeps them, and adds just the proposal that it replaced and the run that it took back.
 
 **The report**
@@ -113,11 +114,15 @@ The proofs hold for every plan and every sequence of actions. They cover the ste
 - Every line that isn't blank or a comment is read, or the plan is refused. Each `never:` line forbids the two options that it names, each name fits only one option, and nothing else is forbidden. The search works from those same pairings. Splitting the file into lines and names, telling that a line is a `never:` line or a misspelled one, comparing two spellings of a name, and reading the settings are only tested.
 
 **Saving**
-- When progress is loaded, however the plan has been edited, every saved run keeps its outcome. Each of its options, and each unavailable mark, goes to an option with that name, whatever its case, or is set aside if the plan has none. Comparing two spellings, writing the names, and the JSON itself, are only tested.
-- Loading keeps every saved bug, with its number, its note and the run that fixed it, and the last number that was used. Its options follow their names in the same way. Writing them out is only tested.
-- Loading keeps every saved dropped setup, by its names in the same way. The setup that was left is either proposed again or dropped. That loading adds no others, and that they're written out, are only tested.
-- Every change to the queue makes a save due. The step that saves either succeeds or sets the NOT SAVED warning. When the screen closes normally, progress that isn't saved is saved or printed. That this step runs before each frame, and that the warning is drawn, are only tested.
+- Loading keeps every saved run with its outcome, every unavailable mark and every dropped setup, however the plan has been edited. It keeps every bug too, with its number, its note and the run that fixed it, and the last number that was used.
+- Each option in those goes to the plan's option of that name, whatever its case, or is set aside if the plan has none. Comparing two spellings is only tested.
+- The setup that you left is either proposed again or dropped. It's only tested that loading brings it back whenever it can stay, makes it a repeat only if it was one, and drops no other setup.
+- Every change to the queue makes a save due. A save either succeeds or sets the NOT SAVED warning. When the screen closes normally, progress that hasn't been saved is saved or printed. That the save comes before the change is drawn is only tested.
 - Progress is only written after the folder has been locked and loaded. Loading only starts afresh if progress.json is missing, and `--report` writes nothing.
+
+The file itself is only tested: that a save puts everything in progress.json, and that it reads back the same.
+
+The folder is locked and loaded just once, at the start. So quit before you move or replace the folder or its progress.json. Otherwise results and bugs can be lost with no warning (see REVIEWS.md).
 
 ## What's only tested
 - The screen and the keys, including that `p`, `f` and `u` act on the setup that's shown, and that `b` and page 5 act on the run, options and bug that were picked. On small random plans and random keys, every page is compared with notes that are taken from the screen alone. Those follow a tester who only touches rows with an arrow, and may stop at any of them.
