@@ -1,10 +1,11 @@
 // These tests run the real main on a simulated machine.
+import io
 import random
 import tasks
 import extra/tui
 import server/scenarios {
-  CommandResult, HostProcess, becomes_true, run_command, start_command, power_loss, read_file,
-  set_disk_fault, write_file,
+  CommandResult, HostProcess, becomes_true, run_command, start_command, main_host, power_loss,
+  read_file, remove_file, set_disk_fault, write_file,
 }
 
 import ./notebook { Notebook, panel_rows, rows_of, shown_setup }
@@ -186,6 +187,75 @@ test "progress that can't be saved by the end is printed" with scenarios {
     app.type_text("pq")
     expect app.wait_for_exit(5s) == 1
     expect app.terminal_output().contains(`"outcome": "passed"`)
+  })
+}
+
+const changed_warning = "NOT SAVED: progress.json has changed"
+
+fn rename(from: Path, to: Path) { main_host().run_function(() => io.rename(from, to)) }
+
+fn saved_progress() -> Text {
+  read_file("game/progress.json") else panic("it has been saved")
+}
+
+fn runs_in(progress_text: Str) -> Int { progress_text.count(`"outcome"`) }
+
+// Quits a screen that can't save, and returns how many runs it prints.
+fn quit_unsaved(app: HostProcess) -> Int {
+  app.type_text("q")
+  expect app.wait_for_exit(5s) == 1
+  runs_in(app.terminal_output())
+}
+
+test "a screen whose folder has been replaced leaves the new folder's results alone"
+    with scenarios {
+  scenarios.run(main, autostart: false, () => {
+    write_file("game/plan.txt", racer_text)
+    first = start("Run 1")
+    press(first, "p", "Run 1 passed")
+    rename("game", "old")
+
+    write_file("game/plan.txt", racer_text)
+    second = start("Run 1")
+    press(second, "fffb1\r\r", "Bug 1 is filed.")
+    quit(second)
+
+    press(first, "p", changed_warning)
+    expect quit_unsaved(first) == 2
+    report = run_command("--report game").stdout
+    expect report.contains("Failed runs: 3") and report.contains("Bug 1, open")
+    expect run_command("--report old").stdout.starts_with("10 of 86 pairs cleared (11%) in 1 run\n")
+  })
+}
+
+test "progress that has been replaced is printed at the end, though nothing was keyed since"
+    with scenarios {
+  scenarios.run(main, autostart: false, () => {
+    write_file("game/plan.txt", racer_text)
+    app = start("Run 1")
+    press(app, "p", "Run 1 passed")
+    older = saved_progress()
+    press(app, "pp", "Run 3 passed")
+    write_file("game/progress.json", older)
+    expect quit_unsaved(app) == 3 and saved_progress() == older
+  })
+}
+
+test "a progress.json that's moved away isn't made again, and saving resumes once it's back"
+    with scenarios {
+  scenarios.run(main, autostart: false, () => {
+    write_file("game/plan.txt", racer_text)
+    app = start("Run 1")
+    press(app, "pp", "Run 2 passed")
+    rename("game/progress.json", "aside.json")
+    press(app, "p", changed_warning)
+    _ = tasks.sleep(10s)
+    expect read_file("game/progress.json") is none
+
+    rename("aside.json", "game/progress.json")
+    expect becomes_true(5s, () => not screen(app).contains("NOT SAVED"))
+    expect runs_in(saved_progress()) == 3
+    quit(app)
   })
 }
 
