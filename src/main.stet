@@ -3,6 +3,7 @@
 // Proposes the next setup to test, from the plan in FOLDER/plan.txt, and saves each result in
 // FOLDER/progress.json.
 import cli
+import file_changes
 import io
 import screen_io { ScreenIo }
 import terminal
@@ -30,6 +31,9 @@ const save_retry_interval = 2s
 // a progress.json that can't be read is never overwritten.
 claim never uses files except [files.read, folder.lock, folder.save]
 claim before folder.save(_, _, _) { folder.lock returned _ and folder.load returned _ }
+
+// **Rules 6 and 11.** Nothing is written over a file without first comparing it with what's known.
+claim never uses files except [files.read, folder.lock, file_changes.Snapshot.replace_if_unchanged]
 
 // `saved_revision` is the app's revision when a save was last tried.
 type State { app: App, retired_marks: List<OptionName>, saved_revision: Int? = none }

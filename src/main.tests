@@ -259,6 +259,65 @@ test "a progress.json that's moved away isn't made again, and saving resumes onc
   })
 }
 
+// What the tester does on the screen, or what somebody does to its progress.json.
+type Meddling = result | mark | undo | pause | remove | copy_in(u8) | scribble | put_back
+
+test "whatever is done to progress.json stays done, and the screen's runs are saved or printed" (
+  steps: List<Meddling>,
+  is_interrupted: Bool,
+) with scenarios {
+  scenarios.run(main, autostart: false, () => {
+    write_file("game/plan.txt", racer_text)
+    app = start("Run 1")
+
+    // All that the screen has written, with the latest last.
+    var versions: List<Text> = [saved_progress()], runs = 0, is_behind = false
+    for step in steps.first_items(10) {
+      own = copy versions[versions.size - 1]
+      match step {
+        :remove => remove_file("game/progress.json")
+        :copy_in(choice) => write_file("game/progress.json", versions[Int(choice) % versions.size])
+        :scribble => write_file("game/progress.json", own.replace("Language", "LANGUAGE"))
+        :put_back => write_file("game/progress.json", own)
+        else => {}
+      }
+
+      left = read_file("game/progress.json")
+      (keys, more_runs) = match step {
+        :result => ("f", 1)
+        :mark => ("3 1", 0)
+        :undo if runs > 0 => ("zy", -1)
+        else => ("", 0)
+      }
+
+      press(app, keys, "Setup")
+      _ = tasks.sleep(3s)
+      runs += more_runs
+      if left == own {
+        is_behind = false
+        versions.push(saved_progress())
+        expect runs_in(saved_progress()) == runs
+      } else {
+        is_behind = is_behind or not keys.is_empty()
+        expect read_file("game/progress.json") == left
+      }
+
+      expect screen(app).contains(changed_warning) == is_behind
+    }
+
+    left = read_file("game/progress.json")
+    app.type_text(if is_interrupted { "\x03" } else { "q" })
+    exit_code = app.wait_for_exit(5s)
+    expect read_file("game/progress.json") == left
+    if left == versions[versions.size - 1] {
+      expect exit_code == if is_interrupted { 130 } else { 0 }
+    } else {
+      expect exit_code == 1 and app.terminal_output().contains(`"runs"`)
+      expect runs_in(app.terminal_output()) == runs
+    }
+  })
+}
+
 test "a key that's held down gives only one result" with scenarios {
   scenarios.run(main, autostart: false, () => {
     write_file("game/plan.txt", small_plan)
