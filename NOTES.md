@@ -9,14 +9,15 @@ None.
 3. A pair counts as cleared only after it has appeared in a run that I passed.
 4. Every setup I'm given has an uncleared pair in it, unless I asked for a repeat.
 5. I'm never told that there's nothing to test while some setup I could run has an uncleared pair. A setup with an open bug isn't one that I could run.
-6. A result that I've keyed is never lost without my being told.
+6. A result that I've keyed is never lost or overwritten without my being told.
 7. If a row has no arrow, its option is the same in the last run, if there is one, and in every setup that was dropped since I last keyed a result.
 8. When some of the setup's rows are out of view, the screen says so in words.
 9. Unless I asked for a repeat, I'm never given a setup that has an open bug.
 10. Filing or deleting a bug never changes the coverage.
-11. A bug that I've filed is never lost without my being told.
+11. A bug that I've filed is never lost or overwritten without my being told.
 12. When I'm given a stand-in, every other row of the setup stays as it was.
 13. Getting a stand-in records no run, and never changes the coverage.
+14. A progress.json that has gone, or no longer holds what the screen last read or wrote, is left alone.
 
 ## Other rules
 - Each newly planned setup has an untested pair, while any can be run. After that, each has one of the uncleared pairs that have failed least.
@@ -51,3 +52,4 @@ None.
 - Bugs are saved at once, as results are. A progress.json that lists none has none.
 - Only one copy of the program can have a folder open. `--report` works at any time, and writes nothing.
 - If a save fails, the screen says NOT SAVED and it's tried again every two seconds. If it still fails at the end, the progress is printed and the exit code is 1. A progress.json that can't be read is never overwritten.
+- A progress.json that has changed or gone (rule 14) makes a save fail, and the screen says that it has changed. Nothing is merged or reloaded, and saving resumes once the same bytes are back. The file is looked at by each save and at the end, even if nothing is left to save, so an idle screen doesn't notice.

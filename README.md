@@ -39,7 +39,9 @@ Only `never:` forbids a pairing. A line such as `forbid: Wheel, Handheld` is rea
 
 Equipment that two settings share has to be marked unavailable in each. Marking `Player 1 = Wheel` leaves `Player 2 = Wheel` available.
 
-Every result and bug is saved at once in progress.json, in the same folder. You can edit the plan between sessions and keep your results. To start over for a new build, remove progress.json. That removes the bugs too.
+Every result and bug is saved at once in progress.json, in the same folder. You can edit the plan between sessions and keep your results. To start over for a new build, quit and remove progress.json. That removes the bugs too.
+
+If progress.json is removed or replaced while a screen is open, that screen leaves it alone, and says `NOT SAVED` at its next save. Put the file back, and saving resumes. If it's still wrong when you quit, your progress is printed and the exit code is 1. A replacement at the very instant of a save may go unseen, and be overwritten.
 
 ## When something is unavailable
 Mark one of the setup's options unavailable, with `u` or on page 3, and the other rows stay as they are. That row gets a *stand-in*: the option that gives the setup the most untested pairs, or the first in the plan if they tie.
@@ -117,19 +119,18 @@ The proofs hold for every plan and every sequence of actions. They cover the ste
 - Loading keeps every saved run with its outcome, every unavailable mark and every dropped setup, however the plan has been edited. It keeps every bug too, with its number, its note and the run that fixed it, and the last number that was used.
 - Each option in those goes to the plan's option of that name, whatever its case, or is set aside if the plan has none. Comparing two spellings is only tested.
 - The setup that you left is either proposed again or dropped. It's only tested that loading brings it back whenever it can stay, makes it a repeat only if it was one, and drops no other setup.
-- Every change to the queue makes a save due. A save either succeeds or sets the NOT SAVED warning. When the screen closes normally, progress that hasn't been saved is saved or printed. That the save comes before the change is drawn is only tested.
+- Every change to the queue makes a save due. A save either succeeds or sets the NOT SAVED warning. When the screen closes normally, the progress is saved, or the file is checked to be as the last save left it, or else the progress is printed. That the save comes before the change is drawn is only tested.
 - Progress is only written after the folder has been locked and loaded. Loading only starts afresh if progress.json is missing, and `--report` writes nothing.
+- A save only asks to replace what this screen last read, wrote or tried to write, and there's no other way to write. Comparing that with the file is left to Stet's library.
 
 The file itself is only tested: that a save puts everything in progress.json, and that it reads back the same.
-
-The folder is locked and loaded just once, at the start. So quit before you move or replace the folder or its progress.json. Otherwise results and bugs can be lost with no warning (see REVIEWS.md).
 
 ## What's only tested
 - The screen and the keys, including that `p`, `f` and `u` act on the setup that's shown, and that `b` and page 5 act on the run, options and bug that were picked. On small random plans and random keys, every page is compared with notes that are taken from the screen alone. Those follow a tester who only touches rows with an arrow, and may stop at any of them.
 - That the screen says to scroll exactly when some of the setup is out of view, on random screens of 40 to 99 columns and with names that wrap. A screen that's only as tall as the page bar and the status lines has no room to say it.
 - That results, marks, bugs and arrows come through a whole save, edit and restart. The real program is run through random edits to the plan, and its screen and `--report` are compared with those notes.
 - That a plan is read as it was meant, on random plans with varied case, spacing, comments and line endings.
-- Saving and resuming after a simulated crash, power cut or full disk, and that only one copy can have a folder open.
+- Saving and resuming after a simulated crash, power cut or full disk, and that only one copy can have a folder open. That a progress.json which is removed, replaced or put back at any point between keys is left alone or saved to, with the right warning and exit code.
 - A large plan in the built program. `stet test --scripts` plays its first 20 runs, and slow/campaign.sh plays them all. Both get a stand-in on the way, and end by filing a bug and checking its fix.
 - How good the proposals are. The planner doesn't promise the fewest runs or changes.
 

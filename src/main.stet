@@ -9,7 +9,7 @@ import screen_io { ScreenIo }
 import terminal
 import extra/term_ui as ui
 import ./app { App }
-import ./folder { Failure }
+import ./folder { Failure, LastSeen }
 import ./plan { OptionName }
 import ./progress
 import ./report { Report }
@@ -30,13 +30,18 @@ const save_retry_interval = 2s
 // Only `folder.save` writes, and only once the folder is locked and its progress has been read. So
 // a progress.json that can't be read is never overwritten.
 claim never uses files except [files.read, folder.lock, folder.save]
-claim before folder.save(_, _, _) { folder.lock returned _ and folder.load returned _ }
+claim before folder.save(_, _, _, _) { folder.lock returned _ and folder.load returned _ }
 
-// **Rules 6 and 11.** Nothing is written over a file without first comparing it with what's known.
+// **Rule 14.** Nothing is written over a file without first comparing it with what's known.
 claim never uses files except [files.read, folder.lock, file_changes.Snapshot.replace_if_unchanged]
 
 // `saved_revision` is the app's revision when a save was last tried.
-type State { app: App, retired_marks: List<OptionName>, saved_revision: Int? = none }
+type State {
+  app: App,
+  retired_marks: List<OptionName>,
+  seen: LastSeen,
+  saved_revision: Int? = none,
+}
 
 fn State.is_saved(self) -> Bool {
   @saved_revision == @app.revision and @app.save_problem is none
@@ -44,7 +49,7 @@ fn State.is_saved(self) -> Bool {
 
 // The latest save was of this state, and it succeeded.
 spec fn has_saved(path: Path, state: State) -> Bool {
-  last folder.save(to, work, marks) returned _
+  last folder.save(to, _, work, marks) returned _
     and to == path
     and identical(work, state.app.work)
     and marks == state.retired_marks
@@ -64,7 +69,9 @@ fn autosave(path: Path, edit state: State) {
 
   state.saved_revision = state.app.revision
   state.app.save_problem = none
-  folder.save(path, state.app.work, state.retired_marks) catch e { state.app.save_problem = "{e}" }
+  folder.save(path, edit state.seen, state.app.work, state.retired_marks) catch e {
+    state.app.save_problem = "{e.message}"
+  }
 }
 
 // Takes over the terminal, runs the view until it ends, and then puts the terminal back.
@@ -86,14 +93,21 @@ fn run_on_screen(path: Path, edit state: State) -> ui.Ending {
   ending
 }
 
-fn save_or_print(path: Path, state: State) {
-  // **Rule 6.** Progress that isn't saved by the end is printed, and the program fails.
-  claim if succeeds { state.is_saved() or has_saved(path, state) } else { Console.print called }
+fn save_or_print(path: Path, edit state: State) {
+  // **Rule 6.** Progress that isn't in the file at the end is printed, and the program fails.
+  claim if succeeds {
+    ((old state).is_saved() and folder.check returned _) or has_saved(path, old state)
+  } else {
+    Console.print called
+  }
 
-  if state.is_saved() { return }
-  folder.save(path, state.app.work, state.retired_marks) catch e {
+  (if state.is_saved() {
+    _ = folder.check(path, state.seen)
+  } else {
+    folder.save(path, edit state.seen, state.app.work, state.retired_marks)
+  }) catch e {
     Console.print(progress.encode(state.app.work, state.retired_marks))
-    fail Failure { message: "can't save, so progress.json is printed above: {e}" }
+    fail Failure { message: "can't save, so progress.json is printed above: {e.message}" }
   }
 }
 
@@ -101,10 +115,10 @@ fn run(path: Path) -> u8 {
   claim if succeeds { save_or_print returned _ }
 
   _lock = folder.lock(path)
-  progress.Resumed { work, retired_marks, notice } = folder.load(path)
-  var state = State { app: App.new(work, notice), retired_marks }
+  (progress.Resumed { work, retired_marks, notice }, seen) = folder.load(path)
+  var state = State { app: App.new(work, notice), retired_marks, seen }
   ending = run_on_screen(path, edit state)
-  save_or_print(path, state)
+  save_or_print(path, edit state)
   match ending {
     :quit => 0
     :interrupted => 130  // as a shell reports Ctrl-C
@@ -115,7 +129,7 @@ fn run(path: Path) -> u8 {
 fn print_report(path: Path) -> u8 {
   claim never uses files except [files.read]
 
-  work = folder.load(path).work
+  work = folder.load(path).0.work
   Console.print(Report.of(work).text(work).trim_end())
   0
 }

@@ -178,6 +178,25 @@ test "a save that fails is shown, and tried again" with scenarios {
   })
 }
 
+test "a save that fails after it has replaced the file isn't taken for somebody else's"
+    with scenarios {
+  syncs = each(0, 1)
+  scenarios.run(main, autostart: false, () => {
+    write_file("game/plan.txt", small_plan)
+    app = start("Run 1")
+    set_disk_fault(:error_after(syncs))
+    press(app, "p", "NOT SAVED")
+    expect runs_in(saved_progress()) == syncs
+    press(app, "f", "Run 2 failed")
+    expect not screen(app).contains("has changed")
+
+    set_disk_fault(:ok)
+    expect becomes_true(5s, () => not screen(app).contains("NOT SAVED"))
+    power_loss()
+    expect runs_in(saved_progress()) == 2
+  })
+}
+
 test "progress that can't be saved by the end is printed" with scenarios {
   scenarios.run(main, autostart: false, () => {
     write_file("game/plan.txt", small_plan)
