@@ -415,6 +415,51 @@ test "it says what has left the plan, and won't repeat a run that had it" with s
   })
 }
 
+test "a plan that an edit leaves with no setup says so, and keeps its counts" with scenarios {
+  (keys, cleared, percent) = each(("pp", 19, 100), ("pf", 10, 52))
+  scenarios.run(main, autostart: false, () => {
+    write_file("game/plan.txt", racer_text)
+    first = start("Run 1")
+    press(first, keys, "Run 3")
+    quit(first)
+
+    pairings = ["Fullscreen", "Windowed", "Gamepad"].map(option => "never: Switch, {option}\n")
+    write_file("game/plan.txt", "{racer_text}Platform: Switch\n{pairings.join("")}")
+    no_setup = "The forbidden pairings rule out every setup."
+    coverage = "{cleared} of 19 pairs cleared ({percent}%)"
+    for _ in 0..2 {
+      app = start(coverage)
+      expect panel_rows(rows_of(screen(app))) == [no_setup]
+      press(app, "2", "Untested: 0")
+      expect panel_rows(rows_of(screen(app)))[0].starts_with(no_setup)
+      quit(app)
+    }
+
+    report = run_command("--report game")
+    expect report.exit_code == 0 and report.stdout.starts_with("{no_setup}\n{coverage} in 2 runs\n")
+
+    write_file("game/plan.txt", racer_text)
+    expect run_command("--report game").stdout.starts_with("{cleared} of 86 pairs cleared")
+  })
+}
+
+test "a finished queue doesn't mention equipment for a failed pair that's now forbidden"
+    with scenarios {
+  scenarios.run(main, autostart: false, () => {
+    plan_text = "Controller: Gamepad, Wheel\nDisplay: TV, Handheld\n"
+    write_file("game/plan.txt", plan_text)
+    first = start("Run 1")
+    press(first, "ppfp", "Retests Controller = Wheel, Display = Handheld")
+    quit(first)
+
+    write_file("game/plan.txt", plan_text + "never: Wheel, Handheld")
+    again = start("Nothing to test")
+    expect panel_rows(rows_of(screen(again))).join(" ")
+      == "No setup that you can run now has an uncleared pair. The report lists the 1 left."
+    quit(again)
+  })
+}
+
 test "--report prints the report, and writes nothing, even while the screen is open"
     with scenarios {
   scenarios.run(main, autostart: false, () => {
