@@ -8,6 +8,8 @@ pub type Label = Text
 const setting_names: List<Text> = ["Pad", "Screen", "Chat", "HDR"]
 const option_names: List<Text> = ["x", "y", "z"]
 
+const no_setup = "The forbidden pairings rule out every setup."
+
 pub data NotedRun { setup: List<Label>, has_passed: Bool }
 
 // `fixed_in` is a run's number.
@@ -103,7 +105,10 @@ pub fn Notebook.rewrite_plan(edit self, edit rng: random.Rng) {
     @settings.push(options.map(option => "{setting} = {option}"))
   }
 
-  percent = rng.below(3) * 15
+  @forbid_more(rng.below(3) * 15, edit rng)
+}
+
+pub fn Notebook.forbid_more(edit self, percent: Int, edit rng: random.Rng) {
   for pair in @pairs() {
     if rng.below(100) >= percent { continue }
     @plan_text.add("never: {pair.join(", ")}\n")
@@ -231,6 +236,13 @@ pub fn Notebook.expect_bugs(self, rows: [Text]) -> Size {
   at
 }
 
+// Checks that the report begins by saying so if the plan allows no setup, and returns the rest.
+pub fn Notebook.expect_opening(self, shown: [Text]) -> List<Text> {
+  if not @possible_setups().is_empty() { return copy shown }
+  expect shown[0] == no_setup
+  copy shown[1..]
+}
+
 // Checks the report from its first heading on.
 pub fn Notebook.expect_lists(self, shown: [Text]) {
   var lines = shown.filter(line => not line.is_blank()).map(line => copy line.trim())
@@ -355,12 +367,7 @@ fn Notebook.expect_setup_page(self, screen: [Text]) {
   allowed = @allowed_setups()
   setup = shown_setup(screen) else {
     expect not @without_bugs(allowed).any(other => @has_uncleared_pair(other))
-    is_all_cleared = not tally.cleared.is_empty()
-      and (tally.held + tally.only_failed + tally.untested + tally.blocked).is_empty()
-    expect screen.has("Every pair has been cleared.") == is_all_cleared
-    held = tally.held.size.with_noun("pair", "pairs")
-    expect (screen.has("A known bug holds {held}.") or screen.has("Known bugs hold {held}."))
-      == has_open_bug
+    expect panel_rows(screen).join(" ") == @why_finished(tally)
     return
   }
 
@@ -369,6 +376,23 @@ fn Notebook.expect_setup_page(self, screen: [Text]) {
   @expect_bug_warning(screen, setup)
   @expect_purpose(screen, setup, tally)
   @expect_arrows(screen, setup)
+}
+
+// All that should be said when there's nothing to test.
+fn Notebook.why_finished(self, tally: Tally) -> Text {
+  left = (tally.held + tally.only_failed + tally.untested + tally.blocked).size
+  var text = "No setup that you can run now has an uncleared pair. The report lists the {left} left"
+  would_equipment_help =
+    @without_bugs(@possible_setups()).any(setup => @has_uncleared_pair(setup))
+  text.add(if would_equipment_help { ", and page 3 brings equipment back." } else { "." })
+  if left == 0 { text = "Every pair has been cleared." }
+  if @possible_setups().is_empty() { text = no_setup }
+
+  open_bugs = @bugs.count(bug => bug.fixed_in is none)
+  held = tally.held.size.with_noun("pair", "pairs")
+  if open_bugs == 1 { text.add(" A known bug holds {held}.") }
+  if open_bugs > 1 { text.add(" Known bugs hold {held}.") }
+  text
 }
 
 fn Notebook.expect_bug_warning(self, screen: [Text], setup: [Label]) {
@@ -400,7 +424,7 @@ fn Notebook.expect_arrows(self, screen: [Text], setup: [Label]) {
 
 // Checks what `--report` prints.
 pub fn Notebook.expect_report(self, text: Str) {
-  rows = rows_of(text)
+  rows = @expect_opening(rows_of(text))
   expect rows[0] == "{@tally().coverage()} in {@runs.size.with_noun("run", "runs")}"
   @expect_unavailable(rows)
   @expect_lists(rows[rows.find("") else panic("a blank line comes before the lists")..])

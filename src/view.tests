@@ -721,7 +721,7 @@ fn Tester.check_setup_page(edit self) {
 
 fn Tester.check_other_pages(edit self) {
   report_rows = panel_rows(@press("2"))
-  @notes.expect_lists(report_rows)
+  @notes.expect_lists(@notes.expect_opening(report_rows))
 
   equipment_rows = panel_rows(@press("3"))
   expect equipment_rows == @notes.options().map(option => {
@@ -880,4 +880,31 @@ test "every page agrees with notes that were taken from the screen" (
   }
 
   tester.check_other_pages()
+}
+
+test "what a finished queue says is true, whatever was done under an earlier plan" (
+  seed: u32,
+  actions: List<Action>,
+) {
+  var rng = random.new(Int(seed)), notes = Notebook {}
+  notes.rewrite_plan(edit rng)
+  state = App.new(Queue.new(plan_file.parse(notes.plan_text)))
+  var tester = Tester { notes, state, session: ui.Session.new((120, 100)) }
+  for action in [Action.pass, :failure] + actions.first_items(4) {
+    tester.check_setup_page()
+    tester.act(action)
+  }
+
+  tester.check_setup_page()
+  tester.notes.forbid_more(10 + rng.below(40), edit rng)
+  saved = progress.encode(tester.state.work, [])
+  tester.state = App.new(progress.decode(plan_file.parse(tester.notes.plan_text), saved).work)
+  tester.check_setup_page()
+  while tester.notes.proposed is not none {
+    tester.act(:pass)
+    tester.check_setup_page()
+  }
+
+  tester.check_other_pages()
+  tester.notes.expect_report(tester.state.summary.text(tester.state.work))
 }
