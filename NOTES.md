@@ -18,6 +18,7 @@ None.
 12. When I'm given a stand-in, every other row of the setup stays as it was.
 13. Getting a stand-in records no run, and never changes the coverage.
 14. A progress.json that has gone, or no longer holds what the screen last read or wrote, is left alone.
+15. When there's nothing to test, what the screen says about it is true.
 
 ## Other rules
 - Each newly planned setup has an untested pair, while any can be run. After that, each has one of the uncleared pairs that have failed least.
@@ -37,6 +38,8 @@ None.
 - A repeat that gets a stand-in is no longer a repeat. So an option won't do if the setup would still have an open bug, or would have only cleared pairs.
 - The proposed setup stays when other equipment is marked or comes back, when a bug is filed or deleted, and across a restart, as long as it still keeps rules 1, 2, 4 and 9. So does the setup that an undo brings back. Neither is newly planned, so a retest stays even if an untested pair can now be run: the tester may be partway through it.
 - A pair that no allowed setup has is ruled out, even if no `never:` line names it, and isn't counted in the coverage. A pair that has been in a run is always counted.
+- Whenever the plan allows no setup, the setup page says `The forbidden pairings rule out every setup.`, whatever runs, bugs and marks there are. The report begins with that line, on the screen and printed. The counts and exit codes aren't affected, so the coverage can still be 100%.
+- A finished queue only points to the Equipment page if bringing everything back would give a setup to test.
 - A plan needs two settings. Any mistake in it stops the program with exit code 1. A name can't have a comma, and a setting's name can't have a colon or be `never`. A line ends with CR LF or any one of Unicode's line endings: LF, CR, VT, FF, NEL, U+2028 or U+2029.
 - A line is refused if what's before its colon is one slip away from `never`, as in `nevr:` or `- never:`, and it would work as a pairing.
 - A comment needs a line of its own. Anywhere else, `#` is part of a name.

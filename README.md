@@ -37,6 +37,8 @@ Make a folder, and write plan.txt in it:
 
 Only `never:` forbids a pairing. A line such as `forbid: Wheel, Handheld` is read as a setting called "forbid", and forbids nothing.
 
+If the pairings leave no setup at all, the screen and the first line of the report say so. The coverage then only counts the pairs of earlier runs, so even 100% says nothing about this plan.
+
 Equipment that two settings share has to be marked unavailable in each. Marking `Player 1 = Wheel` leaves `Player 2 = Wheel` available.
 
 Every result and bug is saved at once in progress.json, in the same folder. You can edit the plan between sessions and keep your results. To start over for a new build, quit and remove progress.json. That removes the bugs too.
@@ -110,6 +112,7 @@ The proofs hold for every plan and every sequence of actions. They cover the ste
 
 **The report**
 - A pair is "cleared" exactly when a recorded passing run has it. An uncleared pair is "held" exactly when the plan allows a setup with it, and every such setup has an open bug. Failing that, it's "only in failures" exactly when a failed run has it. Any other pair is "untested" if a setup that can be run has it, "blocked" if unavailable equipment stops it, alone or together with bugs, and "ruled out" if no setup could have it.
+- The queue knows exactly when the plan allows no setup, and exactly which pairs bringing the equipment back would let you test. Choosing a finished queue's words from that is only tested.
 - The report's count for each of those is right. It lists every uncleared pair once, under the right heading, and every bug. The runs that it lists are those that failed. The report that the screen draws from is never out of date. Turning it into text, with the total and the percentage, is only tested.
 
 **The plan**

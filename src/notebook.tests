@@ -382,8 +382,7 @@ fn Notebook.expect_setup_page(self, screen: [Text]) {
 fn Notebook.why_finished(self, tally: Tally) -> Text {
   left = (tally.held + tally.only_failed + tally.untested + tally.blocked).size
   var text = "No setup that you can run now has an uncleared pair. The report lists the {left} left"
-  would_equipment_help =
-    @without_bugs(@possible_setups()).any(setup => @has_uncleared_pair(setup))
+  would_equipment_help = @without_bugs(@possible_setups()).any(setup => @has_uncleared_pair(setup))
   text.add(if would_equipment_help { ", and page 3 brings equipment back." } else { "." })
   if left == 0 { text = "Every pair has been cleared." }
   if @possible_setups().is_empty() { text = no_setup }

@@ -522,6 +522,49 @@ pub fn Queue.standing(self, pair: Pair) -> Standing {
   if @possible.get(pair) { :blocked } else { :ruled_out }
 }
 
+// Whether the forbidden pairings leave no setup at all, whatever runs, bugs and marks there are.
+pub fn Queue.allows_no_setup(self) -> Bool {
+  require @game.settings.size >= 2
+
+  claim result == every setup: Setup { not is_allowed(@game, Set(), setup) }
+
+  // Any setup would have a pair from the first two settings.
+  prove every setup: Setup {
+    if is_allowed(@game, Set(), setup) {
+      is_reachable(@game, Set(), Pair { first: setup[0], second: setup[1] })
+    }
+  } by {
+    spec pair = Pair { first: setup[0], second: setup[1] }
+    prove is_among(pair, setup)
+  }
+
+  not @game.settings[0].options.any(first => {
+    @game.settings[1].options.any(second => @is_possible(Pair { first, second }))
+  })
+}
+
+fn Queue.is_possible(self, pair: Pair) -> Bool {
+  require pair.first < @game.options.size and pair.second < @game.options.size
+
+  claim result == is_reachable(@game, Set(), pair)
+  claim if result {
+    not every setup: Setup { not is_allowed(@game, Set(), setup) }
+  }
+
+  @possible.get(pair)
+}
+
+// The pair can't be tested now, but could be with all of the equipment.
+pub fn Queue.needs_equipment(self, pair: Pair) -> Bool {
+  require pair.first < @game.options.size and pair.second < @game.options.size
+
+  claim result
+    == (is_testable(@game, Set(), @known.list, pair)
+      and not is_testable(@game, @unavailable, @known.list, pair))
+
+  @bug_free.get(pair) and not @reachable.get(pair)
+}
+
 fn drop_if_replaced(
   edit dropped: List<Dropped>,
   earlier: Proposal?,

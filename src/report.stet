@@ -2,6 +2,8 @@
 import ./plan { Pair, is_pair }
 import ./queue { Queue, Standing }
 
+pub const no_setup = "The forbidden pairings rule out every setup."
+
 // A large plan has a line for each of very many pairs, so a line's text is made only when it's
 // shown.
 pub type Line =
@@ -211,7 +213,8 @@ pub fn Report.line_text(self, work: Queue, line: Line) -> Text {
 }
 
 pub fn Report.text(self, work: Queue) -> Text {
-  var text = "{@coverage()} in {work.past.runs.size.with_noun("run", "runs")}\n"
+  var text = if work.allows_no_setup() { "{no_setup}\n" } else { "" }
+  text.add("{@coverage()} in {work.past.runs.size.with_noun("run", "runs")}\n")
   if not work.unavailable.is_empty() {
     text.add("Unavailable: {work.game.labels(work.unavailable.keys())}\n")
   }

@@ -6,6 +6,10 @@ import ./report { Line }
 
 pub fn show(state: App) {
   ui.panel("Report", height: :fill, padding: (1, 0), () => {
+    if state.work.allows_no_setup() {
+      ui.text(report.no_setup, style: Style { bold: true, color: :red })
+    }
+
     ui.scroll_list("report", state.summary.lines.size, row => {
       line = state.summary.lines[row]
       ui.text(state.summary.line_text(state.work, line), style: style_of(line))

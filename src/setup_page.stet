@@ -15,7 +15,7 @@ pub fn show(edit state: App) {
     show_proposal(edit state, shown)
   } else {
     ui.panel("Nothing to test", height: :fill, padding: (1, 0), () => {
-      ui.text(why_finished(state.summary))
+      ui.text(why_finished(state.work, state.summary))
       open_bugs = state.work.known.open_count()
       if open_bugs > 0 {
         ui.text(what_bugs_hold(open_bugs, state.summary.count(:held)))
@@ -131,11 +131,12 @@ fn confirm_undo(edit state: App) {
   })
 }
 
-fn why_finished(summary: Report) -> Text {
+fn why_finished(work: Queue, summary: Report) -> Text {
+  if work.allows_no_setup() { return report.no_setup }
   left = summary.total() - summary.count(:cleared)
-  if summary.total() == 0 { return "The forbidden pairings rule out every setup." }
   if left == 0 { return "Every pair has been cleared." }
-  advice = if left == summary.count(:held) { "" } else { ", and page 3 brings equipment back" }
+  would_help = summary.lines.any(line => line is :pair(pair) and work.needs_equipment(pair))
+  advice = if would_help { ", and page 3 brings equipment back" } else { "" }
   "No setup that you can run now has an uncleared pair. The report lists the {left} left{advice}."
 }
 
