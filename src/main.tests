@@ -146,6 +146,30 @@ test "a stand-in gets one in its turn, which stays when the first option is back
   })
 }
 
+test "an undo brings back the arrows that its result forgot, even after a restart" with scenarios {
+  (results, restarts) = each((1, false), (2, true))
+  scenarios.run(main, autostart: false, () => {
+    write_file("game/plan.txt", racer_text)
+    var app = start("Run 1")
+    press(app, "ppu2u2{"p".repeat(results)}", "Run {2 + results} passed.")
+    if restarts {
+      quit(app)
+      app = start("Run 5")
+    }
+
+    press(app, "zy".repeat(results), "Run 3 is taken back.")
+    expect panel_rows(rows_of(screen(app)))[1..] == [
+      "Language      English     ← check: may have changed",
+      "Controller    Wheel       ← check: may have changed",
+      "Display mode  Windowed    ← change from Fullscreen",
+      "Saved game    Mid-career  ← slow change from New game",
+      "Subtitles     On          ← check: may have changed",
+    ]
+
+    quit(app)
+  })
+}
+
 test "whatever fails, a result that was shown with no warning is still there" with scenarios {
   scenarios.run(main, autostart: false, () => {
     write_file("game/plan.txt", small_plan)
