@@ -10,7 +10,14 @@ const option_names: List<Text> = ["x", "y", "z"]
 
 const no_setup = "The forbidden pairings rule out every setup."
 
-pub data NotedRun { setup: List<Label>, has_passed: Bool }
+// The last three fields are the notebook's own, as they were when the result was keyed.
+pub data NotedRun {
+  setup: List<Label>,
+  has_passed: Bool,
+  dropped: List<List<Label>>,
+  maybe_set: Set<Label>,
+  with_arrow: List<Label>,
+}
 
 // `fixed_in` is a run's number.
 pub data NotedBug { number: Int, options: List<Label>, note: Text, fixed_in: Int? = none }
@@ -29,12 +36,22 @@ pub data Notebook {
   dropped: List<List<Label>> = [],
   // What the game could be set to now, however far she got with each setup.
   maybe_set: Set<Label> = Set(),
+  // The options that had an arrow on the setup page, and the run that has just been taken back.
+  with_arrow: List<Label> = [],
+  undone: NotedRun? = none,
 }
 
 fn setting_of(option: Label) -> Text { copy option.cut(' ').0 }
 
 pub fn Notebook.note_result(edit self, setup: [Label], has_passed: Bool) {
-  @runs.push(NotedRun { setup, has_passed })
+  @runs.push(NotedRun {
+    setup,
+    has_passed,
+    dropped: @dropped,
+    maybe_set: @maybe_set,
+    with_arrow: @with_arrow,
+  })
+
   for edit bug in @bugs {
     if has_passed and bug.is_open_in(setup) { bug.fixed_in = @runs.size }
   }
@@ -50,7 +67,11 @@ pub fn Notebook.note_undo(edit self) {
     if bug.fixed_in == @runs.size { bug.fixed_in = none }
   }
 
-  if @runs.pop() is some(undone) { @dropped.push(undone.setup) }
+  // The result may have been a slip, so she may never have set its setup up.
+  undone = @runs.pop() else return
+  @dropped += undone.dropped + [undone.setup]
+  @maybe_set.add_all(undone.maybe_set)
+  @undone = undone
 }
 
 fn NotedBug.is_open_in(self, setup: [Label]) -> Bool {
@@ -309,6 +330,10 @@ pub fn Notebook.read_setup_page(edit self, screen: [Text]) {
   if @proposed != shown and @proposed is some(left) { @dropped.push(left) }
   @proposed = shown
   if shown is some(setup) { @follow_arrows(screen, setup) }
+  if @undone.take() is some(undone) and shown == undone.setup {
+    expect has_all(@with_arrow, undone.with_arrow)
+  }
+
   @expect_setup_page(screen)
 }
 
@@ -346,8 +371,10 @@ fn Notebook.stand_in_for(self, missing: Label) -> (Label, List<Label>)? {
 // may stop at any of them. Every other row has to be right already, or she'd test another setup.
 fn Notebook.follow_arrows(edit self, screen: [Text], setup: [Label]) {
   if @maybe_set.is_empty() { @maybe_set.extend(setup) }
+  @with_arrow.clear()
   for at, row in panel_rows(screen).last_items(setup.size) {
     if row.contains("←") {
+      @with_arrow.push(setup[at])
       _ = @maybe_set.add(setup[at])
     } else {
       could_be = @maybe_set.keys().filter(option => setting_of(option) == setting_of(setup[at]))

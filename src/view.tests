@@ -865,20 +865,28 @@ fn Tester.file_bug(edit self, index: Size, picks: u8) {
   expect screen.any(row => row.starts_with(coverage))
 }
 
-test "every page agrees with notes that were taken from the screen" (
-  seed: u32,
-  actions: List<Action>,
-) {
-  var rng = random.new(Int(seed)), notes = Notebook {}
+fn Tester.on_random_plan(edit rng: random.Rng) -> Tester {
+  var notes = Notebook {}
   notes.rewrite_plan(edit rng)
   state = App.new(Queue.new(plan_file.parse(notes.plan_text)))
   var tester = Tester { notes, state, session: ui.Session.new((120, 100)) }
   tester.check_setup_page()
-  for action in actions.first_items(16) {
-    tester.act(action)
-    tester.check_setup_page()
-  }
+  tester
+}
 
+fn Tester.play(edit self, actions: [Action]) {
+  for action in actions {
+    @act(action)
+    @check_setup_page()
+  }
+}
+
+test "every page agrees with notes that were taken from the screen" (
+  seed: u32,
+  actions: List<Action>,
+) {
+  var rng = random.new(Int(seed)), tester = Tester.on_random_plan(edit rng)
+  tester.play(actions.first_items(16))
   tester.check_other_pages()
 }
 
@@ -886,25 +894,26 @@ test "what a finished queue says is true, whatever was done under an earlier pla
   seed: u32,
   actions: List<Action>,
 ) {
-  var rng = random.new(Int(seed)), notes = Notebook {}
-  notes.rewrite_plan(edit rng)
-  state = App.new(Queue.new(plan_file.parse(notes.plan_text)))
-  var tester = Tester { notes, state, session: ui.Session.new((120, 100)) }
-  for action in [Action.pass, :failure] + actions.first_items(4) {
-    tester.check_setup_page()
-    tester.act(action)
-  }
+  var rng = random.new(Int(seed)), tester = Tester.on_random_plan(edit rng)
+  tester.play([Action.pass, :failure] + actions.first_items(4))
 
-  tester.check_setup_page()
   tester.notes.forbid_more(10 + rng.below(40), edit rng)
   saved = progress.encode(tester.state.work, [])
   tester.state = App.new(progress.decode(plan_file.parse(tester.notes.plan_text), saved).work)
   tester.check_setup_page()
-  while tester.notes.proposed is not none {
-    tester.act(:pass)
-    tester.check_setup_page()
-  }
+  while tester.notes.proposed is not none { tester.play([:pass]) }
 
   tester.check_other_pages()
   tester.notes.expect_report(tester.state.summary.text(tester.state.work))
+}
+
+test "no arrow is lost, however many results are taken back" (seed: u32, actions: List<Action>) {
+  var rng = random.new(Int(seed)), tester = Tester.on_random_plan(edit rng)
+  for action in actions.first_items(3) {
+    // A mark that's taken off again leaves a dropped setup, and the whole plan to test.
+    option = u8(rng.below(256))
+    tester.play([action, :toggle(option), :toggle(option), :failure])
+  }
+
+  while not tester.notes.runs.is_empty() { tester.play([:undo]) }
 }
