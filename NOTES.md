@@ -10,7 +10,7 @@ None.
 4. Every setup I'm given has an uncleared pair in it, unless I asked for a repeat.
 5. I'm never told that there's nothing to test while some setup I could run has an uncleared pair. A setup with an open bug isn't one that I could run.
 6. A result that I've keyed is never lost or overwritten without my being told.
-7. If a row has no arrow, its option is the same in the last run, if there is one, and in every setup that was dropped since I last keyed a result.
+7. If a row has no arrow, its option is the same in the last run, if there is one, and in every setup that was dropped since the last result that I haven't taken back.
 8. When some of the setup's rows are out of view, the screen says so in words.
 9. Unless I asked for a repeat, I'm never given a setup that has an open bug.
 10. Filing or deleting a bug never changes the coverage.
@@ -19,6 +19,7 @@ None.
 13. Getting a stand-in records no run, and never changes the coverage.
 14. A progress.json that has gone, or no longer holds what the screen last read or wrote, is left alone.
 15. When there's nothing to test, what the screen says about it is true.
+16. When an undo brings a setup back, each row that had an arrow has one again.
 
 ## Other rules
 - Each newly planned setup has an untested pair, while any can be run. After that, each has one of the uncleared pairs that have failed least.
@@ -29,7 +30,7 @@ None.
 - A hard plan has no time limit. Ctrl-C doesn't work while the screen is open and a search is going on.
 - A setup is *dropped* when it stops being the proposal without getting a result: because of equipment, a bug, a repeat, a canceled repeat, an undo or an edit to the plan, and even if it was never shown. A run that's taken back is dropped too.
 - A row that differs from the last run has a change arrow. Any other row has `← check: may have changed` if a dropped setup didn't have its option, even before the first run, and even if that setup didn't have the setting at all. No other row is marked.
-- A result that counts forgets the dropped setups, and an undo doesn't bring those back. They survive a restart, and a progress.json that lists none has none.
+- A result that counts forgets the dropped setups, and taking it back brings them back, beside those that were dropped since. That holds for any number of undos. They all survive a restart, and a progress.json that lists none has none.
 - Whenever the setup's rows don't all fit, and only then, a line that doesn't scroll says `20 settings, 14 with an arrow. Scroll to see them all.` Both kinds of arrow count, and with none it's `20 settings. Scroll to see them all.` A result doesn't wait for the tester to scroll. A dialog can cover the line, but no result can be keyed while one is open.
 - `p` and `f` only count once the setup has been on the screen for 0.7 s with neither of them pressed, so a key that's held down or typed ahead gives no extra result. The screen says when one came too soon. Other keys act at once.
 - "Unavailable" marks one option, records no run, and lasts until the tester takes it off, even across sessions.

@@ -76,7 +76,14 @@ pub fn App.record(edit self, outcome: Outcome, now: MonotonicTime) {
   claim if (old @reading_since) is some(since) and now - since >= time_to_read {
     (old @work.proposal) is some(shown)
       and @work.past.runs
-        == old @work.past.runs + [Run { options: shown.setup, outcome, is_repeat: shown.is_repeat }]
+        == old @work.past.runs + [
+          Run {
+            options: shown.setup,
+            outcome,
+            is_repeat: shown.is_repeat,
+            forgot: old @work.dropped,
+          },
+        ]
   } else {
     identical(@work, old @work)
   }

@@ -7,6 +7,10 @@ pub table Outcome {
   failed
 }
 
+// A setup that stopped being the proposal with no result, or a run that was taken back. The tester
+// may have set up any part of it. `retired` has its options that have left the plan.
+pub data Dropped { options: List<OptionId>, retired: List<OptionName> = [] }
+
 pub data Run {
   // A whole setup, unless the plan has been edited since the run.
   options: List<OptionId>,
@@ -14,6 +18,8 @@ pub data Run {
   is_repeat: Bool = false,
   // The run's other options, which have left the plan.
   retired: List<OptionName> = [],
+  // The dropped setups that this result forgot, which an undo brings back.
+  forgot: List<Dropped> = [],
 }
 
 // Everything that the run had, whether or not it's still in the plan.

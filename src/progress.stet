@@ -2,14 +2,20 @@
 // sessions, and a name that has left the plan is kept in case it comes back.
 import json { Json }
 import ./bugs { Bug, KnownBugs }
-import ./history { Outcome, Run }
+import ./history { Dropped, Outcome, Run }
 import ./plan { OptionId, OptionName, Plan }
-import ./queue { Dropped, Proposal, Queue }
+import ./queue { Proposal, Queue }
 
 // From each setting's name to its option's.
 type NamedSetup = Map<Text, Text>
 
-data SavedRun { setup: NamedSetup, outcome: Outcome, is_repeat: Bool }
+data SavedRun {
+  setup: NamedSetup,
+  outcome: Outcome,
+  is_repeat: Bool,
+  forgot: List<NamedSetup> = [],
+}
+
 data SavedProposal { setup: NamedSetup, is_repeat: Bool }
 
 data SavedBug { number: Size, options: List<OptionName>, note: Text, fixed_in: Size? }
@@ -42,13 +48,14 @@ pub fn encode(work: Queue, retired_marks: [OptionName]) -> Text {
       setup: named_setup(run.names(game)),
       outcome: run.outcome,
       is_repeat: run.is_repeat,
+      forgot: run.forgot.map(setup => named_dropped(game, setup)),
     }),
     unavailable: names_of(game, work.unavailable.keys()) + retired_marks,
     proposal: work.proposal.map(shown => SavedProposal {
       setup: named_setup(names_of(game, shown.setup)),
       is_repeat: shown.is_repeat,
     }),
-    dropped: work.dropped.map(setup => named_setup(names_of(game, setup.options) + setup.retired)),
+    dropped: work.dropped.map(setup => named_dropped(game, setup)),
     bugs: work.known.list.map(bug => SavedBug {
       number: bug.number,
       options: bug.names(game),
@@ -91,6 +98,10 @@ spec fn is_restored(game: Plan, saved: SavedRun, run: Run) -> Bool {
   run.outcome == saved.outcome
     and run.is_repeat == saved.is_repeat
     and follows_names(game, names_in(saved.setup), run.options, run.retired)
+    and run.forgot.size == saved.forgot.size
+    and every at, setup in run.forgot {
+      follows_names(game, names_in(saved.forgot[at]), setup.options, setup.retired)
+    }
 }
 
 spec fn is_same_bug(game: Plan, saved: SavedBug, bug: Bug) -> Bool {
@@ -170,7 +181,8 @@ fn restore_run(game: Plan, ids: Map<OptionName, OptionId>, saved: SavedRun) -> R
   claim is_restored(game, saved, result)
 
   (options, retired) = look_up(game, ids, names_in(saved.setup))
-  Run { options, outcome: saved.outcome, is_repeat: saved.is_repeat, retired }
+  forgot = saved.forgot.map(setup => restore_dropped(game, ids, setup))
+  Run { options, outcome: saved.outcome, is_repeat: saved.is_repeat, retired, forgot }
 }
 
 fn restore_dropped(game: Plan, ids: Map<OptionName, OptionId>, saved: NamedSetup) -> Dropped {
@@ -197,6 +209,10 @@ fn names_of(game: Plan, options: [OptionId]) -> List<OptionName> {
 
 fn named_setup(names: [OptionName]) -> NamedSetup {
   Map.of(names, name => (name.setting, name.option))
+}
+
+fn named_dropped(game: Plan, setup: Dropped) -> NamedSetup {
+  named_setup(names_of(game, setup.options) + setup.retired)
 }
 
 fn names_in(setup: NamedSetup) -> List<OptionName> {

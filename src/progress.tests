@@ -81,7 +81,8 @@ test "a hand-written bug that names one setting twice doesn't stop the queue" {
 }
 
 test "progress from before dropped setups were saved has none" {
-  expect resume(original_plan, session).work.dropped.is_empty()
+  work = resume(original_plan, session).work
+  expect work.dropped.is_empty() and work.past.runs[0].forgot.is_empty()
 }
 
 // Run 1 hasn't been played, and the tester may have set up its Stick and its TV.

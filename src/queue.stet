@@ -6,7 +6,7 @@ import ./bugs {
   Bug, KnownBugs, are_fixed, are_reopened, has_bug, has_open_bug, is_deleted, is_filed, is_runnable,
   is_testable,
 }
-import ./history { History, Outcome, Run, appears_in, failures_in, untested_in }
+import ./history { Dropped, History, Outcome, Run, appears_in, failures_in, untested_in }
 import ./pair_table { PairTable, is_marked }
 import ./plan {
   OptionId, OptionName, Pair, Plan, SettingId, Setup, is_allowed, is_among, is_reachable,
@@ -15,10 +15,6 @@ import ./planner
 import ./search { shows_reachable }
 
 pub data Proposal { setup: Setup, is_repeat: Bool = false }
-
-// A setup that stopped being the proposal with no result, or a run that was taken back. The tester
-// may have set up any part of it. `retired` has its options that have left the plan.
-pub data Dropped { options: List<OptionId>, retired: List<OptionName> = [] }
 
 // Why the tester can't leave a row of the setup alone.
 pub type Arrow =
@@ -40,7 +36,7 @@ pub type Queue {
   pub readonly unavailable: Set<OptionId>,
   pub readonly known: KnownBugs,
   pub readonly proposal: Proposal?,
-  // What has been dropped since the tester last keyed a result.
+  // What has been dropped since the last run had its result.
   pub readonly dropped: List<Dropped>,
   // The pairs that some setup has, those that one has with no open bug, and those that one has with
   // no unavailable option either.
@@ -69,11 +65,11 @@ pub type Queue {
   // The rules would mean little if a method could drop a pairing from the plan.
   claim every method { identical(@game, old @game) }
 
-  // **Rule 7.** A result forgets the dropped setups. Any other step keeps them, and adds just the
-  // proposal that it replaced and the run that it took back.
+  // **Rule 7.** A result forgets the dropped setups, and its run keeps them. Any other step keeps
+  // them, and adds just the proposal that it replaced, and the run that it took back with those.
   claim every method {
     if @past.runs.size > (old @past.runs).size {
-      @dropped.is_empty()
+      @dropped.is_empty() and @past.runs[@past.runs.size - 1].forgot == old @dropped
     } else {
       every setup: Dropped {
         @dropped.has(setup)
@@ -97,9 +93,11 @@ spec fn is_replaced(
 }
 
 spec fn is_taken_back(setup: Dropped, before: [Run], after: [Run]) -> Bool {
-  any run in before[after.size..] {
-    setup.options == run.options and setup.retired == run.retired
-  }
+  any run in before[after.size..] { comes_back_with(setup, run) }
+}
+
+spec fn comes_back_with(setup: Dropped, run: Run) -> Bool {
+  (setup.options == run.options and setup.retired == run.retired) or run.forgot.has(setup)
 }
 
 spec fn is_useful(runs: [Run], setup: [OptionId]) -> Bool {
@@ -283,7 +281,8 @@ pub fn Queue.record(edit self, outcome: Outcome) {
 
   claim (old @proposal) is some(shown)
     and @past.runs
-      == old @past.runs + [Run { options: shown.setup, outcome, is_repeat: shown.is_repeat }]
+      == old @past.runs
+        + [Run { options: shown.setup, outcome, is_repeat: shown.is_repeat, forgot: old @dropped }]
   claim identical(@unavailable, old @unavailable)
   claim not @is_repeating() and @has_planned_anew()
 
@@ -300,7 +299,7 @@ pub fn Queue.record(edit self, outcome: Outcome) {
     (@bug_free, @reachable) = pairs_around_bugs(@game, @unavailable, @known, @possible)
   }
 
-  @past.add(Run { options: shown.setup, outcome, is_repeat: shown.is_repeat })
+  @past.add(Run { options: shown.setup, outcome, is_repeat: shown.is_repeat, forgot: @dropped })
   @dropped.clear()
   @proposal = plan_next(@game, @past, @unavailable, @known, @reachable)
 }
@@ -411,12 +410,17 @@ pub fn Queue.undo(edit self) {
   claim (old @past.runs).last() is some(undone)
     and @has_kept_or_replanned(Proposal { setup: undone.options, is_repeat: undone.is_repeat })
 
+  // **Rule 16.** Each option that had an arrow when the result was keyed has one again.
+  claim every option: OptionId {
+    if (@past.runs.last() is some(previous) and not previous.options.has(option))
+        or any setup in (old @past.runs)[@past.runs.size].forgot { not setup.options.has(option) } {
+      @arrow(option) is not none
+    }
+  }
+
   last = @past.runs.size - 1
   earlier = Proposal { setup: @past.runs[last].options, is_repeat: @past.runs[last].is_repeat }
-  @dropped.push_unique(Dropped {
-    options: @past.runs[last].options,
-    retired: @past.runs[last].retired,
-  })
+  take_back(edit @dropped, @past.runs[last])
 
   if not @known.fixed_by(last).is_empty() {
     @known.reopen(last)
@@ -563,6 +567,15 @@ pub fn Queue.needs_equipment(self, pair: Pair) -> Bool {
       and not is_testable(@game, @unavailable, @known.list, pair))
 
   @bug_free.get(pair) and not @reachable.get(pair)
+}
+
+fn take_back(edit dropped: List<Dropped>, run: Run) {
+  claim every setup: Dropped {
+    dropped.has(setup) == ((old dropped).has(setup) or comes_back_with(setup, run))
+  }
+
+  for setup in run.forgot { dropped.push_unique(setup) }
+  dropped.push_unique(Dropped { options: run.options, retired: run.retired })
 }
 
 fn drop_if_replaced(

@@ -290,11 +290,11 @@ test "rows are marked before the first run too" {
   ]
 }
 
-test "a result forgets the dropped setups, and an undo doesn't bring them back" {
+test "a result forgets the dropped setups, and an undo brings them back" {
   expect not screen_after(each("u2p", "u2f")).contains("← check")
 
   // Only the setup that was dropped before run 1 is in English.
-  expect setup_after("u1pzy")[0] == "Language French"
+  expect setup_after("u1pzy")[0] == "Language French ← check: may have changed"
 }
 
 test "a result that comes too soon forgets nothing" {
