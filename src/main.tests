@@ -170,6 +170,38 @@ test "an undo brings back the arrows that its result forgot, even after a restar
   })
 }
 
+test "canceling a repeat brings back the setup, even after another repeat and a restart"
+    with scenarios {
+  is_roundabout = each(false, true)
+  scenarios.run(main, autostart: false, () => {
+    write_file("game/plan.txt", racer_text)
+    var app = start("Run 1")
+    press(app, "ppu2r", "Repeating run 2.")
+    if is_roundabout {
+      press(app, "4{down}r", "Repeating run 1.")
+      quit(app)
+      app = start("Run 3, a repeat")
+    }
+
+    press(app, "\x1b", "The repeat is canceled.")
+    expect not screen(app).contains("a repeat")
+    expect panel_rows(rows_of(screen(app))) == [
+      "Tries 6 new pairs.",
+      "Language      English",
+      "Controller    Gamepad     ← change from Wheel",
+      "Display mode  Windowed    ← change from Fullscreen",
+      "Saved game    Mid-career  ← slow change from New game",
+      if is_roundabout {
+        "Subtitles     On          ← check: may have changed"
+      } else {
+        "Subtitles     On"
+      },
+    ]
+
+    quit(app)
+  })
+}
+
 test "whatever fails, a result that was shown with no warning is still there" with scenarios {
   scenarios.run(main, autostart: false, () => {
     write_file("game/plan.txt", small_plan)

@@ -552,6 +552,18 @@ test "an undo gives no stand-in" {
   expect options_after(keys) == "Japanese, Wheel, Windowed, Mid-career, On"
 }
 
+test "canceling a repeat gives no stand-in for the setup that it interrupted" {
+  gamepad = "3{home}{down.repeat(5)} 1"
+  expect options_after("ppu2r{gamepad}{escape}") == "French, Wheel, Fullscreen, Mid-career, Off"
+
+  // What counts is whether it can stay when the repeat is canceled.
+  expect options_after("ppu2r{gamepad}{gamepad}{escape}") == options_after("ppu2")
+}
+
+test "canceling a repeat replans once a result has been taken back" {
+  expect options_after("ppu2rfzy{escape}") == "Japanese, Gamepad, Handheld, New game, On"
+}
+
 test "a result has to wait until the stand-in has been read" {
   var state = App.new(Queue.new(racer())), session = ui.Session.new((80, 24))
   _ = render(edit session, edit state)
