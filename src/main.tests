@@ -657,7 +657,7 @@ fn play(app: HostProcess, edit notes: Notebook, edit rng: random.Rng) {
   notes.read_setup_page(rows)
   for _ in 0..rng.below(12) {
     setup = shown_setup(rows) else break
-    key = "ppffurzbb5x".char_list()[rng.below(11)]
+    key = "ppffurrezbb5x".char_list()[rng.below(13)]
     match key {
       'u' => {
         row = rng.below(setup.size)
@@ -665,6 +665,10 @@ fn play(app: HostProcess, edit notes: Notebook, edit rng: random.Rng) {
         notes.note_unavailable(setup[row], rows)
       }
       'r' => rows = rows_after(app, "r")
+      'e' => {
+        rows = rows_after(app, "\x1b")
+        notes.expect_canceled(rows)
+      }
       'b' => rows = file_bug(app, edit notes, edit rng)
       '5' => {
         rows = rows_after(app, "5\x1b[Hr1")

@@ -39,6 +39,8 @@ pub data Notebook {
   // The options that had an arrow on the setup page, and the run that has just been taken back.
   with_arrow: List<Label> = [],
   undone: NotedRun? = none,
+  // The latest setup that wasn't a repeat, unless she has taken back a result since.
+  before_repeat: List<Label>? = none,
 }
 
 fn setting_of(option: Label) -> Text { copy option.cut(' ').0 }
@@ -71,7 +73,7 @@ pub fn Notebook.note_undo(edit self) {
   undone = @runs.pop() else return
   @dropped += undone.dropped + [undone.setup]
   @maybe_set.add_all(undone.maybe_set)
-  @undone = undone
+  (@undone, @before_repeat) = (undone, none)
 }
 
 fn NotedBug.is_open_in(self, setup: [Label]) -> Bool {
@@ -329,12 +331,23 @@ pub fn Notebook.read_setup_page(edit self, screen: [Text]) {
   shown = shown_setup(screen)
   if @proposed != shown and @proposed is some(left) { @dropped.push(left) }
   @proposed = shown
+  if not screen[1].contains("a repeat") { @before_repeat = shown }
   if shown is some(setup) { @follow_arrows(screen, setup) }
   if @undone.take() is some(undone) and shown == undone.setup {
     expect has_all(@with_arrow, undone.with_arrow)
   }
 
   @expect_setup_page(screen)
+}
+
+// Checks the setup page after Escape.
+pub fn Notebook.expect_canceled(self, screen: [Text]) {
+  expect not screen[1].contains("a repeat")
+  earlier = @before_repeat else return
+  setup = @options().filter(option => earlier.has(option))
+  if @without_bugs(@allowed_setups()).has(setup) and @has_uncleared_pair(setup) {
+    expect shown_setup(screen) == setup
+  }
 }
 
 // Notes a mark, and checks what the setup page says and shows after it.

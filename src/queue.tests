@@ -209,8 +209,12 @@ test "any session on any plan keeps the rules" (seed: u32, steps: List<Step>) {
   var rng = random.new(Int(seed))
   var queue = Queue.new(random_plan(edit rng)), model = Model {}
   model.check(queue)
+
+  // The latest proposal that wasn't a repeat, unless a result has been taken back since.
+  var before_repeat: Proposal? = none
   for step in steps.first_items(30) {
     var earlier = copy queue.proposal
+    if not queue.is_repeating() { before_repeat = earlier }
     match step {
       :record(outcome) => if earlier.take() is some(shown) {
         for edit bug in model.bugs {
@@ -231,10 +235,11 @@ test "any session on any plan keeps the rules" (seed: u32, steps: List<Step>) {
         if can_repeat { earlier = Proposal { setup, is_repeat: true } }
       }
       :cancel_repeat => {
-        if queue.is_repeating() { earlier = none }
+        earlier = copy before_repeat
         queue.cancel_repeat()
       }
       :undo => if model.runs.pop() is some((setup, _)) {
+        before_repeat = none
         earlier = Proposal { setup, is_repeat: queue.past.runs[model.runs.size].is_repeat }
         for edit bug in model.bugs {
           if bug.fixed_in == model.runs.size { bug.fixed_in = none }

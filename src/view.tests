@@ -814,7 +814,10 @@ fn Tester.act(edit self, action: Action) {
       after = shown_setup(@press("r"))
       expect after == if @notes.allowed_setups().has(last.setup) { last.setup } else { shown }
     }
-    :cancel_repeat => expect not @press(escape)[1].contains("a repeat")
+    :cancel_repeat => {
+      screen = @press(escape)
+      @notes.expect_canceled(screen)
+    }
     :undo => {
       _ = @press("zy")
       @notes.note_undo()
@@ -928,4 +931,14 @@ test "no arrow is lost, however many results are taken back" (seed: u32, actions
   }
 
   while not tester.notes.runs.is_empty() { tester.play([:undo]) }
+}
+
+test "a repeat that's canceled costs no setup, whatever is done meanwhile" (
+  seed: u32,
+  actions: List<Action>,
+) {
+  var rng = random.new(Int(seed)), tester = Tester.on_random_plan(edit rng)
+  option = u8(rng.below(256))
+  tester.play([Action.failure, :toggle(option), :toggle(option), :repeat_last])
+  tester.play(actions.first_items(2) + [Action.cancel_repeat])
 }
