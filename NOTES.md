@@ -38,6 +38,7 @@ None.
 - A setup with a stand-in isn't newly planned. It may be only a retest, or a setup that has failed before, even while a new setup would have untested pairs.
 - A repeat that gets a stand-in is no longer a repeat. So an option won't do if the setup would still have an open bug, or would have only cleared pairs.
 - The proposed setup stays when other equipment is marked or comes back, when a bug is filed or deleted, and across a restart, as long as it still keeps rules 1, 2, 4 and 9. So does the setup that an undo brings back. Neither is newly planned, so a retest stays even if an untested pair can now be run: the tester may be partway through it.
+- Canceling a repeat brings back the setup from before it, even after a restart or after going from one repeat to another, and the repeat is dropped. That setup isn't newly planned, and gets no stand-in. The queue replans if there was none, if a result has been keyed or taken back since, or if the setup doesn't keep rules 1, 2, 4 and 9 at the moment of canceling. A repeat that ends any other way brings nothing back.
 - A pair that no allowed setup has is ruled out, even if no `never:` line names it, and isn't counted in the coverage. A pair that has been in a run is always counted.
 - Whenever the plan allows no setup, the setup page says `The forbidden pairings rule out every setup.`, whatever runs, bugs and marks there are. The report begins with that line, on the screen and printed. The counts and exit codes aren't affected, so the coverage can still be 100%.
 - A finished queue only points to the Equipment page if bringing everything back would give a setup to test.

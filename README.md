@@ -72,7 +72,7 @@ To check a fix, press `r` on the bug on page 5. Passing that repeat, or any othe
 | `p`, `f` | The setup passed, or failed. It has to have been shown for 0.7 s, so a double tap or a held key counts once |
 | `u` | Something is unavailable. Pick it by its number, or with the arrows and Enter |
 | `b` | File a bug from the latest failed run. Pick options by their numbers, or with the arrows and Space |
-| `r` | Repeat the last run. Escape cancels the repeat |
+| `r` | Repeat the last run. Escape cancels the repeat, and brings back the setup that you had if it can still be used |
 | `z`, then `y` | Take back the last result |
 | `1` | The setup. The keys above work on this page |
 | `2` | The report: the bugs, the pairs that they hold, those seen only in failures, those untested, and the failed runs |
@@ -90,6 +90,7 @@ The proofs hold for every plan and every sequence of actions. They cover the ste
 - There's a proposal whenever some setup that can be run has an uncleared pair. Here and below, a setup with an open bug can only be run as a repeat, so it doesn't count.
 - A newly planned setup has an untested pair while any can be run, and otherwise one of the uncleared pairs that have failed least.
 - When equipment is marked or comes back, or a bug is filed or deleted, the proposal stays if it still keeps the first rule above. So does one that an undo or a saved session brings back. Part of loading it is only tested, as Saving says below.
+- Canceling a repeat brings back the setup from before it, through any other repeats, if that still keeps the first rule above. It replans if not, if there was none, or if an undo brought the repeat back.
 - The queue only holds a repeat that was asked for, or that an undo or a saved session brought back.
 - Recording a result adds the proposed setup to the runs, and changes no earlier run. Undo removes only the last. Marking an option changes no other mark, and no other action changes any.
 - A result is recorded exactly when the wait to read the setup is over, and every change to the queue calls for a new wait. That the wait is 0.7 s, and starts when the setup is drawn and again at a key that came too soon, is only tested. It runs on even while another page hides the setup.
@@ -120,7 +121,7 @@ The proofs hold for every plan and every sequence of actions. They cover the ste
 - Every line that isn't blank or a comment is read, or the plan is refused. Each `never:` line forbids the two options that it names, each name fits only one option, and nothing else is forbidden. The search works from those same pairings. Splitting the file into lines and names, telling that a line is a `never:` line or a misspelled one, comparing two spellings of a name, and reading the settings are only tested.
 
 **Saving**
-- Loading keeps every saved run with its outcome, every unavailable mark and every dropped setup, even one that a result forgot, however the plan has been edited. It keeps every bug too, with its number, its note and the run that fixed it, and the last number that was used.
+- Loading keeps every saved run with its outcome, every unavailable mark and every dropped setup, even one that a result forgot, however the plan has been edited. It keeps the setup that a repeat interrupted, and every bug, with its number, its note and the run that fixed it, and the last number that was used.
 - Each option in those goes to the plan's option of that name, whatever its case, or is set aside if the plan has none. Comparing two spellings is only tested.
 - The setup that you left is either proposed again or dropped. It's only tested that loading brings it back whenever it can stay, makes it a repeat only if it was one, and drops no other setup.
 - Every change to the queue makes a save due. A save either succeeds or sets the NOT SAVED warning. When the screen closes normally, the progress is saved, or the file is checked to be as the last save left it, or else the progress is printed. That the save comes before the change is drawn is only tested.

@@ -26,6 +26,7 @@ data Saved {
   unavailable: List<OptionName>,
   proposal: SavedProposal?,
   dropped: List<NamedSetup> = [],
+  interrupted: NamedSetup? = none,
   bugs: List<SavedBug> = [],
   last_bug_number: Size = 0,
 }
@@ -56,6 +57,11 @@ pub fn encode(work: Queue, retired_marks: [OptionName]) -> Text {
       is_repeat: shown.is_repeat,
     }),
     dropped: work.dropped.map(setup => named_dropped(game, setup)),
+    interrupted: if work.is_repeating() {
+      work.interrupted.map(setup => named_dropped(game, setup))
+    } else {
+      none
+    },
     bugs: work.known.list.map(bug => SavedBug {
       number: bug.number,
       options: bug.names(game),
@@ -145,11 +151,20 @@ fn restore(take game: Plan, saved: Saved) -> Resumed {
     has_dropped(result.work, left.setup) or is_proposed(result.work, left.setup)
   }
 
+  // A repeat that's canceled can still bring back the setup that it interrupted.
+  claim if saved.interrupted is some(named) {
+    result.work.interrupted is some(setup)
+      and follows_names(old game, names_in(named), setup.options, setup.retired)
+  } else {
+    result.work.interrupted is none
+  }
+
   ids = ids_by_key(game)
   runs = saved.runs.map(run => restore_run(game, ids, run))
   prove every at, run in runs { is_restored(game, saved.runs[at], run) }
   (unavailable, retired_marks) = look_up(game, ids, saved.unavailable)
   dropped = saved.dropped.map(setup => restore_dropped(game, ids, setup))
+  interrupted = saved.interrupted.map(setup => restore_dropped(game, ids, setup))
   known = KnownBugs.of(saved.bugs.map(bug => restore_bug(game, ids, bug)), saved.last_bug_number)
   var earlier: Proposal? = none, earlier_retired = List<OptionName>()
   if saved.proposal is some(shown) {
@@ -157,7 +172,16 @@ fn restore(take game: Plan, saved: Saved) -> Resumed {
     (earlier, earlier_retired) = (Proposal { setup, is_repeat: shown.is_repeat }, gone)
   }
 
-  work = Queue.resume(game, runs, Set.of(unavailable), known, dropped, earlier, earlier_retired)
+  work = Queue.resume(
+    game,
+    runs,
+    Set.of(unavailable),
+    known,
+    dropped,
+    interrupted,
+    earlier,
+    earlier_retired,
+  )
 
   // The screen may cut this short, so what affects the next run comes first.
   var notes = List<Text>()

@@ -41,6 +41,7 @@ test "a session reads back as it was saved" (seed: u32, outcomes: List<Outcome>,
   expect resumed.work.past.runs == work.past.runs and resumed.work.proposal == work.proposal
   expect resumed.work.unavailable == work.unavailable and resumed.notice == ""
   expect resumed.work.dropped == work.dropped and resumed.work.known == work.known
+  if work.is_repeating() { expect resumed.work.interrupted == work.interrupted }
 }
 
 test "progress from before bugs were saved has none" {
@@ -83,6 +84,27 @@ test "a hand-written bug that names one setting twice doesn't stop the queue" {
 test "progress from before dropped setups were saved has none" {
   work = resume(original_plan, session).work
   expect work.dropped.is_empty() and work.past.runs[0].forgot.is_empty()
+}
+
+test "a repeat from before its interrupted setup was saved replans when it's canceled" {
+  var work =
+    resume(original_plan, session.replace(`"is_repeat":false}}`, `"is_repeat":true}}`)).work
+  expect work.is_repeating() and work.interrupted is none
+  work.cancel_repeat()
+  expect work.proposal is some(shown) and not shown.is_repeat
+}
+
+test "an interrupted setup keeps an option that leaves the plan and comes back" {
+  var work = Queue.new(samples.racer())
+  for _ in 0..2 { work.record(:passed) }
+  _ = work.set_available(option_named(work.game, "Keyboard"), false)
+  before = copy work.proposal
+  expect work.repeat(0)
+
+  without = resume(samples.racer_text.replace("Mid-career, ", ""), encode(work, [])).work
+  var back = resume(samples.racer_text, encode(without, [])).work
+  back.cancel_repeat()
+  expect back.proposal == before
 }
 
 // Run 1 hasn't been played, and the tester may have set up its Stick and its TV.

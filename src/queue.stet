@@ -38,6 +38,8 @@ pub type Queue {
   pub readonly proposal: Proposal?,
   // What has been dropped since the last run had its result.
   pub readonly dropped: List<Dropped>,
+  // The setup that canceling the repeat would bring back. It only counts during a repeat.
+  pub readonly interrupted: Dropped?,
   // The pairs that some setup has, those that one has with no open bug, and those that one has with
   // no unavailable option either.
   possible: PairTable<Bool>,
@@ -76,6 +78,20 @@ pub type Queue {
           == ((old @dropped).has(setup)
             or is_replaced(setup, old @proposal, [], @proposal)
             or is_taken_back(setup, old @past.runs, @past.runs))
+      }
+    }
+  }
+
+  // A repeat remembers the setup from before it, through any other repeats. One that an undo brings
+  // back has none.
+  claim every method {
+    if @is_repeating() {
+      if @past.runs.size != (old @past.runs).size {
+        @interrupted is none
+      } else if (old self).is_repeating() {
+        @interrupted == old @interrupted
+      } else {
+        @interrupted?.options == (old @proposal)?.setup
       }
     }
   }
@@ -244,7 +260,7 @@ pub fn Queue.new(take game: Plan) -> Queue {
   claim result.has_planned_anew() and result.dropped.is_empty()
   claim result.known.list.is_empty() and result.known.last_number == 0
 
-  Queue.resume(game, [], Set(), KnownBugs.new(), [], none, [])
+  Queue.resume(game, [], Set(), KnownBugs.new(), [], none, none, [])
 }
 
 // Carries on from an earlier session, with the proposal that it left if that's still a fair one.
@@ -255,13 +271,14 @@ pub fn Queue.resume(
   take unavailable: Set<OptionId>,
   take known: KnownBugs,
   take dropped: List<Dropped>,
+  take interrupted: Dropped?,
   earlier: Proposal?,
   earlier_retired: [OptionName],
 ) -> Queue {
   claim result.past.runs == runs and identical(result.unavailable, old unavailable)
   claim identical(result.game, old game) and result.known == old known
   claim if result.is_repeating() { result.proposal == earlier }
-  claim result.has_kept_or_replanned(earlier)
+  claim result.has_kept_or_replanned(earlier) and result.interrupted == old interrupted
   claim every setup: Dropped {
     result.dropped.has(setup)
       == ((old dropped).has(setup) or is_replaced(setup, earlier, earlier_retired, result.proposal))
@@ -272,7 +289,18 @@ pub fn Queue.resume(
   (bug_free, reachable) = pairs_around_bugs(game, unavailable, known, possible)
   proposal = keep_or_replan(game, past, unavailable, known, reachable, earlier)
   drop_if_replaced(edit dropped, earlier, proposal, earlier_retired)
-  Queue { game, past, unavailable, known, proposal, dropped, possible, bug_free, reachable }
+  Queue {
+    game,
+    past,
+    unavailable,
+    known,
+    proposal,
+    dropped,
+    interrupted,
+    possible,
+    bug_free,
+    reachable,
+  }
 }
 
 // Records how the proposed setup did, and plans the next.
@@ -380,20 +408,34 @@ pub fn Queue.repeat(edit self, run: Size) -> Bool {
   }
 
   if not can_run(@game, @unavailable, @past.runs[run].options) { return false }
+  if not @is_repeating() {
+    @interrupted = @proposal.map(shown => Dropped { options: shown.setup })
+  }
+
   next = Proposal { setup: @past.runs[run].options, is_repeat: true }
   drop_if_replaced(edit @dropped, @proposal, next)
   @proposal = next
   true
 }
 
+// Brings back the setup that the repeat interrupted, if that can still stay.
 pub fn Queue.cancel_repeat(edit self) {
   claim @past.runs == old @past.runs and identical(@unavailable, old @unavailable)
   claim @known == old @known
   claim not @is_repeating()
-  claim if (old self).is_repeating() { @has_planned_anew() } else { @proposal == old @proposal }
+  claim if (old self).is_repeating() {
+    if (old @interrupted) is some(left) {
+      @has_kept_or_replanned(Proposal { setup: left.options })
+    } else {
+      @has_planned_anew()
+    }
+  } else {
+    @proposal == old @proposal
+  }
 
   if @is_repeating() {
-    next = plan_next(@game, @past, @unavailable, @known, @reachable)
+    earlier = @interrupted.map(left => Proposal { setup: left.options })
+    next = keep_or_replan(@game, @past, @unavailable, @known, @reachable, earlier)
     drop_if_replaced(edit @dropped, @proposal, next)
     @proposal = next
   }
@@ -421,6 +463,7 @@ pub fn Queue.undo(edit self) {
   last = @past.runs.size - 1
   earlier = Proposal { setup: @past.runs[last].options, is_repeat: @past.runs[last].is_repeat }
   take_back(edit @dropped, @past.runs[last])
+  @interrupted = none
 
   if not @known.fixed_by(last).is_empty() {
     @known.reopen(last)
