@@ -3,7 +3,8 @@
 import ./bugs { Refusal, are_fixed, are_reopened, is_deleted, is_filed }
 import ./history { Outcome, Run }
 import ./plan { OptionId, is_allowed }
-import ./queue { Proposal, Queue }
+import ./queue { Queue }
+import ./records { Proposal }
 import ./report { Report }
 
 // A result that comes sooner than this was typed ahead, or is from a key that's held down.

@@ -85,6 +85,14 @@ pub fn History.add(edit self, take run: Run) {
   @runs.push(run)
 }
 
+// Has just these runs from now on. That's quick if they only add to those that it has.
+pub fn History.follow(edit self, runs: [Run]) {
+  claim @runs == runs
+
+  if runs.first_items(@runs.size) != @runs { self = History.new() }
+  for run in runs[@runs.size..] { @add(run) }
+}
+
 // **Rule 3.** A pair is cleared exactly when a passing run has had it.
 pub fn History.is_cleared(self, pair: Pair) -> Bool {
   claim result == appears_in(@runs, :passed, pair)

@@ -4,7 +4,8 @@ import json { Json }
 import ./bugs { Bug, KnownBugs }
 import ./history { Dropped, Outcome, Run }
 import ./plan { OptionId, OptionName, Plan }
-import ./queue { Proposal, Queue }
+import ./queue { Queue }
+import ./records { Proposal }
 
 // From each setting's name to its option's.
 type NamedSetup = Map<Text, Text>

@@ -12,9 +12,8 @@ import ./plan {
   OptionId, OptionName, Pair, Plan, SettingId, Setup, is_allowed, is_among, is_reachable,
 }
 import ./planner
+import ./records { Change, Proposal, Records, comes_back_with }
 import ./search { shows_reachable }
-
-pub data Proposal { setup: Setup, is_repeat: Bool = false }
 
 // Why the tester can't leave a row of the setup alone.
 pub type Arrow =
@@ -68,15 +67,17 @@ pub type Queue {
   claim every method { identical(@game, old @game) }
 
   // **Rule 7.** A result forgets the dropped setups, and its run keeps them. Any other step keeps
-  // them, and adds just the proposal that it replaced, and the run that it took back with those.
-  claim every method {
+  // them, and adds just the proposal that it replaced. An undo always replaces it, and also adds
+  // the run that it took back, with those that the run kept.
+  claim every pub method {
     if @past.runs.size > (old @past.runs).size {
       @dropped.is_empty() and @past.runs[@past.runs.size - 1].forgot == old @dropped
     } else {
+      is_undo = @past.runs.size < (old @past.runs).size
       every setup: Dropped {
         @dropped.has(setup)
           == ((old @dropped).has(setup)
-            or is_replaced(setup, old @proposal, [], @proposal)
+            or is_replaced(setup, old @proposal, [], if is_undo { none } else { @proposal })
             or is_taken_back(setup, old @past.runs, @past.runs))
       }
     }
@@ -84,7 +85,7 @@ pub type Queue {
 
   // A repeat remembers the setup from before it, through any other repeats. One that an undo brings
   // back has none.
-  claim every method {
+  claim every pub method {
     if @is_repeating() {
       if @past.runs.size != (old @past.runs).size {
         @interrupted is none
@@ -110,10 +111,6 @@ spec fn is_replaced(
 
 spec fn is_taken_back(setup: Dropped, before: [Run], after: [Run]) -> Bool {
   any run in before[after.size..] { comes_back_with(setup, run) }
-}
-
-spec fn comes_back_with(setup: Dropped, run: Run) -> Bool {
-  (setup.options == run.options and setup.retired == run.retired) or run.forgot.has(setup)
 }
 
 spec fn is_useful(runs: [Run], setup: [OptionId]) -> Bool {
@@ -303,6 +300,47 @@ pub fn Queue.resume(
   }
 }
 
+pub fn Queue.records(self) -> Records {
+  Records {
+    runs: @past.runs,
+    unavailable: @unavailable,
+    known: @known,
+    proposal: @proposal,
+    dropped: @dropped,
+    interrupted: @interrupted,
+  }
+}
+
+// The records as a change leaves them, before anything is planned.
+pub fn Queue.records_after(self, change: Change) -> Records {
+  var keyed = @records()
+  keyed.apply(change)
+  keyed
+}
+
+// Takes on the records, and proposes `wanted` if it can stay. This is the slow part of a change.
+fn Queue.catch_up(edit self, keyed: Records, wanted: Proposal?) {
+  claim @past.runs == keyed.runs and @known == keyed.known and @unavailable == keyed.unavailable
+  claim @dropped == keyed.dropped and @interrupted == keyed.interrupted
+  claim if keyed.unavailable == old @unavailable { identical(@unavailable, old @unavailable) }
+  claim @has_kept_or_replanned(wanted)
+
+  // Only what has changed is worked out again.
+  if keyed.unavailable != @unavailable {
+    @unavailable = keyed.unavailable
+    @reachable = testable_pairs(@game, @unavailable, @known)
+  }
+
+  if keyed.known != @known {
+    @known = keyed.known
+    (@bug_free, @reachable) = pairs_around_bugs(@game, @unavailable, @known, @possible)
+  }
+
+  @past.follow(keyed.runs)
+  (@dropped, @interrupted) = (keyed.dropped, keyed.interrupted)
+  @proposal = keep_or_replan(@game, @past, @unavailable, @known, @reachable, wanted)
+}
+
 // Records how the proposed setup did, and plans the next.
 pub fn Queue.record(edit self, outcome: Outcome) {
   require @proposal is not none
@@ -321,15 +359,7 @@ pub fn Queue.record(edit self, outcome: Outcome) {
     @known == old @known
   }
 
-  shown = @proposal else panic("there's a proposal")
-  if outcome is :passed and not @known.open_in(shown.setup).is_empty() {
-    @known.fix(shown.setup, @past.runs.size)
-    (@bug_free, @reachable) = pairs_around_bugs(@game, @unavailable, @known, @possible)
-  }
-
-  @past.add(Run { options: shown.setup, outcome, is_repeat: shown.is_repeat, forgot: @dropped })
-  @dropped.clear()
-  @proposal = plan_next(@game, @past, @unavailable, @known, @reachable)
+  @catch_up(@records_after(:result(outcome)), none)
 }
 
 // The tester may be partway through the proposed setup, so it stays if it can still be run, and
@@ -374,24 +404,19 @@ pub fn Queue.set_available(edit self, option: OptionId, is_available: Bool) -> O
   // **Rule 13.** No run is recorded, and the coverage stays.
   claim @past.runs == old @past.runs and @has_coverage_of(old self)
 
-  if is_available { _ = @unavailable.swap_remove(option) } else { _ = @unavailable.add(option) }
-  @reachable = testable_pairs(@game, @unavailable, @known)
-
+  keyed = @records_after(:mark(option, is_available))
+  var wanted = copy @proposal, stand_in: OptionId? = none
   row = @game.options[option].setting
-  if not is_available
-      and @proposal is some(shown)
-      and shown.setup.has(option)
-      and best_stand_in(@game, @past, @unavailable, @known, shown.setup, row) is some(stand_in) {
-    swapped = Proposal { setup: with_option(shown.setup, row, stand_in) }
-    drop_if_replaced(edit @dropped, @proposal, swapped)
-    @proposal = swapped
-    return stand_in
+  if not is_available and @proposal is some(shown) and shown.setup.has(option) {
+    stand_in = best_stand_in(@game, @past, keyed.unavailable, @known, shown.setup, row)
+    if stand_in is some(other) {
+      wanted = Proposal { setup: with_option(shown.setup, row, other) }
+    }
   }
 
-  next = keep_or_replan(@game, @past, @unavailable, @known, @reachable, @proposal)
-  drop_if_replaced(edit @dropped, @proposal, next)
-  @proposal = next
-  none
+  @catch_up(keyed, wanted)
+  drop_if_replaced(edit @dropped, keyed.proposal, @proposal)
+  stand_in
 }
 
 // Proposes an earlier run's setup again. Returns false if that can't be run now.
@@ -462,18 +487,7 @@ pub fn Queue.undo(edit self) {
 
   last = @past.runs.size - 1
   earlier = Proposal { setup: @past.runs[last].options, is_repeat: @past.runs[last].is_repeat }
-  take_back(edit @dropped, @past.runs[last])
-  @interrupted = none
-
-  if not @known.fixed_by(last).is_empty() {
-    @known.reopen(last)
-    (@bug_free, @reachable) = pairs_around_bugs(@game, @unavailable, @known, @possible)
-  }
-
-  @past = History.of(@past.runs[..last])
-  next = keep_or_replan(@game, @past, @unavailable, @known, @reachable, earlier)
-  drop_if_replaced(edit @dropped, @proposal, next)
-  @proposal = next
+  @catch_up(@records_after(:undo), earlier)
 }
 
 // Files a bug on one or two options. The proposal stays unless it has the bug and isn't a repeat.
@@ -484,11 +498,9 @@ pub fn Queue.file_bug(edit self, options: [OptionId], note: Str) {
   claim @past.runs == old @past.runs and identical(@unavailable, old @unavailable)
   claim @has_kept_or_replanned(old @proposal) and @has_coverage_of(old self)
 
-  @known.file(options, note)  // allow(slow-guard): it looks through the bugs once for each filing
-  (@bug_free, @reachable) = pairs_around_bugs(@game, @unavailable, @known, @possible)
-  next = keep_or_replan(@game, @past, @unavailable, @known, @reachable, @proposal)
-  drop_if_replaced(edit @dropped, @proposal, next)
-  @proposal = next
+  keyed = @records_after(:file_bug(options, note))
+  @catch_up(keyed, keyed.proposal)
+  drop_if_replaced(edit @dropped, keyed.proposal, @proposal)
 }
 
 // Deletes the bug at this position in the list. If there's a proposal, it stays.
@@ -498,11 +510,8 @@ pub fn Queue.delete_bug(edit self, at: Size) {
   claim if (old @proposal) is none { @has_planned_anew() } else { @proposal == old @proposal }
   claim @has_coverage_of(old self)
 
-  @known.delete(at)
-  (@bug_free, @reachable) = pairs_around_bugs(@game, @unavailable, @known, @possible)
-  if @proposal is none {
-    @proposal = plan_next(@game, @past, @unavailable, @known, @reachable)
-  }
+  keyed = @records_after(:delete_bug(at))
+  @catch_up(keyed, keyed.proposal)
 }
 
 pub spec fn Queue.can_check_with(self, bug: Bug, run: Run) -> Bool {
@@ -610,15 +619,6 @@ pub fn Queue.needs_equipment(self, pair: Pair) -> Bool {
       and not is_testable(@game, @unavailable, @known.list, pair))
 
   @bug_free.get(pair) and not @reachable.get(pair)
-}
-
-fn take_back(edit dropped: List<Dropped>, run: Run) {
-  claim every setup: Dropped {
-    dropped.has(setup) == ((old dropped).has(setup) or comes_back_with(setup, run))
-  }
-
-  for setup in run.forgot { dropped.push_unique(setup) }
-  dropped.push_unique(Dropped { options: run.options, retired: run.retired })
 }
 
 fn drop_if_replaced(

@@ -5,7 +5,8 @@ import extra/tui { Run, Style }
 import ./app { App }
 import ./bugs
 import ./plan { OptionId, Pair }
-import ./queue { Proposal, Queue }
+import ./queue { Queue }
+import ./records { Proposal }
 import ./report { Report }
 
 pub const digit_keys = "123456789"

@@ -1,0 +1,66 @@
+// All that's saved of a queue. Changing it is quick however large the plan is, because nothing here
+// is planned or counted.
+import ./bugs { KnownBugs }
+import ./history { Dropped, Outcome, Run }
+import ./plan { OptionId, Setup }
+
+pub data Proposal { setup: Setup, is_repeat: Bool = false }
+
+// The fields are as in a Queue, except that the proposal may be missing, or one that can't stay.
+pub data Records {
+  runs: List<Run>,
+  unavailable: Set<OptionId>,
+  known: KnownBugs,
+  proposal: Proposal?,
+  dropped: List<Dropped>,
+  interrupted: Dropped?,
+}
+
+// What the tester can key that must never be lost.
+pub type Change =
+  | result(Outcome)
+  | mark(option: OptionId, is_available: Bool)
+  | file_bug(options: List<OptionId>, note: Text)
+  | delete_bug(at: Size)
+  | undo
+
+pub fn Records.apply(edit self, change: Change) {
+  match change {
+    :result(outcome) => @record(outcome)
+    :mark(option, is_available) => {
+      if is_available { _ = @unavailable.swap_remove(option) } else { _ = @unavailable.add(option) }
+    }
+    // allow(slow-guard): it looks through the bugs once for each filing
+    :file_bug(options, note) => @known.file(options, note)
+    :delete_bug(at) => @known.delete(at)
+    :undo => @undo()
+  }
+}
+
+fn Records.record(edit self, outcome: Outcome) {
+  shown = @proposal.take() else panic("a result is for a proposal")
+  if shown.is_repeat and outcome is :passed { @known.fix(shown.setup, @runs.size) }
+  @runs.push(Run { options: shown.setup, outcome, is_repeat: shown.is_repeat, forgot: @dropped })
+  @dropped.clear()
+}
+
+fn Records.undo(edit self) {
+  run = @runs.pop() else panic("an undo has a run to take back")
+  @known.reopen(@runs.size)
+  take_back(edit @dropped, run)
+  if @proposal.take() is some(left) { @dropped.push_unique(Dropped { options: left.setup }) }
+  @interrupted = none
+}
+
+pub spec fn comes_back_with(setup: Dropped, run: Run) -> Bool {
+  (setup.options == run.options and setup.retired == run.retired) or run.forgot.has(setup)
+}
+
+fn take_back(edit dropped: List<Dropped>, run: Run) {
+  claim every setup: Dropped {
+    dropped.has(setup) == ((old dropped).has(setup) or comes_back_with(setup, run))
+  }
+
+  for setup in run.forgot { dropped.push_unique(setup) }
+  dropped.push_unique(Dropped { options: run.options, retired: run.retired })
+}
