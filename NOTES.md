@@ -20,6 +20,7 @@ None.
 14. A progress.json that has gone, or no longer holds what the screen last read or wrote, is left alone.
 15. When there's nothing to test, what the screen says about it is true.
 16. When an undo brings a setup back, each row that had an arrow has one again.
+17. A result, a mark, a filed or deleted bug and an undo are each kept from the moment that I key them, however long the next setup takes.
 
 ## Other rules
 - Each newly planned setup has an untested pair, while any can be run. After that, each has one of the uncleared pairs that have failed least.
@@ -54,7 +55,9 @@ None.
 - While a bug is open, the tallies end with the held pairs, and a finished queue says how many there are, even if there are none. The report starts with the bugs and the held pairs, and leaves out either list if it's empty.
 - `r` on a bug, open or fixed, repeats the latest failed run that has it and can be repeated now, or says why there's none. An open bug with no run that can be repeated stays open until the tester deletes it.
 - A bug with an option that has left the plan stays in the list and says so. Until the option is back, no setup has the bug, so it holds nothing and can't be repeated or fixed.
-- Bugs are saved at once, as results are. A progress.json that lists none has none.
+- A progress.json that lists no bugs has none.
+- If the program is stopped while it plans, the next start may replan, with no stand-in and without the setup that an undo would have brought back. Its arrows follow the usual rules. Keys that are typed during the wait aren't read until it's over, so they don't count if the program is stopped first.
+- If the save before the planning fails, the top row says `NOT SAVED` at once. A signal leaves 5 s to finish, so during a longer wait, progress that isn't saved can't be printed either.
 - Only one copy of the program can have a folder open. `--report` works at any time, and writes nothing.
 - If a save fails, the screen says NOT SAVED and it's tried again every two seconds. If it still fails at the end, the progress is printed and the exit code is 1. A progress.json that can't be read is never overwritten.
 - A progress.json that has changed or gone (rule 14) makes a save fail, and the screen says that it has changed. Nothing is merged or reloaded, and saving resumes once the same bytes are back. The file is looked at by each save and at the end, even if nothing is left to save, so an idle screen doesn't notice.

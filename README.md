@@ -41,7 +41,7 @@ If the pairings leave no setup at all, the screen and the first line of the repo
 
 Equipment that two settings share has to be marked unavailable in each. Marking `Player 1 = Wheel` leaves `Player 2 = Wheel` available.
 
-Every result and bug is saved at once in progress.json, in the same folder. You can edit the plan between sessions and keep your results. To start over for a new build, quit and remove progress.json. That removes the bugs too.
+Every result, mark, bug and undo is saved at once in progress.json, in the same folder, before the next setup is planned. You can edit the plan between sessions and keep your results. To start over for a new build, quit and remove progress.json. That removes the bugs too.
 
 If progress.json is removed or replaced while a screen is open, that screen leaves it alone, and says `NOT SAVED` at its next save. Put the file back, and saving resumes. If it's still wrong when you quit, your progress is printed and the exit code is 1. A replacement at the very instant of a save may go unseen, and be overwritten.
 
@@ -125,6 +125,7 @@ The proofs hold for every plan and every sequence of actions. They cover the ste
 - Each option in those goes to the plan's option of that name, whatever its case, or is set aside if the plan has none. Comparing two spellings is only tested.
 - The setup that you left is either proposed again or dropped. It's only tested that loading brings it back whenever it can stay, makes it a repeat only if it was one, and drops no other setup.
 - Every change to the queue makes a save due. A save either succeeds or sets the NOT SAVED warning. When the screen closes normally, the progress is saved, or the file is checked to be as the last save left it, or else the progress is printed. That the save comes before the change is drawn is only tested.
+- A result, a mark, a filed or deleted bug and an undo are each saved, or the warning is written to the screen, before anything is planned for them. The queue then has just the runs, marks and bugs that the save was given. That the next start has the right arrows is only tested.
 - Progress is only written after the folder has been locked and loaded. Loading only starts afresh if progress.json is missing, and `--report` writes nothing.
 - A save only asks to replace what this screen last read, wrote or tried to write, and there's no other way to write. Comparing that with the file is left to Stet's library.
 
@@ -137,6 +138,7 @@ The file itself is only tested: that a save puts everything in progress.json, an
 - That a plan is read as it was meant, on random plans with varied case, spacing, comments and line endings.
 - Saving and resuming after a simulated crash, power cut or full disk, and that only one copy can have a folder open. That a progress.json which is removed, replaced or put back at any point between keys is left alone or saved to, with the right warning and exit code.
 - A large plan in the built program. `stet test --scripts` plays its first 20 runs, and slow/campaign.sh plays them all. Both get a stand-in on the way, and end by filing a bug and checking its fix.
+- Closing the terminal, and SIGTERM, while the built program plans for 200 settings of 20 options.
 - How good the proposals are. The planner doesn't promise the fewest runs or changes.
 
 ## Speed

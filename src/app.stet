@@ -4,7 +4,7 @@ import ./bugs { Refusal, are_fixed, are_reopened, is_deleted, is_filed }
 import ./history { Outcome, Run }
 import ./plan { OptionId, is_allowed }
 import ./queue { Queue }
-import ./records { Proposal }
+import ./records { Change, Proposal }
 import ./report { Report }
 
 // A result that comes sooner than this was typed ahead, or is from a key that's held down.
@@ -36,7 +36,9 @@ pub type App {
   pub readonly summary: Report,
   // What the last action did.
   pub readonly notice: Text = "",
-  // Counts the changes to `work`.
+  // A change that's waiting for `settle`, so that it can be saved before the slow work begins.
+  pub readonly keyed: Change? = none,
+  // Counts the changes to `work` and `keyed`.
   pub readonly revision: Int = 0,
   // When the setup was first drawn, or when a result last came too soon for it.
   pub readonly reading_since: MonotonicTime? = none,
@@ -57,7 +59,13 @@ pub type App {
   // **Rules 6 and 11.** A save is due whenever the revision has changed, so every change has to
   // count.
   claim every method {
-    @revision > old @revision or (@revision == old @revision and identical(@work, old @work))
+    @revision > old @revision
+      or (@revision == old @revision and identical(@work, old @work) and @keyed == old @keyed)
+  }
+
+  // Nothing comes between a key and its change, or takes that change's place.
+  claim every pub method except [settle] {
+    if (old @keyed) is not none { @keyed == old @keyed and identical(@work, old @work) }
   }
 
   // After any change, the setup has to be drawn and read again.
@@ -71,23 +79,72 @@ pub fn App.note_setup_drawn(edit self, now: MonotonicTime) {
   if @reading_since is none { @reading_since = now }
 }
 
-pub fn App.record(edit self, outcome: Outcome, now: MonotonicTime) {
-  // A result is for the setup that was proposed when it was keyed, and only counts if the tester
-  // has had time to read that.
+pub fn App.key_result(edit self, outcome: Outcome, now: MonotonicTime) {
+  require @keyed is none
+
+  // A result only counts if the tester has had time to read the setup.
+  claim identical(@work, old @work)
   claim if (old @reading_since) is some(since) and now - since >= time_to_read {
-    (old @work.proposal) is some(shown)
-      and @work.past.runs
-        == old @work.past.runs + [
-          Run {
-            options: shown.setup,
-            outcome,
-            is_repeat: shown.is_repeat,
-            forgot: old @work.dropped,
-          },
-        ]
+    @keyed == :result(outcome)
+  } else {
+    @keyed is none
+  }
+
+  if now - (@reading_since else now) < time_to_read {
+    @reading_since = now
+    @notice = "Run {@work.past.runs.size + 1} has no result yet. That key came too soon to count."
+    return
+  }
+
+  @keyed = :result(outcome)
+  @after_change("")
+}
+
+pub fn App.key(edit self, take change: Change) {
+  require @keyed is none
+  proved require change is not :result(_)
+
+  claim @keyed == old change and identical(@work, old @work)
+
+  @keyed = change
+  @after_change("")
+}
+
+// Makes the change that was keyed, plans the next setup, and says what has happened.
+pub fn App.settle(edit self) {
+  // **Rule 17.** The runs, marks and bugs are then just those that could be saved beforehand.
+  claim @keyed is none
+  claim if (old @keyed) is some(change) {
+    ahead = (old @work).records_after(change)
+    @work.past.runs == ahead.runs
+      and @work.unavailable == ahead.unavailable
+      and @work.known == ahead.known
   } else {
     identical(@work, old @work)
   }
+
+  change = @keyed.take() else return
+  match change {
+    :result(outcome) => @record(outcome)
+    :mark(option, is_available) => @set_available(option, is_available)
+    :file_bug(options, note) => @file_bug(options, note)
+    :delete_bug(at) => @delete_bug(at)
+    :undo => @undo()
+  }
+}
+
+fn App.record(edit self, outcome: Outcome) {
+  // A result is for the setup that was proposed when it was keyed.
+  claim (old @work.proposal) is some(shown)
+    and @work.past.runs
+      == old @work.past.runs + [
+        Run {
+          options: shown.setup,
+          outcome,
+          is_repeat: shown.is_repeat,
+          forgot: old @work.dropped,
+        },
+      ]
 
   claim identical(@work.unavailable, old @work.unavailable)
   claim @work.known == old @work.known
@@ -95,12 +152,6 @@ pub fn App.record(edit self, outcome: Outcome, now: MonotonicTime) {
       and (old @work.proposal) is some(shown)
       and shown.is_repeat
       and are_fixed(old @work.known, @work.known, shown.setup, (old @work.past.runs).size))
-
-  if now - (@reading_since else now) < time_to_read {
-    @reading_since = now
-    @notice = "Run {@work.past.runs.size + 1} has no result yet. That key came too soon to count."
-    return
-  }
 
   cleared_before = @summary.count(:cleared)
   @work.record(outcome)
@@ -114,7 +165,7 @@ pub fn App.record(edit self, outcome: Outcome, now: MonotonicTime) {
   }
 }
 
-pub fn App.set_available(edit self, option: OptionId, is_available: Bool) {
+fn App.set_available(edit self, option: OptionId, is_available: Bool) {
   claim @work.unavailable.has(option) == not is_available and @work.past.runs == old @work.past.runs
   claim every other: OptionId {
     other == option or @work.unavailable.has(other) == (old @work.unavailable).has(other)
@@ -136,6 +187,8 @@ pub fn App.set_available(edit self, option: OptionId, is_available: Bool) {
 }
 
 pub fn App.repeat(edit self, run: Size) {
+  require @keyed is none
+
   claim @work.past.runs == old @work.past.runs and @work.known == old @work.known
   claim identical(@work.unavailable, old @work.unavailable)
   claim if is_allowed(@work.game, @work.unavailable, @work.past.runs[run].options) {
@@ -163,6 +216,8 @@ fn App.why_not_repeatable(self, run: Size) -> Text {
 }
 
 pub fn App.cancel_repeat(edit self) {
+  require @keyed is none
+
   claim @work.past.runs == old @work.past.runs and not @work.is_repeating()
   claim identical(@work.unavailable, old @work.unavailable) and @work.known == old @work.known
 
@@ -171,7 +226,7 @@ pub fn App.cancel_repeat(edit self) {
   @after_change("The repeat is canceled.")
 }
 
-pub fn App.undo(edit self) {
+fn App.undo(edit self) {
   claim @work.past.runs == (old @work.past.runs)[..(old @work.past.runs).size - 1]
   claim identical(@work.unavailable, old @work.unavailable)
   claim are_reopened(old @work.known, @work.known, @work.past.runs.size)
@@ -204,7 +259,7 @@ pub fn App.start_bug(edit self, run: Size?) {
   }
 }
 
-pub fn App.file_bug(edit self, options: [OptionId], note: Str) {
+fn App.file_bug(edit self, options: [OptionId], note: Str) {
   claim is_filed(old @work.known, @work.known, options, note)
   claim @work.past.runs == old @work.past.runs
   claim identical(@work.unavailable, old @work.unavailable)
@@ -216,7 +271,7 @@ pub fn App.file_bug(edit self, options: [OptionId], note: Str) {
   @announce_new_setup(before)
 }
 
-pub fn App.delete_bug(edit self, at: Size) {
+fn App.delete_bug(edit self, at: Size) {
   claim is_deleted(old @work.known, @work.known, at)
   claim @work.past.runs == old @work.past.runs
   claim identical(@work.unavailable, old @work.unavailable)
@@ -231,7 +286,7 @@ pub fn App.delete_bug(edit self, at: Size) {
 
 // Repeats the latest failed run that has the bug and can be repeated now, or says why there's none.
 pub fn App.repeat_bug(edit self, at: Size) {
-  require at < @work.known.list.size
+  require at < @work.known.list.size and @keyed is none
 
   claim @work.past.runs == old @work.past.runs and @work.known == old @work.known
   claim identical(@work.unavailable, old @work.unavailable)

@@ -19,7 +19,7 @@ pub fn show(edit state: App) {
 
       // The input has the focus, so it takes every letter and digit.
       if ui.text_input("note", edit draft.note, "A note, if you like", width: :at_most(72)) {
-        state.file_bug(draft.picked, draft.note)
+        state.key(:file_bug(draft.picked, draft.note))
         is_closed = true
       }
 

@@ -31,7 +31,7 @@ fn confirm_deletion(edit state: App) {
   ui.dialog("delete", "Delete bug {state.work.known.list[state.selected_bug].number}?", () => {
     if ui.is_pressed(:char('y'), help: "delete it") {
       state.is_confirming_deletion = false
-      state.delete_bug(state.selected_bug)
+      state.key(:delete_bug(state.selected_bug))
     }
 
     if ui.is_pressed(:char('n'), help: "keep it") or ui.is_pressed(:escape) {

@@ -21,6 +21,6 @@ pub fn show(edit state: App) {
     :char(' '),
     help: if is_missing { "mark available" } else { "mark unavailable" },
   ) {
-    state.set_available(state.selected_option, is_missing)
+    state.key(:mark(state.selected_option, is_missing))
   }
 }

@@ -30,10 +30,13 @@ const save_retry_interval = 2s
 // Only `folder.save` writes, and only once the folder is locked and its progress has been read. So
 // a progress.json that can't be read is never overwritten.
 claim never uses files except [files.read, folder.lock, folder.save]
-claim before folder.save(_, _, _, _) { folder.lock returned _ and folder.load returned _ }
+claim before folder.save(_, _, _, _, _) { folder.lock returned _ and folder.load returned _ }
 
 // **Rule 14.** Nothing is written over a file without first comparing it with what's known.
 claim never uses files except [files.read, folder.lock, file_changes.Snapshot.replace_if_unchanged]
+
+// **Rule 17.** Only `keep_up` starts the slow work for a key.
+claim never uses App.settle except [keep_up]
 
 // `saved_revision` is the app's revision when a save was last tried.
 type State {
@@ -49,29 +52,65 @@ fn State.is_saved(self) -> Bool {
 
 // The latest save was of this state, and it succeeded.
 spec fn has_saved(path: Path, state: State) -> Bool {
-  last folder.save(to, _, work, marks) returned _
+  last folder.save(to, _, work, marks, keyed) returned _
     and to == path
     and identical(work, state.app.work)
     and marks == state.retired_marks
+    and keyed == state.app.keyed
 }
 
-// This runs before a change is drawn, so a result that's on the screen is either on the disk or has
-// a warning beside it. After a failure the tester can carry on, and the save is tried again.
 fn autosave(path: Path, edit state: State) {
   // **Rule 6.** The progress is saved or there's a warning, and it only counts as saved if it was.
   claim state.is_saved() or state.app.save_problem is not none
   claim if state.is_saved() { (old state).is_saved() or has_saved(path, state) }
   claim identical(state.app.work, old state.app.work)
+    and state.app.keyed == old state.app.keyed
     and state.app.revision == old state.app.revision
 
-  is_retry_due = state.app.save_problem is not none and ui.every("save", save_retry_interval)
-  if state.saved_revision == state.app.revision and not is_retry_due { return }
+  if state.saved_revision == state.app.revision { return }
 
   state.saved_revision = state.app.revision
   state.app.save_problem = none
-  folder.save(path, edit state.seen, state.app.work, state.retired_marks) catch e {
+
+  // A signal mustn't cut this short, since the planning after it may outlast `time_to_stop`.
+  as_cleanup(() => {
+    folder.save(path, edit state.seen, state.app.work, state.retired_marks, state.app.keyed)
+  }) catch e {
     state.app.save_problem = "{e.message}"
   }
+}
+
+// This runs before a change is drawn, so a result that's on the screen is either on the disk or has
+// a warning beside it. After a failure the tester can carry on, and the save is tried again.
+fn keep_up(path: Path, edit state: State) {
+  // **Rule 17.** What was keyed is saved, or a warning is shown, before anything is planned for it.
+  claim before App.settle(app) {
+    warn_at_once called
+      or (old state).is_saved()
+      or (last folder.save(to, _, work, _, keyed) returned _
+        and to == path
+        and identical(work, app.work)
+        and keyed == app.keyed)
+  }
+
+  claim state.is_saved() or state.app.save_problem is not none
+
+  if state.app.save_problem is not none and ui.every("save", save_retry_interval) {
+    state.saved_revision = none
+  }
+
+  autosave(path, edit state)
+  if state.app.keyed is none { return }
+
+  if state.app.save_problem is some(problem) { warn_at_once(problem) }
+  state.app.settle()
+  autosave(path, edit state)
+}
+
+// There's no frame until the next setup has been planned, so this writes over the screen's top row.
+fn warn_at_once(problem: Str) {
+  ScreenIo.write("\x1b[H\x1b[0;1;7m NOT SAVED: {problem} \x1b[0m\x1b[K")
+  ui.repaint()
 }
 
 // Takes over the terminal, runs the view until it ends, and then puts the terminal back.
@@ -81,7 +120,7 @@ fn run_on_screen(path: Path, edit state: State) -> ui.Ending {
   (ending, received) = terminal.full_screen(time_to_stop, screen => with ScreenIo = screen.io() {
     ui.run(edit state, screen_options, (edit draft, edit provider) => with ui.View = edit provider {
       // The save comes first, so that a slow disk doesn't count as time to read the setup.
-      autosave(path, edit draft)
+      keep_up(path, edit draft)
       view.show(edit draft.app)
     })
   }) catch e {
@@ -104,9 +143,9 @@ fn save_or_print(path: Path, edit state: State) {
   (if state.is_saved() {
     _ = folder.check(path, state.seen)
   } else {
-    folder.save(path, edit state.seen, state.app.work, state.retired_marks)
+    folder.save(path, edit state.seen, state.app.work, state.retired_marks, state.app.keyed)
   }) catch e {
-    Console.print(progress.encode(state.app.work, state.retired_marks))
+    Console.print(progress.encode(state.app.work, state.retired_marks, state.app.keyed))
     fail Failure { message: "can't save, so progress.json is printed above: {e.message}" }
   }
 }

@@ -2,6 +2,7 @@
 import io
 import random
 import tasks
+import unix
 import extra/tui
 import server/scenarios {
   CommandResult, HostProcess, becomes_true, run_command, start_command, main_host, power_loss,
@@ -222,10 +223,11 @@ test "whatever fails, a result that was shown with no warning is still there" wi
 }
 
 test "a save that fails is shown, and tried again" with scenarios {
+  fault = each(scenarios.DiskFault.full, :error_after(2))
   scenarios.run(main, autostart: false, () => {
     write_file("game/plan.txt", small_plan)
     app = start("Run 1")
-    set_disk_fault(:full)
+    set_disk_fault(fault)
     press(app, "p", "NOT SAVED")
     set_disk_fault(:ok)
     expect becomes_true(5s, () => not screen(app).contains("NOT SAVED"))
@@ -236,13 +238,13 @@ test "a save that fails is shown, and tried again" with scenarios {
 
 test "a save that fails after it has replaced the file isn't taken for somebody else's"
     with scenarios {
-  syncs = each(0, 1)
+  syncs = each(0..4)  // A save has two, and a result is saved before and after the planning.
   scenarios.run(main, autostart: false, () => {
     write_file("game/plan.txt", small_plan)
     app = start("Run 1")
     set_disk_fault(:error_after(syncs))
     press(app, "p", "NOT SAVED")
-    expect runs_in(saved_progress()) == syncs
+    expect runs_in(saved_progress()) == min(syncs, 1)
     press(app, "f", "Run 2 failed")
     expect not screen(app).contains("has changed")
 
@@ -250,6 +252,36 @@ test "a save that fails after it has replaced the file isn't taken for somebody 
     expect becomes_true(5s, () => not screen(app).contains("NOT SAVED"))
     power_loss()
     expect runs_in(saved_progress()) == 2
+  })
+}
+
+test "keys that are typed ahead act on the next setup, even while saves fail" with scenarios {
+  (keys, notice) = each(
+    ("pr", "Repeating run 1."),
+    ("ppu2u2", "Controller = Gamepad is unavailable. Use Wheel instead."),
+    ("fb1\r\r5xy1zy", "Run 1 is taken back."),
+  )
+  scenarios.run(main, autostart: false, () => {
+    write_file("game/plan.txt", racer_text)
+    app = start("Run 1")
+    set_disk_fault(:full)
+    press(app, keys, notice)
+    expect screen(app).contains("NOT SAVED")
+  })
+}
+
+test "a result is kept if a signal comes while it's being saved" with scenarios {
+  (signal, delay) = (each(unix.SignalKind.hup, :term), 200ms * each(1..10))
+  scenarios.run(main, autostart: false, () => {
+    write_file("game/plan.txt", small_plan)
+    app = start("Run 1")
+    _ = tasks.sleep(1s)
+    set_disk_fault(:slow(450ms))
+    app.type_text("f")
+    _ = tasks.sleep(delay)
+    app.signal(signal)
+    expect app.wait_for_exit(5s) is not none
+    expect runs_in(saved_progress()) == 1
   })
 }
 
@@ -705,6 +737,53 @@ test "results, marks, bugs and arrows follow their names through any edits to th
       app = start("Setup")
       play(app, edit notes, edit rng)
       if rng.below(2) == 0 { quit(app) } else { power_loss() }
+      notes.expect_report(run_command("--report game").stdout)
+    }
+  })
+}
+
+// Keys one more change, and writes it down without looking at the screen.
+fn key_blindly(app: HostProcess, edit notes: Notebook, edit rng: random.Rng) {
+  setup = (copy notes.proposed) else return
+  match rng.below(5) {
+    0 => {
+      has_passed = rng.below(2) == 0
+      _ = rows_after(app, if has_passed { "p" } else { "f" })
+      notes.note_result(setup, has_passed)
+    }
+    1 => {
+      row = rng.below(setup.size)
+      _ = rows_after(app, "u{row + 1}")
+      _ = notes.unavailable.add(setup[row])
+    }
+    2 => _ = file_bug(app, edit notes, edit rng)
+    3 => {
+      _ = rows_after(app, "5\x1b[Hxy")
+      if not notes.bugs.is_empty() { _ = notes.bugs.remove(0) }
+    }
+    else => {
+      _ = rows_after(app, "zy")
+      notes.note_undo()
+    }
+  }
+}
+
+test "the save that comes before the planning has the change, and gives the right arrows" (
+  seed: u32,
+) with scenarios {
+  scenarios.run(main, autostart: false, () => {
+    var rng = random.new(Int(seed)), notes = Notebook {}
+    for session in 0..4 {
+      if session % 2 == 0 { notes.rewrite_plan(edit rng) }
+      write_file("game/plan.txt", notes.plan_text)
+      app = start("Setup")
+      play(app, edit notes, edit rng)
+
+      // Only one more save gets through.
+      set_disk_fault(:error_after(2), optional: true)
+      key_blindly(app, edit notes, edit rng)
+      power_loss()
+      set_disk_fault(:ok)
       notes.expect_report(run_command("--report game").stdout)
     }
   })

@@ -5,7 +5,7 @@ import ./bugs { Bug, KnownBugs }
 import ./history { Dropped, Outcome, Run }
 import ./plan { OptionId, OptionName, Plan }
 import ./queue { Queue }
-import ./records { Proposal }
+import ./records { Change, Proposal }
 
 // From each setting's name to its option's.
 type NamedSetup = Map<Text, Text>
@@ -43,33 +43,35 @@ Saved is Json { is_saved = true }
 // an edit to the plan has affected.
 pub data Resumed { work: Queue, retired_marks: List<OptionName> = [], notice: Text = "" }
 
-pub fn encode(work: Queue, retired_marks: [OptionName]) -> Text {
+// `keyed` is a change that the queue hasn't made yet. It's saved as made, and loading plans for it.
+pub fn encode(work: Queue, retired_marks: [OptionName], keyed: Change? = none) -> Text {
   game = work.game
+  kept = if keyed is some(change) { work.records_after(change) } else { work.records() }
   saved = Saved {
-    runs: work.past.runs.map(run => SavedRun {
+    runs: kept.runs.map(run => SavedRun {
       setup: named_setup(run.names(game)),
       outcome: run.outcome,
       is_repeat: run.is_repeat,
       forgot: run.forgot.map(setup => named_dropped(game, setup)),
     }),
-    unavailable: names_of(game, work.unavailable.keys()) + retired_marks,
-    proposal: work.proposal.map(shown => SavedProposal {
+    unavailable: names_of(game, kept.unavailable.keys()) + retired_marks,
+    proposal: kept.proposal.map(shown => SavedProposal {
       setup: named_setup(names_of(game, shown.setup)),
       is_repeat: shown.is_repeat,
     }),
-    dropped: work.dropped.map(setup => named_dropped(game, setup)),
-    interrupted: if work.is_repeating() {
-      work.interrupted.map(setup => named_dropped(game, setup))
+    dropped: kept.dropped.map(setup => named_dropped(game, setup)),
+    interrupted: if kept.proposal is some(shown) and shown.is_repeat {
+      kept.interrupted.map(setup => named_dropped(game, setup))
     } else {
       none
     },
-    bugs: work.known.list.map(bug => SavedBug {
+    bugs: kept.known.list.map(bug => SavedBug {
       number: bug.number,
       options: bug.names(game),
       note: bug.note,
       fixed_in: bug.fixed_in,
     }),
-    last_bug_number: work.known.last_number,
+    last_bug_number: kept.known.last_number,
   }
 
   "{json.pretty(json.encode(saved))}\n"

@@ -45,8 +45,8 @@ fn show_proposal(edit state: App, shown: Proposal) {
 
   setup_panel(state, shown)
 
-  if ui.is_pressed(:char('p'), help: "pass") { state.record(:passed, now) }
-  if ui.is_pressed(:char('f'), help: "fail") { state.record(:failed, now) }
+  if ui.is_pressed(:char('p'), help: "pass") { state.key_result(:passed, now) }
+  if ui.is_pressed(:char('f'), help: "fail") { state.key_result(:failed, now) }
   if ui.is_pressed(:char('u'), help: "unavailable") { state.blocker_row = 0 }
   if state.blocker_row is some(row) { ask_for_blocker(edit state, shown, row) }
 }
@@ -109,7 +109,7 @@ fn ask_for_blocker(edit state: App, shown: Proposal, selected: Size) {
     }
 
     if ui.is_pressed(:escape, help: "cancel") or chosen is not none { state.blocker_row = none }
-    if chosen is some(at) { state.set_available(shown.setup[at], false) }
+    if chosen is some(at) { state.key(:mark(shown.setup[at], false)) }
     ui.key_help()
   })
 }
@@ -121,7 +121,7 @@ fn confirm_undo(edit state: App) {
   ui.dialog("undo", question, () => {
     if ui.is_pressed(:char('y'), help: "take it back") {
       state.is_confirming_undo = false
-      state.undo()
+      state.key(:undo)
     }
 
     if ui.is_pressed(:char('n'), help: "keep it") or ui.is_pressed(:escape) {

@@ -16,7 +16,7 @@ import ./setup_page
 const max_notice_rows = 3
 
 // This runs again after every key or timer, so change the state only inside a handler, such as
-// `if ui.is_pressed(…)` or `if ui.every(…)`.
+// `if ui.is_pressed(…)` or `if ui.every(…)`. The caller has to settle what was keyed.
 pub fn show(edit state: App) {
   // **Rule 17.** Nothing can be saved until this returns, so no key starts slow work here. The keys
   // for a repeat may, since they change nothing that has to be kept.

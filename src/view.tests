@@ -15,7 +15,12 @@ const home = "\x1b[H"
 const end = "\x1b[F"
 
 fn render(edit session: ui.Session, edit state: App) -> Text {
-  session.render((edit provider) => with ui.View = edit provider { show(edit state) }).text()
+  session
+    .render((edit provider) => with ui.View = edit provider {
+      state.settle()
+      show(edit state)
+    })
+    .text()
 }
 
 // Types the keys with a pause before each result, and returns the screen.

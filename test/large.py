@@ -49,6 +49,19 @@ program = subprocess.Popen([os.environ["PROGRAM"], "game"], stdin=terminal, stdo
 os.close(terminal)
 
 
+def read_progress():
+    with open("game/progress.json") as file:
+        return json.load(file)
+
+
+def redraw_until(pattern):
+    os.write(keyboard, b"\x0c")
+    output = b""
+    while not re.search(pattern, output):
+        assert select.select([keyboard], [], [], 30)[0], output
+        output += os.read(keyboard, 65536)
+
+
 def press(keys, is_done):
     """Types the keys, and returns the saved progress once `is_done` accepts it."""
     os.write(keyboard, keys)
@@ -57,20 +70,16 @@ def press(keys, is_done):
         while select.select([keyboard], [], [], 0.01)[0]:
             os.read(keyboard, 65536)
         if os.path.exists("game/progress.json"):
-            with open("game/progress.json") as file:
-                saved = json.load(file)
-            if is_done(saved):
-                return saved
+            if is_done(read_progress()):
+                # A change is saved again once it's been planned for, and then the screen answers.
+                redraw_until(rb"(?s)\x1b\[2J.*quit")
+                return read_progress()
     raise TimeoutError(keys)
 
 
 def pause_on(run):
     """Has the screen redrawn, and pauses once it shows the run."""
-    os.write(keyboard, b"\x0c")
-    output = b""
-    while not re.search(b"Run %d( |, a repeat)" % run, output):
-        assert select.select([keyboard], [], [], 30)[0], output
-        output += os.read(keyboard, 65536)
+    redraw_until(b"Run %d( |, a repeat)" % run)
     time.sleep(0.75)
 
 

@@ -1,7 +1,7 @@
 #!/usr/bin/env python3
 """Stops the built program, $PROGRAM, while it plans the next setup of a very large plan.
 
-What was keyed just before has to be in progress.json.
+What was keyed just before has to be in progress.json, or the screen has to say that it isn't.
 """
 import fcntl
 import json
@@ -65,6 +65,7 @@ class Screen:
         while text not in output:
             assert select.select([self.keyboard], [], [], 120)[0], output
             output += os.read(self.keyboard, 65536)
+        return output
 
     def saved(self):
         with open(f"{self.folder}/progress.json") as file:
@@ -85,3 +86,10 @@ for ending in ["close the terminal", "SIGTERM"]:
         screen.program.wait(60)
         runs = screen.saved()["runs"]
         assert len(runs) == RUNS + 1 and runs[-1]["outcome"] == "failed", (ending, len(runs))
+
+with Screen() as screen:
+    screen.wait_for(b"Run %d" % (RUNS + 1))
+    time.sleep(1)
+    os.remove(f"{screen.folder}/progress.json")
+    os.write(screen.keyboard, b"f")
+    assert b"failed." not in screen.wait_for(b"NOT SAVED"), "the warning waited for the next setup"
