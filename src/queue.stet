@@ -589,9 +589,6 @@ pub fn Queue.allows_no_setup(self) -> Bool {
     if is_allowed(@game, Set(), setup) {
       is_reachable(@game, Set(), Pair { first: setup[0], second: setup[1] })
     }
-  } by {
-    spec pair = Pair { first: setup[0], second: setup[1] }
-    prove is_among(pair, setup)
   }
 
   not @game.settings[0].options.any(first => {
