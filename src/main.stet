@@ -11,8 +11,10 @@ import extra/term_ui as ui
 import ./app { App }
 import ./folder { Failure, LastSeen }
 import ./plan { OptionName }
+import ./planner
 import ./progress
 import ./report { Report }
+import ./search
 import ./view
 
 // Proposes game setups to test, so that every pair of options gets tried.
@@ -35,7 +37,11 @@ claim before folder.save(_, _, _, _, _) { folder.lock returned _ and folder.load
 // **Rule 14.** Nothing is written over a file without first comparing it with what's known.
 claim never uses files except [files.read, folder.lock, file_changes.Snapshot.replace_if_unchanged]
 
-// **Rule 17.** Only `keep_up` starts the slow work for a key.
+// **Rule 17.** Once the screen is open, slow work waits for `keep_up`, which saves first. The keys
+// for a repeat don't wait, since they change nothing that has to be kept.
+claim never uses planner.propose except [folder.load, App.settle, App.cancel_repeat]
+claim never uses search.reachable_pairs except [folder.load, App.settle]
+claim never uses Report.of except [print_report, App.new, App.settle, App.repeat, App.cancel_repeat]
 claim never uses App.settle except [keep_up]
 
 // `saved_revision` is the app's revision when a save was last tried.
@@ -93,7 +99,7 @@ fn keep_up(path: Path, edit state: State) {
         and keyed == app.keyed)
   }
 
-  claim state.is_saved() or state.app.save_problem is not none
+  claim state.app.keyed is none and (state.is_saved() or state.app.save_problem is not none)
 
   if state.app.save_problem is not none and ui.every("save", save_retry_interval) {
     state.saved_revision = none

@@ -5,11 +5,8 @@ import ./app { App, Page }
 import ./bug_dialog
 import ./bugs_page
 import ./equipment_page
-import ./planner
-import ./report { Report }
 import ./report_page
 import ./runs_page
-import ./search
 import ./setup_page
 
 // A longer notice is cut short, to leave room for the setup.
@@ -18,12 +15,6 @@ const max_notice_rows = 3
 // This runs again after every key or timer, so change the state only inside a handler, such as
 // `if ui.is_pressed(…)` or `if ui.every(…)`. The caller has to settle what was keyed.
 pub fn show(edit state: App) {
-  // **Rule 17.** Nothing can be saved until this returns, so no key starts slow work here. The keys
-  // for a repeat may, since they change nothing that has to be kept.
-  claim never uses planner.propose except [App.cancel_repeat]
-  claim never uses search.reachable_pairs
-  claim never uses Report.of except [App.repeat, App.cancel_repeat]
-
   ui.column(padding: (1, 0), () => {
     page_bar(edit state)
     match state.page {
