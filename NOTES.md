@@ -39,7 +39,7 @@ None.
 - A setup with a stand-in isn't newly planned. It may be only a retest, or a setup that has failed before, even while a new setup would have untested pairs.
 - A repeat that gets a stand-in is no longer a repeat. So an option won't do if the setup would still have an open bug, or would have only cleared pairs.
 - The proposed setup stays when other equipment is marked or comes back, when a bug is filed or deleted, and across a restart, as long as it still keeps rules 1, 2, 4 and 9. So does the setup that an undo brings back. Neither is newly planned, so a retest stays even if an untested pair can now be run: the tester may be partway through it.
-- Canceling a repeat brings back the setup from before it, even after a restart or after going from one repeat to another, and the repeat is dropped. That setup isn't newly planned, and gets no stand-in. The queue replans if there was none, if a result has been keyed or taken back since, or if the setup doesn't keep rules 1, 2, 4 and 9 at the moment of canceling. A repeat that ends any other way brings nothing back.
+- Canceling a repeat brings back the setup from before it, even after a restart or after going from one repeat to another, and the repeat is dropped. That setup isn't newly planned, and gets no stand-in. The queue replans if there was none, if a result has been keyed or taken back since, or if the setup doesn't keep rules 1, 2, 4 and 9 at the moment of canceling. A repeat that ends any other way brings nothing back, and nor does one from a progress.json that lists no such setup.
 - A pair that no allowed setup has is ruled out, even if no `never:` line names it, and isn't counted in the coverage. A pair that has been in a run is always counted.
 - Whenever the plan allows no setup, the setup page says `The forbidden pairings rule out every setup.`, whatever runs, bugs and marks there are. The report begins with that line, on the screen and printed. The counts and exit codes aren't affected, so the coverage can still be 100%.
 - A finished queue only points to the Equipment page if bringing everything back would give a setup to test.
@@ -56,7 +56,7 @@ None.
 - `r` on a bug, open or fixed, repeats the latest failed run that has it and can be repeated now, or says why there's none. An open bug with no run that can be repeated stays open until the tester deletes it.
 - A bug with an option that has left the plan stays in the list and says so. Until the option is back, no setup has the bug, so it holds nothing and can't be repeated or fixed.
 - A progress.json that lists no bugs has none.
-- If the program is stopped while it plans, the next start may replan, with no stand-in and without the setup that an undo would have brought back. Its arrows follow the usual rules. Keys that are typed during the wait aren't read until it's over, so they don't count if the program is stopped first.
+- If the program is stopped while it plans, the next start may replan, with no stand-in and without the setup that an undo would have brought back. Its arrows follow the usual rules.
 - If the save before the planning fails, the top row says `NOT SAVED` at once. A signal leaves 5 s to finish, so during a longer wait, progress that isn't saved can't be printed either.
 - Only one copy of the program can have a folder open. `--report` works at any time, and writes nothing.
 - If a save fails, the screen says NOT SAVED and it's tried again every two seconds. If it still fails at the end, the progress is printed and the exit code is 1. A progress.json that can't be read is never overwritten.

@@ -110,7 +110,7 @@ The proofs hold for every plan and every sequence of actions. They cover the ste
 **The arrows**
 - The queue gives an option no arrow exactly when the last run, if there is one, and every dropped setup have it. The arrow is a change exactly when the last run doesn't have it, and otherwise a check.
 - A result forgets the dropped setups. Every other action keeps them, and adds just the proposal that it replaced. An undo also adds the run that it took back, and the setups that its result forgot.
-- After an undo, each option that had an arrow when that result was keyed has one again.
+- After an undo, each option that had an arrow when that result was keyed has one again. A run that was saved before the program kept its dropped setups has none to bring back.
 
 **The report**
 - A pair is "cleared" exactly when a recorded passing run has it. An uncleared pair is "held" exactly when the plan allows a setup with it, and every such setup has an open bug. Failing that, it's "only in failures" exactly when a failed run has it. Any other pair is "untested" if a setup that can be run has it, "blocked" if unavailable equipment stops it, alone or together with bugs, and "ruled out" if no setup could have it.
@@ -121,11 +121,11 @@ The proofs hold for every plan and every sequence of actions. They cover the ste
 - Every line that isn't blank or a comment is read, or the plan is refused. Each `never:` line forbids the two options that it names, each name fits only one option, and nothing else is forbidden. The search works from those same pairings. Splitting the file into lines and names, telling that a line is a `never:` line or a misspelled one, comparing two spellings of a name, and reading the settings are only tested.
 
 **Saving**
-- Loading keeps every saved run with its outcome, every unavailable mark and every dropped setup, even one that a result forgot, however the plan has been edited. It keeps the setup that a repeat interrupted, and every bug, with its number, its note and the run that fixed it, and the last number that was used.
+- Loading keeps every saved run with its outcome, every unavailable mark and every dropped setup, even one that a result forgot, however the plan has been edited. It keeps the setup that a repeat interrupted. It keeps every bug too, with its number, its note and the run that fixed it, and the last number that was used.
 - Each option in those goes to the plan's option of that name, whatever its case, or is set aside if the plan has none. Comparing two spellings is only tested.
 - The setup that you left is either proposed again or dropped. It's only tested that loading brings it back whenever it can stay, makes it a repeat only if it was one, and drops no other setup.
 - Every change to the queue makes a save due. A save either succeeds or sets the NOT SAVED warning. When the screen closes normally, the progress is saved, or the file is checked to be as the last save left it, or else the progress is printed. That the save comes before the change is drawn is only tested.
-- A result, a mark, a filed or deleted bug and an undo are each saved, or the warning is written to the screen, before anything is planned for them. The queue then has just the runs, marks and bugs that the save was given. That the next start has the right arrows is only tested.
+- A result, a mark, a filed or deleted bug and an undo are each saved, or the warning is written to the screen, before anything is planned for them. The queue then has just the runs, marks and bugs that the save was given. That the next start has the right arrows is only tested. Keys that you type while it's planning aren't read, or saved, until it has finished.
 - Progress is only written after the folder has been locked and loaded. Loading only starts afresh if progress.json is missing, and `--report` writes nothing.
 - A save only asks to replace what this screen last read, wrote or tried to write, and there's no other way to write. Comparing that with the file is left to Stet's library.
 
