@@ -56,7 +56,7 @@ pub type App {
   // The counts and the lists on the screen are never out of date.
   claim @summary.describes(@work)
 
-  // **Rules 6 and 11.** A save is due whenever the revision has changed, so every change has to
+  // **Rule 6.** A save is due whenever the revision has changed, so every change has to
   // count.
   claim every method {
     @revision > old @revision
@@ -112,7 +112,7 @@ pub fn App.key(edit self, take change: Change) {
 
 // Makes the change that was keyed, plans the next setup, and says what has happened.
 pub fn App.settle(edit self) {
-  // **Rule 17.** The runs, marks and bugs are then just those that could be saved beforehand.
+  // **Rule 6.** The runs, marks and bugs are then just those that could be saved beforehand.
   claim @keyed is none
   claim if (old @keyed) is some(change) {
     ahead = (old @work).records_after(change)

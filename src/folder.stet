@@ -76,7 +76,7 @@ pub fn save(
   retired_marks: [OptionName],
   keyed: Change?,
 ) {
-  // **Rule 14.** It only replaces what this copy read or wrote, and takes nothing else for its own.
+  // **Rule 12.** It only replaces what this copy read or wrote, and takes nothing else for its own.
   claim before Snapshot.replace_if_unchanged(replaced, _, _, _) { (old seen).is_own(replaced) }
   claim every found: Snapshot {
     if seen.is_own(found) {

@@ -34,10 +34,10 @@ const save_retry_interval = 2s
 claim never uses files except [files.read, folder.lock, folder.save]
 claim before folder.save(_, _, _, _, _) { folder.lock returned _ and folder.load returned _ }
 
-// **Rule 14.** Nothing is written over a file without first comparing it with what's known.
+// **Rule 12.** Nothing is written over a file without first comparing it with what's known.
 claim never uses files except [files.read, folder.lock, file_changes.Snapshot.replace_if_unchanged]
 
-// **Rule 17.** Once the screen is open, slow work waits for `keep_up`, which saves first. The keys
+// **Rule 6.** Once the screen is open, slow work waits for `keep_up`, which saves first. The keys
 // for a repeat don't wait, since they change nothing that has to be kept.
 claim never uses planner.propose except [folder.load, App.settle, App.cancel_repeat]
 claim never uses search.reachable_pairs except [folder.load, App.settle]
@@ -89,7 +89,7 @@ fn autosave(path: Path, edit state: State) {
 // This runs before a change is drawn, so a result that's on the screen is either on the disk or has
 // a warning beside it. After a failure the tester can carry on, and the save is tried again.
 fn keep_up(path: Path, edit state: State) {
-  // **Rule 17.** What was keyed is saved, or a warning is shown, before anything is planned for it.
+  // **Rule 6.** What was keyed is saved, or a warning is shown, before anything is planned for it.
   claim before App.settle(app) {
     warn_at_once called
       or (old state).is_saved()

@@ -143,7 +143,7 @@ fn restore(take game: Plan, saved: Saved) -> Resumed {
     result.retired_marks,
   )
 
-  // **Rule 11.** Nor is any bug, and no number is free to be used again.
+  // **Rule 6.** Nor is any bug, and no number is free to be used again.
   claim result.work.known.list.size == saved.bugs.size
   claim every at, bug in result.work.known.list { is_same_bug(old game, saved.bugs[at], bug) }
   claim result.work.known.last_number == saved.last_bug_number

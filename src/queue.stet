@@ -393,7 +393,7 @@ pub fn Queue.set_available(edit self, option: OptionId, is_available: Bool) -> O
     result is none
   }
 
-  // **Rule 12.** A stand-in takes the option's place, and every other row stays as it was.
+  // **Rule 11.** A stand-in takes the option's place, and every other row stays as it was.
   claim if result is some(stand_in) {
     (old @proposal) is some(before)
       and @proposal is some(after)
@@ -401,7 +401,7 @@ pub fn Queue.set_available(edit self, option: OptionId, is_available: Bool) -> O
       and after.setup == before.setup.map(kept => if kept == option { stand_in } else { kept })
   }
 
-  // **Rule 13.** No run is recorded, and the coverage stays.
+  // **Rule 10.** No run is recorded, and the coverage stays.
   claim @past.runs == old @past.runs and @has_coverage_of(old self)
 
   keyed = @records_after(:mark(option, is_available))
@@ -477,7 +477,7 @@ pub fn Queue.undo(edit self) {
   claim (old @past.runs).last() is some(undone)
     and @has_kept_or_replanned(Proposal { setup: undone.options, is_repeat: undone.is_repeat })
 
-  // **Rule 16.** Each option that had an arrow when the result was keyed has one again.
+  // **Rule 7.** Each option that had an arrow when the result was keyed has one again.
   claim every option: OptionId {
     if (@past.runs.last() is some(previous) and not previous.options.has(option))
         or any setup in (old @past.runs)[@past.runs.size].forgot { not setup.options.has(option) } {
