@@ -65,6 +65,14 @@ test "it says why it can't start" with scenarios {
   })
 }
 
+test "a folder that doesn't exist is refused, and isn't made" with scenarios {
+  scenarios.run(main, autostart: false, () => {
+    result = run_command("game")
+    expect result.exit_code == 1 and result.stderr.starts_with("next-setup: can't open the folder:")
+    main_host().run_function(() => { expect not io.exists("game") })
+  })
+}
+
 fn quit(app: HostProcess) {
   app.type_text("q")
   expect app.wait_for_exit(5s) == 0
@@ -366,6 +374,19 @@ test "a progress.json that's moved away isn't made again, and saving resumes onc
   })
 }
 
+test "an empty folder in place of progress.json is left alone" with scenarios {
+  scenarios.run(main, autostart: false, () => {
+    write_file("game/plan.txt", racer_text)
+    app = start("Run 1")
+    press(app, "p", "Run 1 passed")
+    remove_file("game/progress.json")
+    main_host().run_function(() => io.make_folders("game/progress.json"))
+    press(app, "p", "{changed_warning} since this screen last read or wrote it")
+    expect quit_unsaved(app) == 2
+    main_host().run_function(() => { expect io.list_names("game/progress.json").is_empty() })
+  })
+}
+
 // What the tester does on the screen, or what somebody does to its progress.json.
 type Meddling = result | mark | undo | pause | remove | copy_in(u8) | scribble | put_back
 
@@ -499,6 +520,74 @@ test "it says what has left the plan, and won't repeat a run that had it" with s
     write_file("game/plan.txt", "A: a\nB: renamed")
     again = start("No longer in the plan: B = b.")
     press(again, "r", "Run 1 can't be repeated, because the plan has changed since.")
+    quit(again)
+  })
+}
+
+test "no bug can be filed from a run whose options have all left the plan" with scenarios {
+  scenarios.run(main, autostart: false, () => {
+    write_file("game/plan.txt", "A: a\nB: b")
+    first = start("Run 1")
+    press(first, "f", "Run 1 failed")
+    quit(first)
+
+    write_file("game/plan.txt", "A: x\nB: y")
+    again = start("Run 2")
+    press(
+      again,
+      "b",
+      "A bug can't be filed from run 1, because its options have all left the plan.",
+    )
+    expect not screen(again).contains("File a bug")
+    expect panel_rows(rows_of(screen(again)))[1..] == ["A  x  ← change", "B  y  ← change"]
+    quit(again)
+  })
+}
+
+fn racer_without_subtitles() -> Text {
+  racer_text.lines().filter(line => not line.contains("Subtitles")).join("\n")
+}
+
+test "a repeat and the setup that it interrupted outlast a setting that leaves the plan"
+    with scenarios {
+  scenarios.run(main, autostart: false, () => {
+    write_file("game/plan.txt", racer_text)
+    first = start("Run 1")
+    press(first, "ppu2r", "Repeating run 2.")
+    quit(first)
+
+    write_file("game/plan.txt", racer_without_subtitles())
+    again = start("Run 3, a repeat")
+    expect screen(again).contains("11 of 61 pairs cleared")
+    press(again, "\x1b", "The repeat is canceled.")
+    expect panel_rows(rows_of(screen(again))) == [
+      "Tries 3 new pairs.",
+      "Language      English",
+      "Controller    Gamepad     ← change from Wheel",
+      "Display mode  Windowed    ← change from Fullscreen",
+      "Saved game    Mid-career  ← slow change from New game",
+    ]
+    quit(again)
+  })
+}
+
+test "an undo brings back its setup without a setting that has left the plan" with scenarios {
+  scenarios.run(main, autostart: false, () => {
+    write_file("game/plan.txt", racer_text)
+    first = start("Run 1")
+    press(first, "pp", "Run 2 passed.")
+    quit(first)
+
+    write_file("game/plan.txt", racer_without_subtitles())
+    again = start("Run 3")
+    press(again, "zy", "6 of 61 pairs cleared")
+    expect rows_of(screen(again)).has("Run 2 is taken back.") and screen(again).contains("Run 2 ─")
+    expect panel_rows(rows_of(screen(again)))[1..] == [
+      "Language      English",
+      "Controller    Wheel       ← change from Gamepad",
+      "Display mode  Fullscreen  ← change from Windowed",
+      "Saved game    New game    ← check: may have changed",
+    ]
     quit(again)
   })
 }

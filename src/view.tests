@@ -138,6 +138,22 @@ test "the arrows reach an option that has no key" {
   expect state.work.unavailable.keys() == [first.setup[13]]
 }
 
+test "only a dialog's first nine rows have a number, and 0 picks none" {
+  game = plan_file.parse(List.filled_by(11, at => "S{at + 1}: a").join("\n"))
+  var state = App.new(Queue.new(game)), session = ui.Session.new((80, 24))
+  dialog = type_slowly(edit session, edit state, "fb")
+  for row in 1..=11 {
+    expect dialog.contains(" {if row <= 9 { "{row}" } else { " " }} [ ]  S{row} = a")
+  }
+
+  expect type_slowly(edit session, edit state, "90{down.repeat(10)} \r\r5")
+    .contains("Bug 1, open: S9 = a, S11 = a")
+
+  (state, session) = (App.new(Queue.new(game)), ui.Session.new((80, 24)))
+  expect type_slowly(edit session, edit state, "u0").contains("What's unavailable?")
+  expect type_slowly(edit session, edit state, "9").contains("S9 = a is unavailable.")
+}
+
 test "the equipment page marks any option, and brings it back" {
   expect screen_after("3{down} ").contains("unavailable Language = French")
   expect screen_after("3{down} ").contains("11 blocked")
@@ -205,6 +221,17 @@ test "z takes back one result, after a y" {
   expect screen.contains("Run 2 is taken back.") and screen.contains("0 of 86 pairs cleared")
   expect not screen.contains("can't be run now")
   expect screen_after("pru2zy").contains("Run 1 is taken back. Its setup can't be run now.")
+}
+
+test "Escape only closes the dialog for an undo or a mark, and cancels no repeat" {
+  screen = screen_after("fr")
+  expect screen.contains("Run 2, a repeat")
+  expect screen.contains("Retests 10 pairs seen only in failures.")
+
+  keys = each("frz{escape}", "frz{escape}u{escape}")
+  var state = App.new(Queue.new(racer())), session = ui.Session.new((80, 24)), last = ""
+  for key in keys.chars { last = type_slowly(edit session, edit state, "{key}") }
+  expect last == after_typing("fr").1 and state.work.unavailable.is_empty()
 }
 
 // The rows of the racer's setup, with single spaces.
@@ -420,6 +447,15 @@ test "x deletes the selected bug, after a y" {
   expect bugs_after(two_bugs + "xyy").map(bug => bug.number) == [2]
   expect screen_after(two_bugs + "{down}xy").contains("Bug 2 is deleted.")
   expect screen_after(two_bugs + "{down}xyx").contains("Delete bug 1?")
+}
+
+test "deleting the bug that left nothing to test gives a new setup" {
+  var state = App.new(Queue.new(plan_file.parse("A: a\nB: b"))), session = ui.Session.new((80, 24))
+  expect type_slowly(edit session, edit state, "fb1\r\r").contains("Nothing to test")
+  expect rows_of(type_slowly(edit session, edit state, "5xy"))
+    .has("Bug 1 is deleted. There's a new setup.")
+  expect rows_of(type_slowly(edit session, edit state, "1"))
+    .has("Only retests are left. Retests A = a, B = b, after 1 failure.")
 }
 
 test "r on a bug takes the latest failed run that has it and can be repeated" {
