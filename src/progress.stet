@@ -60,11 +60,7 @@ pub fn encode(work: Queue, retired_marks: [OptionName], keyed: Change? = none) -
       is_repeat: shown.is_repeat,
     }),
     dropped: kept.dropped.map(setup => named_dropped(game, setup)),
-    interrupted: if kept.proposal is some(shown) and shown.is_repeat {
-      kept.interrupted.map(setup => named_dropped(game, setup))
-    } else {
-      none
-    },
+    interrupted: (kept.proposal?.interrupted).map(setup => named_dropped(game, setup)),
     bugs: kept.known.list.map(bug => SavedBug {
       number: bug.number,
       options: bug.names(game),
@@ -155,11 +151,13 @@ fn restore(take game: Plan, saved: Saved) -> Resumed {
   }
 
   // A repeat that's canceled can still bring back the setup that it interrupted.
-  claim if saved.interrupted is some(named) {
-    result.work.interrupted is some(setup)
-      and follows_names(old game, names_in(named), setup.options, setup.retired)
-  } else {
-    result.work.interrupted is none
+  claim if result.work.proposal is some(shown) and shown.is_repeat {
+    if saved.interrupted is some(named) {
+      shown.interrupted is some(setup)
+        and follows_names(old game, names_in(named), setup.options, setup.retired)
+    } else {
+      shown.interrupted is none
+    }
   }
 
   ids = ids_by_key(game)
@@ -167,24 +165,21 @@ fn restore(take game: Plan, saved: Saved) -> Resumed {
   prove every at, run in runs { is_restored(game, saved.runs[at], run) }
   (unavailable, retired_marks) = look_up(game, ids, saved.unavailable)
   dropped = saved.dropped.map(setup => restore_dropped(game, ids, setup))
-  interrupted = saved.interrupted.map(setup => restore_dropped(game, ids, setup))
   known = KnownBugs.of(saved.bugs.map(bug => restore_bug(game, ids, bug)), saved.last_bug_number)
   var earlier: Proposal? = none, earlier_retired = List<OptionName>()
   if saved.proposal is some(shown) {
     (setup, gone) = look_up(game, ids, names_in(shown.setup))
-    (earlier, earlier_retired) = (Proposal { setup, is_repeat: shown.is_repeat }, gone)
+    interrupted = saved.interrupted.map(named => restore_dropped(game, ids, named))
+    earlier = if shown.is_repeat {
+      Proposal { setup, is_repeat: true, interrupted }
+    } else {
+      Proposal { setup }
+    }
+
+    earlier_retired = gone
   }
 
-  work = Queue.resume(
-    game,
-    runs,
-    Set.of(unavailable),
-    known,
-    dropped,
-    interrupted,
-    earlier,
-    earlier_retired,
-  )
+  work = Queue.resume(game, runs, Set.of(unavailable), known, dropped, earlier, earlier_retired)
 
   // The screen may cut this short, so what affects the next run comes first.
   var notes = List<Text>()

@@ -41,7 +41,6 @@ test "a session reads back as it was saved" (seed: u32, outcomes: List<Outcome>,
   expect resumed.work.past.runs == work.past.runs and resumed.work.proposal == work.proposal
   expect resumed.work.unavailable == work.unavailable and resumed.notice == ""
   expect resumed.work.dropped == work.dropped and resumed.work.known == work.known
-  if work.is_repeating() { expect resumed.work.interrupted == work.interrupted }
 }
 
 test "progress from before bugs were saved has none" {
@@ -89,7 +88,7 @@ test "progress from before dropped setups were saved has none" {
 test "a repeat from before its interrupted setup was saved replans when it's canceled" {
   var work =
     resume(original_plan, session.replace(`"is_repeat":false}}`, `"is_repeat":true}}`)).work
-  expect work.is_repeating() and work.interrupted is none
+  expect work.is_repeating() and work.proposal?.interrupted is none
   work.cancel_repeat()
   expect work.proposal is some(shown) and not shown.is_repeat
 }

@@ -37,8 +37,6 @@ pub type Queue {
   pub readonly proposal: Proposal?,
   // What has been dropped since the last run had its result.
   pub readonly dropped: List<Dropped>,
-  // The setup that canceling the repeat would bring back. It only counts during a repeat.
-  pub readonly interrupted: Dropped?,
   // The pairs that some setup has, those that one has with no open bug, and those that one has with
   // no unavailable option either.
   possible: PairTable<Bool>,
@@ -86,13 +84,13 @@ pub type Queue {
   // A repeat remembers the setup from before it, through any other repeats. One that an undo brings
   // back has none.
   claim every pub method {
-    if @is_repeating() {
+    if @proposal is some(shown) and shown.is_repeat {
       if @past.runs.size != (old @past.runs).size {
-        @interrupted is none
-      } else if (old self).is_repeating() {
-        @interrupted == old @interrupted
+        shown.interrupted is none
+      } else if (old @proposal) is some(left) and left.is_repeat {
+        shown.interrupted == left.interrupted
       } else {
-        @interrupted?.options == (old @proposal)?.setup
+        shown.interrupted?.options == (old @proposal)?.setup
       }
     }
   }
@@ -257,7 +255,7 @@ pub fn Queue.new(take game: Plan) -> Queue {
   claim result.has_planned_anew() and result.dropped.is_empty()
   claim result.known.list.is_empty() and result.known.last_number == 0
 
-  Queue.resume(game, [], Set(), KnownBugs.new(), [], none, none, [])
+  Queue.resume(game, [], Set(), KnownBugs.new(), [], none, [])
 }
 
 // Carries on from an earlier session, with the proposal that it left if that's still a fair one.
@@ -268,14 +266,13 @@ pub fn Queue.resume(
   take unavailable: Set<OptionId>,
   take known: KnownBugs,
   take dropped: List<Dropped>,
-  take interrupted: Dropped?,
   earlier: Proposal?,
   earlier_retired: [OptionName],
 ) -> Queue {
   claim result.past.runs == runs and identical(result.unavailable, old unavailable)
   claim identical(result.game, old game) and result.known == old known
   claim if result.is_repeating() { result.proposal == earlier }
-  claim result.has_kept_or_replanned(earlier) and result.interrupted == old interrupted
+  claim result.has_kept_or_replanned(earlier)
   claim every setup: Dropped {
     result.dropped.has(setup)
       == ((old dropped).has(setup) or is_replaced(setup, earlier, earlier_retired, result.proposal))
@@ -286,18 +283,7 @@ pub fn Queue.resume(
   (bug_free, reachable) = pairs_around_bugs(game, unavailable, known, possible)
   proposal = keep_or_replan(game, past, unavailable, known, reachable, earlier)
   drop_if_replaced(edit dropped, earlier, proposal, earlier_retired)
-  Queue {
-    game,
-    past,
-    unavailable,
-    known,
-    proposal,
-    dropped,
-    interrupted,
-    possible,
-    bug_free,
-    reachable,
-  }
+  Queue { game, past, unavailable, known, proposal, dropped, possible, bug_free, reachable }
 }
 
 pub fn Queue.records(self) -> Records {
@@ -307,7 +293,6 @@ pub fn Queue.records(self) -> Records {
     known: @known,
     proposal: @proposal,
     dropped: @dropped,
-    interrupted: @interrupted,
   }
 }
 
@@ -321,7 +306,7 @@ pub fn Queue.records_after(self, change: Change) -> Records {
 // Takes on the records, and proposes `wanted` if it can stay. This is the slow part of a change.
 fn Queue.catch_up(edit self, keyed: Records, wanted: Proposal?) {
   claim @past.runs == keyed.runs and @known == keyed.known and @unavailable == keyed.unavailable
-  claim @dropped == keyed.dropped and @interrupted == keyed.interrupted
+  claim @dropped == keyed.dropped
   claim if keyed.unavailable == old @unavailable { identical(@unavailable, old @unavailable) }
   claim @has_kept_or_replanned(wanted)
 
@@ -337,7 +322,7 @@ fn Queue.catch_up(edit self, keyed: Records, wanted: Proposal?) {
   }
 
   @past.follow(keyed.runs)
-  (@dropped, @interrupted) = (keyed.dropped, keyed.interrupted)
+  @dropped = keyed.dropped
   @proposal = keep_or_replan(@game, @past, @unavailable, @known, @reachable, wanted)
 }
 
@@ -433,11 +418,13 @@ pub fn Queue.repeat(edit self, run: Size) -> Bool {
   }
 
   if not can_run(@game, @unavailable, @past.runs[run].options) { return false }
-  if not @is_repeating() {
-    @interrupted = @proposal.map(shown => Dropped { options: shown.setup })
+  interrupted = match @proposal {
+    some(shown) if shown.is_repeat => shown.interrupted
+    some(shown) => Dropped { options: shown.setup }
+    none => none
   }
 
-  next = Proposal { setup: @past.runs[run].options, is_repeat: true }
+  next = Proposal { setup: @past.runs[run].options, is_repeat: true, interrupted }
   drop_if_replaced(edit @dropped, @proposal, next)
   @proposal = next
   true
@@ -449,7 +436,7 @@ pub fn Queue.cancel_repeat(edit self) {
   claim @known == old @known
   claim not @is_repeating()
   claim if (old self).is_repeating() {
-    if (old @interrupted) is some(left) {
+    if (old @proposal) is some(shown) and shown.interrupted is some(left) {
       @has_kept_or_replanned(Proposal { setup: left.options })
     } else {
       @has_planned_anew()
@@ -458,8 +445,8 @@ pub fn Queue.cancel_repeat(edit self) {
     @proposal == old @proposal
   }
 
-  if @is_repeating() {
-    earlier = @interrupted.map(left => Proposal { setup: left.options })
+  if @proposal is some(shown) and shown.is_repeat {
+    earlier = shown.interrupted.map(left => Proposal { setup: left.options })
     next = keep_or_replan(@game, @past, @unavailable, @known, @reachable, earlier)
     drop_if_replaced(edit @dropped, @proposal, next)
     @proposal = next

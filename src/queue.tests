@@ -232,7 +232,8 @@ test "any session on any plan keeps the rules" (seed: u32, steps: List<Step>) {
         _ = model.asked_for.add(setup)
         can_repeat = allowed_setups(queue.game, model.unavailable).has(setup)
         expect queue.repeat(run) == can_repeat
-        if can_repeat { earlier = Proposal { setup, is_repeat: true } }
+        interrupted = before_repeat.map(left => Dropped { options: left.setup })
+        if can_repeat { earlier = Proposal { setup, is_repeat: true, interrupted } }
       }
       :cancel_repeat => {
         earlier = copy before_repeat

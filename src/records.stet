@@ -4,7 +4,12 @@ import ./bugs { KnownBugs }
 import ./history { Dropped, Outcome, Run }
 import ./plan { OptionId, Setup }
 
-pub data Proposal { setup: Setup, is_repeat: Bool = false }
+pub data Proposal {
+  setup: Setup,
+  is_repeat: Bool = false,
+  // The setup that canceling this repeat would bring back.
+  interrupted: Dropped? = none,
+} where is_repeat or interrupted is none
 
 // The fields are as in a Queue, except that the proposal may be missing, or one that can't stay.
 pub data Records {
@@ -13,7 +18,6 @@ pub data Records {
   known: KnownBugs,
   proposal: Proposal?,
   dropped: List<Dropped>,
-  interrupted: Dropped?,
 }
 
 // What the tester can key that must never be lost.
@@ -49,7 +53,6 @@ fn Records.undo(edit self) {
   @known.reopen(@runs.size)
   take_back(edit @dropped, run)
   if @proposal.take() is some(left) { @dropped.push_unique(Dropped { options: left.setup }) }
-  @interrupted = none
 }
 
 pub spec fn comes_back_with(setup: Dropped, run: Run) -> Bool {
