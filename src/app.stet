@@ -92,7 +92,8 @@ pub fn App.key_result(edit self, outcome: Outcome, now: MonotonicTime) {
 
   if now - (@reading_since else now) < time_to_read {
     @reading_since = now
-    @notice = "Run {@work.past.runs.size + 1} has no result yet. That key came too soon to count."
+    @notice =
+      "Run {@work.records.runs.size + 1} has no result yet. That key came too soon to count."
     return
   }
 
@@ -115,10 +116,10 @@ pub fn App.settle(edit self) {
   // **Rule 6.** The runs, marks and bugs are then just those that could be saved beforehand.
   claim @keyed is none
   claim if (old @keyed) is some(change) {
-    ahead = (old @work).records_after(change)
-    @work.past.runs == ahead.runs
-      and @work.unavailable == ahead.unavailable
-      and @work.known == ahead.known
+    ahead = (old @work).records.after(change)
+    @work.records.runs == ahead.runs
+      and @work.records.unavailable == ahead.unavailable
+      and @work.records.known == ahead.known
   } else {
     identical(@work, old @work)
   }
@@ -135,45 +136,52 @@ pub fn App.settle(edit self) {
 
 fn App.record(edit self, outcome: Outcome) {
   // A result is for the setup that was proposed when it was keyed.
-  claim (old @work.proposal) is some(shown)
-    and @work.past.runs
-      == old @work.past.runs + [
+  claim (old @work.records.proposal) is some(shown)
+    and @work.records.runs
+      == old @work.records.runs + [
         Run {
           options: shown.setup,
           outcome,
           is_repeat: shown.is_repeat,
-          forgot: old @work.dropped,
+          forgot: old @work.records.dropped,
         },
       ]
 
-  claim identical(@work.unavailable, old @work.unavailable)
-  claim @work.known == old @work.known
+  claim identical(@work.records.unavailable, old @work.records.unavailable)
+  claim @work.records.known == old @work.records.known
     or (outcome is :passed
-      and (old @work.proposal) is some(shown)
+      and (old @work.records.proposal) is some(shown)
       and shown.is_repeat
-      and are_fixed(old @work.known, @work.known, shown.setup, (old @work.past.runs).size))
+      and are_fixed(
+        old @work.records.known,
+        @work.records.known,
+        shown.setup,
+        (old @work.records.runs).size,
+      ))
 
   cleared_before = @summary.count(:cleared)
   @work.record(outcome)
   @summary = Report.of(@work)
-  @after_change("Run {@work.past.runs.size} {outcome.name}.")
+  @after_change("Run {@work.records.runs.size} {outcome.name}.")
   if outcome is :passed {
     newly_cleared = @summary.count(:cleared) - cleared_before
     @notice.add(" It cleared {newly_cleared.with_noun("pair", "pairs")}.")
-    fixed = @work.known.fixed_by(@work.past.runs.size - 1)
+    fixed = @work.records.known.fixed_by(@work.records.runs.size - 1)
     if not fixed.is_empty() { @notice.add(" It fixed {bugs.by_number(fixed)}.") }
   }
 }
 
 fn App.set_available(edit self, option: OptionId, is_available: Bool) {
-  claim @work.unavailable.has(option) == not is_available and @work.past.runs == old @work.past.runs
+  claim @work.records.unavailable.has(option) == not is_available
+    and @work.records.runs == old @work.records.runs
   claim every other: OptionId {
-    other == option or @work.unavailable.has(other) == (old @work.unavailable).has(other)
+    other == option
+      or @work.records.unavailable.has(other) == (old @work.records.unavailable).has(other)
   }
 
-  claim @work.known == old @work.known
+  claim @work.records.known == old @work.records.known
 
-  before = copy @work.proposal
+  before = copy @work.records.proposal
   stand_in = @work.set_available(option, is_available)
   @summary = Report.of(@work)
   @after_change(
@@ -189,12 +197,13 @@ fn App.set_available(edit self, option: OptionId, is_available: Bool) {
 pub fn App.repeat(edit self, run: Size) {
   require @keyed is none
 
-  claim @work.past.runs == old @work.past.runs and @work.known == old @work.known
-  claim identical(@work.unavailable, old @work.unavailable)
-  claim if is_allowed(@work.game, @work.unavailable, @work.past.runs[run].options) {
-    @work.is_repeating() and @work.proposal?.setup == @work.past.runs[run].options
+  claim @work.records.runs == old @work.records.runs
+    and @work.records.known == old @work.records.known
+  claim identical(@work.records.unavailable, old @work.records.unavailable)
+  claim if is_allowed(@work.game, @work.records.unavailable, @work.records.runs[run].options) {
+    @work.is_repeating() and @work.records.proposal?.setup == @work.records.runs[run].options
   } else {
-    @work.proposal == old @work.proposal
+    @work.records.proposal == old @work.records.proposal
   }
 
   if @work.repeat(run) {
@@ -207,7 +216,7 @@ pub fn App.repeat(edit self, run: Size) {
 }
 
 fn App.why_not_repeatable(self, run: Size) -> Text {
-  if @work.past.runs[run].options.first_where(option => @work.unavailable.has(option))
+  if @work.records.runs[run].options.first_where(option => @work.records.unavailable.has(option))
       is some(missing) {
     "Run {run + 1} can't be repeated while {@work.game.label(missing)} is unavailable."
   } else {
@@ -218,8 +227,9 @@ fn App.why_not_repeatable(self, run: Size) -> Text {
 pub fn App.cancel_repeat(edit self) {
   require @keyed is none
 
-  claim @work.past.runs == old @work.past.runs and not @work.is_repeating()
-  claim identical(@work.unavailable, old @work.unavailable) and @work.known == old @work.known
+  claim @work.records.runs == old @work.records.runs and not @work.is_repeating()
+  claim identical(@work.records.unavailable, old @work.records.unavailable)
+    and @work.records.known == old @work.records.known
 
   @work.cancel_repeat()
   @summary = Report.of(@work)
@@ -227,18 +237,18 @@ pub fn App.cancel_repeat(edit self) {
 }
 
 fn App.undo(edit self) {
-  claim @work.past.runs == (old @work.past.runs)[..(old @work.past.runs).size - 1]
-  claim identical(@work.unavailable, old @work.unavailable)
-  claim are_reopened(old @work.known, @work.known, @work.past.runs.size)
+  claim @work.records.runs == (old @work.records.runs)[..(old @work.records.runs).size - 1]
+  claim identical(@work.records.unavailable, old @work.records.unavailable)
+  claim are_reopened(old @work.records.known, @work.records.known, @work.records.runs.size)
 
-  number = @work.past.runs.size
-  undone = copy @work.past.runs[number - 1].options
-  reopened = @work.known.fixed_by(number - 1)
+  number = @work.records.runs.size
+  undone = copy @work.records.runs[number - 1].options
+  reopened = @work.records.known.fixed_by(number - 1)
   @work.undo()
   @summary = Report.of(@work)
   @after_change("Run {number} is taken back.")
   if not reopened.is_empty() { @notice.add(" That reopens {bugs.by_number(reopened)}.") }
-  if @work.proposal?.setup != undone { @notice.add(" Its setup can't be run now.") }
+  if @work.records.proposal?.setup != undone { @notice.add(" Its setup can't be run now.") }
 }
 
 // Opens the dialog that files a bug from the run, or says why it can't.
@@ -250,9 +260,9 @@ pub fn App.start_bug(edit self, run: Size?) {
     return
   }
 
-  if @work.past.runs[at].outcome is :passed {
+  if @work.records.runs[at].outcome is :passed {
     @notice = "Run {at + 1} passed. A bug can only be filed from a failed run."
-  } else if @work.past.runs[at].options.is_empty() {
+  } else if @work.records.runs[at].options.is_empty() {
     @notice = "A bug can't be filed from run {at + 1}, because its options have all left the plan."
   } else {
     @bug_draft = BugDraft { run: at }
@@ -260,24 +270,24 @@ pub fn App.start_bug(edit self, run: Size?) {
 }
 
 fn App.file_bug(edit self, options: [OptionId], note: Str) {
-  claim is_filed(old @work.known, @work.known, options, note)
-  claim @work.past.runs == old @work.past.runs
-  claim identical(@work.unavailable, old @work.unavailable)
+  claim is_filed(old @work.records.known, @work.records.known, options, note)
+  claim @work.records.runs == old @work.records.runs
+  claim identical(@work.records.unavailable, old @work.records.unavailable)
 
-  before = copy @work.proposal
+  before = copy @work.records.proposal
   @work.file_bug(options, note)  // allow(slow-guard): a bug has two options at most
   @summary = Report.of(@work)
-  @after_change("Bug {@work.known.last_number} is filed.")
+  @after_change("Bug {@work.records.known.last_number} is filed.")
   @announce_new_setup(before)
 }
 
 fn App.delete_bug(edit self, at: Size) {
-  claim is_deleted(old @work.known, @work.known, at)
-  claim @work.past.runs == old @work.past.runs
-  claim identical(@work.unavailable, old @work.unavailable)
+  claim is_deleted(old @work.records.known, @work.records.known, at)
+  claim @work.records.runs == old @work.records.runs
+  claim identical(@work.records.unavailable, old @work.records.unavailable)
 
-  number = @work.known.list[at].number
-  before = copy @work.proposal
+  number = @work.records.known.list[at].number
+  before = copy @work.records.proposal
   @work.delete_bug(at)
   @summary = Report.of(@work)
   @after_change("Bug {number} is deleted.")
@@ -286,20 +296,22 @@ fn App.delete_bug(edit self, at: Size) {
 
 // Repeats the latest failed run that has the bug and can be repeated now, or says why there's none.
 pub fn App.repeat_bug(edit self, at: Size) {
-  require at < @work.known.list.size and @keyed is none
+  require at < @work.records.known.list.size and @keyed is none
 
-  claim @work.past.runs == old @work.past.runs and @work.known == old @work.known
-  claim identical(@work.unavailable, old @work.unavailable)
-  claim if (old @work).run_to_check(@work.known.list[at]) is some(run) {
-    @work.is_repeating() and @work.proposal?.setup == @work.past.runs[run].options
+  claim @work.records.runs == old @work.records.runs
+    and @work.records.known == old @work.records.known
+  claim identical(@work.records.unavailable, old @work.records.unavailable)
+  claim if (old @work).run_to_check(@work.records.known.list[at]) is some(run) {
+    @work.is_repeating() and @work.records.proposal?.setup == @work.records.runs[run].options
   } else {
-    @work.proposal == old @work.proposal
+    @work.records.proposal == old @work.records.proposal
   }
 
-  bug = copy @work.known.list[at]
+  bug = copy @work.records.known.list[at]
   if @work.run_to_check(bug) is some(run) { return @repeat(run) }
 
-  latest = @work.past.runs.find_last_where(run => run.outcome is :failed and bug.is_in(run.options))
+  latest =
+    @work.records.runs.find_last_where(run => run.outcome is :failed and bug.is_in(run.options))
   @notice = if bug.retired.first() is some(name) {
     "Bug {bug.number} can't be checked, because {name.label()} has left the plan."
   } else if latest is some(run) {
@@ -310,7 +322,7 @@ pub fn App.repeat_bug(edit self, at: Size) {
 }
 
 fn App.announce_new_setup(edit self, before: Proposal?) {
-  if @work.proposal is not none and @work.proposal != before {
+  if @work.records.proposal is not none and @work.records.proposal != before {
     @notice.add(" There's a new setup.")
   }
 }

@@ -3,7 +3,7 @@ import extra/term_ui as ui
 import extra/tui { Style }
 import ./app { App, BugDraft }
 import ./bugs { Refusal }
-import ./history { History, Outcome }
+import ./history { Outcome, Run }
 import ./plan { OptionId }
 import ./queue { Queue }
 import ./setup_page { digit_keys }
@@ -35,7 +35,7 @@ pub fn show(edit state: App) {
 
 // The first nine options have a key each, and the arrows reach them all.
 fn pick_options(work: Queue, edit draft: BugDraft) {
-  options = work.past.runs[draft.run].options
+  options = work.records.runs[draft.run].options
   if draft.refusal is some(reason) {
     ui.text(explain(reason), style: Style { color: :red, bold: true })
   } else {
@@ -47,7 +47,7 @@ fn pick_options(work: Queue, edit draft: BugDraft) {
     ui.row(gap: 2, () => {
       ui.label("{key} [{if draft.picked.has(options[at]) { "x" } else { " " }}]")
       ui.text(work.game.label(options[at]), width: :fill)
-      ui.label(record_of(work.past, options[at]))
+      ui.label(record_of(work.records.runs, options[at]))
     })
   })
 
@@ -62,17 +62,17 @@ fn pick_options(work: Queue, edit draft: BugDraft) {
   }
 
   if ui.is_pressed(:enter, help: "go on to the note") {
-    draft.refusal = work.known.refusal(draft.picked)
+    draft.refusal = work.records.known.refusal(draft.picked)
     draft.is_writing_note = draft.refusal is none
   }
 }
 
-fn record_of(past: History, option: OptionId) -> Text {
-  "failed {runs_with(past, option, :failed)}, passed {runs_with(past, option, :passed)}"
+fn record_of(runs: [Run], option: OptionId) -> Text {
+  "failed {runs_with(runs, option, :failed)}, passed {runs_with(runs, option, :passed)}"
 }
 
-fn runs_with(past: History, option: OptionId, outcome: Outcome) -> Size {
-  past.runs.count(run => run.outcome == outcome and run.options.has(option))
+fn runs_with(runs: [Run], option: OptionId, outcome: Outcome) -> Size {
+  runs.count(run => run.outcome == outcome and run.options.has(option))
 }
 
 fn explain(reason: Refusal) -> Text {

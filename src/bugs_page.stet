@@ -4,14 +4,14 @@ import extra/tui { Style }
 import ./app { App }
 
 pub fn show(edit state: App) {
-  count = state.work.known.list.size
+  count = state.work.records.known.list.size
   ui.panel("Bugs", height: :fill, padding: (1, 0), () => {
     if count == 0 {
       return ui.text("There are no bugs. To file one, press b after a failed run.")
     }
 
     state.selected_bug = ui.list("bugs", count, state.selected_bug, at => {
-      bug = state.work.known.list[at]
+      bug = state.work.records.known.list[at]
       color: tui.Color = if bug.is_open() { :red } else { :green }
       ui.text(bug.headline(state.work.game), style: Style { color })
       ui.column(padding: (2, 0), () => for detail in bug.details() { ui.text(detail) })
@@ -28,16 +28,20 @@ pub fn show(edit state: App) {
 }
 
 fn confirm_deletion(edit state: App) {
-  ui.dialog("delete", "Delete bug {state.work.known.list[state.selected_bug].number}?", () => {
-    if ui.is_pressed(:char('y'), help: "delete it") {
-      state.is_confirming_deletion = false
-      state.key(:delete_bug(state.selected_bug))
-    }
+  ui.dialog(
+    "delete",
+    "Delete bug {state.work.records.known.list[state.selected_bug].number}?",
+    () => {
+      if ui.is_pressed(:char('y'), help: "delete it") {
+        state.is_confirming_deletion = false
+        state.key(:delete_bug(state.selected_bug))
+      }
 
-    if ui.is_pressed(:char('n'), help: "keep it") or ui.is_pressed(:escape) {
-      state.is_confirming_deletion = false
-    }
+      if ui.is_pressed(:char('n'), help: "keep it") or ui.is_pressed(:escape) {
+        state.is_confirming_deletion = false
+      }
 
-    ui.key_help()
-  })
+      ui.key_help()
+    },
+  )
 }

@@ -8,7 +8,7 @@ pub fn show(edit state: App) {
   ui.panel("Equipment", height: :fill, padding: (1, 0), () => {
     state.selected_option = ui.list("equipment", count, state.selected_option, option => {
       label = state.work.game.label(option)
-      if state.work.unavailable.has(option) {
+      if state.work.records.unavailable.has(option) {
         ui.text("unavailable  {label}", style: Style { color: :yellow })
       } else {
         ui.text("available    {label}")
@@ -16,7 +16,7 @@ pub fn show(edit state: App) {
     })
   })
 
-  is_missing = state.work.unavailable.has(state.selected_option)
+  is_missing = state.work.records.unavailable.has(state.selected_option)
   if ui.is_pressed(
     :char(' '),
     help: if is_missing { "mark available" } else { "mark unavailable" },

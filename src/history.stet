@@ -32,9 +32,10 @@ pub fn Run.text(self, game: Plan) -> Text {
   printf.replace_control_chars(@names(game).map(name => name.label()).join(", "))
 }
 
-// `cleared` and `failures` only save looking through the runs. They have a pair in both orders.
-pub type History {
-  pub readonly runs: List<Run> = [],
+// What some runs say about each pair, which saves looking through them. `cleared` and `failures`
+// have a pair in both orders.
+pub type PairResults {
+  pub readonly runs: ProofOnly<List<Run>> = proof_only([]),
   cleared: Set<Pair> = Set(),
   failures: Map<Pair, Int> = Map(),
 }
@@ -59,22 +60,14 @@ pub spec fn untested_in(runs: [Run], setup: [OptionId]) -> Int {
   }))
 }
 
-pub fn History.new() -> History {
+pub fn PairResults.new() -> PairResults {
   claim result.runs.is_empty()
 
-  History {}
+  PairResults {}
 }
 
-pub fn History.of(runs: [Run]) -> History {
-  claim result.runs == runs
-
-  var past = History.new()
-  for run in runs { past.add(run) }
-  past
-}
-
-pub fn History.add(edit self, take run: Run) {
-  claim @runs == old @runs + [old run]
+pub fn PairResults.add(edit self, run: Run) {
+  claim @runs == old @runs + [run]
 
   pairs = ordered_pairs(run.options)
   match run.outcome {
@@ -82,38 +75,38 @@ pub fn History.add(edit self, take run: Run) {
     :failed => count_failure(edit @failures, Set.of(pairs))
   }
 
-  @runs.push(run)
+  @runs = proof_only(@runs + [run])
 }
 
-// Has just these runs from now on. That's quick if they only add to those that it has.
-pub fn History.follow(edit self, runs: [Run]) {
+// Starts again from just these runs.
+pub fn PairResults.recount(edit self, runs: [Run]) {
   claim @runs == runs
 
-  if runs.first_items(@runs.size) != @runs { self = History.new() }
-  for run in runs[@runs.size..] { @add(run) }
+  self = PairResults.new()
+  for run in runs { @add(run) }
 }
 
 // **Rule 3.** A pair is cleared exactly when a passing run has had it.
-pub fn History.is_cleared(self, pair: Pair) -> Bool {
+pub fn PairResults.is_cleared(self, pair: Pair) -> Bool {
   claim result == appears_in(@runs, :passed, pair)
 
   @cleared.has(pair)
 }
 
-pub fn History.failure_count(self, pair: Pair) -> Size {
+pub fn PairResults.failure_count(self, pair: Pair) -> Size {
   claim result == failures_in(@runs, pair)
 
   @failures.get(pair) else 0
 }
 
 // How many of the setup's pairs have never been in a run.
-pub fn History.untested_count(self, setup: [OptionId]) -> Int {
+pub fn PairResults.untested_count(self, setup: [OptionId]) -> Int {
   claim result == untested_in(@runs, setup)
 
   setup.sum(first => setup.count(second => first < second and @is_untested(Pair { first, second })))
 }
 
-fn History.is_untested(self, pair: Pair) -> Bool {
+fn PairResults.is_untested(self, pair: Pair) -> Bool {
   not @is_cleared(pair) and @failure_count(pair) == 0
 }
 

@@ -3,7 +3,7 @@
 // It starts from each of several target pairs, finds an allowed setup around it, and then changes
 // one option at a time while that helps. The result is a good setup, and may not be the best.
 import random
-import ./history { History, Run, appears_in, failures_in }
+import ./history { PairResults, Run, appears_in, failures_in }
 import ./pair_table { PairTable }
 import ./plan {
   OptionId, Pair, Plan, SettingId, Setup, is_allowed, is_among, is_pair, is_reachable,
@@ -78,31 +78,34 @@ pub spec fn is_least_failed(
 // reached, or none if there are no such pairs. So while any is untested, each run tries a new one.
 pub fn propose(
   game: Plan,
-  past: History,
+  runs: [Run],
+  results: PairResults,
   unavailable: Set<OptionId>,
   reachable: PairTable<Bool>,
 ) -> Setup? {
+  proved require results.runs == runs
   proved require search.shows_reachable(reachable, game, unavailable)
 
   claim if result is some(setup) {
     is_allowed(game, unavailable, setup) and any pair: Pair {
-      is_among(pair, setup) and is_least_failed(game, past.runs, unavailable, pair)
+      is_among(pair, setup) and is_least_failed(game, runs, unavailable, pair)
     }
   } else {
-    every pair: Pair { not is_open(game, past.runs, unavailable, pair) }
+    every pair: Pair { not is_open(game, runs, unavailable, pair) }
   }
 
-  last: List<OptionId> = if past.runs.last() is some(run) { run.options } else { [] }
+  last: List<OptionId> = if runs.last() is some(run) { run.options } else { [] }
   planner = Planner {
     game,
     unavailable,
-    pairs: pair_prospects(game, past),
+    pairs: pair_prospects(game, runs, results),
     efforts: change_efforts(game, last),
-    failed_setups: Set.of(past.runs.filter(run => run.outcome is :failed).map(run => run.options)),
+    failed_setups: Set.of(runs.filter(run => run.outcome is :failed).map(run => run.options)),
   }
 
-  var rng = random.new(past.runs.size)
-  targets = planner.pick_targets(least_failed_pairs(game, past, unavailable, reachable), edit rng)
+  var rng = random.new(runs.size)
+  targets =
+    planner.pick_targets(least_failed_pairs(game, results, unavailable, reachable), edit rng)
   candidates = targets.map(target => {
     start = search.find_setup(
       game,
@@ -119,18 +122,18 @@ pub fn propose(
 
 fn least_failed_pairs(
   game: Plan,
-  past: History,
+  results: PairResults,
   unavailable: Set<OptionId>,
   reachable: PairTable<Bool>,
 ) -> List<Pair> {
   proved require search.shows_reachable(reachable, game, unavailable)
 
   claim every pair in result {
-    is_pair(game, pair) and is_least_failed(game, past.runs, unavailable, pair)
+    is_pair(game, pair) and is_least_failed(game, results.runs, unavailable, pair)
   }
 
   claim every pair: Pair {
-    if is_open(game, past.runs, unavailable, pair) { not result.is_empty() }
+    if is_open(game, results.runs, unavailable, pair) { not result.is_empty() }
   }
 
   var pairs = List<Pair>(), fewest = Int.max_value()
@@ -138,49 +141,49 @@ fn least_failed_pairs(
   for at, pair in all_pairs {
     invariant if pairs.is_empty() { fewest == Int.max_value() }
     invariant every done in all_pairs[..at] {
-      if is_open(game, past.runs, unavailable, done) {
-        not pairs.is_empty() and fewest <= failures_in(past.runs, done)
+      if is_open(game, results.runs, unavailable, done) {
+        not pairs.is_empty() and fewest <= failures_in(results.runs, done)
       }
     }
 
     invariant every kept in pairs {
       is_pair(game, kept)
-        and is_open(game, past.runs, unavailable, kept)
-        and failures_in(past.runs, kept) == fewest
+        and is_open(game, results.runs, unavailable, kept)
+        and failures_in(results.runs, kept) == fewest
     }
 
-    if not reachable.get(pair) or past.is_cleared(pair) { continue }
-    failures = past.failure_count(pair)
+    if not reachable.get(pair) or results.is_cleared(pair) { continue }
+    failures = results.failure_count(pair)
     if failures < fewest { (pairs, fewest) = ([], failures) }
     if failures == fewest { pairs.push(pair) }
   }
 
   // The list has each pair in only one order, and the claims are about both.
   prove every pair: Pair {
-    if is_open(game, past.runs, unavailable, pair) {
-      not pairs.is_empty() and fewest <= failures_in(past.runs, pair)
+    if is_open(game, results.runs, unavailable, pair) {
+      not pairs.is_empty() and fewest <= failures_in(results.runs, pair)
     }
   } by {
     spec swapped = Pair { first: pair.second, second: pair.first }
-    prove is_open(game, past.runs, unavailable, swapped)
+    prove is_open(game, results.runs, unavailable, swapped)
     prove all_pairs.has(pair) or all_pairs.has(swapped)
-    prove failures_in(past.runs, swapped) == failures_in(past.runs, pair)
+    prove failures_in(results.runs, swapped) == failures_in(results.runs, pair)
   }
 
   pairs
 }
 
-fn pair_prospects(game: Plan, past: History) -> PairTable<Prospect> {
+fn pair_prospects(game: Plan, runs: [Run], results: PairResults) -> PairTable<Prospect> {
   var pairs = PairTable.new(game.options.size, Prospect {})
   for pair in game.pairs() {
-    if past.is_cleared(pair) { continue }
-    pairs.set(pair, Prospect { worth: one.ceil_div(1 + past.failure_count(pair)) })
+    if results.is_cleared(pair) { continue }
+    pairs.set(pair, Prospect { worth: one.ceil_div(1 + results.failure_count(pair)) })
   }
 
-  for run in past.runs {
+  for run in runs {
     if run.outcome is not :failed { continue }
     var suspects = List<Pair>()
-    plan.each_pair_in(run.options, pair => if not past.is_cleared(pair) { suspects.push(pair) })
+    plan.each_pair_in(run.options, pair => if not results.is_cleared(pair) { suspects.push(pair) })
     for pair in suspects {
       pairs.set(pair, pairs.get(pair).plus(Prospect { suspicion: one / suspects.size }))
     }

@@ -3,27 +3,32 @@ import ./plan_file
 import ./samples { all_pairs, has_pair, option_named, pair_named, racer }
 
 // Runs what's proposed until nothing is left, or for `max_runs`.
-fn campaign(game: Plan, max_runs: Int, is_broken: fn(Setup) -> Bool) -> History {
+fn campaign(game: Plan, max_runs: Int, is_broken: fn(Setup) -> Bool) -> List<Run> {
   reachable = search.reachable_pairs(game, Set())
-  var past = History.new()
-  while past.runs.size < max_runs and propose(game, past, Set(), reachable) is some(setup) {
-    past.add(Run { options: setup, outcome: if is_broken(setup) { :failed } else { :passed } })
+  var runs = List<Run>(), results = PairResults.new()
+  while runs.size < max_runs and propose(game, runs, results, Set(), reachable) is some(setup) {
+    run = Run { options: setup, outcome: if is_broken(setup) { :failed } else { :passed } }
+    results.add(run)
+    runs.push(run)
   }
 
-  past
+  runs
 }
 
-fn uncleared(game: Plan, past: History) -> List<Pair> {
+fn uncleared(game: Plan, runs: [Run]) -> List<Pair> {
   reachable = search.reachable_pairs(game, Set())
-  all_pairs(game).filter(pair => reachable.get(pair) and not past.is_cleared(pair))
+  all_pairs(game).filter(pair => {
+    reachable.get(pair)
+      and not runs.any(run => run.outcome is :passed and has_pair(run.options, pair))
+  })
 }
 
 // Counts the changes to settings that are slow in `game`.
-fn slow_changes(game: Plan, past: History) -> Int {
+fn slow_changes(game: Plan, runs: [Run]) -> Int {
   var count = 0
-  for at in 1..past.runs.size {
-    count += past.runs[at].options.count(option => {
-      game.setting_of(option).is_slow and not past.runs[at - 1].options.has(option)
+  for at in 1..runs.size {
+    count += runs[at].options.count(option => {
+      game.setting_of(option).is_slow and not runs[at - 1].options.has(option)
     })
   }
 
@@ -42,16 +47,16 @@ fn wide_plan(slow_count: Int) -> Plan {
 
 test "the racer's 147 setups are covered in a few more than the 12 runs that any plan needs" {
   game = racer()
-  past = campaign(game, 100, _ => false)
+  runs = campaign(game, 100, _ => false)
   expect samples.allowed_setups(game, Set()).size == 147
-  expect uncleared(game, past).is_empty()
-  expect past.runs.size <= 16 and slow_changes(game, past) <= 16
+  expect uncleared(game, runs).is_empty()
+  expect runs.size <= 16 and slow_changes(game, runs) <= 16
 }
 
 test "marking two settings as slow halves their changes, for some more runs" {
   marked = campaign(wide_plan(2), 100, _ => false)
   unmarked = campaign(wide_plan(0), 100, _ => false)
-  expect unmarked.runs.size <= 46 and marked.runs.size <= 60
+  expect unmarked.size <= 46 and marked.size <= 60
   expect 2 * slow_changes(wide_plan(2), marked) <= slow_changes(wide_plan(2), unmarked)
 }
 
@@ -84,6 +89,6 @@ test "the last broken pair is retested in new company" {
   game = racer()
   broken = pair_named(game, "German", "Wheel")
   failed =
-    campaign(game, 26, setup => has_pair(setup, broken)).runs.filter(run => run.outcome is :failed)
+    campaign(game, 26, setup => has_pair(setup, broken)).filter(run => run.outcome is :failed)
   expect failed.size >= 5 and Set.of(failed.map(run => run.options)).size == failed.size
 }

@@ -5,7 +5,7 @@ import ./bugs { Bug, KnownBugs }
 import ./history { Dropped, Outcome, Run }
 import ./plan { OptionId, OptionName, Plan }
 import ./queue { Queue }
-import ./records { Change, Proposal }
+import ./records { Change, Proposal, Records }
 
 // From each setting's name to its option's.
 type NamedSetup = Map<Text, Text>
@@ -46,7 +46,7 @@ pub data Resumed { work: Queue, retired_marks: List<OptionName> = [], notice: Te
 // `keyed` is a change that the queue hasn't made yet. It's saved as made, and loading plans for it.
 pub fn encode(work: Queue, retired_marks: [OptionName], keyed: Change? = none) -> Text {
   game = work.game
-  kept = if keyed is some(change) { work.records_after(change) } else { work.records() }
+  kept = if keyed is some(change) { work.records.after(change) } else { copy work.records }
   saved = Saved {
     runs: kept.runs.map(run => SavedRun {
       setup: named_setup(run.names(game)),
@@ -117,32 +117,35 @@ spec fn is_same_bug(game: Plan, saved: SavedBug, bug: Bug) -> Bool {
 }
 
 spec fn has_dropped(work: Queue, saved: NamedSetup) -> Bool {
-  any setup in work.dropped {
+  any setup in work.records.dropped {
     follows_names(work.game, names_in(saved), setup.options, setup.retired)
   }
 }
 
 spec fn is_proposed(work: Queue, saved: NamedSetup) -> Bool {
-  work.proposal is some(shown) and any retired: List<OptionName> {
+  work.records.proposal is some(shown) and any retired: List<OptionName> {
     follows_names(work.game, names_in(saved), shown.setup, retired)
   }
 }
 
 fn restore(take game: Plan, saved: Saved) -> Resumed {
   // However the plan has been edited, no result or mark is dropped, or moves to another name.
-  claim identical(result.work.game, old game) and result.work.past.runs.size == saved.runs.size
-  claim every at, run in result.work.past.runs { is_restored(old game, saved.runs[at], run) }
+  claim identical(result.work.game, old game) and result.work.records.runs.size == saved.runs.size
+  claim every at, run in result.work.records.runs { is_restored(old game, saved.runs[at], run) }
   claim follows_names(
     old game,
     saved.unavailable,
-    result.work.unavailable.keys(),
+    result.work.records.unavailable.keys(),
     result.retired_marks,
   )
 
   // **Rule 6.** Nor is any bug, and no number is free to be used again.
-  claim result.work.known.list.size == saved.bugs.size
-  claim every at, bug in result.work.known.list { is_same_bug(old game, saved.bugs[at], bug) }
-  claim result.work.known.last_number == saved.last_bug_number
+  claim result.work.records.known.list.size == saved.bugs.size
+  claim every at, bug in result.work.records.known.list {
+    is_same_bug(old game, saved.bugs[at], bug)
+  }
+
+  claim result.work.records.known.last_number == saved.last_bug_number
 
   // **Rule 7.** What was dropped still is, and so is the setup that was left, unless it stays.
   claim every named in saved.dropped { has_dropped(result.work, named) }
@@ -151,7 +154,7 @@ fn restore(take game: Plan, saved: Saved) -> Resumed {
   }
 
   // A repeat that's canceled can still bring back the setup that it interrupted.
-  claim if result.work.proposal is some(shown) and shown.is_repeat {
+  claim if result.work.records.proposal is some(shown) and shown.is_repeat {
     if saved.interrupted is some(named) {
       shown.interrupted is some(setup)
         and follows_names(old game, names_in(named), setup.options, setup.retired)
@@ -179,16 +182,19 @@ fn restore(take game: Plan, saved: Saved) -> Resumed {
     earlier_retired = gone
   }
 
-  work = Queue.resume(game, runs, Set.of(unavailable), known, dropped, earlier, earlier_retired)
+  records = Records { runs, unavailable: Set.of(unavailable), known, proposal: earlier, dropped }
+  work = Queue.resume(game, records, earlier_retired)
 
   // The screen may cut this short, so what affects the next run comes first.
   var notes = List<Text>()
-  if earlier is not none and work.proposal != earlier {
+  if earlier is not none and work.records.proposal != earlier {
     notes.push("The setup that you left can't be used now.")
   }
 
   retired = Set.of(
-    retired_marks + work.known.list.flat_map(bug => bug.retired) + runs.flat_map(run => run.retired)
+    retired_marks
+      + work.records.known.list.flat_map(bug => bug.retired)
+      + work.records.runs.flat_map(run => run.retired)
   )
   if not retired.is_empty() {
     notes.push("No longer in the plan: {retired.map(name => name.label()).join(", ")}.")

@@ -20,31 +20,33 @@ test "a session reads back as it was saved" (seed: u32, outcomes: List<Outcome>,
   var rng = random.new(Int(seed))
   var work = Queue.new(random_plan(edit rng))
   for outcome in outcomes.first_items(10) {
-    if work.proposal is not none { work.record(outcome) }
+    if work.records.proposal is not none { work.record(outcome) }
     if rng.below(3) == 0 {
       _ = work.set_available(rng.below(work.game.options.size), rng.below(2) == 0)
     }
 
-    if rng.below(3) == 0 and not work.past.runs.is_empty() { _ = work.repeat(0) }
-    if rng.below(3) == 0 and (copy work.past.runs.first()) is some(run) {
+    if rng.below(3) == 0 and not work.records.runs.is_empty() { _ = work.repeat(0) }
+    if rng.below(3) == 0 and (copy work.records.runs.first()) is some(run) {
       at = rng.below(run.options.size - 1)
       options = run.options[at..at + 1 + rng.below(2)]
-      if work.known.refusal(options) is none { work.file_bug(options, note) }
+      if work.records.known.refusal(options) is none { work.file_bug(options, note) }
     }
 
-    if rng.below(6) == 0 and not work.known.list.is_empty() {
-      work.delete_bug(rng.below(work.known.list.size))
+    if rng.below(6) == 0 and not work.records.known.list.is_empty() {
+      work.delete_bug(rng.below(work.records.known.list.size))
     }
   }
 
   resumed = decode(work.game, encode(work, []))
-  expect resumed.work.past.runs == work.past.runs and resumed.work.proposal == work.proposal
-  expect resumed.work.unavailable == work.unavailable and resumed.notice == ""
-  expect resumed.work.dropped == work.dropped and resumed.work.known == work.known
+  expect resumed.work.records.runs == work.records.runs
+    and resumed.work.records.proposal == work.records.proposal
+  expect resumed.work.records.unavailable == work.records.unavailable and resumed.notice == ""
+  expect resumed.work.records.dropped == work.records.dropped
+    and resumed.work.records.known == work.records.known
 }
 
 test "progress from before bugs were saved has none" {
-  expect resume(original_plan, session).work.known == KnownBugs.new()
+  expect resume(original_plan, session).work.records.known == KnownBugs.new()
 }
 
 const stick_bug = `{"number":2,"options":[{"setting":"Pad","option":"Stick"},{"setting":"Screen","option":"TV"}],"note":"","fixed_in":null}`
@@ -58,14 +60,14 @@ test "a saved proposal is dropped if it has an open bug, unless it's a repeat" {
   saved = with_bugs(stick_bug).replace(`"is_repeat":false`, "\"is_repeat\":{is_repeat}")
   work = resume(original_plan, saved).work
   screen = if is_repeat { "TV" } else { "Handheld" }
-  expect work.proposal is some(shown)
+  expect work.records.proposal is some(shown)
     and work.game.labels(shown.setup) == "Pad = Stick, Screen = {screen}"
 }
 
 test "a bug that has lost an option isn't taken for a bug on the other" {
   var without = resume("Pad: Keys\nScreen: TV", with_bugs(stick_bug))
   expect without.notice.contains("Pad = Stick") and Report.of(without.work).count(:held) == 0
-  expect without.work.known.refusal([option_named(without.work.game, "TV")]) is none
+  expect without.work.records.known.refusal([option_named(without.work.game, "TV")]) is none
   without.work.record(:passed)
   expect without.work.repeat(1)
   without.work.record(:passed)
@@ -82,35 +84,35 @@ test "a hand-written bug that names one setting twice doesn't stop the queue" {
 
 test "progress from before dropped setups were saved has none" {
   work = resume(original_plan, session).work
-  expect work.dropped.is_empty() and work.past.runs[0].forgot.is_empty()
+  expect work.records.dropped.is_empty() and work.records.runs[0].forgot.is_empty()
 }
 
 test "a repeat from before its interrupted setup was saved replans when it's canceled" {
   var work =
     resume(original_plan, session.replace(`"is_repeat":false}}`, `"is_repeat":true}}`)).work
-  expect work.is_repeating() and work.proposal?.interrupted is none
+  expect work.is_repeating() and work.records.proposal?.interrupted is none
   work.cancel_repeat()
-  expect work.proposal is some(shown) and not shown.is_repeat
+  expect work.records.proposal is some(shown) and not shown.is_repeat
 }
 
 test "an interrupted setup keeps an option that leaves the plan and comes back" {
   var work = Queue.new(samples.racer())
   for _ in 0..2 { work.record(:passed) }
   _ = work.set_available(option_named(work.game, "Keyboard"), false)
-  before = copy work.proposal
+  before = copy work.records.proposal
   expect work.repeat(0)
 
   without = resume(samples.racer_text.replace("Mid-career, ", ""), encode(work, [])).work
   var back = resume(samples.racer_text, encode(without, [])).work
   back.cancel_repeat()
-  expect back.proposal == before
+  expect back.records.proposal == before
 }
 
 // Run 1 hasn't been played, and the tester may have set up its Stick and its TV.
 const first_setup_left = "\{\"runs\":[],\"unavailable\":[],\"proposal\":{stick_proposal}}"
 
 fn arrows(work: Queue) -> List<Arrow?> {
-  (work.proposal else panic("there's a proposal")).setup.map(option => work.arrow(option))
+  (work.records.proposal else panic("there's a proposal")).setup.map(option => work.arrow(option))
 }
 
 test "an edit to the plan drops the setup that was left, if it can't stay" {
@@ -133,14 +135,14 @@ test "results and marks follow their names when the plan is reordered" {
   work = resume("Screen: Handheld, TV\nPad: Wheel, Keys, Stick", session).work
   expect work.standing(pair_named(work.game, "TV", "Wheel")) is :cleared
   expect Report.of(work).count(:cleared) == 1
-  expect work.unavailable.keys() == [option_named(work.game, "Wheel")]
-  expect work.proposal is some(shown)
+  expect work.records.unavailable.keys() == [option_named(work.game, "Wheel")]
+  expect work.records.proposal is some(shown)
     and work.game.labels(shown.setup) == "Screen = TV, Pad = Stick"
 }
 
 test "equipment is still unavailable after the case of its name is corrected" {
   work = resume("Pad: Stick, WHEEL\nScreen: TV, Handheld", session).work
-  expect work.unavailable.keys() == [option_named(work.game, "WHEEL")]
+  expect work.records.unavailable.keys() == [option_named(work.game, "WHEEL")]
   expect work.standing(pair_named(work.game, "TV", "WHEEL")) is :cleared
 }
 
@@ -162,8 +164,9 @@ test "writing the plan's names another way changes no result, mark or proposal" 
   _ = work.set_available(rng.below(work.game.options.size), false)
 
   resumed = decode(respelled_plan(edit rng), encode(work, []))
-  expect resumed.work.past.runs == work.past.runs and resumed.work.proposal == work.proposal
-  expect resumed.work.unavailable == work.unavailable and resumed.notice == ""
+  expect resumed.work.records.runs == work.records.runs
+    and resumed.work.records.proposal == work.records.proposal
+  expect resumed.work.records.unavailable == work.records.unavailable and resumed.notice == ""
 }
 
 test "a new setting's pairs start untested, and a run without it can't be repeated" {
@@ -176,7 +179,7 @@ test "a new setting's pairs start untested, and a run without it can't be repeat
 
 test "a saved proposal is dropped if it has become forbidden" {
   work = resume(original_plan + "\nnever: Stick, TV", session).work
-  expect work.proposal is some(shown)
+  expect work.records.proposal is some(shown)
     and work.game.labels(shown.setup) == "Pad = Stick, Screen = Handheld"
 }
 
@@ -187,7 +190,7 @@ test "an option that leaves the plan and comes back has its results and its mark
 
   work = resume(original_plan, encode(without.work, without.retired_marks)).work
   expect work.standing(pair_named(work.game, "Wheel", "TV")) is :cleared
-  expect work.unavailable.keys() == [option_named(work.game, "Wheel")]
+  expect work.records.unavailable.keys() == [option_named(work.game, "Wheel")]
 }
 
 test "a failed run is reported whole after one of its options has left the plan" {

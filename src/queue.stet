@@ -6,7 +6,7 @@ import ./bugs {
   Bug, KnownBugs, are_fixed, are_reopened, has_bug, has_open_bug, is_deleted, is_filed, is_runnable,
   is_testable,
 }
-import ./history { Dropped, History, Outcome, Run, appears_in, failures_in, untested_in }
+import ./history { Dropped, PairResults, Outcome, Run, appears_in, failures_in, untested_in }
 import ./pair_table { PairTable, is_marked }
 import ./plan {
   OptionId, OptionName, Pair, Plan, SettingId, Setup, is_allowed, is_among, is_reachable,
@@ -31,12 +31,9 @@ pub type Standing =
 
 pub type Queue {
   pub readonly game: Plan,
-  pub readonly past: History,
-  pub readonly unavailable: Set<OptionId>,
-  pub readonly known: KnownBugs,
-  pub readonly proposal: Proposal?,
-  // What has been dropped since the last run had its result.
-  pub readonly dropped: List<Dropped>,
+  pub readonly records: Records,
+  // The rest is worked out from those two.
+  pub readonly results: PairResults,
   // The pairs that some setup has, those that one has with no open bug, and those that one has with
   // no unavailable option either.
   possible: PairTable<Bool>,
@@ -44,22 +41,27 @@ pub type Queue {
   reachable: PairTable<Bool>,
 }
   // **Rules 1 and 2.** A proposal has no forbidden pairing and nothing that's unavailable.
-  claim if @proposal is some(shown) { is_allowed(@game, @unavailable, shown.setup) }
+  claim if @records.proposal is some(shown) { is_allowed(@game, @records.unavailable, shown.setup) }
 
   // **Rule 4.** Unless it's a repeat, a proposal has a pair that no passing run has had.
-  claim if @proposal is some(shown) { shown.is_repeat or is_useful(@past.runs, shown.setup) }
+  claim if @records.proposal is some(shown) {
+    shown.is_repeat or is_useful(@records.runs, shown.setup)
+  }
 
   // **Rule 9.** Unless it's a repeat, a proposal has no open bug.
-  claim if @proposal is some(shown) {
-    shown.is_repeat or not has_open_bug(shown.setup, @known.list)
+  claim if @records.proposal is some(shown) {
+    shown.is_repeat or not has_open_bug(shown.setup, @records.known.list)
   }
 
   // **Rule 5.** There's a proposal whenever some setup that can be run has an uncleared pair.
-  claim if @proposal is none { is_finished(@game, @past.runs, @unavailable, @known.list) }
+  claim if @records.proposal is none {
+    is_finished(@game, @records.runs, @records.unavailable, @records.known.list)
+  }
 
+  claim @results.runs == @records.runs
   claim shows_reachable(@possible, @game, Set())
-    and shows_testable(@bug_free, @game, Set(), @known.list)
-    and shows_testable(@reachable, @game, @unavailable, @known.list)
+    and shows_testable(@bug_free, @game, Set(), @records.known.list)
+    and shows_testable(@reachable, @game, @records.unavailable, @records.known.list)
 
   // The rules would mean little if a method could drop a pairing from the plan.
   claim every method { identical(@game, old @game) }
@@ -68,15 +70,21 @@ pub type Queue {
   // them, and adds just the proposal that it replaced. An undo always replaces it, and also adds
   // the run that it took back, with those that the run kept.
   claim every pub method {
-    if @past.runs.size > (old @past.runs).size {
-      @dropped.is_empty() and @past.runs[@past.runs.size - 1].forgot == old @dropped
+    if @records.runs.size > (old @records.runs).size {
+      @records.dropped.is_empty()
+        and @records.runs[@records.runs.size - 1].forgot == old @records.dropped
     } else {
-      is_undo = @past.runs.size < (old @past.runs).size
+      is_undo = @records.runs.size < (old @records.runs).size
       every setup: Dropped {
-        @dropped.has(setup)
-          == ((old @dropped).has(setup)
-            or is_replaced(setup, old @proposal, [], if is_undo { none } else { @proposal })
-            or is_taken_back(setup, old @past.runs, @past.runs))
+        @records.dropped.has(setup)
+          == ((old @records.dropped).has(setup)
+            or is_replaced(
+              setup,
+              old @records.proposal,
+              [],
+              if is_undo { none } else { @records.proposal },
+            )
+            or is_taken_back(setup, old @records.runs, @records.runs))
       }
     }
   }
@@ -84,13 +92,13 @@ pub type Queue {
   // A repeat remembers the setup from before it, through any other repeats. One that an undo brings
   // back has none.
   claim every pub method {
-    if @proposal is some(shown) and shown.is_repeat {
-      if @past.runs.size != (old @past.runs).size {
+    if @records.proposal is some(shown) and shown.is_repeat {
+      if @records.runs.size != (old @records.runs).size {
         shown.interrupted is none
-      } else if (old @proposal) is some(left) and left.is_repeat {
+      } else if (old @records.proposal) is some(left) and left.is_repeat {
         shown.interrupted == left.interrupted
       } else {
-        shown.interrupted?.options == (old @proposal)?.setup
+        shown.interrupted?.options == (old @records.proposal)?.setup
       }
     }
   }
@@ -228,12 +236,14 @@ spec fn is_newly_planned(
 }
 
 spec fn Queue.has_planned_anew(self) -> Bool {
-  is_newly_planned(@game, @past.runs, @unavailable, @known.list, @proposal)
+  is_newly_planned(
+    @game, @records.runs, @records.unavailable, @records.known.list, @records.proposal,
+  )
 }
 
 spec fn Queue.has_kept_or_replanned(self, earlier: Proposal?) -> Bool {
-  if can_stay(@game, @past.runs, @unavailable, @known.list, earlier) {
-    @proposal == earlier
+  if can_stay(@game, @records.runs, @records.unavailable, @records.known.list, earlier) {
+    @records.proposal == earlier
   } else {
     @has_planned_anew()
   }
@@ -250,101 +260,101 @@ spec fn Queue.has_coverage_of(self, other: Queue) -> Bool {
 }
 
 pub fn Queue.new(take game: Plan) -> Queue {
-  claim result.past.runs.is_empty() and result.unavailable.is_empty()
+  claim result.records.runs.is_empty() and result.records.unavailable.is_empty()
   claim identical(result.game, old game) and not result.is_repeating()
-  claim result.has_planned_anew() and result.dropped.is_empty()
-  claim result.known.list.is_empty() and result.known.last_number == 0
+  claim result.has_planned_anew() and result.records.dropped.is_empty()
+  claim result.records.known.list.is_empty() and result.records.known.last_number == 0
 
-  Queue.resume(game, [], Set(), KnownBugs.new(), [], none, [])
+  Queue.resume(game, Records {})
 }
 
 // Carries on from an earlier session, with the proposal that it left if that's still a fair one.
-// `earlier_retired` has that proposal's options that have left the plan.
-pub fn Queue.resume(
-  take game: Plan,
-  runs: [Run],
-  take unavailable: Set<OptionId>,
-  take known: KnownBugs,
-  take dropped: List<Dropped>,
-  earlier: Proposal?,
-  earlier_retired: [OptionName],
-) -> Queue {
-  claim result.past.runs == runs and identical(result.unavailable, old unavailable)
-  claim identical(result.game, old game) and result.known == old known
-  claim if result.is_repeating() { result.proposal == earlier }
-  claim result.has_kept_or_replanned(earlier)
+// `retired` has that proposal's options that have left the plan.
+pub fn Queue.resume(take game: Plan, take records: Records, retired: [OptionName] = []) -> Queue {
+  spec left = old records
+  claim identical(result.game, old game)
+  claim identical(result.records, Records {
+    ..left,
+    proposal: result.records.proposal,
+    dropped: result.records.dropped,
+  })
+
+  claim if result.is_repeating() { result.records.proposal == left.proposal }
+  claim result.has_kept_or_replanned(left.proposal)
   claim every setup: Dropped {
-    result.dropped.has(setup)
-      == ((old dropped).has(setup) or is_replaced(setup, earlier, earlier_retired, result.proposal))
+    result.records.dropped.has(setup)
+      == (left.dropped.has(setup)
+        or is_replaced(setup, left.proposal, retired, result.records.proposal))
   }
 
-  past = History.of(runs)
+  var results = PairResults.new()
+  results.recount(records.runs)
   possible = search.reachable_pairs(game, Set())
-  (bug_free, reachable) = pairs_around_bugs(game, unavailable, known, possible)
-  proposal = keep_or_replan(game, past, unavailable, known, reachable, earlier)
-  drop_if_replaced(edit dropped, earlier, proposal, earlier_retired)
-  Queue { game, past, unavailable, known, proposal, dropped, possible, bug_free, reachable }
+  (bug_free, reachable) = pairs_around_bugs(game, records.unavailable, records.known, possible)
+  next = keep_or_replan(game, records, results, reachable, records.proposal)
+  records.propose(next, retired)
+  Queue { game, records, results, possible, bug_free, reachable }
 }
 
-pub fn Queue.records(self) -> Records {
-  Records {
-    runs: @past.runs,
-    unavailable: @unavailable,
-    known: @known,
-    proposal: @proposal,
-    dropped: @dropped,
-  }
-}
-
-// The records as a change leaves them, before anything is planned.
-pub fn Queue.records_after(self, change: Change) -> Records {
-  var keyed = @records()
-  keyed.apply(change)
-  keyed
-}
-
-// Takes on the records, and proposes `wanted` if it can stay. This is the slow part of a change.
-fn Queue.catch_up(edit self, keyed: Records, wanted: Proposal?) {
-  claim @past.runs == keyed.runs and @known == keyed.known and @unavailable == keyed.unavailable
-  claim @dropped == keyed.dropped
-  claim if keyed.unavailable == old @unavailable { identical(@unavailable, old @unavailable) }
-  claim @has_kept_or_replanned(wanted)
+// Makes the change, and plans what to propose after it. Returns the stand-in, if it gave one.
+fn Queue.apply(edit self, change: Change) -> OptionId? {
+  var wanted = @records.proposal_to_keep(change)
+  (marks_before, bugs_before) = (copy @records.unavailable, copy @records.known)
+  @records.apply(change)
 
   // Only what has changed is worked out again.
-  if keyed.unavailable != @unavailable {
-    @unavailable = keyed.unavailable
-    @reachable = testable_pairs(@game, @unavailable, @known)
+  if change is :result(_) { @results.add(@records.runs[@records.runs.size - 1]) }
+  if change is :undo { @results.recount(@records.runs) }
+  if @records.unavailable != marks_before {
+    @reachable = testable_pairs(@game, @records.unavailable, @records.known)
   }
 
-  if keyed.known != @known {
-    @known = keyed.known
-    (@bug_free, @reachable) = pairs_around_bugs(@game, @unavailable, @known, @possible)
+  if @records.known != bugs_before {
+    (@bug_free, @reachable) =
+      pairs_around_bugs(@game, @records.unavailable, @records.known, @possible)
   }
 
-  @past.follow(keyed.runs)
-  @dropped = keyed.dropped
-  @proposal = keep_or_replan(@game, @past, @unavailable, @known, @reachable, wanted)
+  var stand_in: OptionId? = none
+  if change is :mark(option, false)
+      and @records.proposal is some(shown)
+      and shown.setup.has(option) {
+    row = @game.options[option].setting
+    stand_in = best_stand_in(@game, @records, @results, shown.setup, row)
+    if stand_in is some(other) {
+      wanted = Proposal { setup: with_option(shown.setup, row, other) }
+    }
+  }
+
+  next = keep_or_replan(@game, @records, @results, @reachable, wanted)
+  @records.propose(next)
+  stand_in
 }
 
 // Records how the proposed setup did, and plans the next.
 pub fn Queue.record(edit self, outcome: Outcome) {
-  require @proposal is not none
+  require @records.proposal is not none
 
-  claim (old @proposal) is some(shown)
-    and @past.runs
-      == old @past.runs
-        + [Run { options: shown.setup, outcome, is_repeat: shown.is_repeat, forgot: old @dropped }]
-  claim identical(@unavailable, old @unavailable)
+  claim (old @records.proposal) is some(shown)
+    and @records.runs
+      == old @records.runs + [
+        Run {
+          options: shown.setup,
+          outcome,
+          is_repeat: shown.is_repeat,
+          forgot: old @records.dropped,
+        },
+      ]
+  claim identical(@records.unavailable, old @records.unavailable)
   claim not @is_repeating() and @has_planned_anew()
 
   // Only passing a repeat fixes a bug.
-  claim if (old @proposal) is some(shown) and shown.is_repeat and outcome is :passed {
-    are_fixed(old @known, @known, shown.setup, (old @past.runs).size)
+  claim if (old @records.proposal) is some(shown) and shown.is_repeat and outcome is :passed {
+    are_fixed(old @records.known, @records.known, shown.setup, (old @records.runs).size)
   } else {
-    @known == old @known
+    @records.known == old @records.known
   }
 
-  @catch_up(@records_after(:result(outcome)), none)
+  _ = @apply(:result(outcome))
 }
 
 // The tester may be partway through the proposed setup, so it stays if it can still be run, and
@@ -353,23 +363,23 @@ pub fn Queue.set_available(edit self, option: OptionId, is_available: Bool) -> O
   require option < @game.options.size
 
   claim every other: OptionId {
-    @unavailable.has(other)
-      == if other == option { not is_available } else { (old @unavailable).has(other) }
+    @records.unavailable.has(other)
+      == if other == option { not is_available } else { (old @records.unavailable).has(other) }
   }
 
-  claim @known == old @known
-  claim if (old @proposal) is some(shown) and not shown.setup.has(option) {
-    @proposal == old @proposal
+  claim @records.known == old @records.known
+  claim if (old @records.proposal) is some(shown) and not shown.setup.has(option) {
+    @records.proposal == old @records.proposal
   }
 
-  claim if @is_repeating() { @proposal == old @proposal }
-  claim if result is none { @has_kept_or_replanned(old @proposal) }
-  claim if not is_available and (old @proposal) is some(shown) and shown.setup.has(option) {
+  claim if @is_repeating() { @records.proposal == old @records.proposal }
+  claim if result is none { @has_kept_or_replanned(old @records.proposal) }
+  claim if not is_available and (old @records.proposal) is some(shown) and shown.setup.has(option) {
     is_best_stand_in(
       @game,
-      @past.runs,
-      @unavailable,
-      @known.list,
+      @records.runs,
+      @records.unavailable,
+      @records.known.list,
       shown.setup,
       @game.options[option].setting,
       result,
@@ -380,161 +390,160 @@ pub fn Queue.set_available(edit self, option: OptionId, is_available: Bool) -> O
 
   // **Rule 11.** A stand-in takes the option's place, and every other row stays as it was.
   claim if result is some(stand_in) {
-    (old @proposal) is some(before)
-      and @proposal is some(after)
+    (old @records.proposal) is some(before)
+      and @records.proposal is some(after)
       and not after.is_repeat
       and after.setup == before.setup.map(kept => if kept == option { stand_in } else { kept })
   }
 
   // **Rule 10.** No run is recorded, and the coverage stays.
-  claim @past.runs == old @past.runs and @has_coverage_of(old self)
+  claim @records.runs == old @records.runs and @has_coverage_of(old self)
 
-  keyed = @records_after(:mark(option, is_available))
-  var wanted = copy @proposal, stand_in: OptionId? = none
-  row = @game.options[option].setting
-  if not is_available and @proposal is some(shown) and shown.setup.has(option) {
-    stand_in = best_stand_in(@game, @past, keyed.unavailable, @known, shown.setup, row)
-    if stand_in is some(other) {
-      wanted = Proposal { setup: with_option(shown.setup, row, other) }
-    }
-  }
-
-  @catch_up(keyed, wanted)
-  drop_if_replaced(edit @dropped, keyed.proposal, @proposal)
-  stand_in
+  @apply(:mark(option, is_available))
 }
 
 // Proposes an earlier run's setup again. Returns false if that can't be run now.
 pub fn Queue.repeat(edit self, run: Size) -> Bool {
-  require run < @past.runs.size
+  require run < @records.runs.size
 
-  claim @past.runs == old @past.runs and identical(@unavailable, old @unavailable)
-  claim @known == old @known
-  claim result == is_allowed(@game, @unavailable, @past.runs[run].options)
+  claim @records.runs == old @records.runs
+    and identical(@records.unavailable, old @records.unavailable)
+  claim @records.known == old @records.known
+  claim result == is_allowed(@game, @records.unavailable, @records.runs[run].options)
   claim if result {
-    @proposal is some(shown) and shown.is_repeat and shown.setup == @past.runs[run].options
+    @records.proposal is some(shown)
+      and shown.is_repeat
+      and shown.setup == @records.runs[run].options
   } else {
-    @proposal == old @proposal
+    @records.proposal == old @records.proposal
   }
 
-  if not can_run(@game, @unavailable, @past.runs[run].options) { return false }
-  interrupted = match @proposal {
+  if not can_run(@game, @records.unavailable, @records.runs[run].options) { return false }
+  interrupted = match @records.proposal {
     some(shown) if shown.is_repeat => shown.interrupted
     some(shown) => Dropped { options: shown.setup }
     none => none
   }
 
-  next = Proposal { setup: @past.runs[run].options, is_repeat: true, interrupted }
-  drop_if_replaced(edit @dropped, @proposal, next)
-  @proposal = next
+  next = Proposal { setup: @records.runs[run].options, is_repeat: true, interrupted }
+  @records.propose(next)
   true
 }
 
 // Brings back the setup that the repeat interrupted, if that can still stay.
 pub fn Queue.cancel_repeat(edit self) {
-  claim @past.runs == old @past.runs and identical(@unavailable, old @unavailable)
-  claim @known == old @known
+  claim @records.runs == old @records.runs
+    and identical(@records.unavailable, old @records.unavailable)
+  claim @records.known == old @records.known
   claim not @is_repeating()
   claim if (old self).is_repeating() {
-    if (old @proposal) is some(shown) and shown.interrupted is some(left) {
+    if (old @records.proposal) is some(shown) and shown.interrupted is some(left) {
       @has_kept_or_replanned(Proposal { setup: left.options })
     } else {
       @has_planned_anew()
     }
   } else {
-    @proposal == old @proposal
+    @records.proposal == old @records.proposal
   }
 
-  if @proposal is some(shown) and shown.is_repeat {
+  if @records.proposal is some(shown) and shown.is_repeat {
     earlier = shown.interrupted.map(left => Proposal { setup: left.options })
-    next = keep_or_replan(@game, @past, @unavailable, @known, @reachable, earlier)
-    drop_if_replaced(edit @dropped, @proposal, next)
-    @proposal = next
+    next = keep_or_replan(@game, @records, @results, @reachable, earlier)
+    @records.propose(next)
   }
 }
 
 // Takes back the last result, and proposes its setup again if that can still be run.
 pub fn Queue.undo(edit self) {
-  require not @past.runs.is_empty()
+  require not @records.runs.is_empty()
 
-  claim @past.runs == (old @past.runs)[..(old @past.runs).size - 1]
-  claim identical(@unavailable, old @unavailable)
-  claim are_reopened(old @known, @known, @past.runs.size)
-  claim if @is_repeating() { (old @past.runs).last() is some(undone) and undone.is_repeat }
-  claim (old @past.runs).last() is some(undone)
+  claim @records.runs == (old @records.runs)[..(old @records.runs).size - 1]
+  claim identical(@records.unavailable, old @records.unavailable)
+  claim are_reopened(old @records.known, @records.known, @records.runs.size)
+  claim if @is_repeating() {
+    (old @records.runs).last() is some(undone) and undone.is_repeat
+  }
+
+  claim (old @records.runs).last() is some(undone)
     and @has_kept_or_replanned(Proposal { setup: undone.options, is_repeat: undone.is_repeat })
 
   // **Rule 7.** Each option that had an arrow when the result was keyed has one again.
   claim every option: OptionId {
-    if (@past.runs.last() is some(previous) and not previous.options.has(option))
-        or any setup in (old @past.runs)[@past.runs.size].forgot { not setup.options.has(option) } {
+    if (@records.runs.last() is some(previous) and not previous.options.has(option))
+        or any setup in (old @records.runs)[@records.runs.size].forgot {
+          not setup.options.has(option)
+        } {
       @arrow(option) is not none
     }
   }
 
-  last = @past.runs.size - 1
-  earlier = Proposal { setup: @past.runs[last].options, is_repeat: @past.runs[last].is_repeat }
-  @catch_up(@records_after(:undo), earlier)
+  _ = @apply(:undo)
 }
 
 // Files a bug on one or two options. The proposal stays unless it has the bug and isn't a repeat.
 pub fn Queue.file_bug(edit self, options: [OptionId], note: Str) {
   require every option in options { option < @game.options.size }
 
-  claim is_filed(old @known, @known, options, note)
-  claim @past.runs == old @past.runs and identical(@unavailable, old @unavailable)
-  claim @has_kept_or_replanned(old @proposal) and @has_coverage_of(old self)
+  claim is_filed(old @records.known, @records.known, options, note)
+  claim @records.runs == old @records.runs
+    and identical(@records.unavailable, old @records.unavailable)
+  claim @has_kept_or_replanned(old @records.proposal) and @has_coverage_of(old self)
 
-  keyed = @records_after(:file_bug(options, note))
-  @catch_up(keyed, keyed.proposal)
-  drop_if_replaced(edit @dropped, keyed.proposal, @proposal)
+  _ = @apply(:file_bug(options, note))
 }
 
 // Deletes the bug at this position in the list. If there's a proposal, it stays.
 pub fn Queue.delete_bug(edit self, at: Size) {
-  claim is_deleted(old @known, @known, at)
-  claim @past.runs == old @past.runs and identical(@unavailable, old @unavailable)
-  claim if (old @proposal) is none { @has_planned_anew() } else { @proposal == old @proposal }
+  claim is_deleted(old @records.known, @records.known, at)
+  claim @records.runs == old @records.runs
+    and identical(@records.unavailable, old @records.unavailable)
+  claim if (old @records.proposal) is none {
+    @has_planned_anew()
+  } else {
+    @records.proposal == old @records.proposal
+  }
+
   claim @has_coverage_of(old self)
 
-  keyed = @records_after(:delete_bug(at))
-  @catch_up(keyed, keyed.proposal)
+  _ = @apply(:delete_bug(at))
 }
 
 pub spec fn Queue.can_check_with(self, bug: Bug, run: Run) -> Bool {
   run.outcome is :failed
     and has_bug(run.options, bug)
-    and is_allowed(@game, @unavailable, run.options)
+    and is_allowed(@game, @records.unavailable, run.options)
 }
 
 // The latest failed run that has the bug and can be repeated now.
 pub fn Queue.run_to_check(self, bug: Bug) -> Size? {
   claim if result is some(at) {
-    at < @past.runs.size and @can_check_with(bug, @past.runs[at])
+    at < @records.runs.size and @can_check_with(bug, @records.runs[at])
   }
 
-  claim every at, run in @past.runs {
+  claim every at, run in @records.runs {
     if @can_check_with(bug, run) { result is some(latest) and at <= latest }
   }
 
-  @past.runs.find_last_where(run => {
-    run.outcome is :failed and bug.is_in(run.options) and can_run(@game, @unavailable, run.options)
+  @records.runs.find_last_where(run => {
+    run.outcome is :failed
+      and bug.is_in(run.options)
+      and can_run(@game, @records.unavailable, run.options)
   })
 }
 
-pub fn Queue.is_repeating(self) -> Bool { @proposal is some(shown) and shown.is_repeat }
+pub fn Queue.is_repeating(self) -> Bool { @records.proposal is some(shown) and shown.is_repeat }
 
 // The arrow beside one of the proposal's options.
 pub fn Queue.arrow(self, option: OptionId) -> Arrow? {
   // **Rule 7.** A row has no arrow exactly when the last run and every dropped setup have its
   // option.
-  spec is_in_last_run = if @past.runs.last() is some(last) { last.options.has(option) }
+  spec is_in_last_run = if @records.runs.last() is some(last) { last.options.has(option) }
   claim (result is none)
-    == (is_in_last_run and every setup in @dropped { setup.options.has(option) })
+    == (is_in_last_run and every setup in @records.dropped { setup.options.has(option) })
   claim (result is some(:change)) == not is_in_last_run
 
-  if @past.runs.last() is some(last) and not last.options.has(option) { return :change }
-  if @dropped.any(setup => not setup.options.has(option)) { :check } else { none }
+  if @records.runs.last() is some(last) and not last.options.has(option) { return :change }
+  if @records.dropped.any(setup => not setup.options.has(option)) { :check } else { none }
 }
 
 // **Rule 3.** A pair is shown as cleared exactly when a passing run has had it. The claims settle
@@ -543,24 +552,24 @@ pub fn Queue.standing(self, pair: Pair) -> Standing {
   require pair.first < @game.options.size and pair.second < @game.options.size
 
   spec is_new =
-    not appears_in(@past.runs, :passed, pair) and not appears_in(@past.runs, :failed, pair)
+    not appears_in(@records.runs, :passed, pair) and not appears_in(@records.runs, :failed, pair)
   spec is_held =
-    is_reachable(@game, Set(), pair) and not is_testable(@game, Set(), @known.list, pair)
-  spec can_be_tested = is_testable(@game, @unavailable, @known.list, pair)
-  claim (result is :cleared) == appears_in(@past.runs, :passed, pair)
-  claim (result is :held) == (is_held and not appears_in(@past.runs, :passed, pair))
+    is_reachable(@game, Set(), pair) and not is_testable(@game, Set(), @records.known.list, pair)
+  spec can_be_tested = is_testable(@game, @records.unavailable, @records.known.list, pair)
+  claim (result is :cleared) == appears_in(@records.runs, :passed, pair)
+  claim (result is :held) == (is_held and not appears_in(@records.runs, :passed, pair))
   claim (result is :only_failed)
-    == (appears_in(@past.runs, :failed, pair)
-      and not appears_in(@past.runs, :passed, pair)
+    == (appears_in(@records.runs, :failed, pair)
+      and not appears_in(@records.runs, :passed, pair)
       and not is_held)
   claim (result is :untested) == (is_new and can_be_tested)
   claim (result is :blocked)
     == (is_new and is_reachable(@game, Set(), pair) and not is_held and not can_be_tested)
   claim (result is :ruled_out) == (is_new and not is_reachable(@game, Set(), pair))
 
-  if @past.is_cleared(pair) { return :cleared }
+  if @results.is_cleared(pair) { return :cleared }
   if @possible.get(pair) and not @bug_free.get(pair) { return :held }
-  if @past.failure_count(pair) > 0 { return :only_failed }
+  if @results.failure_count(pair) > 0 { return :only_failed }
   if @reachable.get(pair) { return :untested }
   if @possible.get(pair) { :blocked } else { :ruled_out }
 }
@@ -599,21 +608,10 @@ pub fn Queue.needs_equipment(self, pair: Pair) -> Bool {
   require pair.first < @game.options.size and pair.second < @game.options.size
 
   claim result
-    == (is_testable(@game, Set(), @known.list, pair)
-      and not is_testable(@game, @unavailable, @known.list, pair))
+    == (is_testable(@game, Set(), @records.known.list, pair)
+      and not is_testable(@game, @records.unavailable, @records.known.list, pair))
 
   @bug_free.get(pair) and not @reachable.get(pair)
-}
-
-fn drop_if_replaced(
-  edit dropped: List<Dropped>,
-  earlier: Proposal?,
-  next: Proposal?,
-  retired: [OptionName] = [],
-) {
-  if earlier is some(left) and next?.setup != left.setup {
-    dropped.push_unique(Dropped { options: left.setup, retired })
-  }
 }
 
 // Returns the pairs that can be tested with all of the equipment, and with what's available.
@@ -648,38 +646,38 @@ fn testable_pairs(game: Plan, unavailable: Set<OptionId>, known: KnownBugs) -> P
 
 fn keep_or_replan(
   game: Plan,
-  past: History,
-  unavailable: Set<OptionId>,
-  known: KnownBugs,
+  records: Records,
+  results: PairResults,
   reachable: PairTable<Bool>,
   earlier: Proposal?,
 ) -> Proposal? {
-  proved require shows_testable(reachable, game, unavailable, known.list)
+  proved require results.runs == records.runs
+  proved require shows_testable(reachable, game, records.unavailable, records.known.list)
 
-  if earlier is some(kept) and can_propose(game, past, unavailable, known, kept) { return kept }
-  plan_next(game, past, unavailable, known, reachable)
+  if earlier is some(kept) and can_propose(game, records, results, kept) { return kept }
+  plan_next(game, records, results, reachable)
 }
 
 // The option for this row that gives the setup the most untested pairs, or the first if they tie.
 fn best_stand_in(
   game: Plan,
-  past: History,
-  unavailable: Set<OptionId>,
-  known: KnownBugs,
+  records: Records,
+  results: PairResults,
   setup: Setup,
   row: SettingId,
 ) -> OptionId? {
   require row < setup.size and row < game.settings.size
+  proved require results.runs == records.runs
 
-  claim is_best_stand_in(game, past.runs, unavailable, known.list, setup, row, result)
+  claim is_best_stand_in(
+    game, records.runs, records.unavailable, records.known.list, setup, row, result,
+  )
 
   choices = game.settings[row].options.filter(option => {
-    can_propose(game, past, unavailable, known, Proposal {
-      setup: with_option(copy setup, row, option),
-    })
+    can_propose(game, records, results, Proposal { setup: with_option(copy setup, row, option) })
   })
 
-  choices.max_by(option => past.untested_count(with_option(copy setup, row, option)))
+  choices.max_by(option => results.untested_count(with_option(copy setup, row, option)))
 }
 
 fn with_option(take setup: Setup, row: SettingId, option: OptionId) -> Setup {
@@ -689,39 +687,46 @@ fn with_option(take setup: Setup, row: SettingId, option: OptionId) -> Setup {
 
 fn plan_next(
   game: Plan,
-  past: History,
-  unavailable: Set<OptionId>,
-  known: KnownBugs,
+  records: Records,
+  results: PairResults,
   reachable: PairTable<Bool>,
 ) -> Proposal? {
-  proved require shows_testable(reachable, game, unavailable, known.list)
+  proved require results.runs == records.runs
+  proved require shows_testable(reachable, game, records.unavailable, records.known.list)
 
-  claim if result is none { is_finished(game, past.runs, unavailable, known.list) }
-  claim is_newly_planned(game, past.runs, unavailable, known.list, result)
-  claim if result is some(next) {
-    not next.is_repeat
-      and is_runnable(game, unavailable, known.list, next.setup)
-      and is_useful(past.runs, next.setup)
+  claim if result is none {
+    is_finished(game, records.runs, records.unavailable, records.known.list)
   }
 
-  detour = known.detour(game, unavailable)
-  setup = try planner.propose(detour.game, past, detour.unavailable, reachable)
-  if not can_run(game, unavailable, setup) { panic("the planner chose a setup that can't be run") }
-  if not has_uncleared_pair(past, setup) { panic("the planner chose a setup with nothing to test") }
-  if not known.open_in(setup).is_empty() { panic("the planner chose a setup with an open bug") }
+  claim is_newly_planned(game, records.runs, records.unavailable, records.known.list, result)
+  claim if result is some(next) {
+    not next.is_repeat
+      and is_runnable(game, records.unavailable, records.known.list, next.setup)
+      and is_useful(records.runs, next.setup)
+  }
+
+  detour = records.known.detour(game, records.unavailable)
+  setup = try planner.propose(detour.game, records.runs, results, detour.unavailable, reachable)
+  if not can_run(game, records.unavailable, setup) {
+    panic("the planner chose a setup that can't be run")
+  }
+
+  if not has_uncleared_pair(results, setup) {
+    panic("the planner chose a setup with nothing to test")
+  }
+
+  if not records.known.open_in(setup).is_empty() {
+    panic("the planner chose a setup with an open bug")
+  }
+
   Proposal { setup }
 }
 
-fn can_propose(
-  game: Plan,
-  past: History,
-  unavailable: Set<OptionId>,
-  known: KnownBugs,
-  proposal: Proposal,
-) -> Bool {
-  can_run(game, unavailable, proposal.setup)
+fn can_propose(game: Plan, records: Records, results: PairResults, proposal: Proposal) -> Bool {
+  can_run(game, records.unavailable, proposal.setup)
     and (proposal.is_repeat
-      or (has_uncleared_pair(past, proposal.setup) and known.open_in(proposal.setup).is_empty()))
+      or (has_uncleared_pair(results, proposal.setup)
+        and records.known.open_in(proposal.setup).is_empty()))
 }
 
 fn can_run(game: Plan, unavailable: Set<OptionId>, setup: [OptionId]) -> Bool {
@@ -735,10 +740,10 @@ fn can_run(game: Plan, unavailable: Set<OptionId>, setup: [OptionId]) -> Bool {
   not game.forbidden.any(pair => setup.has(pair.first) and setup.has(pair.second))
 }
 
-fn has_uncleared_pair(past: History, setup: [OptionId]) -> Bool {
-  claim result == is_useful(past.runs, setup)
+fn has_uncleared_pair(results: PairResults, setup: [OptionId]) -> Bool {
+  claim result == is_useful(results.runs, setup)
 
   setup.any(
-    first => setup.any(second => first != second and not past.is_cleared(Pair { first, second }))
+    first => setup.any(second => first != second and not results.is_cleared(Pair { first, second }))
   )
 }

@@ -4,14 +4,14 @@ import ./samples {
   all_pairs, allowed_setups, has_pair, option_named, pair_named, racer, random_plan,
 }
 
-fn Queue.setup(self) -> Setup { (@proposal else panic("nothing is proposed")).setup }
+fn Queue.setup(self) -> Setup { (@records.proposal else panic("nothing is proposed")).setup }
 
 test "unavailable equipment is planned around, and its pairs are offered once it's back" {
   var queue = Queue.new(racer())
   wheel = option_named(queue.game, "Wheel")
   _ = queue.set_available(wheel, false)
-  while queue.proposal is not none { queue.record(:passed) }
-  expect not queue.past.runs.any(run => run.options.has(wheel))
+  while queue.records.proposal is not none { queue.record(:passed) }
+  expect not queue.records.runs.any(run => run.options.has(wheel))
 
   _ = queue.set_available(wheel, true)
   expect queue.setup().has(wheel)
@@ -23,21 +23,21 @@ test "nothing is proposed while all of a setting's options are unavailable" {
     _ = queue.set_available(option_named(queue.game, name), false)
   }
 
-  expect queue.proposal is none
+  expect queue.records.proposal is none
 }
 
 test "a plan whose pairings rule out everything has nothing to propose" {
-  expect Queue.new(plan_file.parse("A: a\nB: b\nnever: a, b")).proposal is none
+  expect Queue.new(plan_file.parse("A: a\nB: b\nnever: a, b")).records.proposal is none
 }
 
 test "a repeat is allowed when all is cleared, but not with unavailable equipment" {
   var queue = Queue.new(racer())
   first = queue.setup()
-  while queue.proposal is not none { queue.record(:passed) }
+  while queue.records.proposal is not none { queue.record(:passed) }
   expect queue.repeat(0) and queue.setup() == first
 
   _ = queue.set_available(first[1], false)
-  expect queue.proposal is none
+  expect queue.records.proposal is none
   expect not queue.repeat(0)
 }
 
@@ -47,7 +47,7 @@ test "undoing a pass takes back its clearances, and shows its setup again" {
   queue.record(:passed)
   queue.undo()
   expect queue.setup() == first and not queue.is_repeating()
-  expect not all_pairs(queue.game).any(pair => queue.past.is_cleared(pair))
+  expect not all_pairs(queue.game).any(pair => queue.results.is_cleared(pair))
 }
 
 test "a retest stays when an untested pair comes back, and the next setup has that pair" {
@@ -69,7 +69,7 @@ test "a stand-in may only give a retest, but never a setup that's all cleared" {
   _ = queue.set_available(a2, false)
   for _ in 0..2 { queue.record(outcome) }
   _ = queue.set_available(a2, true)
-  expect queue.repeat(if queue.past.runs[0].options.has(b1) { 0 } else { 1 })
+  expect queue.repeat(if queue.records.runs[0].options.has(b1) { 0 } else { 1 })
 
   stand_in = queue.set_available(b1, false)
   match outcome {
@@ -87,7 +87,7 @@ test "a bug is planned around, and its pair is offered once it's deleted" {
   broken = pair_named(queue.game, "Gamepad", "Windowed")
   queue.record(:failed)
   queue.file_on(["Gamepad", "Windowed"])
-  while queue.proposal is not none {
+  while queue.records.proposal is not none {
     expect not has_pair(queue.setup(), broken)
     queue.record(:passed)
   }
@@ -104,10 +104,10 @@ test "an undo reopens a bug that has been filed again, and the next pass fixes b
   queue.record(:passed)
   queue.file_on(["Gamepad"])
   queue.undo()
-  expect queue.is_repeating() and queue.known.open_in(queue.setup()) == [1, 2]
+  expect queue.is_repeating() and queue.records.known.open_in(queue.setup()) == [1, 2]
 
   queue.record(:passed)
-  expect queue.known.fixed_by(1) == [1, 2]
+  expect queue.records.known.fixed_by(1) == [1, 2]
 }
 
 data ModelBug { number: Int, options: Set<OptionId>, fixed_in: Int? = none }
@@ -170,7 +170,7 @@ fn Model.check(self, queue: Queue, earlier: Proposal? = none) {
     expect queue.standing(pair) == @standing(pair, possible, runnable)
   }
 
-  expect @bugs == queue.known.list.map(bug => ModelBug {
+  expect @bugs == queue.records.known.list.map(bug => ModelBug {
     number: bug.number,
     options: Set.of(bug.options),
     fixed_in: bug.fixed_in,
@@ -178,7 +178,7 @@ fn Model.check(self, queue: Queue, earlier: Proposal? = none) {
 
   open =
     pairs.filter(pair => not @is_cleared(pair) and runnable.any(setup => has_pair(setup, pair)))
-  shown = queue.proposal else {
+  shown = queue.records.proposal else {
     expect open.is_empty()
     expect not (earlier is some(kept) and kept.is_repeat and allowed.has(kept.setup))
     return
@@ -213,7 +213,7 @@ test "any session on any plan keeps the rules" (seed: u32, steps: List<Step>) {
   // The latest proposal that wasn't a repeat, unless a result has been taken back since.
   var before_repeat: Proposal? = none
   for step in steps.first_items(30) {
-    var earlier = copy queue.proposal
+    var earlier = copy queue.records.proposal
     if not queue.is_repeating() { before_repeat = earlier }
     match step {
       :record(outcome) => if earlier.take() is some(shown) {
@@ -241,7 +241,7 @@ test "any session on any plan keeps the rules" (seed: u32, steps: List<Step>) {
       }
       :undo => if model.runs.pop() is some((setup, _)) {
         before_repeat = none
-        earlier = Proposal { setup, is_repeat: queue.past.runs[model.runs.size].is_repeat }
+        earlier = Proposal { setup, is_repeat: queue.records.runs[model.runs.size].is_repeat }
         for edit bug in model.bugs {
           if bug.fixed_in == model.runs.size { bug.fixed_in = none }
         }
@@ -267,7 +267,7 @@ test "any session on any plan keeps the rules" (seed: u32, steps: List<Step>) {
         options.truncate([0, 1, 1, 2, 2, 2, 3][rng.below(7)])
         is_refused = options.size is 0 | 3
           or model.bugs.any(bug => bug.fixed_in is none and bug.options == Set.of(options))
-        expect (queue.known.refusal(options) is not none) == is_refused
+        expect (queue.records.known.refusal(options) is not none) == is_refused
         if not is_refused {
           model.filed_count += 1
           model.bugs.push(ModelBug { number: model.filed_count, options: Set.of(options) })

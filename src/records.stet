@@ -2,7 +2,7 @@
 // is planned or counted.
 import ./bugs { KnownBugs }
 import ./history { Dropped, Outcome, Run }
-import ./plan { OptionId, Setup }
+import ./plan { OptionId, OptionName, Setup }
 
 pub data Proposal {
   setup: Setup,
@@ -11,13 +11,14 @@ pub data Proposal {
   interrupted: Dropped? = none,
 } where is_repeat or interrupted is none
 
-// The fields are as in a Queue, except that the proposal may be missing, or one that can't stay.
 pub data Records {
-  runs: List<Run>,
-  unavailable: Set<OptionId>,
-  known: KnownBugs,
-  proposal: Proposal?,
-  dropped: List<Dropped>,
+  runs: List<Run> = [],
+  unavailable: Set<OptionId> = Set(),
+  known: KnownBugs = KnownBugs.new(),
+  // Until a queue has planned for the last change, this may be missing, or one that can't stay.
+  proposal: Proposal? = none,
+  // What has been dropped since the last run had its result.
+  dropped: List<Dropped> = [],
 }
 
 // What the tester can key that must never be lost.
@@ -39,6 +40,32 @@ pub fn Records.apply(edit self, change: Change) {
     :delete_bug(at) => @known.delete(at)
     :undo => @undo()
   }
+}
+
+// A copy with the change made.
+pub fn Records.after(self, change: Change) -> Records {
+  var changed = copy self
+  changed.apply(change)
+  changed
+}
+
+// The proposal that should follow the change, if it can still be run.
+pub fn Records.proposal_to_keep(self, change: Change) -> Proposal? {
+  match change {
+    :result(_) => none
+    :undo => @runs.last().map(run => Proposal { setup: run.options, is_repeat: run.is_repeat })
+    :mark(_, _) | :file_bug(_, _) | :delete_bug(_) => @proposal
+  }
+}
+
+// Drops the proposal, unless `next` has the same setup. `retired` has the dropped setup's options
+// that have left the plan.
+pub fn Records.propose(edit self, take next: Proposal?, retired: [OptionName] = []) {
+  if @proposal is some(left) and next?.setup != left.setup {
+    @dropped.push_unique(Dropped { options: left.setup, retired })
+  }
+
+  @proposal = next
 }
 
 fn Records.record(edit self, outcome: Outcome) {

@@ -42,14 +42,16 @@ pub spec fn Report.describes(self, work: Queue) -> Bool {
     // The runs that are listed are those that failed.
     and (every index: Size {
       @lines.has(:run(index))
-        == (index < work.past.runs.size and work.past.runs[index].outcome is :failed)
+        == (index < work.records.runs.size and work.records.runs[index].outcome is :failed)
     })
     and lists_bugs(@lines, work)
 }
 
 // Every bug is listed, whether it's open or fixed.
 spec fn lists_bugs(lines: [Line], work: Queue) -> Bool {
-  every index: Size { lines.has(:bug(index)) == (index < work.known.list.size) }
+  every index: Size {
+    lines.has(:bug(index)) == (index < work.records.known.list.size)
+  }
 }
 
 // A pair comes just after the heading for its standing, or after another pair with that standing.
@@ -72,7 +74,7 @@ pub fn Report.of(work: Queue) -> Report {
   claim result.describes(work)
 
   var pairs = pairs_by_standing(work)
-  pairs[:only_failed].sort_by_int(pair => -work.past.failure_count(pair))
+  pairs[:only_failed].sort_by_int(pair => -work.results.failure_count(pair))
 
   var lines = bug_lines(work)
   if not pairs[:held].is_empty() { add_section(edit lines, work, :held, pairs[:held]) }
@@ -135,8 +137,8 @@ fn bug_lines(work: Queue) -> List<Line> {
   claim lists_bugs(result, work) and every line in result { line is :bugs_heading | :bug(_) }
 
   var lines = List<Line>()
-  if not work.known.list.is_empty() { lines.push(:bugs_heading) }
-  for index in 0..work.known.list.size { lines.push(:bug(index)) }
+  if not work.records.known.list.is_empty() { lines.push(:bugs_heading) }
+  for index in 0..work.records.known.list.size { lines.push(:bug(index)) }
   lines
 }
 
@@ -176,14 +178,14 @@ fn add_failed_runs(edit lines: List<Line>, work: Queue) {
   claim every index: Size {
     lines.has(:run(index))
       == ((old lines).has(:run(index))
-        or (index < work.past.runs.size and work.past.runs[index].outcome is :failed))
+        or (index < work.records.runs.size and work.records.runs[index].outcome is :failed))
   }
 
   claim every index: Size { lines.has(:bug(index)) == (old lines).has(:bug(index)) }
 
-  if not work.past.runs.any(run => run.outcome is :failed) { return }
+  if not work.records.runs.any(run => run.outcome is :failed) { return }
   lines.extend([Line.blank, :failed_runs_heading])
-  for index, run in work.past.runs {
+  for index, run in work.records.runs {
     if run.outcome is :failed { lines.push(:run(index)) }
   }
 }
@@ -203,20 +205,20 @@ pub fn Report.coverage(self) -> Text {
 pub fn Report.line_text(self, work: Queue, line: Line) -> Text {
   match line {
     :blank => ""
-    :bugs_heading => "Bugs: {work.known.list.size}"
+    :bugs_heading => "Bugs: {work.records.known.list.size}"
     :bug(index) => bug_text(work, index)
     :heading(standing) => "{title(standing)}: {@count(standing).with_commas()}"
     :pair(pair) => "  {work.game.labels([pair.first, pair.second])}{failures_of(work, pair)}"
-    :failed_runs_heading => "Failed runs: {work.past.runs.count(run => run.outcome is :failed)}"
+    :failed_runs_heading => "Failed runs: {work.records.runs.count(run => run.outcome is :failed)}"
     :run(index) => "  {index + 1}. {failed_run_text(work, index)}"
   }
 }
 
 pub fn Report.text(self, work: Queue) -> Text {
   var text = if work.allows_no_setup() { "{no_setup}\n" } else { "" }
-  text.add("{@coverage()} in {work.past.runs.size.with_noun("run", "runs")}\n")
-  if not work.unavailable.is_empty() {
-    text.add("Unavailable: {work.game.labels(work.unavailable.keys())}\n")
+  text.add("{@coverage()} in {work.records.runs.size.with_noun("run", "runs")}\n")
+  if not work.records.unavailable.is_empty() {
+    text.add("Unavailable: {work.game.labels(work.records.unavailable.keys())}\n")
   }
 
   text.add("\n")
@@ -225,7 +227,7 @@ pub fn Report.text(self, work: Queue) -> Text {
 }
 
 fn bug_text(work: Queue, index: Size) -> Text {
-  bug = work.known.list[index]
+  bug = work.records.known.list[index]
   var text = "  {bug.headline(work.game)}"
   for detail in bug.details() { text.add("\n    {detail}") }
   text
@@ -233,9 +235,9 @@ fn bug_text(work: Queue, index: Size) -> Text {
 
 // The pair is uncleared, so each run that had it failed.
 fn failures_of(work: Queue, pair: Pair) -> Text {
-  if work.past.failure_count(pair) == 0 { return "" }
+  if work.results.failure_count(pair) == 0 { return "" }
   var numbers = List<Text>()
-  for index, run in work.past.runs {
+  for index, run in work.records.runs {
     if run.options.has(pair.first) and run.options.has(pair.second) { numbers.push("{index + 1}") }
   }
 
@@ -245,9 +247,12 @@ fn failures_of(work: Queue, pair: Pair) -> Text {
 // A failure that no pair explains comes from three or more options together, or doesn't always
 // happen.
 fn failed_run_text(work: Queue, index: Size) -> Text {
-  run = work.past.runs[index]
+  run = work.records.runs[index]
   var has_suspect = not run.retired.is_empty()
-  plan.each_pair_in(run.options, pair => if not work.past.is_cleared(pair) { has_suspect = true })
+  plan.each_pair_in(run.options, pair => if not work.results.is_cleared(pair) {
+    has_suspect = true
+  })
+
   note = if has_suspect { "" } else { "  (each pair passed in another run)" }
   "{run.text(work.game)}{note}"
 }

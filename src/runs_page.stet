@@ -4,11 +4,11 @@ import extra/tui { Style }
 import ./app { App }
 
 pub fn show(edit state: App) {
-  count = state.work.past.runs.size
+  count = state.work.records.runs.size
   ui.panel("Runs", height: :fill, padding: (1, 0), () => {
     if count == 0 { return ui.text("There are no runs yet.") }
     state.selected_run_row = ui.list("runs", count, state.selected_run_row, row => {
-      run = state.work.past.runs[count - 1 - row]
+      run = state.work.records.runs[count - 1 - row]
       color: tui.Color = match run.outcome {
         :passed => :green
         :failed => :red

@@ -12,12 +12,12 @@ import ./report { Report }
 pub const digit_keys = "123456789"
 
 pub fn show(edit state: App) {
-  if copy state.work.proposal is some(shown) {
+  if copy state.work.records.proposal is some(shown) {
     show_proposal(edit state, shown)
   } else {
     ui.panel("Nothing to test", height: :fill, padding: (1, 0), () => {
       ui.text(why_finished(state.work, state.summary))
-      open_bugs = state.work.known.open_count()
+      open_bugs = state.work.records.known.open_count()
       if open_bugs > 0 {
         ui.text(what_bugs_hold(open_bugs, state.summary.count(:held)))
       }
@@ -25,14 +25,14 @@ pub fn show(edit state: App) {
   }
 
   if ui.is_pressed(:char('b'), help: "bug") {
-    state.start_bug(state.work.past.runs.find_last_where(run => run.outcome is :failed))
+    state.start_bug(state.work.records.runs.find_last_where(run => run.outcome is :failed))
   }
 
-  if state.work.past.runs.is_empty() { return }
+  if state.work.records.runs.is_empty() { return }
   if state.work.is_repeating() {
     if ui.is_pressed(:escape, help: "cancel repeat") { state.cancel_repeat() }
   } else if ui.is_pressed(:char('r'), help: "repeat last") {
-    state.repeat(state.work.past.runs.size - 1)
+    state.repeat(state.work.records.runs.size - 1)
   }
 
   if ui.is_pressed(:char('z'), help: "undo") { state.is_confirming_undo = true }
@@ -54,7 +54,7 @@ fn show_proposal(edit state: App, shown: Proposal) {
 // **Rule 8.** The setup is either shown whole, or scrolls and says so. Its rows are measured, since
 // they can wrap, and `ui.visible_items` counts one that's only partly in view.
 fn setup_panel(state: App, shown: Proposal) {
-  title = "Run {state.work.past.runs.size + 1}{if shown.is_repeat { ", a repeat" } else { "" }}"
+  title = "Run {state.work.records.runs.size + 1}{if shown.is_repeat { ", a repeat" } else { "" }}"
   heading = [Run { text: purpose(state, shown) }, bug_warning(state.work, shown.setup)]
   rows = option_rows(state.work, shown.setup)
   ui.with_size((width, height) => {
@@ -116,7 +116,7 @@ fn ask_for_blocker(edit state: App, shown: Proposal, selected: Size) {
 
 // It asks first, since a key that's held down would otherwise erase every result.
 fn confirm_undo(edit state: App) {
-  runs = state.work.past.runs
+  runs = state.work.records.runs
   question = "Take back run {runs.size}, which {runs[runs.size - 1].outcome.name}?"
   ui.dialog("undo", question, () => {
     if ui.is_pressed(:char('y'), help: "take it back") {
@@ -166,7 +166,7 @@ fn purpose(state: App, shown: Proposal) -> Text {
   match retested {
     [] => {}
     [pair] => {
-      failures = state.work.past.failure_count(pair).with_noun("failure", "failures")
+      failures = state.work.results.failure_count(pair).with_noun("failure", "failures")
       sentences.push(
         "Retests {state.work.game.labels([pair.first, pair.second])}, after {failures}."
       )
@@ -179,7 +179,7 @@ fn purpose(state: App, shown: Proposal) -> Text {
 
 // A line of its own below the purpose, or nothing if the setup has no open bug.
 fn bug_warning(work: Queue, setup: [OptionId]) -> Run {
-  numbers = work.known.open_in(setup)
+  numbers = work.records.known.open_in(setup)
   if numbers.is_empty() { return Run { text: "" } }
   pronoun = if numbers.size == 1 { "it" } else { "them" }
   Run {
@@ -218,7 +218,7 @@ fn arrow_note(work: Queue, option: OptionId) -> Run {
 // Says what the tester has to change since the last run.
 fn change_note(work: Queue, option: OptionId) -> Run {
   game = work.game
-  last = work.past.runs.last() else panic("a change is from the last run")
+  last = work.records.runs.last() else panic("a change is from the last run")
   before =
     last.options.first_where(other => game.options[other].setting == game.options[option].setting)
   from = if before is some(other) { " from {game.options[other].name}" } else { "" }

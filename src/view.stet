@@ -53,11 +53,11 @@ fn status(state: App) {
     tally(summary.count(:untested), "untested", :usual)
     tally(summary.count(:only_failed), "only in failures", :red)
     tally(summary.count(:blocked), "blocked", :yellow)
-    if state.work.known.open_count() > 0 { tally(summary.count(:held), "held", :magenta) }
+    if state.work.records.known.open_count() > 0 { tally(summary.count(:held), "held", :magenta) }
   })
 
-  if not state.work.unavailable.is_empty() {
-    missing = state.work.game.labels(state.work.unavailable.keys())
+  if not state.work.records.unavailable.is_empty() {
+    missing = state.work.game.labels(state.work.records.unavailable.keys())
     ui.label("Unavailable: {missing}", style: Style { color: :yellow })
   }
 

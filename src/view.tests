@@ -50,7 +50,7 @@ fn screen_after(keys: Str) -> Text {
 test "the screen shows the proposed setup, and what it's for" {
   (state, _) = after_typing("")
   screen = screen_after("")
-  shown = state.work.proposal else panic("there's a first setup")
+  shown = state.work.records.proposal else panic("there's a first setup")
   for option in shown.setup {
     expect screen.contains(state.work.game.label(option).replace(" = ", " "))
   }
@@ -74,7 +74,8 @@ test "f clears nothing" {
 test "when all is cleared it says so, and p and f do nothing" {
   (state, screen) = after_typing("p".repeat(30) + "f")
   expect screen.contains("Every pair has been cleared.") and screen.contains("(100%)")
-  expect state.work.past.runs.size < 30 and state.work.past.runs.all(run => run.outcome is :passed)
+  expect state.work.records.runs.size < 30
+    and state.work.records.runs.all(run => run.outcome is :passed)
 }
 
 test "it says when only retests are left" {
@@ -109,15 +110,16 @@ test "2 shows the report, which scrolls, and 1 goes back" {
 }
 
 test "a result can't be keyed while the setup is out of sight" {
-  expect after_typing("2pf").0.work.past.runs.is_empty()
+  expect after_typing("2pf").0.work.records.runs.is_empty()
 }
 
 test "u asks what's unavailable, and plans around it without recording a run" {
-  first = after_typing("").0.work.proposal else panic("there's a first setup")
+  first = after_typing("").0.work.records.proposal else panic("there's a first setup")
   controller = first.setup[1]
   (state, screen) = after_typing(each("u2", "u{down}\r"))
-  expect state.work.unavailable.keys() == [controller] and state.work.past.runs.is_empty()
-  expect state.work.proposal is some(next) and not next.setup.has(controller)
+  expect state.work.records.unavailable.keys() == [controller]
+    and state.work.records.runs.is_empty()
+  expect state.work.records.proposal is some(next) and not next.setup.has(controller)
   expect screen.contains("Unavailable: Controller = ") and screen.contains("Use Keyboard instead.")
   expect not screen.contains("What's unavailable?")
 }
@@ -125,17 +127,17 @@ test "u asks what's unavailable, and plans around it without recording a run" {
 test "other keys do nothing while it asks, and Escape marks nothing" {
   expect screen_after("upf6").contains("What's unavailable?")
   (state, screen) = after_typing("upf6{escape}")
-  expect state.work.unavailable.is_empty() and state.work.past.runs.is_empty()
+  expect state.work.records.unavailable.is_empty() and state.work.records.runs.is_empty()
   expect not screen.contains("What's unavailable?")
 }
 
 test "the arrows reach an option that has no key" {
   game = plan_file.parse(List.filled_by(14, setting => "s{setting}: a, b").join("\n"))
   var state = App.new(Queue.new(game)), session = ui.Session.new((80, 24))
-  first = copy state.work.proposal else panic("there's a first setup")
+  first = copy state.work.records.proposal else panic("there's a first setup")
   session.send_keys("u{down.repeat(13)}\r")
   _ = render(edit session, edit state)
-  expect state.work.unavailable.keys() == [first.setup[13]]
+  expect state.work.records.unavailable.keys() == [first.setup[13]]
 }
 
 test "only a dialog's first nine rows have a number, and 0 picks none" {
@@ -157,7 +159,7 @@ test "only a dialog's first nine rows have a number, and 0 picks none" {
 test "the equipment page marks any option, and brings it back" {
   expect screen_after("3{down} ").contains("unavailable Language = French")
   expect screen_after("3{down} ").contains("11 blocked")
-  expect after_typing("3{down}  ").0.work.unavailable.is_empty()
+  expect after_typing("3{down}  ").0.work.records.unavailable.is_empty()
 }
 
 test "long names are shown to their ends where the tester picks what's unavailable" {
@@ -177,7 +179,7 @@ test "when the rest is blocked, it doesn't say that all is cleared" {
 test "r repeats the last run, until it has a result or is canceled" {
   screen = screen_after("pr")
   expect screen.contains("Run 2, a repeat") and screen.contains("is cleared already")
-  runs = after_typing("prf").0.work.past.runs
+  runs = after_typing("prf").0.work.records.runs
   expect runs[1].options == runs[0].options and runs[1].outcome is :failed
   expect not after_typing(each("prf", "pr{escape}", "r")).0.work.is_repeating()
 }
@@ -186,7 +188,7 @@ test "the runs page repeats any run" {
   expect screen_after("fp4").contains("1 failed Language = ")
   (state, screen) = after_typing("fp4{down}r")
   expect screen.contains("Repeating run 1.") and screen.contains("Run 3, a repeat")
-  expect state.work.proposal?.setup == state.work.past.runs[0].options
+  expect state.work.records.proposal?.setup == state.work.records.runs[0].options
   expect screen_after("4r").contains("There are no runs yet.")
 }
 
@@ -215,9 +217,9 @@ test "a repeat that needs unavailable equipment is refused, with the reason" {
 
 test "z takes back one result, after a y" {
   expect screen_after("fpz").contains("Take back run 2, which passed?")
-  expect after_typing(each("fpzzzn", "fpzzzyypzn")).0.work.past.runs.size == 2
+  expect after_typing(each("fpzzzn", "fpzzzyypzn")).0.work.records.runs.size == 2
   (state, screen) = after_typing("fpzy")
-  expect state.work.proposal == after_typing("f").0.work.proposal
+  expect state.work.records.proposal == after_typing("f").0.work.records.proposal
   expect screen.contains("Run 2 is taken back.") and screen.contains("0 of 86 pairs cleared")
   expect not screen.contains("can't be run now")
   expect screen_after("pru2zy").contains("Run 1 is taken back. Its setup can't be run now.")
@@ -231,7 +233,7 @@ test "Escape only closes the dialog for an undo or a mark, and cancels no repeat
   keys = each("frz{escape}", "frz{escape}u{escape}")
   var state = App.new(Queue.new(racer())), session = ui.Session.new((80, 24)), last = ""
   for key in keys.chars { last = type_slowly(edit session, edit state, "{key}") }
-  expect last == after_typing("fr").1 and state.work.unavailable.is_empty()
+  expect last == after_typing("fr").1 and state.work.records.unavailable.is_empty()
 }
 
 // The rows of the racer's setup, with single spaces.
@@ -340,14 +342,14 @@ test "a result that comes too soon forgets nothing" {
 // Fails run 1, and files a bug on its Gamepad and Windowed.
 const pad_bug = "fb23\r\r"
 
-fn bugs_after(keys: Str) -> List<Bug> { copy after_typing(keys).0.work.known.list }
+fn bugs_after(keys: Str) -> List<Bug> { copy after_typing(keys).0.work.records.known.list }
 
 // Passes every setup until none is left, and checks that none has both options.
 fn finish_without(keys: Str, first: Str, second: Str) -> (App, Text) {
   (state, screen) = after_typing(keys + "p".repeat(30))
   pair = samples.pair_named(state.work.game, first, second)
-  filed_after = after_typing(keys).0.work.past.runs.size
-  expect not state.work.past.runs[filed_after..].any(run => samples.has_pair(run.options, pair))
+  filed_after = after_typing(keys).0.work.records.runs.size
+  expect not state.work.records.runs[filed_after..].any(run => samples.has_pair(run.options, pair))
   expect screen.contains("Nothing to test")
   (state, screen)
 }
@@ -358,9 +360,9 @@ test "b files a bug with a note in which no key is a command, and the queue fini
   note = "GAME-12 pad quits, fix by 3pm"
   keys = "fb{each("23", "32", "{down} {down} ", "1231")}\r{note}\r"
   (state, screen) = after_typing(keys)
-  expect state.work.known.list == [Bug { number: 1, options: [5, 8], note }]
-  expect state.work.past.runs.size == 1 and state.page is :setup
-  expect state.work.proposal == after_typing("f").0.work.proposal
+  expect state.work.records.known.list == [Bug { number: 1, options: [5, 8], note }]
+  expect state.work.records.runs.size == 1 and state.page is :setup
+  expect state.work.records.proposal == after_typing("f").0.work.records.proposal
   expect rows_of(screen).has("76 untested   9 only in failures   0 blocked   1 held")
 
   (finished, last_screen) = finish_without(keys, "Gamepad", "Windowed")
@@ -381,7 +383,8 @@ test "a cleared pair stays cleared when a bug is filed on it" {
   expect screen.contains("67 untested 9 only in failures 0 blocked 0 held")
 
   (state, last_screen) = finish_without("pfb14\r\r", "English", "New game")
-  expect last_screen.contains("86 of 86 pairs cleared") and state.work.known.open_count() == 1
+  expect last_screen.contains("86 of 86 pairs cleared")
+    and state.work.records.known.open_count() == 1
 }
 
 test "b takes the latest failed run on the setup page, and the selected run on the runs page" {
@@ -405,12 +408,12 @@ test "b says why it files nothing" {
 test "Escape files nothing and cancels no repeat, and the next dialog starts afresh" {
   keys = "frb23{each("", "\rhalf a no")}{escape}"
   (state, screen) = after_typing(keys)
-  expect state.work.known.list.is_empty() and state.work.is_repeating()
+  expect state.work.records.known.list.is_empty() and state.work.is_repeating()
   expect not screen.contains("File a bug")
 
   var again = state, session = ui.Session.new((80, 24))
   _ = type_slowly(edit session, edit again, "b1\r\r")
-  expect again.work.known.list == [Bug { number: 1, options: [0], note: "" }]
+  expect again.work.records.known.list == [Bug { number: 1, options: [0], note: "" }]
 }
 
 test "an open bug's options are refused, but one of them isn't, and a pass fixes both bugs" {
@@ -473,11 +476,11 @@ test "equipment and a bug together block a pair, and equipment doesn't change wh
   expect screen_after(keys).contains("48 untested 9 only in failures 28 blocked 1 held")
   work = after_typing(keys).0.work
   expect work.standing(samples.pair_named(work.game, "French", "Windowed")) is :blocked
-  runs = finish_without(keys, "Gamepad", "Windowed").0.work.past.runs
+  runs = finish_without(keys, "Gamepad", "Windowed").0.work.records.runs
   expect not runs[1..].any(run => run.options.has(samples.option_named(work.game, "Windowed")))
 
   without_pads = keys + "3{home}{down.repeat(5)} 5r"
-  expect after_typing(without_pads).0.work.proposal is none
+  expect after_typing(without_pads).0.work.records.proposal is none
   screen = screen_after(without_pads)
   expect screen.contains("blocked 1 held")
   expect screen.contains("Run 1 can't be repeated while Controller = Gamepad is unavailable.")
@@ -485,8 +488,8 @@ test "equipment and a bug together block a pair, and equipment doesn't change wh
 
 test "filing drops a setup that has the bug, and the bug outlasts the run that it came from" {
   expect screen_after("fb4\r\r").contains("Bug 1 is filed. There's a new setup.")
-  run_2 = after_typing("f").0.work.proposal else panic("there's a second setup")
-  expect after_typing("fb4\r\r").0.work.dropped.map(setup => setup.options) == [run_2.setup]
+  run_2 = after_typing("f").0.work.records.proposal else panic("there's a second setup")
+  expect after_typing("fb4\r\r").0.work.records.dropped.map(setup => setup.options) == [run_2.setup]
 
   // No row goes back to run 1's Gamepad, Windowed or Off, so none needs a check.
   expect setup_after("fb4\r\r") == [
@@ -498,8 +501,8 @@ test "filing drops a setup that has the bug, and the bug outlasts the run that i
   ]
 
   (state, screen) = after_typing("fb4\r\rzy5r")
-  expect state.work.past.runs.is_empty() and screen.contains("Bug 1, open")
-  expect state.work.proposal is some(shown)
+  expect state.work.records.runs.is_empty() and screen.contains("Bug 1, open")
+  expect state.work.records.proposal is some(shown)
     and not shown.setup.has(samples.option_named(state.work.game, "New game"))
   expect screen.contains("No failed run has bug 1.")
 }
@@ -534,13 +537,13 @@ test "a stand-in keeps the other rows, and a tie goes to the option that's first
   (state, screen) = after_typing(keys)
   expect rows_of(screen).has("Controller = Keyboard is unavailable. Use Gamepad instead.")
   expect rows_of(screen).has("Tries 6 new pairs.")
-  expect state.work.past.runs.size == 2 and screen.contains("19 of 86 pairs cleared")
+  expect state.work.records.runs.size == 2 and screen.contains("19 of 86 pairs cleared")
 }
 
 // The options of the racer's setup, without their settings and arrows.
 fn options_after(keys: Str) -> Text {
   work = after_typing(keys).0.work
-  shown = work.proposal else panic("there's a setup")
+  shown = work.records.proposal else panic("there's a setup")
   shown.setup.map(option => work.game.options[option].name).join(", ")
 }
 
@@ -558,7 +561,7 @@ test "a repeat that gets a stand-in is no longer a repeat" {
   expect options_after("fru5") == "English, Gamepad, Windowed, New game, On"
   screen = screen_after("fru5")
   expect screen.contains("Run 2 ─") and screen.contains("Tries 4 new pairs.")
-  expect not after_typing("fru5p").0.work.past.runs[1].is_repeat
+  expect not after_typing("fru5p").0.work.records.runs[1].is_repeat
 }
 
 test "a repeat that has an open bug only gets a stand-in that avoids it, and that fixes nothing" {
@@ -567,7 +570,8 @@ test "a repeat that has an open bug only gets a stand-in that avoids it, and tha
 
   (state, screen) = after_typing(pad_bug + "ru5")
   expect rows_of(screen).has("Subtitles = Off is unavailable. There's a new setup.")
-  expect state.work.proposal is some(shown) and state.work.known.open_in(shown.setup).is_empty()
+  expect state.work.records.proposal is some(shown)
+    and state.work.records.known.open_in(shown.setup).is_empty()
 }
 
 test "it replans if every other option is forbidden or unavailable" {
@@ -744,18 +748,18 @@ test "a result counts only if the tester has had time to read the setup" (steps:
     time_to_read += pause
 
     keys = moves[Int(choice) % moves.size]
-    is_result = (keys == "p" or keys == "f") and state.work.proposal is not none
-    (before, run_count) = (copy state.work.proposal, state.work.past.runs.size)
+    is_result = (keys == "p" or keys == "f") and state.work.records.proposal is not none
+    (before, run_count) = (copy state.work.records.proposal, state.work.records.runs.size)
     session.send_keys(keys)
     screen = rows_of(render(edit session, edit state))
     if is_result {
-      is_recorded = state.work.past.runs.size > run_count
+      is_recorded = state.work.records.runs.size > run_count
       if time_to_read < 700ms { expect not is_recorded }
       if pause >= 700ms { expect is_recorded }
       expect screen.any(row => row.contains("came too soon")) == not is_recorded
     }
 
-    if is_result or state.work.proposal != before { time_to_read = 0ms }
+    if is_result or state.work.records.proposal != before { time_to_read = 0ms }
   }
 }
 
