@@ -4,7 +4,7 @@ import ./bugs { Refusal, are_fixed, are_reopened, is_deleted, is_filed }
 import ./history { Outcome, Run }
 import ./plan { OptionId, is_allowed }
 import ./queue { Queue }
-import ./records { Change, Proposal }
+import ./records { Change, Records, has_only_proposed, is_made }
 import ./report { Report }
 
 // A result that comes sooner than this was typed ahead, or is from a key that's held down.
@@ -124,82 +124,70 @@ pub fn App.settle(edit self) {
     identical(@work, old @work)
   }
 
+  claim if (old @keyed) is some(change) { is_made(change, old @work.records, @work.records) }
+
   change = @keyed.take() else return
-  match change {
-    :result(outcome) => @record(outcome)
-    :mark(option, is_available) => @set_available(option, is_available)
-    :file_bug(options, note) => @file_bug(options, note)
-    :delete_bug(at) => @delete_bug(at)
-    :undo => @undo()
-  }
+  (before, cleared_before) = (copy @work.records, @summary.count(:cleared))
+  stand_in = @work.apply(change)
+  @summary = Report.of(@work)
+  @after_change(match change {
+    :result(outcome) => @result_notice(outcome, @summary.count(:cleared) - cleared_before)
+    :mark(option, is_available) => @mark_notice(option, is_available, stand_in, before)
+    :file_bug(_, _) => "Bug {@work.records.known.last_number} is filed.{@new_setup_notice(before)}"
+    :delete_bug(at) => "Bug {before.known.list[at].number} is deleted.{@new_setup_notice(before)}"
+    :undo => @undo_notice(before)
+  })
 }
 
-fn App.record(edit self, outcome: Outcome) {
-  // A result is for the setup that was proposed when it was keyed.
-  claim (old @work.records.proposal) is some(shown)
-    and @work.records.runs
-      == old @work.records.runs + [
-        Run {
-          options: shown.setup,
-          outcome,
-          is_repeat: shown.is_repeat,
-          forgot: old @work.records.dropped,
-        },
-      ]
-
-  claim identical(@work.records.unavailable, old @work.records.unavailable)
-  claim @work.records.known == old @work.records.known
-    or (outcome is :passed
-      and (old @work.records.proposal) is some(shown)
-      and shown.is_repeat
-      and are_fixed(
-        old @work.records.known,
-        @work.records.known,
-        shown.setup,
-        (old @work.records.runs).size,
-      ))
-
-  cleared_before = @summary.count(:cleared)
-  @work.record(outcome)
-  @summary = Report.of(@work)
-  @after_change("Run {@work.records.runs.size} {outcome.name}.")
+fn App.result_notice(self, outcome: Outcome, newly_cleared: Int) -> Text {
+  number = @work.records.runs.size
+  var notice = "Run {number} {outcome.name}."
   if outcome is :passed {
-    newly_cleared = @summary.count(:cleared) - cleared_before
-    @notice.add(" It cleared {newly_cleared.with_noun("pair", "pairs")}.")
-    fixed = @work.records.known.fixed_by(@work.records.runs.size - 1)
-    if not fixed.is_empty() { @notice.add(" It fixed {bugs.by_number(fixed)}.") }
+    notice.add(" It cleared {newly_cleared.with_noun("pair", "pairs")}.")
+    fixed = @work.records.known.fixed_by(number - 1)
+    if not fixed.is_empty() { notice.add(" It fixed {bugs.by_number(fixed)}.") }
+  }
+
+  notice
+}
+
+fn App.mark_notice(
+  self,
+  option: OptionId,
+  is_available: Bool,
+  stand_in: OptionId?,
+  before: Records,
+) -> Text {
+  mark = "{@work.game.label(option)} is {if is_available { "available" } else { "unavailable" }}."
+  if stand_in is some(other) {
+    "{mark} Use {@work.game.options[other].name} instead."
+  } else {
+    "{mark}{@new_setup_notice(before)}"
   }
 }
 
-fn App.set_available(edit self, option: OptionId, is_available: Bool) {
-  claim @work.records.unavailable.has(option) == not is_available
-    and @work.records.runs == old @work.records.runs
-  claim every other: OptionId {
-    other == option
-      or @work.records.unavailable.has(other) == (old @work.records.unavailable).has(other)
+fn App.undo_notice(self, before: Records) -> Text {
+  undone = before.runs.size - 1
+  var notice = "Run {undone + 1} is taken back."
+  reopened = before.known.fixed_by(undone)
+  if not reopened.is_empty() { notice.add(" That reopens {bugs.by_number(reopened)}.") }
+  if @work.records.proposal?.setup != before.runs[undone].options {
+    notice.add(" Its setup can't be run now.")
   }
 
-  claim @work.records.known == old @work.records.known
+  notice
+}
 
-  before = copy @work.records.proposal
-  stand_in = @work.set_available(option, is_available)
-  @summary = Report.of(@work)
-  @after_change(
-    "{@work.game.label(option)} is {if is_available { "available" } else { "unavailable" }}."
-  )
-  if stand_in is some(other) {
-    @notice.add(" Use {@work.game.options[other].name} instead.")
-  } else {
-    @announce_new_setup(before)
-  }
+// A sentence to follow another, or nothing.
+fn App.new_setup_notice(self, before: Records) -> Str {
+  proposal = @work.records.proposal
+  if proposal is not none and proposal != before.proposal { " There's a new setup." } else { "" }
 }
 
 pub fn App.repeat(edit self, run: Size) {
   require @keyed is none
 
-  claim @work.records.runs == old @work.records.runs
-    and @work.records.known == old @work.records.known
-  claim identical(@work.records.unavailable, old @work.records.unavailable)
+  claim has_only_proposed(old @work.records, @work.records)
   claim if is_allowed(@work.game, @work.records.unavailable, @work.records.runs[run].options) {
     @work.is_repeating() and @work.records.proposal?.setup == @work.records.runs[run].options
   } else {
@@ -227,28 +215,11 @@ fn App.why_not_repeatable(self, run: Size) -> Text {
 pub fn App.cancel_repeat(edit self) {
   require @keyed is none
 
-  claim @work.records.runs == old @work.records.runs and not @work.is_repeating()
-  claim identical(@work.records.unavailable, old @work.records.unavailable)
-    and @work.records.known == old @work.records.known
+  claim has_only_proposed(old @work.records, @work.records) and not @work.is_repeating()
 
   @work.cancel_repeat()
   @summary = Report.of(@work)
   @after_change("The repeat is canceled.")
-}
-
-fn App.undo(edit self) {
-  claim @work.records.runs == (old @work.records.runs)[..(old @work.records.runs).size - 1]
-  claim identical(@work.records.unavailable, old @work.records.unavailable)
-  claim are_reopened(old @work.records.known, @work.records.known, @work.records.runs.size)
-
-  number = @work.records.runs.size
-  undone = copy @work.records.runs[number - 1].options
-  reopened = @work.records.known.fixed_by(number - 1)
-  @work.undo()
-  @summary = Report.of(@work)
-  @after_change("Run {number} is taken back.")
-  if not reopened.is_empty() { @notice.add(" That reopens {bugs.by_number(reopened)}.") }
-  if @work.records.proposal?.setup != undone { @notice.add(" Its setup can't be run now.") }
 }
 
 // Opens the dialog that files a bug from the run, or says why it can't.
@@ -269,38 +240,11 @@ pub fn App.start_bug(edit self, run: Size?) {
   }
 }
 
-fn App.file_bug(edit self, options: [OptionId], note: Str) {
-  claim is_filed(old @work.records.known, @work.records.known, options, note)
-  claim @work.records.runs == old @work.records.runs
-  claim identical(@work.records.unavailable, old @work.records.unavailable)
-
-  before = copy @work.records.proposal
-  @work.file_bug(options, note)  // allow(slow-guard): a bug has two options at most
-  @summary = Report.of(@work)
-  @after_change("Bug {@work.records.known.last_number} is filed.")
-  @announce_new_setup(before)
-}
-
-fn App.delete_bug(edit self, at: Size) {
-  claim is_deleted(old @work.records.known, @work.records.known, at)
-  claim @work.records.runs == old @work.records.runs
-  claim identical(@work.records.unavailable, old @work.records.unavailable)
-
-  number = @work.records.known.list[at].number
-  before = copy @work.records.proposal
-  @work.delete_bug(at)
-  @summary = Report.of(@work)
-  @after_change("Bug {number} is deleted.")
-  @announce_new_setup(before)
-}
-
 // Repeats the latest failed run that has the bug and can be repeated now, or says why there's none.
 pub fn App.repeat_bug(edit self, at: Size) {
   require at < @work.records.known.list.size and @keyed is none
 
-  claim @work.records.runs == old @work.records.runs
-    and @work.records.known == old @work.records.known
-  claim identical(@work.records.unavailable, old @work.records.unavailable)
+  claim has_only_proposed(old @work.records, @work.records)
   claim if (old @work).run_to_check(@work.records.known.list[at]) is some(run) {
     @work.is_repeating() and @work.records.proposal?.setup == @work.records.runs[run].options
   } else {
@@ -318,12 +262,6 @@ pub fn App.repeat_bug(edit self, at: Size) {
     "No failed run that has bug {bug.number} can be repeated now. {@why_not_repeatable(run)}"
   } else {
     "No failed run has bug {bug.number}."
-  }
-}
-
-fn App.announce_new_setup(edit self, before: Proposal?) {
-  if @work.records.proposal is not none and @work.records.proposal != before {
-    @notice.add(" There's a new setup.")
   }
 }
 

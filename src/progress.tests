@@ -20,20 +20,20 @@ test "a session reads back as it was saved" (seed: u32, outcomes: List<Outcome>,
   var rng = random.new(Int(seed))
   var work = Queue.new(random_plan(edit rng))
   for outcome in outcomes.first_items(10) {
-    if work.records.proposal is not none { work.record(outcome) }
+    if work.records.proposal is not none { _ = work.apply(:result(outcome)) }
     if rng.below(3) == 0 {
-      _ = work.set_available(rng.below(work.game.options.size), rng.below(2) == 0)
+      _ = work.apply(:mark(rng.below(work.game.options.size), rng.below(2) == 0))
     }
 
     if rng.below(3) == 0 and not work.records.runs.is_empty() { _ = work.repeat(0) }
     if rng.below(3) == 0 and (copy work.records.runs.first()) is some(run) {
       at = rng.below(run.options.size - 1)
       options = run.options[at..at + 1 + rng.below(2)]
-      if work.records.known.refusal(options) is none { work.file_bug(options, note) }
+      if work.records.known.refusal(options) is none { _ = work.apply(:file_bug(options, note)) }
     }
 
     if rng.below(6) == 0 and not work.records.known.list.is_empty() {
-      work.delete_bug(rng.below(work.records.known.list.size))
+      _ = work.apply(:delete_bug(rng.below(work.records.known.list.size)))
     }
   }
 
@@ -68,9 +68,9 @@ test "a bug that has lost an option isn't taken for a bug on the other" {
   var without = resume("Pad: Keys\nScreen: TV", with_bugs(stick_bug))
   expect without.notice.contains("Pad = Stick") and Report.of(without.work).count(:held) == 0
   expect without.work.records.known.refusal([option_named(without.work.game, "TV")]) is none
-  without.work.record(:passed)
+  _ = without.work.apply(:result(:passed))
   expect without.work.repeat(1)
-  without.work.record(:passed)
+  _ = without.work.apply(:result(:passed))
 
   work = resume("Screen: tv\nPad: STICK", encode(without.work, [])).work
   expect work.standing(pair_named(work.game, "tv", "STICK")) is :held
@@ -97,8 +97,8 @@ test "a repeat from before its interrupted setup was saved replans when it's can
 
 test "an interrupted setup keeps an option that leaves the plan and comes back" {
   var work = Queue.new(samples.racer())
-  for _ in 0..2 { work.record(:passed) }
-  _ = work.set_available(option_named(work.game, "Keyboard"), false)
+  for _ in 0..2 { _ = work.apply(:result(:passed)) }
+  _ = work.apply(:mark(option_named(work.game, "Keyboard"), false))
   before = copy work.records.proposal
   expect work.repeat(0)
 
@@ -160,8 +160,8 @@ fn respelled_plan(edit rng: random.Rng) -> Plan {
 test "writing the plan's names another way changes no result, mark or proposal" (seed: u32) {
   var rng = random.new(Int(seed))
   var work = Queue.new(respelled_plan(edit rng))
-  for outcome in Outcome.all { work.record(outcome) }
-  _ = work.set_available(rng.below(work.game.options.size), false)
+  for outcome in Outcome.all { _ = work.apply(:result(outcome)) }
+  _ = work.apply(:mark(rng.below(work.game.options.size), false))
 
   resumed = decode(respelled_plan(edit rng), encode(work, []))
   expect resumed.work.records.runs == work.records.runs
@@ -173,7 +173,7 @@ test "a new setting's pairs start untested, and a run without it can't be repeat
   var resumed = resume(original_plan + "\nHDR: On, Off", session)
   expect Report.of(resumed.work).count(:cleared) == 1
   expect resumed.notice == "The setup that you left can't be used now."
-  _ = resumed.work.set_available(option_named(resumed.work.game, "Wheel"), true)
+  _ = resumed.work.apply(:mark(option_named(resumed.work.game, "Wheel"), true))
   expect not resumed.work.repeat(0)
 }
 

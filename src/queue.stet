@@ -12,7 +12,7 @@ import ./plan {
   OptionId, OptionName, Pair, Plan, SettingId, Setup, is_allowed, is_among, is_reachable,
 }
 import ./planner
-import ./records { Change, Proposal, Records, comes_back_with }
+import ./records { Change, Proposal, Records, comes_back_with, has_only_proposed, is_made }
 import ./search { shows_reachable }
 
 // Why the tester can't leave a row of the setup alone.
@@ -273,12 +273,7 @@ pub fn Queue.new(take game: Plan) -> Queue {
 pub fn Queue.resume(take game: Plan, take records: Records, retired: [OptionName] = []) -> Queue {
   spec left = old records
   claim identical(result.game, old game)
-  claim identical(result.records, Records {
-    ..left,
-    proposal: result.records.proposal,
-    dropped: result.records.dropped,
-  })
-
+  claim has_only_proposed(left, result.records)
   claim if result.is_repeating() { result.records.proposal == left.proposal }
   claim result.has_kept_or_replanned(left.proposal)
   claim every setup: Dropped {
@@ -297,7 +292,76 @@ pub fn Queue.resume(take game: Plan, take records: Records, retired: [OptionName
 }
 
 // Makes the change, and plans what to propose after it. Returns the stand-in, if it gave one.
-fn Queue.apply(edit self, change: Change) -> OptionId? {
+pub fn Queue.apply(edit self, change: Change) -> OptionId? {
+  require if change is :mark(option, _) { option < @game.options.size }
+  require if change is :file_bug(options, _) {
+    every option in options { option < @game.options.size }
+  }
+
+  spec earlier = old @records.proposal
+  claim is_made(change, old @records, @records)
+
+  // A result is followed by a newly planned setup. After any other change the tester may be partway
+  // through one, so it stays or comes back if it can.
+  claim if change is :result(_) { not @is_repeating() and @has_planned_anew() }
+  claim if change is :file_bug(_, _) { @has_kept_or_replanned(earlier) }
+  claim if change is :delete_bug(_) {
+    if earlier is none { @has_planned_anew() } else { @records.proposal == earlier }
+  }
+
+  claim if change is :mark(_, _) and result is none { @has_kept_or_replanned(earlier) }
+  claim if change is :mark(option, _) {
+    if @is_repeating() or (earlier is some(shown) and not shown.setup.has(option)) {
+      @records.proposal == earlier
+    }
+  }
+
+  claim if change is :undo {
+    (old @records.runs).last() is some(undone)
+      and @has_kept_or_replanned(Proposal { setup: undone.options, is_repeat: undone.is_repeat })
+      and (undone.is_repeat or not @is_repeating())
+  }
+
+  // Only marking one of the proposal's options gives a stand-in.
+  claim if change is :mark(missing, false) and earlier is some(shown) and shown.setup.has(missing) {
+    is_best_stand_in(
+      @game,
+      @records.runs,
+      @records.unavailable,
+      @records.known.list,
+      shown.setup,
+      @game.options[missing].setting,
+      result,
+    )
+  } else {
+    result is none
+  }
+
+  // **Rule 11.** A stand-in takes the option's place, and every other row stays as it was.
+  claim if change is :mark(missing, _) and result is some(stand_in) {
+    earlier is some(before)
+      and @records.proposal is some(after)
+      and not after.is_repeat
+      and after.setup == before.setup.map(kept => if kept == missing { stand_in } else { kept })
+  }
+
+  // **Rule 10.** A mark or a bug records no run, and the coverage stays.
+  claim if change is :mark(_, _) | :file_bug(_, _) | :delete_bug(_) {
+    @records.runs == old @records.runs and @has_coverage_of(old self)
+  }
+
+  // **Rule 7.** After an undo, each option that had an arrow when its result was keyed has one
+  // again.
+  claim if change is :undo {
+    forgot = (old @records.runs)[@records.runs.size].forgot
+    every option: OptionId {
+      if (@records.runs.last() is some(previous) and not previous.options.has(option))
+          or any setup in forgot { not setup.options.has(option) } {
+        @arrow(option) is not none
+      }
+    }
+  }
+
   var wanted = @records.proposal_to_keep(change)
   (marks_before, bugs_before) = (copy @records.unavailable, copy @records.known)
   @records.apply(change)
@@ -330,85 +394,11 @@ fn Queue.apply(edit self, change: Change) -> OptionId? {
   stand_in
 }
 
-// Records how the proposed setup did, and plans the next.
-pub fn Queue.record(edit self, outcome: Outcome) {
-  require @records.proposal is not none
-
-  claim (old @records.proposal) is some(shown)
-    and @records.runs
-      == old @records.runs + [
-        Run {
-          options: shown.setup,
-          outcome,
-          is_repeat: shown.is_repeat,
-          forgot: old @records.dropped,
-        },
-      ]
-  claim identical(@records.unavailable, old @records.unavailable)
-  claim not @is_repeating() and @has_planned_anew()
-
-  // Only passing a repeat fixes a bug.
-  claim if (old @records.proposal) is some(shown) and shown.is_repeat and outcome is :passed {
-    are_fixed(old @records.known, @records.known, shown.setup, (old @records.runs).size)
-  } else {
-    @records.known == old @records.known
-  }
-
-  _ = @apply(:result(outcome))
-}
-
-// The tester may be partway through the proposed setup, so it stays if it can still be run, and
-// otherwise gets a stand-in if one will do. Returns the stand-in.
-pub fn Queue.set_available(edit self, option: OptionId, is_available: Bool) -> OptionId? {
-  require option < @game.options.size
-
-  claim every other: OptionId {
-    @records.unavailable.has(other)
-      == if other == option { not is_available } else { (old @records.unavailable).has(other) }
-  }
-
-  claim @records.known == old @records.known
-  claim if (old @records.proposal) is some(shown) and not shown.setup.has(option) {
-    @records.proposal == old @records.proposal
-  }
-
-  claim if @is_repeating() { @records.proposal == old @records.proposal }
-  claim if result is none { @has_kept_or_replanned(old @records.proposal) }
-  claim if not is_available and (old @records.proposal) is some(shown) and shown.setup.has(option) {
-    is_best_stand_in(
-      @game,
-      @records.runs,
-      @records.unavailable,
-      @records.known.list,
-      shown.setup,
-      @game.options[option].setting,
-      result,
-    )
-  } else {
-    result is none
-  }
-
-  // **Rule 11.** A stand-in takes the option's place, and every other row stays as it was.
-  claim if result is some(stand_in) {
-    (old @records.proposal) is some(before)
-      and @records.proposal is some(after)
-      and not after.is_repeat
-      and after.setup == before.setup.map(kept => if kept == option { stand_in } else { kept })
-  }
-
-  // **Rule 10.** No run is recorded, and the coverage stays.
-  claim @records.runs == old @records.runs and @has_coverage_of(old self)
-
-  @apply(:mark(option, is_available))
-}
-
 // Proposes an earlier run's setup again. Returns false if that can't be run now.
 pub fn Queue.repeat(edit self, run: Size) -> Bool {
   require run < @records.runs.size
 
-  claim @records.runs == old @records.runs
-    and identical(@records.unavailable, old @records.unavailable)
-  claim @records.known == old @records.known
+  claim has_only_proposed(old @records, @records)
   claim result == is_allowed(@game, @records.unavailable, @records.runs[run].options)
   claim if result {
     @records.proposal is some(shown)
@@ -432,9 +422,7 @@ pub fn Queue.repeat(edit self, run: Size) -> Bool {
 
 // Brings back the setup that the repeat interrupted, if that can still stay.
 pub fn Queue.cancel_repeat(edit self) {
-  claim @records.runs == old @records.runs
-    and identical(@records.unavailable, old @records.unavailable)
-  claim @records.known == old @records.known
+  claim has_only_proposed(old @records, @records)
   claim not @is_repeating()
   claim if (old self).is_repeating() {
     if (old @records.proposal) is some(shown) and shown.interrupted is some(left) {
@@ -451,61 +439,6 @@ pub fn Queue.cancel_repeat(edit self) {
     next = keep_or_replan(@game, @records, @results, @reachable, earlier)
     @records.propose(next)
   }
-}
-
-// Takes back the last result, and proposes its setup again if that can still be run.
-pub fn Queue.undo(edit self) {
-  require not @records.runs.is_empty()
-
-  claim @records.runs == (old @records.runs)[..(old @records.runs).size - 1]
-  claim identical(@records.unavailable, old @records.unavailable)
-  claim are_reopened(old @records.known, @records.known, @records.runs.size)
-  claim if @is_repeating() {
-    (old @records.runs).last() is some(undone) and undone.is_repeat
-  }
-
-  claim (old @records.runs).last() is some(undone)
-    and @has_kept_or_replanned(Proposal { setup: undone.options, is_repeat: undone.is_repeat })
-
-  // **Rule 7.** Each option that had an arrow when the result was keyed has one again.
-  claim every option: OptionId {
-    if (@records.runs.last() is some(previous) and not previous.options.has(option))
-        or any setup in (old @records.runs)[@records.runs.size].forgot {
-          not setup.options.has(option)
-        } {
-      @arrow(option) is not none
-    }
-  }
-
-  _ = @apply(:undo)
-}
-
-// Files a bug on one or two options. The proposal stays unless it has the bug and isn't a repeat.
-pub fn Queue.file_bug(edit self, options: [OptionId], note: Str) {
-  require every option in options { option < @game.options.size }
-
-  claim is_filed(old @records.known, @records.known, options, note)
-  claim @records.runs == old @records.runs
-    and identical(@records.unavailable, old @records.unavailable)
-  claim @has_kept_or_replanned(old @records.proposal) and @has_coverage_of(old self)
-
-  _ = @apply(:file_bug(options, note))
-}
-
-// Deletes the bug at this position in the list. If there's a proposal, it stays.
-pub fn Queue.delete_bug(edit self, at: Size) {
-  claim is_deleted(old @records.known, @records.known, at)
-  claim @records.runs == old @records.runs
-    and identical(@records.unavailable, old @records.unavailable)
-  claim if (old @records.proposal) is none {
-    @has_planned_anew()
-  } else {
-    @records.proposal == old @records.proposal
-  }
-
-  claim @has_coverage_of(old self)
-
-  _ = @apply(:delete_bug(at))
 }
 
 pub spec fn Queue.can_check_with(self, bug: Bug, run: Run) -> Bool {

@@ -9,18 +9,18 @@ fn Queue.setup(self) -> Setup { (@records.proposal else panic("nothing is propos
 test "unavailable equipment is planned around, and its pairs are offered once it's back" {
   var queue = Queue.new(racer())
   wheel = option_named(queue.game, "Wheel")
-  _ = queue.set_available(wheel, false)
-  while queue.records.proposal is not none { queue.record(:passed) }
+  _ = queue.apply(:mark(wheel, false))
+  while queue.records.proposal is not none { _ = queue.apply(:result(:passed)) }
   expect not queue.records.runs.any(run => run.options.has(wheel))
 
-  _ = queue.set_available(wheel, true)
+  _ = queue.apply(:mark(wheel, true))
   expect queue.setup().has(wheel)
 }
 
 test "nothing is proposed while all of a setting's options are unavailable" {
   var queue = Queue.new(racer())
   for name in ["On", "Off"] {
-    _ = queue.set_available(option_named(queue.game, name), false)
+    _ = queue.apply(:mark(option_named(queue.game, name), false))
   }
 
   expect queue.records.proposal is none
@@ -33,10 +33,10 @@ test "a plan whose pairings rule out everything has nothing to propose" {
 test "a repeat is allowed when all is cleared, but not with unavailable equipment" {
   var queue = Queue.new(racer())
   first = queue.setup()
-  while queue.records.proposal is not none { queue.record(:passed) }
+  while queue.records.proposal is not none { _ = queue.apply(:result(:passed)) }
   expect queue.repeat(0) and queue.setup() == first
 
-  _ = queue.set_available(first[1], false)
+  _ = queue.apply(:mark(first[1], false))
   expect queue.records.proposal is none
   expect not queue.repeat(0)
 }
@@ -44,8 +44,8 @@ test "a repeat is allowed when all is cleared, but not with unavailable equipmen
 test "undoing a pass takes back its clearances, and shows its setup again" {
   var queue = Queue.new(racer())
   first = queue.setup()
-  queue.record(:passed)
-  queue.undo()
+  _ = queue.apply(:result(:passed))
+  _ = queue.apply(:undo)
   expect queue.setup() == first and not queue.is_repeating()
   expect not all_pairs(queue.game).any(pair => queue.results.is_cleared(pair))
 }
@@ -53,12 +53,12 @@ test "undoing a pass takes back its clearances, and shows its setup again" {
 test "a retest stays when an untested pair comes back, and the next setup has that pair" {
   var queue = Queue.new(plan_file.parse("A: a\nB: b1, b2"))
   b2 = option_named(queue.game, "b2")
-  _ = queue.set_available(b2, false)
-  queue.record(:failed)
-  _ = queue.set_available(b2, true)
+  _ = queue.apply(:mark(b2, false))
+  _ = queue.apply(:result(:failed))
+  _ = queue.apply(:mark(b2, true))
   expect queue.game.labels(queue.setup()) == "A = a, B = b1"
 
-  queue.record(:failed)
+  _ = queue.apply(:result(:failed))
   expect queue.game.labels(queue.setup()) == "A = a, B = b2"
 }
 
@@ -66,12 +66,12 @@ test "a stand-in may only give a retest, but never a setup that's all cleared" {
   var queue = Queue.new(plan_file.parse("A: a1, a2\nB: b1, b2"))
   (a2, b1, b2) = (1, 2, 3)
   outcome = each(Outcome.all)
-  _ = queue.set_available(a2, false)
-  for _ in 0..2 { queue.record(outcome) }
-  _ = queue.set_available(a2, true)
+  _ = queue.apply(:mark(a2, false))
+  for _ in 0..2 { _ = queue.apply(:result(outcome)) }
+  _ = queue.apply(:mark(a2, true))
   expect queue.repeat(if queue.records.runs[0].options.has(b1) { 0 } else { 1 })
 
-  stand_in = queue.set_available(b1, false)
+  stand_in = queue.apply(:mark(b1, false))
   match outcome {
     :failed => expect stand_in == b2 and queue.game.labels(queue.setup()) == "A = a1, B = b2"
     :passed => expect stand_in is none and queue.game.labels(queue.setup()) == "A = a2, B = b2"
@@ -79,34 +79,34 @@ test "a stand-in may only give a retest, but never a setup that's all cleared" {
 }
 
 fn Queue.file_on(edit self, names: [Str]) {
-  @file_bug(names.map(name => option_named(@game, name)), "")
+  _ = @apply(:file_bug(names.map(name => option_named(@game, name)), ""))
 }
 
 test "a bug is planned around, and its pair is offered once it's deleted" {
   var queue = Queue.new(racer())
   broken = pair_named(queue.game, "Gamepad", "Windowed")
-  queue.record(:failed)
+  _ = queue.apply(:result(:failed))
   queue.file_on(["Gamepad", "Windowed"])
   while queue.records.proposal is not none {
     expect not has_pair(queue.setup(), broken)
-    queue.record(:passed)
+    _ = queue.apply(:result(:passed))
   }
 
-  queue.delete_bug(0)
+  _ = queue.apply(:delete_bug(0))
   expect has_pair(queue.setup(), broken)
 }
 
 test "an undo reopens a bug that has been filed again, and the next pass fixes both" {
   var queue = Queue.new(racer())
-  queue.record(:failed)
+  _ = queue.apply(:result(:failed))
   queue.file_on(["Gamepad"])
   expect queue.repeat(0)
-  queue.record(:passed)
+  _ = queue.apply(:result(:passed))
   queue.file_on(["Gamepad"])
-  queue.undo()
+  _ = queue.apply(:undo)
   expect queue.is_repeating() and queue.records.known.open_in(queue.setup()) == [1, 2]
 
-  queue.record(:passed)
+  _ = queue.apply(:result(:passed))
   expect queue.records.known.fixed_by(1) == [1, 2]
 }
 
@@ -224,7 +224,7 @@ test "any session on any plan keeps the rules" (seed: u32, steps: List<Step>) {
         }
 
         model.runs.push((shown.setup, outcome))
-        queue.record(outcome)
+        _ = queue.apply(:result(outcome))
       }
       :repeat(choice) => if not model.runs.is_empty() {
         run = Int(choice) % model.runs.size
@@ -246,7 +246,7 @@ test "any session on any plan keeps the rules" (seed: u32, steps: List<Step>) {
           if bug.fixed_in == model.runs.size { bug.fixed_in = none }
         }
 
-        queue.undo()
+        _ = queue.apply(:undo)
       }
       :toggle(choice) => {
         option = Int(choice) % queue.game.options.size
@@ -259,7 +259,7 @@ test "any session on any plan keeps the rules" (seed: u32, steps: List<Step>) {
           earlier = Proposal { setup }
         }
 
-        expect queue.set_available(option, was_unavailable) == stand_in
+        expect queue.apply(:mark(option, was_unavailable)) == stand_in
       }
       :file_bug => if not model.runs.is_empty() {
         var options = copy model.runs[rng.below(model.runs.size)].0
@@ -271,13 +271,13 @@ test "any session on any plan keeps the rules" (seed: u32, steps: List<Step>) {
         if not is_refused {
           model.filed_count += 1
           model.bugs.push(ModelBug { number: model.filed_count, options: Set.of(options) })
-          queue.file_bug(options, "")
+          _ = queue.apply(:file_bug(options, ""))
         }
       }
       :delete_bug => if not model.bugs.is_empty() {
         at = rng.below(model.bugs.size)
         _ = model.bugs.remove(at)
-        queue.delete_bug(at)
+        _ = queue.apply(:delete_bug(at))
       }
     }
 
@@ -294,7 +294,7 @@ test "even if every run fails, each tries a new pair until none is left" (seed: 
     setup = queue.setup()
     expect untested.any(pair => has_pair(setup, pair))
     model.runs.push((setup, :failed))
-    queue.record(:failed)
+    _ = queue.apply(:result(:failed))
     untested.retain(pair => not has_pair(setup, pair))
   }
 

@@ -1,6 +1,6 @@
 // All that's saved of a queue. Changing it is quick however large the plan is, because nothing here
 // is planned or counted.
-import ./bugs { KnownBugs }
+import ./bugs { KnownBugs, are_fixed, are_reopened, is_deleted, is_filed }
 import ./history { Dropped, Outcome, Run }
 import ./plan { OptionId, OptionName, Setup }
 
@@ -28,6 +28,49 @@ pub type Change =
   | file_bug(options: List<OptionId>, note: Text)
   | delete_bug(at: Size)
   | undo
+
+// What each change does to the runs, the marks and the bugs.
+pub spec fn is_made(change: Change, before: Records, after: Records) -> Bool {
+  has_same_runs = after.runs == before.runs
+  has_same_marks = identical(after.unavailable, before.unavailable)
+  match change {
+    :result(outcome) => has_same_marks and is_recorded(outcome, before, after)
+    :mark(option, is_available) => has_same_runs
+      and after.known == before.known
+      and every other: OptionId {
+        after.unavailable.has(other)
+          == if other == option { not is_available } else { before.unavailable.has(other) }
+      }
+    :file_bug(options, note) => {
+      has_same_runs and has_same_marks and is_filed(before.known, after.known, options, note)
+    }
+    :delete_bug(at) =>
+      has_same_runs and has_same_marks and is_deleted(before.known, after.known, at)
+    :undo => {
+      not before.runs.is_empty()
+        and after.runs == before.runs[..before.runs.size - 1]
+        and has_same_marks
+        and are_reopened(before.known, after.known, after.runs.size)
+    }
+  }
+}
+
+// The proposal has become the last run. Only passing a repeat fixes a bug.
+spec fn is_recorded(outcome: Outcome, before: Records, after: Records) -> Bool {
+  shown = before.proposal else return false
+  run = Run { options: shown.setup, outcome, is_repeat: shown.is_repeat, forgot: before.dropped }
+  after.runs == before.runs + [run]
+    and if shown.is_repeat and outcome is :passed {
+      are_fixed(before.known, after.known, shown.setup, before.runs.size)
+    } else {
+      after.known == before.known
+    }
+}
+
+// The runs, the marks and the bugs are as they were.
+pub spec fn has_only_proposed(before: Records, after: Records) -> Bool {
+  identical(after, Records { ..before, proposal: after.proposal, dropped: after.dropped })
+}
 
 pub fn Records.apply(edit self, change: Change) {
   match change {

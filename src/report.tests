@@ -8,17 +8,17 @@ const small_plan = "Pad: Stick, Wheel\nScreen: TV, Handheld\nnever: Wheel, Handh
 fn run_only(edit work: Queue, pad: Str, screen: Str, outcome: Outcome) {
   for id in 0..work.game.options.size {
     name = copy work.game.options[id].name
-    _ = work.set_available(id, name == pad or name == screen)
+    _ = work.apply(:mark(id, name == pad or name == screen))
   }
 
-  work.record(outcome)
-  for id in 0..work.game.options.size { _ = work.set_available(id, true) }
+  _ = work.apply(:result(outcome))
+  for id in 0..work.game.options.size { _ = work.apply(:mark(id, true)) }
 }
 
 test "the report sorts every pair by its standing" {
   var work = Queue.new(plan_file.parse(small_plan))
   run_only(edit work, "Stick", "TV", :failed)
-  _ = work.set_available(option_named(work.game, "Wheel"), false)
+  _ = work.apply(:mark(option_named(work.game, "Wheel"), false))
   expect Report.of(work).text(work) == """
     0 of 3 pairs cleared (0%) in 1 run
     Unavailable: Pad = Wheel
@@ -70,8 +70,8 @@ test "a plan that allows no setup isn't called covered" {
 test "held pairs have a list of their own, with their failed runs, and stay in the total" {
   var work = Queue.new(plan_file.parse(small_plan))
   run_only(edit work, "Stick", "TV", :failed)
-  work.file_bug([option_named(work.game, "Stick")], "It drifts")
-  _ = work.set_available(option_named(work.game, "Handheld"), false)
+  _ = work.apply(:file_bug([option_named(work.game, "Stick")], "It drifts"))
+  _ = work.apply(:mark(option_named(work.game, "Handheld"), false))
   expect Report.of(work).text(work) == """
     0 of 3 pairs cleared (0%) in 1 run
     Unavailable: Screen = Handheld

@@ -94,9 +94,9 @@ test "a retest that stays isn't said to be all that's left" {
 
 test "a finished queue says what the bugs hold, and only mentions equipment if that would help" {
   var work = Queue.new(plan_file.parse("A: a\nB: b1, b2, b3"))
-  for option in [1, 2] { work.file_bug([option], "") }
+  for option in [1, 2] { _ = work.apply(:file_bug([option], "")) }
   is_blocked = each(false, true)
-  if is_blocked { _ = work.set_available(3, false) } else { work.record(:passed) }
+  if is_blocked { _ = work.apply(:mark(3, false)) } else { _ = work.apply(:result(:passed)) }
   var state = App.new(work), session = ui.Session.new((140, 24))
   screen = render(edit session, edit state)
   expect rows_of(screen).has("Known bugs hold 2 pairs.") and screen.contains("blocked   2 held")
@@ -194,10 +194,10 @@ test "the runs page repeats any run" {
 
 test "a repeat names its open bugs, and it says when they're fixed or reopened" {
   var work = Queue.new(plan_file.parse("A: a\nB: b"))
-  work.record(:failed)
-  work.file_bug([0], "")
-  work.file_bug([1], "")
-  work.file_bug([0, 1], "")
+  _ = work.apply(:result(:failed))
+  _ = work.apply(:file_bug([0], ""))
+  _ = work.apply(:file_bug([1], ""))
+  _ = work.apply(:file_bug([0, 1], ""))
   var state = App.new(work), session = ui.Session.new((80, 24))
   expect panel_rows(rows_of(type_slowly(edit session, edit state, each("r", "4r"))))[..2] == [
     "Only retests are left. Retests A = a, B = b, after 1 failure.",
@@ -510,13 +510,13 @@ test "filing drops a setup that has the bug, and the bug outlasts the run that i
 test "a row that goes back to the last run's option after a bug is filed needs a check" {
   game = plan_file.parse("A (slow): a1, a2\nB: b1, b2\nnever: a2, b2")
   var work = Queue.new(game)
-  _ = work.set_available(1, false)
-  _ = work.set_available(3, false)
-  work.record(:passed)
+  _ = work.apply(:mark(1, false))
+  _ = work.apply(:mark(3, false))
+  _ = work.apply(:result(:passed))
   expect work.repeat(0)
-  work.record(:failed)
-  _ = work.set_available(3, true)
-  _ = work.set_available(1, true)
+  _ = work.apply(:result(:failed))
+  _ = work.apply(:mark(3, true))
+  _ = work.apply(:mark(1, true))
 
   // The setup that's waiting has a1 and b2, and the bug is on a1.
   var state = App.new(work), session = ui.Session.new((80, 24))
@@ -709,8 +709,8 @@ fn screen_after_renaming() -> Text {
   options = List.filled_by(12, option => "Option {option}").join(", ")
   text = List.filled_by(10, setting => "Setting {setting}: {options}").join("\n")
   var work = Queue.new(plan_file.parse(text))
-  for _ in 0..12 { work.record(:passed) }
-  _ = work.set_available(119, false)
+  for _ in 0..12 { _ = work.apply(:result(:passed)) }
+  _ = work.apply(:mark(119, false))
 
   renamed = plan_file.parse(text.replace("Option", "Choice"))
   resumed = progress.decode(renamed, progress.encode(work, []))
