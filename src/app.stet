@@ -194,8 +194,10 @@ pub fn App.repeat(edit self, run: Size) {
     @work.records.proposal == old @work.records.proposal
   }
 
-  if @work.repeat(run) {
-    @summary = Report.of(@work)
+  spec before = @work
+  can_repeat = @work.repeat(run)
+  proof report.outlasts_proposal(@summary, before, @work)
+  if can_repeat {
     @page = :setup
     @after_change("Repeating run {run + 1}.")
   } else {
@@ -217,8 +219,9 @@ pub fn App.cancel_repeat(edit self) {
 
   claim has_only_proposed(old @work.records, @work.records) and not @work.is_repeating()
 
+  spec before = @work
   @work.cancel_repeat()
-  @summary = Report.of(@work)
+  proof report.outlasts_proposal(@summary, before, @work)
   @after_change("The repeat is canceled.")
 }
 

@@ -41,7 +41,7 @@ claim never uses files except [files.read, folder.lock, file_changes.Snapshot.re
 // for a repeat don't wait, since they change nothing that has to be kept.
 claim never uses planner.propose except [folder.load, App.settle, App.cancel_repeat]
 claim never uses search.reachable_pairs except [folder.load, App.settle]
-claim never uses Report.of except [print_report, App.new, App.settle, App.repeat, App.cancel_repeat]
+claim never uses Report.of except [print_report, App.new, App.settle]
 claim never uses App.settle except [keep_up]
 
 // `saved_revision` is the app's revision when a save was last tried.

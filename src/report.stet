@@ -1,6 +1,7 @@
 // The report: the coverage, the bugs, the pairs seen only in failures, and what remains untested.
 import ./plan { Pair, is_pair }
 import ./queue { Queue, Standing }
+import ./records { has_only_proposed }
 
 pub const no_setup = "The forbidden pairings rule out every setup."
 
@@ -45,6 +46,18 @@ pub spec fn Report.describes(self, work: Queue) -> Bool {
         == (index < work.records.runs.size and work.records.runs[index].outcome is :failed)
     })
     and lists_bugs(@lines, work)
+}
+
+// The report says nothing of the proposal, so a repeat needs no new one.
+pub proof fn outlasts_proposal(summary: Report, before: Queue, after: Queue) {
+  require summary.describes(before)
+  require identical(after.game, before.game) and has_only_proposed(before.records, after.records)
+
+  claim summary.describes(after)
+
+  prove every pair: Pair {
+    if is_pair(after.game, pair) { after.standing(pair) == before.standing(pair) }
+  }
 }
 
 // Every bug is listed, whether it's open or fixed.
