@@ -7,13 +7,12 @@ import ./bugs {
   is_testable,
 }
 import ./history { Dropped, PairResults, Outcome, Run, appears_in, failures_in, untested_in }
-import ./pair_table { PairTable, is_marked }
 import ./plan {
   OptionId, OptionName, Pair, Plan, SettingId, Setup, is_allowed, is_among, is_reachable,
 }
 import ./planner
+import ./reach { Reach }
 import ./records { Change, Proposal, Records, comes_back_with, has_only_proposed, is_made }
-import ./search { shows_reachable }
 
 // Why the tester can't leave a row of the setup alone.
 pub type Arrow =
@@ -34,11 +33,7 @@ pub type Queue {
   pub readonly records: Records,
   // The rest is worked out from those two.
   pub readonly results: PairResults,
-  // The pairs that some setup has, those that one has with no open bug, and those that one has with
-  // no unavailable option either.
-  possible: PairTable<Bool>,
-  bug_free: PairTable<Bool>,
-  reachable: PairTable<Bool>,
+  reach: Reach,
 }
   // **Rules 1 and 2.** A proposal has no forbidden pairing and nothing that's unavailable.
   claim if @records.proposal is some(shown) { is_allowed(@game, @records.unavailable, shown.setup) }
@@ -58,10 +53,7 @@ pub type Queue {
     is_finished(@game, @records.runs, @records.unavailable, @records.known.list)
   }
 
-  claim @results.runs == @records.runs
-  claim shows_reachable(@possible, @game, Set())
-    and shows_testable(@bug_free, @game, Set(), @records.known.list)
-    and shows_testable(@reachable, @game, @records.unavailable, @records.known.list)
+  claim @results.runs == @records.runs and @reach.describes(@game, @records)
 
   // The rules would mean little if a method could drop a pairing from the plan.
   claim every method { identical(@game, old @game) }
@@ -130,20 +122,6 @@ spec fn is_useful(runs: [Run], setup: [OptionId]) -> Bool {
 spec fn is_finished(game: Plan, runs: [Run], unavailable: Set<OptionId>, bugs: [Bug]) -> Bool {
   every setup: Setup {
     not (is_runnable(game, unavailable, bugs, setup) and is_useful(runs, setup))
-  }
-}
-
-// The table is true for exactly the pairs that some setup that can be run has.
-spec fn shows_testable(
-  table: PairTable<Bool>,
-  game: Plan,
-  unavailable: Set<OptionId>,
-  bugs: [Bug],
-) -> Bool {
-  every pair: Pair {
-    if pair.first < game.options.size and pair.second < game.options.size {
-      table.covers(pair) and is_marked(table, pair) == is_testable(game, unavailable, bugs, pair)
-    }
   }
 }
 
@@ -284,11 +262,10 @@ pub fn Queue.resume(take game: Plan, take records: Records, retired: [OptionName
 
   var results = PairResults.new()
   results.recount(records.runs)
-  possible = search.reachable_pairs(game, Set())
-  (bug_free, reachable) = pairs_around_bugs(game, records.unavailable, records.known, possible)
-  next = keep_or_replan(game, records, results, reachable, records.proposal)
+  reach = Reach.of(game, records)
+  next = keep_or_replan(game, records, results, reach, records.proposal)
   records.propose(next, retired)
-  Queue { game, records, results, possible, bug_free, reachable }
+  Queue { game, records, results, reach }
 }
 
 // Makes the change, and plans what to propose after it. Returns the stand-in, if it gave one.
@@ -339,10 +316,10 @@ pub fn Queue.apply(edit self, change: Change) -> OptionId? {
 
   // **Rule 11.** A stand-in takes the option's place, and every other row stays as it was.
   claim if change is :mark(missing, _) and result is some(stand_in) {
-    earlier is some(before)
+    earlier is some(shown)
       and @records.proposal is some(after)
       and not after.is_repeat
-      and after.setup == before.setup.map(kept => if kept == missing { stand_in } else { kept })
+      and after.setup == shown.setup.map(kept => if kept == missing { stand_in } else { kept })
   }
 
   // **Rule 10.** A mark or a bug records no run, and the coverage stays.
@@ -363,20 +340,11 @@ pub fn Queue.apply(edit self, change: Change) -> OptionId? {
   }
 
   var wanted = @records.proposal_to_keep(change)
-  (marks_before, bugs_before) = (copy @records.unavailable, copy @records.known)
+  before = copy @records
   @records.apply(change)
-
-  // Only what has changed is worked out again.
-  if change is :result(_) { @results.add(@records.runs[@records.runs.size - 1]) }
+  if change is :result(_) { @results.add(@records.runs[before.runs.size]) }
   if change is :undo { @results.recount(@records.runs) }
-  if @records.unavailable != marks_before {
-    @reachable = testable_pairs(@game, @records.unavailable, @records.known)
-  }
-
-  if @records.known != bugs_before {
-    (@bug_free, @reachable) =
-      pairs_around_bugs(@game, @records.unavailable, @records.known, @possible)
-  }
+  @reach.update(@game, before, @records)
 
   var stand_in: OptionId? = none
   if change is :mark(option, false)
@@ -389,7 +357,7 @@ pub fn Queue.apply(edit self, change: Change) -> OptionId? {
     }
   }
 
-  next = keep_or_replan(@game, @records, @results, @reachable, wanted)
+  next = keep_or_replan(@game, @records, @results, @reach, wanted)
   @records.propose(next)
   stand_in
 }
@@ -436,7 +404,7 @@ pub fn Queue.cancel_repeat(edit self) {
 
   if @records.proposal is some(shown) and shown.is_repeat {
     earlier = shown.interrupted.map(left => Proposal { setup: left.options })
-    next = keep_or_replan(@game, @records, @results, @reachable, earlier)
+    next = keep_or_replan(@game, @records, @results, @reach, earlier)
     @records.propose(next)
   }
 }
@@ -501,10 +469,10 @@ pub fn Queue.standing(self, pair: Pair) -> Standing {
   claim (result is :ruled_out) == (is_new and not is_reachable(@game, Set(), pair))
 
   if @results.is_cleared(pair) { return :cleared }
-  if @possible.get(pair) and not @bug_free.get(pair) { return :held }
+  if @reach.possible.get(pair) and not @reach.bug_free.get(pair) { return :held }
   if @results.failure_count(pair) > 0 { return :only_failed }
-  if @reachable.get(pair) { return :untested }
-  if @possible.get(pair) { :blocked } else { :ruled_out }
+  if @reach.testable.get(pair) { return :untested }
+  if @reach.possible.get(pair) { :blocked } else { :ruled_out }
 }
 
 // Whether the forbidden pairings leave no setup at all, whatever runs, bugs and marks there are.
@@ -533,7 +501,7 @@ fn Queue.is_possible(self, pair: Pair) -> Bool {
     not every setup: Setup { not is_allowed(@game, Set(), setup) }
   }
 
-  @possible.get(pair)
+  @reach.possible.get(pair)
 }
 
 // The pair can't be tested now, but could be with all of the equipment.
@@ -544,51 +512,21 @@ pub fn Queue.needs_equipment(self, pair: Pair) -> Bool {
     == (is_testable(@game, Set(), @records.known.list, pair)
       and not is_testable(@game, @records.unavailable, @records.known.list, pair))
 
-  @bug_free.get(pair) and not @reachable.get(pair)
-}
-
-// Returns the pairs that can be tested with all of the equipment, and with what's available.
-fn pairs_around_bugs(
-  game: Plan,
-  unavailable: Set<OptionId>,
-  known: KnownBugs,
-  possible: PairTable<Bool>,
-) -> (PairTable<Bool>, PairTable<Bool>) {
-  proved require shows_reachable(possible, game, Set())
-
-  claim shows_testable(result.0, game, Set(), known.list)
-  claim shows_testable(result.1, game, unavailable, known.list)
-
-  // Each search takes a while on a large plan, so one is skipped if its answer is known.
-  bug_free = if known.open_count() == 0 {
-    copy possible
-  } else {
-    testable_pairs(game, Set(), known)
-  }
-
-  if unavailable.is_empty() { return (bug_free, bug_free) }
-  (bug_free, testable_pairs(game, unavailable, known))
-}
-
-fn testable_pairs(game: Plan, unavailable: Set<OptionId>, known: KnownBugs) -> PairTable<Bool> {
-  claim shows_testable(result, game, unavailable, known.list)
-
-  detour = known.detour(game, unavailable)
-  search.reachable_pairs(detour.game, detour.unavailable)
+  @reach.bug_free.get(pair) and not @reach.testable.get(pair)
 }
 
 fn keep_or_replan(
   game: Plan,
   records: Records,
   results: PairResults,
-  reachable: PairTable<Bool>,
+  reach: Reach,
   earlier: Proposal?,
 ) -> Proposal? {
   proved require results.runs == records.runs
-  proved require shows_testable(reachable, game, records.unavailable, records.known.list)
+  proved require reach.describes(game, records)
 
   if earlier is some(kept) and can_propose(game, records, results, kept) { return kept }
-  plan_next(game, records, results, reachable)
+  plan_next(game, records, results, reach)
 }
 
 // The option for this row that gives the setup the most untested pairs, or the first if they tie.
@@ -618,14 +556,9 @@ fn with_option(take setup: Setup, row: SettingId, option: OptionId) -> Setup {
   setup
 }
 
-fn plan_next(
-  game: Plan,
-  records: Records,
-  results: PairResults,
-  reachable: PairTable<Bool>,
-) -> Proposal? {
+fn plan_next(game: Plan, records: Records, results: PairResults, reach: Reach) -> Proposal? {
   proved require results.runs == records.runs
-  proved require shows_testable(reachable, game, records.unavailable, records.known.list)
+  proved require reach.describes(game, records)
 
   claim if result is none {
     is_finished(game, records.runs, records.unavailable, records.known.list)
@@ -639,7 +572,8 @@ fn plan_next(
   }
 
   detour = records.known.detour(game, records.unavailable)
-  setup = try planner.propose(detour.game, records.runs, results, detour.unavailable, reachable)
+  setup =
+    try planner.propose(detour.game, records.runs, results, detour.unavailable, reach.testable)
   if not can_run(game, records.unavailable, setup) {
     panic("the planner chose a setup that can't be run")
   }
