@@ -1,7 +1,7 @@
 import random
 import unicode
+import ./arrows { Arrow, arrow_for }
 import ./plan_file
-import ./queue { Arrow }
 import ./report { Report }
 import ./samples { option_named, pair_named, random_plan }
 
@@ -111,24 +111,26 @@ test "an interrupted setup keeps an option that leaves the plan and comes back" 
 // Run 1 hasn't been played, and the tester may have set up its Stick and its TV.
 const first_setup_left = "\{\"runs\":[],\"unavailable\":[],\"proposal\":{stick_proposal}}"
 
-fn arrows(work: Queue) -> List<Arrow?> {
-  (work.records.proposal else panic("there's a proposal")).setup.map(option => work.arrow(option))
+fn arrows_in(work: Queue) -> List<Arrow?> {
+  (work.records.proposal else panic("there's a proposal")).setup.map(
+    option => arrow_for(work.records, option)
+  )
 }
 
 test "an edit to the plan drops the setup that was left, if it can't stay" {
-  expect arrows(resume("Pad: Keys, Stick\nScreen: TV", first_setup_left).work) == [none, none]
+  expect arrows_in(resume("Pad: Keys, Stick\nScreen: TV", first_setup_left).work) == [none, none]
   edited = each("Pad: Keys\nScreen: TV", "Pad: Keys, Stick\nScreen: TV\nnever: Stick, TV")
-  expect arrows(resume(edited, first_setup_left).work) == [:check, none]
+  expect arrows_in(resume(edited, first_setup_left).work) == [:check, none]
 }
 
 test "a setting that a dropped setup didn't have needs a check" {
-  expect arrows(resume("Pad: Stick\nScreen: TV\nHDR: On", first_setup_left).work)
+  expect arrows_in(resume("Pad: Stick\nScreen: TV\nHDR: On", first_setup_left).work)
     == [none, none, :check]
 }
 
 test "a dropped setup keeps an option that leaves the plan and comes back" {
   without = resume("Pad: Keys\nScreen: TV\nnever: Keys, TV", first_setup_left).work
-  expect arrows(resume("Screen: tv\nPad: stick", encode(without, [])).work) == [none, none]
+  expect arrows_in(resume("Screen: tv\nPad: stick", encode(without, [])).work) == [none, none]
 }
 
 test "results and marks follow their names when the plan is reordered" {

@@ -2,6 +2,7 @@
 //
 // The planner is proved to keep the rules. Its answers are checked here too, so that rules 1, 2, 4
 // and 9 don't depend on that proof.
+import ./arrows { has_arrows_back, tracks_dropped }
 import ./bugs {
   Bug, KnownBugs, are_fixed, are_reopened, has_bug, has_open_bug, is_deleted, is_filed, is_runnable,
   is_testable,
@@ -12,12 +13,7 @@ import ./plan {
 }
 import ./planner
 import ./reach { Reach }
-import ./records { Change, Proposal, Records, comes_back_with, has_only_proposed, is_made }
-
-// Why the tester can't leave a row of the setup alone.
-pub type Arrow =
-  | change  // it differs from the last run
-  | check   // it may have been changed for a setup that was dropped
+import ./records { Change, Proposal, Records, has_only_proposed, is_made }
 
 // What's known about a pair. The last three have never been in a run.
 pub type Standing =
@@ -58,28 +54,8 @@ pub type Queue {
   // The rules would mean little if a method could drop a pairing from the plan.
   claim every method { identical(@game, old @game) }
 
-  // **Rule 7.** A result forgets the dropped setups, and its run keeps them. Any other step keeps
-  // them, and adds just the proposal that it replaced. An undo always replaces it, and also adds
-  // the run that it took back, with those that the run kept.
-  claim every pub method {
-    if @records.runs.size > (old @records.runs).size {
-      @records.dropped.is_empty()
-        and @records.runs[@records.runs.size - 1].forgot == old @records.dropped
-    } else {
-      is_undo = @records.runs.size < (old @records.runs).size
-      every setup: Dropped {
-        @records.dropped.has(setup)
-          == ((old @records.dropped).has(setup)
-            or is_replaced(
-              setup,
-              old @records.proposal,
-              [],
-              if is_undo { none } else { @records.proposal },
-            )
-            or is_taken_back(setup, old @records.runs, @records.runs))
-      }
-    }
-  }
+  // **Rule 7.** No step loses track of a setup that was dropped.
+  claim every pub method { tracks_dropped(old @records, @records, []) }
 
   // A repeat remembers the setup from before it, through any other repeats. One that an undo brings
   // back has none.
@@ -94,22 +70,6 @@ pub type Queue {
       }
     }
   }
-
-spec fn is_replaced(
-  setup: Dropped,
-  earlier: Proposal?,
-  retired: [OptionName],
-  next: Proposal?,
-) -> Bool {
-  earlier is some(left)
-    and setup.options == left.setup
-    and setup.retired == retired
-    and not (next is some(shown) and shown.setup == left.setup)
-}
-
-spec fn is_taken_back(setup: Dropped, before: [Run], after: [Run]) -> Bool {
-  any run in before[after.size..] { comes_back_with(setup, run) }
-}
 
 spec fn is_useful(runs: [Run], setup: [OptionId]) -> Bool {
   any first in setup {
@@ -254,11 +214,7 @@ pub fn Queue.resume(take game: Plan, take records: Records, retired: [OptionName
   claim has_only_proposed(left, result.records)
   claim if result.is_repeating() { result.records.proposal == left.proposal }
   claim result.has_kept_or_replanned(left.proposal)
-  claim every setup: Dropped {
-    result.records.dropped.has(setup)
-      == (left.dropped.has(setup)
-        or is_replaced(setup, left.proposal, retired, result.records.proposal))
-  }
+  claim tracks_dropped(left, result.records, retired)
 
   var results = PairResults.new()
   results.recount(records.runs)
@@ -327,16 +283,9 @@ pub fn Queue.apply(edit self, change: Change) -> OptionId? {
     @records.runs == old @records.runs and @has_coverage_of(old self)
   }
 
-  // **Rule 7.** After an undo, each option that had an arrow when its result was keyed has one
-  // again.
+  // **Rule 7.** An undo brings back the arrows that its result took away.
   claim if change is :undo {
-    forgot = (old @records.runs)[@records.runs.size].forgot
-    every option: OptionId {
-      if (@records.runs.last() is some(previous) and not previous.options.has(option))
-          or any setup in forgot { not setup.options.has(option) } {
-        @arrow(option) is not none
-      }
-    }
+    has_arrows_back((old @records.runs)[@records.runs.size], @records)
   }
 
   var wanted = @records.proposal_to_keep(change)
@@ -433,19 +382,6 @@ pub fn Queue.run_to_check(self, bug: Bug) -> Size? {
 }
 
 pub fn Queue.is_repeating(self) -> Bool { @records.proposal is some(shown) and shown.is_repeat }
-
-// The arrow beside one of the proposal's options.
-pub fn Queue.arrow(self, option: OptionId) -> Arrow? {
-  // **Rule 7.** A row has no arrow exactly when the last run and every dropped setup have its
-  // option.
-  spec is_in_last_run = if @records.runs.last() is some(last) { last.options.has(option) }
-  claim (result is none)
-    == (is_in_last_run and every setup in @records.dropped { setup.options.has(option) })
-  claim (result is some(:change)) == not is_in_last_run
-
-  if @records.runs.last() is some(last) and not last.options.has(option) { return :change }
-  if @records.dropped.any(setup => not setup.options.has(option)) { :check } else { none }
-}
 
 // **Rule 3.** A pair is shown as cleared exactly when a passing run has had it. The claims settle
 // every other standing too.

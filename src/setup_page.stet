@@ -3,6 +3,7 @@ import unicode
 import extra/term_ui as ui
 import extra/tui { Run, Style }
 import ./app { App }
+import ./arrows { arrow_for }
 import ./bugs
 import ./plan { OptionId, Pair }
 import ./queue { Queue }
@@ -87,7 +88,7 @@ fn whole_panel_height(heading: [Run], rows: [List<Run>], width: Size) -> Int {
 }
 
 fn scroll_reminder(work: Queue, setup: [OptionId]) -> Text {
-  arrows = setup.count(option => work.arrow(option) is not none)
+  arrows = setup.count(option => arrow_for(work.records, option) is not none)
   marked = if arrows == 0 { "" } else { ", {arrows} with an arrow" }
   "{setup.size} settings{marked}. Scroll to see them all."
 }
@@ -208,7 +209,7 @@ fn option_rows(work: Queue, setup: [OptionId]) -> List<List<Run>> {
 fn widest(names: [Text]) -> Int { names.map(name => unicode.display_width(name)).max() else 0 }
 
 fn arrow_note(work: Queue, option: OptionId) -> Run {
-  match work.arrow(option) {
+  match arrow_for(work.records, option) {
     none => Run { text: "" }
     some(:change) => change_note(work, option)
     some(:check) => Run { text: "← check: may have changed", style: Style { color: :magenta } }
