@@ -1,21 +1,14 @@
 // The testing queue: the setup that's proposed now, and what the tester can do about it.
-//
-// The planner is proved to keep the rules. Its answers are checked here too, so that rules 1, 2, 4
-// and 9 don't depend on that proof.
 part standings
 
 import ./arrows { has_arrows_back, tracks_dropped }
-import ./bugs {
-  Bug, KnownBugs, are_fixed, are_reopened, has_bug, has_open_bug, is_deleted, is_filed, is_runnable,
-  is_testable,
-}
-import ./history { Dropped, PairResults, Outcome, Run, appears_in, failures_in, untested_in }
-import ./plan {
-  OptionId, OptionName, Pair, Plan, SettingId, Setup, is_allowed, is_among, is_reachable,
-}
-import ./planner
+import ./bugs { Bug, has_bug, has_open_bug, is_testable }
+import ./history { Dropped, PairResults, Run, appears_in }
+import ./plan { OptionId, OptionName, Pair, Plan, Setup, is_allowed, is_reachable }
 import ./reach { Reach }
 import ./records { Change, Proposal, Records, has_only_proposed, is_made }
+import ./situation { Situation, can_run, can_stay, is_finished, is_newly_planned, is_useful }
+import ./stand_ins { best_stand_in, is_best_stand_in, with_option }
 
 pub type Queue {
   pub readonly game: Plan,
@@ -38,9 +31,7 @@ pub type Queue {
   }
 
   // **Rule 5.** There's a proposal whenever some setup that can be run has an uncleared pair.
-  claim if @records.proposal is none {
-    is_finished(@game, @records.runs, @records.unavailable, @records.known.list)
-  }
+  claim if @records.proposal is none { is_finished(@game, @records) }
 
   claim @results.runs == @records.runs and @reach.describes(@game, @records)
 
@@ -64,116 +55,12 @@ pub type Queue {
     }
   }
 
-spec fn is_useful(runs: [Run], setup: [OptionId]) -> Bool {
-  any first in setup {
-    any second in setup {
-      first != second and not appears_in(runs, :passed, Pair { first, second })
-    }
-  }
-}
-
-spec fn is_finished(game: Plan, runs: [Run], unavailable: Set<OptionId>, bugs: [Bug]) -> Bool {
-  every setup: Setup {
-    not (is_runnable(game, unavailable, bugs, setup) and is_useful(runs, setup))
-  }
-}
-
-// An earlier proposal can stay as long as it keeps rules 1, 2, 4 and 9.
-spec fn can_stay(
-  game: Plan,
-  runs: [Run],
-  unavailable: Set<OptionId>,
-  bugs: [Bug],
-  earlier: Proposal?,
-) -> Bool {
-  earlier is some(kept)
-    and is_allowed(game, unavailable, kept.setup)
-    and (kept.is_repeat or (is_useful(runs, kept.setup) and not has_open_bug(kept.setup, bugs)))
-}
-
-// A stand-in has to keep those rules too, and not as a repeat. `chosen` is none only if no option
-// does. Otherwise none that does gives more untested pairs, and none before it gives as many.
-spec fn is_best_stand_in(
-  game: Plan,
-  runs: [Run],
-  unavailable: Set<OptionId>,
-  bugs: [Bug],
-  setup: Setup,
-  row: SettingId,
-  chosen: OptionId?,
-) -> Bool {
-  require row < setup.size and row < game.settings.size
-
-  options = game.settings[row].options
-  if chosen is some(stand_in) {
-    best = setup.with_item_at(row, stand_in)
-    will_do(game, runs, unavailable, bugs, best) and any place in 0..options.size {
-      options[place] == stand_in and every at, option in options {
-        other = setup.with_item_at(row, option)
-        if will_do(game, runs, unavailable, bugs, other) {
-          untested_in(runs, other) < untested_in(runs, best)
-            or (untested_in(runs, other) == untested_in(runs, best) and place <= at)
-        }
-      }
-    }
-  } else {
-    every option in options {
-      not will_do(game, runs, unavailable, bugs, setup.with_item_at(row, option))
-    }
-  }
-}
-
-spec fn will_do(
-  game: Plan,
-  runs: [Run],
-  unavailable: Set<OptionId>,
-  bugs: [Bug],
-  setup: [OptionId],
-) -> Bool {
-  is_runnable(game, unavailable, bugs, setup) and is_useful(runs, setup)
-}
-
-// The pair is uncleared and can be tested, and no other such pair has failed less often.
-spec fn is_most_wanted(
-  game: Plan,
-  runs: [Run],
-  unavailable: Set<OptionId>,
-  bugs: [Bug],
-  pair: Pair,
-) -> Bool {
-  is_testable(game, unavailable, bugs, pair)
-    and not appears_in(runs, :passed, pair)
-    and every other: Pair {
-      if is_testable(game, unavailable, bugs, other) and not appears_in(runs, :passed, other) {
-        failures_in(runs, pair) <= failures_in(runs, other)
-      }
-    }
-}
-
-// A newly planned setup has one of the least failed open pairs, so an untested one while there is
-// any. One that stays needn't, since the tester may be partway through it.
-spec fn is_newly_planned(
-  game: Plan,
-  runs: [Run],
-  unavailable: Set<OptionId>,
-  bugs: [Bug],
-  proposal: Proposal?,
-) -> Bool {
-  if proposal is some(shown) {
-    not shown.is_repeat and any pair: Pair {
-      is_among(pair, shown.setup) and is_most_wanted(game, runs, unavailable, bugs, pair)
-    }
-  }
-}
-
 spec fn Queue.has_planned_anew(self) -> Bool {
-  is_newly_planned(
-    @game, @records.runs, @records.unavailable, @records.known.list, @records.proposal,
-  )
+  is_newly_planned(@game, @records, @records.proposal)
 }
 
 spec fn Queue.has_kept_or_replanned(self, earlier: Proposal?) -> Bool {
-  if can_stay(@game, @records.runs, @records.unavailable, @records.known.list, earlier) {
+  if can_stay(@game, @records, earlier) {
     @records.proposal == earlier
   } else {
     @has_planned_anew()
@@ -202,7 +89,7 @@ pub fn Queue.resume(take game: Plan, take records: Records, retired: [OptionName
   var results = PairResults.new()
   results.recount(records.runs)
   reach = Reach.of(game, records)
-  next = keep_or_replan(game, records, results, reach, records.proposal)
+  next = Situation(game, records, results, reach).keep_or_replan(records.proposal)
   records.propose(next, retired)
   Queue { game, records, results, reach }
 }
@@ -240,15 +127,7 @@ pub fn Queue.apply(edit self, change: Change) -> OptionId? {
 
   // Only marking one of the proposal's options gives a stand-in.
   claim if change is :mark(missing, false) and earlier is some(shown) and shown.setup.has(missing) {
-    is_best_stand_in(
-      @game,
-      @records.runs,
-      @records.unavailable,
-      @records.known.list,
-      shown.setup,
-      @game.options[missing].setting,
-      result,
-    )
+    is_best_stand_in(@game, @records, shown.setup, @game.options[missing].setting, result)
   } else {
     result is none
   }
@@ -278,18 +157,19 @@ pub fn Queue.apply(edit self, change: Change) -> OptionId? {
   if change is :undo { @results.recount(@records.runs) }
   @reach.update(@game, before, @records)
 
+  now = Situation(@game, @records, @results, @reach)
   var stand_in: OptionId? = none
   if change is :mark(option, false)
       and @records.proposal is some(shown)
       and shown.setup.has(option) {
     row = @game.options[option].setting
-    stand_in = best_stand_in(@game, @records, @results, shown.setup, row)
+    stand_in = best_stand_in(now, shown.setup, row)
     if stand_in is some(other) {
       wanted = Proposal { setup: with_option(shown.setup, row, other) }
     }
   }
 
-  next = keep_or_replan(@game, @records, @results, @reach, wanted)
+  next = now.keep_or_replan(wanted)
   @records.propose(next)
   stand_in
 }
@@ -336,7 +216,7 @@ pub fn Queue.cancel_repeat(edit self) {
 
   if @records.proposal is some(shown) and shown.is_repeat {
     earlier = shown.interrupted.map(left => Proposal { setup: left.options })
-    next = keep_or_replan(@game, @records, @results, @reach, earlier)
+    next = Situation(@game, @records, @results, @reach).keep_or_replan(earlier)
     @records.propose(next)
   }
 }
@@ -365,103 +245,3 @@ pub fn Queue.run_to_check(self, bug: Bug) -> Size? {
 }
 
 pub fn Queue.is_repeating(self) -> Bool { @records.proposal is some(shown) and shown.is_repeat }
-
-fn keep_or_replan(
-  game: Plan,
-  records: Records,
-  results: PairResults,
-  reach: Reach,
-  earlier: Proposal?,
-) -> Proposal? {
-  proved require results.runs == records.runs
-  proved require reach.describes(game, records)
-
-  if earlier is some(kept) and can_propose(game, records, results, kept) { return kept }
-  plan_next(game, records, results, reach)
-}
-
-// The option for this row that gives the setup the most untested pairs, or the first if they tie.
-fn best_stand_in(
-  game: Plan,
-  records: Records,
-  results: PairResults,
-  setup: Setup,
-  row: SettingId,
-) -> OptionId? {
-  require row < setup.size and row < game.settings.size
-  proved require results.runs == records.runs
-
-  claim is_best_stand_in(
-    game, records.runs, records.unavailable, records.known.list, setup, row, result,
-  )
-
-  choices = game.settings[row].options.filter(option => {
-    can_propose(game, records, results, Proposal { setup: with_option(copy setup, row, option) })
-  })
-
-  choices.max_by(option => results.untested_count(with_option(copy setup, row, option)))
-}
-
-fn with_option(take setup: Setup, row: SettingId, option: OptionId) -> Setup {
-  setup[row] = option
-  setup
-}
-
-fn plan_next(game: Plan, records: Records, results: PairResults, reach: Reach) -> Proposal? {
-  proved require results.runs == records.runs
-  proved require reach.describes(game, records)
-
-  claim if result is none {
-    is_finished(game, records.runs, records.unavailable, records.known.list)
-  }
-
-  claim is_newly_planned(game, records.runs, records.unavailable, records.known.list, result)
-  claim if result is some(next) {
-    not next.is_repeat
-      and is_runnable(game, records.unavailable, records.known.list, next.setup)
-      and is_useful(records.runs, next.setup)
-  }
-
-  detour = records.known.detour(game, records.unavailable)
-  setup =
-    try planner.propose(detour.game, records.runs, results, detour.unavailable, reach.testable)
-  if not can_run(game, records.unavailable, setup) {
-    panic("the planner chose a setup that can't be run")
-  }
-
-  if not has_uncleared_pair(results, setup) {
-    panic("the planner chose a setup with nothing to test")
-  }
-
-  if not records.known.open_in(setup).is_empty() {
-    panic("the planner chose a setup with an open bug")
-  }
-
-  Proposal { setup }
-}
-
-fn can_propose(game: Plan, records: Records, results: PairResults, proposal: Proposal) -> Bool {
-  can_run(game, records.unavailable, proposal.setup)
-    and (proposal.is_repeat
-      or (has_uncleared_pair(results, proposal.setup)
-        and records.known.open_in(proposal.setup).is_empty()))
-}
-
-fn can_run(game: Plan, unavailable: Set<OptionId>, setup: [OptionId]) -> Bool {
-  claim result == is_allowed(game, unavailable, setup)
-
-  if setup.size != game.settings.size { return false }
-  for at, option in setup {
-    if not game.settings[at].options.has(option) or unavailable.has(option) { return false }
-  }
-
-  not game.forbidden.any(pair => setup.has(pair.first) and setup.has(pair.second))
-}
-
-fn has_uncleared_pair(results: PairResults, setup: [OptionId]) -> Bool {
-  claim result == is_useful(results.runs, setup)
-
-  setup.any(
-    first => setup.any(second => first != second and not results.is_cleared(Pair { first, second }))
-  )
-}

@@ -1,4 +1,5 @@
 import random
+import ./history { Outcome }
 import ./plan_file
 import ./samples {
   all_pairs, allowed_setups, has_pair, option_named, pair_named, racer, random_plan,
