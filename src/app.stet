@@ -111,12 +111,19 @@ pub fn App.key(edit self, take change: Change) {
   @after_change("")
 }
 
+// A change that has been keyed is saved as made. If the program stops there, loading plans for it.
+pub fn App.records_to_save(self) -> Records {
+  var records = copy @work.records
+  if @keyed is some(change) { records.apply(change) }
+  records
+}
+
 // Makes the change that was keyed, plans the next setup, and says what has happened.
 pub fn App.settle(edit self) {
   // **Rule 6.** The runs, marks and bugs are then just those that could be saved beforehand.
   claim @keyed is none
   claim if (old @keyed) is some(change) {
-    ahead = (old @work).records.after(change)
+    ahead = (old self).records_to_save()
     @work.records.runs == ahead.runs
       and @work.records.unavailable == ahead.unavailable
       and @work.records.known == ahead.known

@@ -2,11 +2,11 @@
 import file_changes { Snapshot }
 import io
 import system
-import ./plan { OptionName, Plan }
+import ./plan { Plan }
 import ./plan_file
 import ./progress { Resumed }
 import ./queue { Queue }
-import ./records { Change }
+import ./records { Records }
 
 pub data Failure { message: LogLine }
 
@@ -69,26 +69,19 @@ pub fn check(folder: Path, seen: LastSeen) -> Snapshot {
   found
 }
 
-pub fn save(
-  folder: Path,
-  edit seen: LastSeen,
-  work: Queue,
-  retired_marks: [OptionName],
-  keyed: Change?,
-) {
+pub fn save(folder: Path, edit seen: LastSeen, game: Plan, records: Records) {
   // **Rule 12.** It only replaces what this copy read or wrote, and takes nothing else for its own.
   claim before Snapshot.replace_if_unchanged(replaced, _, _, _) { (old seen).is_own(replaced) }
   claim every found: Snapshot {
     if seen.is_own(found) {
       (old seen).is_own(found)
-        or (found.bytes is some(contents)
-          and contents == progress.encode(work, retired_marks, keyed).bytes)
+        or (found.bytes is some(contents) and contents == progress.encode(game, records).bytes)
     }
   }
 
   claim if succeeds {
     any Snapshot.replace_if_unchanged(_, _, bytes, _) returned _ {
-      bytes == progress.encode(work, retired_marks, keyed).bytes
+      bytes == progress.encode(game, records).bytes
         and seen.contents is some(contents)
         and contents == bytes
         and seen.attempted is none
@@ -96,7 +89,7 @@ pub fn save(
   }
 
   found = check(folder, seen)
-  bytes = progress.encode(work, retired_marks, keyed).into_bytes()
+  bytes = progress.encode(game, records).into_bytes()
   seen = LastSeen { contents: found.bytes, attempted: bytes }
   found.replace_if_unchanged("{folder}/progress.json", bytes) catch e { fail failure_to_save(e) }
   seen = LastSeen { contents: bytes }

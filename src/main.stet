@@ -10,7 +10,6 @@ import terminal
 import extra/term_ui as ui
 import ./app { App }
 import ./folder { Failure, LastSeen }
-import ./plan { OptionName }
 import ./planner
 import ./progress
 import ./report { Report }
@@ -32,7 +31,7 @@ const save_retry_interval = 2s
 // Only `folder.save` writes, and only once the folder is locked and its progress has been read. So
 // a progress.json that can't be read is never overwritten.
 claim never uses files except [files.read, folder.lock, folder.save]
-claim before folder.save(_, _, _, _, _) { folder.lock returned _ and folder.load returned _ }
+claim before folder.save(_, _, _, _) { folder.lock returned _ and folder.load returned _ }
 
 // **Rule 12.** Nothing is written over a file without first comparing it with what's known.
 claim never uses files except [files.read, folder.lock, file_changes.Snapshot.replace_if_unchanged]
@@ -45,30 +44,24 @@ claim never uses Report.of except [print_report, App.new, App.settle]
 claim never uses App.settle except [keep_up]
 
 // `saved_revision` is the app's revision when a save was last tried.
-type State {
-  app: App,
-  retired_marks: List<OptionName>,
-  seen: LastSeen,
-  saved_revision: Int? = none,
-}
+type State { app: App, seen: LastSeen, saved_revision: Int? = none }
 
 fn State.is_saved(self) -> Bool {
   @saved_revision == @app.revision and @app.save_problem is none
 }
 
 // The latest save was of this state, and it succeeded.
-spec fn has_saved(path: Path, state: State) -> Bool {
-  last folder.save(to, _, work, marks, keyed) returned _
+spec fn has_saved(path: Path, app: App) -> Bool {
+  last folder.save(to, _, game, records) returned _
     and to == path
-    and identical(work, state.app.work)
-    and marks == state.retired_marks
-    and keyed == state.app.keyed
+    and identical(game, app.work.game)
+    and identical(records, app.records_to_save())
 }
 
 fn autosave(path: Path, edit state: State) {
   // **Rule 6.** The progress is saved or there's a warning, and it only counts as saved if it was.
   claim state.is_saved() or state.app.save_problem is not none
-  claim if state.is_saved() { (old state).is_saved() or has_saved(path, state) }
+  claim if state.is_saved() { (old state).is_saved() or has_saved(path, state.app) }
   claim identical(state.app.work, old state.app.work)
     and state.app.keyed == old state.app.keyed
     and state.app.revision == old state.app.revision
@@ -80,7 +73,7 @@ fn autosave(path: Path, edit state: State) {
 
   // A signal mustn't cut this short, since the planning after it may outlast `time_to_stop`.
   as_cleanup(() => {
-    folder.save(path, edit state.seen, state.app.work, state.retired_marks, state.app.keyed)
+    folder.save(path, edit state.seen, state.app.work.game, state.app.records_to_save())
   }) catch e {
     state.app.save_problem = "{e.message}"
   }
@@ -91,12 +84,7 @@ fn autosave(path: Path, edit state: State) {
 fn keep_up(path: Path, edit state: State) {
   // **Rule 6.** What was keyed is saved, or a warning is shown, before anything is planned for it.
   claim before App.settle(app) {
-    warn_at_once called
-      or (old state).is_saved()
-      or (last folder.save(to, _, work, _, keyed) returned _
-        and to == path
-        and identical(work, app.work)
-        and keyed == app.keyed)
+    warn_at_once called or (old state).is_saved() or has_saved(path, app)
   }
 
   claim state.app.keyed is none and (state.is_saved() or state.app.save_problem is not none)
@@ -141,7 +129,7 @@ fn run_on_screen(path: Path, edit state: State) -> ui.Ending {
 fn save_or_print(path: Path, edit state: State) {
   // **Rule 6.** Progress that isn't in the file at the end is printed, and the program fails.
   claim if succeeds {
-    ((old state).is_saved() and folder.check returned _) or has_saved(path, old state)
+    ((old state).is_saved() and folder.check returned _) or has_saved(path, old state.app)
   } else {
     Console.print called
   }
@@ -149,9 +137,9 @@ fn save_or_print(path: Path, edit state: State) {
   (if state.is_saved() {
     _ = folder.check(path, state.seen)
   } else {
-    folder.save(path, edit state.seen, state.app.work, state.retired_marks, state.app.keyed)
+    folder.save(path, edit state.seen, state.app.work.game, state.app.records_to_save())
   }) catch e {
-    Console.print(progress.encode(state.app.work, state.retired_marks, state.app.keyed))
+    Console.print(progress.encode(state.app.work.game, state.app.records_to_save()))
     fail Failure { message: "can't save, so progress.json is printed above: {e.message}" }
   }
 }
@@ -160,8 +148,8 @@ fn run(path: Path) -> u8 {
   claim if succeeds { save_or_print returned _ }
 
   _lock = folder.lock(path)
-  (progress.Resumed { work, retired_marks, notice }, seen) = folder.load(path)
-  var state = State { app: App.new(work, notice), retired_marks, seen }
+  (progress.Resumed { work, notice }, seen) = folder.load(path)
+  var state = State { app: App.new(work, notice), seen }
   ending = run_on_screen(path, edit state)
   save_or_print(path, edit state)
   match ending {

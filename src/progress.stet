@@ -5,7 +5,7 @@ import ./bugs { Bug, KnownBugs }
 import ./history { Dropped, Outcome, Run }
 import ./plan { OptionId, OptionName, Plan }
 import ./queue { Queue }
-import ./records { Change, Proposal, Records }
+import ./records { Proposal, Records }
 
 // From each setting's name to its option's.
 type NamedSetup = Map<Text, Text>
@@ -39,35 +39,31 @@ data Saved {
 
 Saved is Json { is_saved = true }
 
-// `retired_marks` has the unavailable options that aren't in the plan any more. `notice` says what
-// an edit to the plan has affected.
-pub data Resumed { work: Queue, retired_marks: List<OptionName> = [], notice: Text = "" }
+// `notice` says what an edit to the plan has affected.
+pub data Resumed { work: Queue, notice: Text = "" }
 
-// `keyed` is a change that the queue hasn't made yet. It's saved as made, and loading plans for it.
-pub fn encode(work: Queue, retired_marks: [OptionName], keyed: Change? = none) -> Text {
-  game = work.game
-  kept = if keyed is some(change) { work.records.after(change) } else { copy work.records }
+pub fn encode(game: Plan, records: Records) -> Text {
   saved = Saved {
-    runs: kept.runs.map(run => SavedRun {
+    runs: records.runs.map(run => SavedRun {
       setup: named_setup(run.names(game)),
       outcome: run.outcome,
       is_repeat: run.is_repeat,
       forgot: run.forgot.map(setup => named_dropped(game, setup)),
     }),
-    unavailable: names_of(game, kept.unavailable.keys()) + retired_marks,
-    proposal: kept.proposal.map(shown => SavedProposal {
+    unavailable: names_of(game, records.unavailable.keys()) + records.retired_marks,
+    proposal: records.proposal.map(shown => SavedProposal {
       setup: named_setup(names_of(game, shown.setup)),
       is_repeat: shown.is_repeat,
     }),
-    dropped: kept.dropped.map(setup => named_dropped(game, setup)),
-    interrupted: (kept.proposal?.interrupted).map(setup => named_dropped(game, setup)),
-    bugs: kept.known.list.map(bug => SavedBug {
+    dropped: records.dropped.map(setup => named_dropped(game, setup)),
+    interrupted: (records.proposal?.interrupted).map(setup => named_dropped(game, setup)),
+    bugs: records.known.list.map(bug => SavedBug {
       number: bug.number,
       options: bug.names(game),
       note: bug.note,
       fixed_in: bug.fixed_in,
     }),
-    last_bug_number: kept.known.last_number,
+    last_bug_number: records.known.last_number,
   }
 
   "{json.pretty(json.encode(saved))}\n"
@@ -136,7 +132,7 @@ fn restore(take game: Plan, saved: Saved) -> Resumed {
     old game,
     saved.unavailable,
     result.work.records.unavailable.keys(),
-    result.retired_marks,
+    result.work.records.retired_marks,
   )
 
   // **Rule 6.** Nor is any bug, and no number is free to be used again.
@@ -182,7 +178,15 @@ fn restore(take game: Plan, saved: Saved) -> Resumed {
     earlier_retired = gone
   }
 
-  records = Records { runs, unavailable: Set.of(unavailable), known, proposal: earlier, dropped }
+  records = Records {
+    runs,
+    unavailable: Set.of(unavailable),
+    retired_marks,
+    known,
+    proposal: earlier,
+    dropped,
+  }
+
   work = Queue.resume(game, records, earlier_retired)
 
   // The screen may cut this short, so what affects the next run comes first.
@@ -200,7 +204,7 @@ fn restore(take game: Plan, saved: Saved) -> Resumed {
     notes.push("No longer in the plan: {retired.map(name => name.label()).join(", ")}.")
   }
 
-  Resumed { work, retired_marks, notice: notes.join(" ") }
+  Resumed { work, notice: notes.join(" ") }
 }
 
 fn restore_run(game: Plan, ids: Map<OptionName, OptionId>, saved: SavedRun) -> Run {

@@ -37,7 +37,7 @@ test "a session reads back as it was saved" (seed: u32, outcomes: List<Outcome>,
     }
   }
 
-  resumed = decode(work.game, encode(work, []))
+  resumed = decode(work.game, encode(work.game, work.records))
   expect resumed.work.records.runs == work.records.runs
     and resumed.work.records.proposal == work.records.proposal
   expect resumed.work.records.unavailable == work.records.unavailable and resumed.notice == ""
@@ -72,7 +72,7 @@ test "a bug that has lost an option isn't taken for a bug on the other" {
   expect without.work.repeat(1)
   _ = without.work.apply(:result(:passed))
 
-  work = resume("Screen: tv\nPad: STICK", encode(without.work, [])).work
+  work = resume("Screen: tv\nPad: STICK", encode(without.work.game, without.work.records)).work
   expect work.standing(pair_named(work.game, "tv", "STICK")) is :held
 }
 
@@ -102,8 +102,9 @@ test "an interrupted setup keeps an option that leaves the plan and comes back" 
   before = copy work.records.proposal
   expect work.repeat(0)
 
-  without = resume(samples.racer_text.replace("Mid-career, ", ""), encode(work, [])).work
-  var back = resume(samples.racer_text, encode(without, [])).work
+  without =
+    resume(samples.racer_text.replace("Mid-career, ", ""), encode(work.game, work.records)).work
+  var back = resume(samples.racer_text, encode(without.game, without.records)).work
   back.cancel_repeat()
   expect back.records.proposal == before
 }
@@ -130,7 +131,8 @@ test "a setting that a dropped setup didn't have needs a check" {
 
 test "a dropped setup keeps an option that leaves the plan and comes back" {
   without = resume("Pad: Keys\nScreen: TV\nnever: Keys, TV", first_setup_left).work
-  expect arrows_in(resume("Screen: tv\nPad: stick", encode(without, [])).work) == [none, none]
+  expect arrows_in(resume("Screen: tv\nPad: stick", encode(without.game, without.records)).work)
+    == [none, none]
 }
 
 test "results and marks follow their names when the plan is reordered" {
@@ -165,7 +167,7 @@ test "writing the plan's names another way changes no result, mark or proposal" 
   for outcome in Outcome.all { _ = work.apply(:result(outcome)) }
   _ = work.apply(:mark(rng.below(work.game.options.size), false))
 
-  resumed = decode(respelled_plan(edit rng), encode(work, []))
+  resumed = decode(respelled_plan(edit rng), encode(work.game, work.records))
   expect resumed.work.records.runs == work.records.runs
     and resumed.work.records.proposal == work.records.proposal
   expect resumed.work.records.unavailable == work.records.unavailable and resumed.notice == ""
@@ -190,7 +192,7 @@ test "an option that leaves the plan and comes back has its results and its mark
   expect without.notice == "No longer in the plan: Pad = Wheel."
   expect Report.of(without.work).count(:cleared) == 0
 
-  work = resume(original_plan, encode(without.work, without.retired_marks)).work
+  work = resume(original_plan, encode(without.work.game, without.work.records)).work
   expect work.standing(pair_named(work.game, "Wheel", "TV")) is :cleared
   expect work.records.unavailable.keys() == [option_named(work.game, "Wheel")]
 }

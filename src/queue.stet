@@ -38,6 +38,9 @@ pub type Queue {
   // The rules would mean little if a method could drop a pairing from the plan.
   claim every method { identical(@game, old @game) }
 
+  // A mark on an option that has left the plan is kept, in case the option comes back.
+  claim every method { @records.retired_marks == old @records.retired_marks }
+
   // **Rule 7.** No step loses track of a setup that was dropped.
   claim every pub method { tracks_dropped(old @records, @records, []) }
 

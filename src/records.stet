@@ -14,6 +14,8 @@ pub data Proposal {
 pub data Records {
   runs: List<Run> = [],
   unavailable: Set<OptionId> = Set(),
+  // The unavailable options that have left the plan.
+  retired_marks: List<OptionName> = [],
   known: KnownBugs = KnownBugs.new(),
   // Until a queue has planned for the last change, this may be missing, or one that can't stay.
   proposal: Proposal? = none,
@@ -83,13 +85,6 @@ pub fn Records.apply(edit self, change: Change) {
     :delete_bug(at) => @known.delete(at)
     :undo => @undo()
   }
-}
-
-// A copy with the change made.
-pub fn Records.after(self, change: Change) -> Records {
-  var changed = copy self
-  changed.apply(change)
-  changed
 }
 
 // The proposal that should follow the change, if it can still be run.

@@ -713,7 +713,7 @@ fn screen_after_renaming() -> Text {
   _ = work.apply(:mark(119, false))
 
   renamed = plan_file.parse(text.replace("Option", "Choice"))
-  resumed = progress.decode(renamed, progress.encode(work, []))
+  resumed = progress.decode(renamed, progress.encode(work.game, work.records))
   var state = App.new(resumed.work, resumed.notice), session = ui.Session.new((80, 24))
   render(edit session, edit state)
 }
@@ -958,7 +958,7 @@ test "what a finished queue says is true, whatever was done under an earlier pla
   tester.play([Action.pass, :failure] + actions.first_items(4))
 
   tester.notes.forbid_more(10 + rng.below(40), edit rng)
-  saved = progress.encode(tester.state.work, [])
+  saved = progress.encode(tester.state.work.game, tester.state.work.records)
   tester.state = App.new(progress.decode(plan_file.parse(tester.notes.plan_text), saved).work)
   tester.check_setup_page()
   while tester.notes.proposed is not none { tester.play([:pass]) }
