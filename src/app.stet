@@ -1,7 +1,7 @@
 // The state of the interface, and what the tester can do to it. This module knows nothing about
 // the screen.
-import ./bugs { Refusal, are_fixed, are_reopened, is_deleted, is_filed }
-import ./history { Outcome, Run }
+import ./bugs { Refusal }
+import ./history { Outcome }
 import ./plan { OptionId, is_allowed }
 import ./queue { Queue }
 import ./records { Change, Records, has_only_proposed, is_made }
@@ -36,7 +36,7 @@ pub type App {
   pub readonly summary: Report,
   // What the last action did.
   pub readonly notice: Text = "",
-  // A change that's waiting for `settle`, so that it can be saved before the slow work begins.
+  // A change that's waiting for `apply_and_plan`, so that it can be saved before that slow work.
   pub readonly keyed: Change? = none,
   // Counts the changes to `work` and `keyed`.
   pub readonly revision: Int = 0,
@@ -56,15 +56,14 @@ pub type App {
   // The counts and the lists on the screen are never out of date.
   claim @summary.describes(@work)
 
-  // **Rule 6.** A save is due whenever the revision has changed, so every change has to
-  // count.
+  // **Rule 6.** A save is due whenever the revision has changed, so every change has to count.
   claim every method {
     @revision > old @revision
       or (@revision == old @revision and identical(@work, old @work) and @keyed == old @keyed)
   }
 
   // Nothing comes between a key and its change, or takes that change's place.
-  claim every pub method except [settle] {
+  claim every pub method except [apply_and_plan] {
     if (old @keyed) is not none { @keyed == old @keyed and identical(@work, old @work) }
   }
 
@@ -119,10 +118,12 @@ pub fn App.records_to_save(self) -> Records {
 }
 
 // Makes the change that was keyed, plans the next setup, and says what has happened.
-pub fn App.settle(edit self) {
-  // **Rule 6.** The runs, marks and bugs are then just those that could be saved beforehand.
+pub fn App.apply_and_plan(edit self) {
   claim @keyed is none
-  claim if (old @keyed) is some(change) {
+  claim if (old @keyed) is some(change) { is_made(change, old @work.records, @work.records) }
+
+  // **Rule 6.** The runs, marks and bugs are then just those that could be saved beforehand.
+  claim if (old @keyed) is not none {
     ahead = (old self).records_to_save()
     @work.records.runs == ahead.runs
       and @work.records.unavailable == ahead.unavailable
@@ -130,8 +131,6 @@ pub fn App.settle(edit self) {
   } else {
     identical(@work, old @work)
   }
-
-  claim if (old @keyed) is some(change) { is_made(change, old @work.records, @work.records) }
 
   change = @keyed.take() else return
   (before, cleared_before) = (copy @work.records, @summary.count(:cleared))

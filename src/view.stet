@@ -1,4 +1,5 @@
 // What the screen shows, and what each key does.
+import screen_io { ScreenIo }
 import extra/term_ui as ui
 import extra/tui { Style }
 import ./app { App, Page }
@@ -13,7 +14,7 @@ import ./setup_page
 const max_notice_rows = 3
 
 // This runs again after every key or timer, so change the state only inside a handler, such as
-// `if ui.is_pressed(…)` or `if ui.every(…)`. The caller has to settle what was keyed.
+// `if ui.is_pressed(…)` or `if ui.every(…)`. The caller has to apply what was keyed.
 pub fn show(edit state: App) {
   ui.column(padding: (1, 0), () => {
     page_bar(edit state)
@@ -68,6 +69,18 @@ fn status(state: App) {
   ui.column(height: :at_most(max_notice_rows), () => {
     ui.text(state.notice, style: Style { color: :cyan })
   })
+}
+
+const go_to_top_left = "\x1b[H"
+const bold_reverse_style = "\x1b[0;1;7m"
+const plain_style = "\x1b[0m"
+const erase_rest_of_row = "\x1b[K"
+
+// There's no frame until the next setup has been planned, so this writes over the screen's top row.
+pub fn warn_at_once(problem: Str) {
+  warning = "{bold_reverse_style} NOT SAVED: {problem} {plain_style}"
+  ScreenIo.write("{go_to_top_left}{warning}{erase_rest_of_row}")
+  ui.repaint()
 }
 
 fn tally(count: Size, meaning: Str, color: tui.Color) {

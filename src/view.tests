@@ -17,7 +17,7 @@ const end = "\x1b[F"
 fn render(edit session: ui.Session, edit state: App) -> Text {
   session
     .render((edit provider) => with ui.View = edit provider {
-      state.settle()
+      state.apply_and_plan()
       show(edit state)
     })
     .text()
