@@ -3,10 +3,10 @@ import extra/term_ui as ui
 import extra/tui { Style }
 import ./app { App, BugDraft }
 import ./bugs { Refusal }
+import ./dialogs { numbered_list }
 import ./history { Outcome, Run }
 import ./plan { OptionId }
 import ./queue { Queue }
-import ./setup_page { digit_keys }
 
 pub fn show(edit state: App) {
   var draft = (copy state.bug_draft) else return
@@ -33,7 +33,6 @@ pub fn show(edit state: App) {
   state.bug_draft = if is_closed { none } else { draft }
 }
 
-// The first nine options have a key each, and the arrows reach them all.
 fn pick_options(work: Queue, edit draft: BugDraft) {
   options = work.records.runs[draft.run].options
   if draft.refusal is some(reason) {
@@ -42,19 +41,14 @@ fn pick_options(work: Queue, edit draft: BugDraft) {
     ui.text("Pick the option that's broken, or the two that fail together.")
   }
 
-  draft.row = ui.list("suspects", options.size, draft.row, height: :at_most(12), at => {
-    key = if at < digit_keys.size { digit_keys[at..at + 1] } else { " " }
+  count = options.size
+  chosen = numbered_list("suspects", count, edit draft.row, :char(' '), "pick", (at, digit) => {
     ui.row(gap: 2, () => {
-      ui.label("{key} [{if draft.picked.has(options[at]) { "x" } else { " " }}]")
+      ui.label("{digit} [{if draft.picked.has(options[at]) { "x" } else { " " }}]")
       ui.text(work.game.label(options[at]), width: :fill)
       ui.label(record_of(work.records.runs, options[at]))
     })
   })
-
-  var chosen: Size? = if ui.is_pressed(:char(' '), help: "pick") { draft.row } else { none }
-  for at, digit in digit_keys.first_bytes(options.size).char_list() {
-    if ui.is_pressed(:char(digit)) { chosen = at }
-  }
 
   if chosen is some(at) {
     draft.picked = options.filter(option => draft.picked.has(option) != (option == options[at]))

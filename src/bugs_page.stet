@@ -2,6 +2,7 @@
 import extra/term_ui as ui
 import extra/tui { Style }
 import ./app { App }
+import ./dialogs
 
 pub fn show(edit state: App) {
   count = state.work.records.known.list.size
@@ -28,20 +29,8 @@ pub fn show(edit state: App) {
 }
 
 fn confirm_deletion(edit state: App) {
-  ui.dialog(
-    "delete",
-    "Delete bug {state.work.records.known.list[state.selected_bug].number}?",
-    () => {
-      if ui.is_pressed(:char('y'), help: "delete it") {
-        state.is_confirming_deletion = false
-        state.key(:delete_bug(state.selected_bug))
-      }
-
-      if ui.is_pressed(:char('n'), help: "keep it") or ui.is_pressed(:escape) {
-        state.is_confirming_deletion = false
-      }
-
-      ui.key_help()
-    },
-  )
+  question = "Delete bug {state.work.records.known.list[state.selected_bug].number}?"
+  if dialogs.confirm(question, "delete it", edit state.is_confirming_deletion) {
+    state.key(:delete_bug(state.selected_bug))
+  }
 }

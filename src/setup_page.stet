@@ -1,16 +1,18 @@
 // The page that shows the setup to test next, and takes its result.
 import unicode
 import extra/term_ui as ui
-import extra/tui { Run, Style }
+import extra/tui { Style }
 import ./app { App }
 import ./arrows { arrow_for }
 import ./bugs
+import ./dialogs
 import ./plan { OptionId, Pair }
 import ./queue { Queue }
 import ./records { Proposal }
 import ./report { Report }
 
-pub const digit_keys = "123456789"
+// Some text in one style.
+type Span = tui.Run
 
 pub fn show(edit state: App) {
   if copy state.work.records.proposal is some(shown) {
@@ -56,7 +58,7 @@ fn show_proposal(edit state: App, shown: Proposal) {
 // they can wrap, and `ui.visible_items` counts one that's only partly in view.
 fn setup_panel(state: App, shown: Proposal) {
   title = "Run {state.work.records.runs.size + 1}{if shown.is_repeat { ", a repeat" } else { "" }}"
-  heading = [Run { text: purpose(state, shown) }, bug_warning(state.work, shown.setup)]
+  heading = [Span { text: purpose(state, shown) }, bug_warning(state.work, shown.setup)]
   rows = option_rows(state.work, shown.setup)
   ui.with_size((width, height) => {
     if whole_panel_height(heading, rows, width) <= height {
@@ -68,7 +70,7 @@ fn setup_panel(state: App, shown: Proposal) {
     }
 
     // On a small screen, the reminder gets its room before the panel does.
-    reminder = Run { text: scroll_reminder(state.work, shown.setup), style: Style { bold: true } }
+    reminder = Span { text: scroll_reminder(state.work, shown.setup), style: Style { bold: true } }
     room = max(height - tui.wrap([reminder], width).size, 0)
     ui.panel(title, height: :fixed(room), padding: (1, 0), () => {
       ui.styled_text(heading)
@@ -82,7 +84,7 @@ fn setup_panel(state: App, shown: Proposal) {
 }
 
 // This includes the border, and the blank line below the heading.
-fn whole_panel_height(heading: [Run], rows: [List<Run>], width: Size) -> Int {
+fn whole_panel_height(heading: [Span], rows: [List<Span>], width: Size) -> Int {
   inside = max(width - 4, 1)  // Each side has a border and a column of padding.
   3 + tui.wrap(heading, inside).size + rows.sum(row => tui.wrap(row, inside).size)
 }
@@ -93,22 +95,15 @@ fn scroll_reminder(work: Queue, setup: [OptionId]) -> Text {
   "{setup.size} settings{marked}. Scroll to see them all."
 }
 
-// The first nine options have a key each, and the arrows reach them all.
 fn ask_for_blocker(edit state: App, shown: Proposal, selected: Size) {
-  count = shown.setup.size
   ui.dialog("blocker", "What's unavailable?", width: :at_most(64), gap: 1, () => {
-    row = ui.list("blockers", count, selected, height: :at_most(12), at => {
-      key = if at < digit_keys.size { digit_keys[at..at + 1] } else { " " }
-      ui.text("{key}  {state.work.game.label(shown.setup[at])}")
+    var row = selected
+    count = shown.setup.size
+    chosen = dialogs.numbered_list("blockers", count, edit row, :enter, "mark it", (at, digit) => {
+      ui.text("{digit}  {state.work.game.label(shown.setup[at])}")
     })
 
     state.blocker_row = row
-
-    var chosen: Size? = if ui.is_pressed(:enter, help: "mark it") { row } else { none }
-    for at, digit in digit_keys.first_bytes(count).char_list() {
-      if ui.is_pressed(:char(digit)) { chosen = at }
-    }
-
     if ui.is_pressed(:escape, help: "cancel") or chosen is not none { state.blocker_row = none }
     if chosen is some(at) { state.key(:mark(shown.setup[at], false)) }
     ui.key_help()
@@ -119,18 +114,7 @@ fn ask_for_blocker(edit state: App, shown: Proposal, selected: Size) {
 fn confirm_undo(edit state: App) {
   runs = state.work.records.runs
   question = "Take back run {runs.size}, which {runs[runs.size - 1].outcome.name}?"
-  ui.dialog("undo", question, () => {
-    if ui.is_pressed(:char('y'), help: "take it back") {
-      state.is_confirming_undo = false
-      state.key(:undo)
-    }
-
-    if ui.is_pressed(:char('n'), help: "keep it") or ui.is_pressed(:escape) {
-      state.is_confirming_undo = false
-    }
-
-    ui.key_help()
-  })
+  if dialogs.confirm(question, "take it back", edit state.is_confirming_undo) { state.key(:undo) }
 }
 
 fn why_finished(work: Queue, summary: Report) -> Text {
@@ -179,25 +163,25 @@ fn purpose(state: App, shown: Proposal) -> Text {
 }
 
 // A line of its own below the purpose, or nothing if the setup has no open bug.
-fn bug_warning(work: Queue, setup: [OptionId]) -> Run {
+fn bug_warning(work: Queue, setup: [OptionId]) -> Span {
   numbers = work.records.known.open_in(setup)
-  if numbers.is_empty() { return Run { text: "" } }
+  if numbers.is_empty() { return Span { text: "" } }
   pronoun = if numbers.size == 1 { "it" } else { "them" }
-  Run {
+  Span {
     text: "\nHas {bugs.by_number(numbers)}. A pass marks {pronoun} fixed.",
     style: Style { color: :red },
   }
 }
 
-fn option_rows(work: Queue, setup: [OptionId]) -> List<List<Run>> {
+fn option_rows(work: Queue, setup: [OptionId]) -> List<List<Span>> {
   game = work.game
   setting_width = widest(game.settings.map(setting => setting.name))
   option_width = widest(setup.map(option => game.options[option].name))
   setup.map(option => {
     note = arrow_note(work, option)
     [
-      Run { text: unicode.pad_end(game.setting_of(option).name, setting_width + 2) },
-      Run {
+      Span { text: unicode.pad_end(game.setting_of(option).name, setting_width + 2) },
+      Span {
         text: unicode.pad_end(game.options[option].name, option_width + 2),
         style: Style { bold: true, color: note.style.color },
       },
@@ -208,24 +192,24 @@ fn option_rows(work: Queue, setup: [OptionId]) -> List<List<Run>> {
 
 fn widest(names: [Text]) -> Int { names.map(name => unicode.display_width(name)).max() else 0 }
 
-fn arrow_note(work: Queue, option: OptionId) -> Run {
+fn arrow_note(work: Queue, option: OptionId) -> Span {
   match arrow_for(work.records, option) {
-    none => Run { text: "" }
+    none => Span { text: "" }
     some(:change) => change_note(work, option)
-    some(:check) => Run { text: "← check: may have changed", style: Style { color: :magenta } }
+    some(:check) => Span { text: "← check: may have changed", style: Style { color: :magenta } }
   }
 }
 
 // Says what the tester has to change since the last run.
-fn change_note(work: Queue, option: OptionId) -> Run {
+fn change_note(work: Queue, option: OptionId) -> Span {
   game = work.game
   last = work.records.runs.last() else panic("a change is from the last run")
   before =
     last.options.first_where(other => game.options[other].setting == game.options[option].setting)
   from = if before is some(other) { " from {game.options[other].name}" } else { "" }
   if game.setting_of(option).is_slow {
-    Run { text: "← slow change{from}", style: Style { color: :yellow } }
+    Span { text: "← slow change{from}", style: Style { color: :yellow } }
   } else {
-    Run { text: "← change{from}", style: Style { color: :cyan } }
+    Span { text: "← change{from}", style: Style { color: :cyan } }
   }
 }
