@@ -9,10 +9,13 @@ import server/scenarios {
   read_file, remove_file, set_disk_fault, write_file,
 }
 
+import ./keyboard {
+  bug_on, bursts, ctrl_c, digits, down, escape, mark_row, pad_bug, toggle, toggle_and_stay,
+}
 import ./notebook { Notebook, panel_rows, rows_of, shown_setup }
-import ./samples { bursts, racer_text }
+import ./samples { racer_text }
 
-const down = "\x1b[B"
+// Its settings are in the same rows as the racer's.
 const small_plan = "Language (slow): English, French\nController: Gamepad, Wheel\n"
 
 fn screen(app: HostProcess) -> Text {
@@ -42,7 +45,7 @@ fn refusal(message: Str) -> CommandResult {
 }
 
 test "q quits, and Ctrl-C isn't a success" with scenarios {
-  (key, exit_code) = each(("q", 0), ("\x03", 130))
+  (key, exit_code) = each(("q", 0), (ctrl_c, 130))
   scenarios.run(main, autostart: false, () => {
     write_file("game/plan.txt", small_plan)
     app = start("Language")
@@ -83,7 +86,7 @@ test "after a quit, a signal or a power cut, it carries on with the same setup" 
   scenarios.run(main, autostart: false, () => {
     write_file("game/plan.txt", small_plan)
     app = start("Run 1")
-    press(app, "pfu2", "Unavailable: Controller")
+    press(app, "pf" + mark_row("Controller"), "Unavailable: Controller")
     before = screen(app)
     match ending {
       "quit" => quit(app)
@@ -109,7 +112,11 @@ test "the arrows survive a restart, until there's a result" with scenarios {
     app = start("Run 1")
 
     // Windowed is away while Fullscreen is marked, so the setup is replanned.
-    press(app, "p3{down.repeat(8)} 1u33 1", "Windowed is available.")
+    press(
+      app,
+      "p" + toggle("Windowed") + mark_row("Display mode") + toggle("Windowed"),
+      "Windowed is available.",
+    )
     press(app, "", "← check")
     before = panel_rows(rows_of(screen(app)))
     if is_power_cut { power_loss() } else { quit(app) }
@@ -134,7 +141,11 @@ test "a stand-in gets one in its turn, which stays when the first option is back
   scenarios.run(main, autostart: false, () => {
     write_file("game/plan.txt", racer_text)
     app = start("Run 1")
-    press(app, "ppu2u2", "Controller = Gamepad is unavailable. Use Wheel instead.")
+    press(
+      app,
+      "pp" + mark_row("Controller").repeat(2),
+      "Controller = Gamepad is unavailable. Use Wheel instead.",
+    )
     rows = panel_rows(rows_of(screen(app)))
     expect rows[1..] == [
       "Language      English",
@@ -144,7 +155,7 @@ test "a stand-in gets one in its turn, which stays when the first option is back
       "Subtitles     On",
     ]
 
-    press(app, "3{down.repeat(4)} ", "Controller = Keyboard is available.")
+    press(app, toggle_and_stay("Keyboard"), "Controller = Keyboard is available.")
     quit(app)
 
     again = start("Run 3")
@@ -160,7 +171,11 @@ test "an undo brings back the arrows that its result forgot, even after a restar
   scenarios.run(main, autostart: false, () => {
     write_file("game/plan.txt", racer_text)
     var app = start("Run 1")
-    press(app, "ppu2u2{"p".repeat(results)}", "Run {2 + results} passed.")
+    press(
+      app,
+      "pp" + mark_row("Controller").repeat(2) + "p".repeat(results),
+      "Run {2 + results} passed.",
+    )
     if restarts {
       quit(app)
       app = start("Run 5")
@@ -185,14 +200,14 @@ test "canceling a repeat brings back the setup, even after another repeat and a 
   scenarios.run(main, autostart: false, () => {
     write_file("game/plan.txt", racer_text)
     var app = start("Run 1")
-    press(app, "ppu2r", "Repeating run 2.")
+    press(app, "pp" + mark_row("Controller") + "r", "Repeating run 2.")
     if is_roundabout {
       press(app, "4{down}r", "Repeating run 1.")
       quit(app)
       app = start("Run 3, a repeat")
     }
 
-    press(app, "\x1b", "The repeat is canceled.")
+    press(app, escape, "The repeat is canceled.")
     expect not screen(app).contains("a repeat")
     expect panel_rows(rows_of(screen(app))) == [
       "Tries 6 new pairs.",
@@ -266,8 +281,11 @@ test "a save that fails after it has replaced the file isn't taken for somebody 
 test "keys that are typed ahead act on the next setup, even while saves fail" with scenarios {
   (keys, notice) = each(
     ("pr", "Repeating run 1."),
-    ("ppu2u2", "Controller = Gamepad is unavailable. Use Wheel instead."),
-    ("fb1\r\r5xy1zy", "Run 1 is taken back."),
+    (
+      "pp" + mark_row("Controller").repeat(2),
+      "Controller = Gamepad is unavailable. Use Wheel instead.",
+    ),
+    ("f" + bug_on(["Language"]) + "5xy1zy", "Run 1 is taken back."),
   )
   scenarios.run(main, autostart: false, () => {
     write_file("game/plan.txt", racer_text)
@@ -332,7 +350,7 @@ test "a screen whose folder has been replaced leaves the new folder's results al
 
     write_file("game/plan.txt", racer_text)
     second = start("Run 1")
-    press(second, "fffb1\r\r", "Bug 1 is filed.")
+    press(second, "fff" + bug_on(["Language"]), "Bug 1 is filed.")
     quit(second)
 
     press(first, "p", changed_warning)
@@ -413,7 +431,7 @@ test "whatever is done to progress.json stays done, and the screen's runs are sa
       left = read_file("game/progress.json")
       (keys, more_runs) = match step {
         :result => ("f", 1)
-        :mark => ("3 1", 0)
+        :mark => (toggle("English"), 0)
         :undo if runs > 0 => ("zy", -1)
         else => ("", 0)
       }
@@ -434,7 +452,7 @@ test "whatever is done to progress.json stays done, and the screen's runs are sa
     }
 
     left = read_file("game/progress.json")
-    app.type_text(if is_interrupted { "\x03" } else { "q" })
+    app.type_text(if is_interrupted { ctrl_c } else { "q" })
     exit_code = app.wait_for_exit(5s)
     expect read_file("game/progress.json") == left
     if left == versions[versions.size - 1] {
@@ -553,13 +571,13 @@ test "a repeat and the setup that it interrupted outlast a setting that leaves t
   scenarios.run(main, autostart: false, () => {
     write_file("game/plan.txt", racer_text)
     first = start("Run 1")
-    press(first, "ppu2r", "Repeating run 2.")
+    press(first, "pp" + mark_row("Controller") + "r", "Repeating run 2.")
     quit(first)
 
     write_file("game/plan.txt", racer_without_subtitles())
     again = start("Run 3, a repeat")
     expect screen(again).contains("11 of 61 pairs cleared")
-    press(again, "\x1b", "The repeat is canceled.")
+    press(again, escape, "The repeat is canceled.")
     expect panel_rows(rows_of(screen(again))) == [
       "Tries 3 new pairs.",
       "Language      English",
@@ -658,7 +676,7 @@ test "a fix is checked by a repeat, and can be taken back after a restart" with 
   scenarios.run(main, autostart: false, () => {
     write_file("game/plan.txt", racer_text)
     app = start("Run 1")
-    press(app, "fb23\rGAME-12 pad quits, fix by 3pm\r", "Bug 1 is filed.")
+    press(app, pad_bug("GAME-12 pad quits, fix by 3pm"), "Bug 1 is filed.")
     var runs = 1
     while not screen(app).contains("A known bug holds 1 pair.") {
       runs += 1
@@ -690,7 +708,11 @@ test "a deleted bug holds nothing, and its number isn't used again" with scenari
   scenarios.run(main, autostart: false, () => {
     write_file("game/plan.txt", racer_text)
     app = start("Run 1")
-    press(app, "fb2\r\r", "59 untested   6 only in failures   0 blocked   21 held")
+    press(
+      app,
+      "f" + bug_on(["Controller"]),
+      "59 untested   6 only in failures   0 blocked   21 held",
+    )
     held = rows_of(run_command("--report game").stdout.cut_text("Seen only").0)
       .filter(row => not row.starts_with("Bug"))
     expect held.count(row => row.contains("Gamepad")) == 12
@@ -701,7 +723,7 @@ test "a deleted bug holds nothing, and its number isn't used again" with scenari
     quit(app)
 
     again = start("Run 2")
-    press(again, "b2\r\r", "Bug 2 is filed.")
+    press(again, bug_on(["Controller"]), "Bug 2 is filed.")
     quit(again)
   })
 }
@@ -710,7 +732,7 @@ test "a bug holds nothing while one of its options is out of the plan" with scen
   scenarios.run(main, autostart: false, () => {
     write_file("game/plan.txt", racer_text)
     first = start("Run 1")
-    press(first, "fb23\r\r", "Bug 1 is filed.")
+    press(first, pad_bug(), "Bug 1 is filed.")
     quit(first)
 
     write_file("game/plan.txt", racer_text.replace("Windowed, ", ""))
@@ -738,7 +760,7 @@ test "whatever fails, a bug that was shown with no warning is still there" with 
   scenarios.run(main, autostart: false, () => {
     write_file("game/plan.txt", small_plan)
     app = start("Run 1")
-    press(app, "fb1\rno sound", "no sound")
+    press(app, "fb" + digits(["Language"]) + "\rno sound", "no sound")
     simulate(() => {
       app.type_text("\r")
       _ = becomes_true(1s, () => screen(app).contains("Bug 1 is filed"))
@@ -769,7 +791,7 @@ fn file_bug(app: HostProcess, edit notes: Notebook, edit rng: random.Rng) -> Lis
   _ = rows_after(app, "b{picks.map(at => "{at + 1}").join("")}\r")
   note = ["", "q 1 zy"][rng.below(2)]
   is_accepted = notes.note_bug(picks.map(at => copy suspects[at]), note)
-  rows_after(app, if is_accepted { "{note}\r" } else { "\x1b" })
+  rows_after(app, if is_accepted { "{note}\r" } else { escape })
 }
 
 // Keys a few results, marks, repeats, undos and bugs, and writes them down.
@@ -787,7 +809,7 @@ fn play(app: HostProcess, edit notes: Notebook, edit rng: random.Rng) {
       }
       'r' => rows = rows_after(app, "r")
       'e' => {
-        rows = rows_after(app, "\x1b")
+        rows = rows_after(app, escape)
         notes.expect_canceled(rows)
       }
       'b' => rows = file_bug(app, edit notes, edit rng)

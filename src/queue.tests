@@ -2,7 +2,7 @@ import random
 import ./history { Outcome }
 import ./plan_file
 import ./samples {
-  all_pairs, allowed_setups, has_pair, option_named, pair_named, racer, random_plan,
+  all_pairs, allowed_setups, file_on, has_pair, option_named, pair_named, racer, random_plan,
 }
 
 fn Queue.setup(self) -> Setup { (@records.proposal else panic("nothing is proposed")).setup }
@@ -79,15 +79,11 @@ test "a stand-in may only give a retest, but never a setup that's all cleared" {
   }
 }
 
-fn Queue.file_on(edit self, names: [Str]) {
-  _ = @apply(:file_bug(names.map(name => option_named(@game, name)), ""))
-}
-
 test "a bug is planned around, and its pair is offered once it's deleted" {
   var queue = Queue.new(racer())
   broken = pair_named(queue.game, "Gamepad", "Windowed")
   _ = queue.apply(:result(:failed))
-  queue.file_on(["Gamepad", "Windowed"])
+  file_on(edit queue, ["Gamepad", "Windowed"])
   while queue.records.proposal is not none {
     expect not has_pair(queue.setup(), broken)
     _ = queue.apply(:result(:passed))
@@ -100,10 +96,10 @@ test "a bug is planned around, and its pair is offered once it's deleted" {
 test "an undo reopens a bug that has been filed again, and the next pass fixes both" {
   var queue = Queue.new(racer())
   _ = queue.apply(:result(:failed))
-  queue.file_on(["Gamepad"])
+  file_on(edit queue, ["Gamepad"])
   expect queue.repeat(0)
   _ = queue.apply(:result(:passed))
-  queue.file_on(["Gamepad"])
+  file_on(edit queue, ["Gamepad"])
   _ = queue.apply(:undo)
   expect queue.is_repeating() and queue.records.known.open_in(queue.setup()) == [1, 2]
 

@@ -2,6 +2,7 @@
 import random
 import ./plan { OptionId, Pair, Plan, Setup }
 import ./plan_file
+import ./queue { Queue }
 
 pub const racer_text: Str = embed "../examples/racer/plan.txt"
 
@@ -52,15 +53,18 @@ pub fn allowed_setups(game: Plan, unavailable: Set<OptionId>) -> List<Setup> {
   })
 }
 
-// Cuts the keys before each p or f, where a tester would stop to run the setup.
-pub fn bursts(keys: Str) -> List<Text> {
-  keys.replace("p", "\0p").replace("f", "\0f").split('\0').map(burst => copy burst)
-}
-
 pub fn option_named(game: Plan, name: Str) -> OptionId {
   game.options.find_where(option => option.name == name) else panic("no option is called {name}")
 }
 
 pub fn pair_named(game: Plan, first: Str, second: Str) -> Pair {
   Pair { first: option_named(game, first), second: option_named(game, second) }
+}
+
+pub fn set_available(edit work: Queue, name: Str, is_available: Bool) {
+  _ = work.apply(:mark(option_named(work.game, name), is_available))
+}
+
+pub fn file_on(edit work: Queue, names: [Str]) {
+  _ = work.apply(:file_bug(names.map(name => option_named(work.game, name)), ""))
 }

@@ -2,17 +2,15 @@
 import random
 import tasks
 import ./bugs { Bug }
+import ./keyboard {
+  bug_on, bursts, digits, down, end, escape, home, mark_row, pad_bug, toggle, toggle_and_stay,
+}
 import ./notebook { Notebook, labels_in, panel_rows, rows_of, shown_setup }
 import ./plan_file
 import ./progress
 import ./queue { Queue }
 import ./report { Report }
-import ./samples { bursts, racer }
-
-const down = "\x1b[B"
-const escape = "\x1b"
-const home = "\x1b[H"
-const end = "\x1b[F"
+import ./samples { file_on, racer, set_available }
 
 fn render(edit session: ui.Session, edit state: App) -> Text {
   session
@@ -94,9 +92,9 @@ test "a retest that stays isn't said to be all that's left" {
 
 test "a finished queue says what the bugs hold, and only mentions equipment if that would help" {
   var work = Queue.new(plan_file.parse("A: a\nB: b1, b2, b3"))
-  for option in [1, 2] { _ = work.apply(:file_bug([option], "")) }
+  for name in ["b1", "b2"] { file_on(edit work, [name]) }
   is_blocked = each(false, true)
-  if is_blocked { _ = work.apply(:mark(3, false)) } else { _ = work.apply(:result(:passed)) }
+  if is_blocked { set_available(edit work, "b3", false) } else { _ = work.apply(:result(:passed)) }
   var state = App.new(work), session = ui.Session.new((140, 24))
   screen = render(edit session, edit state)
   expect rows_of(screen).has("Known bugs hold 2 pairs.") and screen.contains("blocked   2 held")
@@ -116,7 +114,7 @@ test "a result can't be keyed while the setup is out of sight" {
 test "u asks what's unavailable, and plans around it without recording a run" {
   first = after_typing("").0.work.records.proposal else panic("there's a first setup")
   controller = first.setup[1]
-  (state, screen) = after_typing(each("u2", "u{down}\r"))
+  (state, screen) = after_typing(each(mark_row("Controller"), "u{down}\r"))
   expect state.work.records.unavailable.keys() == [controller]
     and state.work.records.runs.is_empty()
   expect state.work.records.proposal is some(next) and not next.setup.has(controller)
@@ -157,9 +155,9 @@ test "only a dialog's first nine rows have a number, and 0 picks none" {
 }
 
 test "the equipment page marks any option, and brings it back" {
-  expect screen_after("3{down} ").contains("unavailable Language = French")
-  expect screen_after("3{down} ").contains("11 blocked")
-  expect after_typing("3{down}  ").0.work.records.unavailable.is_empty()
+  expect screen_after(toggle_and_stay("French")).contains("unavailable Language = French")
+  expect screen_after(toggle_and_stay("French")).contains("11 blocked")
+  expect after_typing(toggle_and_stay("French") + " ").0.work.records.unavailable.is_empty()
 }
 
 test "long names are shown to their ends where the tester picks what's unavailable" {
@@ -173,7 +171,7 @@ test "long names are shown to their ends where the tester picks what's unavailab
 }
 
 test "when the rest is blocked, it doesn't say that all is cleared" {
-  expect screen_after("3 1" + "p".repeat(30)).contains("The report lists the 11 left")
+  expect screen_after(toggle("English") + "p".repeat(30)).contains("The report lists the 11 left")
 }
 
 test "r repeats the last run, until it has a result or is canceled" {
@@ -195,9 +193,9 @@ test "the runs page repeats any run" {
 test "a repeat names its open bugs, and it says when they're fixed or reopened" {
   var work = Queue.new(plan_file.parse("A: a\nB: b"))
   _ = work.apply(:result(:failed))
-  _ = work.apply(:file_bug([0], ""))
-  _ = work.apply(:file_bug([1], ""))
-  _ = work.apply(:file_bug([0, 1], ""))
+  file_on(edit work, ["a"])
+  file_on(edit work, ["b"])
+  file_on(edit work, ["a", "b"])
   var state = App.new(work), session = ui.Session.new((80, 24))
   expect panel_rows(rows_of(type_slowly(edit session, edit state, each("r", "4r"))))[..2] == [
     "Only retests are left. Retests A = a, B = b, after 1 failure.",
@@ -212,7 +210,8 @@ test "a repeat names its open bugs, and it says when they're fixed or reopened" 
 }
 
 test "a repeat that needs unavailable equipment is refused, with the reason" {
-  expect screen_after("pru2r").contains("Run 1 can't be repeated while Controller = ")
+  expect screen_after("pr" + mark_row("Controller") + "r")
+    .contains("Run 1 can't be repeated while Controller = ")
 }
 
 test "z takes back one result, after a y" {
@@ -222,7 +221,8 @@ test "z takes back one result, after a y" {
   expect state.work.records.proposal == after_typing("f").0.work.records.proposal
   expect screen.contains("Run 2 is taken back.") and screen.contains("0 of 86 pairs cleared")
   expect not screen.contains("can't be run now")
-  expect screen_after("pru2zy").contains("Run 1 is taken back. Its setup can't be run now.")
+  expect screen_after("pr" + mark_row("Controller") + "zy")
+    .contains("Run 1 is taken back. Its setup can't be run now.")
 }
 
 test "Escape only closes the dialog for an undo or a mark, and cancels no repeat" {
@@ -245,7 +245,7 @@ test "a setting that changes back after a replan is marked" {
   expect setup_after("p")[1] == "Controller Wheel ← change from Gamepad"
 
   // Windowed is marked first, so that nothing can stand in for Fullscreen.
-  expect setup_after("p3{down.repeat(8)} 1u3") == [
+  expect setup_after("p" + toggle("Windowed") + mark_row("Display mode")) == [
     "Language English",
     "Controller Gamepad ← check: may have changed",
     "Display mode Handheld ← change from Windowed",
@@ -255,7 +255,7 @@ test "a setting that changes back after a replan is marked" {
 }
 
 test "a row keeps its change arrow if it differs from a dropped setup too" {
-  expect setup_after("pu3u2") == [
+  expect setup_after("p" + mark_row("Display mode") + mark_row("Controller")) == [
     "Language English",
     "Controller Keyboard ← change from Gamepad",
     "Display mode Windowed ← check: may have changed",
@@ -266,7 +266,10 @@ test "a row keeps its change arrow if it differs from a dropped setup too" {
 
 test "every setup that was dropped since the last result counts, even one that wasn't shown" {
   // The second way marks Subtitles = On and the Wheel without leaving the equipment page.
-  keys = each("pu5u2", "p3{down.repeat(13)} {home}{down.repeat(6)} 1")
+  keys = each(
+    "p" + mark_row("Subtitles") + mark_row("Controller"),
+    "p" + toggle_and_stay("On") + toggle("Wheel"),
+  )
   expect setup_after(keys) == [
     "Language English",
     "Controller Keyboard ← change from Gamepad",
@@ -278,11 +281,11 @@ test "every setup that was dropped since the last result counts, even one that w
 
 test "a setup that was only planned behind another page is dropped too" {
   // The Gamepad goes, and then the Keyboard of the setup that replaced it.
-  (gamepad, keyboard) = ("{home}{down.repeat(5)} ", "{home}{down.repeat(4)} ")
-  expect setup_after("3{gamepad}{keyboard}1") == setup_after("u2u2")
+  gamepad = toggle_and_stay("Gamepad")
+  expect setup_after(gamepad + toggle("Keyboard")) == setup_after(mark_row("Controller").repeat(2))
 
   // If the Gamepad is back by then, only the setup that wasn't shown differs from the proposal.
-  expect setup_after("3{gamepad}{gamepad}{keyboard}1")[1]
+  expect setup_after(gamepad + gamepad + toggle("Keyboard"))[1]
     == "Controller Gamepad ← check: may have changed"
 }
 
@@ -315,7 +318,7 @@ test "an undo drops the proposal" {
 }
 
 test "rows are marked before the first run too" {
-  expect setup_after("u4") == [
+  expect setup_after(mark_row("Saved game")) == [
     "Language English",
     "Controller Gamepad",
     "Display mode Windowed",
@@ -325,22 +328,19 @@ test "rows are marked before the first run too" {
 }
 
 test "a result forgets the dropped setups, and an undo brings them back" {
-  expect not screen_after(each("u2p", "u2f")).contains("← check")
+  expect not screen_after(mark_row("Controller") + each("p", "f")).contains("← check")
 
   // Only the setup that was dropped before run 1 is in English.
-  expect setup_after("u1pzy")[0] == "Language French ← check: may have changed"
+  expect setup_after(mark_row("Language") + "pzy")[0] == "Language French ← check: may have changed"
 }
 
 test "a result that comes too soon forgets nothing" {
   var state = App.new(Queue.new(racer())), session = ui.Session.new((80, 24))
-  _ = type_slowly(edit session, edit state, "pu3")
+  _ = type_slowly(edit session, edit state, "p" + mark_row("Display mode"))
   session.send_keys("p")
   screen = render(edit session, edit state)
   expect screen.contains("came too soon") and screen.contains("← check")
 }
-
-// Fails run 1, and files a bug on its Gamepad and Windowed.
-const pad_bug = "fb23\r\r"
 
 fn bugs_after(keys: Str) -> List<Bug> { copy after_typing(keys).0.work.records.known.list }
 
@@ -358,7 +358,13 @@ test "b files a bug with a note in which no key is a command, and the queue fini
   expect screen_after("fb").count("failed 1, passed 0") == 5
 
   note = "GAME-12 pad quits, fix by 3pm"
-  keys = "fb{each("23", "32", "{down} {down} ", "1231")}\r{note}\r"
+  picks = each(
+    digits(["Controller", "Display mode"]),
+    digits(["Display mode", "Controller"]),
+    "{down} {down} ",
+    digits(["Language", "Controller", "Display mode", "Language"]),
+  )
+  keys = "fb{picks}\r{note}\r"
   (state, screen) = after_typing(keys)
   expect state.work.records.known.list == [Bug { number: 1, options: [5, 8], note }]
   expect state.work.records.runs.size == 1 and state.page is :setup
@@ -378,11 +384,12 @@ test "a cleared pair stays cleared when a bug is filed on it" {
     and dialog.contains("New game failed 1, passed 1")
   expect dialog.contains("Wheel failed 1, passed 0")
 
-  screen = screen_after("pfb14\r\r")
+  keys = "pf" + bug_on(["Language", "Saved game"])
+  screen = screen_after(keys)
   expect screen.contains("10 of 86 pairs cleared")
   expect screen.contains("67 untested 9 only in failures 0 blocked 0 held")
 
-  (state, last_screen) = finish_without("pfb14\r\r", "English", "New game")
+  (state, last_screen) = finish_without(keys, "English", "New game")
   expect last_screen.contains("86 of 86 pairs cleared")
     and state.work.records.known.open_count() == 1
 }
@@ -390,7 +397,7 @@ test "a cleared pair stays cleared when a bug is filed on it" {
 test "b takes the latest failed run on the setup page, and the selected run on the runs page" {
   expect screen_after("ffpb").contains("File a bug from run 2")
   expect screen_after("ffp4{end}b").contains("File a bug from run 1")
-  expect bugs_after("ffp4{end}b23\r\r") == bugs_after(pad_bug)
+  expect bugs_after("ffp4{end}" + bug_on(["Controller", "Display mode"])) == bugs_after(pad_bug())
 }
 
 test "b says why it files nothing" {
@@ -399,40 +406,41 @@ test "b says why it files nothing" {
     ("pb", "There's no failed run"),
     ("4b", "There's no failed run"),
     ("fp4b", "Run 2 passed. A bug can only be filed from a failed run."),
-    ("fb\r\r", "Nothing is picked."),
-    ("fb123\r\r", "That's too many."),
+    ("f" + bug_on([]), "Nothing is picked."),
+    ("f" + bug_on(["Language", "Controller", "Display mode"]), "That's too many."),
   )
   expect screen_after(keys).contains(reason) and bugs_after(keys).is_empty()
 }
 
 test "Escape files nothing and cancels no repeat, and the next dialog starts afresh" {
-  keys = "frb23{each("", "\rhalf a no")}{escape}"
+  keys = "frb" + digits(["Controller", "Display mode"]) + each("", "\rhalf a no") + escape
   (state, screen) = after_typing(keys)
   expect state.work.records.known.list.is_empty() and state.work.is_repeating()
   expect not screen.contains("File a bug")
 
   var again = state, session = ui.Session.new((80, 24))
-  _ = type_slowly(edit session, edit again, "b1\r\r")
+  _ = type_slowly(edit session, edit again, bug_on(["Language"]))
   expect again.work.records.known.list == [Bug { number: 1, options: [0], note: "" }]
 }
 
 test "an open bug's options are refused, but one of them isn't, and a pass fixes both bugs" {
-  expect bugs_after(pad_bug) == [Bug { number: 1, options: [5, 8], note: "" }]
-  refused = pad_bug + "b32\r\r"
+  expect bugs_after(pad_bug()) == [Bug { number: 1, options: [5, 8], note: "" }]
+  refused = pad_bug() + bug_on(["Display mode", "Controller"])
   expect screen_after(refused).contains("Bug 1 is already open") and bugs_after(refused).size == 1
 
-  both = refused + "3\r\r"
+  both = refused + digits(["Display mode"]) + "\r\r"
   expect screen_after(both).contains("Bug 2 is filed.")
   expect screen_after(both + "r").contains("Has bugs 1 and 2. A pass marks them fixed.")
   expect bugs_after(both + "rp").map(bug => bug.fixed_in) == [1, 1]
 }
 
 test "a repeat that's waiting stays when a bug is filed on it, and then names the bug" {
-  expect screen_after("frb23\r\r").contains("Has bug 1. A pass marks it fixed.")
+  expect screen_after("fr" + bug_on(["Controller", "Display mode"]))
+    .contains("Has bug 1. A pass marks it fixed.")
 }
 
 test "the bugs page and the report show each bug's number, options, note and state" {
-  screen = after_typing("fb23\rpad quits\rrpb5\r\r{each("5", "2")}").1
+  screen = after_typing(pad_bug("pad quits") + "rp" + bug_on(["Subtitles"]) + each("5", "2")).1
   rows = panel_rows(rows_of(screen.replace("┃", "")))  // The report has a scroll bar.
   expect rows.filter(row => row != "Bugs: 2")[..3] == [
     "Bug 1, fixed in run 2: Controller = Gamepad, Display mode = Windowed",
@@ -444,7 +452,7 @@ test "the bugs page and the report show each bug's number, options, note and sta
 }
 
 test "x deletes the selected bug, after a y" {
-  two_bugs = pad_bug + "b5\r\r5"
+  two_bugs = pad_bug() + bug_on(["Subtitles"]) + "5"
   expect screen_after(two_bugs + "{down}x").contains("Delete bug 2?")
   expect bugs_after(two_bugs + each("y", "xxn", "x{escape}")).size == 2
   expect bugs_after(two_bugs + "xyy").map(bug => bug.number) == [2]
@@ -463,23 +471,23 @@ test "deleting the bug that left nothing to test gives a new setup" {
 
 test "r on a bug takes the latest failed run that has it and can be repeated" {
   // Runs 1 and 2 are both in English, and only run 2 has the Wheel.
-  english_bug = "ffb1\r\rp"
+  english_bug = "ff" + bug_on(["Language"]) + "p"
   expect screen_after(english_bug + "5r").contains("Repeating run 2.")
-  expect screen_after(english_bug + "3{down.repeat(6)} 5r").contains("Repeating run 1.")
+  expect screen_after(english_bug + toggle_and_stay("Wheel") + "5r").contains("Repeating run 1.")
 
   // Run 4 has the bug too, but it passed.
   expect screen_after(english_bug + "5rp5r").contains("Repeating run 2.")
 }
 
 test "equipment and a bug together block a pair, and equipment doesn't change what's held" {
-  keys = pad_bug + "3{down.repeat(4)} {down.repeat(2)} 1"
+  keys = pad_bug() + toggle_and_stay("Keyboard") + toggle("Wheel")
   expect screen_after(keys).contains("48 untested 9 only in failures 28 blocked 1 held")
   work = after_typing(keys).0.work
   expect work.standing(samples.pair_named(work.game, "French", "Windowed")) is :blocked
   runs = finish_without(keys, "Gamepad", "Windowed").0.work.records.runs
   expect not runs[1..].any(run => run.options.has(samples.option_named(work.game, "Windowed")))
 
-  without_pads = keys + "3{home}{down.repeat(5)} 5r"
+  without_pads = keys + toggle_and_stay("Gamepad") + "5r"
   expect after_typing(without_pads).0.work.records.proposal is none
   screen = screen_after(without_pads)
   expect screen.contains("blocked 1 held")
@@ -487,12 +495,14 @@ test "equipment and a bug together block a pair, and equipment doesn't change wh
 }
 
 test "filing drops a setup that has the bug, and the bug outlasts the run that it came from" {
-  expect screen_after("fb4\r\r").contains("Bug 1 is filed. There's a new setup.")
+  new_game_bug = "f" + bug_on(["Saved game"])
+  expect screen_after(new_game_bug).contains("Bug 1 is filed. There's a new setup.")
   run_2 = after_typing("f").0.work.records.proposal else panic("there's a second setup")
-  expect after_typing("fb4\r\r").0.work.records.dropped.map(setup => setup.options) == [run_2.setup]
+  expect after_typing(new_game_bug).0.work.records.dropped.map(setup => setup.options)
+    == [run_2.setup]
 
   // No row goes back to run 1's Gamepad, Windowed or Off, so none needs a check.
-  expect setup_after("fb4\r\r") == [
+  expect setup_after(new_game_bug) == [
     "Language English",
     "Controller Wheel ← change from Gamepad",
     "Display mode Fullscreen ← change from Windowed",
@@ -500,7 +510,7 @@ test "filing drops a setup that has the bug, and the bug outlasts the run that i
     "Subtitles On ← change from Off",
   ]
 
-  (state, screen) = after_typing("fb4\r\rzy5r")
+  (state, screen) = after_typing(new_game_bug + "zy5r")
   expect state.work.records.runs.is_empty() and screen.contains("Bug 1, open")
   expect state.work.records.proposal is some(shown)
     and not shown.setup.has(samples.option_named(state.work.game, "New game"))
@@ -510,13 +520,13 @@ test "filing drops a setup that has the bug, and the bug outlasts the run that i
 test "a row that goes back to the last run's option after a bug is filed needs a check" {
   game = plan_file.parse("A (slow): a1, a2\nB: b1, b2\nnever: a2, b2")
   var work = Queue.new(game)
-  _ = work.apply(:mark(1, false))
-  _ = work.apply(:mark(3, false))
+  set_available(edit work, "a2", false)
+  set_available(edit work, "b2", false)
   _ = work.apply(:result(:passed))
   expect work.repeat(0)
   _ = work.apply(:result(:failed))
-  _ = work.apply(:mark(3, true))
-  _ = work.apply(:mark(1, true))
+  set_available(edit work, "b2", true)
+  set_available(edit work, "a2", true)
 
   // The setup that's waiting has a1 and b2, and the bug is on a1.
   var state = App.new(work), session = ui.Session.new((80, 24))
@@ -525,7 +535,7 @@ test "a row that goes back to the last run's option after a bug is filed needs a
 }
 
 test "a stand-in keeps the other rows, and a tie goes to the option that's first in the plan" {
-  keys = each("ppu2", "pp3{down.repeat(4)} 1")
+  keys = each("pp" + mark_row("Controller"), "pp" + toggle("Keyboard"))
   expect setup_after(keys) == [
     "Language English",
     "Controller Gamepad ← change from Wheel",
@@ -548,72 +558,78 @@ fn options_after(keys: Str) -> Text {
 }
 
 test "the stand-in is the option that gives the most untested pairs" {
-  keys = "pp3{down.repeat(11)} "
+  keys = "pp" + toggle_and_stay("Mid-career")
   expect rows_of(after_typing(keys).1)
     .has("Saved game = Mid-career is unavailable. Use Completed instead.")
   expect options_after(keys) == "English, Keyboard, Windowed, Completed, On"
   expect screen_after(keys + "1").contains("Tries 8 new pairs.")
-  expect options_after(keys + "1u4") == "English, Keyboard, Windowed, New game, On"
-  expect screen_after(keys + "1u4").contains("Tries 5 new pairs.")
+  expect options_after(keys + "1" + mark_row("Saved game"))
+    == "English, Keyboard, Windowed, New game, On"
+  expect screen_after(keys + "1" + mark_row("Saved game")).contains("Tries 5 new pairs.")
 }
 
 test "a repeat that gets a stand-in is no longer a repeat" {
-  expect options_after("fru5") == "English, Gamepad, Windowed, New game, On"
-  screen = screen_after("fru5")
+  keys = "fr" + mark_row("Subtitles")
+  expect options_after(keys) == "English, Gamepad, Windowed, New game, On"
+  screen = screen_after(keys)
   expect screen.contains("Run 2 ─") and screen.contains("Tries 4 new pairs.")
-  expect not after_typing("fru5p").0.work.records.runs[1].is_repeat
+  expect not after_typing(keys + "p").0.work.records.runs[1].is_repeat
 }
 
 test "a repeat that has an open bug only gets a stand-in that avoids it, and that fixes nothing" {
-  expect options_after(pad_bug + "ru2") == "English, Keyboard, Windowed, New game, Off"
-  expect bugs_after(pad_bug + "ru2p") == bugs_after(pad_bug)
+  expect options_after(pad_bug() + "r" + mark_row("Controller"))
+    == "English, Keyboard, Windowed, New game, Off"
+  expect bugs_after(pad_bug() + "r" + mark_row("Controller") + "p") == bugs_after(pad_bug())
 
-  (state, screen) = after_typing(pad_bug + "ru5")
+  (state, screen) = after_typing(pad_bug() + "r" + mark_row("Subtitles"))
   expect rows_of(screen).has("Subtitles = Off is unavailable. There's a new setup.")
   expect state.work.records.proposal is some(shown)
     and state.work.records.known.open_in(shown.setup).is_empty()
 }
 
 test "it replans if every other option is forbidden or unavailable" {
-  expect rows_of(after_typing("p3{down.repeat(8)} 1u3").1)
+  expect rows_of(after_typing("p" + toggle("Windowed") + mark_row("Display mode")).1)
     .has("Display mode = Fullscreen is unavailable. There's a new setup.")
 }
 
 test "no stand-in is named for an option that isn't in the setup, or if none is left" {
-  keyboard = "3{down.repeat(4)} "
-  expect rows_of(after_typing(keyboard).1).has("Controller = Keyboard is unavailable.")
-  both = keyboard + "{down.repeat(2)} "
+  one = toggle_and_stay("Keyboard")
+  expect rows_of(after_typing(one).1).has("Controller = Keyboard is unavailable.")
+  both = one + toggle_and_stay("Wheel")
   expect rows_of(after_typing(both).1).has("Controller = Wheel is unavailable.")
   expect setup_after(both + "1") == setup_after("")
 
-  screen = after_typing(both + "1u2").1
+  screen = after_typing(both + "1" + mark_row("Controller")).1
   expect rows_of(screen).has("Controller = Gamepad is unavailable.")
   expect screen.contains("Nothing to test") and screen.contains("86 blocked")
 }
 
 test "an undo gives no stand-in" {
-  keys = "p3{down.repeat(5)} 1zy"
+  keys = "p" + toggle("Gamepad") + "zy"
   expect rows_of(after_typing(keys).1).has("Run 1 is taken back. Its setup can't be run now.")
   expect options_after(keys) == "Japanese, Wheel, Windowed, Mid-career, On"
 }
 
 test "canceling a repeat gives no stand-in for the setup that it interrupted" {
-  gamepad = "3{home}{down.repeat(5)} 1"
-  expect options_after("ppu2r{gamepad}{escape}") == "French, Wheel, Fullscreen, Mid-career, Off"
+  // The Gamepad stands in for run 3's Keyboard, and is then marked during the repeat.
+  (stand_in, gamepad) = ("pp" + mark_row("Controller"), toggle("Gamepad"))
+  expect options_after("{stand_in}r{gamepad}{escape}")
+    == "French, Wheel, Fullscreen, Mid-career, Off"
 
   // What counts is whether it can stay when the repeat is canceled.
-  expect options_after("ppu2r{gamepad}{gamepad}{escape}") == options_after("ppu2")
+  expect options_after("{stand_in}r{gamepad}{gamepad}{escape}") == options_after(stand_in)
 }
 
 test "canceling a repeat replans once a result has been taken back" {
-  expect options_after("ppu2rfzy{escape}") == "Japanese, Gamepad, Handheld, New game, On"
+  expect options_after("pp" + mark_row("Controller") + "rfzy{escape}")
+    == "Japanese, Gamepad, Handheld, New game, On"
 }
 
 test "a result has to wait until the stand-in has been read" {
   var state = App.new(Queue.new(racer())), session = ui.Session.new((80, 24))
   _ = render(edit session, edit state)
   _ = tasks.sleep(1m)
-  session.send_keys(each("u2p", "3{down.repeat(5)} 1p"))
+  session.send_keys(each(mark_row("Controller"), toggle("Gamepad")) + "p")
   expect render(edit session, edit state).contains("came too soon")
   expect type_slowly(edit session, edit state, "p").contains("Run 1 passed.")
 }
@@ -632,7 +648,7 @@ test "no keys or clicks crash it, or leave the report out of date" (choices: Lis
 }
 
 test "the bugs and their dialogs can be drawn on a screen of any size" (columns: u8, rows: u8) {
-  keys = pad_bug + each("5", "5x", "b", "b1\ra note", "r")
+  keys = pad_bug() + each("5", "5x", "b", "b" + digits(["Language"]) + "\ra note", "r")
   var state = after_typing(keys).0, session = ui.Session.new((Int(columns), Int(rows)))
   _ = render(edit session, edit state)
 }
@@ -710,7 +726,7 @@ fn screen_after_renaming() -> Text {
   text = List.filled_by(10, setting => "Setting {setting}: {options}").join("\n")
   var work = Queue.new(plan_file.parse(text))
   for _ in 0..12 { _ = work.apply(:result(:passed)) }
-  _ = work.apply(:mark(119, false))
+  _ = work.apply(:mark(work.game.options.size - 1, false))
 
   renamed = plan_file.parse(text.replace("Option", "Choice"))
   resumed = progress.decode(renamed, progress.encode(work.game, work.records))
@@ -733,12 +749,23 @@ test "no notice takes the setup or a warning off the screen" (words: u16, is_sav
   expect screen.contains("NOT SAVED") == not is_saved and screen.contains("q quit")
 }
 
-// Each of these ends on the setup page, with no dialog open.
-const moves: List<Text> = ["p", "f", "p", "f", "u2", "r", "zy", "4r1", "3{down} 1", "21"]
-
 test "a result counts only if the tester has had time to read the setup" (steps: List<(u8, u8)>) {
   var state = App.new(Queue.new(racer())), session = ui.Session.new((100, 24))
   _ = render(edit session, edit state)
+
+  // Each of these ends on the setup page, with no dialog open.
+  moves: List<Text> = [
+    "p",
+    "f",
+    "p",
+    "f",
+    mark_row("Controller"),
+    "r",
+    "zy",
+    "4r1",
+    toggle("French"),
+    "21",
+  ]
 
   // How long it's been since the setup changed or a result was keyed.
   var time_to_read = 0ms
