@@ -57,6 +57,10 @@ pub fn option_named(game: Plan, name: Str) -> OptionId {
   game.options.find_where(option => option.name == name) else panic("no option is called {name}")
 }
 
+pub fn racer_options(names: [Str]) -> List<OptionId> {
+  names.map(name => option_named(racer(), name))
+}
+
 pub fn pair_named(game: Plan, first: Str, second: Str) -> Pair {
   Pair { first: option_named(game, first), second: option_named(game, second) }
 }

@@ -2,6 +2,10 @@
 import random
 import tasks
 import ./bugs { Bug }
+import ./fake_screen {
+  FakeScreen, after_typing, bugs_after, options_after, records_after, rows_after, screen_after,
+  setup_after,
+}
 import ./keyboard {
   bug_on, bursts, digits, down, end, escape, home, mark_row, pad_bug, toggle, toggle_and_stay,
 }
@@ -10,40 +14,7 @@ import ./plan_file
 import ./progress
 import ./queue { Queue }
 import ./report { Report }
-import ./samples { file_on, racer, set_available }
-
-fn render(edit session: ui.Session, edit state: App) -> Text {
-  session
-    .render((edit provider) => with ui.View = edit provider {
-      state.apply_and_plan()
-      show(edit state)
-    })
-    .text()
-}
-
-// Types the keys with a pause before each result, and returns the screen.
-fn type_slowly(edit session: ui.Session, edit state: App, keys: Str) -> Text {
-  var screen = ""
-  for burst in bursts(keys) {
-    _ = tasks.sleep(1s)
-    session.send_keys(burst)
-    screen = render(edit session, edit state)
-  }
-
-  screen
-}
-
-// Types the keys on the racer's plan, and returns the state and the screen.
-fn after_typing(keys: Str) -> (App, Text) {
-  var state = App.new(Queue.new(racer())), session = ui.Session.new((80, 24))
-  screen = type_slowly(edit session, edit state, keys)
-  (state, screen)
-}
-
-// The screen's words, whatever the spaces and borders between them.
-fn screen_after(keys: Str) -> Text {
-  after_typing(keys).1.replace("│", "").words().list().join(" ")
-}
+import ./samples { file_on, racer, racer_options, set_available }
 
 test "the screen shows the proposed setup, and what it's for" {
   (state, _) = after_typing("")
@@ -77,15 +48,14 @@ test "when all is cleared it says so, and p and f do nothing" {
 }
 
 test "it says when only retests are left" {
-  var state = App.new(Queue.new(plan_file.parse("A: a\nB: b"))), session = ui.Session.new((80, 24))
-  expect type_slowly(edit session, edit state, "ff")
-    .contains("Only retests are left. Retests A = a, B = b, after 2 failures.")
+  var fake = FakeScreen("A: a\nB: b")
+  expect fake.press("ff").contains("Only retests are left. Retests A = a, B = b, after 2 failures.")
 }
 
 test "a retest that stays isn't said to be all that's left" {
-  game = plan_file.parse("A: a\nB: b1, b2")
-  var state = App.new(Queue.new(game)), session = ui.Session.new((80, 24))
-  screen = rows_of(type_slowly(edit session, edit state, "3{end} 1f3{end} 1"))
+  var fake = FakeScreen("A: a\nB: b1, b2")
+  toggle_b2 = "3{end} 1"
+  screen = rows_of(fake.press(toggle_b2 + "f" + toggle_b2))
   expect screen[2] == "Retests A = a, B = b1, after 1 failure."
   expect screen.has("1 untested   1 only in failures   0 blocked")
 }
@@ -95,8 +65,8 @@ test "a finished queue says what the bugs hold, and only mentions equipment if t
   for name in ["b1", "b2"] { file_on(edit work, [name]) }
   is_blocked = each(false, true)
   if is_blocked { set_available(edit work, "b3", false) } else { _ = work.apply(:result(:passed)) }
-  var state = App.new(work), session = ui.Session.new((140, 24))
-  screen = render(edit session, edit state)
+  var fake = FakeScreen.of(App.new(work), (140, 24))
+  screen = fake.render()
   expect rows_of(screen).has("Known bugs hold 2 pairs.") and screen.contains("blocked   2 held")
   expect screen.contains("page 3 brings equipment back") == is_blocked
 }
@@ -108,11 +78,11 @@ test "2 shows the report, which scrolls, and 1 goes back" {
 }
 
 test "a result can't be keyed while the setup is out of sight" {
-  expect after_typing("2pf").0.work.records.runs.is_empty()
+  expect records_after("2pf").runs.is_empty()
 }
 
 test "u asks what's unavailable, and plans around it without recording a run" {
-  first = after_typing("").0.work.records.proposal else panic("there's a first setup")
+  first = records_after("").proposal else panic("there's a first setup")
   controller = first.setup[1]
   (state, screen) = after_typing(each(mark_row("Controller"), "u{down}\r"))
   expect state.work.records.unavailable.keys() == [controller]
@@ -130,43 +100,38 @@ test "other keys do nothing while it asks, and Escape marks nothing" {
 }
 
 test "the arrows reach an option that has no key" {
-  game = plan_file.parse(List.filled_by(14, setting => "s{setting}: a, b").join("\n"))
-  var state = App.new(Queue.new(game)), session = ui.Session.new((80, 24))
-  first = copy state.work.records.proposal else panic("there's a first setup")
-  session.send_keys("u{down.repeat(13)}\r")
-  _ = render(edit session, edit state)
-  expect state.work.records.unavailable.keys() == [first.setup[13]]
+  var fake = FakeScreen(List.filled_by(14, setting => "s{setting}: a, b").join("\n"))
+  first = copy fake.state.work.records.proposal else panic("there's a first setup")
+  _ = fake.press_at_once("u{down.repeat(13)}\r")
+  expect fake.state.work.records.unavailable.keys() == [first.setup[13]]
 }
 
 test "only a dialog's first nine rows have a number, and 0 picks none" {
-  game = plan_file.parse(List.filled_by(11, at => "S{at + 1}: a").join("\n"))
-  var state = App.new(Queue.new(game)), session = ui.Session.new((80, 24))
-  dialog = type_slowly(edit session, edit state, "fb")
+  plan_text = List.filled_by(11, at => "S{at + 1}: a").join("\n")
+  var fake = FakeScreen(plan_text)
+  dialog = fake.press("fb")
   for row in 1..=11 {
     expect dialog.contains(" {if row <= 9 { "{row}" } else { " " }} [ ]  S{row} = a")
   }
 
-  expect type_slowly(edit session, edit state, "90{down.repeat(10)} \r\r5")
-    .contains("Bug 1, open: S9 = a, S11 = a")
+  expect fake.press("90{down.repeat(10)} \r\r5").contains("Bug 1, open: S9 = a, S11 = a")
 
-  (state, session) = (App.new(Queue.new(game)), ui.Session.new((80, 24)))
-  expect type_slowly(edit session, edit state, "u0").contains("What's unavailable?")
-  expect type_slowly(edit session, edit state, "9").contains("S9 = a is unavailable.")
+  fake = FakeScreen(plan_text)
+  expect fake.press("u0").contains("What's unavailable?")
+  expect fake.press("9").contains("S9 = a is unavailable.")
 }
 
 test "the equipment page marks any option, and brings it back" {
   expect screen_after(toggle_and_stay("French")).contains("unavailable Language = French")
   expect screen_after(toggle_and_stay("French")).contains("11 blocked")
-  expect after_typing(toggle_and_stay("French") + " ").0.work.records.unavailable.is_empty()
+  expect records_after(toggle_and_stay("French") + " ").unavailable.is_empty()
 }
 
 test "long names are shown to their ends where the tester picks what's unavailable" {
   start = "Graphics card and driver version on the test bench by the window"
-  game = plan_file.parse("{start} (left): RTX 4090 Studio\n{start} (right): RTX 4090 Beta")
-  var state = App.new(Queue.new(game)), session = ui.Session.new((80, 24))
+  var fake = FakeScreen("{start} (left): RTX 4090 Studio\n{start} (right): RTX 4090 Beta")
   (key, title) = each(("3", "Equipment ─"), ("u", "What's unavailable?"))
-  session.send_keys(key)
-  choices = copy render(edit session, edit state).cut_text(title).1 else panic("it has a title")
+  choices = copy fake.press_at_once(key).cut_text(title).1 else panic("it has a title")
   expect choices.contains("Studio") and choices.contains("Beta") and not choices.contains("…")
 }
 
@@ -177,7 +142,7 @@ test "when the rest is blocked, it doesn't say that all is cleared" {
 test "r repeats the last run, until it has a result or is canceled" {
   screen = screen_after("pr")
   expect screen.contains("Run 2, a repeat") and screen.contains("is cleared already")
-  runs = after_typing("prf").0.work.records.runs
+  runs = records_after("prf").runs
   expect runs[1].options == runs[0].options and runs[1].outcome is :failed
   expect not after_typing(each("prf", "pr{escape}", "r")).0.work.is_repeating()
 }
@@ -196,17 +161,15 @@ test "a repeat names its open bugs, and it says when they're fixed or reopened" 
   file_on(edit work, ["a"])
   file_on(edit work, ["b"])
   file_on(edit work, ["a", "b"])
-  var state = App.new(work), session = ui.Session.new((80, 24))
-  expect panel_rows(rows_of(type_slowly(edit session, edit state, each("r", "4r"))))[..2] == [
+  var fake = FakeScreen.of(App.new(work))
+  expect panel_rows(rows_of(fake.press(each("r", "4r"))))[..2] == [
     "Only retests are left. Retests A = a, B = b, after 1 failure.",
     "Has bugs 1, 2 and 3. A pass marks them fixed.",
   ]
 
-  expect rows_of(type_slowly(edit session, edit state, "p"))
-    .has("Run 2 passed. It cleared 1 pair. It fixed bugs 1, 2 and 3.")
-  expect not type_slowly(edit session, edit state, "r").contains("Has bug")
-  expect rows_of(type_slowly(edit session, edit state, "zy"))
-    .has("Run 2 is taken back. That reopens bugs 1, 2 and 3.")
+  expect rows_of(fake.press("p")).has("Run 2 passed. It cleared 1 pair. It fixed bugs 1, 2 and 3.")
+  expect not fake.press("r").contains("Has bug")
+  expect rows_of(fake.press("zy")).has("Run 2 is taken back. That reopens bugs 1, 2 and 3.")
 }
 
 test "a repeat that needs unavailable equipment is refused, with the reason" {
@@ -216,9 +179,9 @@ test "a repeat that needs unavailable equipment is refused, with the reason" {
 
 test "z takes back one result, after a y" {
   expect screen_after("fpz").contains("Take back run 2, which passed?")
-  expect after_typing(each("fpzzzn", "fpzzzyypzn")).0.work.records.runs.size == 2
+  expect records_after(each("fpzzzn", "fpzzzyypzn")).runs.size == 2
   (state, screen) = after_typing("fpzy")
-  expect state.work.records.proposal == after_typing("f").0.work.records.proposal
+  expect state.work.records.proposal == records_after("f").proposal
   expect screen.contains("Run 2 is taken back.") and screen.contains("0 of 86 pairs cleared")
   expect not screen.contains("can't be run now")
   expect screen_after("pr" + mark_row("Controller") + "zy")
@@ -231,14 +194,9 @@ test "Escape only closes the dialog for an undo or a mark, and cancels no repeat
   expect screen.contains("Retests 10 pairs seen only in failures.")
 
   keys = each("frz{escape}", "frz{escape}u{escape}")
-  var state = App.new(Queue.new(racer())), session = ui.Session.new((80, 24)), last = ""
-  for key in keys.chars { last = type_slowly(edit session, edit state, "{key}") }
-  expect last == after_typing("fr").1 and state.work.records.unavailable.is_empty()
-}
-
-// The rows of the racer's setup, with single spaces.
-fn setup_after(keys: Str) -> List<Text> {
-  panel_rows(rows_of(after_typing(keys).1)).last_items(5).map(row => row.words().list().join(" "))
+  var fake = FakeScreen(), last = ""
+  for key in keys.chars { last = fake.press("{key}") }
+  expect last == after_typing("fr").1 and fake.state.work.records.unavailable.is_empty()
 }
 
 test "a setting that changes back after a replan is marked" {
@@ -335,20 +293,17 @@ test "a result forgets the dropped setups, and an undo brings them back" {
 }
 
 test "a result that comes too soon forgets nothing" {
-  var state = App.new(Queue.new(racer())), session = ui.Session.new((80, 24))
-  _ = type_slowly(edit session, edit state, "p" + mark_row("Display mode"))
-  session.send_keys("p")
-  screen = render(edit session, edit state)
+  var fake = FakeScreen()
+  _ = fake.press("p" + mark_row("Display mode"))
+  screen = fake.press_at_once("p")
   expect screen.contains("came too soon") and screen.contains("← check")
 }
-
-fn bugs_after(keys: Str) -> List<Bug> { copy after_typing(keys).0.work.records.known.list }
 
 // Passes every setup until none is left, and checks that none has both options.
 fn finish_without(keys: Str, first: Str, second: Str) -> (App, Text) {
   (state, screen) = after_typing(keys + "p".repeat(30))
   pair = samples.pair_named(state.work.game, first, second)
-  filed_after = after_typing(keys).0.work.records.runs.size
+  filed_after = records_after(keys).runs.size
   expect not state.work.records.runs[filed_after..].any(run => samples.has_pair(run.options, pair))
   expect screen.contains("Nothing to test")
   (state, screen)
@@ -366,9 +321,10 @@ test "b files a bug with a note in which no key is a command, and the queue fini
   )
   keys = "fb{picks}\r{note}\r"
   (state, screen) = after_typing(keys)
-  expect state.work.records.known.list == [Bug { number: 1, options: [5, 8], note }]
+  expect state.work.records.known.list
+    == [Bug { number: 1, options: racer_options(["Gamepad", "Windowed"]), note }]
   expect state.work.records.runs.size == 1 and state.page is :setup
-  expect state.work.records.proposal == after_typing("f").0.work.records.proposal
+  expect state.work.records.proposal == records_after("f").proposal
   expect rows_of(screen).has("76 untested   9 only in failures   0 blocked   1 held")
 
   (finished, last_screen) = finish_without(keys, "Gamepad", "Windowed")
@@ -418,13 +374,15 @@ test "Escape files nothing and cancels no repeat, and the next dialog starts afr
   expect state.work.records.known.list.is_empty() and state.work.is_repeating()
   expect not screen.contains("File a bug")
 
-  var again = state, session = ui.Session.new((80, 24))
-  _ = type_slowly(edit session, edit again, bug_on(["Language"]))
-  expect again.work.records.known.list == [Bug { number: 1, options: [0], note: "" }]
+  var again = FakeScreen.of(state)
+  _ = again.press(bug_on(["Language"]))
+  expect again.state.work.records.known.list
+    == [Bug { number: 1, options: racer_options(["English"]), note: "" }]
 }
 
 test "an open bug's options are refused, but one of them isn't, and a pass fixes both bugs" {
-  expect bugs_after(pad_bug()) == [Bug { number: 1, options: [5, 8], note: "" }]
+  expect bugs_after(pad_bug())
+    == [Bug { number: 1, options: racer_options(["Gamepad", "Windowed"]), note: "" }]
   refused = pad_bug() + bug_on(["Display mode", "Controller"])
   expect screen_after(refused).contains("Bug 1 is already open") and bugs_after(refused).size == 1
 
@@ -461,11 +419,10 @@ test "x deletes the selected bug, after a y" {
 }
 
 test "deleting the bug that left nothing to test gives a new setup" {
-  var state = App.new(Queue.new(plan_file.parse("A: a\nB: b"))), session = ui.Session.new((80, 24))
-  expect type_slowly(edit session, edit state, "fb1\r\r").contains("Nothing to test")
-  expect rows_of(type_slowly(edit session, edit state, "5xy"))
-    .has("Bug 1 is deleted. There's a new setup.")
-  expect rows_of(type_slowly(edit session, edit state, "1"))
+  var fake = FakeScreen("A: a\nB: b")
+  expect fake.press("fb1\r\r").contains("Nothing to test")
+  expect rows_of(fake.press("5xy")).has("Bug 1 is deleted. There's a new setup.")
+  expect rows_of(fake.press("1"))
     .has("Only retests are left. Retests A = a, B = b, after 1 failure.")
 }
 
@@ -488,7 +445,7 @@ test "equipment and a bug together block a pair, and equipment doesn't change wh
   expect not runs[1..].any(run => run.options.has(samples.option_named(work.game, "Windowed")))
 
   without_pads = keys + toggle_and_stay("Gamepad") + "5r"
-  expect after_typing(without_pads).0.work.records.proposal is none
+  expect records_after(without_pads).proposal is none
   screen = screen_after(without_pads)
   expect screen.contains("blocked 1 held")
   expect screen.contains("Run 1 can't be repeated while Controller = Gamepad is unavailable.")
@@ -497,9 +454,8 @@ test "equipment and a bug together block a pair, and equipment doesn't change wh
 test "filing drops a setup that has the bug, and the bug outlasts the run that it came from" {
   new_game_bug = "f" + bug_on(["Saved game"])
   expect screen_after(new_game_bug).contains("Bug 1 is filed. There's a new setup.")
-  run_2 = after_typing("f").0.work.records.proposal else panic("there's a second setup")
-  expect after_typing(new_game_bug).0.work.records.dropped.map(setup => setup.options)
-    == [run_2.setup]
+  run_2 = records_after("f").proposal else panic("there's a second setup")
+  expect records_after(new_game_bug).dropped.map(setup => setup.options) == [run_2.setup]
 
   // No row goes back to run 1's Gamepad, Windowed or Off, so none needs a check.
   expect setup_after(new_game_bug) == [
@@ -518,8 +474,7 @@ test "filing drops a setup that has the bug, and the bug outlasts the run that i
 }
 
 test "a row that goes back to the last run's option after a bug is filed needs a check" {
-  game = plan_file.parse("A (slow): a1, a2\nB: b1, b2\nnever: a2, b2")
-  var work = Queue.new(game)
+  var work = Queue.new(plan_file.parse("A (slow): a1, a2\nB: b1, b2\nnever: a2, b2"))
   set_available(edit work, "a2", false)
   set_available(edit work, "b2", false)
   _ = work.apply(:result(:passed))
@@ -529,8 +484,8 @@ test "a row that goes back to the last run's option after a bug is filed needs a
   set_available(edit work, "a2", true)
 
   // The setup that's waiting has a1 and b2, and the bug is on a1.
-  var state = App.new(work), session = ui.Session.new((80, 24))
-  expect panel_rows(rows_of(type_slowly(edit session, edit state, "b1\r\r")))[1..]
+  var fake = FakeScreen.of(App.new(work))
+  expect panel_rows(rows_of(fake.press("b1\r\r")))[1..]
     == ["A  a2  ← slow change from a1", "B  b1  ← check: may have changed"]
 }
 
@@ -550,17 +505,9 @@ test "a stand-in keeps the other rows, and a tie goes to the option that's first
   expect state.work.records.runs.size == 2 and screen.contains("19 of 86 pairs cleared")
 }
 
-// The options of the racer's setup, without their settings and arrows.
-fn options_after(keys: Str) -> Text {
-  work = after_typing(keys).0.work
-  shown = work.records.proposal else panic("there's a setup")
-  shown.setup.map(option => work.game.options[option].name).join(", ")
-}
-
 test "the stand-in is the option that gives the most untested pairs" {
   keys = "pp" + toggle_and_stay("Mid-career")
-  expect rows_of(after_typing(keys).1)
-    .has("Saved game = Mid-career is unavailable. Use Completed instead.")
+  expect rows_after(keys).has("Saved game = Mid-career is unavailable. Use Completed instead.")
   expect options_after(keys) == "English, Keyboard, Windowed, Completed, On"
   expect screen_after(keys + "1").contains("Tries 8 new pairs.")
   expect options_after(keys + "1" + mark_row("Saved game"))
@@ -573,7 +520,7 @@ test "a repeat that gets a stand-in is no longer a repeat" {
   expect options_after(keys) == "English, Gamepad, Windowed, New game, On"
   screen = screen_after(keys)
   expect screen.contains("Run 2 ─") and screen.contains("Tries 4 new pairs.")
-  expect not after_typing(keys + "p").0.work.records.runs[1].is_repeat
+  expect not records_after(keys + "p").runs[1].is_repeat
 }
 
 test "a repeat that has an open bug only gets a stand-in that avoids it, and that fixes nothing" {
@@ -588,15 +535,15 @@ test "a repeat that has an open bug only gets a stand-in that avoids it, and tha
 }
 
 test "it replans if every other option is forbidden or unavailable" {
-  expect rows_of(after_typing("p" + toggle("Windowed") + mark_row("Display mode")).1)
+  expect rows_after("p" + toggle("Windowed") + mark_row("Display mode"))
     .has("Display mode = Fullscreen is unavailable. There's a new setup.")
 }
 
 test "no stand-in is named for an option that isn't in the setup, or if none is left" {
   one = toggle_and_stay("Keyboard")
-  expect rows_of(after_typing(one).1).has("Controller = Keyboard is unavailable.")
+  expect rows_after(one).has("Controller = Keyboard is unavailable.")
   both = one + toggle_and_stay("Wheel")
-  expect rows_of(after_typing(both).1).has("Controller = Wheel is unavailable.")
+  expect rows_after(both).has("Controller = Wheel is unavailable.")
   expect setup_after(both + "1") == setup_after("")
 
   screen = after_typing(both + "1" + mark_row("Controller")).1
@@ -606,7 +553,7 @@ test "no stand-in is named for an option that isn't in the setup, or if none is 
 
 test "an undo gives no stand-in" {
   keys = "p" + toggle("Gamepad") + "zy"
-  expect rows_of(after_typing(keys).1).has("Run 1 is taken back. Its setup can't be run now.")
+  expect rows_after(keys).has("Run 1 is taken back. Its setup can't be run now.")
   expect options_after(keys) == "Japanese, Wheel, Windowed, Mid-career, On"
 }
 
@@ -626,61 +573,57 @@ test "canceling a repeat replans once a result has been taken back" {
 }
 
 test "a result has to wait until the stand-in has been read" {
-  var state = App.new(Queue.new(racer())), session = ui.Session.new((80, 24))
-  _ = render(edit session, edit state)
+  var fake = FakeScreen()
+  _ = fake.render()
   _ = tasks.sleep(1m)
-  session.send_keys(each(mark_row("Controller"), toggle("Gamepad")) + "p")
-  expect render(edit session, edit state).contains("came too soon")
-  expect type_slowly(edit session, edit state, "p").contains("Run 1 passed.")
+  expect fake.press_at_once(each(mark_row("Controller"), toggle("Gamepad")) + "p")
+    .contains("came too soon")
+  expect fake.press("p").contains("Run 1 passed.")
 }
 
 test "no keys or clicks crash it, or leave the report out of date" (choices: List<u8>) {
-  game = plan_file.parse("A (slow): a1, a2\nB: b1, b2\nC: c1, c2\nnever: a1, b1")
-  var state = App.new(Queue.new(game)), session = ui.Session.new((60, 20))
-  _ = render(edit session, edit state)
+  var fake = FakeScreen("A (slow): a1, a2\nB: b1, b2\nC: c1, c2\nnever: a1, b1", (60, 20))
+  _ = fake.render()
   for choice in choices.first_items(60) {
     _ = tasks.sleep(1s)
-    events = session.active_events()
-    session.send_event(events[choice % events.size])
-    _ = render(edit session, edit state)
-    expect state.summary == Report.of(state.work)
+    events = fake.session.active_events()
+    fake.session.send_event(events[choice % events.size])
+    _ = fake.render()
+    expect fake.state.summary == Report.of(fake.state.work)
   }
 }
 
 test "the bugs and their dialogs can be drawn on a screen of any size" (columns: u8, rows: u8) {
   keys = pad_bug() + each("5", "5x", "b", "b" + digits(["Language"]) + "\ra note", "r")
-  var state = after_typing(keys).0, session = ui.Session.new((Int(columns), Int(rows)))
-  _ = render(edit session, edit state)
+  var fake = FakeScreen.of(after_typing(keys).0, (Int(columns), Int(rows)))
+  _ = fake.render()
 }
 
 test "a screen of any size can be drawn" (columns: u8, rows: u8, page: Page) {
-  var state = after_typing("pf{page.key}").0, session = ui.Session.new((Int(columns), Int(rows)))
-  _ = render(edit session, edit state)
+  var fake = FakeScreen.of(after_typing("pf{page.key}").0, (Int(columns), Int(rows)))
+  _ = fake.render()
 }
 
-fn twenty_settings() -> App {
-  App.new(Queue.new(plan_file.parse(List.filled_by(20, at => "S{at}: a, b").join("\n"))))
-}
+fn twenty_settings() -> Text { List.filled_by(20, at => "S{at}: a, b").join("\n") }
 
 test "it says when the rows don't all fit, however far they're scrolled" {
-  var state = twenty_settings(), session = ui.Session.new((80, 24))
-  expect rows_of(render(edit session, edit state)).has("20 settings. Scroll to see them all.")
+  var fake = FakeScreen(twenty_settings())
+  expect rows_of(fake.render()).has("20 settings. Scroll to see them all.")
 
   reminder = "20 settings, 14 with an arrow. Scroll to see them all."
-  top = type_slowly(edit session, edit state, "p")
+  top = fake.press("p")
   expect rows_of(top).has(reminder) and top.contains("Run 1 passed") and not top.contains("S19")
-  bottom = type_slowly(edit session, edit state, end)
+  bottom = fake.press(end)
   expect rows_of(bottom).has(reminder) and bottom.contains("S19") and not bottom.contains("S0")
 
-  session.resize((80, 40))
-  whole = render(edit session, edit state)
+  fake.session.resize((80, 40))
+  whole = fake.render()
   expect whole.contains("S0") and whole.contains("S19") and not whole.contains("Scroll")
 }
 
 test "a check counts as an arrow in the line about scrolling" {
-  var state = twenty_settings(), session = ui.Session.new((80, 24))
-  expect rows_of(type_slowly(edit session, edit state, "pr"))
-    .has("20 settings, 14 with an arrow. Scroll to see them all.")
+  var fake = FakeScreen(twenty_settings())
+  expect rows_of(fake.press("pr")).has("20 settings, 14 with an arrow. Scroll to see them all.")
 }
 
 fn random_name(most_words: Int, edit rng: random.Rng) -> Text {
@@ -702,19 +645,18 @@ fn plan_with_long_names(edit rng: random.Rng) -> Text {
 
 test "it says to scroll exactly when some of the setup is out of view" (seed: u32) {
   var rng = random.new(Int(seed))
-  var state = App.new(Queue.new(plan_file.parse(plan_with_long_names(edit rng))))
+  plan_text = plan_with_long_names(edit rng)
   width = 40 + rng.below(60)
-  var session = ui.Session.new((width, 400))
-  roomy =
-    rows_of(type_slowly(edit session, edit state, ["", "p", "pr", "u1", "fb1\r\rr"][rng.below(5)]))
+  var fake = FakeScreen(plan_text, (width, 400))
+  roomy = rows_of(fake.press(["", "p", "pr", "u1", "fb1\r\rr"][rng.below(5)]))
   whole = panel_rows(roomy)
 
   // From a screen with no room for the panel, to one with room to spare, and back.
   bottom = roomy.find_where(row => row.starts_with("╰")) else panic("it has a panel")
   heights = List.filled_by(whole.size + 5, extra => roomy.size - bottom + 2 + extra)
   for height in heights + heights.reversed() {
-    session.resize((width, height))
-    screen = rows_of(type_slowly(edit session, edit state, ["", down, end][rng.below(3)]))
+    fake.session.resize((width, height))
+    screen = rows_of(fake.press(["", down, end][rng.below(3)]))
     is_all_in_view = screen[2..].any(row => row.starts_with("╰")) and panel_rows(screen) == whole
     expect screen.join(" ").contains("Scroll to see them all.") == not is_all_in_view
   }
@@ -730,8 +672,8 @@ fn screen_after_renaming() -> Text {
 
   renamed = plan_file.parse(text.replace("Option", "Choice"))
   resumed = progress.decode(renamed, progress.encode(work.game, work.records))
-  var state = App.new(resumed.work, resumed.notice), session = ui.Session.new((80, 24))
-  render(edit session, edit state)
+  var fake = FakeScreen.of(App.new(resumed.work, resumed.notice))
+  fake.render()
 }
 
 test "a long list of names that have left the plan doesn't hide the setup, or what matters most" {
@@ -742,16 +684,16 @@ test "a long list of names that have left the plan doesn't hide the setup, or wh
 }
 
 test "no notice takes the setup or a warning off the screen" (words: u16, is_saved: Bool) {
-  var state = App.new(Queue.new(racer()), "word ".repeat(words)), session = ui.Session.new((80, 24))
-  if not is_saved { state.save_problem = "the disk is full" }
-  screen = render(edit session, edit state)
-  expect state.work.game.settings.all(setting => screen.contains(setting.name))
+  var fake = FakeScreen.of(App.new(Queue.new(racer()), "word ".repeat(words)))
+  if not is_saved { fake.state.save_problem = "the disk is full" }
+  screen = fake.render()
+  expect fake.state.work.game.settings.all(setting => screen.contains(setting.name))
   expect screen.contains("NOT SAVED") == not is_saved and screen.contains("q quit")
 }
 
 test "a result counts only if the tester has had time to read the setup" (steps: List<(u8, u8)>) {
-  var state = App.new(Queue.new(racer())), session = ui.Session.new((100, 24))
-  _ = render(edit session, edit state)
+  var fake = FakeScreen(size: (100, 24))
+  _ = fake.render()
 
   // Each of these ends on the setup page, with no dialog open.
   moves: List<Text> = [
@@ -775,28 +717,25 @@ test "a result counts only if the tester has had time to read the setup" (steps:
     time_to_read += pause
 
     keys = moves[Int(choice) % moves.size]
-    is_result = (keys == "p" or keys == "f") and state.work.records.proposal is not none
-    (before, run_count) = (copy state.work.records.proposal, state.work.records.runs.size)
-    session.send_keys(keys)
-    screen = rows_of(render(edit session, edit state))
+    is_result = (keys == "p" or keys == "f") and fake.state.work.records.proposal is not none
+    (before, run_count) = (copy fake.state.work.records.proposal, fake.state.work.records.runs.size)
+    screen = rows_of(fake.press_at_once(keys))
     if is_result {
-      is_recorded = state.work.records.runs.size > run_count
+      is_recorded = fake.state.work.records.runs.size > run_count
       if time_to_read < 700ms { expect not is_recorded }
       if pause >= 700ms { expect is_recorded }
       expect screen.any(row => row.contains("came too soon")) == not is_recorded
     }
 
-    if is_result or state.work.records.proposal != before { time_to_read = 0ms }
+    if is_result or fake.state.work.records.proposal != before { time_to_read = 0ms }
   }
 }
 
 // A tester who knows only what's on the screen, and what she has written down.
-type Tester { notes: Notebook, state: App, session: ui.Session }
+type Tester { notes: Notebook, fake: FakeScreen }
 
 // Types the keys, and returns the screen's rows.
-fn Tester.press(edit self, keys: Str) -> List<Text> {
-  rows_of(type_slowly(edit @session, edit @state, keys))
-}
+fn Tester.press(edit self, keys: Str) -> List<Text> { rows_of(@fake.press(keys)) }
 
 fn Tester.check_setup_page(edit self) {
   screen = @press("1")
@@ -955,8 +894,7 @@ fn Tester.file_bug(edit self, index: Size, picks: u8) {
 fn Tester.on_random_plan(edit rng: random.Rng) -> Tester {
   var notes = Notebook {}
   notes.rewrite_plan(edit rng)
-  state = App.new(Queue.new(plan_file.parse(notes.plan_text)))
-  var tester = Tester { notes, state, session: ui.Session.new((120, 100)) }
+  var tester = Tester { notes, fake: FakeScreen(notes.plan_text, (120, 100)) }
   tester.check_setup_page()
   tester
 }
@@ -985,13 +923,13 @@ test "what a finished queue says is true, whatever was done under an earlier pla
   tester.play([Action.pass, :failure] + actions.first_items(4))
 
   tester.notes.forbid_more(10 + rng.below(40), edit rng)
-  saved = progress.encode(tester.state.work.game, tester.state.work.records)
-  tester.state = App.new(progress.decode(plan_file.parse(tester.notes.plan_text), saved).work)
+  saved = progress.encode(tester.fake.state.work.game, tester.fake.state.work.records)
+  tester.fake.state = App.new(progress.decode(plan_file.parse(tester.notes.plan_text), saved).work)
   tester.check_setup_page()
   while tester.notes.proposed is not none { tester.play([:pass]) }
 
   tester.check_other_pages()
-  tester.notes.expect_report(tester.state.summary.text(tester.state.work))
+  tester.notes.expect_report(tester.fake.state.summary.text(tester.fake.state.work))
 }
 
 test "no arrow is lost, however many results are taken back" (seed: u32, actions: List<Action>) {
