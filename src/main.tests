@@ -3,7 +3,6 @@ import io
 import random
 import tasks
 import unix
-import extra/tui
 import server/scenarios {
   CommandResult, HostProcess, becomes_true, run_command, start_command, main_host, power_loss,
   read_file, remove_file, set_disk_fault, write_file,
@@ -12,33 +11,15 @@ import server/scenarios {
 import ./keyboard {
   bug_on, bursts, ctrl_c, digits, down, escape, mark_row, pad_bug, toggle, toggle_and_stay,
 }
+import ./machine {
+  panel, press, printed_report, quit, quit_unsaved, runs_in, saved_progress, screen_of, start,
+  with_plan, with_program, write_plan,
+}
 import ./notebook { Notebook, panel_rows, rows_of, shown_setup }
-import ./samples { racer_text }
+import ./samples { racer_text, small_plan }
 
-// Its settings are in the same rows as the racer's.
-const small_plan = "Language (slow): English, French\nController: Gamepad, Wheel\n"
-
-fn screen(app: HostProcess) -> Text {
-  var pane = tui.Pane.new(80, 24, 0)
-  _ = pane.push(app.terminal_output().bytes)
-  pane.frame(0).text()
-}
-
-// Types the keys with a pause before each result, and waits for the screen to show the text.
-fn press(app: HostProcess, keys: Str, expected: Str) {
-  for burst in bursts(keys) {
-    _ = tasks.sleep(1s)
-    app.type_text(burst)
-  }
-
-  expect becomes_true(5s, () => screen(app).contains(expected))
-}
-
-fn start(expected: Str) -> HostProcess {
-  app = start_command("game", has_terminal: true)
-  press(app, "", expected)
-  app
-}
+// Runs the scene on a machine whose disk is empty.
+pub fn on_machine(scene: fn()) { scenarios.run(main, autostart: false, scene) }
 
 fn refusal(message: Str) -> CommandResult {
   CommandResult { exit_code: 1, stderr: "next-setup: {message}\n" }
@@ -46,8 +27,7 @@ fn refusal(message: Str) -> CommandResult {
 
 test "q quits, and Ctrl-C isn't a success" with scenarios {
   (key, exit_code) = each(("q", 0), (ctrl_c, 130))
-  scenarios.run(main, autostart: false, () => {
-    write_file("game/plan.txt", small_plan)
+  with_plan(small_plan, () => {
     app = start("Language")
     app.type_text(key)
     expect app.wait_for_exit(5s) == exit_code
@@ -55,39 +35,32 @@ test "q quits, and Ctrl-C isn't a success" with scenarios {
 }
 
 test "it says why it can't start" with scenarios {
-  scenarios.run(main, autostart: false, () => {
+  on_machine(() => {
     write_file("game/notes.txt", "")
     expect run_command("game")
       == refusal(`can't read the plan: "game/plan.txt": no such file or folder`)
 
-    write_file("game/plan.txt", small_plan + "never: Wheel, German")
+    write_plan(small_plan + "never: Wheel, German")
     expect run_command("game") == refusal("plan.txt, line 3: there's no option called `German`")
 
-    write_file("game/plan.txt", small_plan)
+    write_plan(small_plan)
     expect run_command("game").stderr.starts_with("next-setup: can't use the terminal")
   })
 }
 
 test "a folder that doesn't exist is refused, and isn't made" with scenarios {
-  scenarios.run(main, autostart: false, () => {
+  on_machine(() => {
     result = run_command("game")
     expect result.exit_code == 1 and result.stderr.starts_with("next-setup: can't open the folder:")
     main_host().run_function(() => { expect not io.exists("game") })
   })
 }
 
-fn quit(app: HostProcess) {
-  app.type_text("q")
-  expect app.wait_for_exit(5s) == 0
-}
-
 test "after a quit, a signal or a power cut, it carries on with the same setup" with scenarios {
   ending = each("quit", "hangup", "power cut")
-  scenarios.run(main, autostart: false, () => {
-    write_file("game/plan.txt", small_plan)
-    app = start("Run 1")
+  with_program(small_plan, app => {
     press(app, "pf" + mark_row("Controller"), "Unavailable: Controller")
-    before = screen(app)
+    before = screen_of(app)
     match ending {
       "quit" => quit(app)
       "hangup" => {
@@ -98,19 +71,16 @@ test "after a quit, a signal or a power cut, it carries on with the same setup" 
     }
 
     again = start("1 of 4 pairs cleared")
-    expect screen(again).contains("1 only in failures")
-    expect screen(again).contains("Unavailable: Controller")
-    expect screen(again).lines().first_items(6) == before.lines().first_items(6)
+    expect screen_of(again).contains("1 only in failures")
+    expect screen_of(again).contains("Unavailable: Controller")
+    expect screen_of(again).lines().first_items(6) == before.lines().first_items(6)
     quit(again)
   })
 }
 
 test "the arrows survive a restart, until there's a result" with scenarios {
   is_power_cut = each(false, true)
-  scenarios.run(main, autostart: false, () => {
-    write_file("game/plan.txt", racer_text)
-    app = start("Run 1")
-
+  with_program(racer_text, app => {
     // Windowed is away while Fullscreen is marked, so the setup is replanned.
     press(
       app,
@@ -118,13 +88,13 @@ test "the arrows survive a restart, until there's a result" with scenarios {
       "Windowed is available.",
     )
     press(app, "", "← check")
-    before = panel_rows(rows_of(screen(app)))
+    before = panel(app)
     if is_power_cut { power_loss() } else { quit(app) }
 
     again = start("Run 2")
-    expect panel_rows(rows_of(screen(again))) == before
+    expect panel(again) == before
     press(again, "p", "Run 3")
-    expect panel_rows(rows_of(screen(again)))[1..] == [
+    expect panel(again)[1..] == [
       "Language      English",
       "Controller    Keyboard   ← change from Gamepad",
       "Display mode  Windowed   ← change from Handheld",
@@ -138,15 +108,13 @@ test "the arrows survive a restart, until there's a result" with scenarios {
 
 test "a stand-in gets one in its turn, which stays when the first option is back and after a restart"
     with scenarios {
-  scenarios.run(main, autostart: false, () => {
-    write_file("game/plan.txt", racer_text)
-    app = start("Run 1")
+  with_program(racer_text, app => {
     press(
       app,
       "pp" + mark_row("Controller").repeat(2),
       "Controller = Gamepad is unavailable. Use Wheel instead.",
     )
-    rows = panel_rows(rows_of(screen(app)))
+    rows = panel(app)
     expect rows[1..] == [
       "Language      English",
       "Controller    Wheel       ← check: may have changed",
@@ -159,7 +127,7 @@ test "a stand-in gets one in its turn, which stays when the first option is back
     quit(app)
 
     again = start("Run 3")
-    expect panel_rows(rows_of(screen(again))) == rows
+    expect panel(again) == rows
     press(again, "p", "25 of 86 pairs cleared")
     press(again, "4", "3  passed  Language = English, Controller = Wheel,")
     quit(again)
@@ -168,8 +136,7 @@ test "a stand-in gets one in its turn, which stays when the first option is back
 
 test "an undo brings back the arrows that its result forgot, even after a restart" with scenarios {
   (results, restarts) = each((1, false), (2, true))
-  scenarios.run(main, autostart: false, () => {
-    write_file("game/plan.txt", racer_text)
+  with_plan(racer_text, () => {
     var app = start("Run 1")
     press(
       app,
@@ -182,7 +149,7 @@ test "an undo brings back the arrows that its result forgot, even after a restar
     }
 
     press(app, "zy".repeat(results), "Run 3 is taken back.")
-    expect panel_rows(rows_of(screen(app)))[1..] == [
+    expect panel(app)[1..] == [
       "Language      English     ← check: may have changed",
       "Controller    Wheel       ← check: may have changed",
       "Display mode  Windowed    ← change from Fullscreen",
@@ -197,8 +164,7 @@ test "an undo brings back the arrows that its result forgot, even after a restar
 test "canceling a repeat brings back the setup, even after another repeat and a restart"
     with scenarios {
   is_roundabout = each(false, true)
-  scenarios.run(main, autostart: false, () => {
-    write_file("game/plan.txt", racer_text)
+  with_plan(racer_text, () => {
     var app = start("Run 1")
     press(app, "pp" + mark_row("Controller") + "r", "Repeating run 2.")
     if is_roundabout {
@@ -208,8 +174,8 @@ test "canceling a repeat brings back the setup, even after another repeat and a 
     }
 
     press(app, escape, "The repeat is canceled.")
-    expect not screen(app).contains("a repeat")
-    expect panel_rows(rows_of(screen(app))) == [
+    expect not screen_of(app).contains("a repeat")
+    expect panel(app) == [
       "Tries 6 new pairs.",
       "Language      English",
       "Controller    Gamepad     ← change from Wheel",
@@ -227,33 +193,30 @@ test "canceling a repeat brings back the setup, even after another repeat and a 
 }
 
 test "whatever fails, a result that was shown with no warning is still there" with scenarios {
-  scenarios.run(main, autostart: false, () => {
-    write_file("game/plan.txt", small_plan)
-    app = start("Run 1")
+  with_program(small_plan, app => {
     press(app, "f", "Run 1 failed")
     _ = tasks.sleep(1s)
     simulate(() => {
       app.type_text("p")
-      _ = becomes_true(1s, () => screen(app).contains("Run 2 passed"))
+      _ = becomes_true(1s, () => screen_of(app).contains("Run 2 passed"))
     })
 
-    was_confirmed = screen(app).contains("Run 2 passed") and not screen(app).contains("NOT SAVED")
+    was_confirmed =
+      screen_of(app).contains("Run 2 passed") and not screen_of(app).contains("NOT SAVED")
     power_loss()
     again = start("1 only in failures")
-    if was_confirmed { expect screen(again).contains("1 of 4 pairs cleared") }
+    if was_confirmed { expect screen_of(again).contains("1 of 4 pairs cleared") }
     quit(again)
   })
 }
 
 test "a save that fails is shown, and tried again" with scenarios {
   fault = each(scenarios.DiskFault.full, :error_after(2))
-  scenarios.run(main, autostart: false, () => {
-    write_file("game/plan.txt", small_plan)
-    app = start("Run 1")
+  with_program(small_plan, app => {
     set_disk_fault(fault)
     press(app, "p", "NOT SAVED")
     set_disk_fault(:ok)
-    expect becomes_true(5s, () => not screen(app).contains("NOT SAVED"))
+    expect becomes_true(5s, () => not screen_of(app).contains("NOT SAVED"))
     power_loss()
     quit(start("1 of 4 pairs cleared"))
   })
@@ -262,17 +225,15 @@ test "a save that fails is shown, and tried again" with scenarios {
 test "a save that fails after it has replaced the file isn't taken for somebody else's"
     with scenarios {
   syncs = each(0..4)  // A save has two, and a result is saved before and after the planning.
-  scenarios.run(main, autostart: false, () => {
-    write_file("game/plan.txt", small_plan)
-    app = start("Run 1")
+  with_program(small_plan, app => {
     set_disk_fault(:error_after(syncs))
     press(app, "p", "NOT SAVED")
     expect runs_in(saved_progress()) == min(syncs, 1)
     press(app, "f", "Run 2 failed")
-    expect not screen(app).contains("has changed")
+    expect not screen_of(app).contains("has changed")
 
     set_disk_fault(:ok)
-    expect becomes_true(5s, () => not screen(app).contains("NOT SAVED"))
+    expect becomes_true(5s, () => not screen_of(app).contains("NOT SAVED"))
     power_loss()
     expect runs_in(saved_progress()) == 2
   })
@@ -287,20 +248,16 @@ test "keys that are typed ahead act on the next setup, even while saves fail" wi
     ),
     ("f" + bug_on(["Language"]) + "5xy1zy", "Run 1 is taken back."),
   )
-  scenarios.run(main, autostart: false, () => {
-    write_file("game/plan.txt", racer_text)
-    app = start("Run 1")
+  with_program(racer_text, app => {
     set_disk_fault(:full)
     press(app, keys, notice)
-    expect screen(app).contains("NOT SAVED")
+    expect screen_of(app).contains("NOT SAVED")
   })
 }
 
 test "a result is kept if a signal comes while it's being saved" with scenarios {
   (signal, delay) = (each(unix.SignalKind.hup, :term), 200ms * each(1..10))
-  scenarios.run(main, autostart: false, () => {
-    write_file("game/plan.txt", small_plan)
-    app = start("Run 1")
+  with_program(small_plan, app => {
     _ = tasks.sleep(1s)
     set_disk_fault(:slow(450ms))
     app.type_text("f")
@@ -312,9 +269,7 @@ test "a result is kept if a signal comes while it's being saved" with scenarios 
 }
 
 test "progress that can't be saved by the end is printed" with scenarios {
-  scenarios.run(main, autostart: false, () => {
-    write_file("game/plan.txt", small_plan)
-    app = start("Run 1")
+  with_program(small_plan, app => {
     set_disk_fault(:full)
     _ = tasks.sleep(1s)
     app.type_text("pq")
@@ -327,35 +282,20 @@ const changed_warning = "NOT SAVED: progress.json has changed"
 
 fn rename(from: Path, to: Path) { main_host().run_function(() => io.rename(from, to)) }
 
-fn saved_progress() -> Text {
-  read_file("game/progress.json") else panic("it has been saved")
-}
-
-fn runs_in(progress_text: Str) -> Int { progress_text.count(`"outcome"`) }
-
-// Quits a screen that can't save, and returns how many runs it prints.
-fn quit_unsaved(app: HostProcess) -> Int {
-  app.type_text("q")
-  expect app.wait_for_exit(5s) == 1
-  runs_in(app.terminal_output())
-}
-
 test "a screen whose folder has been replaced leaves the new folder's results alone"
     with scenarios {
-  scenarios.run(main, autostart: false, () => {
-    write_file("game/plan.txt", racer_text)
-    first = start("Run 1")
+  with_program(racer_text, first => {
     press(first, "p", "Run 1 passed")
     rename("game", "old")
 
-    write_file("game/plan.txt", racer_text)
+    write_plan(racer_text)
     second = start("Run 1")
     press(second, "fff" + bug_on(["Language"]), "Bug 1 is filed.")
     quit(second)
 
     press(first, "p", changed_warning)
     expect quit_unsaved(first) == 2
-    report = run_command("--report game").stdout
+    report = printed_report()
     expect report.contains("Failed runs: 3") and report.contains("Bug 1, open")
     expect run_command("--report old").stdout.starts_with("10 of 86 pairs cleared (11%) in 1 run\n")
   })
@@ -363,9 +303,7 @@ test "a screen whose folder has been replaced leaves the new folder's results al
 
 test "progress that has been replaced is printed at the end, though nothing was keyed since"
     with scenarios {
-  scenarios.run(main, autostart: false, () => {
-    write_file("game/plan.txt", racer_text)
-    app = start("Run 1")
+  with_program(racer_text, app => {
     press(app, "p", "Run 1 passed")
     older = saved_progress()
     press(app, "pp", "Run 3 passed")
@@ -376,9 +314,7 @@ test "progress that has been replaced is printed at the end, though nothing was 
 
 test "a progress.json that's moved away isn't made again, and saving resumes once it's back"
     with scenarios {
-  scenarios.run(main, autostart: false, () => {
-    write_file("game/plan.txt", racer_text)
-    app = start("Run 1")
+  with_program(racer_text, app => {
     press(app, "pp", "Run 2 passed")
     rename("game/progress.json", "aside.json")
     press(app, "p", changed_warning)
@@ -386,16 +322,14 @@ test "a progress.json that's moved away isn't made again, and saving resumes onc
     expect read_file("game/progress.json") is none
 
     rename("aside.json", "game/progress.json")
-    expect becomes_true(5s, () => not screen(app).contains("NOT SAVED"))
+    expect becomes_true(5s, () => not screen_of(app).contains("NOT SAVED"))
     expect runs_in(saved_progress()) == 3
     quit(app)
   })
 }
 
 test "an empty folder in place of progress.json is left alone" with scenarios {
-  scenarios.run(main, autostart: false, () => {
-    write_file("game/plan.txt", racer_text)
-    app = start("Run 1")
+  with_program(racer_text, app => {
     press(app, "p", "Run 1 passed")
     remove_file("game/progress.json")
     main_host().run_function(() => io.make_folders("game/progress.json"))
@@ -412,10 +346,7 @@ test "whatever is done to progress.json stays done, and the screen's runs are sa
   steps: List<Meddling>,
   is_interrupted: Bool,
 ) with scenarios {
-  scenarios.run(main, autostart: false, () => {
-    write_file("game/plan.txt", racer_text)
-    app = start("Run 1")
-
+  with_program(racer_text, app => {
     // All that the screen has written, with the latest last.
     var versions: List<Text> = [saved_progress()], runs = 0, is_behind = false
     for step in steps.first_items(10) {
@@ -448,7 +379,7 @@ test "whatever is done to progress.json stays done, and the screen's runs are sa
         expect read_file("game/progress.json") == left
       }
 
-      expect screen(app).contains(changed_warning) == is_behind
+      expect screen_of(app).contains(changed_warning) == is_behind
     }
 
     left = read_file("game/progress.json")
@@ -465,9 +396,7 @@ test "whatever is done to progress.json stays done, and the screen's runs are sa
 }
 
 test "a key that's held down gives only one result" with scenarios {
-  scenarios.run(main, autostart: false, () => {
-    write_file("game/plan.txt", small_plan)
-    app = start("Run 1")
+  with_program(small_plan, app => {
     _ = tasks.sleep(1m)
     app.type_text("p")
 
@@ -479,13 +408,12 @@ test "a key that's held down gives only one result" with scenarios {
     }
 
     quit(app)
-    expect run_command("--report game").stdout.starts_with("1 of 4 pairs cleared (25%) in 1 run\n")
+    expect printed_report().starts_with("1 of 4 pairs cleared (25%) in 1 run\n")
   })
 }
 
 test "a result that's typed while the program starts or saves isn't recorded" with scenarios {
-  scenarios.run(main, autostart: false, () => {
-    write_file("game/plan.txt", small_plan)
+  with_plan(small_plan, () => {
     set_disk_fault(:slow(3s))
     app = start_command("game", has_terminal: true)
     for keys in ["p", "f", "p"] {
@@ -494,14 +422,12 @@ test "a result that's typed while the program starts or saves isn't recorded" wi
     }
 
     quit(app)
-    expect run_command("--report game").stdout.starts_with("0 of 4 pairs cleared (0%) in 1 run\n")
+    expect printed_report().starts_with("0 of 4 pairs cleared (0%) in 1 run\n")
   })
 }
 
 test "a second copy can't use the same folder until the first has quit" with scenarios {
-  scenarios.run(main, autostart: false, () => {
-    write_file("game/plan.txt", small_plan)
-    first = start("Run 1")
+  with_program(small_plan, first => {
     expect run_command("game") == refusal("another next-setup is using that folder")
     press(first, "p", "Run 1 passed")
     quit(first)
@@ -510,8 +436,7 @@ test "a second copy can't use the same folder until the first has quit" with sce
 }
 
 test "damaged progress is refused and left alone" with scenarios {
-  scenarios.run(main, autostart: false, () => {
-    write_file("game/plan.txt", small_plan)
+  with_plan(small_plan, () => {
     write_file("game/progress.json", "shopping list")
     result = run_command("game")
     expect result.exit_code == 1 and result.stderr.contains("progress.json is damaged")
@@ -520,8 +445,7 @@ test "damaged progress is refused and left alone" with scenarios {
 }
 
 test "progress that can't be opened isn't taken for a fresh start" with scenarios {
-  scenarios.run(main, autostart: false, () => {
-    write_file("game/plan.txt", small_plan)
+  with_plan(small_plan, () => {
     write_file("game/progress.json/inside", "")
     result = run_command(each("game", "--report game"))
     expect result.exit_code == 1 and result.stderr.contains("can't read the progress")
@@ -529,13 +453,11 @@ test "progress that can't be opened isn't taken for a fresh start" with scenario
 }
 
 test "it says what has left the plan, and won't repeat a run that had it" with scenarios {
-  scenarios.run(main, autostart: false, () => {
-    write_file("game/plan.txt", "A: a\nB: b")
-    first = start("Run 1")
+  with_program("A: a\nB: b", first => {
     press(first, "p", "Run 1 passed")
     quit(first)
 
-    write_file("game/plan.txt", "A: a\nB: renamed")
+    write_plan("A: a\nB: renamed")
     again = start("No longer in the plan: B = b.")
     press(again, "r", "Run 1 can't be repeated, because the plan has changed since.")
     quit(again)
@@ -543,21 +465,19 @@ test "it says what has left the plan, and won't repeat a run that had it" with s
 }
 
 test "no bug can be filed from a run whose options have all left the plan" with scenarios {
-  scenarios.run(main, autostart: false, () => {
-    write_file("game/plan.txt", "A: a\nB: b")
-    first = start("Run 1")
+  with_program("A: a\nB: b", first => {
     press(first, "f", "Run 1 failed")
     quit(first)
 
-    write_file("game/plan.txt", "A: x\nB: y")
+    write_plan("A: x\nB: y")
     again = start("Run 2")
     press(
       again,
       "b",
       "A bug can't be filed from run 1, because its options have all left the plan.",
     )
-    expect not screen(again).contains("File a bug")
-    expect panel_rows(rows_of(screen(again)))[1..] == ["A  x  ← change", "B  y  ← change"]
+    expect not screen_of(again).contains("File a bug")
+    expect panel(again)[1..] == ["A  x  ← change", "B  y  ← change"]
     quit(again)
   })
 }
@@ -568,17 +488,15 @@ fn racer_without_subtitles() -> Text {
 
 test "a repeat and the setup that it interrupted outlast a setting that leaves the plan"
     with scenarios {
-  scenarios.run(main, autostart: false, () => {
-    write_file("game/plan.txt", racer_text)
-    first = start("Run 1")
+  with_program(racer_text, first => {
     press(first, "pp" + mark_row("Controller") + "r", "Repeating run 2.")
     quit(first)
 
-    write_file("game/plan.txt", racer_without_subtitles())
+    write_plan(racer_without_subtitles())
     again = start("Run 3, a repeat")
-    expect screen(again).contains("11 of 61 pairs cleared")
+    expect screen_of(again).contains("11 of 61 pairs cleared")
     press(again, escape, "The repeat is canceled.")
-    expect panel_rows(rows_of(screen(again))) == [
+    expect panel(again) == [
       "Tries 3 new pairs.",
       "Language      English",
       "Controller    Gamepad     ← change from Wheel",
@@ -590,17 +508,16 @@ test "a repeat and the setup that it interrupted outlast a setting that leaves t
 }
 
 test "an undo brings back its setup without a setting that has left the plan" with scenarios {
-  scenarios.run(main, autostart: false, () => {
-    write_file("game/plan.txt", racer_text)
-    first = start("Run 1")
+  with_program(racer_text, first => {
     press(first, "pp", "Run 2 passed.")
     quit(first)
 
-    write_file("game/plan.txt", racer_without_subtitles())
+    write_plan(racer_without_subtitles())
     again = start("Run 3")
     press(again, "zy", "6 of 61 pairs cleared")
-    expect rows_of(screen(again)).has("Run 2 is taken back.") and screen(again).contains("Run 2 ─")
-    expect panel_rows(rows_of(screen(again)))[1..] == [
+    expect rows_of(screen_of(again)).has("Run 2 is taken back.")
+      and screen_of(again).contains("Run 2 ─")
+    expect panel(again)[1..] == [
       "Language      English",
       "Controller    Wheel       ← change from Gamepad",
       "Display mode  Fullscreen  ← change from Windowed",
@@ -612,44 +529,40 @@ test "an undo brings back its setup without a setting that has left the plan" wi
 
 test "a plan that an edit leaves with no setup says so, and keeps its counts" with scenarios {
   (keys, cleared, percent) = each(("pp", 19, 100), ("pf", 10, 52))
-  scenarios.run(main, autostart: false, () => {
-    write_file("game/plan.txt", racer_text)
-    first = start("Run 1")
+  with_program(racer_text, first => {
     press(first, keys, "Run 3")
     quit(first)
 
     pairings = ["Fullscreen", "Windowed", "Gamepad"].map(option => "never: Switch, {option}\n")
-    write_file("game/plan.txt", "{racer_text}Platform: Switch\n{pairings.join("")}")
+    write_plan("{racer_text}Platform: Switch\n{pairings.join("")}")
     no_setup = "The forbidden pairings rule out every setup."
     coverage = "{cleared} of 19 pairs cleared ({percent}%)"
     for _ in 0..2 {
       app = start(coverage)
-      expect panel_rows(rows_of(screen(app))) == [no_setup]
+      expect panel(app) == [no_setup]
       press(app, "2", "Untested: 0")
-      expect panel_rows(rows_of(screen(app)))[0].starts_with(no_setup)
+      expect panel(app)[0].starts_with(no_setup)
       quit(app)
     }
 
     report = run_command("--report game")
     expect report.exit_code == 0 and report.stdout.starts_with("{no_setup}\n{coverage} in 2 runs\n")
 
-    write_file("game/plan.txt", racer_text)
-    expect run_command("--report game").stdout.starts_with("{cleared} of 86 pairs cleared")
+    write_plan(racer_text)
+    expect printed_report().starts_with("{cleared} of 86 pairs cleared")
   })
 }
 
 test "a finished queue doesn't mention equipment for a failed pair that's now forbidden"
     with scenarios {
-  scenarios.run(main, autostart: false, () => {
-    plan_text = "Controller: Gamepad, Wheel\nDisplay: TV, Handheld\n"
-    write_file("game/plan.txt", plan_text)
-    first = start("Run 1")
+  plan_text = "Controller: Gamepad, Wheel\nDisplay: TV, Handheld\n"
+  with_program(plan_text, first => {
     press(first, "ppfp", "Retests Controller = Wheel, Display = Handheld")
     quit(first)
 
-    write_file("game/plan.txt", plan_text + "never: Wheel, Handheld")
+    write_plan(plan_text + "never: Wheel, Handheld")
     again = start("Nothing to test")
-    expect panel_rows(rows_of(screen(again))).join(" ")
+    expect panel(again).join(" ")
       == "No setup that you can run now has an uncleared pair. The report lists the 1 left."
     quit(again)
   })
@@ -657,8 +570,7 @@ test "a finished queue doesn't mention equipment for a failed pair that's now fo
 
 test "--report prints the report, and writes nothing, even while the screen is open"
     with scenarios {
-  scenarios.run(main, autostart: false, () => {
-    write_file("game/plan.txt", "A: a\nB: b")
+  with_plan("A: a\nB: b", () => {
     expect run_command("--report game") == CommandResult {
       stdout: "0 of 1 pair cleared (0%) in 0 runs\n\nSeen only in failures: 0\n\nUntested: 1\n  A = a, B = b\n",
     }
@@ -667,59 +579,55 @@ test "--report prints the report, and writes nothing, even while the screen is o
 
     app = start("Run 1")
     press(app, "p", "Run 1 passed")
-    expect run_command("--report game").stdout.starts_with("1 of 1 pair cleared (100%) in 1 run\n")
+    expect printed_report().starts_with("1 of 1 pair cleared (100%) in 1 run\n")
     quit(app)
   })
 }
 
 test "a fix is checked by a repeat, and can be taken back after a restart" with scenarios {
-  scenarios.run(main, autostart: false, () => {
-    write_file("game/plan.txt", racer_text)
-    app = start("Run 1")
+  with_program(racer_text, app => {
     press(app, pad_bug("GAME-12 pad quits, fix by 3pm"), "Bug 1 is filed.")
     var runs = 1
-    while not screen(app).contains("A known bug holds 1 pair.") {
+    while not screen_of(app).contains("A known bug holds 1 pair.") {
       runs += 1
       press(app, "p", "Run {runs} passed.")
     }
 
     warning = "Has bug 1. A pass marks it fixed."
     press(app, "5r", warning)
-    expect screen(app).contains("Repeating run 1.")
+    expect screen_of(app).contains("Repeating run 1.")
     press(app, "f5", "Bug 1, open")
     press(app, "r", warning)
     press(app, "p5", "Bug 1, fixed in run {runs + 2}")
-    expect screen(app).contains("86 of 86 pairs cleared") and not screen(app).contains("held")
+    expect screen_of(app).contains("86 of 86 pairs cleared") and not screen_of(app).contains("held")
     quit(app)
-    expect run_command("--report game").stdout.contains(
+    expect printed_report().contains(
       "Bug 1, fixed in run {runs + 2}: Controller = Gamepad, Display mode = Windowed\n    GAME-12 pad quits, fix by 3pm\n"
     )
 
     again = start("Every pair has been cleared.")
     press(again, "zy", warning)
-    expect screen(again).contains("85 of 86 pairs cleared")
-      and screen(again).contains("blocked   1 held")
+    expect screen_of(again).contains("85 of 86 pairs cleared")
+      and screen_of(again).contains("blocked   1 held")
     press(again, "5", "Bug 1, open")
     quit(again)
   })
 }
 
 test "a deleted bug holds nothing, and its number isn't used again" with scenarios {
-  scenarios.run(main, autostart: false, () => {
-    write_file("game/plan.txt", racer_text)
-    app = start("Run 1")
+  with_program(racer_text, app => {
     press(
       app,
       "f" + bug_on(["Controller"]),
       "59 untested   6 only in failures   0 blocked   21 held",
     )
-    held = rows_of(run_command("--report game").stdout.cut_text("Seen only").0)
-      .filter(row => not row.starts_with("Bug"))
+    held =
+      rows_of(printed_report().cut_text("Seen only").0).filter(row => not row.starts_with("Bug"))
     expect held.count(row => row.contains("Gamepad")) == 12
     expect held.count(row => row.contains("Handheld") and not row.contains("Gamepad")) == 9
 
     press(app, "5xy", "Bug 1 is deleted.")
-    expect rows_of(screen(app)).has("76 untested   10 only in failures   0 blocked")
+    expect rows_of(screen_of(app)).has("76 untested   10 only in failures   0 blocked")
     quit(app)
 
     again = start("Run 2")
@@ -729,24 +637,22 @@ test "a deleted bug holds nothing, and its number isn't used again" with scenari
 }
 
 test "a bug holds nothing while one of its options is out of the plan" with scenarios {
-  scenarios.run(main, autostart: false, () => {
-    write_file("game/plan.txt", racer_text)
-    first = start("Run 1")
+  with_program(racer_text, first => {
     press(first, pad_bug(), "Bug 1 is filed.")
     quit(first)
 
-    write_file("game/plan.txt", racer_text.replace("Windowed, ", ""))
+    write_plan(racer_text.replace("Windowed, ", ""))
     second = start("blocked   0 held")
     press(second, "5", "Display mode = Windowed has left the plan.")
     press(second, "r", "Bug 1 can't be checked, because Display mode = Windowed has left the plan.")
     press(second, "1p", "Run 2 passed.")
     quit(second)
 
-    write_file("game/plan.txt", racer_text.replace("Windowed", "windowed"))
+    write_plan(racer_text.replace("Windowed", "windowed"))
     third = start("blocked   1 held")
     var runs = 2
-    while not screen(third).contains("A known bug holds 1 pair.") {
-      options = panel_rows(rows_of(screen(third))).map(row => copy row.cut_text("←").0).join(" ")
+    while not screen_of(third).contains("A known bug holds 1 pair.") {
+      options = panel(third).map(row => copy row.cut_text("←").0).join(" ")
       expect not (options.contains("Gamepad") and options.contains("windowed"))
       runs += 1
       press(third, "p", "Run {runs} passed.")
@@ -757,16 +663,15 @@ test "a bug holds nothing while one of its options is out of the plan" with scen
 }
 
 test "whatever fails, a bug that was shown with no warning is still there" with scenarios {
-  scenarios.run(main, autostart: false, () => {
-    write_file("game/plan.txt", small_plan)
-    app = start("Run 1")
+  with_program(small_plan, app => {
     press(app, "fb" + digits(["Language"]) + "\rno sound", "no sound")
     simulate(() => {
       app.type_text("\r")
-      _ = becomes_true(1s, () => screen(app).contains("Bug 1 is filed"))
+      _ = becomes_true(1s, () => screen_of(app).contains("Bug 1 is filed"))
     })
 
-    was_confirmed = screen(app).contains("Bug 1 is filed") and not screen(app).contains("NOT SAVED")
+    was_confirmed =
+      screen_of(app).contains("Bug 1 is filed") and not screen_of(app).contains("NOT SAVED")
     power_loss()
     again = start("Run 2")
     if was_confirmed { press(again, "5", "no sound") }
@@ -778,7 +683,7 @@ test "whatever fails, a bug that was shown with no warning is still there" with 
 fn rows_after(app: HostProcess, keys: Str) -> List<Text> {
   app.type_text(keys)
   _ = tasks.sleep(1s)
-  rows_of(screen(app))
+  rows_of(screen_of(app))
 }
 
 // Files a bug on one or two options of the latest failed run, and returns the screen's rows.
@@ -840,15 +745,15 @@ fn play(app: HostProcess, edit notes: Notebook, edit rng: random.Rng) {
 
 test "results, marks, bugs and arrows follow their names through any edits to the plan" (seed: u32)
     with scenarios {
-  scenarios.run(main, autostart: false, () => {
+  on_machine(() => {
     var rng = random.new(Int(seed)), notes = Notebook {}
     for _ in 0..4 {
       notes.rewrite_plan(edit rng)
-      write_file("game/plan.txt", notes.plan_text)
+      write_plan(notes.plan_text)
       app = start("Setup")
       play(app, edit notes, edit rng)
       if rng.below(2) == 0 { quit(app) } else { power_loss() }
-      notes.expect_report(run_command("--report game").stdout)
+      notes.expect_report(printed_report())
     }
   })
 }
@@ -882,11 +787,11 @@ fn key_blindly(app: HostProcess, edit notes: Notebook, edit rng: random.Rng) {
 test "the save that comes before the planning has the change, and gives the right arrows" (
   seed: u32,
 ) with scenarios {
-  scenarios.run(main, autostart: false, () => {
+  on_machine(() => {
     var rng = random.new(Int(seed)), notes = Notebook {}
     for session in 0..4 {
       if session % 2 == 0 { notes.rewrite_plan(edit rng) }
-      write_file("game/plan.txt", notes.plan_text)
+      write_plan(notes.plan_text)
       app = start("Setup")
       play(app, edit notes, edit rng)
 
@@ -895,7 +800,7 @@ test "the save that comes before the planning has the change, and gives the righ
       key_blindly(app, edit notes, edit rng)
       power_loss()
       set_disk_fault(:ok)
-      notes.expect_report(run_command("--report game").stdout)
+      notes.expect_report(printed_report())
     }
   })
 }

@@ -8,6 +8,9 @@ pub const racer_text: Str = embed "../examples/racer/plan.txt"
 
 pub fn racer() -> Plan { plan_file.parse(racer_text) }
 
+// Its settings are in the same rows as the racer's.
+pub const small_plan = "Language (slow): English, French\nController: Gamepad, Wheel\n"
+
 // Up to five settings of up to four options, with anything from no forbidden pairings to so many
 // that no setup is left.
 pub fn random_plan(edit rng: random.Rng) -> Plan {
