@@ -9,6 +9,7 @@ import ./plan_file
 import ./queue { Queue }
 import ./records { Records }
 import ./samples { racer_text }
+import ./tester { Desk }
 import ./view
 
 pub data FakeScreen { state: App, session: ui.Session }
@@ -47,6 +48,10 @@ pub fn FakeScreen.press(edit self, keys: Str) -> Text {
   }
 
   screen
+}
+
+pub FakeScreen is Desk {
+  fn rows_after(edit self, keys: Str) -> List<Text> { rows_of(@press(keys)) }
 }
 
 // Types the keys on the racer's plan, and returns the state and the screen. Each function below

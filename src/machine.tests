@@ -7,6 +7,7 @@ import server/scenarios {
 import ./keyboard { bursts }
 import ./main { on_machine }
 import ./notebook { panel_rows, rows_of }
+import ./tester { Desk }
 
 // Runs the scene with a folder that has just the plan.
 pub fn with_plan(plan_text: Str, scene: fn()) {
@@ -23,8 +24,10 @@ pub fn with_program(plan_text: Str, scene: fn(HostProcess)) {
 
 pub fn write_plan(plan_text: Str) { write_file("game/plan.txt", plan_text) }
 
+fn new_pane() -> tui.Pane { tui.Pane.new(80, 24, 0) }
+
 pub fn screen_of(app: HostProcess) -> Text {
-  var pane = tui.Pane.new(80, 24, 0)
+  var pane = new_pane()
   _ = pane.push(app.terminal_output().bytes)
   pane.frame(0).text()
 }
@@ -66,3 +69,17 @@ pub fn quit_unsaved(app: HostProcess) -> Int {
 pub fn panel(app: HostProcess) -> List<Text> { panel_rows(rows_of(screen_of(app))) }
 
 pub fn printed_report() -> Text { run_command("--report game").stdout }
+
+// It keeps its pane, since a long session is slow to play again from the start.
+pub data ProgramDesk { app: HostProcess, pane: tui.Pane = new_pane(), bytes_played: Size = 0 }
+
+pub ProgramDesk is Desk {
+  fn rows_after(edit self, keys: Str) -> List<Text> {
+    @app.type_text(keys)
+    _ = tasks.sleep(1s)
+    output = @app.terminal_output()
+    _ = @pane.push(output.bytes[@bytes_played..])
+    @bytes_played = output.size
+    rows_of(@pane.frame(0).text())
+  }
+}

@@ -1,6 +1,5 @@
 // These tests run the real main on a simulated machine.
 import io
-import random
 import tasks
 import unix
 import server/scenarios {
@@ -676,131 +675,5 @@ test "whatever fails, a bug that was shown with no warning is still there" with 
     again = start("Run 2")
     if was_confirmed { press(again, "5", "no sound") }
     quit(again)
-  })
-}
-
-// Types the keys, and returns the screen's rows once the program has had time to answer.
-fn rows_after(app: HostProcess, keys: Str) -> List<Text> {
-  app.type_text(keys)
-  _ = tasks.sleep(1s)
-  rows_of(screen_of(app))
-}
-
-// Files a bug on one or two options of the latest failed run, and returns the screen's rows.
-fn file_bug(app: HostProcess, edit notes: Notebook, edit rng: random.Rng) -> List<Text> {
-  run = notes.runs.last_where(noted => not noted.has_passed) else return rows_after(app, "b")
-  suspects = notes.suspects(run)
-  if suspects.is_empty() { return rows_after(app, "b") }
-
-  picks = Set.of([rng.below(suspects.size), rng.below(suspects.size)]).keys()
-  _ = rows_after(app, "b{picks.map(at => "{at + 1}").join("")}\r")
-  note = ["", "q 1 zy"][rng.below(2)]
-  is_accepted = notes.note_bug(picks.map(at => copy suspects[at]), note)
-  rows_after(app, if is_accepted { "{note}\r" } else { escape })
-}
-
-// Keys a few results, marks, repeats, undos and bugs, and writes them down.
-fn play(app: HostProcess, edit notes: Notebook, edit rng: random.Rng) {
-  var rows = rows_after(app, "")
-  notes.read_setup_page(rows)
-  for _ in 0..rng.below(12) {
-    setup = shown_setup(rows) else break
-    key = "ppffurrezbb5x".char_list()[rng.below(13)]
-    match key {
-      'u' => {
-        row = rng.below(setup.size)
-        rows = rows_after(app, "u{row + 1}")
-        notes.note_unavailable(setup[row], rows)
-      }
-      'r' => rows = rows_after(app, "r")
-      'e' => {
-        rows = rows_after(app, escape)
-        notes.expect_canceled(rows)
-      }
-      'b' => rows = file_bug(app, edit notes, edit rng)
-      '5' => {
-        rows = rows_after(app, "5\x1b[Hr1")
-        if notes.bugs.first() is some(bug) {
-          expect shown_setup(rows)
-            == if notes.run_for(bug) is some(run) { notes.suspects(notes.runs[run]) } else { setup }
-        }
-      }
-      'x' => {
-        rows = rows_after(app, "5\x1b[Hxy1")
-        if not notes.bugs.is_empty() { _ = notes.bugs.remove(0) }
-      }
-      'z' => {
-        rows = rows_after(app, "zy")
-        notes.note_undo()
-      }
-      else => {
-        rows = rows_after(app, "{key}")
-        notes.note_result(setup, has_passed: key == 'p')
-      }
-    }
-
-    notes.read_setup_page(rows)
-  }
-}
-
-test "results, marks, bugs and arrows follow their names through any edits to the plan" (seed: u32)
-    with scenarios {
-  on_machine(() => {
-    var rng = random.new(Int(seed)), notes = Notebook {}
-    for _ in 0..4 {
-      notes.rewrite_plan(edit rng)
-      write_plan(notes.plan_text)
-      app = start("Setup")
-      play(app, edit notes, edit rng)
-      if rng.below(2) == 0 { quit(app) } else { power_loss() }
-      notes.expect_report(printed_report())
-    }
-  })
-}
-
-// Keys one more change, and writes it down without looking at the screen.
-fn key_blindly(app: HostProcess, edit notes: Notebook, edit rng: random.Rng) {
-  setup = (copy notes.proposed) else return
-  match rng.below(5) {
-    0 => {
-      has_passed = rng.below(2) == 0
-      _ = rows_after(app, if has_passed { "p" } else { "f" })
-      notes.note_result(setup, has_passed)
-    }
-    1 => {
-      row = rng.below(setup.size)
-      _ = rows_after(app, "u{row + 1}")
-      _ = notes.unavailable.add(setup[row])
-    }
-    2 => _ = file_bug(app, edit notes, edit rng)
-    3 => {
-      _ = rows_after(app, "5\x1b[Hxy")
-      if not notes.bugs.is_empty() { _ = notes.bugs.remove(0) }
-    }
-    else => {
-      _ = rows_after(app, "zy")
-      notes.note_undo()
-    }
-  }
-}
-
-test "the save that comes before the planning has the change, and gives the right arrows" (
-  seed: u32,
-) with scenarios {
-  on_machine(() => {
-    var rng = random.new(Int(seed)), notes = Notebook {}
-    for session in 0..4 {
-      if session % 2 == 0 { notes.rewrite_plan(edit rng) }
-      write_plan(notes.plan_text)
-      app = start("Setup")
-      play(app, edit notes, edit rng)
-
-      // Only one more save gets through.
-      set_disk_fault(:error_after(2), optional: true)
-      key_blindly(app, edit notes, edit rng)
-      power_loss()
-      set_disk_fault(:ok)
-      notes.expect_report(printed_report())
-    }
   })
 }

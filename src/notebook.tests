@@ -80,8 +80,8 @@ fn NotedBug.is_open_in(self, setup: [Label]) -> Bool {
   @fixed_in is none and has_all(setup, @options)
 }
 
-// What the dialog should offer for a run.
-pub fn Notebook.suspects(self, run: NotedRun) -> List<Label> {
+// The run's options that the plan still has, in the plan's order.
+pub fn Notebook.still_in_plan(self, run: NotedRun) -> List<Label> {
   @options().filter(option => run.setup.has(option))
 }
 
@@ -107,7 +107,9 @@ pub fn Notebook.note_bug(edit self, options: [Label], note: Str) -> Bool {
 pub fn Notebook.run_for(self, bug: NotedBug) -> Size? {
   allowed = @allowed_setups()
   @runs.find_last_where(run => {
-    not run.has_passed and has_all(@suspects(run), bug.options) and allowed.has(@suspects(run))
+    not run.has_passed
+      and has_all(@still_in_plan(run), bug.options)
+      and allowed.has(@still_in_plan(run))
   })
 }
 

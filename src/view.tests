@@ -730,225 +730,3 @@ test "a result counts only if the tester has had time to read the setup" (steps:
     if is_result or fake.state.work.records.proposal != before { time_to_read = 0ms }
   }
 }
-
-// A tester who knows only what's on the screen, and what she has written down.
-type Tester { notes: Notebook, fake: FakeScreen }
-
-// Types the keys, and returns the screen's rows.
-fn Tester.press(edit self, keys: Str) -> List<Text> { rows_of(@fake.press(keys)) }
-
-fn Tester.check_setup_page(edit self) {
-  screen = @press("1")
-  @notes.read_setup_page(screen)
-}
-
-fn Tester.check_other_pages(edit self) {
-  report_rows = panel_rows(@press("2"))
-  @notes.expect_lists(@notes.expect_opening(report_rows))
-
-  equipment_rows = panel_rows(@press("3"))
-  expect equipment_rows == @notes.options().map(option => {
-    if @notes.unavailable.has(option) { "unavailable  {option}" } else { "available    {option}" }
-  })
-
-  bug_rows = panel_rows(@press("5"))
-  if not @notes.bugs.is_empty() { expect @notes.expect_bugs(bug_rows) == bug_rows.size }
-
-  run_rows = panel_rows(@press("4")).reversed()
-  if @notes.runs.is_empty() { return }
-  expect run_rows.size == @notes.runs.size
-  for index, run in @notes.runs {
-    start = "{index + 1}  {if run.has_passed { "passed" } else { "failed" }}"
-    expect labels_in(run_rows[index].trim_prefix(start)) == Set.of(run.setup)
-  }
-}
-
-type Action =
-  | pass
-  | failure
-  | lack(u8)
-  | toggle(u8)
-  | repeat(u8)
-  | repeat_last
-  | cancel_repeat
-  | undo
-  | file_bug(u8, u8)
-  | delete_bug(u8)
-  | repeat_bug(u8)
-  | pass_bug(u8)
-
-// Each action starts on the setup page.
-fn Tester.act(edit self, action: Action) {
-  before = @press("1")
-  shown = shown_setup(before)
-  match action {
-    :pass | :failure => {
-      screen = @press(if action is :pass { "p" } else { "f" })
-      setup = shown else return
-      cleared_before = @notes.tally().cleared.size
-      @notes.note_result(setup, has_passed: action is :pass)
-      newly_cleared = (@notes.tally().cleared.size - cleared_before).with_noun("pair", "pairs")
-      outcome = if action is :pass { "passed. It cleared {newly_cleared}" } else { "failed" }
-      fixed = @notes.bugs.filter(bug => bug.fixed_in == @notes.runs.size).map(bug => "{bug.number}")
-      fixes = match fixed {
-        [] => ""
-        [only] => " It fixed bug {only}."
-        else => " It fixed bugs {fixed[..fixed.size - 1].join(", ")} and {fixed[fixed.size - 1]}."
-      }
-
-      expect screen.has("Run {@notes.runs.size} {outcome}.{fixes}")
-    }
-    :lack(choice) => if shown is some(setup) {
-      row = Int(choice) % setup.size
-      expect @press("u").any(line => line.contains("{row + 1}  {setup[row]}"))
-      screen = @press("{row + 1}")
-      @notes.note_unavailable(setup[row], screen)
-    }
-    :toggle(choice) => {
-      options = @notes.options()
-      row = Int(choice) % options.size
-      screen = @press("3{home}{down.repeat(row)} 1")
-      if not @notes.unavailable.swap_remove(options[row]) {
-        @notes.note_unavailable(options[row], screen)
-      } else if shown is not none {
-        expect shown_setup(screen) == shown and screen.has("{options[row]} is available.")
-      }
-    }
-    :repeat(choice) => if not @notes.runs.is_empty() {
-      row = Int(choice) % @notes.runs.size
-      setup = @notes.runs[@notes.runs.size - 1 - row].setup
-      after = shown_setup(@press("4{home}{down.repeat(row)}r1"))
-      expect after == if @notes.allowed_setups().has(setup) { setup } else { shown }
-    }
-    :repeat_last => if not before[1].contains("a repeat")
-        and (copy @notes.runs.last()) is some(last) {
-      after = shown_setup(@press("r"))
-      expect after == if @notes.allowed_setups().has(last.setup) { last.setup } else { shown }
-    }
-    :cancel_repeat => {
-      screen = @press(escape)
-      @notes.expect_canceled(screen)
-    }
-    :undo => {
-      _ = @press("zy")
-      @notes.note_undo()
-    }
-    :file_bug(run, picks) => {
-      // She fails the setup first if need be, so that many sessions have bugs.
-      if @notes.runs.all(noted => noted.has_passed) {
-        @act(:failure)
-        @check_setup_page()
-      }
-
-      if not @notes.runs.is_empty() { @file_bug(Int(run) % @notes.runs.size, picks) }
-    }
-    :delete_bug(choice) => if not @notes.bugs.is_empty() {
-      row = Int(choice) % @notes.bugs.size
-      screen = @press("5{home}{down.repeat(row)}xy")
-      deleted = @notes.bugs.remove(row)
-      expect screen.any(line => line.starts_with("Bug {deleted.number} is deleted."))
-      expect screen.any(line => line.starts_with(@notes.tally().coverage()))
-      if shown is not none { expect shown_setup(@press("1")) == shown }
-    }
-    :pass_bug(choice) => {
-      @act(:repeat_bug(choice))
-      @check_setup_page()
-      @act(:pass)
-    }
-    :repeat_bug(choice) => if not @notes.bugs.is_empty() {
-      row = Int(choice) % @notes.bugs.size
-      screen = @press("5{home}{down.repeat(row)}r1")
-      if @notes.run_for(@notes.bugs[row]) is some(run) {
-        expect screen.has("Repeating run {run + 1}.")
-          and shown_setup(screen) == @notes.runs[run].setup
-      } else {
-        expect screen.any(line => line.starts_with("No failed run"))
-          and shown_setup(screen) == shown
-      }
-    }
-  }
-}
-
-// Each bit of `picks` picks one of the run's options.
-fn Tester.file_bug(edit self, index: Size, picks: u8) {
-  run = copy @notes.runs[index]
-  dialog = @press("4{home}{down.repeat(@notes.runs.size - 1 - index)}b")
-  expect dialog.any(row => row.contains("File a bug from run {index + 1} ")) == not run.has_passed
-  if run.has_passed { return }
-
-  var picked = List<Text>()
-  for at, option in run.setup {
-    expect dialog.any(row => row.contains(option) and row.contains(@notes.record_of(option)))
-    if (picks >> at) % 2 == 1 {
-      picked.push(option)
-      _ = @press("{at + 1}")
-    }
-  }
-
-  coverage = @notes.tally().coverage()
-  is_accepted = @notes.note_bug(picked, "q 1 zy")
-  screen = @press(if is_accepted { "\rq 1 zy\r" } else { "\r\r{escape}" })
-  expect screen.any(row => row.starts_with(coverage))
-}
-
-fn Tester.on_random_plan(edit rng: random.Rng) -> Tester {
-  var notes = Notebook {}
-  notes.rewrite_plan(edit rng)
-  var tester = Tester { notes, fake: FakeScreen(notes.plan_text, (120, 100)) }
-  tester.check_setup_page()
-  tester
-}
-
-fn Tester.play(edit self, actions: [Action]) {
-  for action in actions {
-    @act(action)
-    @check_setup_page()
-  }
-}
-
-test "every page agrees with notes that were taken from the screen" (
-  seed: u32,
-  actions: List<Action>,
-) {
-  var rng = random.new(Int(seed)), tester = Tester.on_random_plan(edit rng)
-  tester.play(actions.first_items(16))
-  tester.check_other_pages()
-}
-
-test "what a finished queue says is true, whatever was done under an earlier plan" (
-  seed: u32,
-  actions: List<Action>,
-) {
-  var rng = random.new(Int(seed)), tester = Tester.on_random_plan(edit rng)
-  tester.play([Action.pass, :failure] + actions.first_items(4))
-
-  tester.notes.forbid_more(10 + rng.below(40), edit rng)
-  saved = progress.encode(tester.fake.state.work.game, tester.fake.state.work.records)
-  tester.fake.state = App.new(progress.decode(plan_file.parse(tester.notes.plan_text), saved).work)
-  tester.check_setup_page()
-  while tester.notes.proposed is not none { tester.play([:pass]) }
-
-  tester.check_other_pages()
-  tester.notes.expect_report(tester.fake.state.summary.text(tester.fake.state.work))
-}
-
-test "no arrow is lost, however many results are taken back" (seed: u32, actions: List<Action>) {
-  var rng = random.new(Int(seed)), tester = Tester.on_random_plan(edit rng)
-  for action in actions.first_items(3) {
-    // A mark that's taken off again leaves a dropped setup, and the whole plan to test.
-    option = u8(rng.below(256))
-    tester.play([action, :toggle(option), :toggle(option), :failure])
-  }
-
-  while not tester.notes.runs.is_empty() { tester.play([:undo]) }
-}
-
-test "a repeat that's canceled costs no setup, whatever is done meanwhile" (
-  seed: u32,
-  actions: List<Action>,
-) {
-  var rng = random.new(Int(seed)), tester = Tester.on_random_plan(edit rng)
-  option = u8(rng.below(256))
-  tester.play([Action.failure, :toggle(option), :toggle(option), :repeat_last])
-  tester.play(actions.first_items(2) + [Action.cancel_repeat])
-}
