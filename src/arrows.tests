@@ -1,11 +1,13 @@
 // Which rows have an arrow after each way to drop a setup.
+import server/scenarios { power_loss }
 import ./app { App }
 import ./fake_screen { FakeScreen, screen_after, setup_after }
 import ./keyboard { escape, mark_row, toggle, toggle_and_stay }
+import ./machine { panel, press, quit, start, with_plan, with_program }
 import ./notebook { panel_rows, rows_of }
 import ./plan_file
 import ./queue { Queue }
-import ./samples { set_available }
+import ./samples { racer_text, set_available }
 
 test "a setting that changes back after a replan is marked" {
   expect setup_after("p")[1] == "Controller Wheel ← change from Gamepad"
@@ -121,4 +123,59 @@ test "a result that comes too soon forgets nothing" {
   _ = fake.press("p" + mark_row("Display mode"))
   screen = fake.press_at_once("p")
   expect screen.contains("came too soon") and screen.contains("← check")
+}
+
+test "the arrows survive a restart, until there's a result" with scenarios {
+  is_power_cut = each(false, true)
+  with_program(racer_text, app => {
+    // Windowed is away while Fullscreen is marked, so the setup is replanned.
+    press(
+      app,
+      "p" + toggle("Windowed") + mark_row("Display mode") + toggle("Windowed"),
+      "Windowed is available.",
+    )
+    press(app, "", "← check")
+    before = panel(app)
+    if is_power_cut { power_loss() } else { quit(app) }
+
+    again = start("Run 2")
+    expect panel(again) == before
+    press(again, "p", "Run 3")
+    expect panel(again)[1..] == [
+      "Language      English",
+      "Controller    Keyboard   ← change from Gamepad",
+      "Display mode  Windowed   ← change from Handheld",
+      "Saved game    Completed  ← slow change from New game",
+      "Subtitles     On",
+    ]
+
+    quit(again)
+  })
+}
+
+test "an undo brings back the arrows that its result forgot, even after a restart" with scenarios {
+  (results, restarts) = each((1, false), (2, true))
+  with_plan(racer_text, () => {
+    var app = start("Run 1")
+    press(
+      app,
+      "pp" + mark_row("Controller").repeat(2) + "p".repeat(results),
+      "Run {2 + results} passed.",
+    )
+    if restarts {
+      quit(app)
+      app = start("Run 5")
+    }
+
+    press(app, "zy".repeat(results), "Run 3 is taken back.")
+    expect panel(app)[1..] == [
+      "Language      English     ← check: may have changed",
+      "Controller    Wheel       ← check: may have changed",
+      "Display mode  Windowed    ← change from Fullscreen",
+      "Saved game    Mid-career  ← slow change from New game",
+      "Subtitles     On          ← check: may have changed",
+    ]
+
+    quit(app)
+  })
 }

@@ -1,6 +1,9 @@
 // Repeating a run, canceling that, and taking back a result.
+import server/scenarios
 import ./fake_screen { after_typing, options_after, records_after, screen_after }
 import ./keyboard { down, escape, mark_row }
+import ./machine { panel, press, quit, screen_of, start, with_plan }
+import ./samples { racer_text }
 
 test "r repeats the last run, until it has a result or is canceled" {
   screen = screen_after("pr")
@@ -21,6 +24,37 @@ test "the runs page repeats any run" {
 test "a repeat that needs unavailable equipment is refused, with the reason" {
   expect screen_after("pr" + mark_row("Controller") + "r")
     .contains("Run 1 can't be repeated while Controller = ")
+}
+
+test "canceling a repeat brings back the setup, even after another repeat and a restart"
+    with scenarios {
+  is_roundabout = each(false, true)
+  with_plan(racer_text, () => {
+    var app = start("Run 1")
+    press(app, "pp" + mark_row("Controller") + "r", "Repeating run 2.")
+    if is_roundabout {
+      press(app, "4{down}r", "Repeating run 1.")
+      quit(app)
+      app = start("Run 3, a repeat")
+    }
+
+    press(app, escape, "The repeat is canceled.")
+    expect not screen_of(app).contains("a repeat")
+    expect panel(app) == [
+      "Tries 6 new pairs.",
+      "Language      English",
+      "Controller    Gamepad     ← change from Wheel",
+      "Display mode  Windowed    ← change from Fullscreen",
+      "Saved game    Mid-career  ← slow change from New game",
+      if is_roundabout {
+        "Subtitles     On          ← check: may have changed"
+      } else {
+        "Subtitles     On"
+      },
+    ]
+
+    quit(app)
+  })
 }
 
 test "canceling a repeat replans once a result has been taken back" {

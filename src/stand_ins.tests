@@ -1,9 +1,12 @@
 // When there's a stand-in, and which option it is.
+import server/scenarios
 import ./fake_screen {
   after_typing, bugs_after, options_after, records_after, rows_after, screen_after, setup_after,
 }
 import ./keyboard { escape, mark_row, pad_bug, toggle, toggle_and_stay }
+import ./machine { panel, press, quit, start, with_program }
 import ./notebook { rows_of }
+import ./samples { racer_text }
 
 test "a stand-in keeps the other rows, and a tie goes to the option that's first in the plan" {
   keys = each("pp" + mark_row("Controller"), "pp" + toggle("Keyboard"))
@@ -29,6 +32,34 @@ test "the stand-in is the option that gives the most untested pairs" {
   expect options_after(keys + "1" + mark_row("Saved game"))
     == "English, Keyboard, Windowed, New game, On"
   expect screen_after(keys + "1" + mark_row("Saved game")).contains("Tries 5 new pairs.")
+}
+
+test "a stand-in gets one in its turn, which stays when the first option is back and after a restart"
+    with scenarios {
+  with_program(racer_text, app => {
+    press(
+      app,
+      "pp" + mark_row("Controller").repeat(2),
+      "Controller = Gamepad is unavailable. Use Wheel instead.",
+    )
+    rows = panel(app)
+    expect rows[1..] == [
+      "Language      English",
+      "Controller    Wheel       ← check: may have changed",
+      "Display mode  Windowed    ← change from Fullscreen",
+      "Saved game    Mid-career  ← slow change from New game",
+      "Subtitles     On",
+    ]
+
+    press(app, toggle_and_stay("Keyboard"), "Controller = Keyboard is available.")
+    quit(app)
+
+    again = start("Run 3")
+    expect panel(again) == rows
+    press(again, "p", "25 of 86 pairs cleared")
+    press(again, "4", "3  passed  Language = English, Controller = Wheel,")
+    quit(again)
+  })
 }
 
 test "a repeat that gets a stand-in is no longer a repeat" {
