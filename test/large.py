@@ -5,19 +5,13 @@ The game has one broken pair, and some equipment is away for part of the campaig
 pause, as a tester's would, so this stops early unless it's given --whole (see slow/campaign.sh).
 Partway through, it gets a stand-in. At the end, it files a bug and checks its fix.
 """
-import fcntl
 import itertools
-import json
 import os
-import pty
 import random
-import re
-import select
-import struct
-import subprocess
 import sys
-import termios
 import time
+
+from harness import DOWN, HOME, REDRAW, Folder, Screen
 
 SETTINGS, OPTIONS, PAIRINGS, MAX_RUNS = 30, 8, 150, 400
 BROKEN = ((3, 1), (17, 2))
@@ -26,7 +20,6 @@ IS_WHOLE = "--whole" in sys.argv
 SHORT_RUNS = 20
 STAND_IN_AFTER = 10
 AWAY_FROM, AWAY_UNTIL = (20, 60) if IS_WHOLE else (5, 15)
-DOWN, HOME = b"\x1b[B", b"\x1b[H"
 
 rng = random.Random(1)
 forbidden = set()
@@ -35,45 +28,29 @@ while len(forbidden) < PAIRINGS:
     forbidden.add(((first, rng.randrange(OPTIONS)), (second, rng.randrange(OPTIONS))))
 assert BROKEN not in forbidden
 
-os.mkdir("game")
-with open("game/plan.txt", "w") as file:
-    for setting in range(SETTINGS):
-        options = ", ".join(str(option) for option in range(OPTIONS))
-        print(f"{setting}{' (slow)' if setting < 3 else ''}: {options}", file=file)
-    for first, second in sorted(forbidden):
-        print("never: %d = %d, %d = %d" % (first + second), file=file)
-
-keyboard, terminal = pty.openpty()
-fcntl.ioctl(terminal, termios.TIOCSWINSZ, struct.pack("4H", 24, 80, 0, 0))
-program = subprocess.Popen([os.environ["PROGRAM"], "game"], stdin=terminal, stdout=terminal)
-os.close(terminal)
-
-
-def read_progress():
-    with open("game/progress.json") as file:
-        return json.load(file)
+options = ", ".join(str(option) for option in range(OPTIONS))
+folder = Folder(
+    [f"{setting}{' (slow)' if setting < 3 else ''}: {options}" for setting in range(SETTINGS)]
+    + ["never: %d = %d, %d = %d" % (first + second) for first, second in sorted(forbidden)]
+)
 
 
 def redraw_until(pattern):
-    os.write(keyboard, b"\x0c")
-    output = b""
-    while not re.search(pattern, output):
-        assert select.select([keyboard], [], [], 30)[0], output
-        output += os.read(keyboard, 65536)
+    screen.type(REDRAW)
+    screen.wait_for(pattern)
 
 
 def press(keys, is_done):
     """Types the keys, and returns the saved progress once `is_done` accepts it."""
-    os.write(keyboard, keys)
+    screen.type(keys)
     deadline = time.monotonic() + 30
     while time.monotonic() < deadline:
-        while select.select([keyboard], [], [], 0.01)[0]:
-            os.read(keyboard, 65536)
-        if os.path.exists("game/progress.json"):
-            if is_done(read_progress()):
+        screen.skip_output()
+        if os.path.exists(folder.progress_path):
+            if is_done(folder.progress()):
                 # A change is saved again once it's been planned for, and then the screen answers.
                 redraw_until(rb"(?s)\x1b\[2J.*quit")
-                return read_progress()
+                return folder.progress()
     raise TimeoutError(keys)
 
 
@@ -81,10 +58,6 @@ def pause_on(run):
     """Has the screen redrawn, and pauses once it shows the run."""
     redraw_until(b"Run %d( |, a repeat)" % run)
     time.sleep(0.75)
-
-
-def read_report():
-    return subprocess.check_output([os.environ["PROGRAM"], "--report", "game"], text=True)
 
 
 def pairs_in(named):
@@ -95,7 +68,7 @@ def pairs_in(named):
 def get_stand_in(saved):
     """Marks the option in the proposal's first row, checks its stand-in, and brings it back."""
     setup, marks = saved["proposal"]["setup"], saved["unavailable"]
-    coverage = read_report().splitlines()[0]
+    coverage = folder.report().splitlines()[0]
     marked = press(b"u1", lambda now: now["unavailable"] != marks)
 
     missing = [mark["option"] for mark in marked["unavailable"]]
@@ -103,7 +76,7 @@ def get_stand_in(saved):
     allowed = [swap for swap in swaps if not pairs_in(swap) & forbidden]
     tested = set().union(*(pairs_in(run["setup"]) for run in saved["runs"]))
     assert marked["proposal"]["setup"] == max(allowed, key=lambda swap: len(pairs_in(swap) - tested))
-    assert read_report().splitlines()[0] == coverage
+    assert folder.report().splitlines()[0] == coverage
 
     keys = b"3" + DOWN * int(setup["0"]) + b" " + HOME + b"1"
     back = press(keys, lambda now: now["unavailable"] == marks)
@@ -118,24 +91,24 @@ def file_and_fix_bug(saved):
     suspects = {str(setting): setup[str(setting)] for setting in (first, second)}
     pause_on(run)
     press(b"f", lambda now: len(now["runs"]) == run)
-    coverage = read_report().splitlines()[0]
+    coverage = folder.report().splitlines()[0]
 
     keys = b"b" + DOWN * first + b" " + DOWN * (second - first) + b" \rquits\r"
     proposal = press(keys, lambda now: now["bugs"]).get("proposal")
     assert (proposal is None) == IS_WHOLE
     assert IS_WHOLE or not suspects.items() <= proposal["setup"].items()
     labels = ", ".join(" = ".join(name) for name in suspects.items())
-    filed = read_report()
+    filed = folder.report()
     assert filed.startswith(f"{coverage}\n\nBugs: 1\n  Bug 1, open: {labels}\n    quits\n"), filed
     assert not IS_WHOLE or f"Held by known bugs: 1\n  {labels}  (run" in filed, filed
 
     press(b"5r", lambda now: now.get("proposal") == {"setup": setup, "is_repeat": True})
     pause_on(run + 1)
     press(b"p", lambda now: len(now["runs"]) > run)
-    assert f"Bug 1, fixed in run {run + 1}: " in read_report()
+    assert f"Bug 1, fixed in run {run + 1}: " in folder.report()
 
 
-try:
+with Screen(folder, patience=30) as screen:
     saved = press(b"", lambda _: True)
     cleared, is_away = set(), False
     pair_count = SETTINGS * (SETTINGS - 1) // 2 * OPTIONS**2 - PAIRINGS
@@ -157,11 +130,8 @@ try:
         pause_on(runs + 1)
         saved = press(b"f" if BROKEN in pairs else b"p", lambda now: len(now["runs"]) > runs)
 
-    report = read_report()
+    report = folder.report()
     file_and_fix_bug(saved)
-finally:
-    program.kill()
-    program.wait()
 
 percent = 100 * len(cleared) // pair_count
 assert report.startswith(f"{len(cleared):,} of {pair_count:,} pairs cleared ({percent}%)"), report
