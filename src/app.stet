@@ -134,7 +134,7 @@ pub fn App.apply_and_plan(edit self) {
 
   change = @keyed.take() else return
   (before, cleared_before) = (copy @work.records, @summary.count(:cleared))
-  stand_in = @work.apply(change)
+  stand_in = @work.apply(change)  // allow(slow-guard): a bug has two options at most
   @summary = Report.of(@work)
   @after_change(match change {
     :result(outcome) => @result_notice(outcome, @summary.count(:cleared) - cleared_before)
