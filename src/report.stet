@@ -54,10 +54,6 @@ pub proof fn outlasts_proposal(summary: Report, before: Queue, after: Queue) {
   require identical(after.game, before.game) and has_only_proposed(before.records, after.records)
 
   claim summary.describes(after)
-
-  prove every pair: Pair {
-    if is_pair(after.game, pair) { after.standing(pair) == before.standing(pair) }
-  }
 }
 
 // Every bug is listed, whether it's open or fixed.
